@@ -1,0 +1,114 @@
+// The two ways of counting hours, and all that a written time could mean in each.
+import json { Json }
+
+// The international count starts at midnight and noon, and the local one at about dawn and dusk.
+pub type Counting = local | international
+pub Counting is Json
+
+// Minutes since midnight.
+pub type Minute = Int where 0 <= it <= 24 * 60
+
+pub data Span { from: Minute, to: Minute } where from < to
+pub Span is Json
+
+pub fn Span.is_within(self, other: Span) -> Bool { other.from <= @from and @to <= other.to }
+
+pub fn Span.overlaps(self, other: Span) -> Bool { @from < other.to and other.from < @to }
+
+// Returns the hour that a twelve-hour clock shows.
+pub fn Counting.hour_at(self, minute: Minute) -> Int {
+  claim 1 <= result <= 12
+  claim if self == :international { result % 12 == minute / 60 % 12 }
+  claim if self == :local { (result + 6) % 12 == minute / 60 % 12 }
+
+  match self {
+    :international => (minute / 60 + 11) % 12 + 1
+    :local => (minute / 60 + 5) % 12 + 1
+  }
+}
+
+pub type Half = am | pm
+
+pub type DayPart = morning | afternoon | daytime | evening | night
+
+// People disagree about where one part of the day ends, so these are generous.
+fn DayPart.touches(self, span: Span) -> Bool {
+  match self {
+    :morning => span.from < 12 * 60
+    :afternoon => span.from < 18 * 60 and span.to > 12 * 60
+    :daytime => span.from < 18 * 60 and span.to > 6 * 60
+    :evening => span.to > 16 * 60
+    :night => span.from < 6 * 60 or span.to > 18 * 60
+  }
+}
+
+pub type WrittenHour = Int where 0 <= it <= 24
+pub type WrittenMinute = Int where 0 <= it <= 59
+pub data WrittenTime { hour: WrittenHour, minute: WrittenMinute = 0, half: Half? = none }
+
+fn WrittenTime.is_on_a_dial(self) -> Bool { 1 <= @hour <= 12 }
+
+fn WrittenTime.names_its_half(self) -> Bool { @half is not none or not @is_on_a_dial() }
+
+fn WrittenTime.can_mean(self, minute: Minute, counting: Counting) -> Bool {
+  hour = minute / 60 % 24
+  if minute % 60 != @minute { return false }
+  if @half is some(half) and (half == :am) != (hour < 12) { return false }
+  if @is_on_a_dial() { return counting.hour_at(minute) == @hour }
+  counting == :international and hour == @hour % 24
+}
+
+fn WrittenTime.meanings(self, counting: Counting) -> List<Minute> {
+  claim every minute: Minute { result.has(minute) == @can_mean(minute, counting) }
+
+  var found = List<Minute>()
+  for hour in 0..=24 {
+    minute = Minute.of(hour * 60 + @minute) else continue
+    if @can_mean(minute, counting) { found.push(minute) }
+  }
+
+  found
+}
+
+// The hours as a request gives them. It has a `counting` only if it says so, as in "local time".
+pub data WrittenHours {
+  from: WrittenTime,
+  to: WrittenTime,
+  parts: List<DayPart> = [],
+  counting: Counting? = none,
+}
+
+// "8-9 pm" is one hour and not thirteen, but "8 am - 9 pm" means what it says.
+fn WrittenHours.allows(self, span: Span, counting: Counting) -> Bool {
+  can_be_long = @from.names_its_half() and @to.names_its_half()
+  (@counting is none or @counting == counting)
+    and (can_be_long or span.to - span.from < 12 * 60)
+    and @parts.all(part => part.touches(span))
+}
+
+pub spec fn WrittenHours.can_mean(self, span: Span, counting: Counting) -> Bool {
+  @from.can_mean(span.from, counting)
+    and @to.can_mean(span.to, counting)
+    and @allows(span, counting)
+}
+
+pub fn WrittenHours.meanings(self, counting: Counting) -> List<Span> {
+  claim every span: Span { result.has(span) == @can_mean(span, counting) }
+
+  spans(@from.meanings(counting), @to.meanings(counting)).filter(span => @allows(span, counting))
+}
+
+fn spans(starts: [Minute], ends: [Minute]) -> List<Span> {
+  claim every span: Span {
+    result.has(span) == (starts.has(span.from) and ends.has(span.to))
+  }
+
+  var found = List<Span>()
+  for from in starts {
+    for to in ends {
+      if from < to { found.push(Span { from, to }) }
+    }
+  }
+
+  found
+}
