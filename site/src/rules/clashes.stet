@@ -1,0 +1,73 @@
+// Finds the sessions that want the room at the same time.
+import ./calendar { Day }
+import ./hours { Span }
+
+// `request` is the id of the request that it came from.
+pub data Session { request: Int, day: Day, span: Span }
+
+// `earlier` starts no later than `later`.
+pub data Clash { earlier: Session, later: Session }
+
+// A session may start at the very minute that another ends.
+spec fn share_a_minute(a: Session, b: Session) -> Bool {
+  a.day == b.day and max(a.span.from, b.span.from) < min(a.span.to, b.span.to)
+}
+
+// Minutes since the start of day 0.
+fn Session.start(self) -> Int { @day * 24 * 60 + @span.from }
+
+fn Session.end(self) -> Int { @day * 24 * 60 + @span.to }
+
+// Sessions in the order that they start, with every clash among them and no false one.
+pub type Timetable { pub readonly sessions: List<Session>, pub readonly clashes: List<Clash> }
+  claim is_in_order(@sessions)
+  claim lists_every_clash(@sessions, @clashes)
+  claim lists_only_clashes(@sessions, @clashes)
+
+spec fn is_in_order(sessions: [Session]) -> Bool {
+  every j in 0..sessions.size {
+    every i in 0..j { sessions[i].start() <= sessions[j].start() }
+  }
+}
+
+spec fn lists_every_clash(sessions: [Session], clashes: [Clash]) -> Bool {
+  every i in 0..sessions.size {
+    every j in i + 1..sessions.size {
+      if share_a_minute(sessions[i], sessions[j]) {
+        clashes.has(Clash { earlier: sessions[i], later: sessions[j] })
+      }
+    }
+  }
+}
+
+spec fn lists_only_clashes(sessions: [Session], clashes: [Clash]) -> Bool {
+  every clash in clashes {
+    sessions.has(clash.earlier)
+      and sessions.has(clash.later)
+      and share_a_minute(clash.earlier, clash.later)
+  }
+}
+
+pub fn Timetable.new(unsorted: [Session]) -> Timetable {
+  claim is_permutation(result.sessions, unsorted)
+
+  sessions = unsorted.sorted_by(session => session.start())
+  Timetable { clashes: find_clashes(sessions), sessions }
+}
+
+fn find_clashes(sessions: [Session]) -> List<Clash> {
+  proved require is_in_order(sessions)
+  claim lists_every_clash(sessions, result)
+  claim lists_only_clashes(sessions, result)
+
+  var found = List<Clash>()
+  for at, earlier in sessions {
+    for next in at + 1..sessions.size {
+      later = sessions[next]
+      if later.start() >= earlier.end() { break }
+      found.push(Clash { earlier, later })
+    }
+  }
+
+  found
+}

@@ -1,0 +1,23 @@
+import ./helpers { span }
+
+fn clashing_requests(spans: [(Day, Span)]) -> List<(Int, Int)> {
+  sessions =
+    List.filled_by(spans.size, at => Session { request: at, day: spans[at].0, span: spans[at].1 })
+  Timetable(sessions).clashes.map(clash => (clash.earlier.request, clash.later.request))
+}
+
+test "sessions that only touch, or are on different days, don't clash" {
+  expect clashing_requests([(1, span(8, 10)), (1, span(10, 12)), (2, span(8, 10))]) == []
+  expect clashing_requests([(1, span(22, 24)), (2, span(0, 2))]) == []
+  expect clashing_requests([]) == []
+}
+
+test "a long session clashes with each one inside it, in whatever order they came" {
+  expect clashing_requests([(1, span(14, 15)), (1, span(9, 10)), (1, span(8, 17))])
+    == [(2, 1), (2, 0)]
+}
+
+test "sessions with the same hours clash once for each pair" {
+  expect clashing_requests([(1, span(8, 10)), (1, span(8, 10)), (1, span(8, 10))])
+    == [(0, 1), (0, 2), (1, 2)]
+}
