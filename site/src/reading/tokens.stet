@@ -1,0 +1,130 @@
+// Cuts a line into words, numbers and marks.
+import unicode
+import ../language/geez
+import ../rules/hours { WrittenHour, WrittenMinute, WrittenTime }
+import ./vocabulary { Kind, Number, look_up }
+
+pub data Token { kind: Kind, text: Text, follows_space: Bool }
+
+const number_words: List<Text> = [
+  "one", "two", "three", "four", "five", "six", "seven", "eight", "nine", "ten", "eleven", "twelve",
+]
+
+const ordinal_endings: List<Text> = ["st", "nd", "rd", "th", "ኛ"]
+
+// Amharic joins "until", "every", "from", "on" and "for" to the word that follows.
+const prefixes: List<Text> = ["እስከ", "በየ", "ከ", "በ", "ለ"]
+
+pub fn tokenize(line: Str) -> List<Token> {
+  var tokens = List<Token>(), rest = line
+  loop {
+    // A tab is kept, since it separates the cells of a row from a spreadsheet.
+    (space, text) = unicode.split_prefix_where(rest, is_space)
+    first = text.chars.first() else return tokens
+    (kind, size) = first_token(text, first)
+    tokens.push(Token { kind, text: text[..size], follows_space: not space.is_empty() })
+    rest = text[size..]
+  }
+}
+
+// Puts tokens back together as they were written.
+pub fn joined(tokens: [Token]) -> Text {
+  tokens.map(it => if it.follows_space { " {it.text}" } else { it.text }).join("")
+}
+
+fn is_space(c: Char) -> Bool {
+  (c.is_space() and c != '\t') or unicode.is_default_ignorable(c)
+}
+
+fn leading(text: Str, belongs: fn(Char) -> Bool) -> Str {
+  unicode.split_prefix_where(text, belongs).0
+}
+
+// Returns the token's kind, and its size in bytes.
+fn first_token(text: Str, first: Char) -> (Kind, Int) {
+  if first.is_digit() { return dashed_date(text) else numeric(text) }
+  if unicode.is_letter(first) { return word(text) }
+  if geez.is_numeral(first) {
+    numerals = leading(text, geez.is_numeral)
+    number = geez.read_number(numerals) else return (:unsupported, numerals.size)
+    return (:number(number), numerals.size)
+  }
+
+  if first is '"' | '“' | '«' and quoted_size(text, first) is some(size) { return (:word, size) }
+  (mark(geez.latin_punctuation(first)), first.utf8_size())
+}
+
+fn mark(c: Char) -> Kind {
+  match c {
+    ',' | ';' | ':' | '.' | '|' | '\t' => :separator
+    '-' | '‐'..='―' | '−' | '~' => :dash
+    '×' => :times
+    else => :filler
+  }
+}
+
+// Whatever is in quotation marks is one ordinary word.
+fn quoted_size(text: Str, opening: Char) -> Int? {
+  (inside, rest) =
+    unicode.split_prefix_where(text[opening.utf8_size()..], c => c is not '"' | '”' | '»')
+  opening.utf8_size() + inside.size + (try rest.chars.first()).utf8_size()
+}
+
+fn word(text: Str) -> (Kind, Int) {
+  dotted = leading(text, c => unicode.is_letter(c) or c is '.' | '/' | '\'' | '’')
+  if look_up(dotted) is some(kind) { return (kind, dotted.size) }
+
+  letters = leading(text, unicode.is_letter)
+  if look_up(letters) is some(kind) { return (kind, letters.size) }
+  if number_words.find(letters.lower_ascii()) is some(at) { return (:number(at + 1), letters.size) }
+
+  for prefix in prefixes {
+    stem = letters.strip_prefix(prefix) else continue
+    if look_up(without_and(stem)) is not none and look_up(prefix) is some(kind) {
+      return (kind, prefix.size)
+    }
+  }
+
+  (look_up(without_and(letters)) else :word, letters.size)
+}
+
+// Amharic joins "and" to the word before it.
+fn without_and(word: Str) -> Str { word.trim_suffix("ና") }
+
+// 2027-01-11 is a date, but the dash in 2-4 is a token of its own.
+fn dashed_date(text: Str) -> (Kind, Int)? {
+  run = leading(text, c => c.is_digit() or c is '-' | ':').trim_end_chars(ascii_set("-:"))
+  numbers = try numbers_in(run, '-')
+  if numbers.size == 3 { (:figures(numbers), run.size) } else { none }
+}
+
+fn numeric(text: Str) -> (Kind, Int) {
+  with_marks = leading(text, c => c.is_digit() or geez.latin_punctuation(c) is ':' | '.' | '/')
+  (run, _) = unicode.split_suffix_where(with_marks, c => not c.is_digit())
+  ending = leading(text[run.size..], unicode.is_letter)
+  size = run.size + (if ordinal_endings.has(ending.lower_ascii()) { ending.size } else { 0 })
+  (numeric_kind(geez.romanize(run)) else :unsupported, size)
+}
+
+fn numeric_kind(run: Str) -> Kind? {
+  // A number that's too long for a year, such as a phone number, is an ordinary word.
+  if run.bytes.all(it => it.is_digit()) { return :number(number_in(run) else return :word) }
+  if numbers_in(run, '/') is some(numbers) { return :figures(numbers) }
+
+  numbers = try (numbers_in(run, ':') else numbers_in(run, '.'))
+  match numbers {
+    [hour, minute] if run.last_bytes(2).bytes.all(it => it.is_digit()) =>
+      :time(WrittenTime { hour: try WrittenHour.of(hour), minute: try WrittenMinute.of(minute) })
+    [_, _, _] if run.has('.') => :figures(numbers)
+    else => none
+  }
+}
+
+fn number_in(digits: Str) -> Number? { Number.of(try digits.parse_digits(10)) }
+
+fn numbers_in(run: Str, separator: Ascii) -> List<Number>? {
+  var numbers = List<Number>()
+  for digits in run.split(separator) { numbers.push(try number_in(digits)) }
+
+  numbers
+}

@@ -1,0 +1,130 @@
+// The words of English and Amharic that say when something is.
+import ../language/geez { romanize }
+import ../language/names
+import ../rules/calendar { Calendar, Weekday }
+import ../rules/hours { Counting, DayPart, Half, WrittenTime }
+
+pub type Number = Int where 0 <= it <= 9999
+
+pub type Kind =
+  | number(Number)
+  | time(WrittenTime)
+  | figures(List<Number>)  // 3/5/2019
+  | month(Calendar, Int)
+  | weekday(Weekday)
+  | weekdays(Weekday)  // Mondays
+  | era(Calendar)
+  | counting(Counting)
+  | half(Half)
+  | part(DayPart)
+  | oclock
+  | hours
+  | every
+  | other
+  | weekly
+  | fortnightly
+  | week
+  | weeks
+  | times
+  | starting
+  | lasting
+  | until
+  | to
+  | dash
+  | filler  // A word such as "the", which changes nothing.
+  | separator
+  | unsupported  // It bears on the time in a way that the page can't follow.
+  | vague        // The same beside a date or a time, but harmless in a title.
+  | word
+
+// Amharic is listed as `romanize` spells it.
+const keywords: List<(Kind, Text)> = [
+  (:era(:ethiopian), "ec ethiopian ityopya iia"),
+  (:era(:gregorian), "gc gregorian european iea"),
+  (:counting(:local), "local lt habesha"),
+  (:counting(:international), "international intl eat ferenj ferenji"),
+  (:half(:am), "am"),
+  (:half(:pm), "pm"),
+  (:part(:morning), "morning mornings tewat tewatu twat twatu tiwat tiwatu refad refadu"),
+  (:part(:afternoon), "afternoon afternoons keseat"),
+  (:part(:daytime), "daytime kenu"),
+  (:part(:evening), "evening evenings mata mataw mishit mishtu"),
+  (:part(:night), "night lelit lelitu"),
+  (:oclock, "oclock time seat"),
+  (:hours, "hour hours hr hrs seatat"),
+  (:every, "every each beye zewetr"),
+  (:other, "other"),
+  (:weekly, "weekly samintawi"),
+  (:fortnightly, "fortnightly alternate"),
+  (:week, "week samint samintu"),
+  (:weeks, "weeks wks samintat"),
+  (:times, "x times gize"),
+  (:starting, "from starting beginning ke"),
+  (:lasting, "for le"),
+  (:until, "until untill till til through thru ending iske eske"),
+  (:to, "to"),
+  (:filler, "a and at in of on the up calendar be ina na ken jemro behwala akotater"),
+  (:unsupported, "daily monthly biweekly except excluding today tomorrow noon midnight besteker"),
+  (:vague, "or not but before after half quarter past day days weym tekul rub"),
+]
+
+// The usual spellings besides those in names.stet, in the calendar's order.
+const other_ethiopian_months: List<Text> = [
+  "meskerm maskaram",
+  "tikimit tikemt tekemt tiqimt",
+  "hedar",
+  "tahisas tahesas tahsass",
+  "ter tirr",
+  "yakatit",
+  "magabit",
+  "miazia miyazia miaziya miyaziya",
+  "genbot",
+  "senie",
+  "hamlie",
+  "nehasse nehasie",
+  "pagumen pagumie pwagme pwagume",
+]
+
+const other_weekdays: List<Text> = [
+  "senyo", "tues maksenyo", "weds irob erob", "thur thurs", "", "qidame", "ehud",
+]
+
+const vocabulary = build_vocabulary()
+
+fn build_vocabulary() -> Map<Text, Kind> {
+  var entries = keywords
+  for at, name in names.ethiopian_months {
+    entries.push((:month(:ethiopian, at + 1), "{spellings(name)} {other_ethiopian_months[at]}"))
+  }
+
+  for at, name in names.gregorian_months {
+    entries.push((:month(:gregorian, at + 1), "{spellings(name)} {name.english.first_chars(3)}"))
+  }
+
+  entries.push((:month(:gregorian, 9), "sept"))
+  for at, day in Weekday.all {
+    name = names.weekday(day)
+    entries.push(
+      (:weekday(day), "{spellings(name)} {name.english.first_chars(3)} {other_weekdays[at]}")
+    )
+    entries.push((:weekdays(day), "{name.english}s"))
+  }
+
+  var kinds = Map<Text, Kind>()
+  for (kind, words) in entries {
+    for word in words.words() { kinds[word.lower_ascii()] = kind }
+  }
+
+  kinds
+}
+
+fn spellings(name: names.Phrase) -> Text { "{name.english} {romanize(name.amharic)}" }
+
+// Case, dots and apostrophes are ignored. Returns none for an ordinary word.
+pub fn look_up(word: Str) -> Kind? {
+  letters = word.replace(".", "").replace("/", "").replace("'", "").replace("’", "")
+
+  // ዓ.ም. is the Ethiopian era, and would otherwise be spelled like "am".
+  if letters == "ዓም" { return :era(:ethiopian) }
+  vocabulary.get(romanize(letters).lower_ascii())
+}
