@@ -1,0 +1,49 @@
+import ./calendar { gregorian }
+import ./helpers { day_at }
+
+const today = day_at("2027-01-08")
+const tir_3 = WrittenDate { day: 3, month: 5, calendar: :ethiopian }
+
+fn meanings(first: WrittenDate) -> List<Text> {
+  WrittenDates { first }.readings(today).map(it => "{gregorian(it.meaning.first)}")
+}
+
+test "figures with no year can be in either calendar" {
+  expect meanings(WrittenDate { day: 3, month: 5 }) == ["2027-01-11", "2027-05-03"]
+}
+
+test "a year, a thirteenth month or a thirty-first day shows which calendar it is" {
+  expect meanings(WrittenDate { day: 3, month: 5, year: 2019 }) == ["2027-01-11"]
+  expect meanings(WrittenDate { day: 3, month: 5, year: 2027 }) == ["2027-05-03"]
+  expect meanings(WrittenDate { day: 6, month: 13 }) == ["2027-09-11"]
+  expect meanings(WrittenDate { day: 31, month: 1 }) == ["2027-01-31"]
+}
+
+test "a weekday rules out the readings that miss it" {
+  expect meanings(WrittenDate { day: 3, month: 6, weekdays: [:wednesday] }) == ["2027-02-10"]
+  expect meanings(WrittenDate { ..tir_3, weekdays: [:friday] }) fails DateFault.wrong_weekday(_)
+}
+
+test "a date with no year is at most ninety days ago" {
+  expect meanings(WrittenDate { day: 10, month: 10, calendar: :gregorian }) == ["2026-10-10"]
+  expect meanings(WrittenDate { day: 9, month: 10, calendar: :gregorian }) == ["2027-10-09"]
+  expect meanings(WrittenDate {
+    day: 29,
+    month: 2,
+    calendar: :gregorian,
+  }) fails DateFault.no_such_date
+}
+
+test "a date that's given twice has to agree with itself" {
+  agreeing = WrittenDates { first: tir_3, restated: WrittenDate { day: 11, month: 1 } }
+  differing = WrittenDates { first: tir_3, restated: WrittenDate { day: 12, month: 1 } }
+  expect agreeing.readings(today).size == 1
+  expect differing.readings(today) fails DateFault.two_dates
+}
+
+test "the last date takes the first one's calendar, and can't come before it" {
+  forwards = WrittenDates { first: tir_3, last: WrittenDate { day: 1, month: 6 } }
+  backwards = WrittenDates { first: tir_3, last: WrittenDate { day: 2, month: 5 } }
+  expect forwards.readings(today).map(it => it.meaning.last) == [day_at("2027-02-08")]
+  expect backwards.readings(today) fails DateFault.backwards
+}
