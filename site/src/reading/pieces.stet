@@ -1,0 +1,167 @@
+// Recognizes the runs of tokens that give a date, some hours or a repeat.
+import ../rules/calendar { Calendar, Weekday }
+import ../rules/dates { WrittenDate }
+import ../rules/hours { Counting, DayPart, WrittenHour, WrittenHours, WrittenTime }
+import ../rules/repeats { Interval, Length }
+import ./vocabulary { Kind }
+
+pub type Piece =
+  | date(WrittenDate)
+  | starting(WrittenDate)
+  | until(WrittenDate)
+  | era(Calendar)
+  | weekdays(List<Weekday>)
+  | hours(WrittenHours)
+  | part(DayPart)
+  | counting(Counting)
+  | repeat(Interval)
+  | every(Weekday)
+  | length(Length)
+
+// A piece, and the tokens that follow it.
+pub data Found { piece: Piece, rest: [Kind] }
+
+pub fn first_piece(kinds: [Kind]) -> Found? {
+  date_piece(kinds) else hours_piece(kinds) else repeat_piece(kinds) else marker_piece(kinds)
+}
+
+fn found(take piece: Piece, rest: [Kind]) -> Found { Found { piece, rest } }
+
+fn skip(kinds: [Kind], is_skipped: fn(Kind) -> Bool) -> [Kind] {
+  kinds[(kinds.find_where(it => not is_skipped(it)) else kinds.size)..]
+}
+
+fn date_piece(kinds: [Kind]) -> Found? {
+  lead = try kinds.first()
+  if lead is not :starting | :until | :to {
+    (date, rest) = try date_at(kinds)
+    return found(:date(date), rest)
+  }
+
+  // The weekday in "until Friday 26 March" describes that date, and isn't one to repeat on.
+  after_lead = skip(kinds[1..], it => it is :filler | :starting)
+  (date, rest) = try date_at(skip(after_lead, it => it is :weekday(_) | :filler | :separator))
+  weekdays: List<Weekday> = if after_lead is [:weekday(day), ..] { [day] } else { [] }
+  described = WrittenDate { ..date, weekdays }
+  found(if lead is :starting { :starting(described) } else { :until(described) }, rest)
+}
+
+fn date_at(kinds: [Kind]) -> (WrittenDate, [Kind])? {
+  var (date, rest) = try day_and_month(kinds)
+  after_comma = skip(rest, it => it is :filler | :separator)
+  if date.year is none and after_comma is [:number(year), ..] and year >= 1000 {
+    date.year = year
+    rest = after_comma[1..]
+  }
+
+  if marker_piece(rest) is some(marker)
+      and marker.piece is :era(era)
+      and (date.calendar else era) == era {
+    date.calendar = era
+    rest = marker.rest
+  }
+
+  (date, rest)
+}
+
+fn day_and_month(kinds: [Kind]) -> (WrittenDate, [Kind])? {
+  match kinds {
+    [:figures(figures), ..] => (try date_in_figures(figures), kinds[1..])
+    [:month(calendar, month), :number(day), ..] | [:number(day), :month(calendar, month), ..] =>
+      (WrittenDate { day, month, calendar }, kinds[2..])
+    [:number(day), :filler, :month(calendar, month), ..] =>
+      (WrittenDate { day, month, calendar }, kinds[3..])
+    [:month(calendar, month), :figures([day, year]), ..] =>
+      (WrittenDate { day, month, calendar, year: full_year(year) }, kinds[2..])
+    [:number(day), :dash, :month(calendar, month), :dash, :number(year), ..] =>
+      (WrittenDate { day, month, calendar, year: full_year(year) }, kinds[5..])
+    else => none
+  }
+}
+
+// The day comes before the month, as it does in Ethiopia, unless the year comes first.
+fn date_in_figures(figures: [vocabulary.Number]) -> WrittenDate? {
+  match figures {
+    [day, month] => WrittenDate { day, month }
+    [year, month, day] if year >= 1000 => WrittenDate { day, month, year }
+    [day, month, year] => WrittenDate { day, month, year: full_year(year) }
+    else => none
+  }
+}
+
+fn full_year(year: Int) -> Int {
+  if year < 100 { 2000 + year } else { year }
+}
+
+fn hours_piece(kinds: [Kind]) -> Found? {
+  (from, after_from) = try time_at(kinds)
+  link = skip(after_from, is_beside_a_time)
+  if link is [:lasting, :number(count), :hours | :oclock, ..] and 1 <= count < 12 {
+    to = WrittenTime { hour: (from.hour + count + 11) % 12 + 1, minute: from.minute }
+    return hours_up_to(link[3..], kinds, from, to)
+  }
+
+  if link is not [:dash | :to | :until, ..] { return none }
+  (to, rest) = try time_at(skip(link[1..], is_beside_a_time))
+  hours_up_to(rest, kinds, from, to)
+}
+
+fn is_beside_a_time(kind: Kind) -> Bool { kind is :oclock | :filler | :part(_) }
+
+fn hours_up_to(rest: [Kind], kinds: [Kind], from: WrittenTime, to: WrittenTime) -> Found {
+  parts = kinds[..kinds.size - rest.size].filter_map(it => if it is :part(part) {
+    some(part)
+  } else {
+    none
+  })
+
+  found(:hours(WrittenHours { from, to, parts }), skip(rest, it => it is :oclock | :hours))
+}
+
+fn time_at(kinds: [Kind]) -> (WrittenTime, [Kind])? {
+  time = match kinds {
+    [:time(written), ..] => written
+    [:number(hour), ..] => WrittenTime { hour: try WrittenHour.of(hour) }
+    else => return none
+  }
+
+  if kinds is [_, :half(half), ..] {
+    (WrittenTime { ..time, half }, kinds[2..])
+  } else {
+    (time, kinds[1..])
+  }
+}
+
+fn repeat_piece(kinds: [Kind]) -> Found? {
+  match kinds {
+    [:weekdays(day), ..] => found(:every(day), kinds[1..])
+    [:weekly, ..] | [:every, :weekday(_) | :weekdays(_), ..] => found(:repeat(1), kinds[1..])
+    [:every, :week, ..] => found(:repeat(1), kinds[2..])
+    [:every, :other, :week, ..] => found(:repeat(2), kinds[3..])
+    [:every, :other, :weekday(_), ..] | [:fortnightly, :weeks, ..] => found(:repeat(2), kinds[2..])
+    [:fortnightly, ..] => found(:repeat(2), kinds[1..])
+    [:every, :number(count), :weeks | :week, ..] if count >= 1 => found(:repeat(count), kinds[3..])
+    [:lasting, :number(count), :weeks | :week, ..] if count >= 1 =>
+      found(:length(:weeks(count)), kinds[3..])
+    [:number(count), :weeks, ..] if count >= 1 => found(:length(:weeks(count)), kinds[2..])
+    [:number(count), :times, ..] | [:times, :number(count), ..] if count >= 1 =>
+      found(:length(:times(count)), kinds[2..])
+    else => none
+  }
+}
+
+fn marker_piece(kinds: [Kind]) -> Found? {
+  match kinds {
+    [:weekday(first), :dash | :to | :until, :weekday(last), ..]
+      if Int(first) < Int(last) and date_piece(kinds[1..]) is none =>
+        found(:weekdays(Weekday.all[Int(first)..=Int(last)]), kinds[3..])
+    [:weekday(day), ..] => found(:weekdays([day]), kinds[1..])
+    [:era(:ethiopian), :oclock, ..] => found(:counting(:local), kinds[2..])
+    [:era(:gregorian), :oclock, ..] => found(:counting(:international), kinds[2..])
+    [:era(era), ..] => found(:era(era), kinds[1..])
+    [:counting(counting), ..] =>
+      found(:counting(counting), skip(kinds[1..], it => it is :oclock | :hours))
+    [:part(part), ..] => found(:part(part), kinds[1..])
+    else => none
+  }
+}
