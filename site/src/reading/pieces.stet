@@ -133,6 +133,10 @@ fn time_at(kinds: [Kind]) -> (WrittenTime, [Kind])? {
 }
 
 fn repeat_piece(kinds: [Kind]) -> Found? {
+  if kinds is [:until, ..] and skip(kinds[1..], it => it is :filler) is [:term, ..] {
+    return found(:length(:rest_of_term), skip(kinds[1..], it => it is :filler | :term))
+  }
+
   match kinds {
     [:weekdays(day), ..] => found(:every(day), kinds[1..])
     [:weekly, ..] | [:every, :weekday(_) | :weekdays(_), ..] => found(:repeat(1), kinds[1..])

@@ -26,6 +26,7 @@ pub type Kind =
   | week
   | weeks
   | times
+  | term
   | starting
   | lasting
   | until
@@ -59,13 +60,14 @@ const keywords: List<(Kind, Text)> = [
   (:week, "week samint samintu"),
   (:weeks, "weeks wks samintat"),
   (:times, "x times gize"),
+  (:term, "end term semester"),
   (:starting, "from starting beginning ke"),
   (:lasting, "for le"),
   (:until, "until untill till til through thru ending iske eske"),
   (:to, "to"),
-  (:filler, "a and at in of on the up calendar be ina na ken jemro behwala akotater"),
-  (:unsupported, "daily monthly biweekly except excluding today tomorrow noon midnight besteker"),
-  (:vague, "or not but before after half quarter past day days weym tekul rub"),
+  (:filler, "and at in of on the up calendar be ina na ken jemro behwala akotater"),
+  (:unsupported, "daily monthly biweekly twice except today tomorrow noon midnight besteker"),
+  (:vague, "or not but excluding before after half quarter past day days weym tekul rub"),
 ]
 
 // The usual spellings besides those in names.stet, in the calendar's order.

@@ -9,7 +9,7 @@ pub DayRange is Json
 // 1 is every week, and 2 is every other week.
 pub type Interval = Int where it >= 1
 
-pub type Length = weeks(Int) | times(Int)
+pub type Length = weeks(Int) | times(Int) | rest_of_term
 
 pub fn weekly(range: DayRange, weekdays: [Weekday], interval: Interval) -> List<Day> {
   claim every day: Day {

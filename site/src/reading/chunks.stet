@@ -1,0 +1,143 @@
+// Sorts every token of a line into a piece of the schedule, plain text, or something stray. A stray
+// might change when the session is, so it makes the request unclear and is never just skipped.
+import ./pieces { Piece, first_piece }
+import ./tokens { Token, joined, tokenize }
+import ./vocabulary { Kind }
+
+// A `label` is the department, or a part of the title.
+pub type Meaning = piece(Piece) | label | stray | nothing
+
+// `text` includes any space before it.
+pub data Chunk { text: Text, meaning: Meaning }
+
+// Either one piece, or all the tokens between two.
+data Run { tokens: List<Token>, piece: Piece? = none }
+
+pub fn chunks(line: Str) -> List<Chunk> {
+  var all = List<Chunk>(), clause = List<Run>()
+  for run in runs(with_plain_heading(tokenize(line))) {
+    if run.ends_clause() {
+      all.append(clause_chunks(replace(edit clause, [])))
+      all.push(chunk(run.tokens, :nothing))
+    } else {
+      clause.push(run)
+    }
+  }
+
+  all.append(clause_chunks(clause))
+  all.filter(it => not it.text.is_empty())
+}
+
+fn chunk(tokens: [Token], meaning: Meaning) -> Chunk { Chunk { text: joined(tokens), meaning } }
+
+// What comes before the first colon is a department's name, even if that's "EC".
+fn with_plain_heading(take tokens: List<Token>) -> List<Token> {
+  end = tokens.find_where(
+    it => it.kind is :separator | :number(_) | :time(_) | :figures(_) | :weekday(_) | :weekdays(_)
+  ) else return tokens
+  if tokens[end].text is ":" | "፦" {
+    for at in 0..end { tokens[at].kind = :word }
+  }
+
+  tokens
+}
+
+fn runs(tokens: [Token]) -> List<Run> {
+  var kinds = tokens.map(it => it.kind), found = List<Run>(), at = 0
+  while at < tokens.size {
+    // A dash between two dates means "until".
+    if kinds[at] == :dash and found.last()?.piece is some(:date(_) | :starting(_)) {
+      kinds[at] = :to
+    }
+
+    if first_piece(kinds[at..]) is some(next) {
+      end = tokens.size - next.rest.size
+      found.push(Run { tokens: tokens[at..end], piece: next.piece })
+      at = end
+    } else {
+      add_leftover(edit found, tokens[at])
+      at += 1
+    }
+  }
+
+  found
+}
+
+fn add_leftover(edit found: List<Run>, token: Token) {
+  alone = Run { tokens: [token] }
+  if found.last() is some(last)
+      and last.piece is none
+      and not last.ends_clause()
+      and not alone.ends_clause() {
+    found[found.size - 1].tokens.push(token)
+  } else {
+    found.push(alone)
+  }
+}
+
+fn Run.ends_clause(self) -> Bool {
+  @tokens is [token] and (token.kind == :separator or (token.kind == :dash and token.follows_space))
+}
+
+fn clause_chunks(clause: [Run]) -> List<Chunk> {
+  tokens = clause.flat_map(run => run.tokens)
+
+  // In "International trade" or "Year 2 evening class", no word is about the schedule.
+  if has_word(tokens)
+      and clause.all(
+        run => run.piece is none | some(:era(_) | :counting(_) | :part(_) | :weekdays(_))
+      ) {
+    return [
+      chunk(tokens, if tokens.any(it => is_never_a_label(it.kind)) { :stray } else { :label }),
+    ]
+  }
+
+  var found = List<Chunk>()
+  for at, run in clause {
+    match run.piece {
+      some(piece) => found.push(chunk(run.tokens, :piece(piece)))
+      none => found.append(
+        leftover_chunks(run.tokens, clause.get(at - 1)?.piece, clause.get(at + 1)?.piece)
+      )
+    }
+  }
+
+  found
+}
+
+fn leftover_chunks(tokens: [Token], before: Piece?, after: Piece?) -> List<Chunk> {
+  start = tokens.find_where(it => not is_link(it.kind)) else return [chunk(tokens, :nothing)]
+  end = (tokens.find_last_where(it => not is_link(it.kind)) else start) + 1
+  core = tokens[start..end]
+  meaning: Meaning = if is_label_between(core, before, after) { :label } else { :stray }
+  [chunk(tokens[..start], :nothing), chunk(core, meaning), chunk(tokens[end..], :nothing)]
+}
+
+// Text that shares a clause with the schedule is more likely to be a part of it.
+fn is_label_between(tokens: [Token], before: Piece?, after: Piece?) -> Bool {
+  if tokens.any(it => is_never_a_label(it.kind) or it.kind is :vague | :week) { return false }
+  match before {
+    none => has_word(tokens)
+    some(:era(_) | :counting(_)) => false  // "2-4 International trade"
+    // "weekly upto Tir 30"
+    some(:repeat(_) | :every(_) | :weekdays(_)) if after is some(:date(_)) => false
+    else => tokens[0].kind == :word  // Not "Tir 3 and 5 exam"
+  }
+}
+
+fn has_word(tokens: [Token]) -> Bool { tokens.any(it => it.kind == :word) }
+
+fn is_link(kind: Kind) -> Bool {
+  kind is :filler | :dash | :starting | :lasting | :to | :oclock
+}
+
+fn is_never_a_label(kind: Kind) -> Bool {
+  kind is :time(_)
+    | :figures(_)
+    | :month(_, _)
+    | :weekday(_)
+    | :every
+    | :until
+    | :weeks
+    | :unsupported
+}

@@ -1,0 +1,43 @@
+fn texts(line: Str, meaning: Meaning) -> List<Text> {
+  chunks(line).filter(it => it.meaning == meaning).map(it => Text(it.text.trim()))
+}
+
+test "labels are found with commas, dashes, tabs or nothing between the parts" {
+  line = each(
+    "Physics: Optics lab, Tir 3, 2-4",
+    "Physics - Optics lab - Tir 3 - 2:00 - 4:00",
+    "Physics\tOptics lab\tTir 3\t2-4",
+    "Physics on Tir 3 from 2 to 4 for Optics lab",
+  )
+  expect texts(line, :label) == ["Physics", "Optics lab"]
+  expect texts(line, :stray) == []
+}
+
+test "a title may have numbers, and words that could be about time" {
+  title = each(
+    "Year 2 evening class",
+    "International trade",
+    "Ethiopian history",
+    "40 students",
+    "Past papers",
+    "\"Units 1-2\"",
+  )
+  expect texts("EC: Tir 3, 2-4, {title}", :label) == ["EC", title]
+}
+
+test "what might change the schedule is never taken for a title" {
+  expect texts("Law: Tir 3-5 exam, 2-4", :stray) == ["5 exam"]
+  expect texts("Law: Tir 3 and 5, 2-4", :stray) == ["5"]
+  expect texts("Law: Mondays, 2-4, except holidays", :stray) == ["except holidays"]
+  expect texts("Law: every Monday or Friday, 2-4", :stray) == ["or"]
+  expect texts("Law: every Monday, 2-4, never on Friday", :stray) == ["never on Friday"]
+  expect texts("Law: Mondays upto Tir 30, 2-4", :stray) == ["upto"]
+  expect texts("Law: Tir 3, half past 2 to 4", :stray) == ["half past"]
+  expect texts("Law: ጥር 3፣ ከ2 እስከ 4 ተኩል", :stray) == ["ተኩል"]
+  expect texts("Law: Tir 3 2-4 International trade", :stray) == ["trade"]
+}
+
+test "the chunks spell out the line" {
+  line = "Law: moot court (Year 2), from Tir 3 - Tir 30, weekly 2:00–4:00 or so."
+  expect chunks(line).map(it => it.text).join("") == line
+}
