@@ -105,7 +105,7 @@ fn clause_chunks(clause: [Run]) -> List<Chunk> {
   found
 }
 
-fn leftover_chunks(tokens: [Token], before: Piece?, after: Piece?) -> List<Chunk> {
+fn leftover_chunks(tokens: [Token], before: read Piece?, after: read Piece?) -> List<Chunk> {
   start = tokens.find_where(it => not is_link(it.kind)) else return [chunk(tokens, :nothing)]
   end = (tokens.find_last_where(it => not is_link(it.kind)) else start) + 1
   core = tokens[start..end]
@@ -114,7 +114,7 @@ fn leftover_chunks(tokens: [Token], before: Piece?, after: Piece?) -> List<Chunk
 }
 
 // Text that shares a clause with the schedule is more likely to be a part of it.
-fn is_label_between(tokens: [Token], before: Piece?, after: Piece?) -> Bool {
+fn is_label_between(tokens: [Token], before: read Piece?, after: read Piece?) -> Bool {
   if tokens.any(it => is_never_a_label(it.kind) or it.kind is :vague | :week) { return false }
   match before {
     none => has_word(tokens)

@@ -88,7 +88,7 @@ pub fn WrittenDates.readings(self, pasted_on: Day) -> List<DateReading> {
 }
 
 // The calendars' years are seven or eight apart, so a written year is recent in one at most.
-fn WrittenDates.likely_calendars(self, pasted_on: Day) -> List<Calendar> {
+pub fn WrittenDates.likely_calendars(self, pasted_on: Day) -> List<Calendar> {
   year = @first?.year else @last?.year else return @calendars()
   likely = @calendars().filter(system => (year - system.year_of(pasted_on)).abs() <= 2)
   if likely.is_empty() { @calendars() } else { likely }

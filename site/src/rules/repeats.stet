@@ -6,10 +6,13 @@ import ./calendar { Day, Weekday, weekday }
 pub data DayRange { first: Day, last: Day }
 pub DayRange is Json
 
-// 1 is every week, and 2 is every other week.
-pub type Interval = Int where it >= 1
+// A request's numbers have four digits at most.
+pub type Count = Int where 1 <= it <= 9999
 
-pub type Length = weeks(Int) | times(Int) | rest_of_term
+// 1 is every week, and 2 is every other week.
+pub type Interval = Count
+
+pub type Length = weeks(Count) | times(Count) | rest_of_term
 
 pub fn weekly(range: DayRange, weekdays: [Weekday], interval: Interval) -> List<Day> {
   claim every day: Day {

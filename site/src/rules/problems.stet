@@ -1,0 +1,19 @@
+// The reasons that a request has to be corrected before it can be booked.
+import ./dates { DateFault }
+import ./hours { Span }
+
+pub type Problem =
+  | stray(Text)
+  | no_department
+  | no_date
+  | no_hours
+  | two_hours
+  | two_repeats
+  | mixed_calendars
+  | not_said_to_repeat
+  | date(DateFault)
+  | senseless_hours
+  | closed(List<Span>)
+  | after_term
+  | no_days
+  | too_long

@@ -1,0 +1,143 @@
+// The three stages that turn a request into sessions: read its dates, convert its hours, and expand
+// its repeat.
+import json { Json }
+import ./calendar { Calendar, Day, Weekday, weekday }
+import ./clashes { Session }
+import ./dates { WrittenDates, is_plausible }
+import ./decision { Decision, Reading, decide, doubted }
+import ./hours { Counting, Span, WrittenHours }
+import ./problems { Problem }
+import ./repeats { DayRange, Interval, Length, weekly }
+
+const longest_repeat_in_days = 366
+
+// With no `weekdays`, it's on the first date's. With no `length`, it runs to the last date.
+pub data Repeat { interval: Interval, weekdays: List<Weekday>, length: Length? }
+
+// What a request asks for, as it's written.
+pub data Wanted { dates: WrittenDates, hours: WrittenHours, repeat: Repeat? = none }
+
+pub data Conventions { calendar: Calendar? = none, counting: Counting? = none }
+pub Conventions is Json
+
+// What the attendant has chosen for one request.
+pub data Answers { dates: DayRange? = none, hours: Span? = none }
+pub Answers is Json
+
+// Everything besides its words that bears on a request.
+pub data Context {
+  opening: Span,
+  term_end: Day,
+  pasted_on: Day,
+  conventions: Conventions,
+  answers: Answers,
+}
+
+pub type DateDecision = Decision<Calendar, DayRange>
+pub type HoursDecision = Decision<Counting, Span>
+pub type HoursReading = Reading<Counting, Span>
+
+// `days` is empty until the dates are settled.
+pub data Stages { dates: DateDecision, hours: HoursDecision, days: List<Day> }
+
+// Fails with a Problem.
+pub fn run_stages(wanted: Wanted, context: Context) -> Stages {
+  dates = read_dates(wanted.dates, context)
+  hours = convert_hours(wanted.hours, context)
+  if hours is :nothing_fits {
+    spans =
+      hours_readings(wanted.hours, context.opening).map(it => it.meaning).sorted_by(it => it.from)
+    fail if spans.is_empty() { Problem.senseless_hours } else { Problem.closed(spans) }
+  }
+
+  :settled(reading, _) = dates else return Stages { dates, hours, days: [] }
+  Stages { days: expand(wanted.repeat, reading.meaning, context.term_end), dates, hours }
+}
+
+pub fn Stages.sessions(self, request: Int) -> List<Session> {
+  :settled(reading, _) = @hours else return []
+  @days.map(day => Session { request, day, span: reading.meaning })
+}
+
+// When no convention is set and both readings of a time fall within opening hours, the attendant
+// must choose. Both are offered, and until then nothing is booked.
+pub proof fn the_attendant_must_choose(
+  wanted: Wanted,
+  context: Context,
+  local: Span,
+  international: Span,
+) {
+  require context.conventions.counting is none and context.answers.hours is none
+  require wanted.hours.can_mean(local, :local) and local.is_within(context.opening)
+  require wanted.hours.can_mean(international, :international)
+    and international.is_within(context.opening)
+  claim convert_hours(wanted.hours, context) is :ask(options)
+    and options.any(it => it.meaning == local)
+    and options.any(it => it.meaning == international)
+}
+
+fn read_dates(written: WrittenDates, context: Context) -> DateDecision {
+  readings = written.readings(context.pasted_on) catch fault { fail Problem.date(fault) }
+  decision = decide(readings, context.conventions.calendar, context.answers.dates)
+  :settled(reading, _) = decision else return decision
+
+  // Figures that make sense only in the calendar that this department doesn't use may be a slip.
+  is_unusual = context.conventions.calendar is some(usual)
+    and usual != reading.system
+    and written.likely_calendars(context.pasted_on).has(usual)
+  if is_unusual or not is_plausible(reading.meaning.first, context.pasted_on) {
+    doubted(decision)
+  } else {
+    decision
+  }
+}
+
+fn hours_readings(written: WrittenHours, opening: Span) -> List<HoursReading> {
+  readings_in(:local, written, opening) + readings_in(:international, written, opening)
+}
+
+fn readings_in(system: Counting, written: WrittenHours, opening: Span) -> List<HoursReading> {
+  written.meanings(system)
+    .map(span => HoursReading { system, meaning: span, fits: span.is_within(opening) })
+}
+
+fn convert_hours(written: WrittenHours, context: Context) -> HoursDecision {
+  claim if result is :settled(reading, _) {
+    reading.meaning.is_within(context.opening) and written.can_mean(reading.meaning, reading.system)
+  }
+
+  readings = hours_readings(written, context.opening)
+  decision = decide(readings, context.conventions.counting, context.answers.hours)
+
+  // Some people write "7 pm" for 13:00, but more mean 19:00 and don't know that the room is closed.
+  says_am_or_pm = written.from.half is not none or written.to.half is not none
+  if says_am_or_pm and decision is :settled(reading, :only_fit) and reading.system == :local {
+    return doubted(decision)
+  }
+
+  decision
+}
+
+fn expand(repeat: Repeat?, range: DayRange, term_end: Day) -> List<Day> {
+  rule = repeat else return [range.first]
+  weekdays: List<Weekday> = if rule.weekdays.is_empty() {
+    [weekday(range.first)]
+  } else {
+    rule.weekdays
+  }
+
+  length_in_days = match rule.length {
+    none => range.last - range.first + 1
+    some(:weeks(count)) => 7 * count
+    some(:times(count)) => 7 * rule.interval * count.ceil_div(Set.of(weekdays).size)
+    some(:rest_of_term) if term_end < range.first => fail Problem.after_term
+    some(:rest_of_term) => term_end - range.first + 1
+  }
+
+  if length_in_days > longest_repeat_in_days { fail Problem.too_long }
+  last = Day.of(range.first + length_in_days - 1) else fail Problem.too_long
+  var days = weekly(DayRange { first: range.first, last }, weekdays, rule.interval)
+  if rule.length is some(:times(count)) { days.truncate(count) }
+  if days.is_empty() { fail Problem.no_days }
+  days
+}

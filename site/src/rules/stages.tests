@@ -1,0 +1,78 @@
+import ./calendar { gregorian }
+import ./dates { WrittenDate }
+import ./helpers { day_at, span }
+import ./hours { WrittenTime }
+
+const plain = Context {
+  opening: span(8, 18),
+  term_end: day_at("2027-02-01"),
+  pasted_on: day_at("2027-01-08"),
+  conventions: Conventions {},
+  answers: Answers {},
+}
+
+const two_to_four = WrittenHours { from: WrittenTime { hour: 2 }, to: WrittenTime { hour: 4 } }
+const tir_3 = WrittenDates { first: WrittenDate { day: 3, month: 5, calendar: :ethiopian } }
+const once = Wanted { dates: tir_3, hours: two_to_four }
+
+fn booked_hours(wanted: Wanted, context: Context) -> List<Span> {
+  run_stages(wanted, context).sessions(1).map(it => it.span)
+}
+
+fn days_of_month(repeat: Repeat, context: Context = plain) -> List<Int> {
+  run_stages(Wanted { ..once, repeat }, context).days.map(day => Int(gregorian(day).day))
+}
+
+test "two to four is booked only once something says which it is" {
+  expect booked_hours(once, plain) == []
+  expect booked_hours(once, Context { ..plain, conventions: Conventions { counting: :local } })
+    == [span(8, 10)]
+  expect booked_hours(once, Context { ..plain, answers: Answers { hours: span(14, 16) } })
+    == [span(14, 16)]
+}
+
+test "a session may begin as the room opens, and end as it closes" {
+  expect booked_hours(once, Context { ..plain, opening: span(8, 16) }) == []
+  expect booked_hours(once, Context { ..plain, opening: span(8, 15) }) == [span(8, 10)]
+  expect booked_hours(once, Context { ..plain, opening: span(9, 16) }) == [span(14, 16)]
+  expect booked_hours(once, Context { ..plain, opening: span(9, 15) }) fails Problem.closed(_)
+}
+
+test "2 am is offered as 08:00, but not assumed to be" {
+  var wanted = once
+  wanted.hours.from.half = :am
+  expect run_stages(wanted, plain).hours is :ask([only]) and only.meaning == span(8, 10)
+}
+
+test "a distant date, or figures that only fit the other calendar, have to be confirmed" {
+  ethiopian = Context { ..plain, conventions: Conventions { calendar: :ethiopian } }
+  distant = WrittenDates {
+    first: WrittenDate { day: 3, month: 5, year: 2027, calendar: :ethiopian },
+  }
+
+  thirty_first = WrittenDates { first: WrittenDate { day: 31, month: 1 } }
+  with_year = WrittenDates { first: WrittenDate { day: 31, month: 1, year: 2027 } }
+  expect read_dates(distant, plain) is :ask([_])
+  expect read_dates(thirty_first, plain) is :settled(_, _)
+  expect read_dates(thirty_first, ethiopian) is :ask([_])
+  expect read_dates(with_year, ethiopian) is :settled(_, _)
+}
+
+test "a repeat ends after its weeks, after its sessions, or with the term" {
+  twice_weekly = Repeat { interval: 1, weekdays: [:monday, :thursday], length: :weeks(2) }
+  expect days_of_month(twice_weekly) == [11, 14, 18, 21]
+  expect days_of_month(Repeat { ..twice_weekly, length: :times(3) }) == [11, 14, 18]
+  expect days_of_month(Repeat { ..twice_weekly, interval: 2, length: :times(3) }) == [11, 14, 25]
+  expect days_of_month(Repeat { interval: 1, weekdays: [], length: :rest_of_term })
+    == [11, 18, 25, 1]
+}
+
+test "a repeat can't outlast a year, or run to the end of a term that's over" {
+  endless = Repeat { interval: 1, weekdays: [], length: :rest_of_term }
+  expect days_of_month(Repeat { ..endless, length: :weeks(52) }).size == 52
+  expect days_of_month(Repeat { ..endless, length: :weeks(53) }) fails Problem.too_long
+  expect days_of_month(endless, Context {
+    ..plain,
+    term_end: day_at("2027-01-10"),
+  }) fails Problem.after_term
+}
