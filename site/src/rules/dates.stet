@@ -44,6 +44,8 @@ pub type DateReading = Reading<Calendar, DayRange>
 
 // One date that names its calendar speaks for the other.
 fn WrittenDates.calendars(self) -> List<Calendar> {
+  // "Every Monday" is the same in both.
+  if @first is none and @last is none { return [:gregorian] }
   named = @first?.calendar else @last?.calendar else return [:ethiopian, :gregorian]
   [named]
 }

@@ -1,0 +1,95 @@
+// The attendant's book, which is all that's saved. Sessions are always worked out afresh from it.
+import json { Json }
+import unicode
+import ./rules/calendar { Day, monday_of }
+import ./rules/hours { Span }
+import ./rules/stages { Answers, Conventions }
+
+const usual_weeks_in_a_term = 16
+
+// A date with no year is read from `pasted_on`, so that it doesn't move as time passes.
+pub data Request {
+  id: Int,
+  text: Text,
+  pasted_on: Day,
+  answers: Answers = Answers {},
+  canceled_days: List<Day> = [],
+  is_example: Bool = false,
+}
+
+pub Request is Json
+
+pub data Room { name: Text, opening: Span, term_end: Day }
+pub Room is Json
+
+// `conventions` is keyed by `name_key`. The latest paste is at the top of `requests`.
+pub data Book {
+  room: Room,
+  requests: List<Request> = [],
+  conventions: Map<Text, Conventions> = Map(),
+  next_id: Int = 1,
+}
+
+pub Book is Json
+
+pub fn Book.new(today: Day) -> Book {
+  opening = Span { from: 8 * 60, to: 18 * 60 }
+  term_end = monday_of(today) + 7 * usual_weeks_in_a_term - 1
+  Book { room: Room { name: "Computer Room", opening, term_end } }
+}
+
+// Case and spacing don't make a different department, or a different request.
+pub fn name_key(name: Str) -> Text { unicode.words(unicode.lower(name)).join(" ") }
+
+// Drops a bullet or a number such as "3." from the start of a line.
+fn without_list_marker(line: Str) -> Str {
+  (marker, rest) = unicode.split_prefix_where(line, c => not c.is_space())
+  is_numbered = marker.size > 1 and marker.trim_start_chars(ascii_set("0123456789")) is "." | ")"
+  if is_numbered or marker is "-" | "*" | "•" { unicode.trim(rest) } else { line }
+}
+
+pub data Pasted { added: Int, repeated: Int }
+
+// Adds a request for each line, unless the book has it already.
+pub fn Book.paste(edit self, text: Str, today: Day, is_example: Bool = false) -> ignorable Pasted {
+  lines = text.lines()
+    .map(line => without_list_marker(unicode.trim(line)))
+    .filter(line => not line.is_blank())
+  var known = Set.of(@requests.map(it => name_key(it.text))), fresh = List<Request>()
+  for line in lines {
+    if known.has(name_key(line)) { continue }
+    known.add(name_key(line))
+    fresh.push(Request { id: @next_id, text: line, pasted_on: today, is_example })
+    @next_id += 1
+  }
+
+  @requests = fresh + @requests
+  Pasted { added: fresh.size, repeated: lines.size - fresh.size }
+}
+
+// Does nothing if the request has gone, as it may have in another tab.
+pub fn Book.change_request(edit self, id: Int, change: fn(edit Request)) {
+  at = @requests.find_where(it => it.id == id) else return
+  change(edit @requests[at])
+}
+
+// Puts back requests that were removed, each at the position that it had.
+pub fn Book.restore(edit self, removed: [(Size, Request)]) {
+  for (position, request) in removed {
+    if @requests.any(it => it.id == request.id or name_key(it.text) == name_key(request.text)) {
+      continue
+    }
+
+    @requests.insert(min(position, @requests.size), request)
+  }
+}
+
+pub fn Book.remove(edit self, ids: [Int]) -> List<(Size, Request)> {
+  var removed = List<(Size, Request)>()
+  for position, request in @requests {
+    if ids.has(request.id) { removed.push((position, request)) }
+  }
+
+  @requests.retain(it => not ids.has(it.id))
+  removed
+}

@@ -1,0 +1,22 @@
+fn texts(book: Book) -> List<Text> { book.requests.map(it => "{it.id} {it.text}") }
+
+test "a paste skips blank lines, list markers and what's already there" {
+  var book = Book(0)
+  expect book.paste("1. Law: a\r\n\n • Law: b \n-\nLAW:  a", 0) == Pasted { added: 2, repeated: 1 }
+  expect book.paste("Law: b\n3 Tir, Law", 0) == Pasted { added: 1, repeated: 1 }
+  expect texts(book) == ["3 3 Tir, Law", "1 Law: a", "2 Law: b"]
+}
+
+test "removed requests go back where they were, unless they've been pasted again" {
+  var book = Book(0)
+  book.paste("a\nb\nc\nd", 0)
+  removed = book.remove([1, 3])
+  expect texts(book) == ["2 b", "4 d"]
+  book.restore(removed)
+  expect texts(book) == ["1 a", "2 b", "3 c", "4 d"]
+
+  again = book.remove([2])
+  book.paste("b", 0)
+  book.restore(again)
+  expect texts(book) == ["5 b", "1 a", "3 c", "4 d"]
+}

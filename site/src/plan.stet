@@ -1,0 +1,107 @@
+// What the whole book comes to: how each request was read, and the timetable that results.
+import ./book { Book, Request, name_key }
+import ./reading/chunks { Chunk, chunks }
+import ./reading/parse { labels, parse }
+import ./rules/clashes { Session, Timetable }
+import ./rules/problems { Problem }
+import ./rules/stages { Context, Conventions, Stages, Wanted, run_stages }
+
+pub type Outcome = unclear(Problem) | read(Wanted, Stages)
+
+pub data Entry {
+  request: Request,
+  chunks: List<Chunk>,
+  department: Text,
+  title: Text,
+  outcome: Outcome,
+}
+
+pub type Status = booked | to_choose | unclear
+
+pub fn Entry.status(self) -> Status {
+  match @outcome {
+    :unclear(_) => :unclear
+    :read(_, stages) if stages.dates is :settled(_, _) and stages.hours is :settled(_, _) => :booked
+    :read(_, _) => :to_choose
+  }
+}
+
+// This includes those that have been canceled.
+fn Entry.all_sessions(self) -> List<Session> {
+  :read(_, stages) = @outcome else return []
+  stages.sessions(@request.id)
+}
+
+pub fn Entry.sessions(self) -> List<Session> {
+  @all_sessions().filter(it => not @request.canceled_days.has(it.day))
+}
+
+pub fn Entry.canceled_sessions(self) -> List<Session> {
+  @all_sessions().filter(it => @request.canceled_days.has(it.day))
+}
+
+fn conventions_of(book: Book, department: Str) -> Conventions {
+  book.conventions.get(name_key(department)) else Conventions {}
+}
+
+fn outcome_of(line: [Chunk], context: Context) -> Outcome {
+  wanted = parse(line) catch problem { return :unclear(problem) }
+  stages = run_stages(wanted, context) catch problem { return :unclear(problem) }
+  :read(wanted, stages)
+}
+
+fn review(request: Request, book: Book) -> Entry {
+  line = chunks(request.text)
+  var title = labels(line)
+  department = if title.is_empty() { "" } else { title.remove(0) }
+  context = Context {
+    opening: book.room.opening,
+    term_end: book.room.term_end,
+    pasted_on: request.pasted_on,
+    conventions: conventions_of(book, department),
+    answers: request.answers,
+  }
+
+  Entry {
+    outcome: outcome_of(line, context),
+    request,
+    chunks: line,
+    department,
+    title: title.join(", "),
+  }
+}
+
+// `entries` is keyed by id, and is in the book's order.
+pub data Plan { entries: Map<Int, Entry>, timetable: Timetable }
+
+pub fn Plan.new(book: Book) -> Plan {
+  entries = book.requests.map(request => review(request, book))
+  timetable = Timetable(entries.flat_map(it => it.sessions()))
+  Plan { entries: Map.of(entries, it => (it.request.id, it)), timetable }
+}
+
+pub fn Plan.entry_of(self, session: Session) -> read Entry? {
+  from self
+
+  @entries.get(session.request)
+}
+
+pub fn Plan.clashing_sessions(self) -> Set<Session> {
+  Set.of(@timetable.clashes.flat_map(clash => [clash.earlier, clash.later]))
+}
+
+pub data Department { key key: Text, name: Text, conventions: Conventions, to_choose: Int = 0 }
+
+// A line that couldn't be read may be a greeting, so its first words aren't taken for a department.
+pub fn Plan.departments(self, book: Book) -> List<Department> {
+  var found = Map<Text, Department>()
+  for _, entry in @entries {
+    (key, conventions) = (name_key(entry.department), conventions_of(book, entry.department))
+    if entry.status() == :unclear and conventions == Conventions {} { continue }
+    edit department =
+      found.get_or_insert(key, Department { key, name: entry.department, conventions })
+    if entry.status() == :to_choose { department.to_choose += 1 }
+  }
+
+  found.values().sorted_by(it => it.key)
+}

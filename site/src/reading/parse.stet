@@ -1,0 +1,134 @@
+// Puts a line's chunks together into what it asks for.
+import ../rules/calendar { Calendar, Weekday }
+import ../rules/dates { WrittenDate, WrittenDates }
+import ../rules/hours { Counting, DayPart, WrittenHours }
+import ../rules/problems { Problem }
+import ../rules/repeats { Interval, Length }
+import ../rules/stages { Repeat, Wanted }
+import ./chunks { Chunk }
+
+// The first label is the department, and the others make up the title.
+pub fn labels(line: [Chunk]) -> List<Text> {
+  line.filter(it => it.meaning == :label).map(it => Text(it.text.trim()))
+}
+
+// Fails with a Problem.
+pub fn parse(line: [Chunk]) -> Wanted {
+  said = gather(line)
+  repeat = said.repeat()
+  wanted = Wanted { dates: said.written_dates(), hours: said.written_hours(), repeat }
+  if labels(line).is_empty() { fail Problem.no_department }
+  wanted
+}
+
+// All that a line says, before any of it is checked against the rest.
+data Said {
+  dates: List<WrittenDate> = [],
+  says_starting: Bool = false,
+  last_dates: List<WrittenDate> = [],
+  eras: List<Calendar> = [],
+  weekdays: List<Weekday> = [],
+  hours: List<WrittenHours> = [],
+  parts: List<DayPart> = [],
+  countings: List<Counting> = [],
+  intervals: List<Interval> = [],
+  says_plural_weekday: Bool = false,
+  lengths: List<Length> = [],
+}
+
+fn gather(line: [Chunk]) -> Said {
+  var said = Said {}
+  for chunk in line {
+    if chunk.meaning == :stray { fail Problem.stray(chunk.text.trim()) }
+    :piece(piece) = chunk.meaning else continue
+    match piece {
+      :date(date) => said.dates.push(date)
+      :starting(date) => {
+        said.dates.push(date)
+        said.says_starting = true
+      }
+      :until(date) => said.last_dates.push(date)
+      :era(era) => said.eras.push(era)
+      :weekdays(days) => said.weekdays.extend(days)
+      :hours(hours) => said.hours.push(hours)
+      :part(part) => said.parts.push(part)
+      :counting(counting) => said.countings.push(counting)
+      :repeat(interval) => said.intervals.push(interval)
+      :every(day) => {
+        said.weekdays.push(day)
+        said.says_plural_weekday = true
+      }
+      :length(length) => said.lengths.push(length)
+    }
+  }
+
+  said
+}
+
+// Saying a thing twice is fine, but saying two different things is a problem.
+fn agreed<T: Equal + Copy + Owned>(values: [T], problem: Problem) -> T? {
+  first = try values.first()
+  if values.any(it => it != first) { fail problem }
+  first
+}
+
+fn Said.repeats(self) -> Bool { @says_plural_weekday or not @intervals.is_empty() }
+
+fn Said.repeat(self) -> Repeat? {
+  length = agreed(@lengths, :two_repeats)
+  has_last_date = not @last_dates.is_empty()
+  if not @repeats() {
+    // "Tir 3 to Tir 7" might mean each day, or one day a week.
+    if length is not none or has_last_date or Set.of(@weekdays).size > 1 {
+      fail Problem.not_said_to_repeat
+    }
+
+    return none
+  }
+
+  if length is not none and has_last_date { fail Problem.two_repeats }
+  Repeat {
+    interval: agreed(@intervals, :two_repeats) else 1,
+    weekdays: @weekdays,
+    length: if has_last_date { none } else { length else :rest_of_term },
+  }
+}
+
+fn Said.written_dates(self) -> WrittenDates {
+  if @dates.size > 2 { fail Problem.date(:two_dates) }
+  if @dates.is_empty() and (@weekdays.is_empty() or not @repeats()) { fail Problem.no_date }
+
+  era = agreed(@eras, :mixed_calendars)
+  var dates = WrittenDates {
+    first: @dates.get(0),
+    restated: @dates.get(1),
+    last: agreed(@last_dates, :two_repeats),
+  }
+
+  // An era that stands apart, as እ.ኤ.አ. does before its date, is about the restated date if there's
+  // one.
+  if dates.restated is not none {
+    give_era(edit dates.restated, era)
+  } else {
+    give_era(edit dates.first, era)
+    give_era(edit dates.last, era)
+  }
+
+  // "Mondays from Tir 4" needn't start on a Monday, but "Monday Tir 4" has to be one.
+  is_only_a_start = @says_starting and @repeats()
+  if not is_only_a_start and edit dates.first is some(first) { first.weekdays.extend(@weekdays) }
+  dates
+}
+
+fn give_era(edit date: WrittenDate?, era: Calendar?) {
+  if era is none { return }
+  if edit date is some(written) {
+    if written.calendar is not none and written.calendar != era { fail Problem.mixed_calendars }
+    written.calendar = era
+  }
+}
+
+fn Said.written_hours(self) -> WrittenHours {
+  hours = agreed(@hours, :two_hours) else fail Problem.no_hours
+  WrittenHours { ..hours, parts: hours.parts + @parts, counting: agreed(@countings, :two_hours) }
+}

@@ -1,0 +1,105 @@
+import ../language/names
+import ../rules/calendar { Day, gregorian }
+import ../rules/helpers { day_at, span }
+import ../rules/hours { Span }
+import ../rules/stages { Answers, Context, Conventions, run_stages }
+import ./chunks { chunks }
+
+const context = Context {
+  opening: span(8, 18),
+  term_end: day_at("2027-01-31"),
+  pasted_on: day_at("2027-01-08"),
+  conventions: Conventions {},
+  answers: Answers {},
+}
+
+fn booked(line: Str) -> Text {
+  sessions = run_stages(parse(chunks(line)), context).sessions(1)
+  first = sessions.first() else return "a question"
+  days = sessions.map(it => names.gregorian_day(it.day)).join(", ")
+  "{days} {names.international_hours(first.span)}"
+}
+
+fn problem(line: Str) -> Problem? {
+  _ = booked(line) catch found { return found }
+  none
+}
+
+test "one session, in many wordings" {
+  line = each(
+    "Physics: Tir 3, two o'clock in the morning to four",
+    "Physics: Monday morning, 11 January 2027, 2-4",
+    "Physics: Tir 3 (11 Jan), 2:00-4:00 local time",
+    "Physics: 3/5/2019, 8-10am",
+    "2027-01-11\t08:00-10:00 international\tPhysics",
+    "ፊዚክስ፦ ሰኞ ጥር 3 ቀን 2019 ዓ.ም. ከጠዋቱ 2፡00 እስከ 4፡00",
+    "ፊዚክስ፦ እ.ኤ.አ. 11/1፣ ከ2 እስከ 4 በኢትዮጵያ ሰዓት አቆጣጠር",
+  )
+  expect booked(line) == "11 Jan 08:00–10:00"
+}
+
+test "three Mondays, in many wordings" {
+  line = each(
+    "Law: Mondays 14:00-16:00",
+    "Law: every Monday until the end of term, 2-4 pm",
+    "Law: Tir 3, 8-10 in the afternoon, weekly for 3 weeks",
+    "Law: every Monday from Saturday 9 Jan until Friday 29 Jan, 14-16",
+    "Law: Tir 3 - Tir 17, weekly, 14:00 for two hours",
+    "ሕግ፦ ዘወትር ሰኞ ከጥር 3 ጀምሮ እስከ ጥር 20፣ ከሰዓት በኋላ 8:00-10:00",
+    "ሕግ፦ ጥር 3/2019፣ ከሰዓት 8-10፣ በየሳምንቱ ለ3 ሳምንታት",
+  )
+  expect booked(line) == "11 Jan, 18 Jan, 25 Jan 14:00–16:00"
+}
+
+test "bare hours and bare figures are questions" {
+  expect booked(each("Law: Tir 3, 2:00-4:00", "Law: 11 Jan, 08:00-10:00", "Law: 3/5, 14-16"))
+    == "a question"
+}
+
+test "8 to 10 in the daytime is a question too, since both readings are by day" {
+  expect booked("ሕግ፦ ጥር 3/2019፣ ከቀኑ 8-10") == "a question"
+}
+
+test "each kind of unclear request" {
+  expect problem("Law: Tir 3, 2:00") == :stray("2:00")
+  expect problem("Tir 3, 2-4") == :no_department
+  expect problem(each("Law: Monday 2-4", "Law: weekly 2-4", "Dear colleague,")) == :no_date
+  expect problem("Law: Tir 3") == :no_hours
+  expect problem("Law: Tir 3, 2-4 and 8-10") == :two_hours
+  expect problem("Law: Mondays 2-4 for 3 weeks until Tir 30") == :two_repeats
+  expect problem("Law: January 3, 2019 E.C., 2-4") == :mixed_calendars
+  expect problem(each("Law: Tir 3 to Tir 7, 2-4", "Law: Mon and Wed, Tir 3, 2-4"))
+    == :not_said_to_repeat
+  expect problem(each("Law: Pagume 6 2018, 2-4", "Law: Tir 31, 2-4")) == :date(:no_such_date)
+  expect problem("Law: Friday Tir 3, 2-4, weekly") == :date(:wrong_weekday(day_at("2027-01-11")))
+  expect problem("Law: Tir 3 and Tir 5, 2-4") == :date(:two_dates)
+  expect problem("Law: Tir 3, 16:00-14:00") == :senseless_hours
+  expect problem("Law: Tir 3, 17:00-19:00") == :closed([span(17, 19)])
+  expect problem("Law: Fridays from Tir 3 until Tir 5, 2-4") == :no_days
+}
+
+type Offset = Int where 0 <= it <= 700
+type Start = Int where 8 * 60 <= it <= 17 * 60
+
+test "what the page prints, in either language, reads back as the same session" (
+  offset: Offset,
+  from: Start,
+) {
+  day: Day = context.pasted_on + offset
+  hours = Span { from, to: from + 60 }
+  line = each(
+    "Law: {names.full_date(day).amharic}፣ {names.local_hours(hours).amharic}",
+    "Law: {names.ethiopian_date(day).english}, {names.local_hours(hours).english}",
+    "Law: {names.full_date(day).english}, {names.international_hours(hours)} international",
+  )
+  expect run_stages(parse(chunks(line)), context).sessions(1).map(it => (it.day, it.span))
+    == [(day, hours)]
+}
+
+const scraps = "Law: , - Tir Pagume Dec 0 2 4 6 31 9999 24:00 3/5 31/12/9999 1/1/100 am EC local Mondays Friday every other weeks x from for until term hours ከ ፻ “ ”"
+
+test "no jumble of words causes a panic" (picks: List<u8>) {
+  words = scraps.words().list()
+  jumble = picks.map(pick => words[pick % words.size]).join(" ")
+  _ = problem(each(jumble, "Law: Mondays 14-16 {jumble}"))
+}
