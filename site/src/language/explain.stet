@@ -1,0 +1,52 @@
+// Says what's wrong with an unclear request, and how to put it right.
+import ../rules/problems { Problem }
+import ./names { Phrase }
+
+const unclear_date = "ቀኑ ግልጽ አይደለም"
+const unclear_hours = "ሰዓቱ ግልጽ አይደለም"
+const unclear_repeat = "ድግግሞሹ ግልጽ አይደለም"
+
+// This is short enough for the door.
+pub fn summary(problem: Problem) -> Phrase {
+  match problem {
+    :stray(text) => Phrase("“{text}” couldn't be read", "ያልተነበበ ቃል አለ")
+    :no_department => Phrase("No department is named", "ትምህርት ክፍሉ አልተጠቀሰም")
+    :no_date => Phrase("No date is given", "ቀኑ አልተጠቀሰም")
+    :no_hours => Phrase("No hours are given", "ሰዓቱ አልተጠቀሰም")
+    :two_hours => Phrase("It gives two different times", unclear_hours)
+    :two_repeats => Phrase("It gives two different repeats", unclear_repeat)
+    :mixed_calendars => Phrase("The date mixes the two calendars", unclear_date)
+    :not_said_to_repeat =>
+      Phrase("It covers several days, but doesn't say how often", unclear_repeat)
+    :date(:no_such_date) => Phrase("There's no such date", "እንዲህ ያለ ቀን የለም")
+    :date(:wrong_weekday(_)) => Phrase("The weekday doesn't match the date", "ዕለቱና ቀኑ አይገጣጠሙም")
+    :date(:two_dates) => Phrase("It gives two different dates", unclear_date)
+    :date(:backwards) => Phrase("The last date comes before the first", unclear_date)
+    :senseless_hours => Phrase("The hours don't make sense", unclear_hours)
+    :closed(_) => Phrase("It's outside opening hours", "ከሥራ ሰዓት ውጪ ነው")
+    :after_term => Phrase("It starts after the term ends", unclear_repeat)
+    :no_days => Phrase("None of its weekdays falls between its dates", unclear_repeat)
+    :too_long => Phrase("It repeats for over a year", unclear_repeat)
+  }
+}
+
+pub fn advice(problem: Problem) -> Text {
+  match problem {
+    :stray(_) => "Hours need a start and an end, and a date needs a day and a month. If this is only a title, put it in quotation marks."
+    :no_department => "Begin the line with one, as in “Physics:”."
+    :no_date => "Add one such as “Tir 3” or “11 January”, or write “every Monday”."
+    :no_hours => "Add a start and an end, as in “2:00-4:00”."
+    :two_hours | :date(:two_dates) => "Correct one of them, or give each a line of its own."
+    :two_repeats => "Say once how often it repeats, and once when it ends."
+    :mixed_calendars => "Use an Ethiopian month with E.C., and a Gregorian month with G.C."
+    :not_said_to_repeat => "Add “weekly”, or name the days, as in “every Monday to Friday”."
+    :date(:no_such_date) => "The day comes before the month. An Ethiopian month has 30 days, and Pagume has 5, or 6 in a leap year."
+    :date(:wrong_weekday(day)) => "{names.ethiopian_date(day).english} is {names.gregorian_date(day)}, a {names.weekday_of(day).english}."
+    :date(:backwards) => "Check both dates, and add their years."
+    :senseless_hours => "They have to end after they start, on the same day, and suit the part of the day that's named."
+    :closed(spans) => "It could only mean {spans.map(names.international_hours).join(" or ")}."
+    :after_term => "Give it an end, as in “for 6 weeks”, or move the end of term."
+    :no_days => "Check the weekdays and the last date."
+    :too_long => "Give it an earlier end."
+  }
+}

@@ -1,0 +1,13 @@
+import test_tabs { BrowserTab, open_tab }
+
+// In a page test, today is Monday 1 March 2027, which is Yekatit 22, 2019.
+pub fn tab_with(requests: [Str]) -> BrowserTab {
+  tab = open_tab("/")
+  if not requests.is_empty() { paste(tab, requests.join("\n")) }
+  tab
+}
+
+pub fn paste(tab: BrowserTab, text: Str) {
+  tab.type("Paste requests, one on each line", text)
+  tab.click("Add requests")
+}

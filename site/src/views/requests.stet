@@ -1,0 +1,36 @@
+// The screen where requests are pasted and put right.
+import ../plan { Status }
+import ../state
+import ./paste_box { PasteBox }
+import ./request_card { RequestCard }
+
+var only: Status? = none
+
+pub view Requests() {
+  live shown = state.current.entries.values().filter(it => @only is none or @only == it.status())
+
+  <div class="desk">
+    <div class="stack">
+      <PasteBox on.added={@only = none}/>
+      <div class="segmented" role="group" aria-label="Requests to show">
+        <FilterButton label="All" status={none}/>
+        <FilterButton label="To choose" status={:to_choose}/>
+        <FilterButton label="Unclear" status={:unclear}/>
+      </div>
+      <ul class="requests" tabindex="-1" aria-label="Pasted requests">
+        for entry in @shown key entry.request.id { <RequestCard entry={entry}/> }
+      </ul>
+      if state.current.entries.is_empty() {
+        <p class="empty">"There are no requests yet. Paste some above."</p>
+      } else if @shown.is_empty() {
+        <p class="empty">"There are none of these left."</p>
+      }
+    </div>
+  </div>
+}
+
+view FilterButton(label: Str, status: Status?) {
+  live count = state.current.entries.count((_, entry) => status is none or status == entry.status())
+
+  <button aria-pressed={@only == status} on.click={@only = status}>"{label} ({@count})"</button>
+}
