@@ -41,3 +41,7 @@ body::before {
 .masthead h1 { font-size: clamp(1.4rem, 4vw, 2rem) }
 .today { display: flex; gap: 0.75rem; align-items: baseline; font-weight: 600 }
 .today small { color: var(--muted-foreground); font-weight: 400 }
+
+.panel { display: grid; grid-template-columns: minmax(0, 1fr); gap: 0.75rem; align-content: start; padding: 1rem }
+.panel h2 { font-size: 1.2rem; overflow-wrap: anywhere }
+.hint { display: block; color: var(--muted-foreground); font-size: 0.8125rem }

@@ -1,9 +1,12 @@
 // The book as the browser keeps it, and each change that the attendant can make to it.
 import locale
 import storage
-import ./book { Book, Pasted }
+import ./book { Book, Pasted, Room, name_key }
 import ./plan { Plan }
-import ./rules/calendar { Day }
+import ./rules/calendar { Calendar, Day }
+import ./rules/hours { Counting, Span }
+import ./rules/repeats { DayRange }
+import ./rules/stages { Conventions }
 
 pub var today = current_day()
 
@@ -11,6 +14,7 @@ live store = storage.slot("book", Book(@today))
 
 pub live room = @store.value.room
 pub live current = Plan(@store.value)
+pub live departments = @current.departments(@store.value)
 
 // The page may be left open overnight.
 task follow_the_date {
@@ -28,3 +32,25 @@ pub fn paste(text: Str) -> Pasted {
   day = @today
   @store.change(it => it.paste(text, day))
 }
+
+pub fn answer_dates(id: Int, dates: DayRange?) {
+  @store.change(it => it.change_request(id, request => request.answers.dates = dates))
+}
+
+pub fn answer_hours(id: Int, hours: Span?) {
+  @store.change(it => it.change_request(id, request => request.answers.hours = hours))
+}
+
+pub fn set_calendar(department: Str, calendar: Calendar?) {
+  @store.change(
+    it => it.conventions.get_or_insert(name_key(department), Conventions {}).calendar = calendar
+  )
+}
+
+pub fn set_counting(department: Str, counting: Counting?) {
+  @store.change(
+    it => it.conventions.get_or_insert(name_key(department), Conventions {}).counting = counting
+  )
+}
+
+pub fn set_room(changed: Room) { @store.change(it => it.room = changed) }

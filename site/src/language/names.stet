@@ -99,8 +99,11 @@ pub fn international_hours(span: Span) -> Text {
   "{international_time(span.from)}–{international_time(span.to)}"
 }
 
+// 2:00–4:00
+pub fn local_times(span: Span) -> Text { "{local_time(span.from)}–{local_time(span.to)}" }
+
 // 2:00–4:00 morning. The part of the day is the one in which it starts.
 pub fn local_hours(span: Span) -> Phrase {
-  (part, times) = (part_of_day(span.from), "{local_time(span.from)}–{local_time(span.to)}")
+  (part, times) = (part_of_day(span.from), local_times(span))
   Phrase("{times} {part.english}", "{part.amharic} {times}")
 }

@@ -2,6 +2,7 @@
 import ../language/explain
 import ../plan { Entry, Status }
 import ../reading/chunks { Chunk, Meaning }
+import ./questions { Questions }
 import ./stage_results { StageResults }
 
 pub view RequestCard(entry: Entry) {
@@ -16,7 +17,10 @@ pub view RequestCard(entry: Entry) {
         <strong>"{explain.summary(problem).english}. "</strong>
         {explain.advice(problem)}
       </p>
-      :read(wanted, stages) => <StageResults wanted={wanted} stages={stages}/>
+      :read(wanted, stages) => {
+        <StageResults id={entry.request.id} wanted={wanted} stages={stages}/>
+        <Questions entry={entry} stages={stages}/>
+      }
     }
   </li>
 }

@@ -1,8 +1,10 @@
 // The screen where requests are pasted and put right.
 import ../plan { Status }
 import ../state
+import ./departments { Departments }
 import ./paste_box { PasteBox }
 import ./request_card { RequestCard }
+import ./room { RoomCard }
 
 var only: Status? = none
 
@@ -26,6 +28,7 @@ pub view Requests() {
         <p class="empty">"There are none of these left."</p>
       }
     </div>
+    <aside class="stack"><Departments/><RoomCard/></aside>
   </div>
 }
 

@@ -4,3 +4,4 @@ dt { color: var(--muted-foreground); font-size: 0.7rem; letter-spacing: 0.08em; 
 dd { margin: 0 }
 .how { color: var(--muted-foreground); font-size: 0.75rem }
 .waiting { color: var(--muted-foreground); font-style: italic }
+.how button { margin-inline-start: 0.4em; font-size: inherit }

@@ -3,11 +3,12 @@ import ../language/names
 import ../rules/calendar { Day }
 import ../rules/decision { Reason }
 import ../rules/stages { HoursDecision, Repeat, Stages, Wanted }
+import ../state
 
-pub view StageResults(wanted: Wanted, stages: Stages) {
+pub view StageResults(id: Int, wanted: Wanted, stages: Stages) {
   <dl class="stages">
-    <DateResult stages={stages} is_written={wanted.dates.first is not none}/>
-    <HoursResult decided={stages.hours}/>
+    <DateResult id={id} stages={stages} is_written={wanted.dates.first is not none}/>
+    <HoursResult id={id} decided={stages.hours}/>
     <RepeatResult repeat={wanted.repeat} days={stages.days}/>
   </dl>
 }
@@ -19,7 +20,7 @@ table reason_text(reason: Reason) -> Str {
   :answer       => "as you chose"
 }
 
-view DateResult(stages: Stages, is_written: Bool) {
+view DateResult(id: Int, stages: Stages, is_written: Bool) {
   <div class="date-stage">
     <dt>"Date"</dt>
     if stages.dates is :settled(reading, reason) and stages.days.first() is some(day) {
@@ -31,6 +32,15 @@ view DateResult(stages: Stages, is_written: Bool) {
         } else {
           "Counted from when it was pasted"
         }
+        if reason == :answer {
+          <button
+            class="link"
+            aria-label="Choose the date of #{id} again"
+            on.click={state.answer_dates(id, none)}
+          >
+            "Change"
+          </button>
+        }
       </dd>
     } else {
       <dd class="waiting">"Waiting for you"</dd>
@@ -38,13 +48,24 @@ view DateResult(stages: Stages, is_written: Bool) {
   </div>
 }
 
-view HoursResult(decided: HoursDecision) {
+view HoursResult(id: Int, decided: HoursDecision) {
   <div class="hours-stage">
     <dt>"Hours"</dt>
     if decided is :settled(reading, reason) {
       <dd class="ethiopian">{names.local_hours(reading.meaning).english}</dd>
       <dd class="gregorian">{names.international_hours(reading.meaning)}</dd>
-      <dd class="how">"{names.counting_name(reading.system)}, {reason_text(reason)}"</dd>
+      <dd class="how">
+        "{names.counting_name(reading.system)}, {reason_text(reason)}"
+        if reason == :answer {
+          <button
+            class="link"
+            aria-label="Choose the hours of #{id} again"
+            on.click={state.answer_hours(id, none)}
+          >
+            "Change"
+          </button>
+        }
+      </dd>
     } else {
       <dd class="waiting">"Waiting for you"</dd>
     }

@@ -1,0 +1,80 @@
+// The choices that only the attendant can make.
+import ../language/names
+import ../plan { Entry }
+import ../rules/dates { DateReading, is_plausible }
+import ../rules/stages { HoursReading, Stages }
+import ../state
+import ./day_bar { DayBar, Stretch }
+
+pub view Questions(entry: Entry, stages: Stages) {
+  if stages.dates is :ask(options) { <DateQuestion entry={entry} options={options}/> }
+  if stages.hours is :ask(options) { <HoursQuestion entry={entry} options={options}/> }
+}
+
+fn date_question(entry: Entry, options: [DateReading]) -> Text {
+  match options {
+    [only] if not is_plausible(only.meaning.first, entry.request.pasted_on) =>
+      "This date is a long way from now. Is its year right?"
+    [_] =>
+      "This date doesn't work in the calendar that {entry.department} uses. Is the other one meant?"
+    else => "This date could be in either calendar. Which is meant?"
+  }
+}
+
+view DateQuestion(entry: Entry, options: [DateReading]) {
+  <Question text={date_question(entry, options)}>
+    for option in options key option.system {
+      (system, day) = (names.calendar_name(option.system), option.meaning.first)
+      last = option.meaning.last
+      <button
+        class="option"
+        aria-label="Read #{entry.request.id} as {system}, {names.gregorian_date(day)}"
+        on.click={state.answer_dates(entry.request.id, option.meaning)}
+      >
+        <small>"{system} calendar"</small>
+        <strong class="ethiopian">{names.ethiopian_date(day).english}</strong>
+        <strong class="gregorian">{names.full_date(day).english}</strong>
+        if last != day {
+          <small>"until {names.ethiopian_day(last).english} ({names.gregorian_date(last)})"</small>
+        }
+      </button>
+    }
+  </Question>
+}
+
+fn hours_question(entry: Entry, options: [HoursReading]) -> Text {
+  if entry.request.answers.hours is some(chosen) {
+    "You chose {names.international_hours(chosen)}, but the room is now closed then. Move it?"
+  } else if options.size == 1 {
+    "The likelier reading is outside opening hours. Is this one meant?"
+  } else {
+    "{if options.size == 2 { "Both" } else { "All these" }} readings fall within opening hours. Which is meant?"
+  }
+}
+
+view HoursQuestion(entry: Entry, options: [HoursReading]) {
+  <Question text={hours_question(entry, options)}>
+    for option in options key option.meaning.from {
+      hours = names.international_hours(option.meaning)
+      <button
+        class="option"
+        aria-label="Read #{entry.request.id} as {hours}"
+        on.click={state.answer_hours(entry.request.id, option.meaning)}
+      >
+        <small>"{names.counting_name(option.system)} hours"</small>
+        <strong class="ethiopian">{names.local_hours(option.meaning).english}</strong>
+        <strong class="gregorian">{hours}</strong>
+        <DayBar opening={state.room.opening}>
+          <Stretch span={option.meaning} opening={state.room.opening}/>
+        </DayBar>
+      </button>
+    }
+  </Question>
+}
+
+view Question(text: Str, children: view()) {
+  <div class="question">
+    <p>{text}</p>
+    <div class="options">children()</div>
+  </div>
+}

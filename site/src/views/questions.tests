@@ -1,0 +1,68 @@
+import test_tabs { css }
+import ./helpers { tab_with }
+
+with test_tabs
+
+test "with no convention, the attendant chooses, and can choose again" {
+  tab = tab_with(["Law: 3 March, 2:00-4:00"])
+  expect tab.is_visible("Both readings fall within opening hours. Which is meant?")
+  expect tab.texts(css(".option strong"))
+    == ["2:00–4:00 morning", "08:00–10:00", "8:00–10:00 afternoon", "14:00–16:00"]
+  tab.click("Read #1 as 14:00–16:00")
+  tab.reload()
+  expect tab.is_visible("Booked") and tab.texts(css(".hours-stage .gregorian")) == ["14:00–16:00"]
+  tab.click("Choose the hours of #1 again")
+  expect tab.is_visible("Your choice") and not tab.is_visible("Booked")
+}
+
+test "a date in figures is chosen apart from the hours" {
+  tab = tab_with(["Law: 4/7, 2-4"])
+  expect tab.is_visible("Read #1 as Gregorian, 4 Jul 2027")
+  tab.click("Read #1 as Ethiopian, 13 Mar 2027")
+  expect tab.is_visible("Your choice")
+    and tab.texts(css(".date-stage .ethiopian")) == ["Megabit 4, 2019"]
+  tab.click("Read #1 as 08:00–10:00")
+  expect tab.is_visible("Booked")
+  tab.click("Choose the date of #1 again")
+  expect tab.is_visible("This date could be in either calendar. Which is meant?")
+}
+
+test "conventions settle one department's requests, until they're unset" {
+  tab = tab_with(["Law: 4/7, 2-4", "Physics: 4/7, 2-4"])
+  tab.type("Hours of Law", "Local")
+  tab.type("Calendar of Law", "Gregorian")
+  expect tab.texts(css(".request .badge")) == ["Booked", "Your choice"]
+  expect tab.texts(css(".stages .gregorian")) == ["Sun 4 Jul 2027", "08:00–10:00"]
+  tab.type("Hours of Law", "International")
+  expect tab.texts(css(".how")) == ["Gregorian, by convention", "International, by convention"]
+  tab.type("Hours of Law", "Hours: not set")
+  expect tab.is_visible("To choose (2)")
+}
+
+test "new opening hours settle an open question, but never overrule an answer" {
+  tab = tab_with(["Law: 3 March, 2-4", "Law: 4 March, 2-4"])
+  tab.click("Read #1 as 08:00–10:00")
+  tab.click("Room settings")
+  tab.type("Opens", "09:00 (3:00 morning)")
+  tab.click("Save")
+  expect tab.texts(css(".request .badge")) == ["Your choice", "Booked"]
+  expect tab.is_visible("You chose 08:00–10:00, but the room is now closed then. Move it?")
+}
+
+test "the room can't close before it opens, and Cancel changes nothing" {
+  tab = tab_with([])
+  tab.click("Room settings")
+  tab.type("Closes", "08:00 (2:00 morning)")
+  expect tab.is_disabled("Save") and tab.is_visible("The room has to close after it opens.")
+  tab.click("Cancel")
+  expect tab.texts(css(".room .gregorian")) == ["08:00–18:00", "20 Jun 2027"]
+  expect tab.texts(css(".room .ethiopian")) == ["2:00–12:00 local", "Sene 13, 2019"]
+}
+
+test "a repeat with no end follows the end of term" {
+  tab = tab_with(["Law: Tuesdays, 14-16"])
+  tab.click("Room settings")
+  tab.type(css("input[type=date]"), "2027-03-16")
+  tab.click("Save")
+  expect tab.is_visible("3 sessions, until the term ends")
+}
