@@ -43,5 +43,6 @@ body::before {
 .today small { color: var(--muted-foreground); font-weight: 400 }
 
 .panel { display: grid; grid-template-columns: minmax(0, 1fr); gap: 0.75rem; align-content: start; padding: 1rem }
+.panel > * { margin-block: 0 }
 .panel h2 { font-size: 1.2rem; overflow-wrap: anywhere }
 .hint { display: block; color: var(--muted-foreground); font-size: 0.8125rem }

@@ -1,7 +1,9 @@
 // The book as the browser keeps it, and each change that the attendant can make to it.
 import locale
 import storage
-import ./book { Book, Pasted, Room, name_key }
+import widgets/toasts
+import ./book { Pasted, Room, name_key }
+import ./examples { add_examples, example_book }
 import ./plan { Plan }
 import ./rules/calendar { Calendar, Day }
 import ./rules/hours { Counting, Span }
@@ -10,9 +12,10 @@ import ./rules/stages { Conventions }
 
 pub var today = current_day()
 
-live store = storage.slot("book", Book(@today))
+live store = storage.slot("book", example_book(@today))
 
 pub live room = @store.value.room
+pub live requests = @store.value.requests
 pub live current = Plan(@store.value)
 pub live departments = @current.departments(@store.value)
 
@@ -54,3 +57,24 @@ pub fn set_counting(department: Str, counting: Counting?) {
 }
 
 pub fn set_room(changed: Room) { @store.change(it => it.room = changed) }
+
+pub fn reword(id: Int, text: Str) {
+  @store.change(it => it.change_request(id, request => plan.reword(edit request, text)))
+}
+
+pub fn show_examples() {
+  day = @today
+  @store.change(it => add_examples(edit it, day))
+}
+
+pub action remove(ids: List<Int>) {
+  overlap if running
+
+  removed = @store.change(it => it.remove(ids))
+  if await toasts.show_with_button(
+    "Removed {removed.size.with_noun("request", "requests")}.",
+    "Undo",
+  ) {
+    @store.change(it => it.restore(removed))
+  }
+}

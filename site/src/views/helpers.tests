@@ -3,6 +3,12 @@ import test_tabs { BrowserTab, open_tab }
 // In a page test, today is Monday 1 March 2027, which is Yekatit 22, 2019.
 pub fn tab_with(requests: [Str]) -> BrowserTab {
   tab = open_tab("/")
+  tab.click("Remove the examples")
+
+  // Their ids aren't used again, so the count is wound back to give the first request #1.
+  saved = tab.stored(:local, "book") else panic("the removal was saved")
+  tab.store(:local, "book", saved.replace(`"next_id":8`, `"next_id":1`))
+  tab.reload()
   if not requests.is_empty() { paste(tab, requests.join("\n")) }
   tab
 }

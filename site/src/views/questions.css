@@ -9,6 +9,9 @@
   justify-content: space-between;
   height: auto;
   padding: 0.6rem 0.75rem;
+  border: 1px solid var(--question);
+  background: var(--card);
+  box-shadow: 0 1px 2px rgb(0 0 0 / 0.1);
   text-align: start;
   white-space: normal;
 }

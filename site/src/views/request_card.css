@@ -2,9 +2,13 @@
 .request[data-status="to_choose"] { border-color: var(--question) }
 .request[data-status="unclear"] { border-color: color-mix(in srgb, var(--trouble) 55%, transparent) }
 
-header { display: flex; gap: 0.25rem 0.6rem; align-items: baseline }
+header { display: flex; gap: 0.25rem 0.6rem; align-items: baseline; margin: 0 }
 .request-number { color: var(--muted-foreground); font-size: 0.8rem }
 .badge { flex: none }
+.tools { display: flex; flex: none; align-self: start; margin-inline: auto -0.4rem }
+
+.editor { display: flex; flex-flow: row wrap; gap: 0.5rem; max-width: none }
+.editor input { flex: 1 1 16rem }
 
 .line { flex: 1; min-width: 0; margin: 0; line-height: 1.7; overflow-wrap: anywhere }
 .named:first-child { font-weight: 650 }

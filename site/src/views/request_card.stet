@@ -1,28 +1,68 @@
 // One request, with what each stage made of it.
+import icons { Icon }
+import ../book { Request }
 import ../language/explain
 import ../plan { Entry, Status }
 import ../reading/chunks { Chunk, Meaning }
+import ../state
 import ./questions { Questions }
 import ./stage_results { StageResults }
 
 pub view RequestCard(entry: Entry) {
+  var is_editing = false
+
+  id = entry.request.id
+
   <li class="request card" data-status={entry.status()}>
     <header>
-      <span class="request-number">"#{entry.request.id}"</span>
+      <span class="request-number">"#{id}"</span>
       <MarkedLine line={entry.chunks}/>
+      if entry.request.is_example { <small class="muted">"example"</small> }
       <StatusBadge status={entry.status()}/>
+      <div class="tools">
+        <button
+          class="ghost icon small"
+          aria-label="Edit #{id}"
+          aria-expanded={@is_editing}
+          on.click={@is_editing = not @is_editing}
+        >
+          <Icon name={icons.pencil}/>
+        </button>
+        <button class="ghost icon small" aria-label="Remove #{id}" on.click={state.remove([id])}>
+          <Icon name={icons.x}/>
+        </button>
+      </div>
     </header>
+    if @is_editing {
+      <Editor request={entry.request} on.close={@is_editing = false}/>
+    }
     match entry.outcome {
       :unclear(problem) => <p class="problem">
         <strong>"{explain.summary(problem).english}. "</strong>
         {explain.advice(problem)}
       </p>
       :read(wanted, stages) => {
-        <StageResults id={entry.request.id} wanted={wanted} stages={stages}/>
+        <StageResults id={id} wanted={wanted} stages={stages}/>
         <Questions entry={entry} stages={stages}/>
       }
     }
   </li>
+}
+
+view Editor(request: Request, on.close) {
+  var text = request.text
+
+  fn save() {
+    if @text.is_blank() { return }
+    state.reword(request.id, @text.trim())
+    on.close()
+  }
+
+  <form class="editor" on.submit={save()} on.keydown.escape={on.close()}>
+    <input aria-label="Wording of #{request.id}" autofocus spellcheck="false" value={edit @text}/>
+    <button aria-label="Save #{request.id}" disabled={@text.is_blank()}>"Save"</button>
+    <button type="button" class="ghost" on.click={on.close()}>"Cancel"</button>
+  </form>
 }
 
 view StatusBadge(status: Status) {

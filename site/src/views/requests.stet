@@ -14,11 +14,7 @@ pub view Requests() {
   <div class="desk">
     <div class="stack">
       <PasteBox on.added={@only = none}/>
-      <div class="segmented" role="group" aria-label="Requests to show">
-        <FilterButton label="All" status={none}/>
-        <FilterButton label="To choose" status={:to_choose}/>
-        <FilterButton label="Unclear" status={:unclear}/>
-      </div>
+      <ListTools/>
       <ul class="requests" tabindex="-1" aria-label="Pasted requests">
         for entry in @shown key entry.request.id { <RequestCard entry={entry}/> }
       </ul>
@@ -29,6 +25,32 @@ pub view Requests() {
       }
     </div>
     <aside class="stack"><Departments/><RoomCard/></aside>
+  </div>
+}
+
+view ListTools() {
+  live example_ids = state.requests.filter(it => it.is_example).map(it => it.id)
+
+  fn show_examples() {
+    state.show_examples()
+    @only = none
+  }
+
+  <div class="row">
+    <div class="segmented" role="group" aria-label="Requests to show">
+      <FilterButton label="All" status={none}/>
+      <FilterButton label="To choose" status={:to_choose}/>
+      <FilterButton label="Unclear" status={:unclear}/>
+    </div>
+    if not @example_ids.is_empty() {
+      <button class="end" on.click={state.remove(@example_ids)}>"Remove the examples"</button>
+    } else if state.requests.is_empty() {
+      <button class="ghost end" on.click={show_examples()}>"Show examples"</button>
+    } else if @only is none {
+      <button class="ghost end" on.click={state.remove(state.requests.map(it => it.id))}>
+        "Remove all"
+      </button>
+    }
   </div>
 }
 

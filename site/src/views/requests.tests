@@ -1,4 +1,4 @@
-import test_tabs { css }
+import test_tabs { css, open_tab }
 import ./helpers { paste, tab_with }
 
 with test_tabs
@@ -34,4 +34,53 @@ test "an unclear request says why, and a filter doesn't hide a new paste" {
     == ["The weekday doesn't match the date. Megabit 1, 2019 is 10 Mar 2027, a Wednesday."]
   paste(tab, "Law: 5 March, 14-16")
   expect tab.count(css(".request")) == 4
+}
+
+test "the examples show each kind of request, and go without taking any other" {
+  tab = open_tab("/")
+  expect tab.texts(css(".segmented button")) == ["All (7)", "To choose (1)", "Unclear (1)"]
+  paste(tab, "Law: 3 March, 14-16")
+  tab.click("Remove the examples")
+  tab.reload()
+  expect tab.texts(css(".line")) == ["Law: 3 March, 14-16"]
+  tab.click("Remove all")
+  tab.click("Show examples")
+  expect tab.count(css(".request")) == 7
+}
+
+test "an edit keeps an answer only while it's about the same words" {
+  tab = tab_with(["Law: 3 March, 2-4"])
+  tab.click("Read #1 as 08:00–10:00")
+  tab.click("Edit #1")
+  tab.type("Wording of #1", "Law: Moot court, 3 March, 2-4")
+  tab.click("Save #1")
+  expect tab.is_visible("Booked")
+
+  // 08:00–10:00 is a reading of these hours too, but nobody has chosen it for them.
+  tab.click("Edit #1")
+  tab.type("Wording of #1", "Law: Moot court, 3 March, 8-10")
+  tab.click("Save #1")
+  expect tab.is_visible("Your choice")
+}
+
+test "an edit that's abandoned changes nothing, and a blank one can't be saved" {
+  tab = tab_with(["Law: 3 March, 14-16"])
+  tab.click("Edit #1")
+  tab.type("Wording of #1", " ")
+  expect tab.is_disabled("Save #1")
+  tab.press("escape")
+  tab.click("Edit #1")
+  expect tab.value("Wording of #1") == "Law: 3 March, 14-16"
+}
+
+test "Undo brings back a request with its answer, and keeps what another tab did meanwhile" {
+  tab = tab_with(["Law: 3 March, 2-4"])
+  other = open_tab("/")
+  tab.click("Read #1 as 08:00–10:00")
+  tab.click("Remove #1")
+  paste(other, "Physics: 4 March, 2-4")
+  tab.click("Undo")
+  for each_tab in [tab, other] {
+    expect each_tab.texts(css(".request .badge")) == ["Booked", "Your choice"]
+  }
 }
