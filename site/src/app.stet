@@ -1,7 +1,11 @@
 import widgets/toasts
+import ./fonts { BrowserFonts, Fonts }
 import ./language/names
 import ./state
 import ./views/requests { Requests }
+import ./views/script { ScriptPicker }
+
+with Fonts = BrowserFonts {}
 
 view Page() {
   <div class="app">
@@ -15,6 +19,7 @@ view Page() {
         <span class="ethiopian">{names.ethiopian_date(state.today).english}</span>
         <span class="gregorian">{names.full_date(state.today).english}</span>
       </p>
+      <ScriptPicker/>
     </header>
     <main><Requests/></main>
     <toasts.ToastList/>

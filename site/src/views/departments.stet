@@ -3,6 +3,7 @@ import ../plan { Department }
 import ../rules/calendar { Calendar }
 import ../rules/hours { Counting }
 import ../state
+import ./script { spelled }
 
 pub view Departments() {
   <section class="card panel">
@@ -20,7 +21,7 @@ pub view Departments() {
 view DepartmentRow(department: Department) {
   <div class="department">
     <h3>
-      <span>{department.name}</span>
+      <span>{spelled(department.name)}</span>
       if department.to_choose > 0 {
         <span class="badge warning">"{department.to_choose} to choose"</span>
       }

@@ -1,4 +1,11 @@
 import test_tabs { BrowserTab, open_tab }
+import ../fonts { Fonts }
+
+pub data FakeFonts { has_geez: Bool = true }
+
+pub FakeFonts is Fonts {
+  fn can_draw_geez(self) -> Bool { @has_geez }
+}
 
 // In a page test, today is Monday 1 March 2027, which is Yekatit 22, 2019.
 pub fn tab_with(requests: [Str]) -> BrowserTab {

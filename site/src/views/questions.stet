@@ -5,6 +5,7 @@ import ../rules/dates { DateReading, is_plausible }
 import ../rules/stages { HoursReading, Stages }
 import ../state
 import ./day_bar { DayBar, Stretch }
+import ./script { spelled }
 
 pub view Questions(entry: Entry, stages: Stages) {
   if stages.dates is :ask(options) { <DateQuestion entry={entry} options={options}/> }
@@ -74,7 +75,7 @@ view HoursQuestion(entry: Entry, options: [HoursReading]) {
 
 view Question(text: Str, children: view()) {
   <div class="question">
-    <p>{text}</p>
+    <p>{spelled(text)}</p>
     <div class="options">children()</div>
   </div>
 }

@@ -1,7 +1,8 @@
 import test_tabs { css }
-import ./helpers { tab_with }
+import ../fonts { Fonts }
+import ./helpers { FakeFonts, tab_with }
 
-with test_tabs
+with test_tabs, Fonts = FakeFonts {}
 
 test "with no convention, the attendant chooses, and can choose again" {
   tab = tab_with(["Law: 3 March, 2:00-4:00"])

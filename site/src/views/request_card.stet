@@ -6,6 +6,7 @@ import ../plan { Entry, Status }
 import ../reading/chunks { Chunk, Meaning }
 import ../state
 import ./questions { Questions }
+import ./script { spelled }
 import ./stage_results { StageResults }
 
 pub view RequestCard(entry: Entry) {
@@ -38,7 +39,7 @@ pub view RequestCard(entry: Entry) {
     }
     match entry.outcome {
       :unclear(problem) => <p class="problem">
-        <strong>"{explain.summary(problem).english}. "</strong>
+        <strong>"{spelled(explain.summary(problem).english)}. "</strong>
         {explain.advice(problem)}
       </p>
       :read(wanted, stages) => {
@@ -78,7 +79,7 @@ view MarkedLine(line: [Chunk]) {
   <p class="line">
     for at, chunk in line key at {
       if chunk.text.starts_with(" ") { " " }
-      <span class={mark_class(chunk.meaning)}>{chunk.text.trim_prefix(" ")}</span>
+      <span class={mark_class(chunk.meaning)}>{spelled(chunk.text.trim_prefix(" "))}</span>
     }
   </p>
 }

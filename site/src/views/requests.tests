@@ -1,7 +1,8 @@
 import test_tabs { css, open_tab }
-import ./helpers { paste, tab_with }
+import ../fonts { Fonts }
+import ./helpers { FakeFonts, paste, tab_with }
 
-with test_tabs
+with test_tabs, Fonts = FakeFonts {}
 
 test "each stage shows its result in both systems, and a reload keeps it" {
   tab = tab_with(["Physics: Optics, Megabit 1, 2-4 in the morning, weekly for 3 weeks"])
