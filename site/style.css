@@ -40,7 +40,8 @@ body::before {
 .masthead { display: flex; flex-wrap: wrap; gap: 0.5rem 2rem; align-items: center; justify-content: space-between; padding-block: 1.25rem }
 .masthead h1 { font-size: clamp(1.4rem, 4vw, 2rem) }
 .today { display: flex; gap: 0.75rem; align-items: baseline; font-weight: 600 }
-.today small { color: var(--muted-foreground); font-weight: 400 }
+.corner { display: grid; gap: 0.3rem }
+.screens [role="tab"] { font-size: 0.95rem }
 
 .panel { display: grid; grid-template-columns: minmax(0, 1fr); gap: 0.75rem; align-content: start; padding: 1rem }
 .panel > * { margin-block: 0 }

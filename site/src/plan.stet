@@ -80,12 +80,6 @@ pub fn Plan.new(book: Book) -> Plan {
   Plan { entries: Map.of(entries, it => (it.request.id, it)), timetable }
 }
 
-pub fn Plan.entry_of(self, session: Session) -> read Entry? {
-  from self
-
-  @entries.get(session.request)
-}
-
 pub fn Plan.clashing_sessions(self) -> Set<Session> {
   Set.of(@timetable.clashes.flat_map(clash => [clash.earlier, clash.later]))
 }

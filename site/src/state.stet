@@ -4,6 +4,7 @@ import storage
 import widgets/toasts
 import ./book { Pasted, Room, name_key }
 import ./examples { add_examples, example_book }
+import ./listing { list_sessions }
 import ./plan { Plan }
 import ./rules/calendar { Calendar, Day }
 import ./rules/hours { Counting, Span }
@@ -17,6 +18,8 @@ live store = storage.slot("book", example_book(@today))
 pub live room = @store.value.room
 pub live requests = @store.value.requests
 pub live current = Plan(@store.value)
+pub live sessions = list_sessions(@current)
+pub live unsettled = @current.entries.values().filter(it => it.status() != :booked)
 pub live departments = @current.departments(@store.value)
 
 // The page may be left open overnight.

@@ -1,4 +1,4 @@
-import test_tabs { BrowserTab, open_tab }
+import test_tabs { BrowserTab, css, open_tab }
 import ../fonts { Fonts }
 
 pub data FakeFonts { has_geez: Bool = true }
@@ -24,3 +24,5 @@ pub fn paste(tab: BrowserTab, text: Str) {
   tab.type("Paste requests, one on each line", text)
   tab.click("Add requests")
 }
+
+pub fn go_to(tab: BrowserTab, screen: Str) { tab.click(css(".screen-name", text: screen)) }

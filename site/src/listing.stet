@@ -1,0 +1,78 @@
+// The bilingual list of sessions, as the table, the door and the spreadsheet show it.
+import csv
+import fields
+import ./language/geez { romanize }
+import ./language/names
+import ./plan { Plan }
+import ./rules/calendar { Day, gregorian }
+import ./rules/clashes { Session }
+import ./rules/hours { Span }
+
+// `latin_spelling` lets a search find the Amharic from an English keyboard.
+pub data Listed {
+  key id: Text,
+  request: Int,
+  day: Day,
+  span: Span,
+  ethiopian_date: Text,
+  local_hours: Text,
+  gregorian_date: Text,
+  international_hours: Text,
+  department: Text,
+  title: Text,
+  latin_spelling: Text,
+  is_clashing: Bool,
+}
+
+pub Listed is fields.Fields
+
+pub fn listed(plan: Plan, session: Session, is_clashing: Bool) -> Listed {
+  entry = plan.entries.get(session.request) else panic("each session comes from an entry")
+  date = names.full_date(session.day)
+  Listed {
+    id: "{session.request} {session.day}",
+    request: session.request,
+    day: session.day,
+    span: session.span,
+    ethiopian_date: date.amharic,
+    local_hours: names.local_hours(session.span).amharic,
+    gregorian_date: date.english,
+    international_hours: names.international_hours(session.span),
+    department: entry.department,
+    title: entry.title,
+    latin_spelling: romanize("{date.amharic} {entry.department} {entry.title}"),
+    is_clashing,
+  }
+}
+
+pub fn list_sessions(plan: Plan) -> List<Listed> {
+  clashing = plan.clashing_sessions()
+  plan.timetable.sessions.map(session => listed(plan, session, clashing.has(session)))
+}
+
+pub fn to_csv(sessions: [Listed]) -> Text {
+  var sheet = csv.Writer.for_people(',')
+  sheet.write_row([
+    "Ethiopian date",
+    "Local hours",
+    "Gregorian date",
+    "International hours",
+    "Department",
+    "Title",
+    "Clash",
+  ])
+  for row in sessions {
+    sheet.write_row([
+      row.ethiopian_date,
+      row.local_hours,
+      "{gregorian(row.day)}",
+      row.international_hours,
+      row.department,
+      row.title,
+      if row.is_clashing { "yes" } else { "no" },
+    ])
+  }
+
+  // Without this mark, Excel garbles the Amharic.
+  "\u{feff}{sheet.take_text()}"
+}

@@ -1,0 +1,56 @@
+// The screen with the one list of every session.
+import browser
+import icons { Icon }
+import extra/data_table { DataTable }
+import ../listing { Listed, to_csv }
+import ../state
+import ./script { Amharic, spelled }
+
+// The rows come in time order. Sorting a date's words would only put them in the alphabet's.
+const columns = [
+  data_table.column("ethiopian_date", "Ethiopian date", sortable: false),
+  data_table.column("local_hours", "Local hours", sortable: false),
+  data_table.column("gregorian_date", "Gregorian date", sortable: false),
+  data_table.column("international_hours", "Hours", sortable: false),
+  data_table.column("department", "Department", filter: true, cell_class: "wrap"),
+  data_table.column("title", "Title", cell_class: "wrap", also_shows: ["latin_spelling"]),
+]
+
+pub view Sessions() {
+  live table = data_table.table(state.sessions, row => row.id, columns)
+
+  <div class="stack">
+    if state.unsettled.size > 0 {
+      <p class="alert warning">
+        "This list leaves out {state.unsettled.size.with_noun("request", "requests")} that you still have to settle."
+      </p>
+    }
+    <section class="card panel">
+      <DataTable table={@table} label="All sessions" empty="Nothing is booked yet.">
+        view cell(row, field) { <Cell row={row} field={field}/> }
+        view buttons() {
+          <button
+            disabled={state.sessions.is_empty()}
+            on.click={Files.download(File([to_csv(state.sessions)], "sessions.csv"))}
+          >
+            <Icon name={icons.download}/>"Download all as CSV"
+          </button>
+        }
+      </DataTable>
+    </section>
+  </div>
+}
+
+view Cell(row: Listed, field: Str) {
+  match field {
+    "ethiopian_date" => <Amharic text={row.ethiopian_date}/>
+    "local_hours" => <Amharic text={row.local_hours}/>
+    "gregorian_date" => <span class="gregorian">{row.gregorian_date}</span>
+    "international_hours" => {
+      <span class="gregorian">{row.international_hours}</span>
+      if row.is_clashing { " " <span class="badge danger">"Clash"</span> }
+    }
+    "department" => <strong>{spelled(row.department)}</strong>
+    else => "{spelled(row.title)}"
+  }
+}

@@ -1,0 +1,41 @@
+import test_tabs { css }
+import ./helpers { FakeFonts, go_to, tab_with }
+import ../fonts { Fonts }
+
+with test_tabs, Fonts = FakeFonts {}
+
+test "sessions are listed in time order, in both systems, through a leap Pagume" {
+  tab = tab_with([
+    "Physics: Optics, Nehase 29, 8-10 in the afternoon, weekly for 3 weeks",
+    "Law: 11 September, 8:30-10 am",
+    "Music: 12 September, 2-4",
+  ])
+  go_to(tab, "Sessions")
+  expect tab.texts(css("td .ethiopian")).join(" | ")
+    == "ቅዳሜ ነሐሴ 29፣ 2019 | ከሰዓት 8:00–10:00 | ቅዳሜ ጳጉሜ 6፣ 2019 | ጠዋት 2:30–4:00 | "
+      + "ቅዳሜ ጳጉሜ 6፣ 2019 | ከሰዓት 8:00–10:00 | ቅዳሜ መስከረም 7፣ 2020 | ከሰዓት 8:00–10:00"
+  expect tab.texts(css("td .gregorian")).join(" | ")
+    == "Sat 4 Sep 2027 | 14:00–16:00 | Sat 11 Sep 2027 | 08:30–10:00 | "
+      + "Sat 11 Sep 2027 | 14:00–16:00 | Sat 18 Sep 2027 | 14:00–16:00"
+  expect tab.texts(css("td strong")) == ["Physics", "Law", "Physics", "Physics"]
+  expect tab.is_visible("This list leaves out 1 request that you still have to settle.")
+
+  tab.type(css("input[type=search]"), "Pagume")
+  test_tabs.wait(1s)
+  expect tab.texts(css("td strong")) == ["Law", "Physics"]
+}
+
+test "the spreadsheet has the same sessions" {
+  tab = tab_with(["Law: Moot court, Year 2, 10 March, 14-16"])
+  go_to(tab, "Sessions")
+  tab.click("Download all as CSV")
+  lines = tab.downloads()[0].text().lines().map(it => it.replace("\"", ""))
+  expect lines[1..]
+    == ["ረቡዕ መጋቢት 1፣ 2019,ከሰዓት 8:00–10:00,2027-03-10,14:00–16:00,Law,Moot court, Year 2,no"]
+}
+
+test "an empty list says so" {
+  tab = tab_with([])
+  go_to(tab, "Sessions")
+  expect tab.is_visible("Nothing is booked yet.") and tab.is_disabled("Download all as CSV")
+}
