@@ -4,6 +4,7 @@ import storage
 import widgets/toasts
 import ./book { Pasted, Room, name_key }
 import ./examples { add_examples, example_book }
+import ./language/names
 import ./listing { list_sessions }
 import ./plan { Plan }
 import ./rules/calendar { Calendar, Day }
@@ -19,6 +20,7 @@ pub live room = @store.value.room
 pub live requests = @store.value.requests
 pub live current = Plan(@store.value)
 pub live sessions = list_sessions(@current)
+pub live clashing_sessions = @sessions.filter(it => it.is_clashing)
 pub live unsettled = @current.entries.values().filter(it => it.status() != :booked)
 pub live departments = @current.departments(@store.value)
 
@@ -80,4 +82,20 @@ pub action remove(ids: List<Int>) {
   ) {
     @store.change(it => it.restore(removed))
   }
+}
+
+// Cancels one day of a request, and leaves the rest of its repeat.
+pub action cancel_session(id: Int, day: Day) {
+  overlap if running
+
+  @store.change(it => it.change_request(id, request => request.canceled_days.push(day)))
+  if await toasts.show_with_button("Canceled #{id} on {names.full_date(day).english}.", "Undo") {
+    restore_session(id, day)
+  }
+}
+
+pub fn restore_session(id: Int, day: Day) {
+  @store.change(
+    it => it.change_request(id, request => request.canceled_days.retain(other => other != day))
+  )
 }

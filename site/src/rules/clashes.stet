@@ -8,6 +8,9 @@ pub data Session { request: Int, day: Day, span: Span }
 // `earlier` starts no later than `later`.
 pub data Clash { earlier: Session, later: Session }
 
+// A request has at most one session on a day, so this tells a clash from every other.
+pub fn Clash.id(self) -> Text { "{@earlier.day} {@earlier.request} {@later.request}" }
+
 // A session may start at the very minute that another ends.
 spec fn share_a_minute(a: Session, b: Session) -> Bool {
   a.day == b.day and max(a.span.from, b.span.from) < min(a.span.to, b.span.to)

@@ -2,6 +2,7 @@
 import icons { Icon }
 import ../book { Request }
 import ../language/explain
+import ../language/names
 import ../plan { Entry, Status }
 import ../reading/chunks { Chunk, Meaning }
 import ../state
@@ -19,7 +20,10 @@ pub view RequestCard(entry: Entry) {
       <span class="request-number">"#{id}"</span>
       <MarkedLine line={entry.chunks}/>
       if entry.request.is_example { <small class="muted">"example"</small> }
-      <StatusBadge status={entry.status()}/>
+      <StatusBadge
+        status={entry.status()}
+        clashing_days={state.clashing_sessions.count(it => it.request == id)}
+      />
       <div class="tools">
         <button
           class="ghost icon small"
@@ -45,6 +49,7 @@ pub view RequestCard(entry: Entry) {
       :read(wanted, stages) => {
         <StageResults id={id} wanted={wanted} stages={stages}/>
         <Questions entry={entry} stages={stages}/>
+        <CanceledDays entry={entry}/>
       }
     }
   </li>
@@ -66,8 +71,27 @@ view Editor(request: Request, on.close) {
   </form>
 }
 
-view StatusBadge(status: Status) {
+view CanceledDays(entry: Entry) {
+  for session in entry.canceled_sessions() key session.day {
+    date = names.full_date(session.day).english
+    <p class="canceled">
+      <span>"Canceled on {names.ethiopian_day(session.day).english} ({date}). "</span>
+      <button
+        class="link"
+        aria-label="Restore #{session.request} on {date}"
+        on.click={state.restore_session(session.request, session.day)}
+      >
+        "Restore"
+      </button>
+    </p>
+  }
+}
+
+view StatusBadge(status: Status, clashing_days: Int) {
   match status {
+    :booked if clashing_days > 0 => <span class="badge danger">
+      "Clash on {clashing_days.with_noun("day", "days")}"
+    </span>
     :booked => <span class="badge success">"Booked"</span>
     :to_choose => <span class="badge warning">"Your choice"</span>
     :unclear => <span class="badge danger">"Unclear"</span>

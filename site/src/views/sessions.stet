@@ -4,6 +4,7 @@ import icons { Icon }
 import extra/data_table { DataTable }
 import ../listing { Listed, to_csv }
 import ../state
+import ./clash_list { ClashList }
 import ./script { Amharic, spelled }
 
 // The rows come in time order. Sorting a date's words would only put them in the alphabet's.
@@ -25,6 +26,7 @@ pub view Sessions() {
         "This list leaves out {state.unsettled.size.with_noun("request", "requests")} that you still have to settle."
       </p>
     }
+    <ClashList/>
     <section class="card panel">
       <DataTable table={@table} label="All sessions" empty="Nothing is booked yet.">
         view cell(row, field) { <Cell row={row} field={field}/> }
