@@ -18,6 +18,7 @@ body { background: var(--paper) }
 
 .ethiopian { color: var(--ethiopian) }
 .gregorian { color: var(--gregorian) }
+:lang(am-Latn) { text-transform: capitalize }
 
 .date-stage { --stage: #2f9e6e }
 .hours-stage { --stage: #9466d6 }
@@ -41,9 +42,18 @@ body::before {
 .masthead h1 { font-size: clamp(1.4rem, 4vw, 2rem) }
 .today { display: flex; gap: 0.75rem; align-items: baseline; font-weight: 600 }
 .corner { display: grid; gap: 0.3rem }
+.screens { margin-bottom: 1.25rem }
 .screens [role="tab"] { font-size: 0.95rem }
 
 .panel { display: grid; grid-template-columns: minmax(0, 1fr); gap: 0.75rem; align-content: start; padding: 1rem }
 .panel > * { margin-block: 0 }
 .panel h2 { font-size: 1.2rem; overflow-wrap: anywhere }
 .hint { display: block; color: var(--muted-foreground); font-size: 0.8125rem }
+
+@page { margin: 14mm }
+
+@media print {
+  body { background: none }
+  body::before, .no-print { display: none }
+  .app { max-width: none; padding: 0 }
+}

@@ -3,6 +3,7 @@ import widgets/toasts
 import ./fonts { BrowserFonts, Fonts }
 import ./language/names
 import ./state
+import ./views/door { Door }
 import ./views/requests { Requests }
 import ./views/script { Amharic, ScriptPicker }
 import ./views/sessions { Sessions }
@@ -12,6 +13,7 @@ with Fonts = BrowserFonts {}
 table Screen | label: Str {
   requests   | "Requests"
   sessions   | "Sessions"
+  door       | "Door schedule"
 }
 
 var screen = Screen.requests
@@ -35,6 +37,7 @@ view Page() {
         match @screen {
           :requests => <Requests/>
           :sessions => <Sessions/>
+          :door => <Door/>
         }
       </tabs.Panel>
     </main>

@@ -1,5 +1,6 @@
 // Says what's wrong with an unclear request, and how to put it right.
 import ../rules/problems { Problem }
+import ../rules/stages { Stages }
 import ./names { Phrase }
 
 const unclear_date = "ቀኑ ግልጽ አይደለም"
@@ -49,4 +50,20 @@ pub fn advice(problem: Problem) -> Text {
     :no_days => "Check the weekdays and the last date."
     :too_long => "Give it an earlier end."
   }
+}
+
+// Describes a request that's waiting for the attendant's choice.
+pub fn open_question(stages: Stages) -> Phrase {
+  var doubts = List<Phrase>()
+  if stages.dates is :ask(options) {
+    dates = options.map(it => names.gregorian_date(it.meaning.first))
+    doubts.push(Phrase("Is it {dates.join(" or ")}?", unclear_date))
+  }
+
+  if stages.hours is :ask(options) {
+    hours = options.map(it => names.international_hours(it.meaning))
+    doubts.push(Phrase("Is it {hours.join(" or ")}?", unclear_hours))
+  }
+
+  Phrase(doubts.map(it => it.english).join(" "), doubts.map(it => it.amharic).join("፣ "))
 }

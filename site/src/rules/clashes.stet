@@ -11,6 +11,10 @@ pub data Clash { earlier: Session, later: Session }
 // A request has at most one session on a day, so this tells a clash from every other.
 pub fn Clash.id(self) -> Text { "{@earlier.day} {@earlier.request} {@later.request}" }
 
+pub fn Clash.shared_hours(self) -> Span {
+  Span { from: @later.span.from, to: min(@earlier.span.to, @later.span.to) }
+}
+
 // A session may start at the very minute that another ends.
 spec fn share_a_minute(a: Session, b: Session) -> Bool {
   a.day == b.day and max(a.span.from, b.span.from) < min(a.span.to, b.span.to)

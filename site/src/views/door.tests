@@ -1,0 +1,72 @@
+import test_tabs { BrowserTab, css }
+import ../fonts { Fonts }
+import ./helpers { FakeFonts, go_to, tab_with }
+
+with test_tabs, Fonts = FakeFonts {}
+
+fn door_with(requests: [Str]) -> BrowserTab {
+  tab = tab_with(requests)
+  go_to(tab, "Door schedule")
+  tab
+}
+
+test "the sheet has this week's sessions, each under its own day" {
+  tab = door_with([
+    "Physics: Optics, Mondays, 2-4 local",
+    "Law: Moot, 7 March, 14:30-16",
+    "Music: 28 February, 14-16",
+  ])
+  expect tab.texts(css(".week span"))
+    == ["የካቲት 22፣ 2019 – የካቲት 28፣ 2019", "1 Mar 2027 – 7 Mar 2027"]
+  expect tab.texts(css(".day:has(.session) h3 span, .session > span")) == [
+    "ሰኞ የካቲት 22", "Monday 1 Mar", "ጠዋት 2:00–4:00", "08:00–10:00", "Physics Optics",
+    "እሑድ የካቲት 28", "Sunday 7 Mar", "ከሰዓት 8:30–10:00", "14:30–16:00", "Law Moot",
+  ]
+  expect tab.count(css(".free")) == 5 and tab.count(css(".notes")) == 0
+  expect tab.texts(css(".mark .ethiopian")).join(" ") == "2 3 4 5 6 7 8 9 10 11 12"
+  expect tab.texts(css(".mark .gregorian")).join(" ") == "08 09 10 11 12 13 14 15 16 17 18"
+}
+
+test "the sheet lists the week's clashes, with the hours that they share" {
+  tab = door_with(["Physics: Mondays, 13-17", "Law: 8 March, 14-15"])
+  expect tab.count(css(".week-clashes, .flag")) == 0
+  tab.click("Next week")
+  expect tab.texts(css(".week-clashes li > *"))
+    == ["Physics / Law", "ሰኞ የካቲት 29፣ 2019፣ ከሰዓት 8:00–9:00 · Mon 8 Mar 2027, 14:00–15:00"]
+  expect tab.count(css(".flag")) == 2
+}
+
+test "requests that aren't settled are listed, and take up no time" {
+  tab = door_with(["Law: 2 March, 2-4", "Music: 2 March"])
+  expect tab.count(css(".session")) == 0
+  expect tab.texts(css(".unsettled li > *")) == [
+    "Law: 2 March, 2-4",
+    "ሰዓቱ ግልጽ አይደለም · Is it 08:00–10:00 or 14:00–16:00?",
+    "Music: 2 March",
+    "ሰዓቱ አልተጠቀሰም · No hours are given",
+  ]
+}
+
+test "the weeks can be stepped through, or skipped to the one in which the year turns" {
+  tab = door_with(["Law: Pagume 6, 14-16"])
+  tab.click("Previous week")
+  expect tab.is_visible("22 Feb 2027 – 28 Feb 2027")
+  tab.click("Skip to the next session")
+  expect tab.texts(css(".week span")) == ["ጳጉሜ 1፣ 2019 – መስከረም 1፣ 2020", "6 Sep 2027 – 12 Sep 2027"]
+  tab.click("This week")
+  expect tab.is_visible("1 Mar 2027 – 7 Mar 2027")
+}
+
+test "a session's bar covers its share of the day, and only the sheet is printed" {
+  tab = door_with(["Law: 2 March, 13-15"])
+  (day, session) =
+    (tab.bounding_box(css(".day-bar:has(.stretch)")), tab.bounding_box(css(".stretch")))
+  expect (10.0 * (session.x - day.x) / day.width).to_fixed(1) == "5.0"
+  expect (10.0 * session.width / day.width).to_fixed(1) == "2.0"
+
+  expect tab.is_visible("Print") and tab.is_visible(css("h1"))
+  tab.set_printing(true)
+  expect tab.is_visible(css(".sheet"))
+    and not tab.is_visible("Print")
+    and not tab.is_visible(css("h1"))
+}
