@@ -50,6 +50,9 @@ body::before {
 .panel h2 { font-size: 1.2rem; overflow-wrap: anywhere }
 .hint { display: block; color: var(--muted-foreground); font-size: 0.8125rem }
 
+.converters { display: grid; grid-template-columns: repeat(auto-fit, minmax(min(30rem, 100%), 1fr)); gap: 1.5rem }
+.converters > * { margin: 0 }
+
 @page { margin: 14mm }
 
 @media print {

@@ -3,7 +3,9 @@ import widgets/toasts
 import ./fonts { BrowserFonts, Fonts }
 import ./language/names
 import ./state
+import ./views/date_converter { DateConverter }
 import ./views/door { Door }
+import ./views/hour_converter { HourConverter }
 import ./views/requests { Requests }
 import ./views/script { Amharic, ScriptPicker }
 import ./views/sessions { Sessions }
@@ -14,6 +16,7 @@ table Screen | label: Str {
   requests   | "Requests"
   sessions   | "Sessions"
   door       | "Door schedule"
+  convert    | "Convert"
 }
 
 var screen = Screen.requests
@@ -38,6 +41,7 @@ view Page() {
           :requests => <Requests/>
           :sessions => <Sessions/>
           :door => <Door/>
+          :convert => <div class="converters"><DateConverter/><HourConverter/></div>
         }
       </tabs.Panel>
     </main>
