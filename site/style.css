@@ -14,7 +14,7 @@
   --font-heading: Georgia, "Liberation Serif", var(--font-ethiopic), serif;
 }
 
-body { background: var(--paper) }
+html, body { background: var(--paper) }
 
 .ethiopian { color: var(--ethiopian) }
 .gregorian { color: var(--gregorian) }
@@ -43,7 +43,7 @@ body::before {
 .today { display: flex; gap: 0.75rem; align-items: baseline; font-weight: 600 }
 .corner { display: grid; gap: 0.3rem }
 .screens { margin-bottom: 1.25rem }
-.screens [role="tab"] { font-size: 0.95rem }
+.screens [role="tab"] { font-size: clamp(0.8rem, 3.5vw, 0.95rem) }
 
 .panel { display: grid; grid-template-columns: minmax(0, 1fr); gap: 0.75rem; align-content: start; padding: 1rem }
 .panel > * { margin-block: 0 }
@@ -56,7 +56,7 @@ body::before {
 @page { margin: 14mm }
 
 @media print {
-  body { background: none }
+  html, body { background: none }
   body::before, .no-print { display: none }
   .app { max-width: none; padding: 0 }
 }

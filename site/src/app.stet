@@ -15,7 +15,7 @@ with Fonts = BrowserFonts {}
 table Screen | label: Str {
   requests   | "Requests"
   sessions   | "Sessions"
-  door       | "Door schedule"
+  door       | "Door"
   convert    | "Convert"
 }
 
@@ -69,7 +69,10 @@ view Masthead() {
 view ScreenLabel(screen: Screen) {
   clashes = state.current.timetable.clashes.size
 
-  <span class="screen-name">{screen.label}</span>
+  <span>
+    <span class="screen-name">{screen.label}</span>
+    if screen == :door { <span class="wide-only">" schedule"</span> }
+  </span>
   if screen == :requests and state.unsettled.size > 0 {
     <span class="badge warning">
       "{state.unsettled.size}"<span class="wide-only">" to settle"</span>

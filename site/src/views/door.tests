@@ -6,7 +6,7 @@ with test_tabs, Fonts = FakeFonts {}
 
 fn door_with(requests: [Str]) -> BrowserTab {
   tab = tab_with(requests)
-  go_to(tab, "Door schedule")
+  go_to(tab, "Door")
   tab
 }
 

@@ -15,10 +15,11 @@ header { display: flex; gap: 0.25rem 0.6rem; align-items: baseline; margin: 0 }
 .stray { --stage: var(--trouble); text-decoration: underline wavy var(--trouble) }
 
 .marked {
-  padding: 0.1em 0.2em;
+  display: inline-block;
+  padding: 0 0.2em;
   border-radius: 0.25em;
   background: color-mix(in srgb, var(--stage) 18%, transparent);
-  box-decoration-break: clone;
+  line-height: 1.45;
 }
 
 .problem, .canceled { margin: 0; font-size: 0.875rem; overflow-wrap: anywhere }
