@@ -25,7 +25,21 @@ pub fn chunks(line: Str) -> List<Chunk> {
   }
 
   all.append(clause_chunks(clause))
+  doubt_labels_before_dates(edit all)
   all.filter(it => not it.text.is_empty())
+}
+
+// In "Mondays, last session Tir 30", the date isn't the first one, as it otherwise would be.
+fn doubt_labels_before_dates(edit line: List<Chunk>) {
+  repeat_at = line.find_where(it => it.meaning is :piece(:repeat(_) | :every(_))) else return
+  var previous = repeat_at
+  for at in repeat_at + 1..line.size {
+    if line[at].meaning is :piece(:date(_)) and line[previous].meaning == :label {
+      line[previous].meaning = :stray
+    }
+
+    if line[at].meaning != :nothing { previous = at }
+  }
 }
 
 fn chunk(tokens: [Token], meaning: Meaning) -> Chunk { Chunk { text: joined(tokens), meaning } }
@@ -79,14 +93,19 @@ fn Run.ends_clause(self) -> Bool {
   @tokens is [token] and (token.kind == :separator or (token.kind == :dash and token.follows_space))
 }
 
+// In "International trade" or "Year 2 evening class", no word is about the schedule.
+fn Run.could_be_in_a_title(self) -> Bool {
+  match @piece {
+    none | some(:era(_) | :part(_) | :weekdays(_)) => true
+    some(:counting(_)) => @tokens.size == 1  // Not "local time"
+    else => false
+  }
+}
+
 fn clause_chunks(clause: [Run]) -> List<Chunk> {
   tokens = clause.flat_map(run => run.tokens)
 
-  // In "International trade" or "Year 2 evening class", no word is about the schedule.
-  if has_word(tokens)
-      and clause.all(
-        run => run.piece is none | some(:era(_) | :counting(_) | :part(_) | :weekdays(_))
-      ) {
+  if has_word(tokens) and clause.all(run => run.could_be_in_a_title()) {
     return [
       chunk(tokens, if tokens.any(it => is_never_a_label(it.kind)) { :stray } else { :label }),
     ]
@@ -96,39 +115,35 @@ fn clause_chunks(clause: [Run]) -> List<Chunk> {
   for at, run in clause {
     match run.piece {
       some(piece) => found.push(chunk(run.tokens, :piece(piece)))
-      none => found.append(
-        leftover_chunks(run.tokens, clause.get(at - 1)?.piece, clause.get(at + 1)?.piece)
-      )
+      none => found.append(leftover_chunks(run.tokens, clause.get(at - 1)?.piece))
     }
   }
 
   found
 }
 
-fn leftover_chunks(tokens: [Token], before: read Piece?, after: read Piece?) -> List<Chunk> {
+fn leftover_chunks(tokens: [Token], before: read Piece?) -> List<Chunk> {
   start = tokens.find_where(it => not is_link(it.kind)) else return [chunk(tokens, :nothing)]
   end = (tokens.find_last_where(it => not is_link(it.kind)) else start) + 1
   core = tokens[start..end]
-  meaning: Meaning = if is_label_between(core, before, after) { :label } else { :stray }
+  meaning: Meaning = if is_label_between(core, before) { :label } else { :stray }
   [chunk(tokens[..start], :nothing), chunk(core, meaning), chunk(tokens[end..], :nothing)]
 }
 
 // Text that shares a clause with the schedule is more likely to be a part of it.
-fn is_label_between(tokens: [Token], before: read Piece?, after: read Piece?) -> Bool {
+fn is_label_between(tokens: [Token], before: read Piece?) -> Bool {
   if tokens.any(it => is_never_a_label(it.kind) or it.kind is :vague | :week) { return false }
   match before {
     none => has_word(tokens)
     some(:era(_) | :counting(_)) => false  // "2-4 International trade"
-    // "weekly upto Tir 30"
-    some(:repeat(_) | :every(_) | :weekdays(_)) if after is some(:date(_)) => false
-    else => tokens[0].kind == :word  // Not "Tir 3 and 5 exam"
+    else => tokens[0].kind == :word        // Not "Tir 3 and 5 exam"
   }
 }
 
 fn has_word(tokens: [Token]) -> Bool { tokens.any(it => it.kind == :word) }
 
 fn is_link(kind: Kind) -> Bool {
-  kind is :filler | :dash | :starting | :lasting | :to | :oclock
+  kind is :filler | :of | :dash | :starting | :lasting | :to | :oclock
 }
 
 fn is_never_a_label(kind: Kind) -> Bool {

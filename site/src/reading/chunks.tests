@@ -32,6 +32,12 @@ test "what might change the schedule is never taken for a title" {
   expect texts("Law: every Monday or Friday, 2-4", :stray) == ["or"]
   expect texts("Law: every Monday, 2-4, never on Friday", :stray) == ["never on Friday"]
   expect texts("Law: Mondays upto Tir 30, 2-4", :stray) == ["upto"]
+  expect texts("Law: weekly 2-4, last session: Tir 30", :stray) == ["last session"]
+  expect texts("Law: Mondays, 2-4, skip Tir 10", :stray) == ["skip"]
+  expect texts("Law: Mondays, 2-4, for 2 months", :stray) == ["2 months"]
+  expect texts("Law: Mondays, 2-4, from next week", :stray) == ["next week"]
+  expect texts("Law: Tir 3, 2-4, bi-weekly", :stray) == ["bi"]
+  expect texts("Law: cancel Tir 3, 2-4", :stray) == ["cancel"]
   expect texts("Law: Tir 3, half past 2 to 4", :stray) == ["half past"]
   expect texts("Law: ጥር 3፣ ከ2 እስከ 4 ተኩል", :stray) == ["ተኩል"]
   expect texts("Law: Tir 3 2-4 International trade", :stray) == ["trade"]

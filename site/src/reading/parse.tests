@@ -30,6 +30,7 @@ test "one session, in many wordings" {
     "Physics: Tir 3, two o'clock in the morning to four",
     "Physics: Monday morning, 11 January 2027, 2-4",
     "Physics: Tir 3 (11 Jan), 2:00-4:00 local time",
+    "Physics: Lab 2 on Tir 3, between 2 and 4, using local time",
     "Physics: 3/5/2019, 8-10am",
     "2027-01-11\t08:00-10:00 international\tPhysics",
     "ፊዚክስ፦ ሰኞ ጥር 3 ቀን 2019 ዓ.ም. ከጠዋቱ 2፡00 እስከ 4፡00",
@@ -44,6 +45,8 @@ test "three Mondays, in many wordings" {
     "Law: every Monday until the end of term, 2-4 pm",
     "Law: Tir 3, 8-10 in the afternoon, weekly for 3 weeks",
     "Law: every Monday from Saturday 9 Jan until Friday 29 Jan, 14-16",
+    "Law: Mondays 14-16, starts Tir 3, ends Tir 17",
+    "Law: Tir 3, 14-16, weekly, 3 sessions",
     "Law: Tir 3 - Tir 17, weekly, 14:00 for two hours",
     "ሕግ፦ ዘወትር ሰኞ ከጥር 3 ጀምሮ እስከ ጥር 20፣ ከሰዓት በኋላ 8:00-10:00",
     "ሕግ፦ ጥር 3/2019፣ ከሰዓት 8-10፣ በየሳምንቱ ለ3 ሳምንታት",

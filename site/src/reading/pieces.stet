@@ -69,7 +69,7 @@ fn day_and_month(kinds: [Kind]) -> (WrittenDate, [Kind])? {
     [:figures(figures), ..] => (try date_in_figures(figures), kinds[1..])
     [:month(calendar, month), :number(day), ..] | [:number(day), :month(calendar, month), ..] =>
       (WrittenDate { day, month, calendar }, kinds[2..])
-    [:number(day), :filler, :month(calendar, month), ..] =>
+    [:number(day), :of, :month(calendar, month), ..] =>
       (WrittenDate { day, month, calendar }, kinds[3..])
     [:month(calendar, month), :figures([day, year]), ..] =>
       (WrittenDate { day, month, calendar, year: full_year(year) }, kinds[2..])
@@ -94,15 +94,17 @@ fn full_year(year: Int) -> Int {
 }
 
 fn hours_piece(kinds: [Kind]) -> Found? {
-  (from, after_from) = try time_at(kinds)
+  says_between = kinds is [:between, ..]
+  (from, after_from) = try time_at(if says_between { kinds[1..] } else { kinds })
   link = skip(after_from, is_beside_a_time)
   if link is [:lasting, :number(count), :hours | :oclock, ..] and 1 <= count < 12 {
     to = WrittenTime { hour: (from.hour + count + 11) % 12 + 1, minute: from.minute }
     return hours_up_to(link[3..], kinds, from, to)
   }
 
-  if link is not [:dash | :to | :until, ..] { return none }
-  (to, rest) = try time_at(skip(link[1..], is_beside_a_time))
+  says_to = link is [:dash | :to | :until, ..]
+  if not says_to and not says_between { return none }
+  (to, rest) = try time_at(if says_to { skip(link[1..], is_beside_a_time) } else { link })
   hours_up_to(rest, kinds, from, to)
 }
 
@@ -134,7 +136,7 @@ fn time_at(kinds: [Kind]) -> (WrittenTime, [Kind])? {
 
 fn repeat_piece(kinds: [Kind]) -> Found? {
   if kinds is [:until, ..] and skip(kinds[1..], it => it is :filler) is [:term, ..] {
-    return found(:length(:rest_of_term), skip(kinds[1..], it => it is :filler | :term))
+    return found(:length(:rest_of_term), skip(kinds[1..], it => it is :filler | :of | :term))
   }
 
   match kinds {
@@ -148,7 +150,7 @@ fn repeat_piece(kinds: [Kind]) -> Found? {
     [:lasting, :number(count), :weeks | :week, ..] if count >= 1 =>
       found(:length(:weeks(count)), kinds[3..])
     [:number(count), :weeks, ..] if count >= 1 => found(:length(:weeks(count)), kinds[2..])
-    [:number(count), :times, ..] | [:times, :number(count), ..] if count >= 1 =>
+    [:number(count), :times | :sessions, ..] | [:times, :number(count), ..] if count >= 1 =>
       found(:length(:times(count)), kinds[2..])
     else => none
   }
@@ -156,9 +158,8 @@ fn repeat_piece(kinds: [Kind]) -> Found? {
 
 fn marker_piece(kinds: [Kind]) -> Found? {
   match kinds {
-    [:weekday(first), :dash | :to | :until, :weekday(last), ..]
-      if Int(first) < Int(last) and date_piece(kinds[1..]) is none =>
-        found(:weekdays(Weekday.all[Int(first)..=Int(last)]), kinds[3..])
+    [:weekday(first), :dash | :to | :until, :weekday(last), ..] if date_piece(kinds[1..]) is none =>
+      found(:weekdays(weekdays_from(first, last)), kinds[3..])
     [:weekday(day), ..] => found(:weekdays([day]), kinds[1..])
     [:era(:ethiopian), :oclock, ..] => found(:counting(:local), kinds[2..])
     [:era(:gregorian), :oclock, ..] => found(:counting(:international), kinds[2..])
@@ -168,4 +169,12 @@ fn marker_piece(kinds: [Kind]) -> Found? {
     [:part(part), ..] => found(:part(part), kinds[1..])
     else => none
   }
+}
+
+// "Friday to Monday" takes in the weekend.
+fn weekdays_from(first: Weekday, last: Weekday) -> List<Weekday> {
+  List.filled_by(
+    (Int(last) - Int(first)).floor_mod(7) + 1,
+    at => Weekday.all[(Int(first) + at) % 7],
+  )
 }

@@ -43,6 +43,7 @@ test "the ways to write a repeat" {
   expect piece(each("fortnightly", "every other week", "every 2 weeks")) == :repeat(2)
   expect piece(each("for six weeks", "6 weeks", "ለ6 ሳምንት")) == :length(:weeks(6))
   expect piece(each("x6", "6 times")) == :length(:times(6))
+  expect piece("Sat to Mon") == :weekdays([:saturday, :sunday, :monday])
   expect piece("Tue-Thu") == :weekdays([:tuesday, :wednesday, :thursday])
   expect piece(each("every 0 weeks", "for 0 weeks", "x0")) is none
 }

@@ -26,11 +26,14 @@ pub type Kind =
   | week
   | weeks
   | times
+  | sessions
   | term
   | starting
   | lasting
   | until
   | to
+  | between
+  | of
   | dash
   | filler  // A word such as "the", which changes nothing.
   | separator
@@ -60,14 +63,18 @@ const keywords: List<(Kind, Text)> = [
   (:week, "week samint samintu"),
   (:weeks, "weeks wks samintat"),
   (:times, "x times gize"),
+  (:sessions, "sessions classes"),
   (:term, "end term semester"),
-  (:starting, "from starting beginning ke"),
+  (:starting, "from starting starts start beginning begins ke"),
   (:lasting, "for le"),
-  (:until, "until untill till til through thru ending iske eske"),
+  (:until, "until untill till til through thru ending ends iske eske"),
   (:to, "to"),
-  (:filler, "and at in of on the up calendar be ina na ken jemro behwala akotater"),
-  (:unsupported, "daily monthly biweekly twice except today tomorrow noon midnight besteker"),
-  (:vague, "or not but excluding before after half quarter past day days weym tekul rub"),
+  (:between, "between"),
+  (:of, "of"),
+  (:filler, "and at in on the up calendar be ina na ken jemro behwala akotater"),
+  (:unsupported, "daily monthly month months bi biweekly twice today tomorrow next noon midnight"),
+  (:unsupported, "except excluding skip cancel canceled cancelled besteker"),
+  (:vague, "or not but before after half quarter past day days weym tekul rub"),
 ]
 
 // The usual spellings besides those in names.stet, in the calendar's order.
