@@ -99,15 +99,3 @@ pub fn Plan.departments(self, book: Book) -> List<Department> {
 
   found.values().sorted_by(it => it.key)
 }
-
-// An answer is about the words that were there, so it goes if they change. A new title keeps it.
-pub fn reword(edit request: Request, text: Str) {
-  (before, after) = (wanted_in(request.text), wanted_in(text))
-  if before?.dates != after?.dates { request.answers.dates = none }
-  if before?.hours != after?.hours { request.answers.hours = none }
-  request.text = text
-}
-
-fn wanted_in(text: Str) -> Wanted? {
-  parse(chunks(text)) catch _ { return none }
-}

@@ -3,6 +3,7 @@ import locale
 import storage
 import widgets/toasts
 import ./book { Pasted, Room, name_key }
+import ./changes
 import ./examples { add_examples, example_book }
 import ./language/names
 import ./listing { list_sessions }
@@ -64,7 +65,7 @@ pub fn set_counting(department: Str, counting: Counting?) {
 pub fn set_room(changed: Room) { @store.change(it => it.room = changed) }
 
 pub fn reword(id: Int, text: Str) {
-  @store.change(it => it.change_request(id, request => plan.reword(edit request, text)))
+  @store.change(it => it.change_request(id, request => changes.reword(edit request, text)))
 }
 
 pub fn show_examples() {
@@ -75,12 +76,10 @@ pub fn show_examples() {
 pub action remove(ids: List<Int>) {
   overlap if running
 
-  removed = @store.change(it => it.remove(ids))
-  if await toasts.show_with_button(
-    "Removed {removed.size.with_noun("request", "requests")}.",
-    "Undo",
-  ) {
-    @store.change(it => it.restore(removed))
+  removal = @store.change(it => changes.remove_requests(edit it, ids))
+  count = removal.requests.size.with_noun("request", "requests")
+  if await toasts.show_with_button("Removed {count}.", "Undo") {
+    @store.change(it => changes.undo_removal(edit it, removal))
   }
 }
 

@@ -85,3 +85,19 @@ test "Undo brings back a request with its answer, and keeps what another tab did
     expect each_tab.texts(css(".request .badge")) == ["Booked", "Your choice"]
   }
 }
+
+test "a convention that was tried on an example goes with it, but a real one is remembered" {
+  tab = open_tab("/")
+  tab.type("Hours of Physics", "Local")
+  tab.click("Remove the examples")
+  tab.click("Undo")
+  expect tab.value("Hours of Physics") == "local"
+  tab.click("Remove the examples")
+  paste(tab, "Physics: 3 March, 2-4")
+  expect tab.is_visible("Your choice")
+
+  tab.type("Hours of Physics", "Local")
+  tab.click("Remove all")
+  paste(tab, "Physics: 4 March, 2-4")
+  expect tab.is_visible("Booked")
+}

@@ -1,0 +1,44 @@
+// The changes to the book that depend on what its requests say.
+import ./book { Book, Request, name_key }
+import ./reading/chunks { chunks }
+import ./reading/parse { labels, parse }
+import ./rules/stages { Conventions, Wanted }
+
+// An answer is about the words that were there, so it goes if they change. A new title keeps it.
+pub fn reword(edit request: Request, text: Str) {
+  (before, after) = (wanted_in(request.text), wanted_in(text))
+  if before?.dates != after?.dates { request.answers.dates = none }
+  if before?.hours != after?.hours { request.answers.hours = none }
+  request.text = text
+}
+
+fn wanted_in(text: Str) -> Wanted? {
+  parse(chunks(text)) catch _ { return none }
+}
+
+// What a removal took out of the book, for Undo.
+pub data Removal { requests: List<(Size, Request)>, conventions: List<(Text, Conventions)> }
+
+// A convention that was only tried out on an example goes with it. Otherwise it would quietly
+// settle the real department's requests later on.
+pub fn remove_requests(edit from: Book, ids: [Int]) -> Removal {
+  var removal = Removal { requests: from.remove(ids), conventions: [] }
+  examples = removal.requests.filter(it => it.1.is_example).map(it => department_key(it.1))
+  for key in examples {
+    if from.requests.any(it => department_key(it) == key) { continue }
+    removal.conventions.push((key, from.conventions.swap_remove(key) else continue))
+  }
+
+  removal
+}
+
+pub fn undo_removal(edit into: Book, removal: Removal) {
+  into.restore(removal.requests)
+  for (key, conventions) in removal.conventions {
+    if not into.conventions.has(key) { into.conventions[key] = conventions }
+  }
+}
+
+fn department_key(request: Request) -> Text {
+  name_key(labels(chunks(request.text)).first() else "")
+}
