@@ -49,9 +49,9 @@ spec fn lists_every_clash(sessions: [Session], clashes: [Clash]) -> Bool {
 
 spec fn lists_only_clashes(sessions: [Session], clashes: [Clash]) -> Bool {
   every clash in clashes {
-    sessions.has(clash.earlier)
-      and sessions.has(clash.later)
-      and share_a_minute(clash.earlier, clash.later)
+    share_a_minute(clash.earlier, clash.later) and any j in 0..sessions.size {
+      sessions[j] == clash.later and any i in 0..j { sessions[i] == clash.earlier }
+    }
   }
 }
 

@@ -98,6 +98,17 @@ pub fn WrittenHours.meanings(self, counting: Counting) -> List<Span> {
   spans(@from.meanings(counting), @to.meanings(counting)).filter(span => @allows(span, counting))
 }
 
+// Whichever count someone writes bare hours in, the hours that they meant are among the readings.
+pub proof fn what_was_meant_is_a_reading(written: WrittenHours, meant: Span, counting: Counting) {
+  require written.parts.is_empty() and written.counting is none
+  require written.from.half is none and written.to.half is none
+  require written.from.hour == counting.hour_at(meant.from)
+    and written.from.minute == meant.from % 60
+  require written.to.hour == counting.hour_at(meant.to) and written.to.minute == meant.to % 60
+  require meant.to - meant.from < 12 * 60
+  claim written.can_mean(meant, counting)
+}
+
 fn spans(starts: [Minute], ends: [Minute]) -> List<Span> {
   claim every span: Span {
     result.has(span) == (starts.has(span.from) and ends.has(span.to))

@@ -42,6 +42,8 @@ pub data Stages { dates: DateDecision, hours: HoursDecision, days: List<Day> }
 
 // Fails with a Problem.
 pub fn run_stages(wanted: Wanted, context: Context) -> Stages {
+  claim if succeeds { result.hours == convert_hours(wanted.hours, context) }
+
   dates = read_dates(wanted.dates, context)
   hours = convert_hours(wanted.hours, context)
   if hours is :nothing_fits {
@@ -55,12 +57,18 @@ pub fn run_stages(wanted: Wanted, context: Context) -> Stages {
 }
 
 pub fn Stages.sessions(self, request: Int) -> List<Session> {
+  claim every session in result {
+    @hours is :settled(reading, _) and session.span == reading.meaning
+  }
+
+  claim if @hours is :settled(_, _) { result.map(it => it.day) == @days }
+
   :settled(reading, _) = @hours else return []
   @days.map(day => Session { request, day, span: reading.meaning })
 }
 
 // When no convention is set and both readings of a time fall within opening hours, the attendant
-// must choose. Both are offered, and until then nothing is booked.
+// must choose. Both are offered.
 pub proof fn the_attendant_must_choose(
   wanted: Wanted,
   context: Context,
