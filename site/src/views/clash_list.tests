@@ -31,6 +31,7 @@ test "a canceled day can be restored later, from its request" {
   tab.click("Cancel #2 on Wed 17 Mar 2027")
   tab.reload()
   expect tab.is_visible("Canceled on Megabit 8 (Wed 17 Mar 2027).")
+  expect tab.texts(css(".request .badge")) == ["Booked", "Canceled"]
   tab.click("Restore #2 on Wed 17 Mar 2027")
   expect tab.texts(css(".screens .badge")) == ["1 clash"]
 }

@@ -3,7 +3,7 @@ import icons { Icon }
 import ../book { Request }
 import ../language/explain
 import ../language/names
-import ../plan { Entry, Status }
+import ../plan { Entry }
 import ../reading/chunks { Chunk, Meaning }
 import ../state
 import ./questions { Questions }
@@ -20,10 +20,7 @@ pub view RequestCard(entry: Entry) {
       <span class="request-number">"#{id}"</span>
       <MarkedLine line={entry.chunks}/>
       if entry.request.is_example { <small class="muted">"example"</small> }
-      <StatusBadge
-        status={entry.status()}
-        clashing_days={state.clashing_sessions.count(it => it.request == id)}
-      />
+      <StatusBadge entry={entry}/>
       <div class="tools">
         <button
           class="ghost icon small"
@@ -87,8 +84,11 @@ view CanceledDays(entry: Entry) {
   }
 }
 
-view StatusBadge(status: Status, clashing_days: Int) {
-  match status {
+view StatusBadge(entry: Entry) {
+  clashing_days = state.clashing_sessions.count(it => it.request == entry.request.id)
+
+  match entry.status() {
+    :booked if entry.sessions().is_empty() => <span class="badge">"Canceled"</span>
     :booked if clashing_days > 0 => <span class="badge danger">
       "Clash on {clashing_days.with_noun("day", "days")}"
     </span>
