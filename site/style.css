@@ -56,7 +56,7 @@ body::before {
 @page { margin: 14mm }
 
 @media print {
-  html, body { background: none }
+  html, body { background: white; color-scheme: light }
   body::before, .no-print { display: none }
   .app { max-width: none; padding: 0 }
 }

@@ -15,7 +15,7 @@ h3 { font: 700 1em / 1.45 var(--font-sans) }
 .booked { display: grid; gap: 0.3rem; align-content: start; padding-top: 0.3rem }
 .session { display: grid; grid-template-columns: 11em 7.5em minmax(0, 1fr); gap: 0 0.25rem }
 .free { font-size: 0.75rem; filter: grayscale(1) }
-.flag { padding-inline: 0.35em; border: 1px solid; border-radius: 3px; color: var(--trouble); font-size: 0.8em; white-space: nowrap }
+.flag { display: inline-block; padding-inline: 0.35em; border: 1px solid; border-radius: 3px; color: var(--trouble); font-size: 0.8em; white-space: nowrap }
 
 .notes { margin-top: 0.9rem; padding: 0.1rem 0 0.1rem 0.75rem; border-left: 4px solid var(--question) }
 .week-clashes { border-color: var(--trouble) }
@@ -34,5 +34,5 @@ h3 { font: 700 1em / 1.45 var(--font-sans) }
 }
 
 @media print {
-  .sheet { --date-width: 10rem; font-size: 10pt }
+  .sheet { --date-width: 10rem; background: white; font-size: 10pt }
 }
