@@ -10,7 +10,9 @@ test "a date converts either way, through both leap days" {
   tab.type("Month", "Pagume")
   expect tab.value("Day") == "6" and tab.value("Gregorian") == "2027-09-11"
   expect tab.texts(css(".cell small")).join(", ") == "6 Sep, 7 Sep, 8 Sep, 9 Sep, 10 Sep, 11 Sep"
+  expect tab.has_text(css(".converters"), "in 2019 Pagume has 6.")
   tab.click("Next month")
+  expect tab.has_text(css(".converters"), "in 2020 Pagume has 5.")
   expect tab.value("Year") == "2020" and tab.value("Gregorian") == "2027-09-17"
 
   tab.type("Gregorian", "2028-02-29")

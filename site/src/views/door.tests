@@ -36,6 +36,22 @@ test "the sheet lists the week's clashes, with the hours that they share" {
   expect tab.count(css(".flag")) == 2
 }
 
+test "a clash on Sunday belongs to the week that it ends" {
+  tab = door_with(["Physics: 7 March, 13-17", "Law: 7 March, 14-15"])
+  expect tab.count(css(".week-clashes li")) == 1
+  tab.click("Next week")
+  expect tab.count(css(".week-clashes li")) == 0
+}
+
+test "the sheet is headed with the room's name" {
+  tab = tab_with([])
+  tab.click("Room settings")
+  tab.type("Name on the door", "Lab 204")
+  tab.click("Save")
+  go_to(tab, "Door")
+  expect tab.texts(css(".sheet h2")) == ["Lab 204"]
+}
+
 test "requests that aren't settled are listed, and take up no time" {
   tab = door_with(["Law: 2 March, 2-4", "Music: 2 March"])
   expect tab.count(css(".session")) == 0

@@ -8,6 +8,8 @@ test "the slider and the sun both set the time" {
   tab = tab_with([])
   go_to(tab, "Convert")
   expect tab.texts(css(".readout")) == ["ጠዋት 2:00 = 08:00"]
+  expect tab.texts(css(".outer"))[5..9] == ["11", "12", "1", "2"]
+  expect tab.texts(css(".inner"))[5..9] == ["05", "06", "07", "08"]
   tab.type("Time of day", "1170")
   expect tab.texts(css(".readout")) == ["ማታ 1:30 = 19:30"]
 

@@ -18,6 +18,7 @@ test "sessions are listed in time order, in both systems, through a leap Pagume"
     == "Sat 4 Sep 2027 | 14:00–16:00 | Sat 11 Sep 2027 | 08:30–10:00 | "
       + "Sat 11 Sep 2027 | 14:00–16:00 | Sat 18 Sep 2027 | 14:00–16:00"
   expect tab.texts(css("td strong")) == ["Physics", "Law", "Physics", "Physics"]
+  expect tab.texts(css(".screens .badge")) == ["1 to settle"]
   expect tab.is_visible("This list leaves out 1 request that you still have to settle.")
 
   tab.type(css("input[type=search]"), "Pagume")
