@@ -24,3 +24,54 @@ test "requests in different systems clash, until one session is canceled" {
   expect Plan(book).timetable.clashes == []
   expect Plan(book).timetable.sessions.map(it => it.request) == [1, 2, 1]
 }
+
+// Some of these words, or their last letters, would be about the schedule if they stood alone.
+const name_starts: List<Text> = ["Dept", "2nd. Year", "Intl.Law", "M.L.T", "C.B.E", "ትም"]
+const name_parts: List<Text> = ["of Law", "of Physics", "Sci", "No. 2", "& Tech", "ክፍል"]
+const name_gaps: List<Text> = [" ", ". ", ".", " . ", ".. ", "። "]
+
+// Each of the parts that follow the start has a gap before it.
+data Name { start: u8, parts: List<(u8, u8)>, ends_in_a_stop: Bool } where parts.size <= 3
+
+fn pick(choices: [Text], number: u8) -> Text { choices[number % choices.size] }
+
+fn Name.written(self) -> Text {
+  parts = @parts.map(((gap, part)) => pick(name_gaps, gap) + pick(name_parts, part))
+  pick(name_starts, @start) + parts.join("") + (if @ends_in_a_stop { "." } else { "" })
+}
+
+fn Name.plain(self) -> Text {
+  parts = @parts.map(it => " {pick(name_parts, it.1)}")
+  (pick(name_starts, @start) + parts.join("")).replace(".", "").lower_ascii()
+}
+
+test "a name is read whole, and its convention reaches all of its spellings and no other name" (
+  ours: Name,
+  others: List<Name>,
+) {
+  layout = each(
+    "NAME: Optics, Tir 3, 2-4",
+    "NAME, Optics, Tir 3, 2-4",
+    "NAME - Optics - Tir 3 - 2-4",
+    "NAME on Tir 3 from 2 to 4 for Optics",
+    "Tir 3\t2-4\tNAME\tOptics",
+  )
+  spellings: List<Text> = [ours.written(), ours.plain()] + others.map(it => it.written())
+  var book = book_of("")
+  for id, name in spellings {
+    text = layout.replace("NAME", name)
+    book.requests.push(Request { id, text, pasted_on: day_at("2027-01-08") })
+  }
+
+  before = Plan(book)
+  expect before.entries.values().map(it => it.department) == spellings
+  expect before.entries.values().all(it => it.title == "Optics")
+
+  row = before.departments(book).first_where(it => it.name == ours.written()) else panic("no row")
+  book.conventions[row.key] = Conventions { counting: :local }
+  outcomes = Plan(book).entries.values().map(it => it.status())
+  expect outcomes[..2] == [:booked, :booked]
+  for at, other in others {
+    expect outcomes[at + 2] == if other.plain() == ours.plain() { :booked } else { :to_choose }
+  }
+}
