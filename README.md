@@ -40,12 +40,14 @@ The claims are in site/src/rules/.
 
 ## What's only tested
 
-Reading the words of a request, finding the readings of a date, writing dates and hours out, saving, Undo, and all that the page shows. A generated test checks that a date and time as the page writes them, in either language, read back as the same session.
+Reading the words of a request, finding the readings of a date, writing dates and hours out, saving, Undo, and all that the page shows. A generated test checks that a date and time as the page writes them, in either language, read back as the same session. Another checks that a department's convention reaches every spelling of its name, and no other department.
 
 The page knows a fixed set of words. A leftover number, or a word such as "except", makes a request unclear, but words that it doesn't know become the title. So glance at each card: only what's highlighted affects the schedule.
 
 ## Other rules
 
+- A department's name ends at a colon, a comma, a semicolon, a bar, a tab or a dash after a space, or where the schedule begins. A full stop (. or ።) is part of the name, so "Law. Moot" is one name.
+- Case, spacing and full stops don't make a different department, so "I.T.", "I T" and "it" are one. If an older book has conventions for two such spellings that disagree, that convention counts as not set.
 - A date with no year is the first one that's at most 90 days before the request was pasted. A date over a year ago, or over two years ahead, has to be confirmed.
 - A repeat with no start begins when it's pasted, and one with no end runs to the end of term. None may last over 366 days. Holidays aren't skipped.
 - A weekday has to match its date, and a date that's given in both calendars has to agree with itself.

@@ -22,7 +22,7 @@ pub Request is Json
 pub data Room { name: Text, opening: Span, term_end: Day }
 pub Room is Json
 
-// `conventions` is keyed by `name_key`. The latest paste is at the top of `requests`.
+// `conventions` is keyed by `department_key`. The latest paste is at the top of `requests`.
 pub data Book {
   room: Room,
   requests: List<Request> = [],
@@ -38,8 +38,38 @@ pub fn Book.new(today: Day) -> Book {
   Book { room: Room { name: "Computer Room", opening, term_end } }
 }
 
-// Case and spacing don't make a different department, or a different request.
+// Case and spacing don't make a different request. A full stop does, as in 1.12.27 and 11.2.27.
 pub fn name_key(name: Str) -> Text { unicode.words(unicode.lower(name)).join(" ") }
+
+// Case, spacing and full stops don't make a different department. A full stop may stand for a space
+// or for nothing, as in "Dept.of I.T.", so the key has neither.
+pub fn department_key(name: Str) -> Text {
+  name_key(name).replace(" ", "").replace(".", "").replace("።", "")
+}
+
+// An older book's keys have spaces and full stops, so it may have several for one department.
+pub fn read_book(saved: Str) -> Book? {
+  var book = try json.try_decode<Book>(saved)
+  var spellings = Map<Text, List<Conventions>>()
+  for name, conventions in book.conventions {
+    spellings.get_or_insert(department_key(name), []).push(conventions)
+  }
+
+  book.conventions.clear()
+  for key, all in spellings {
+    book.conventions[key] = Conventions {
+      calendar: undisputed(all.filter_map(it => it.calendar)),
+      counting: undisputed(all.filter_map(it => it.counting)),
+    }
+  }
+
+  book
+}
+
+fn undisputed<T: Equal + Copy + Owned>(values: [T]) -> T? {
+  first = try values.first()
+  if values.all(it => it == first) { first } else { none }
+}
 
 // Drops a bullet or a number such as "3." from the start of a line.
 fn without_list_marker(line: Str) -> Str {

@@ -7,6 +7,11 @@ test "a paste skips blank lines, list markers and what's already there" {
   expect texts(book) == ["3 3 Tir, Law", "1 Law: a", "2 Law: b"]
 }
 
+test "requests that differ only in a full stop are both kept" {
+  var book = Book(0)
+  expect book.paste("Law: 1.12.27, 14-16\nLaw: 11.2.27, 14-16", 0).added == 2
+}
+
 test "removed requests go back where they were, unless they've been pasted again" {
   var book = Book(0)
   book.paste("a\nb\nc\nd", 0)

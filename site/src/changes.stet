@@ -1,5 +1,5 @@
 // The changes to the book that depend on what its requests say.
-import ./book { Book, Request, name_key }
+import ./book { Book, Request, department_key }
 import ./reading/chunks { chunks }
 import ./reading/parse { labels, parse }
 import ./rules/stages { Conventions, Wanted }
@@ -23,9 +23,9 @@ pub data Removal { requests: List<(Size, Request)>, conventions: List<(Text, Con
 // settle the real department's requests later on.
 pub fn remove_requests(edit from: Book, ids: [Int]) -> Removal {
   var removal = Removal { requests: from.remove(ids), conventions: [] }
-  examples = removal.requests.filter(it => it.1.is_example).map(it => department_key(it.1))
+  examples = removal.requests.filter(it => it.1.is_example).map(it => department_of(it.1))
   for key in examples {
-    if from.requests.any(it => department_key(it) == key) { continue }
+    if from.requests.any(it => department_of(it) == key) { continue }
     removal.conventions.push((key, from.conventions.swap_remove(key) else continue))
   }
 
@@ -39,6 +39,6 @@ pub fn undo_removal(edit into: Book, removal: Removal) {
   }
 }
 
-fn department_key(request: Request) -> Text {
-  name_key(labels(chunks(request.text)).first() else "")
+fn department_of(request: Request) -> Text {
+  department_key(labels(chunks(request.text)).first() else "")
 }

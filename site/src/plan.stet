@@ -1,5 +1,5 @@
 // What the whole book comes to: how each request was read, and the timetable that results.
-import ./book { Book, Request, name_key }
+import ./book { Book, Request, department_key, name_key }
 import ./reading/chunks { Chunk, chunks }
 import ./reading/parse { labels, parse }
 import ./rules/clashes { Session, Timetable }
@@ -41,7 +41,7 @@ pub fn Entry.canceled_sessions(self) -> List<Session> {
 }
 
 fn conventions_of(book: Book, department: Str) -> Conventions {
-  book.conventions.get(name_key(department)) else Conventions {}
+  book.conventions.get(department_key(department)) else Conventions {}
 }
 
 fn outcome_of(line: [Chunk], context: Context) -> Outcome {
@@ -90,12 +90,12 @@ pub data Department { key key: Text, name: Text, conventions: Conventions, to_ch
 pub fn Plan.departments(self, book: Book) -> List<Department> {
   var found = Map<Text, Department>()
   for _, entry in @entries {
-    (key, conventions) = (name_key(entry.department), conventions_of(book, entry.department))
+    (key, conventions) = (department_key(entry.department), conventions_of(book, entry.department))
     if entry.status() == :unclear and conventions == Conventions {} { continue }
     edit department =
       found.get_or_insert(key, Department { key, name: entry.department, conventions })
     if entry.status() == :to_choose { department.to_choose += 1 }
   }
 
-  found.values().sorted_by(it => it.key)
+  found.values().sorted_by(it => name_key(it.name))
 }

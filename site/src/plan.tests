@@ -26,7 +26,7 @@ test "requests in different systems clash, until one session is canceled" {
 }
 
 // Some of these words, or their last letters, would be about the schedule if they stood alone.
-const name_starts: List<Text> = ["Dept", "2nd. Year", "Intl.Law", "M.L.T", "C.B.E", "ትም"]
+const name_starts: List<Text> = ["Dept", "2nd. Year", "M.L.T", "C.B.E", "ትም"]
 const name_parts: List<Text> = ["of Law", "of Physics", "Sci", "No. 2", "& Tech", "ክፍል"]
 const name_gaps: List<Text> = [" ", ". ", ".", " . ", ".. ", "። "]
 

@@ -2,7 +2,7 @@
 import locale
 import storage
 import widgets/toasts
-import ./book { Pasted, Room, name_key }
+import ./book { Pasted, Room, department_key, read_book }
 import ./changes
 import ./examples { add_examples, example_book }
 import ./language/names
@@ -15,7 +15,7 @@ import ./rules/stages { Conventions }
 
 pub var today = current_day()
 
-live store = storage.slot("book", example_book(@today))
+live store = storage.slot("book", example_book(@today), from_text: read_book)
 
 pub live room = @store.value.room
 pub live requests = @store.value.requests
@@ -52,13 +52,15 @@ pub fn answer_hours(id: Int, hours: Span?) {
 
 pub fn set_calendar(department: Str, calendar: Calendar?) {
   @store.change(
-    it => it.conventions.get_or_insert(name_key(department), Conventions {}).calendar = calendar
+    it => it.conventions.get_or_insert(department_key(department), Conventions {}).calendar =
+      calendar
   )
 }
 
 pub fn set_counting(department: Str, counting: Counting?) {
   @store.change(
-    it => it.conventions.get_or_insert(name_key(department), Conventions {}).counting = counting
+    it => it.conventions.get_or_insert(department_key(department), Conventions {}).counting =
+      counting
   )
 }
 

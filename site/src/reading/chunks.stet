@@ -14,20 +14,60 @@ pub data Chunk { text: Text, meaning: Meaning }
 data Run { tokens: List<Token>, piece: Piece? = none }
 
 pub fn chunks(line: Str) -> List<Chunk> {
-  var all = List<Chunk>(), clause = List<Run>()
+  var all = List<Chunk>(), opener = List<Token>(), clause = List<Run>()
   for run in runs(with_plain_heading(tokenize(line))) {
-    if run.ends_clause() {
-      all.append(clause_chunks(replace(edit clause, [])))
-      all.push(chunk(run.tokens, :nothing))
+    if not run.ends_clause() {
+      add_run(edit clause, run)
+    } else if run.tokens[0].text == "."
+        and only_begins_a_name(clause)
+        and department_at(all) is none {
+      add_leftover(edit clause, Token { ..run.tokens[0], kind: :filler })
     } else {
-      clause.push(run)
+      add_clause(edit all, opener, replace(edit clause, []))
+      opener = run.tokens
     }
   }
 
-  all.append(clause_chunks(clause))
+  add_clause(edit all, opener, clause)
   doubt_labels_before_dates(edit all)
-  all.filter(it => not it.text.is_empty())
+  all
 }
+
+// "Intl." and "2nd." aren't names by themselves, but may begin one.
+fn only_begins_a_name(clause: [Run]) -> Bool {
+  clause is [run]
+    and run.could_be_in_a_title()
+    and run.tokens.all(it => it.kind != :word and not is_never_a_label(it.kind))
+}
+
+// `opener` is the mark before the clause, and is empty for a line's first.
+fn add_clause(edit line: List<Chunk>, opener: [Token], clause: [Run]) {
+  // A full stop after the department's name is one more word of it, so the name may go on.
+  if opener is [stop] and stop.is_full_stop() and department_at(line) == line.size - 1 {
+    var resumed: List<Run> = [Run { tokens: [Token { ..stop, kind: :word }] }]
+    for at, run in clause {
+      // The end of "M.L.T." doesn't mean local time.
+      if at == 0 and run.tokens[0].continues_initials() {
+        resumed[0].tokens.extend(run.tokens)
+        resumed[0].tokens[1].kind = :word
+      } else {
+        add_run(edit resumed, run)
+      }
+    }
+
+    found = clause_chunks(resumed)
+    if found[0].meaning == :label {
+      line[line.size - 1].text += found[0].text
+      line.extend(found[1..])
+      return
+    }
+  }
+
+  if not opener.is_empty() { line.push(chunk(opener, :nothing)) }
+  line.append(clause_chunks(clause))
+}
+
+fn department_at(line: [Chunk]) -> Int? { line.find_where(it => it.meaning == :label) }
 
 // In "Mondays, last session Tir 30", the date isn't the first one, as it otherwise would be.
 fn doubt_labels_before_dates(edit line: List<Chunk>) {
@@ -46,14 +86,19 @@ fn chunk(tokens: [Token], meaning: Meaning) -> Chunk { Chunk { text: joined(toke
 
 // What comes before the first colon is a department's name, even if that's "EC".
 fn with_plain_heading(take tokens: List<Token>) -> List<Token> {
-  end = tokens.find_where(
-    it => it.kind is :separator | :number(_) | :time(_) | :figures(_) | :weekday(_) | :weekdays(_)
-  ) else return tokens
+  end = tokens.find_where(ends_heading) else return tokens
   if tokens[end].text is ":" | "፦" {
-    for at in 0..end { tokens[at].kind = :word }
+    for at in 0..end {
+      if not tokens[at].is_full_stop() { tokens[at].kind = :word }
+    }
   }
 
   tokens
+}
+
+fn ends_heading(token: Token) -> Bool {
+  token.kind is :separator | :number(_) | :time(_) | :figures(_) | :weekday(_) | :weekdays(_)
+    and not token.is_full_stop()
 }
 
 fn runs(tokens: [Token]) -> List<Run> {
@@ -75,6 +120,14 @@ fn runs(tokens: [Token]) -> List<Run> {
   }
 
   found
+}
+
+fn add_run(edit clause: List<Run>, run: Run) {
+  if run.piece is none {
+    for token in run.tokens { add_leftover(edit clause, token) }
+  } else {
+    clause.push(run)
+  }
 }
 
 fn add_leftover(edit found: List<Run>, token: Token) {
@@ -119,7 +172,7 @@ fn clause_chunks(clause: [Run]) -> List<Chunk> {
     }
   }
 
-  found
+  found.filter(it => not it.text.is_empty())
 }
 
 fn leftover_chunks(tokens: [Token], before: read Piece?) -> List<Chunk> {

@@ -13,6 +13,30 @@ test "labels are found with commas, dashes, tabs or nothing between the parts" {
   expect texts(line, :stray) == []
 }
 
+test "a full stop never ends a department's name, but still divides a title" {
+  expect texts("Dept. of Law: Moot. Year 2, Tir 3, 2-4", :label)
+    == ["Dept. of Law", "Moot", "Year 2"]
+  expect texts("Law Dept., Moot. Tir 3. 2-4.", :label) == ["Law Dept.", "Moot"]
+  expect texts("Inst. of Daily Life: Tir 3, 2-4", :label) == ["Inst. of Daily Life"]
+  expect texts("... Law: Tir 3, 2-4", :label) == ["Law"]
+}
+
+test "a name may begin with a word about hours, except in the clause that has the schedule" {
+  line = each(
+    "Intl.Law: Moot, Tir 3, 2-4",
+    "Intl.Law, Moot, Tir 3, 2-4",
+    "Intl.Law - Moot - Tir 3 - 2-4",
+    "Tir 3\t2-4\tIntl.Law\tMoot",
+  )
+  expect texts(line, :label) == ["Intl.Law", "Moot"]
+  expect texts("{each("Intl.Law", "Intl Law")} on Tir 3 from 2 to 4", :stray) == ["Law"]
+}
+
+test "every other mark ends a department's name" {
+  mark = each(",", ";", ":", "|", "\t", " -", "፣", "፤", "፦")
+  expect texts("Dept. of Law{mark} Moot, Tir 3, 2-4", :label) == ["Dept. of Law", "Moot"]
+}
+
 test "a title may have numbers, and words that could be about time" {
   title = each(
     "Year 2 evening class",
@@ -38,6 +62,7 @@ test "what might change the schedule is never taken for a title" {
   expect texts("Law: Mondays, 2-4, from next week", :stray) == ["next week"]
   expect texts("Law: Tir 3, 2-4, bi-weekly", :stray) == ["bi"]
   expect texts("Law: cancel Tir 3, 2-4", :stray) == ["cancel"]
+  expect texts("Law. Cancel Tir 3, 2-4", :stray) == ["Cancel"]
   expect texts("Law: Tir 3, half past 2 to 4", :stray) == ["half past"]
   expect texts("Law: ጥር 3፣ ከ2 እስከ 4 ተኩል", :stray) == ["ተኩል"]
   expect texts("Law: Tir 3 2-4 International trade", :stray) == ["trade"]

@@ -32,6 +32,8 @@ test "one session, in many wordings" {
     "Physics: Tir 3 (11 Jan), 2:00-4:00 local time",
     "Physics: Lab 2 on Tir 3, between 2 and 4, using local time",
     "Physics: 3/5/2019, 8-10am",
+    "Evening Program. Tir 3. 8-10am.",
+    "Physics. Monday morning, 11 January, 2-4",
     "2027-01-11\t08:00-10:00 international\tPhysics",
     "ፊዚክስ፦ ሰኞ ጥር 3 ቀን 2019 ዓ.ም. ከጠዋቱ 2፡00 እስከ 4፡00",
     "ፊዚክስ፦ እ.ኤ.አ. 11/1፣ ከ2 እስከ 4 በኢትዮጵያ ሰዓት አቆጣጠር",

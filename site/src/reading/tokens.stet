@@ -6,6 +6,12 @@ import ./vocabulary { Kind, Number, look_up }
 
 pub data Token { kind: Kind, text: Text, follows_space: Bool }
 
+pub fn Token.is_full_stop(self) -> Bool { @text is "." | "።" }
+
+pub fn Token.continues_initials(self) -> Bool {
+  not @follows_space and @text.char_list() is [first, '.', ..] and unicode.is_letter(first)
+}
+
 const number_words: List<Text> = [
   "one", "two", "three", "four", "five", "six", "seven", "eight", "nine", "ten", "eleven", "twelve",
 ]

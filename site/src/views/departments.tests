@@ -31,3 +31,31 @@ test "a whole name shows on the card, in the list, in the download and on the do
   expect tab.texts(css(".day:has(.session) h3 .gregorian, .who, .who strong"))
     == ["Thursday 11 Mar", "Dept. of Physics Optics", "Dept. of Physics"]
 }
+
+test "a convention in an older book stays with its own department, unless its spellings disagree" {
+  tab = tab_with([
+    "Dept. of Law: Megabit 1, 2-4",
+    "Dept. of Physics: Megabit 2, 2-4",
+    "Computer Science: Megabit 3, 2-4",
+    "Intl. Relations: Megabit 4, 2-4",
+    "E.C.: Megabit 5, 2-4",
+  ])
+  older = [
+    `"dept":{"counting":"local"}`,
+    `"computer science":{"counting":"local"}`,
+    `"intl. relations":{"counting":"international"}`,
+    `"ec":{"counting":"local"}`,
+    `"e.c.":{"calendar":"ethiopian","counting":"international"}`,
+  ].join(",")
+  saved = tab.stored(:local, "book") else panic("the paste was saved")
+  tab.store(:local, "book", saved.replace(`"conventions":{`, `"conventions":{` + older))
+  tab.reload()
+  expect tab.texts(css(".request .badge"))
+    == ["Your choice", "Your choice", "Booked", "Booked", "Your choice"]
+  expect tab.texts(css(".hours-stage .gregorian")) == ["08:00–10:00", "14:00–16:00"]
+  expect tab.value("Calendar of E.C.") == "ethiopian"
+
+  tab.type("Hours of Intl. Relations", "Hours: not set")
+  tab.reload()
+  expect tab.texts(css(".hours-stage .gregorian")) == ["08:00–10:00"]
+}
