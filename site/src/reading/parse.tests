@@ -65,6 +65,14 @@ test "8 to 10 in the daytime is a question too, since both readings are by day" 
   expect booked("ሕግ፦ ጥር 3/2019፣ ከቀኑ 8-10") == "a question"
 }
 
+test "hours that suit their earliest part of the day, or have one meaning, need no question" {
+  expect booked("Law: Megabit 1, 8-10 in the afternoon") == "10 Mar 14:00–16:00"
+  expect booked("Law: Megabit 2, 11:00-13:00 in the afternoon") == "11 Mar 11:00–13:00"
+  expect booked("Law: Megabit 3, 4 in the morning to 8 in the afternoon") == "12 Mar 10:00–14:00"
+  expect booked("Law: Megabit 4, 8 in the afternoon to 11 in the evening") == "13 Mar 14:00–17:00"
+  expect booked("Law: Megabit 5, 10-12 in the evening") == "14 Mar 16:00–18:00"
+}
+
 test "each kind of unclear request" {
   expect problem("Law: Tir 3, 2:00") == :stray("2:00")
   expect problem("Tir 3, 2-4") == :no_department

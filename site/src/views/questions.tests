@@ -1,6 +1,6 @@
 import test_tabs { css }
 import ../fonts { Fonts }
-import ./helpers { FakeFonts, tab_with }
+import ./helpers { FakeFonts, go_to, tab_with }
 
 with test_tabs, Fonts = FakeFonts {}
 
@@ -66,4 +66,31 @@ test "a repeat with no end follows the end of term" {
   tab.type(css("input[type=date]"), "2027-03-16")
   tab.click("Save")
   expect tab.is_visible("3 sessions, until the term ends")
+}
+
+test "an afternoon request that only fits in the morning waits to be confirmed" {
+  tab = tab_with(["Law: Moot court, Megabit 1, 2:00-6:30 in the afternoon"])
+  expect tab.texts(css(".request .badge")) == ["Your choice"]
+  go_to(tab, "Door")
+  tab.click("Next week")
+  expect tab.count(css(".session")) == 0 and tab.count(css(".unsettled li")) == 1
+
+  go_to(tab, "Requests")
+  tab.click("Read #1 as 08:00–12:30")
+  expect tab.texts(css(".request .badge")) == ["Booked"]
+  expect tab.texts(css(".stages .gregorian")) == ["Wed 10 Mar 2027", "08:00–12:30"]
+}
+
+test "a reading to confirm comes with the likelier hours, for which the room is closed" {
+  (hours, likelier, offered) = each(
+    ("2:00-6:30 in the afternoon", "14:00–18:30", "08:00–12:30"),
+    ("8-11 in the evening", "20:00–23:00", "14:00–17:00"),
+    ("ከሰዓት በኋላ 2:00-6:30", "14:00–18:30", "08:00–12:30"),
+    ("ከምሽቱ 8 እስከ 11", "20:00–23:00", "14:00–17:00"),
+    ("4:30-6:30 pm", "16:30–18:30", "10:30–12:30"),
+  )
+  tab = tab_with(["Law: Review, Megabit 2, {hours}"])
+  expect tab.texts(css(".question > p"))
+    == ["The likelier reading, {likelier}, is outside opening hours. Is this one meant?"]
+  expect tab.texts(css(".option .gregorian")) == [offered]
 }
