@@ -84,6 +84,23 @@ pub proof fn the_attendant_must_choose(
     and options.any(it => it.meaning == international)
 }
 
+// Opening hours alone never move an afternoon request into the morning. Without an answer or a
+// convention behind it, it only starts before noon if its words can mean nothing else.
+pub proof fn an_afternoon_is_not_moved_into_the_morning(
+  written: WrittenHours,
+  context: Context,
+  other: Span,
+  counting: Counting,
+) {
+  require written.parts.has(:afternoon) and not written.parts.has(:morning)
+  require context.answers.hours is none and written.can_mean(other, counting)
+  claim if convert_hours(written, context) is :settled(reading, _) {
+    reading.meaning.from >= 12 * 60
+      or context.conventions.counting == reading.system
+      or reading.meaning == other
+  }
+}
+
 fn read_dates(written: WrittenDates, context: Context) -> DateDecision {
   readings = written.readings(context.pasted_on) catch fault { fail Problem.date(fault) }
   decision = decide(readings, context.conventions.calendar, context.answers.dates)
@@ -112,6 +129,15 @@ fn readings_in(system: Counting, written: WrittenHours, opening: Span) -> List<H
 fn convert_hours(written: WrittenHours, context: Context) -> HoursDecision {
   claim if result is :settled(reading, _) {
     reading.meaning.is_within(context.opening) and written.can_mean(reading.meaning, reading.system)
+  }
+
+  // What opening hours pick doesn't start before the earliest part of the day that's named.
+  claim if result is :settled(reading, :only_fit) and not written.parts.has(:morning) {
+    if written.parts.has(:afternoon) {
+      reading.meaning.from >= 12 * 60
+    } else if written.parts.has(:evening) and not written.parts.has(:daytime) {
+      reading.meaning.from >= 16 * 60
+    }
   }
 
   readings = hours_readings(written, context.opening)
