@@ -25,6 +25,7 @@ It's written in Stet, whose pages are experimental. It has only been tried in Ch
 
 - **Is the Amharic right?** No native speaker has checked it. It was written on a machine with no Ge'ez font, so its layout has only been seen in Latin letters, which the page falls back on there. That spelling is approximate.
 - **Do "am" and "pm" mean the international count?** The page assumes that they needn't, since "2 am" can mean 08:00. If only the local reading is within opening hours and there's no convention, the attendant confirms it.
+- **Is "daytime" (ከቀኑ) earlier than "afternoon", and when does "night" start?** The page treats a request that says both "daytime" and "afternoon" as an afternoon one. It gives night no start, so that word alone never calls for confirming.
 - **Does the day always come before the month?** The page assumes so, unless the year comes first.
 
 ## The rules that are proved
@@ -34,6 +35,7 @@ The claims are in site/src/rules/.
 - **A date converted to the other calendar and back is the same day,** leap years included. That covers the Gregorian years 0 to 9999 and the Ethiopian years 1 to 9991. No Ethiopian date is skipped or repeated. That the calendars line up on the right day is only tested, against dates such as Adwa's.
 - **With no convention set and both readings of a time within opening hours, the attendant must choose.** Both are offered, and the request has no sessions until then. Bare hours that span less than twelve always have what was meant among their readings. Which readings a word such as "morning" rules out is only tested, and so is finding the request's department and its conventions.
 - A session is within opening hours, and is something that the written hours could mean. Local hours are six behind.
+- **Opening hours alone never move an afternoon request into the morning.** They never settle a reading that starts before 12:00 for "afternoon", or before 16:00 for "evening". Of two parts of the day, the earlier counts. Finding those words, and the question that the attendant gets instead, are only tested.
 - The choice between readings follows the attendant's answer, and asks again if that no longer fits and another does. Otherwise it follows the department's convention wherever that leaves one reading that fits, and only goes against it when the words have a single meaning.
 - A weekly repeat has exactly the wanted days between its first and last, each once. Working out its last day from "6 weeks" or the end of term is only tested.
 - The timetable keeps every session that it's given, in order. It lists every pair that share a minute, and no other pair.
@@ -48,6 +50,7 @@ The page knows a fixed set of words. A leftover number, or a word such as "excep
 
 - A department's name ends at a colon, a comma, a semicolon, a bar, a tab or a dash after a space, or where the schedule begins. A full stop (. or ።) is part of the name, so "Law. Moot" is one name.
 - Case, spacing and full stops don't make a different department, so "I.T.", "I T" and "it" are one. If an older book has conventions for two such spellings that disagree, that convention counts as not set.
+- Where only the opening hours would pick a reading that starts before its afternoon or evening, or a local one for "am" or "pm", the attendant confirms it, and the question names the likelier hours that the room is closed for. Hours that a convention settles, or that have one meaning, need no confirming.
 - A date with no year is the first one that's at most 90 days before the request was pasted. A date over a year ago, or over two years ahead, has to be confirmed.
 - A repeat with no start begins when it's pasted, and one with no end runs to the end of term. None may last over 366 days. Holidays aren't skipped.
 - A weekday has to match its date, and a date that's given in both calendars has to agree with itself.

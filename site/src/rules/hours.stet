@@ -29,6 +29,7 @@ pub fn Counting.hour_at(self, minute: Minute) -> Int {
 
 pub type Half = am | pm
 
+// These go from earlier to later. Daytime takes in the afternoon, so it doesn't come before it.
 pub type DayPart = morning | afternoon | daytime | evening | night
 
 // People disagree about where one part of the day ends, so these are generous.
@@ -76,6 +77,15 @@ pub data WrittenHours {
   to: WrittenTime,
   parts: List<DayPart> = [],
   counting: Counting? = none,
+}
+
+// Of two parts of the day, the earlier counts.
+pub fn WrittenHours.is_too_early(self, span: Span) -> Bool {
+  match @parts.min_by(part => Int(part)) {
+    some(:afternoon) => span.from < 12 * 60
+    some(:evening) => span.from < 16 * 60
+    else => false
+  }
 }
 
 // "8-9 pm" is one hour and not thirteen, but "8 am - 9 pm" means what it says.

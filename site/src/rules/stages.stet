@@ -47,8 +47,7 @@ pub fn run_stages(wanted: Wanted, context: Context) -> Stages {
   dates = read_dates(wanted.dates, context)
   hours = convert_hours(wanted.hours, context)
   if hours is :nothing_fits {
-    spans =
-      hours_readings(wanted.hours, context.opening).map(it => it.meaning).sorted_by(it => it.from)
+    spans = closed_hours(wanted.hours, context.opening)
     fail if spans.is_empty() { Problem.senseless_hours } else { Problem.closed(spans) }
   }
 
@@ -142,14 +141,30 @@ fn convert_hours(written: WrittenHours, context: Context) -> HoursDecision {
 
   readings = hours_readings(written, context.opening)
   decision = decide(readings, context.conventions.counting, context.answers.hours)
-
-  // Some people write "7 pm" for 13:00, but more mean 19:00 and don't know that the room is closed.
-  says_am_or_pm = written.from.half is not none or written.to.half is not none
-  if says_am_or_pm and decision is :settled(reading, :only_fit) and reading.system == :local {
+  if decision is :settled(reading, :only_fit) and is_unlikely(reading, written) {
     return doubted(decision)
   }
 
   decision
+}
+
+// Some people write "7 pm" for 13:00, or "8 in the evening" for 14:00, but more mean six hours
+// later and don't know that the room is closed.
+fn is_unlikely(reading: HoursReading, written: WrittenHours) -> Bool {
+  says_am_or_pm = written.from.half is not none or written.to.half is not none
+  (says_am_or_pm and reading.system == :local) or written.is_too_early(reading.meaning)
+}
+
+// The closed hours that may be meant instead. There are none unless the words make `offered`
+// unlikely.
+pub fn likelier_hours(offered: HoursReading, written: WrittenHours, opening: Span) -> List<Span> {
+  if not is_unlikely(offered, written) { return [] }
+  closed_hours(written, opening)
+}
+
+fn closed_hours(written: WrittenHours, opening: Span) -> List<Span> {
+  closed = hours_readings(written, opening).filter(it => not it.fits)
+  closed.map(it => it.meaning).sorted_by(it => it.from)
 }
 
 fn expand(repeat: Repeat?, range: DayRange, term_end: Day) -> List<Day> {

@@ -1,7 +1,7 @@
 import ./calendar { gregorian }
 import ./dates { WrittenDate }
 import ./helpers { day_at, span }
-import ./hours { WrittenTime }
+import ./hours { DayPart, WrittenTime }
 
 const plain = Context {
   opening: span(8, 18),
@@ -42,6 +42,22 @@ test "2 am is offered as 08:00, but not assumed to be" {
   var wanted = once
   wanted.hours.from.half = :am
   expect run_stages(wanted, plain).hours is :ask([only]) and only.meaning == span(8, 10)
+}
+
+test "hours that start before their part of the day need a convention or an answer" {
+  (from, to, part, early) =
+    each((2, 7, DayPart.afternoon, span(8, 13)), (9, 11, DayPart.evening, span(15, 17)))
+  hours = WrittenHours {
+    from: WrittenTime { hour: from },
+    to: WrittenTime { hour: to },
+    parts: [part],
+  }
+
+  wanted = Wanted { ..once, hours }
+  expect run_stages(wanted, plain).hours is :ask([only]) and only.meaning == early
+  expect booked_hours(wanted, Context { ..plain, conventions: Conventions { counting: :local } })
+    == [early]
+  expect booked_hours(wanted, Context { ..plain, answers: Answers { hours: early } }) == [early]
 }
 
 test "a distant date, or figures that only fit the other calendar, have to be confirmed" {

@@ -2,14 +2,17 @@
 import ../language/names
 import ../plan { Entry }
 import ../rules/dates { DateReading, is_plausible }
-import ../rules/stages { HoursReading, Stages }
+import ../rules/hours { WrittenHours }
+import ../rules/stages { HoursReading, Stages, Wanted, likelier_hours }
 import ../state
 import ./day_bar { DayBar, Stretch }
 import ./script { spelled }
 
-pub view Questions(entry: Entry, stages: Stages) {
+pub view Questions(entry: Entry, wanted: Wanted, stages: Stages) {
   if stages.dates is :ask(options) { <DateQuestion entry={entry} options={options}/> }
-  if stages.hours is :ask(options) { <HoursQuestion entry={entry} options={options}/> }
+  if stages.hours is :ask(options) {
+    <HoursQuestion entry={entry} written={wanted.hours} options={options}/>
+  }
 }
 
 fn date_question(entry: Entry, options: [DateReading]) -> Text {
@@ -43,18 +46,20 @@ view DateQuestion(entry: Entry, options: [DateReading]) {
   </Question>
 }
 
-fn hours_question(entry: Entry, options: [HoursReading]) -> Text {
+fn hours_question(entry: Entry, written: WrittenHours, options: [HoursReading]) -> Text {
   if entry.request.answers.hours is some(chosen) {
     "You chose {names.international_hours(chosen)}, but the room is now closed then. Move it?"
-  } else if options.size == 1 {
-    "The likelier reading is outside opening hours. Is this one meant?"
+  } else if options is [only] {
+    likelier = likelier_hours(only, written, state.room.opening).map(names.international_hours)
+    named = if likelier.is_empty() { "" } else { ", {likelier.join(" or ")}," }
+    "The likelier reading{named} is outside opening hours. Is this one meant?"
   } else {
     "{if options.size == 2 { "Both" } else { "All these" }} readings fall within opening hours. Which is meant?"
   }
 }
 
-view HoursQuestion(entry: Entry, options: [HoursReading]) {
-  <Question text={hours_question(entry, options)}>
+view HoursQuestion(entry: Entry, written: WrittenHours, options: [HoursReading]) {
+  <Question text={hours_question(entry, written, options)}>
     for option in options key option.meaning.from {
       hours = names.international_hours(option.meaning)
       <button

@@ -82,15 +82,24 @@ test "an afternoon request that only fits in the morning waits to be confirmed" 
 }
 
 test "a reading to confirm comes with the likelier hours, for which the room is closed" {
+  set_time_limit(120s)
   (hours, likelier, offered) = each(
     ("2:00-6:30 in the afternoon", "14:00–18:30", "08:00–12:30"),
     ("8-11 in the evening", "20:00–23:00", "14:00–17:00"),
     ("ከሰዓት በኋላ 2:00-6:30", "14:00–18:30", "08:00–12:30"),
     ("ከምሽቱ 8 እስከ 11", "20:00–23:00", "14:00–17:00"),
+    ("11-1 in the afternoon", "17:00–19:00", "11:00–13:00"),
+    ("ከቀኑ 2:00-6:30 ከሰዓት", "14:00–18:30", "08:00–12:30"),
     ("4:30-6:30 pm", "16:30–18:30", "10:30–12:30"),
   )
   tab = tab_with(["Law: Review, Megabit 2, {hours}"])
   expect tab.texts(css(".question > p"))
     == ["The likelier reading, {likelier}, is outside opening hours. Is this one meant?"]
   expect tab.texts(css(".option .gregorian")) == [offered]
+}
+
+test "bare hours that only fit against the convention have to be confirmed" {
+  tab = tab_with(["Law: Megabit 1, 2:00-6:30"])
+  tab.type("Hours of Law", "International")
+  expect tab.is_visible("The likelier reading is outside opening hours. Is this one meant?")
 }

@@ -45,7 +45,7 @@ pub view RequestCard(entry: Entry) {
       </p>
       :read(wanted, stages) => {
         <StageResults id={id} wanted={wanted} stages={stages}/>
-        <Questions entry={entry} stages={stages}/>
+        <Questions entry={entry} wanted={wanted} stages={stages}/>
         <CanceledDays entry={entry}/>
       }
     }
