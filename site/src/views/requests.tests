@@ -101,3 +101,32 @@ test "a convention that was tried on an example goes with it, but a real one is 
   paste(tab, "Physics: 4 March, 2-4")
   expect tab.is_visible("Booked")
 }
+
+test "a class that's once a week is booked every week" {
+  (words, last, count) = each(
+    ("once a week", "to Wed 16 Jun 2027", "15 sessions, until the term ends"),
+    (
+      "once a week for the whole semester",
+      "to Wed 16 Jun 2027",
+      "15 sessions, until the term ends",
+    ),
+    ("once a week, for 3 weeks", "to Wed 24 Mar 2027", "3 sessions"),
+  )
+  tab = tab_with(["Art: Design, Megabit 1, 14:00-16:00, {words}"])
+  expect tab.texts(css(".repeat-stage .gregorian, .repeat-stage .how")) == [last, count]
+  expect tab.texts(css(".date-stage .gregorian")) == ["Wed 10 Mar 2027"]
+  expect tab.texts(css(".named")) == ["Art", "Design"]
+}
+
+test "a class that lasts all semester has to say how often, but a title needn't" {
+  tab = tab_with([
+    "Art: Design, Megabit 1, 14:00-16:00, all semester",
+    "Art: End of semester exam, Megabit 2, 14:00-16:00",
+    "Art: Orientation week, Megabit 3, 14:00-16:00",
+  ])
+  expect tab.texts(css(".request .badge")) == ["Unclear", "Booked", "Booked"]
+  expect tab.texts(css(".problem strong")) == ["It covers several days, but doesn't say how often."]
+  expect tab.texts(css(".repeat-stage dd")) == ["Just once", "Just once"]
+  expect tab.texts(css(".named"))
+    == ["Art", "Design", "Art", "End of semester exam", "Art", "Orientation week"]
+}
