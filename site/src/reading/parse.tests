@@ -109,10 +109,50 @@ test "what the page prints, in either language, reads back as the same session" 
     == [(day, hours)]
 }
 
+const weekly_wordings: List<Text> = ["weekly", "every week", "once a week", "Once  A Week"]
+const term_leads: List<Text> = ["until the end of", "for the whole", "all", "Throughout the"]
+const terms: List<Text> = ["semester", "term", "TERM"]
+const gaps: List<Text> = [", ", " ", ". ", " - ", "\t"]
+
+// These share words with the wordings above.
+const titles: List<Text> = [
+  "Design", "End of semester exam", "Orientation week", "Group A", "Once upon a time",
+  "A week in Addis", "Talk for the whole class", "Fall term review", "All terminals", "Art for all",
+]
+
+fn pick(choices: [Text], number: u8) -> Text { choices[number % choices.size] }
+
+test "a repeat is read in any wording and place, and takes no word from the title" (
+  often: u8,
+  lead: u8,
+  term: u8,
+  gap: u8,
+  title: u8,
+  places: (u8, u8),
+) {
+  (says_how_often, says_how_long) = each((true, false), (false, true), (true, true))
+  var parts: List<Text> = ["Tir 3", "14:00-16:00"]
+  if says_how_often {
+    parts.insert(places.0 % (parts.size + 1), pick(weekly_wordings, often))
+  }
+
+  if says_how_long {
+    parts.insert(places.1 % (parts.size + 1), "{pick(term_leads, lead)} {pick(terms, term)}")
+  }
+
+  line = "Art: {pick(titles, title)}, {parts.join(pick(gaps, gap))}"
+  expect labels(chunks(line)) == ["Art", pick(titles, title)]
+  if says_how_often {
+    expect booked(line) == "11 Jan, 18 Jan, 25 Jan 14:00–16:00"
+  } else {
+    expect problem(line) == :not_said_to_repeat
+  }
+}
+
 const scraps = "Law: , - Tir Pagume Dec 0 2 4 6 31 9999 24:00 3/5 31/12/9999 1/1/100 am EC local Mondays Friday every other weeks x from for until term hours ከ ፻ “ ”"
 
 test "no jumble of words causes a panic" (picks: List<u8>) {
   words = scraps.words().list()
-  jumble = picks.map(pick => words[pick % words.size]).join(" ")
+  jumble = picks.map(it => words[it % words.size]).join(" ")
   _ = problem(each(jumble, "Law: Mondays 14-16 {jumble}"))
 }
