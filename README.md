@@ -53,6 +53,7 @@ The page knows a fixed set of words. A leftover number, or a word such as "excep
 - Where only the opening hours would pick a reading that starts before its afternoon or evening, or a local one for "am" or "pm", the attendant confirms it, and the question names the likelier hours that the room is closed for. Hours that a convention settles, or that have one meaning, need no confirming.
 - A date with no year is the first one that's at most 90 days before the request was pasted. A date over a year ago, or over two years ahead, has to be confirmed.
 - A repeat with no start begins when it's pasted, and one with no end runs to the end of term. None may last over 366 days. Holidays aren't skipped.
+- "Once a week" means "weekly". "For the whole semester", "all semester" and "throughout the semester", or the same with "term", mean until the end of term, and are unclear unless the request also says how it repeats. A title that contains one, such as "All term papers", needs quotation marks.
 - A weekday has to match its date, and a date that's given in both calendars has to agree with itself.
 - A clash cancels nothing by itself. A session may start as another ends.
 - A line that's already in the list isn't pasted again. Editing a request's date or hours drops the answer about them.

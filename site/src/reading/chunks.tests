@@ -45,6 +45,7 @@ test "a title may have numbers, and words that could be about time" {
     "40 students",
     "Past papers",
     "\"Units 1-2\"",
+    "\"All term papers\"",
   )
   expect texts("EC: Tir 3, 2-4, {title}", :label) == ["EC", title]
 }

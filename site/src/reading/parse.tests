@@ -49,6 +49,8 @@ test "three Mondays, in many wordings" {
     "Law: every Monday from Saturday 9 Jan until Friday 29 Jan, 14-16",
     "Law: Mondays 14-16, starts Tir 3, ends Tir 17",
     "Law: Tir 3, 14-16, weekly, 3 sessions",
+    "Law: from Tir 3, 14:00-16:00, once a week",
+    "Law: Mondays all term, 14-16",
     "Law: Tir 3 - Tir 17, weekly, 14:00 for two hours",
     "ሕግ፦ ዘወትር ሰኞ ከጥር 3 ጀምሮ እስከ ጥር 20፣ ከሰዓት በኋላ 8:00-10:00",
     "ሕግ፦ ጥር 3/2019፣ ከሰዓት 8-10፣ በየሳምንቱ ለ3 ሳምንታት",

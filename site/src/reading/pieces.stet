@@ -147,6 +147,7 @@ fn repeat_piece(kinds: [Kind]) -> Found? {
     [:every, :other, :weekday(_), ..] | [:fortnightly, :weeks, ..] => found(:repeat(2), kinds[2..])
     [:fortnightly, ..] => found(:repeat(2), kinds[1..])
     [:every, :number(count), :weeks | :week, ..] if count >= 1 => found(:repeat(count), kinds[3..])
+    [:whole_term, ..] => found(:length(:rest_of_term), kinds[1..])
     [:lasting, :number(count), :weeks | :week, ..] if count >= 1 =>
       found(:length(:weeks(count)), kinds[3..])
     [:number(count), :weeks, ..] if count >= 1 => found(:length(:weeks(count)), kinds[2..])

@@ -2,7 +2,7 @@
 import unicode
 import ../language/geez
 import ../rules/hours { WrittenHour, WrittenMinute, WrittenTime }
-import ./vocabulary { Kind, Number, look_up }
+import ./vocabulary { Kind, Number, look_up, phrases }
 
 pub data Token { kind: Kind, text: Text, follows_space: Bool }
 
@@ -49,7 +49,7 @@ fn leading(text: Str, belongs: fn(Char) -> Bool) -> Str {
 // Returns the token's kind, and its size in bytes.
 fn first_token(text: Str, first: Char) -> (Kind, Int) {
   if first.is_digit() { return dashed_date(text) else numeric(text) }
-  if unicode.is_letter(first) { return word(text) }
+  if unicode.is_letter(first) { return phrase(text) else word(text) }
   if geez.is_numeral(first) {
     numerals = leading(text, geez.is_numeral)
     number = geez.read_number(numerals) else return (:unsupported, numerals.size)
@@ -74,6 +74,27 @@ fn quoted_size(text: Str, opening: Char) -> Int? {
   (inside, rest) =
     unicode.split_prefix_where(text[opening.utf8_size()..], c => c is not '"' | '”' | '»')
   opening.utf8_size() + inside.size + (try rest.chars.first()).utf8_size()
+}
+
+fn phrase(text: Str) -> (Kind, Int)? {
+  for (kind, words) in phrases {
+    if after_words(text, words) is some(rest) { return (kind, text.size - rest.size) }
+  }
+
+  none
+}
+
+// Returns none unless the text begins with these whole words, in any case and spacing.
+fn after_words(text: Str, words: [Text]) -> Str? {
+  var rest = text
+  for expected in words {
+    (_, unspaced) = unicode.split_prefix_where(rest, is_space)
+    (letters, after) = unicode.split_prefix_where(unspaced, unicode.is_letter)
+    if not letters.equals_no_case_ascii(expected) { return none }
+    rest = after
+  }
+
+  rest
 }
 
 fn word(text: Str) -> (Kind, Int) {

@@ -28,6 +28,7 @@ pub type Kind =
   | times
   | sessions
   | term
+  | whole_term
   | starting
   | lasting
   | until
@@ -75,6 +76,17 @@ const keywords: List<(Kind, Text)> = [
   (:unsupported, "daily monthly month months bi biweekly twice today tomorrow next noon midnight"),
   (:unsupported, "except excluding skip cancel canceled cancelled besteker"),
   (:vague, "or not but before after half quarter past day days weym tekul rub"),
+]
+
+// Each of these is one token, since a word such as "once" or "all" is ordinary by itself.
+pub const phrases: List<(Kind, List<Text>)> = [
+  (:weekly, ["once", "a", "week"]),
+  (:whole_term, ["for", "the", "whole", "semester"]),
+  (:whole_term, ["for", "the", "whole", "term"]),
+  (:whole_term, ["all", "semester"]),
+  (:whole_term, ["all", "term"]),
+  (:whole_term, ["throughout", "the", "semester"]),
+  (:whole_term, ["throughout", "the", "term"]),
 ]
 
 // The usual spellings besides those in names.stet, in the calendar's order.
