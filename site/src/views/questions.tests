@@ -103,3 +103,16 @@ test "bare hours that only fit against the convention have to be confirmed" {
   tab.type("Hours of Law", "International")
   expect tab.is_visible("The likelier reading is outside opening hours. Is this one meant?")
 }
+
+test "a request that names its count comes before a convention for the other" {
+  tab = tab_with(["Music: Theory, Megabit 3, 2:00-4:00 local time"])
+  tab.type("Hours of Music", "International")
+  expect tab.texts(css(".request .badge")) == ["Booked"] and tab.count(css(".question")) == 0
+  expect tab.texts(css(".stages .gregorian")) == ["Fri 12 Mar 2027", "08:00–10:00"]
+
+  tab.click("Room settings")
+  tab.type("Closes", "22:00 (4:00 evening)")
+  tab.click("Save")
+  expect tab.texts(css(".request .badge")) == ["Your choice"]
+  expect tab.texts(css(".option .gregorian")) == ["08:00–10:00", "20:00–22:00"]
+}
