@@ -100,6 +100,29 @@ pub proof fn an_afternoon_is_not_moved_into_the_morning(
   }
 }
 
+// A request that names its count is read as if a convention for the other count weren't set.
+pub proof fn its_own_words_come_first(written: WrittenHours, context: Context, unset: Context) {
+  require written.counting is not none and context.conventions.counting != written.counting
+  require unset.conventions.counting is none
+  require unset.opening == context.opening and unset.answers == context.answers
+  claim convert_hours(written, context) == convert_hours(written, unset)
+}
+
+// That's the only exception. Otherwise a convention settles the hours wherever it leaves one
+// reading that fits, and only words with a single meaning go against it.
+pub proof fn a_convention_is_followed(written: WrittenHours, context: Context, usual: Counting) {
+  require context.conventions.counting == usual and context.answers.hours is none
+  require written.counting is none or written.counting == usual
+
+  spec readings = hours_readings(written, context.opening)
+  spec decision = convert_hours(written, context)
+  claim if readings.filter(it => it.fits).count(it => it.system == usual) == 1 {
+    decision is :settled(_, _)
+  }
+
+  claim if decision is :settled(reading, _) { reading.system == usual or readings.size == 1 }
+}
+
 fn read_dates(written: WrittenDates, context: Context) -> DateDecision {
   readings = written.readings(context.pasted_on) catch fault { fail Problem.date(fault) }
   decision = decide(readings, context.conventions.calendar, context.answers.dates)
