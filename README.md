@@ -36,7 +36,7 @@ The claims are in site/src/rules/.
 - **With no convention set and both readings of a time within opening hours, the attendant must choose.** Both are offered, and the request has no sessions until then. Bare hours that span less than twelve always have what was meant among their readings. Which readings a word such as "morning" rules out is only tested, and so is finding the request's department and its conventions.
 - A session is within opening hours, and is something that the written hours could mean. Local hours are six behind.
 - **Opening hours alone never move an afternoon request into the morning.** They never settle a reading that starts before 12:00 for "afternoon", or before 16:00 for "evening". Of two parts of the day, the earlier counts. Finding those words, and the question that the attendant gets instead, are only tested.
-- The choice between readings follows the attendant's answer, and asks again if that no longer fits and another does. Otherwise it follows the department's convention wherever that leaves one reading that fits, and only goes against it when the words have a single meaning.
+- The choice between readings follows the attendant's answer, and asks again if that no longer fits and another does. Otherwise it follows the department's convention wherever that leaves one reading that fits, and only goes against it when the words have a single meaning. The one exception is a request that names its count of hours, which is read as if a convention for the other count weren't set.
 - A weekly repeat has exactly the wanted days between its first and last, each once. Working out its last day from "6 weeks" or the end of term is only tested.
 - The timetable keeps every session that it's given, in order. It lists every pair that share a minute, and no other pair.
 

@@ -162,8 +162,10 @@ fn convert_hours(written: WrittenHours, context: Context) -> HoursDecision {
     }
   }
 
+  usual = context.conventions.counting
+  convention = if written.counting is none or written.counting == usual { usual } else { none }
   readings = hours_readings(written, context.opening)
-  decision = decide(readings, context.conventions.counting, context.answers.hours)
+  decision = decide(readings, convention, context.answers.hours)
   if decision is :settled(reading, :only_fit) and is_unlikely(reading, written) {
     return doubted(decision)
   }
