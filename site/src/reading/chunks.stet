@@ -42,29 +42,43 @@ fn only_begins_a_name(clause: [Run]) -> Bool {
 
 // `opener` is the mark before the clause, and is empty for a line's first.
 fn add_clause(edit line: List<Chunk>, opener: [Token], clause: [Run]) {
-  // A full stop after the department's name is one more word of it, so the name may go on.
-  if opener is [stop] and stop.is_full_stop() and department_at(line) == line.size - 1 {
-    var resumed: List<Run> = [Run { tokens: [Token { ..stop, kind: :word }] }]
-    for at, run in clause {
-      // The end of "M.L.T." doesn't mean local time.
-      if at == 0 and run.tokens[0].continues_initials() {
-        resumed[0].tokens.extend(run.tokens)
-        resumed[0].tokens[1].kind = :word
-      } else {
-        add_run(edit resumed, run)
-      }
-    }
-
-    found = clause_chunks(resumed)
-    if found[0].meaning == :label {
-      line[line.size - 1].text += found[0].text
-      line.extend(found[1..])
-      return
-    }
+  if opener is [stop]
+      and stop.is_full_stop()
+      and department_at(line) == line.size - 1
+      and resume_name(stop, clause) is some(found) {
+    line[line.size - 1].text += found[0].text
+    line.extend(found[1..])
+    return
   }
 
   if not opener.is_empty() { line.push(chunk(opener, :nothing)) }
   line.append(clause_chunks(clause))
+}
+
+// Reads the full stop as one more word of a name, so the first chunk is the rest of that name.
+// Returns none if the clause has to be read by itself.
+fn resume_name(stop: Token, clause: [Run]) -> List<Chunk>? {
+  var resumed: List<Run> = [Run { tokens: [Token { ..stop, kind: :word }] }]
+  for at, run in clause {
+    // The end of "M.L.T." doesn't mean local time.
+    if at == 0 and run.tokens[0].continues_initials() {
+      resumed[0].tokens.push(Token { ..run.tokens[0], kind: :word })
+      resumed[0].tokens.extend(run.tokens[1..])
+    } else {
+      add_run(edit resumed, run)
+    }
+  }
+
+  // "Law. In the afternoon" has gone on to the schedule, but "Dept. of EC" hasn't.
+  says_more = resumed.flat_map(run => run.tokens)[1..].any(it => it.kind is :word | :of)
+  if not says_more
+      and resumed.any(run => run.piece is not none)
+      and resumed.all(run => run.could_be_in_a_title()) {
+    return none
+  }
+
+  found = clause_chunks(resumed)
+  if found[0].meaning == :label { found } else { none }
 }
 
 fn department_at(line: [Chunk]) -> Int? { line.find_where(it => it.meaning == :label) }

@@ -18,6 +18,7 @@ test "a full stop never ends a department's name, but still divides a title" {
     == ["Dept. of Law", "Moot", "Year 2"]
   expect texts("Law Dept., Moot. Tir 3. 2-4.", :label) == ["Law Dept.", "Moot"]
   expect texts("Inst. of Daily Life: Tir 3, 2-4", :label) == ["Inst. of Daily Life"]
+  expect texts("Dept. of EC, Tir 3, 2-4", :label) == ["Dept. of EC"]
   expect texts("... Law: Tir 3, 2-4", :label) == ["Law"]
 }
 

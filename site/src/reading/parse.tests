@@ -34,6 +34,8 @@ test "one session, in many wordings" {
     "Physics: 3/5/2019, 8-10am",
     "Evening Program. Tir 3. 8-10am.",
     "Physics. Monday morning, 11 January, 2-4",
+    "Physics. In the morning, Tir 3, 2-4",
+    "ፊዚክስ። ጠዋት። ጥር 3። 2-4።",
     "2027-01-11\t08:00-10:00 international\tPhysics",
     "ፊዚክስ፦ ሰኞ ጥር 3 ቀን 2019 ዓ.ም. ከጠዋቱ 2፡00 እስከ 4፡00",
     "ፊዚክስ፦ እ.ኤ.አ. 11/1፣ ከ2 እስከ 4 በኢትዮጵያ ሰዓት አቆጣጠር",
