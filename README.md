@@ -48,7 +48,7 @@ The page knows a fixed set of words. A leftover number, or a word such as "excep
 
 ## Other rules
 
-- A department's name ends at a colon, a comma, a semicolon, a bar, a tab or a dash after a space, or where the schedule begins. A full stop (. or ።) doesn't end it, so "Law. Moot" is one name.
+- A department's name ends at a colon, a comma, a semicolon, a bar, a tab or a dash after a space, or where the schedule begins. A full stop (. or ።) doesn't end it, so "Law. Moot" is one name. A name such as "Ext. Evening" needs a colon after it, or its last word is read as the schedule.
 - Case, spacing and full stops don't make a different department, so "I.T.", "I T" and "it" are one. If an older book has conventions for two such spellings that disagree, that convention counts as not set.
 - Where only the opening hours would pick a reading that starts before its afternoon or evening, or a local one for "am" or "pm", the attendant confirms it, and the question names the likelier hours that the room is closed for. Hours that a convention settles, or that have one meaning, need no confirming.
 - A date with no year is the first one that's at most 90 days before the request was pasted. A date over a year ago, or over two years ahead, has to be confirmed.
