@@ -33,7 +33,28 @@ pub type Half = am | pm
 pub type DayPart = morning | afternoon | daytime | evening | night
 
 // People disagree about where one part of the day ends, so these are generous.
+spec fn DayPart.includes(self, minute: Int) -> Bool {
+  match self {
+    :morning => minute < 12 * 60
+    :afternoon => 12 * 60 <= minute < 18 * 60
+    :daytime => 6 * 60 <= minute < 18 * 60
+    :evening => minute >= 16 * 60
+    :night => not 6 * 60 <= minute < 18 * 60
+  }
+}
+
+spec fn DayPart.has_a_minute_of(self, span: Span) -> Bool {
+  any minute in span.from..span.to { @includes(minute) }
+}
+
 fn DayPart.touches(self, span: Span) -> Bool {
+  claim result == @has_a_minute_of(span)
+
+  spec witnesses = [span.from, span.to - 1, 6 * 60, 12 * 60]
+  prove every minute in witnesses {
+    if span.from <= minute < span.to and @includes(minute) { @has_a_minute_of(span) }
+  }
+
   match self {
     :morning => span.from < 12 * 60
     :afternoon => span.from < 18 * 60 and span.to > 12 * 60
@@ -117,6 +138,42 @@ pub proof fn what_was_meant_is_a_reading(written: WrittenHours, meant: Span, cou
   require written.to.hour == counting.hour_at(meant.to) and written.to.minute == meant.to % 60
   require meant.to - meant.from < 12 * 60
   claim written.can_mean(meant, counting)
+}
+
+// Naming parts of the day rules out the readings that miss any of them, and no others.
+pub proof fn a_part_of_the_day_rules_out_what_misses_it(
+  written: WrittenHours,
+  bare: WrittenHours,
+  span: Span,
+  counting: Counting,
+) {
+  require bare.parts.is_empty() and bare.counting == written.counting
+  require bare.from == written.from and bare.to == written.to
+  claim written.can_mean(span, counting)
+    == (bare.can_mean(span, counting)
+      and every part in written.parts { part.has_a_minute_of(span) })
+}
+
+// The other claims take `can_mean` on trust. This one says that a reading never changes a figure,
+// except for the local count's six hours, and never goes against "am", "pm" or a count that's
+// named.
+pub proof fn a_reading_keeps_what_was_written(
+  written: WrittenHours,
+  span: Span,
+  counting: Counting,
+) {
+  require written.can_mean(span, counting)
+  claim written.counting is none or written.counting == counting
+  claim written.from.agrees_with(span.from, counting) and written.to.agrees_with(span.to, counting)
+}
+
+spec fn WrittenTime.agrees_with(self, minute: Minute, counting: Counting) -> Bool {
+  shift = if counting == :local { 6 * 60 } else { 0 }
+  figures = @hour * 60 + @minute
+  since_midnight = minute % (24 * 60)
+  (figures + shift) % (12 * 60) == minute % (12 * 60)
+    and (1 <= @hour <= 12 or figures % (24 * 60) == since_midnight)
+    and (@half is none or (@half == :am) == (since_midnight < 12 * 60))
 }
 
 fn spans(starts: [Minute], ends: [Minute]) -> List<Span> {
