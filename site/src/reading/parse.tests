@@ -77,6 +77,47 @@ test "hours that suit their earliest part of the day, or have one meaning, need 
   expect booked("Law: Megabit 5, 10-12 in the evening") == "14 Mar 16:00–18:00"
 }
 
+test "an evening or a night class isn't booked at lunchtime because the room is open then" {
+  expect booked("Law: weekly on Monday, 7-9") == "11 Jan, 18 Jan, 25 Jan 13:00–15:00"
+  expect problem(each("Law: weekly on Monday evenings, 7-9", "ሕግ፦ ጥር 3 ምሽት 7-9"))
+    == :closed([span(19, 21)])
+  expect problem(
+    each("Law: weekly on Monday nights, 7-9", "Law: Tir 3, 7-9 at night", "ሕግ፦ ጥር 3 ከሌሊቱ 7-9")
+  ) == :closed([span(1, 3), span(19, 21)])
+  expect problem("Law: Tir 3, 7-9 tonight") == :stray("tonight")
+}
+
+const always_open = Context { ..context, opening: span(0, 24) }
+
+fn possible_hours(line: Str) -> List<Span> {
+  match run_stages(parse(chunks(line)), always_open).hours {
+    :settled(reading, _) => [reading.meaning]
+    :ask(options) => options.map(it => it.meaning).sorted_by(it => it.from)
+    :nothing_fits => []
+  }
+}
+
+test possible_hours {
+  "Law: Tir 3, 2-4"                               => [span(2, 4), span(8, 10), span(14, 16), span(20, 22)]
+  "Law: Tir 3, 2-4 in the morning"                => [span(2, 4), span(8, 10)]
+  "Law: Tir 3, 2-4 in the daytime"                => [span(8, 10), span(14, 16)]
+  "Law: Tir 3, 2-4 in the afternoon"              => [span(14, 16)]
+  "Law: Tir 3, 2-4 in the evening"                => [span(20, 22)]
+  "Law: Tir 3, 4-6 in the evening"                => [span(16, 18), span(22, 24)]
+  "Law: Tir 3, 2-4 at night"                      => [span(2, 4), span(20, 22)]
+  "Law: Tir 3, 6-8 at night"                      => [span(0, 2), span(18, 20)]
+  "Law: Tir 3, 10-12 at night"                    => [span(4, 6), span(22, 24)]
+  "Law: Tir 3, 10 in the afternoon to 2 at night" => [span(16, 20)]
+  "ሕግ፦ ጥር 3፣ ከምሽቱ 2 እስከ ሌሊቱ 5"                    => [span(20, 23)]
+}
+
+test "the part of the day that the page prints never rules out the hours beside it" {
+  from = each(0..47) * 30
+  hours = Span { from, to: from + 60 }
+  printed = names.local_hours(hours)
+  expect possible_hours("Law: Tir 3, {each(printed.english, printed.amharic)}").has(hours)
+}
+
 test "each kind of unclear request" {
   expect problem("Law: Tir 3, 2:00") == :stray("2:00")
   expect problem("Tir 3, 2-4") == :no_department

@@ -1,3 +1,5 @@
+import ../rules/hours { DayPart }
+
 fn kinds(line: Str) -> List<Kind> { tokenize(line).map(it => it.kind) }
 
 test "times and dates in figures" {
@@ -24,6 +26,18 @@ test "the Ethiopian era isn't mistaken for a.m." {
 test "Amharic's joined words come apart" {
   expect kinds("ከጠዋቱ ከሰዓት በየሳምንቱ") == [:starting, :part(:morning), :part(:afternoon), :every, :week]
   expect kinds("ሰኞና ለ6 ሳምንታት ከበደ") == [:weekday(:monday), :lasting, :number(6), :weeks, :word]
+}
+
+// The vocabulary lists Amharic in Latin letters, where a wrong spelling matches nothing.
+test "each word for a part of the day is known, in both scripts" {
+  (part, words) = each(
+    (DayPart.morning, "morning Mornings ጠዋት ከጠዋቱ ጧት ከጧቱ ጥዋት ከጥዋቱ ረፋድ ከረፋዱ"),
+    (DayPart.afternoon, "afternoon Afternoons ከሰዓት ከሰአት"),
+    (DayPart.daytime, "daytime ቀኑ ከቀኑ"),
+    (DayPart.evening, "evening Evenings mishit ማታ ከማታው ምሽት በምሽት ከምሽቱ"),
+    (DayPart.night, "night Nights nighttime ሌሊት ለሊት በሌሊት ከሌሊቱ ከለሊቱ"),
+  )
+  expect words.words().list().filter(word => kinds(word).last() != Kind.part(part)) == []
 }
 
 test "a quotation is one word" {

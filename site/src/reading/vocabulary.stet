@@ -53,8 +53,8 @@ const keywords: List<(Kind, Text)> = [
   (:part(:morning), "morning mornings tewat tewatu twat twatu tiwat tiwatu refad refadu"),
   (:part(:afternoon), "afternoon afternoons keseat"),
   (:part(:daytime), "daytime kenu"),
-  (:part(:evening), "evening evenings mata mataw mishit mishtu"),
-  (:part(:night), "night lelit lelitu"),
+  (:part(:evening), "evening evenings mata mataw misht mishit mishtu"),
+  (:part(:night), "night nights nighttime lelit lelitu"),
   (:oclock, "oclock time seat"),
   (:hours, "hour hours hr hrs seatat"),
   (:every, "every each beye zewetr"),
@@ -73,7 +73,8 @@ const keywords: List<(Kind, Text)> = [
   (:between, "between"),
   (:of, "of"),
   (:filler, "and at in on the up calendar be ina na ken jemro behwala akotater"),
-  (:unsupported, "daily monthly month months bi biweekly twice today tomorrow next noon midnight"),
+  (:unsupported, "daily monthly month months bi biweekly twice"),
+  (:unsupported, "today tonight tomorrow next noon midnight"),
   (:unsupported, "except excluding skip cancel canceled cancelled besteker"),
   (:vague, "or not but before after half quarter past day days weym tekul rub"),
 ]
