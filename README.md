@@ -54,7 +54,7 @@ The page knows a fixed set of words. A leftover number, or a word such as "excep
 - A date with no year is the first one that's at most 90 days before the request was pasted. A date over a year ago, or over two years ahead, has to be confirmed.
 - A repeat with no start begins when it's pasted, and one with no end runs to the end of term. None may last over 366 days. Holidays aren't skipped.
 - "Once a week" means "weekly". "For the whole semester", "all semester" and "throughout the semester", or the same with "term", mean until the end of term, and are unclear unless the request also says how it repeats. A title that contains one, such as "All term papers", needs quotation marks.
-- A weekday has to match its date, and a date that's given in both calendars has to agree with itself.
+- A weekday has to match its date, and a date that's given in both calendars has to agree with itself. That goes for a last date too, as in "until Tir 21 (29 January)". In "from Tir 1 (Saturday)" or "until Tir 21 (Friday)", the lone weekday in brackets describes the date, and isn't a day to repeat on.
 - A clash cancels nothing by itself. A session may start as another ends.
 - A line that's already in the list isn't pasted again. Editing a request's date or hours drops the answer about them.
 - There's one room, with the same opening hours every day.

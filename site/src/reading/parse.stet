@@ -6,6 +6,7 @@ import ../rules/problems { Problem }
 import ../rules/repeats { Interval, Length }
 import ../rules/stages { Repeat, Wanted }
 import ./chunks { Chunk }
+import ./pieces { Piece }
 
 // The first label is the department, and the others make up the title.
 pub fn labels(line: [Chunk]) -> List<Text> {
@@ -26,6 +27,7 @@ data Said {
   dates: List<WrittenDate> = [],
   says_starting: Bool = false,
   last_dates: List<WrittenDate> = [],
+  last_restated: List<WrittenDate> = [],
   eras: List<Calendar> = [],
   weekdays: List<Weekday> = [],
   hours: List<WrittenHours> = [],
@@ -38,10 +40,11 @@ data Said {
 
 fn gather(line: [Chunk]) -> Said {
   var said = Said {}
-  for chunk in line {
+  for at, chunk in line {
     if chunk.meaning == :stray { fail Problem.stray(chunk.text.trim()) }
     :piece(piece) = chunk.meaning else continue
     match piece {
+      :date(date) if restates_last_date(date, line[..at]) => said.last_restated.push(date)
       :date(date) => said.dates.push(date)
       :starting(date) => {
         said.dates.push(date)
@@ -49,7 +52,11 @@ fn gather(line: [Chunk]) -> Said {
       }
       :until(date) => said.last_dates.push(date)
       :era(era) => said.eras.push(era)
-      :weekdays(days) => said.weekdays.extend(days)
+      :weekdays(days) => match described_by_weekday(line, at) {
+        some(:starting(_)) => said.dates[said.dates.size - 1].weekdays.extend(days)
+        some(:until(_)) => said.last_dates[said.last_dates.size - 1].weekdays.extend(days)
+        else => said.weekdays.extend(days)
+      }
       :hours(hours) => said.hours.push(hours)
       :part(part) => said.parts.push(part)
       :counting(counting) => said.countings.push(counting)
@@ -63,6 +70,26 @@ fn gather(line: [Chunk]) -> Said {
   }
 
   said
+}
+
+// In "until Tir 17 (25 January)", the second date isn't the one to start on.
+fn restates_last_date(date: WrittenDate, before: [Chunk]) -> Bool {
+  previous: read Chunk? =
+    before.last_where(it => it.meaning is not :nothing | :piece(:weekdays(_) | :era(_)))
+  previous?.meaning is some(:piece(:until(last)))
+    and (date.calendar is none or date.calendar != last.calendar)
+}
+
+// In "Mondays until Tir 21 (Friday)", Friday isn't a day to repeat on. A weekday that's in brackets
+// by itself, or with just a date, describes the piece before them, which this returns.
+fn described_by_weekday(line: [Chunk], at: Int) -> Piece? {
+  bracket = try line[..at].find_last_where(it => it.text.has('(') or it.text.has(')'))
+  :piece(piece) = (try line.get(bracket - 1)).meaning else return none
+  end = at + (line[at..].find_where(it => it.text.has(')')) else line.size - at)
+  inside = line[bracket..end]
+    .map(it => it.meaning)
+    .filter(it => it is not :nothing | :piece(:date(_) | :era(_)))
+  if inside is [:piece(:weekdays([_]))] and line[bracket].text.trim() == "(" { piece } else { none }
 }
 
 // Saying a thing twice is fine, but saying two different things is a problem.
@@ -103,12 +130,14 @@ fn Said.written_dates(self) -> WrittenDates {
     first: @dates.get(0),
     restated: @dates.get(1),
     last: agreed(@last_dates, :two_repeats),
+    last_restated: agreed(@last_restated, :two_repeats),
   }
 
   // An era that stands apart, as እ.ኤ.አ. does before its date, is about the restated date if there's
   // one.
-  if dates.restated is not none {
+  if dates.restated is not none or dates.last_restated is not none {
     give_era(edit dates.restated, era)
+    give_era(edit dates.last_restated, era)
   } else {
     give_era(edit dates.first, era)
     give_era(edit dates.last, era)

@@ -53,11 +53,44 @@ test "three Mondays, in many wordings" {
     "Law: Tir 3, 14-16, weekly, 3 sessions",
     "Law: from Tir 3, 14:00-16:00, once a week",
     "Law: Mondays all term, 14-16",
+    "Law: from Tir 1 to Tir 21 (every Monday), 14-16",
+    "Law: weekly from Tir 1 to Tir 21 (Monday 14-16)",
     "Law: Tir 3 - Tir 17, weekly, 14:00 for two hours",
     "ሕግ፦ ዘወትር ሰኞ ከጥር 3 ጀምሮ እስከ ጥር 20፣ ከሰዓት በኋላ 8:00-10:00",
     "ሕግ፦ ጥር 3/2019፣ ከሰዓት 8-10፣ በየሳምንቱ ለ3 ሳምንታት",
   )
   expect booked(line) == "11 Jan, 18 Jan, 25 Jan 14:00–16:00"
+}
+
+test "a date's weekday or its other calendar describes it, and changes no session" {
+  first = each("", "from Tir 1 (Saturday)", "from Tir 1 (Sat 9 Jan)", "from Saturday Tir 1 (9/1)")
+  last = each(
+    "Tir 21 (Friday)",
+    "Tir 21 (29 Jan)",
+    "Tir 21 (Fri, 29 Jan)",
+    "Tir 21 (29 Jan, Friday)",
+    "29 January / Tir 21",
+    "ጥር 21 (ዓርብ እ.ኤ.አ. 29/1)",
+  )
+  expect booked("Law: Mondays {first} until {last}, 14-16") == "11 Jan, 18 Jan, 25 Jan 14:00–16:00"
+}
+
+test "a date has to agree with what describes it" {
+  expect problem("Law: Mondays until Tir 21 (28 Jan), 14-16") == :date(:two_dates)
+  dates =
+    each("until Tir 21 (Thursday)", "from Tir 21 (Thu 29 Jan)", "from Tir 21 (from Thu 29 Jan)")
+  expect problem("Law: Mondays {dates}, 14-16") == :date(:wrong_weekday(day_at("2027-01-29")))
+}
+
+test "weekdays or a start that only follow a date don't describe it" {
+  line = each(
+    "Law: weekly from Tir 10 (Mon and Wed) until Tir 17, 14-16",
+    "Law: weekly from Tir 10 until Tir 17 on Mon and Wed, 14-16",
+    "Law: from Tir 10 (18 Jan), every Mon and Wed until Tir 17, 14-16",
+    "Law: every Mon and Wed until Tir 17, Tir 10, 14-16",
+    "Law: every Mon and Wed until Tir 17 from 18 Jan, 14-16",
+  )
+  expect booked(line) == "18 Jan, 20 Jan, 25 Jan 14:00–16:00"
 }
 
 test "bare hours and bare figures are questions" {

@@ -31,11 +31,13 @@ fn WrittenDate.allows(self, day: Day) -> Bool {
   @weekdays.is_empty() or @weekdays.has(weekday(day))
 }
 
-// `restated` is the first date again, as in "Tir 3 (11 January)". Only a repeat can lack a `first`.
+// `restated` is the first date again, as in "Tir 3 (11 January)", and `last_restated` is the last.
+// Only a repeat can lack a `first`.
 pub data WrittenDates {
   first: WrittenDate? = none,
   restated: WrittenDate? = none,
   last: WrittenDate? = none,
+  last_restated: WrittenDate? = none,
 }
 
 pub type DateFault = no_such_date | wrong_weekday(Day) | two_dates | backwards
@@ -57,13 +59,17 @@ fn checked_day(date: WrittenDate?, system: Calendar, near: Day) -> Day {
   day
 }
 
+fn check_restated(date: WrittenDate?, day: Day) {
+  again = date else return
+  if not Calendar.all.any(it => again.day_in(it, day) == day) { fail DateFault.two_dates }
+  if not again.allows(day) { fail DateFault.wrong_weekday(day) }
+}
+
 fn WrittenDates.range_in(self, system: Calendar, pasted_on: Day) -> DayRange {
   first = checked_day(@first, system, pasted_on)
-  if @restated is some(again) and not Calendar.all.any(it => again.day_in(it, first) == first) {
-    fail DateFault.two_dates
-  }
-
+  check_restated(@restated, first)
   last = checked_day(@last, system, first)
+  check_restated(@last_restated, last)
   if last < first { fail DateFault.backwards }
   DayRange { first, last }
 }
