@@ -50,8 +50,18 @@ pub fn ethiopian(day: Day) -> EthiopianDate {
 
 pub fn gregorian(day: Day) -> time.Date { time.Date.from_day_number(day) }
 
+// The year, the month and the day of the month that this calendar gives a day.
+pub spec fn Calendar.figures(self, day: Day) -> (Int, Int, Int) {
+  match self {
+    :ethiopian => (ethiopian(day).year, ethiopian(day).month, ethiopian(day).day)
+    :gregorian => (gregorian(day).year, gregorian(day).month, gregorian(day).day)
+  }
+}
+
 // Returns none if this calendar has no such date.
 pub fn Calendar.day_of(self, year: Int, month: Int, day: Int) -> Day? {
+  claim every found: Day { (result == found) == (@figures(found) == (year, month, day)) }
+
   match self {
     :ethiopian => (try EthiopianDate.of(year, month, day)).to_day()
     :gregorian => (try time.Date.of(year, month, day)).day_number()
@@ -59,6 +69,8 @@ pub fn Calendar.day_of(self, year: Int, month: Int, day: Int) -> Day? {
 }
 
 pub fn Calendar.year_of(self, day: Day) -> Int {
+  claim result == @figures(day).0
+
   match self {
     :ethiopian => ethiopian(day).year
     :gregorian => gregorian(day).year

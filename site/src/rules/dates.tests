@@ -34,6 +34,19 @@ test "a date with no year is at most ninety days ago" {
   }) fails DateFault.no_such_date
 }
 
+test "a leap day with no year is found up to a year after the earliest day" {
+  pagume_6 = WrittenDates { first: WrittenDate { day: 6, month: 13 } }
+  expect pagume_6.readings(day_at("2026-12-10")).map(it => it.meaning.first)
+    == [day_at("2027-09-11")]
+  expect pagume_6.readings(day_at("2026-12-09")) fails DateFault.no_such_date
+}
+
+test "a year that's recent in neither calendar leaves both" {
+  expect meanings(WrittenDate { day: 3, month: 5, year: 2021 }) == ["2029-01-11"]
+  expect meanings(WrittenDate { day: 3, month: 5, year: 2022 }) == ["2030-01-11", "2022-05-03"]
+  expect meanings(WrittenDate { day: 3, month: 5, year: 2025 }) == ["2025-05-03"]
+}
+
 test "a date that's given twice has to agree with itself" {
   agreeing = WrittenDates { first: tir_3, restated: WrittenDate { day: 11, month: 1 } }
   differing = WrittenDates { first: tir_3, restated: WrittenDate { day: 12, month: 1 } }

@@ -3,7 +3,7 @@
 import json { Json }
 import ./calendar { Calendar, Day, Weekday, weekday }
 import ./clashes { Session }
-import ./dates { WrittenDates, is_plausible }
+import ./dates { DateReading, WrittenDates, is_plausible }
 import ./decision { Decision, Reading, decide, doubted }
 import ./hours { Counting, Span, WrittenHours }
 import ./problems { Problem }
@@ -123,7 +123,79 @@ pub proof fn a_convention_is_followed(written: WrittenHours, context: Context, u
   claim if decision is :settled(reading, _) { reading.system == usual or readings.size == 1 }
 }
 
+// When no convention is set and the figures fit both calendars, the attendant must choose, unless a
+// recent year shows which is meant. Both are offered.
+pub proof fn figures_that_fit_both_calendars_are_asked_about(
+  written: WrittenDates,
+  context: Context,
+  ethiopian: DayRange,
+  gregorian: DayRange,
+) {
+  require context.conventions.calendar is none and context.answers.dates is none
+  require every system: Calendar { written.may_be_in(system, context.pasted_on) }
+  require written.can_mean(ethiopian, :ethiopian, context.pasted_on)
+  require written.can_mean(gregorian, :gregorian, context.pasted_on)
+  claim read_dates(written, context) is :ask(options)
+    and options.any(it => it.meaning == ethiopian)
+    and options.any(it => it.meaning == gregorian)
+
+  spec as_ethiopian = DateReading { system: :ethiopian, meaning: ethiopian, fits: true }
+  spec as_gregorian = DateReading { system: :gregorian, meaning: gregorian, fits: true }
+  prove written.readings(context.pasted_on).has(as_ethiopian)
+  prove written.readings(context.pasted_on).has(as_gregorian)
+}
+
+// A page that asked about every date would keep the rules above. This one settles a date that the
+// attendant has chosen, and a nearby one that's in the department's calendar or has one meaning.
+pub proof fn a_clear_date_is_settled(
+  written: WrittenDates,
+  context: Context,
+  range: DayRange,
+  system: Calendar,
+) {
+  require written.can_mean(range, system, context.pasted_on)
+  require written.may_be_in(system, context.pasted_on)
+
+  spec is_settled =
+    read_dates(written, context) is :settled(reading, _) and reading.meaning == range
+  spec is_near = -365 <= range.first - context.pasted_on <= 730
+  spec is_alone = every other: DateReading {
+    other.system == system or not written.can_mean(other.meaning, other.system, context.pasted_on)
+  }
+
+  spec usual = context.conventions.calendar
+  claim if context.answers.dates == range { is_settled }
+  claim if context.answers.dates is none and is_near and usual == system { is_settled }
+  claim if context.answers.dates is none and is_near and usual is none and is_alone { is_settled }
+
+  prove written.readings(context.pasted_on).has(DateReading { system, meaning: range, fits: true })
+}
+
 fn read_dates(written: WrittenDates, context: Context) -> DateDecision {
+  claim if succeeds and result is :settled(reading, _) {
+    written.can_mean(reading.meaning, reading.system, context.pasted_on)
+  }
+
+  // An answer is never overruled, and a date over a year ago or two years ahead needs one.
+  claim if succeeds and result is :settled(reading, _) {
+    match context.answers.dates {
+      some(chosen) => reading.meaning == chosen
+      none => -365 <= reading.meaning.first - context.pasted_on <= 730
+    }
+  }
+
+  // Only the request's own calendar or year can go against its department's convention.
+  claim if succeeds
+      and result is :settled(reading, _)
+      and context.conventions.calendar is some(usual) {
+    reading.system == usual
+      or context.answers.dates is not none
+      or (written.first?.calendar else written.last?.calendar) == reading.system
+      or not written.may_be_in(usual, context.pasted_on)
+  }
+
+  claim never panics
+
   readings = written.readings(context.pasted_on) catch fault { fail Problem.date(fault) }
   decision = decide(readings, context.conventions.calendar, context.answers.dates)
   :settled(reading, _) = decision else return decision
