@@ -264,7 +264,46 @@ fn closed_hours(written: WrittenHours, opening: Span) -> List<Span> {
   closed.map(it => it.meaning).sorted_by(it => it.from)
 }
 
+// Its weeks are counted from `start`, and not from a Monday.
+spec fn Repeat.falls_on(self, day: Day, start: Day) -> Bool {
+  is_wanted = if @weekdays.is_empty() {
+    (day - start) % 7 == 0
+  } else {
+    @weekdays.has(weekday(day))
+  }
+
+  start <= day and is_wanted and (day - start) / 7 % @interval == 0
+}
+
+// These are all the days of a repeat, in order, from its start to its end and no further.
+spec fn are_its_days(days: [Day], repeat: Repeat?, range: DayRange, term_end: Day) -> Bool {
+  rule = repeat else return days == [range.first]
+  latest = days.last() else return false
+  end: Int = match rule.length {
+    none => range.last
+    some(:weeks(count)) => range.first + 7 * count - 1
+    some(:times(_)) => latest
+    some(:rest_of_term) => term_end
+  }
+
+  end < range.first + 366
+    and (if rule.length is some(:times(count)) { days.size == count })
+    and (every j in 0..days.size {
+      every i in 0..j { days[i] < days[j] }
+    })
+    and every day: Day {
+      days.has(day) == (rule.falls_on(day, range.first) and day <= end)
+    }
+}
+
 fn expand(repeat: Repeat?, range: DayRange, term_end: Day) -> List<Day> {
+  claim if succeeds { are_its_days(result, repeat, range, term_end) }
+
+  // A repeat is only refused if it has no days or lasts over 366, or in the calendar's last year.
+  claim if fails and Day.of(range.first + 365) is not none {
+    every days: List<Day> { not are_its_days(days, repeat, range, term_end) }
+  }
+
   rule = repeat else return [range.first]
   weekdays: List<Weekday> = if rule.weekdays.is_empty() {
     [weekday(range.first)]
@@ -275,7 +314,7 @@ fn expand(repeat: Repeat?, range: DayRange, term_end: Day) -> List<Day> {
   length_in_days = match rule.length {
     none => range.last - range.first + 1
     some(:weeks(count)) => 7 * count
-    some(:times(count)) => 7 * rule.interval * count.ceil_div(Set.of(weekdays).size)
+    some(:times(_)) => longest_repeat_in_days
     some(:rest_of_term) if term_end < range.first => fail Problem.after_term
     some(:rest_of_term) => term_end - range.first + 1
   }
@@ -283,7 +322,17 @@ fn expand(repeat: Repeat?, range: DayRange, term_end: Day) -> List<Day> {
   if length_in_days > longest_repeat_in_days { fail Problem.too_long }
   last = Day.of(range.first + length_in_days - 1) else fail Problem.too_long
   var days = weekly(DayRange { first: range.first, last }, weekdays, rule.interval)
-  if rule.length is some(:times(count)) { days.truncate(count) }
+  if rule.length is some(:times(count)) {
+    prove every others: List<Day> {
+      if are_its_days(others, repeat, range, term_end) { others.size <= days.size }
+    } by {
+      pigeonhole(others, day => day, days)
+    }
+
+    if days.size < count { fail Problem.too_long }
+    days.truncate(count)
+  }
+
   if days.is_empty() { fail Problem.no_days }
   days
 }

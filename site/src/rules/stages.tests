@@ -92,3 +92,16 @@ test "a repeat can't outlast a year, or run to the end of a term that's over" {
     term_end: day_at("2027-01-10"),
   }) fails Problem.after_term
 }
+
+test "a number of times is only too long if its last session is" {
+  (interval, most) = each((1, 53), (2, 27), (30, 2), (60, 1))
+  repeat = Repeat { interval, weekdays: [], length: :times(most) }
+  expect days_of_month(repeat).size == most
+  expect days_of_month(Repeat { ..repeat, length: :times(most + 1) }) fails Problem.too_long
+}
+
+test "a repeat may be on the last day of term, but not on the day after" {
+  repeat = Repeat { interval: 1, weekdays: [], length: :rest_of_term }
+  expect days_of_month(repeat, Context { ..plain, term_end: day_at("2027-01-11") }) == [11]
+  expect days_of_month(repeat, Context { ..plain, term_end: day_at("2027-01-24") }) == [11, 18]
+}
