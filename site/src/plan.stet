@@ -32,12 +32,43 @@ fn Entry.all_sessions(self) -> List<Session> {
   stages.sessions(@request.id)
 }
 
+spec fn Entry.has(self, session: Session) -> Bool {
+  session.request == @request.id
+    and not @request.canceled_days.has(session.day)
+    and @outcome is :read(_, stages)
+    and stages.hold(session.day, session.span)
+}
+
 pub fn Entry.sessions(self) -> List<Session> {
+  claim every session: Session { result.has(session) == @has(session) }
+
   @all_sessions().filter(it => not @request.canceled_days.has(it.day))
 }
 
 pub fn Entry.canceled_sessions(self) -> List<Session> {
   @all_sessions().filter(it => @request.canceled_days.has(it.day))
+}
+
+// A request is read with the room's settings, its own answers and its own department's conventions.
+spec fn context_of(book: Book, request: Request) -> Context {
+  department = labels(chunks(request.text)).first() else ""
+  Context {
+    opening: book.room.opening,
+    term_end: book.room.term_end,
+    pasted_on: request.pasted_on,
+    conventions: book.conventions.get(department_key(department)) else Conventions {},
+    answers: request.answers,
+  }
+}
+
+// The request is settled, and this is one of its sessions that hasn't been canceled.
+spec fn grants(book: Book, request: Request, session: Session) -> Bool {
+  opaque
+
+  session.request == request.id
+    and not request.canceled_days.has(session.day)
+    and parse(chunks(request.text)) returns wanted
+    and wanted.books(session.day, session.span, context_of(book, request))
 }
 
 fn conventions_of(book: Book, department: Str) -> Conventions {
@@ -51,6 +82,9 @@ fn outcome_of(line: [Chunk], context: Context) -> Outcome {
 }
 
 fn review(request: Request, book: Book) -> Entry {
+  claim result.request == request
+  claim every session: Session { result.has(session) == grants(book, request, session) }
+
   line = chunks(request.text)
   var title = labels(line)
   department = if title.is_empty() { "" } else { title.remove(0) }
@@ -75,9 +109,48 @@ fn review(request: Request, book: Book) -> Entry {
 pub data Plan { entries: Map<Int, Entry>, timetable: Timetable }
 
 pub fn Plan.new(book: Book) -> Plan {
+  // The timetable is exactly the settled sessions, less the canceled days.
+  claim every session: Session {
+    result.timetable.sessions.has(session)
+      == any request in book.requests { grants(book, request, session) }
+  }
+
   entries = book.requests.map(request => review(request, book))
-  timetable = Timetable(entries.flat_map(it => it.sessions()))
+  prove every at in 0..entries.size {
+    every it: Session { entries[at].has(it) == grants(book, book.requests[at], it) }
+  }
+
+  timetable = timetable_of(entries)
   Plan { entries: Map.of(entries, it => (it.request.id, it)), timetable }
+}
+
+fn timetable_of(entries: [Entry]) -> Timetable {
+  claim every session: Session {
+    result.sessions.has(session) == any entry in entries { entry.has(session) }
+  }
+
+  Timetable(entries.flat_map(it => it.sessions()))
+}
+
+// Nobody is sent to a locked room, or on a day or at an hour that their request couldn't mean.
+pub proof fn every_session_was_asked_for(book: Book, session: Session) {
+  require Plan(book).timetable.sessions.has(session)
+  claim book.room.opening.from <= session.span.from and session.span.to <= book.room.opening.to
+  claim any request in book.requests {
+    request.id == session.request
+      and parse(chunks(request.text)) returns wanted
+      and wanted.can_mean(session.day, session.span, request.pasted_on, book.room.term_end)
+  }
+
+  if book.requests.first_where(it => grants(book, it, session)) is some(request)
+      and parse(chunks(request.text)) returns wanted {
+    stages.only_what_was_written_is_booked(
+      wanted,
+      context_of(book, request),
+      session.day,
+      session.span,
+    )
+  }
 }
 
 pub fn Plan.clashing_sessions(self) -> Set<Session> {

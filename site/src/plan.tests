@@ -25,6 +25,23 @@ test "requests in different systems clash, until one session is canceled" {
   expect Plan(book).timetable.sessions.map(it => it.request) == [1, 2, 1]
 }
 
+test "each request has its own conventions, answers, canceled days and day of pasting" {
+  var book =
+    book_of("Law: A, 3/5, 2-4, weekly x2\nLaw: B, 3/5, 2-4, weekly x2\nArt: 3/5, 2-4\nIT: 3/5, 2-4")
+  book.paste("Law: C, 3/5, 2-4", day_at("2027-12-01"))
+  book.conventions["law"] = Conventions { calendar: :ethiopian, counting: :local }
+  book.conventions["art"] = Conventions { calendar: :gregorian, counting: :international }
+  book.change_request(1, it => it.answers.hours = span(14, 16))
+  book.change_request(2, it => it.canceled_days.push(day_at("2027-01-11")))
+  expect Plan(book).timetable.sessions == [
+    Session { request: 1, day: day_at("2027-01-11"), span: span(14, 16) },
+    Session { request: 2, day: day_at("2027-01-18"), span: span(8, 10) },
+    Session { request: 1, day: day_at("2027-01-18"), span: span(14, 16) },
+    Session { request: 3, day: day_at("2027-05-03"), span: span(14, 16) },
+    Session { request: 5, day: day_at("2028-01-12"), span: span(8, 10) },
+  ]
+}
+
 // Some of these words, or their last letters, would be about the schedule if they stood alone.
 const name_starts: List<Text> = ["Dept", "2nd. Year", "M.L.T", "C.B.E", "ትም"]
 const name_parts: List<Text> = ["of Law", "of Physics", "Sci", "No. 2", "& Tech", "ክፍል"]

@@ -40,9 +40,28 @@ pub type HoursReading = Reading<Counting, Span>
 // `days` is empty until the dates are settled.
 pub data Stages { dates: DateDecision, hours: HoursDecision, days: List<Day> }
 
+// Its dates and its hours are both settled, and this is one of its days at those hours.
+pub spec fn Wanted.books(self, day: Day, span: Span, context: Context) -> Bool {
+  opaque
+
+  convert_hours(@hours, context) returns _
+    and convert_hours(@hours, context) is :settled(hours, _)
+    and span == hours.meaning
+    and read_dates(@dates, context) returns :settled(dates, _)
+    and expand(@repeat, dates.meaning, context.term_end) returns days
+    and days.has(day)
+}
+
+pub spec fn Stages.hold(self, day: Day, span: Span) -> Bool {
+  @hours is :settled(reading, _) and span == reading.meaning and @days.has(day)
+}
+
 // Fails with a Problem.
 pub fn run_stages(wanted: Wanted, context: Context) -> Stages {
   claim if succeeds { result.hours == convert_hours(wanted.hours, context) }
+  claim every it: Session {
+    (succeeds and result.hold(it.day, it.span)) == wanted.books(it.day, it.span, context)
+  }
 
   dates = read_dates(wanted.dates, context)
   hours = convert_hours(wanted.hours, context)
@@ -61,9 +80,34 @@ pub fn Stages.sessions(self, request: Int) -> List<Session> {
   }
 
   claim if @hours is :settled(_, _) { result.map(it => it.day) == @days }
+  claim every it: Session {
+    result.has(it) == (it.request == request and @hold(it.day, it.span))
+  }
 
   :settled(reading, _) = @hours else return []
   @days.map(day => Session { request, day, span: reading.meaning })
+}
+
+// The hours are a meaning of the written ones, and so is the day of the written dates and repeat.
+pub spec fn Wanted.can_mean(self, day: Day, span: Span, pasted_on: Day, term_end: Day) -> Bool {
+  opaque
+
+  (any counting: Counting { @hours.can_mean(span, counting) }) and any dates: DateReading {
+    @dates.can_mean(dates.meaning, dates.system, pasted_on) and any days: List<Day> {
+      are_its_days(days, @repeat, dates.meaning, term_end) and days.has(day)
+    }
+  }
+}
+
+pub proof fn only_what_was_written_is_booked(
+  wanted: Wanted,
+  context: Context,
+  day: Day,
+  span: Span,
+) {
+  require wanted.books(day, span, context)
+  claim context.opening.from <= span.from and span.to <= context.opening.to
+  claim wanted.can_mean(day, span, context.pasted_on, context.term_end)
 }
 
 // When no convention is set and both readings of a time fall within opening hours, the attendant
@@ -233,6 +277,8 @@ fn convert_hours(written: WrittenHours, context: Context) -> HoursDecision {
       reading.meaning.from >= 16 * 60
     }
   }
+
+  claim never panics
 
   usual = context.conventions.counting
   convention = if written.counting is none or written.counting == usual { usual } else { none }
