@@ -32,7 +32,15 @@ pub data Book {
 
 pub Book is Json
 
+// A session, an answer and a cancellation all find their request by its id. This isn't a claim on
+// the type, since a saved book that broke one wouldn't load at all.
+pub spec fn Book.has_distinct_ids(self) -> Bool {
+  @requests.all_distinct(it => it.id) and every it in @requests { it.id < @next_id }
+}
+
 pub fn Book.new(today: Day) -> Book {
+  claim result.has_distinct_ids()
+
   opening = Span { from: 8 * 60, to: 18 * 60 }
   term_end = monday_of(today) + 7 * usual_weeks_in_a_term - 1
   Book { room: Room { name: "Computer Room", opening, term_end } }
@@ -82,6 +90,8 @@ pub data Pasted { added: Int, repeated: Int }
 
 // Adds a request for each line, unless the book has it already.
 pub fn Book.paste(edit self, text: Str, today: Day, is_example: Bool = false) -> ignorable Pasted {
+  claim if (old self).has_distinct_ids() { @has_distinct_ids() }
+
   lines = text.lines()
     .map(line => without_list_marker(unicode.trim(line)))
     .filter(line => not line.is_blank())
@@ -105,16 +115,23 @@ pub fn Book.change_request(edit self, id: Int, change: fn(edit Request)) {
 
 // Puts back requests that were removed, each at the position that it had.
 pub fn Book.restore(edit self, removed: [(Size, Request)]) {
+  claim if (old self).has_distinct_ids() { @has_distinct_ids() }
+
   for (position, request) in removed {
     if @requests.any(it => it.id == request.id or name_key(it.text) == name_key(request.text)) {
       continue
     }
 
     @requests.insert(min(position, @requests.size), request)
+
+    // The book may have been cleared since.
+    @next_id = max(@next_id, request.id + 1)
   }
 }
 
 pub fn Book.remove(edit self, ids: [Int]) -> List<(Size, Request)> {
+  claim if (old self).has_distinct_ids() { @has_distinct_ids() }
+
   var removed = List<(Size, Request)>()
   for position, request in @requests {
     if ids.has(request.id) { removed.push((position, request)) }

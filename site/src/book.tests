@@ -25,3 +25,11 @@ test "removed requests go back where they were, unless they've been pasted again
   book.restore(again)
   expect texts(book) == ["5 b", "1 a", "3 c", "4 d"]
 }
+
+test "a request that's put back in a cleared book keeps its id to itself" {
+  var book = Book(0), cleared = Book(0)
+  book.paste("a", 0)
+  cleared.restore(book.remove([1]))
+  cleared.paste("b", 0)
+  expect texts(cleared) == ["2 b", "1 a"]
+}
