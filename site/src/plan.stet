@@ -21,7 +21,7 @@ pub type Status = booked | to_choose | unclear
 pub fn Entry.status(self) -> Status {
   match @outcome {
     :unclear(_) => :unclear
-    :read(_, stages) if stages.dates is :settled(_, _) and stages.hours is :settled(_, _) => :booked
+    :read(_, stages) if stages.are_settled() => :booked
     :read(_, _) => :to_choose
   }
 }
@@ -49,14 +49,15 @@ pub fn Entry.canceled_sessions(self) -> List<Session> {
   @all_sessions().filter(it => @request.canceled_days.has(it.day))
 }
 
+pub spec fn department_of(request: Request) -> Text { labels(chunks(request.text)).first() else "" }
+
 // A request is read with the room's settings, its own answers and its own department's conventions.
 spec fn context_of(book: Book, request: Request) -> Context {
-  department = labels(chunks(request.text)).first() else ""
   Context {
     opening: book.room.opening,
     term_end: book.room.term_end,
     pasted_on: request.pasted_on,
-    conventions: book.conventions.get(department_key(department)) else Conventions {},
+    conventions: book.conventions.get(department_key(department_of(request))) else Conventions {},
     answers: request.answers,
   }
 }
@@ -71,6 +72,12 @@ spec fn grants(book: Book, request: Request, session: Session) -> Bool {
     and wanted.books(session.day, session.span, context_of(book, request))
 }
 
+spec fn is_settled(book: Book, request: Request) -> Bool {
+  opaque
+
+  parse(chunks(request.text)) returns wanted and wanted.is_settled(context_of(book, request))
+}
+
 fn conventions_of(book: Book, department: Str) -> Conventions {
   book.conventions.get(department_key(department)) else Conventions {}
 }
@@ -82,7 +89,8 @@ fn outcome_of(line: [Chunk], context: Context) -> Outcome {
 }
 
 fn review(request: Request, book: Book) -> Entry {
-  claim result.request == request
+  claim result.request == request and result.department == department_of(request)
+  claim (result.status() == :booked) == is_settled(book, request)
   claim every session: Session { result.has(session) == grants(book, request, session) }
 
   line = chunks(request.text)
@@ -113,6 +121,21 @@ pub fn Plan.new(book: Book) -> Plan {
   claim every session: Session {
     result.timetable.sessions.has(session)
       == any request in book.requests { grants(book, request, session) }
+  }
+
+  // Every other request is listed as unsettled, so none goes missing.
+  claim if book.has_distinct_ids() {
+    every request: Request {
+      result.unsettled().any(it => it.request == request)
+        == (book.requests.has(request) and not is_settled(book, request))
+    }
+  }
+
+  // A session's id leads to the department that asked for it.
+  claim if book.has_distinct_ids() {
+    every request in book.requests {
+      result.entries.get(request.id)?.department == department_of(request)
+    }
   }
 
   entries = book.requests.map(request => review(request, book))
@@ -151,6 +174,32 @@ pub proof fn every_session_was_asked_for(book: Book, session: Session) {
       session.span,
     )
   }
+}
+
+// The attendant must choose. Until then the request is listed as unsettled, and has no sessions.
+pub proof fn the_timetable_waits_for_the_attendant(book: Book, request: Request, wanted: Wanted) {
+  require book.has_distinct_ids() and book.requests.has(request)
+  require parse(chunks(request.text)) returns parsed and parsed == wanted
+  require wanted.is_ambiguous(context_of(book, request))
+  claim if Plan(book) returns plan {
+    every it in plan.timetable.sessions { it.request != request.id }
+  }
+
+  claim if Plan(book) returns plan { plan.unsettled().any(it => it.request == request) }
+
+  stages.an_ambiguous_request_is_not_settled(wanted, context_of(book, request))
+  prove not is_settled(book, request)
+  prove every session: Session { not grants(book, request, session) }
+  prove every other in book.requests { other.id != request.id or identical(other, request) }
+  prove every other in book.requests {
+    every session: Session {
+      if grants(book, other, session) { session.request == other.id }
+    }
+  }
+}
+
+pub fn Plan.unsettled(self) -> List<Entry> {
+  @entries.values().filter(it => it.status() != :booked)
 }
 
 pub fn Plan.clashing_sessions(self) -> Set<Session> {

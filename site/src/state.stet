@@ -22,7 +22,7 @@ pub live requests = @store.value.requests
 pub live current = Plan(@store.value)
 pub live sessions = list_sessions(@current)
 pub live clashing_sessions = @sessions.filter(it => it.is_clashing)
-pub live unsettled = @current.entries.values().filter(it => it.status() != :booked)
+pub live unsettled = @current.unsettled()
 pub live departments = @current.departments(@store.value)
 
 // The page may be left open overnight.

@@ -5,7 +5,7 @@ import ./calendar { Calendar, Day, Weekday, weekday }
 import ./clashes { Session }
 import ./dates { DateReading, WrittenDates, is_plausible }
 import ./decision { Decision, Reading, decide, doubted }
-import ./hours { Counting, Span, WrittenHours }
+import ./hours { Counting, Span, WrittenHours, WrittenTime }
 import ./problems { Problem }
 import ./repeats { DayRange, Interval, Length, weekly }
 
@@ -40,17 +40,29 @@ pub type HoursReading = Reading<Counting, Span>
 // `days` is empty until the dates are settled.
 pub data Stages { dates: DateDecision, hours: HoursDecision, days: List<Day> }
 
-// Its dates and its hours are both settled, and this is one of its days at those hours.
-pub spec fn Wanted.books(self, day: Day, span: Span, context: Context) -> Bool {
+// Its hours and its dates need no more choosing, and its repeat isn't refused.
+pub spec fn Wanted.is_settled(self, context: Context) -> Bool {
   opaque
 
   convert_hours(@hours, context) returns _
+    and convert_hours(@hours, context) is :settled(_, _)
+    and read_dates(@dates, context) returns :settled(dates, _)
+    and expand(@repeat, dates.meaning, context.term_end) returns _
+}
+
+// It's settled, and this is one of its days at its hours.
+pub spec fn Wanted.books(self, day: Day, span: Span, context: Context) -> Bool {
+  opaque
+
+  @is_settled(context)
     and convert_hours(@hours, context) is :settled(hours, _)
     and span == hours.meaning
     and read_dates(@dates, context) returns :settled(dates, _)
     and expand(@repeat, dates.meaning, context.term_end) returns days
     and days.has(day)
 }
+
+pub fn Stages.are_settled(self) -> Bool { @dates is :settled(_, _) and @hours is :settled(_, _) }
 
 pub spec fn Stages.hold(self, day: Day, span: Span) -> Bool {
   @hours is :settled(reading, _) and span == reading.meaning and @days.has(day)
@@ -59,6 +71,7 @@ pub spec fn Stages.hold(self, day: Day, span: Span) -> Bool {
 // Fails with a Problem.
 pub fn run_stages(wanted: Wanted, context: Context) -> Stages {
   claim if succeeds { result.hours == convert_hours(wanted.hours, context) }
+  claim (succeeds and result.are_settled()) == wanted.is_settled(context)
   claim every it: Session {
     (succeeds and result.hold(it.day, it.span)) == wanted.books(it.day, it.span, context)
   }
@@ -187,6 +200,65 @@ pub proof fn figures_that_fit_both_calendars_are_asked_about(
   spec as_gregorian = DateReading { system: :gregorian, meaning: gregorian, fits: true }
   prove written.readings(context.pasted_on).has(as_ethiopian)
   prove written.readings(context.pasted_on).has(as_gregorian)
+}
+
+// Its hours or its dates have a reading in each system, and no convention or answer picks one.
+pub spec fn Wanted.is_ambiguous(self, context: Context) -> Bool {
+  opaque
+
+  (any both: (Span, Span) { @has_two_times(both.0, both.1, context) })
+    or any both: (DayRange, DayRange) { @has_two_dates(both.0, both.1, context) }
+}
+
+spec fn Wanted.has_two_times(self, local: Span, international: Span, context: Context) -> Bool {
+  context.conventions.counting is none
+    and context.answers.hours is none
+    and @hours.can_mean(local, :local)
+    and @hours.can_mean(international, :international)
+    and context.opening.from <= min(local.from, international.from)
+    and max(local.to, international.to) <= context.opening.to
+}
+
+spec fn Wanted.has_two_dates(
+  self,
+  ethiopian: DayRange,
+  gregorian: DayRange,
+  context: Context,
+) -> Bool {
+  context.conventions.calendar is none
+    and context.answers.dates is none
+    and @dates.can_mean(ethiopian, :ethiopian, context.pasted_on)
+    and @dates.can_mean(gregorian, :gregorian, context.pasted_on)
+    and every system: Calendar { @dates.may_be_in(system, context.pasted_on) }
+}
+
+// The claims about ambiguous requests would all hold if there were none.
+pub proof fn two_to_four_is_ambiguous(wanted: Wanted, context: Context) {
+  require wanted.hours
+    == WrittenHours { from: WrittenTime { hour: 2 }, to: WrittenTime { hour: 4 } }
+  require context.conventions.counting is none and context.answers.hours is none
+  require context.opening.from <= 8 * 60 and context.opening.to >= 16 * 60
+  claim wanted.is_ambiguous(context)
+
+  spec both = (Span { from: 8 * 60, to: 10 * 60 }, Span { from: 14 * 60, to: 16 * 60 })
+  prove wanted.has_two_times(both.0, both.1, context)
+}
+
+pub proof fn an_ambiguous_request_is_not_settled(wanted: Wanted, context: Context) {
+  require wanted.is_ambiguous(context)
+  claim not wanted.is_settled(context)
+
+  prove every both: (Span, Span) {
+    if wanted.has_two_times(both.0, both.1, context) { not wanted.is_settled(context) }
+  } by {
+    the_attendant_must_choose(wanted, context, both.0, both.1)
+  }
+
+  prove every both: (DayRange, DayRange) {
+    if wanted.has_two_dates(both.0, both.1, context) { not wanted.is_settled(context) }
+  } by {
+    figures_that_fit_both_calendars_are_asked_about(wanted.dates, context, both.0, both.1)
+  }
 }
 
 // A page that asked about every date would keep the rules above. This one settles a date that the
