@@ -3,9 +3,9 @@ import csv
 import fields
 import ./language/geez { romanize }
 import ./language/names
-import ./plan { Plan }
+import ./plan { Plan, has_one_a_day }
 import ./rules/calendar { Day, gregorian }
-import ./rules/clashes { Session }
+import ./rules/clashes { Session, share_a_minute }
 import ./rules/hours { Span }
 
 // `latin_spelling` lets a search find the Amharic from an English keyboard.
@@ -26,7 +26,21 @@ pub data Listed {
 
 pub Listed is fields.Fields
 
+// How the words are spelled is only tested, but each column is about this session.
+spec fn Listed.shows(self, session: Session, plan: Plan) -> Bool {
+  opaque
+
+  (@request, @day, @span) == (session.request, session.day, session.span)
+    and plan.entries.get(session.request)?.department == @department
+    and @ethiopian_date == names.full_date(session.day).amharic
+    and @gregorian_date == names.full_date(session.day).english
+    and @local_hours == names.local_hours(session.span).amharic
+    and @international_hours == names.international_hours(session.span)
+}
+
 pub fn listed(plan: Plan, session: Session, is_clashing: Bool) -> Listed {
+  claim result.shows(session, plan) and result.is_clashing == is_clashing
+
   entry = plan.entries.get(session.request) else panic("each session comes from an entry")
   date = names.full_date(session.day)
   Listed {
@@ -46,6 +60,19 @@ pub fn listed(plan: Plan, session: Session, is_clashing: Bool) -> Listed {
 }
 
 pub fn list_sessions(plan: Plan) -> List<Listed> {
+  spec sessions = plan.timetable.sessions
+  claim result.size == sessions.size
+    and every at, session in sessions { result[at].shows(session, plan) }
+
+  // A row is marked just when another request wants the room at the same time.
+  claim if has_one_a_day(sessions) {
+    every at, session in sessions {
+      result[at].is_clashing == any other in sessions {
+        other.request != session.request and share_a_minute(session, other)
+      }
+    }
+  }
+
   clashing = plan.clashing_sessions()
   plan.timetable.sessions.map(session => listed(plan, session, clashing.has(session)))
 }

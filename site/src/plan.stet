@@ -2,7 +2,7 @@
 import ./book { Book, Request, department_key, name_key }
 import ./reading/chunks { Chunk, chunks }
 import ./reading/parse { labels, parse }
-import ./rules/clashes { Session, Timetable }
+import ./rules/clashes { Session, Timetable, share_a_minute }
 import ./rules/problems { Problem }
 import ./rules/stages { Context, Conventions, Stages, Wanted, run_stages }
 
@@ -39,8 +39,18 @@ spec fn Entry.has(self, session: Session) -> Bool {
     and stages.hold(session.day, session.span)
 }
 
+// No request has two sessions on one day, so none can clash with itself.
+pub spec fn has_one_a_day(sessions: [Session]) -> Bool {
+  sessions.all_distinct(it => (it.request, it.day))
+}
+
+spec fn Entry.has_distinct_days(self) -> Bool {
+  if @outcome is :read(_, stages) { stages.days.all_distinct(day => day) }
+}
+
 pub fn Entry.sessions(self) -> List<Session> {
   claim every session: Session { result.has(session) == @has(session) }
+  claim if @has_distinct_days() { has_one_a_day(result) }
 
   @all_sessions().filter(it => not @request.canceled_days.has(it.day))
 }
@@ -91,6 +101,7 @@ fn outcome_of(line: [Chunk], context: Context) -> Outcome {
 fn review(request: Request, book: Book) -> Entry {
   claim result.request == request and result.department == department_of(request)
   claim (result.status() == :booked) == is_settled(book, request)
+  claim result.has_distinct_days()
   claim every session: Session { result.has(session) == grants(book, request, session) }
 
   line = chunks(request.text)
@@ -123,6 +134,8 @@ pub fn Plan.new(book: Book) -> Plan {
       == any request in book.requests { grants(book, request, session) }
   }
 
+  claim if book.has_distinct_ids() { has_one_a_day(result.timetable.sessions) }
+
   // Every other request is listed as unsettled, so none goes missing.
   claim if book.has_distinct_ids() {
     every request: Request {
@@ -152,7 +165,26 @@ fn timetable_of(entries: [Entry]) -> Timetable {
     result.sessions.has(session) == any entry in entries { entry.has(session) }
   }
 
-  Timetable(entries.flat_map(it => it.sessions()))
+  spec are_distinct = entries.all_distinct(it => it.request.id)
+    and every it in entries { it.has_distinct_days() }
+  claim if are_distinct { has_one_a_day(result.sessions) }
+
+  var sessions = List<Session>()
+  for at, entry in entries {
+    invariant every session: Session {
+      sessions.has(session) == any done in entries[..at] { done.has(session) }
+    }
+
+    invariant if are_distinct { has_one_a_day(sessions) }
+
+    prove if are_distinct {
+      every it in sessions { it.request != entry.request.id }
+    }
+
+    sessions.append(entry.sessions())
+  }
+
+  Timetable(sessions)
 }
 
 // Nobody is sent to a locked room, or on a day or at an hour that their request couldn't mean.
@@ -203,6 +235,14 @@ pub fn Plan.unsettled(self) -> List<Entry> {
 }
 
 pub fn Plan.clashing_sessions(self) -> Set<Session> {
+  claim if has_one_a_day(@timetable.sessions) {
+    every session in @timetable.sessions {
+      result.has(session) == any other in @timetable.sessions {
+        other.request != session.request and share_a_minute(session, other)
+      }
+    }
+  }
+
   Set.of(@timetable.clashes.flat_map(clash => [clash.earlier, clash.later]))
 }
 

@@ -16,7 +16,7 @@ pub fn Clash.shared_hours(self) -> Span {
 }
 
 // A session may start at the very minute that another ends.
-spec fn share_a_minute(a: Session, b: Session) -> Bool {
+pub spec fn share_a_minute(a: Session, b: Session) -> Bool {
   a.day == b.day and max(a.span.from, b.span.from) < min(a.span.to, b.span.to)
 }
 

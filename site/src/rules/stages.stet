@@ -72,6 +72,7 @@ pub spec fn Stages.hold(self, day: Day, span: Span) -> Bool {
 pub fn run_stages(wanted: Wanted, context: Context) -> Stages {
   claim if succeeds { result.hours == convert_hours(wanted.hours, context) }
   claim (succeeds and result.are_settled()) == wanted.is_settled(context)
+  claim if succeeds { result.days.all_distinct(day => day) }
   claim every it: Session {
     (succeeds and result.hold(it.day, it.span)) == wanted.books(it.day, it.span, context)
   }
