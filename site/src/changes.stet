@@ -6,6 +6,14 @@ import ./rules/stages { Conventions, Wanted }
 
 // An answer is about the words that were there, so it goes if they change. A new title keeps it.
 pub fn reword(edit request: Request, text: Str) {
+  spec was = wanted_in(old request.text)
+  spec now = wanted_in(text)
+  claim request.answers.dates
+    == if was?.dates == now?.dates { old request.answers.dates } else { none }
+  claim request.answers.hours
+    == if was?.hours == now?.hours { old request.answers.hours } else { none }
+  claim identical(request, Request { ..old request, text, answers: request.answers })
+
   (before, after) = (wanted_in(request.text), wanted_in(text))
   if before?.dates != after?.dates { request.answers.dates = none }
   if before?.hours != after?.hours { request.answers.hours = none }

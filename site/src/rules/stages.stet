@@ -342,6 +342,15 @@ fn convert_hours(written: WrittenHours, context: Context) -> HoursDecision {
     reading.meaning.is_within(context.opening) and written.can_mean(reading.meaning, reading.system)
   }
 
+  // An answer is never overruled, and it settles the hours for as long as it fits.
+  claim if context.answers.hours is some(chosen) {
+    match result {
+      :settled(reading, _) => reading.meaning == chosen
+      else => not chosen.is_within(context.opening)
+        or every counting: Counting { not written.can_mean(chosen, counting) }
+    }
+  }
+
   // What opening hours pick doesn't start before the earliest part of the day that's named.
   claim if result is :settled(reading, :only_fit) and not written.parts.has(:morning) {
     if written.parts.has(:afternoon) {
