@@ -169,6 +169,33 @@ test "each kind of unclear request" {
   expect problem("Law: Fridays from Tir 3 until Tir 5, 2-4") == :no_days
 }
 
+test "a request that says two different things isn't booked by the first" {
+  expect problem("Law: Tir 3, 2-4 local time, international time") == :two_hours
+  repeat = each(
+    "Mondays for 2 weeks, 3 times",
+    "Mondays, weekly, every other week",
+    "Mondays until Tir 10, until Tir 17",
+  )
+  expect problem("Law: {repeat}, 14-16") == :two_repeats
+}
+
+test "every other week, in many wordings" {
+  repeat = each("every other Monday", "Mondays, alternate weeks", "Tir 3, fortnightly")
+  expect booked("Law: {repeat}, 14-16") == "11 Jan, 25 Jan 14:00–16:00"
+}
+
+test "a count that's named settles the hours" {
+  expect booked("Law: Tir 3, 2-4 {each("European time", "international", "EAT")}")
+    == "11 Jan 14:00–16:00"
+  expect booked("Law: Tir 3, 2-4 {each("Ethiopian time", "local", "LT")}") == "11 Jan 08:00–10:00"
+}
+
+test "an era that stands apart reaches a last date, or one that's restated" {
+  expect booked("Law: Mondays until 10/5, 14-16, E.C.") == "11 Jan, 18 Jan 14:00–16:00"
+  expect booked("Law: Tir 3 (G.C. 11/1), 14-16") == "11 Jan 14:00–16:00"
+  expect problem("Law: Tir 3 (G.C. 3/5), 14-16") == :date(:two_dates)
+}
+
 type Offset = Int where 0 <= it <= 700
 type Start = Int where 8 * 60 <= it <= 17 * 60
 
