@@ -11,7 +11,16 @@ pub data Clash { earlier: Session, later: Session }
 // A request has at most one session on a day, so this tells a clash from every other.
 pub fn Clash.id(self) -> Text { "{@earlier.day} {@earlier.request} {@later.request}" }
 
+spec fn takes_up(span: Span, minute: Int) -> Bool { span.from <= minute < span.to }
+
 pub fn Clash.shared_hours(self) -> Span {
+  claim if @earlier.span.from <= @later.span.from {
+    every minute: Int {
+      takes_up(result, minute)
+        == (takes_up(@earlier.span, minute) and takes_up(@later.span, minute))
+    }
+  }
+
   Span { from: @later.span.from, to: min(@earlier.span.to, @later.span.to) }
 }
 

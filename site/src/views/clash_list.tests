@@ -36,6 +36,21 @@ test "a canceled day can be restored later, from its request" {
   expect tab.texts(css(".screens .badge")) == ["1 clash"]
 }
 
+test "days that two tabs cancel add up, and restoring one leaves the other" {
+  tab = tab_with(["Physics: 3 March, 14-16, weekly x3", "Law: 3 March, 15-17, weekly x3"])
+  other = test_tabs.open_tab("/")
+  go_to(tab, "Sessions")
+  go_to(other, "Sessions")
+  tab.click("Cancel #2 on Wed 3 Mar 2027")
+  other.click("Cancel #2 on Wed 10 Mar 2027")
+  tab.reload()
+  expect tab.count(css(".canceled")) == 2
+
+  tab.click("Restore #2 on Wed 3 Mar 2027")
+  go_to(tab, "Sessions")
+  expect tab.texts(css(".clash h2 .gregorian")) == ["Wed 3 Mar 2027", "Wed 17 Mar 2027"]
+}
+
 test "a long list of clashes is shown a few at a time" {
   tab = tab_with(["Physics: Mondays, 14-16, x8", "Law: Mondays, 15-17"])
   go_to(tab, "Sessions")

@@ -36,6 +36,19 @@ test "the sheet lists the week's clashes, with the hours that they share" {
   expect tab.count(css(".flag")) == 2
 }
 
+test "a busy day has every session in order, and each pair that clash" {
+  tab = door_with([
+    "Law: 2 March, 15-18",
+    "Art: 2 March, 13-16",
+    "IT: 2 March, 8-10am",
+    "Music: 2 March, 14-15",
+  ])
+  expect tab.texts(css(".session strong")) == ["IT", "Art", "Music", "Law"]
+  expect tab.texts(css(".session:has(.flag) strong")) == ["Art", "Music", "Law"]
+  expect tab.texts(css(".week-clashes li strong, .week-clashes li .gregorian"))
+    == ["Art / Music", "Tue 2 Mar 2027, 14:00–15:00", "Art / Law", "Tue 2 Mar 2027, 15:00–16:00"]
+}
+
 test "a clash on Sunday belongs to the week that it ends" {
   tab = door_with(["Physics: 7 March, 13-17", "Law: 7 March, 14-15"])
   expect tab.count(css(".week-clashes li")) == 1
@@ -61,6 +74,21 @@ test "requests that aren't settled are listed, and take up no time" {
     "Music: 2 March",
     "ሰዓቱ አልተጠቀሰም · No hours are given",
   ]
+}
+
+test "a request reaches the sheet only once its hours and its date are both chosen" {
+  tab = tab_with(["Law: weekly from 4/7 until 11/7, 2-4"])
+  tab.click("Read #1 as 14:00–16:00")
+  go_to(tab, "Door")
+  tab.click("Next week")
+  expect tab.count(css(".session")) == 0
+  expect tab.texts(css(".unsettled li p")) == ["ቀኑ ግልጽ አይደለም · Is it 13 Mar 2027 or 4 Jul 2027?"]
+
+  go_to(tab, "Requests")
+  tab.click("Read #1 as Ethiopian, 13 Mar 2027")
+  go_to(tab, "Door")
+  expect tab.texts(css(".day:has(.session) .gregorian")) == ["Saturday 13 Mar", "14:00–16:00"]
+  expect tab.count(css(".unsettled")) == 0
 }
 
 test "the weeks can be stepped through, or skipped to the one in which the year turns" {

@@ -130,3 +130,8 @@ test "a class that lasts all semester has to say how often, but a title needn't"
   expect tab.texts(css(".named"))
     == ["Art", "Design", "Art", "End of semester exam", "Art", "Orientation week"]
 }
+
+test "a date with no year is counted from the day that it's pasted" {
+  tab = tab_with(["Law: 1 December, 14-16", "Art: 30 November, 14-16"])
+  expect tab.texts(css(".date-stage .gregorian")) == ["Tue 1 Dec 2026", "Tue 30 Nov 2027"]
+}

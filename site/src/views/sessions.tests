@@ -35,6 +35,14 @@ test "the spreadsheet has the same sessions" {
     == ["ረቡዕ መጋቢት 1፣ 2019,ከሰዓት 8:00–10:00,2027-03-10,14:00–16:00,Law,Moot court, Year 2,no"]
 }
 
+test "the spreadsheet marks both sides of a clash" {
+  tab = tab_with(["Law: 10 March, 13-15", "Art: 10 March, 14-16", "IT: 10 March, 16-17"])
+  go_to(tab, "Sessions")
+  tab.click("Download all as CSV")
+  rows = tab.downloads()[0].text().lines().map(it => it.replace("\"", ""))
+  expect rows[1..].map(it => it.ends_with(",yes")) == [true, true, false]
+}
+
 test "an empty list says so" {
   tab = tab_with([])
   go_to(tab, "Sessions")
