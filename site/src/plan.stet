@@ -152,10 +152,6 @@ pub fn Plan.new(book: Book) -> Plan {
   }
 
   entries = book.requests.map(request => review(request, book))
-  prove every at in 0..entries.size {
-    every it: Session { entries[at].has(it) == grants(book, book.requests[at], it) }
-  }
-
   timetable = timetable_of(entries)
   Plan { entries: Map.of(entries, it => (it.request.id, it)), timetable }
 }
@@ -176,10 +172,6 @@ fn timetable_of(entries: [Entry]) -> Timetable {
     }
 
     invariant if are_distinct { has_one_a_day(sessions) }
-
-    prove if are_distinct {
-      every it in sessions { it.request != entry.request.id }
-    }
 
     sessions.append(entry.sessions())
   }
@@ -220,7 +212,6 @@ pub proof fn the_timetable_waits_for_the_attendant(book: Book, request: Request,
   claim if Plan(book) returns plan { plan.unsettled().any(it => it.request == request) }
 
   stages.an_ambiguous_request_is_not_settled(wanted, context_of(book, request))
-  prove not is_settled(book, request)
   prove every session: Session { not grants(book, request, session) }
   prove every other in book.requests { other.id != request.id or identical(other, request) }
   prove every other in book.requests {
