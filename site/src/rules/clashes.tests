@@ -21,3 +21,8 @@ test "sessions with the same hours clash once for each pair" {
   expect clashing_requests([(1, span(8, 10)), (1, span(8, 10)), (1, span(8, 10))])
     == [(0, 1), (0, 2), (1, 2)]
 }
+
+test "each clash has an id of its own" {
+  sessions = List.filled_by(6, at => Session { request: at % 3, day: at / 3, span: span(8, 10) })
+  expect Set.of(Timetable(sessions).clashes.map(it => it.id())).size == 6
+}
