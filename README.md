@@ -26,23 +26,52 @@ It's written in Stet, whose pages are experimental. It has only been tried in Ch
 - **Is the Amharic right?** No native speaker has checked it. It was written on a machine with no Ge'ez font, so its layout has only been seen in Latin letters, which the page falls back on there. That spelling is approximate.
 - **Do "am" and "pm" mean the international count?** The page assumes that they needn't, since "2 am" can mean 08:00. If only the local reading is within opening hours and there's no convention, the attendant confirms it.
 - **Is "daytime" (ከቀኑ) earlier than "afternoon", and when does "night" start?** The page treats a request that says both "daytime" and "afternoon" as an afternoon one. It gives night no start, so that word alone never calls for confirming.
+- **Where does a week begin, for "every other week"?** The page counts weeks from the repeat's start. So "every other Mon and Wed" from a Tuesday has that Wednesday and the next Monday, and then skips seven days.
 - **Does the day always come before the month?** The page assumes so, unless the year comes first.
 
 ## The rules that are proved
 
-The claims are in site/src/rules/.
+The proofs start from the dates, hours, repeat and department that were read from a line, and end at the rows that the list, the door and the CSV are drawn from. They say nothing about a call that panics. `stet prove --list-claims` prints the claims.
 
-- **A date converted to the other calendar and back is the same day,** leap years included. That covers the Gregorian years 0 to 9999 and the Ethiopian years 1 to 9991. No Ethiopian date is skipped or repeated. That the calendars line up on the right day is only tested, against dates such as Adwa's.
-- **With no convention set and both readings of a time within opening hours, the attendant must choose.** Both are offered, and the request has no sessions until then. Bare hours that span less than twelve always have what was meant among their readings. Which readings a word such as "morning" rules out is only tested, and so is finding the request's department and its conventions.
-- A session is within opening hours, and is something that the written hours could mean. Local hours are six behind.
-- **Opening hours alone never move an afternoon request into the morning.** They never settle a reading that starts before 12:00 for "afternoon", or before 16:00 for "evening". Of two parts of the day, the earlier counts. Finding those words, and the question that the attendant gets instead, are only tested.
-- The choice between readings follows the attendant's answer, and asks again if that no longer fits and another does. Otherwise it follows the department's convention wherever that leaves one reading that fits, and only goes against it when the words have a single meaning. The one exception is a request that names its count of hours, which is read as if a convention for the other count weren't set.
-- A weekly repeat has exactly the wanted days between its first and last, each once. Working out its last day from "6 weeks" or the end of term is only tested.
-- The timetable keeps every session that it's given, in order. It lists every pair that share a minute, and no other pair.
+**The calendars**
+
+- **A date converted to the other calendar and back is the same day,** leap years included. That covers the Gregorian years 0 to 9999 and the Ethiopian years 1 to 9991. No Ethiopian date is skipped or repeated. That the calendars line up on the right day is only tested, against dates such as Adwa's, and so is which weekday a day is.
+
+**The whole book**
+
+- **With no convention set and both readings of a time within opening hours, the attendant must choose.** The same goes for a date whose figures fit both calendars, unless its year is recent in one. Both readings are offered. Until one is chosen, the request has no session in the timetable, and is listed as unsettled.
+- **The timetable is exactly the settled requests' sessions, less their canceled days,** each once and in order. The unsettled list is exactly the other requests.
+- Each request is read with its own answers, its own day of pasting and its own department's conventions. Finding the department's name, and which spellings are the same name, are only tested.
+- **Every session is within opening hours, on a day and at hours that its request could mean.**
+- Every pair of sessions that share a minute is listed as a clash, and no other pair.
+- There's a row for each session, with its day, its hours and its request's department. It's marked as a clash just when another request shares a minute with it.
+- Whatever above ties a session or an unsettled entry to one request takes it that ids are distinct. A new book's are, and pasting, removing and restoring requests keep them so. That no other change touches an id isn't proved, and a saved book's ids are taken on trust.
+- Editing a request drops its answer about the date or the hours just when those read differently, and otherwise changes only its text.
+
+**Dates**
+
+- A settled date has the day, the month and any year and weekday that were written, and agrees with itself if it's given twice. With no year, it's the first such day that's at most 90 days before the request was pasted, or for a last date, before the first date.
+- An answer is never overruled, and a first date over a year ago or over two years ahead needs one. Only an answer, or a calendar or recent year that the request gives, goes against the department's convention.
+- A date is settled once it's answered. A nearby one is also settled if it can be in the department's calendar, or has one meaning and no convention.
+
+**Hours**
+
+- A reading keeps the written figures, apart from local hours being six behind, and never goes against "am", "pm" or a count that's named. Bare hours that span less than twelve always have what was meant among their readings.
+- **A part of the day rules out just the readings that have no minute in it.** Morning is before 12:00, afternoon is 12:00 to 18:00, daytime is 06:00 to 18:00, evening is from 16:00, and night is 18:00 to 06:00.
+- **Opening hours alone never move an afternoon request into the morning.** They never settle a reading that starts before 12:00 for "afternoon", or before 16:00 for "evening". Of two parts of the day, the earlier counts. The question that the attendant gets instead is only tested.
+- An answer is never overruled, and settles the hours for as long as it fits. With no answer, the department's convention settles them wherever it leaves one reading that fits, and only words with a single meaning go against it. The one exception is a request that names its count of hours, which is read as if a convention for the other count weren't set. That hours with neither an answer nor a convention are settled when only one reading fits is only tested.
+
+**Repeats**
+
+- A request that doesn't repeat has just its one day. A repeat has exactly its wanted weekdays in its wanted weeks, each once, from its start to its end.
+- **It ends with its last date, after its weeks, after its number of times, or with the last day of term.**
+- None lasts over 366 days, and one is only refused if it would, if it has no days, or if it starts in the year 9999. Which reason the card gives is only tested.
 
 ## What's only tested
 
-Reading the words of a request, finding the readings of a date, writing dates and hours out, saving, Undo, and all that the page shows. A generated test checks that a date and time as the page writes them, in either language, read back as the same session. Another checks that a department's convention reaches every spelling of its name, and no other department.
+Reading the words of a request, the reason that it's unclear, writing dates and hours out, saving, what each button changes, and all that the page shows. That includes picking the week's rows and clashes for the door, and writing the CSV. A generated test checks that a date and time as the page writes them, in either language, read back as the same session. Another checks that a department's convention reaches every spelling of its name, and no other department.
+
+A saved book's days and hours are checked for range as it's loaded. That hours end after they start, and that a day is in the years 0 to 9999, are checked at run time wherever the compiler can't prove them.
 
 The page knows a fixed set of words. A leftover number, or a word such as "except", makes a request unclear, but words that it doesn't know become the title. So glance at each card: only what's highlighted affects the schedule.
 
@@ -51,8 +80,8 @@ The page knows a fixed set of words. A leftover number, or a word such as "excep
 - A department's name ends at a colon, a comma, a semicolon, a bar, a tab or a dash after a space, or where the schedule begins. A full stop (. or ።) doesn't end it, so "Law. Moot" is one name. A name such as "Ext. Evening" needs a colon after it, or its last word is read as the schedule.
 - Case, spacing and full stops don't make a different department, so "I.T.", "I T" and "it" are one. If an older book has conventions for two such spellings that disagree, that convention counts as not set.
 - Where only the opening hours would pick a reading that starts before its afternoon or evening, or a local one for "am" or "pm", the attendant confirms it, and the question names the likelier hours that the room is closed for. Hours that a convention settles, or that have one meaning, need no confirming.
-- A date with no year is the first one that's at most 90 days before the request was pasted. A date over a year ago, or over two years ahead, has to be confirmed.
-- A repeat with no start begins when it's pasted, and one with no end runs to the end of term. None may last over 366 days. Holidays aren't skipped.
+- A year is recent if it's within two of the one in which the request was pasted. Of a first and a last date, one that names its calendar speaks for the other.
+- A repeat with no start begins when it's pasted, and one with no end runs to the end of term. A number of times lasts until its last session. Holidays aren't skipped, and a canceled day isn't made up.
 - "Once a week" means "weekly". "For the whole semester", "all semester" and "throughout the semester", or the same with "term", mean until the end of term, and are unclear unless the request also says how it repeats. A title that contains one, such as "All term papers", needs quotation marks.
 - A weekday has to match its date, and a date that's given in both calendars has to agree with itself. That goes for a last date too, as in "until Tir 21 (29 January)". In "from Tir 1 (Saturday)" or "until Tir 21 (Friday)", the lone weekday in brackets describes the date, and isn't a day to repeat on.
 - A clash cancels nothing by itself. A session may start as another ends.

@@ -59,7 +59,7 @@ pub fn Entry.canceled_sessions(self) -> List<Session> {
   @all_sessions().filter(it => @request.canceled_days.has(it.day))
 }
 
-pub spec fn department_of(request: Request) -> Text { labels(chunks(request.text)).first() else "" }
+spec fn department_of(request: Request) -> Text { labels(chunks(request.text)).first() else "" }
 
 // A request is read with the room's settings, its own answers and its own department's conventions.
 spec fn context_of(book: Book, request: Request) -> Context {
@@ -136,7 +136,7 @@ pub fn Plan.new(book: Book) -> Plan {
 
   claim if book.has_distinct_ids() { has_one_a_day(result.timetable.sessions) }
 
-  // Every other request is listed as unsettled, so none goes missing.
+  // The unsettled list is exactly the requests that aren't settled, so none goes missing.
   claim if book.has_distinct_ids() {
     every request: Request {
       result.unsettled().any(it => it.request == request)
