@@ -120,6 +120,11 @@ test "an evening or a night class isn't booked at lunchtime because the room is 
   expect problem("Law: Tir 3, 7-9 tonight") == :stray("tonight")
 }
 
+test "a class that's before noon isn't booked in the afternoon" {
+  expect booked(each("ሕግ፦ ጥር 3፣ ከሰዓት በፊት 2:00-4:00", "ሕግ፦ ጥር 3፣ 2:00-4:00 ከሰዓት በፊት"))
+    == "11 Jan 08:00–10:00"
+}
+
 const always_open = Context { ..context, opening: span(0, 24) }
 
 fn possible_hours(line: Str) -> List<Span> {
