@@ -149,6 +149,23 @@ test possible_hours {
   "ሕግ፦ ጥር 3፣ ከምሽቱ 2 እስከ ሌሊቱ 5"                    => [span(20, 23)]
 }
 
+test "each wording for before or after noon leaves just the hours in that half of the day" {
+  (words, earliest, latest) = each(
+    ("ከሰዓት በፊት", 0, 12),
+    ("ከሰአት  በፊት", 0, 12),
+    ("ከቀትር በፊት", 0, 12),
+    ("in the forenoon", 0, 12),
+    ("ከሰዓት", 12, 18),
+    ("ከሰዓት በኋላ", 12, 18),
+    ("ከቀትር በኋላ", 12, 18),
+  )
+  from = each(1..12)
+  hours = "{from}:00-{from + 1}:00"
+  placed = each("{words} {hours}", "{hours} {words}", "{words}፣ {hours}", "{hours} ({words})")
+  expect possible_hours("ሕግ፦ ጥር 3፣ {placed}")
+    == possible_hours("ሕግ፦ ጥር 3፣ {hours}").filter(it => it.is_within(span(earliest, latest)))
+}
+
 test "the part of the day that the page prints never rules out the hours beside it" {
   from = each(0..47) * 30
   hours = Span { from, to: from + 60 }
