@@ -2,7 +2,7 @@
 import unicode
 import ../language/geez
 import ../rules/hours { WrittenHour, WrittenMinute, WrittenTime }
-import ./vocabulary { Kind, Number, look_up, phrases }
+import ./vocabulary { Kind, Number, look_up, phrases, spelling }
 
 pub data Token { kind: Kind, text: Text, follows_space: Bool }
 
@@ -77,8 +77,12 @@ fn quoted_size(text: Str, opening: Char) -> Int? {
 }
 
 fn phrase(text: Str) -> (Kind, Int)? {
+  (letters, after) = unicode.split_prefix_where(text, unicode.is_letter)
+  first = spelling(letters)
   for (kind, words) in phrases {
-    if after_words(text, words) is some(rest) { return (kind, text.size - rest.size) }
+    if words[0] == first and after_words(after, words[1..]) is some(rest) {
+      return (kind, text.size - rest.size)
+    }
   }
 
   none
@@ -90,7 +94,7 @@ fn after_words(text: Str, words: [Text]) -> Str? {
   for expected in words {
     (_, unspaced) = unicode.split_prefix_where(rest, is_space)
     (letters, after) = unicode.split_prefix_where(unspaced, unicode.is_letter)
-    if not letters.equals_no_case_ascii(expected) { return none }
+    if spelling(letters) != expected { return none }
     rest = after
   }
 

@@ -50,7 +50,7 @@ const keywords: List<(Kind, Text)> = [
   (:counting(:international), "international intl eat ferenj ferenji"),
   (:half(:am), "am"),
   (:half(:pm), "pm"),
-  (:part(:morning), "morning mornings tewat tewatu twat twatu tiwat tiwatu refad refadu"),
+  (:part(:morning), "morning mornings forenoon tewat tewatu twat twatu tiwat tiwatu refad refadu"),
   (:part(:afternoon), "afternoon afternoons keseat"),
   (:part(:daytime), "daytime kenu"),
   (:part(:evening), "evening evenings mata mataw misht mishit mishtu"),
@@ -81,6 +81,9 @@ const keywords: List<(Kind, Text)> = [
 
 // Each of these is one token, since a word such as "once" or "all" is ordinary by itself.
 pub const phrases: List<(Kind, List<Text>)> = [
+  (:part(:morning), ["keseat", "befit"]),  // ከሰዓት by itself is the afternoon.
+  (:part(:morning), ["keketr", "befit"]),
+  (:part(:afternoon), ["keketr", "behwala"]),
   (:weekly, ["once", "a", "week"]),
   (:whole_term, ["for", "the", "whole", "semester"]),
   (:whole_term, ["for", "the", "whole", "term"]),
@@ -148,5 +151,8 @@ pub fn look_up(word: Str) -> Kind? {
 
   // ዓ.ም. is the Ethiopian era, and would otherwise be spelled like "am".
   if letters == "ዓም" { return :era(:ethiopian) }
-  vocabulary.get(romanize(letters).lower_ascii())
+  vocabulary.get(spelling(letters))
 }
+
+// A word as it's listed in this file.
+pub fn spelling(letters: Str) -> Text { romanize(letters).lower_ascii() }
