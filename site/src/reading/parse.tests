@@ -93,6 +93,15 @@ test "weekdays or a start that only follow a date don't describe it" {
   expect booked(line) == "18 Jan, 20 Jan, 25 Jan 14:00–16:00"
 }
 
+test "a Monday class isn't also booked on the weekday that it starts or ends on" {
+  expect booked("Law: Mondays until Tir 21, Friday, 14-16") == "11 Jan, 18 Jan, 25 Jan 14:00–16:00"
+  expect problem("Law: Mondays, 14-16, starting Saturday") == :stray("Saturday")
+}
+
+test "a weekly class doesn't become fortnightly along with another weekday" {
+  expect problem("Law: Mondays and every other Friday, 14-16") == :two_repeats
+}
+
 test "bare hours and bare figures are questions" {
   expect booked(each("Law: Tir 3, 2:00-4:00", "Law: 11 Jan, 08:00-10:00", "Law: 3/5, 14-16"))
     == "a question"
