@@ -1,5 +1,5 @@
 import ../language/names
-import ../rules/calendar { Day, gregorian }
+import ../rules/calendar { Day, Weekday, gregorian }
 import ../rules/helpers { day_at, span }
 import ../rules/hours { Span }
 import ../rules/stages { Answers, Context, Conventions, run_stages }
@@ -291,4 +291,65 @@ test "no jumble of words causes a panic" (picks: List<u8>) {
   words = scraps.words().list()
   jumble = picks.map(it => words[it % words.size]).join(" ")
   _ = problem(each(jumble, "Law: Mondays 14-16 {jumble}"))
+}
+
+// Writes a date with its weekday, in one of the usual ways.
+fn with_weekday(day: Day, way: u8) -> Text {
+  ways: List<Text> = [
+    "DATE", "DAY DATE", "DAY, DATE", "DATE DAY", "DATE, DAY", "DATE - DAY", "DATE (DAY)",
+  ]
+  pick(ways, way)
+    .replace("DATE", names.ethiopian_day(day).english)
+    .replace("DAY", names.weekday_of(day).english)
+}
+
+type DayOfFortnight = Int where 0 <= it < 14
+
+test "a repeat has the weekdays that it asks for, whichever its first and last dates are on" (
+  wanted: Weekday,
+  start: DayOfFortnight,
+  extra: DayOfFortnight,
+  ways: (u8, u8),
+) {
+  first: Day = context.pasted_on + start
+  last: Day = first + 7 + extra
+  repeat = each("DAYs", "every DAY", "weekly on DAY").replace("DAY", names.weekday(wanted).english)
+  (from, until) = ("from {with_weekday(first, ways.0)}", "until {with_weekday(last, ways.1)}")
+  line = each(
+    "Law: {repeat} {from} {until}, 14-16",
+    "Law: {from}, {until}, {repeat}, 14-16",
+    "Law: {from}, {repeat} 14-16, {until}",
+  )
+  expect run_stages(parse(chunks(line)), context).days
+    == List
+      .filled_by(last - first + 1, at => first + at)
+      .filter(day => names.weekday_of(day) == names.weekday(wanted))
+}
+
+test "a weekday that's named apart from a repeat's own days is never added to them" {
+  repeat = each("Mondays", "every Monday", "every other Monday", "Monday weekly")
+  aside = each(
+    "starting Saturday",
+    "from Saturday",
+    "beginning on Sat",
+    "from Tir 3, Saturday",
+    "until Tir 21, Saturday",
+    "for 3 weeks, Saturday",
+    "and every 3 weeks on Saturday",
+  )
+  expect problem("Law: {repeat} {aside}, 14-16") is not none
+}
+
+test "a repeat's days can be listed in many ways" {
+  days = each(
+    "Mondays and Wednesdays 14-16",
+    "Mondays, Wednesdays, 14-16",
+    "every Mon/Wed, 14-16",
+    "every Monday and every Wednesday, 14-16",
+    "Mondays 14-16 and Wednesdays 14-16",
+    "weekly, Monday 14-16, Wednesday 14-16",
+    "Monday Tir 3, 14-16, every Mon and Wed",
+    "Monday Tir 3, weekly, 14-16, Mon and Wed",
+  )
+  expect booked("Law: {days}, for 2 weeks") == "11 Jan, 13 Jan, 18 Jan, 20 Jan 14:00–16:00"
 }
