@@ -16,6 +16,7 @@ pub fn summary(problem: Problem) -> Phrase {
     :no_hours => Phrase("No hours are given", "ሰዓቱ አልተጠቀሰም")
     :two_hours => Phrase("It gives two different times", unclear_hours)
     :two_repeats => Phrase("It gives two different repeats", unclear_repeat)
+    :scattered_weekdays => Phrase("It names different weekdays in two places", unclear_repeat)
     :mixed_calendars => Phrase("The date mixes the two calendars", unclear_date)
     :not_said_to_repeat =>
       Phrase("It covers several days, but doesn't say how often", unclear_repeat)
@@ -39,6 +40,7 @@ pub fn advice(problem: Problem) -> Text {
     :no_hours => "Add a start and an end, as in “2:00-4:00”."
     :two_hours | :date(:two_dates) => "Correct one of them, or give each a line of its own."
     :two_repeats => "Say once how often it repeats, and once when it ends."
+    :scattered_weekdays => "List the days to repeat on together, as in “every Monday and Friday”."
     :mixed_calendars => "Use an Ethiopian month with E.C., and a Gregorian month with G.C."
     :not_said_to_repeat => "Add “weekly”, or name the days, as in “every Monday to Friday”."
     :date(:no_such_date) => "The day comes before the month. An Ethiopian month has 30 days, and Pagume has 5, or 6 in a leap year."

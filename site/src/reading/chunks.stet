@@ -1,6 +1,6 @@
 // Sorts every token of a line into a piece of the schedule, plain text, or something stray. A stray
 // might change when the session is, so it makes the request unclear and is never just skipped.
-import ./pieces { Piece, first_piece }
+import ./pieces { Found, Piece, first_piece }
 import ./tokens { Token, joined, tokenize }
 import ./vocabulary { Kind }
 
@@ -125,7 +125,14 @@ fn runs(tokens: [Token]) -> List<Run> {
 
     if first_piece(kinds[at..]) is some(next) {
       end = tokens.size - next.rest.size
-      found.push(Run { tokens: tokens[at..end], piece: next.piece })
+      if has_two_meanings(next, kinds[..at]) {
+        for token in tokens[at..end] {
+          add_leftover(edit found, Token { ..token, kind: :unsupported })
+        }
+      } else {
+        found.push(Run { tokens: tokens[at..end], piece: next.piece })
+      }
+
       at = end
     } else {
       add_leftover(edit found, tokens[at])
@@ -134,6 +141,15 @@ fn runs(tokens: [Token]) -> List<Run> {
   }
 
   found
+}
+
+// The words beside a piece can give it another meaning, which the page can't follow.
+fn has_two_meanings(found: Found, before: [Kind]) -> Bool {
+  match found.piece {
+    // "Starting Saturday" is a start with no date, and not a day to repeat on.
+    :weekdays([_]) => before.last_where(it => it != :filler) == Kind.starting
+    else => false
+  }
 }
 
 fn add_run(edit clause: List<Run>, run: Run) {

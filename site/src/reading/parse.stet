@@ -6,7 +6,7 @@ import ../rules/problems { Problem }
 import ../rules/repeats { Interval, Length }
 import ../rules/stages { Repeat, Wanted }
 import ./chunks { Chunk }
-import ./pieces { Piece }
+import ./weekdays { check_day_lists, with_described_dates }
 
 // The first label is the department, and the others make up the title.
 pub fn labels(line: [Chunk]) -> List<Text> {
@@ -15,8 +15,10 @@ pub fn labels(line: [Chunk]) -> List<Text> {
 
 // Fails with a Problem.
 pub fn parse(line: [Chunk]) -> Wanted {
-  said = gather(line)
+  described = with_described_dates(line)
+  said = gather(described)
   repeat = said.repeat()
+  check_day_lists(described)
   wanted = Wanted { dates: said.written_dates(), hours: said.written_hours(), repeat }
   if labels(line).is_empty() { fail Problem.no_department }
   wanted
@@ -52,11 +54,7 @@ fn gather(line: [Chunk]) -> Said {
       }
       :until(date) => said.last_dates.push(date)
       :era(era) => said.eras.push(era)
-      :weekdays(days) => match described_by_weekday(line, at) {
-        some(:starting(_)) => said.dates[said.dates.size - 1].weekdays.extend(days)
-        some(:until(_)) => said.last_dates[said.last_dates.size - 1].weekdays.extend(days)
-        else => said.weekdays.extend(days)
-      }
+      :weekdays(days) => said.weekdays.extend(days)
       :hours(hours) => said.hours.push(hours)
       :part(part) => said.parts.push(part)
       :counting(counting) => said.countings.push(counting)
@@ -78,18 +76,6 @@ fn restates_last_date(date: WrittenDate, before: [Chunk]) -> Bool {
     before.last_where(it => it.meaning is not :nothing | :piece(:weekdays(_) | :era(_)))
   previous?.meaning is some(:piece(:until(last)))
     and (date.calendar is none or date.calendar != last.calendar)
-}
-
-// In "Mondays until Tir 21 (Friday)", Friday isn't a day to repeat on. A weekday that's in brackets
-// by itself, or with just a date, describes the piece before them, which this returns.
-fn described_by_weekday(line: [Chunk], at: Int) -> Piece? {
-  bracket = try line[..at].find_last_where(it => it.text.has('(') or it.text.has(')'))
-  :piece(piece) = (try line.get(bracket - 1)).meaning else return none
-  end = at + (line[at..].find_where(it => it.text.has(')')) else line.size - at)
-  inside = line[bracket..end]
-    .map(it => it.meaning)
-    .filter(it => it is not :nothing | :piece(:date(_) | :era(_)))
-  if inside is [:piece(:weekdays([_]))] and line[bracket].text.trim() == "(" { piece } else { none }
 }
 
 // Saying a thing twice is fine, but saying two different things is a problem.
@@ -145,7 +131,11 @@ fn Said.written_dates(self) -> WrittenDates {
 
   // "Mondays from Tir 4" needn't start on a Monday, but "Monday Tir 4" has to be one.
   is_only_a_start = @says_starting and @repeats()
-  if not is_only_a_start and edit dates.first is some(first) { first.weekdays.extend(@weekdays) }
+  if not is_only_a_start and not @weekdays.is_empty() and edit dates.first is some(first) {
+    if first.weekdays.any(day => not @weekdays.has(day)) { fail Problem.scattered_weekdays }
+    if first.weekdays.is_empty() { first.weekdays = @weekdays }
+  }
+
   dates
 }
 

@@ -335,6 +335,7 @@ test "a weekday that's named apart from a repeat's own days is never added to th
     "from Tir 3, Saturday",
     "until Tir 21, Saturday",
     "for 3 weeks, Saturday",
+    "and Tir 1 (Saturday)",
     "and every 3 weeks on Saturday",
   )
   expect problem("Law: {repeat} {aside}, 14-16") is not none

@@ -9,6 +9,7 @@ pub type Problem =
   | no_hours
   | two_hours
   | two_repeats
+  | scattered_weekdays
   | mixed_calendars
   | not_said_to_repeat
   | date(DateFault)

@@ -1,0 +1,118 @@
+// Tells the weekdays that a request repeats on from those that only describe one of its dates.
+import ../rules/calendar { Weekday }
+import ../rules/problems { Problem }
+import ../rules/repeats { Interval }
+import ./chunks { Chunk }
+import ./pieces { Piece }
+
+// Weekdays that are named together, as in "Mon, Wed and Fri", from the chunk at `first` to the one
+// at `last`. It has an `interval` if it follows a word such as "every".
+data DayList { days: List<Weekday>, first: Int, last: Int, is_plural: Bool, interval: Interval? }
+
+fn DayList.says_it_repeats(self) -> Bool { @is_plural or @interval is not none }
+
+// In "Mondays until Tir 21, Friday", Friday isn't a day to repeat on. This moves each such weekday
+// into its date.
+pub fn with_described_dates(line: [Chunk]) -> List<Chunk> {
+  var described = List<Chunk>()
+  described.extend(line)
+  for at in 0..line.size {
+    if date_before_brackets(line, at) is some(date_at) { describe(edit described, date_at, at) }
+  }
+
+  lists = day_lists(described)
+  if not lists.any(it => it.says_it_repeats()) { return described }
+  for list in lists {
+    if list.says_it_repeats() or list.days.size > 1 { continue }
+    if date_beside(described, list.first) is some(date_at) {
+      describe(edit described, date_at, list.first)
+    }
+  }
+
+  described
+}
+
+fn describe(edit line: List<Chunk>, date_at: Int, weekday_at: Int) {
+  :piece(:weekdays(days)) =
+    replace(edit line[weekday_at].meaning, :nothing) else panic("only a weekday describes a date")
+  if edit line[date_at].meaning is :piece(:date(date) | :starting(date) | :until(date)) {
+    date.weekdays.extend(days)
+  }
+}
+
+// A weekday that's in brackets by itself, or with just a date, describes the first or last date
+// before them.
+fn date_before_brackets(line: [Chunk], at: Int) -> Int? {
+  if line[at].meaning is not :piece(:weekdays(_)) { return none }
+  bracket = try line[..at].find_last_where(it => it.text.has('(') or it.text.has(')'))
+  if (try line.get(bracket - 1)).meaning is not :piece(:starting(_) | :until(_)) { return none }
+  end = at + (line[at..].find_where(it => it.text.has(')')) else line.size - at)
+  inside = line[bracket..end]
+    .map(it => it.meaning)
+    .filter(it => it is not :nothing | :piece(:date(_) | :era(_)))
+  if inside is [:piece(:weekdays([_]))] and line[bracket].text.trim() == "(" {
+    bracket - 1
+  } else {
+    none
+  }
+}
+
+// A date that has a weekday already takes no other.
+fn date_beside(line: [Chunk], at: Int) -> Int? {
+  if line[at + 1..].find_where(it => it.meaning != :nothing) is some(gap)
+      and line[at + 1 + gap].meaning is :piece(:date(next))
+      and next.weekdays.is_empty() {
+    return at + 1 + gap
+  }
+
+  before = try line[..at].find_last_where(it => it.meaning != :nothing)
+  :piece(:date(date) | :starting(date) | :until(date)) = line[before].meaning else return none
+  if date.weekdays.is_empty() { before } else { none }
+}
+
+// Fails with a Problem unless the line's lists of weekdays make up one repeat.
+pub fn check_day_lists(line: [Chunk]) {
+  lists = day_lists(line)
+  repeating = lists.filter(it => it.says_it_repeats())
+  if Set.of(repeating.map(it => it.interval else 1)).size > 1 { fail Problem.two_repeats }
+
+  longest = lists.max_by(it => it.days.size) else return
+  wanted = if repeating.is_empty() { longest.days } else { repeating.flat_map(it => it.days) }
+  if lists.any(list => list.days.any(day => not wanted.has(day))) {
+    fail Problem.scattered_weekdays
+  }
+}
+
+fn day_lists(line: [Chunk]) -> List<DayList> {
+  var lists = List<DayList>()
+  for at, chunk in line {
+    (days, is_plural): (List<Weekday>, Bool) = match chunk.meaning {
+      :piece(:weekdays(named)) => (named, false)
+      :piece(:every(day)) => ([day], true)
+      else => continue
+    }
+
+    if lists.last() is some(list)
+        and list.is_plural == is_plural
+        and line[list.last + 1..at].all(can_be_in_a_list) {
+      lists[lists.size - 1].days.extend(days)
+      lists[lists.size - 1].last = at
+    } else {
+      interval = interval_ending(line[..at])
+      lists.push(DayList { days, first: at, last: at, is_plural, interval })
+    }
+  }
+
+  lists
+}
+
+// "Monday 2-4 and Wednesday 2-4" is one list.
+fn can_be_in_a_list(chunk: Chunk) -> Bool {
+  chunk.meaning is :nothing | :piece(:hours(_) | :part(_) | :counting(_))
+}
+
+fn interval_ending(line: [Chunk]) -> Interval? {
+  :piece(:repeat(interval)) =
+    (try line.last_where(it => it.meaning != :nothing)).meaning else return none
+  interval
+}
