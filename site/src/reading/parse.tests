@@ -102,6 +102,13 @@ test "a weekly class doesn't become fortnightly along with another weekday" {
   expect problem("Law: Mondays and every other Friday, 14-16") == :two_repeats
 }
 
+test "a run of weekdays has those between its ends, and a list with dashes doesn't" {
+  expect booked("Law: Mondays to Wednesdays, 14-16, for 1 week")
+    == "11 Jan, 12 Jan, 13 Jan 14:00–16:00"
+  expect booked("Law: every Mon-Wed-Fri from Tir 3, 14-16, for 1 week")
+    == "11 Jan, 13 Jan, 15 Jan 14:00–16:00"
+}
+
 test "bare hours and bare figures are questions" {
   expect booked(each("Law: Tir 3, 2:00-4:00", "Law: 11 Jan, 08:00-10:00", "Law: 3/5, 14-16"))
     == "a question"
