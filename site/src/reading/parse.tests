@@ -361,3 +361,24 @@ test "a repeat's days can be listed in many ways" {
   )
   expect booked("Law: {days}, for 2 weeks") == "11 Jan, 13 Jan, 18 Jan, 20 Jan 14:00–16:00"
 }
+
+fn days_booked(days: Str) -> List<Weekday> {
+  line = "Law: weekly on {days}, from Tir 3, 14-16, for 1 week"
+  run_stages(parse(chunks(line)), context).days.map(day => Weekday.all[day - day_at("2027-01-11")])
+}
+
+test "a run of weekdays is booked from end to end, in the singular or the plural" {
+  (first, last) = (each(0..7), each(0..7))
+  (ending, link) = (each("", "s"), each("-", " - ", " to ", " through "))
+  ends = [first, last].map(at => "{names.weekday(Weekday.all[at]).english}{ending}")
+  expect days_booked(ends.join(link))
+    == Weekday.all.filter(day => (Int(day) - first + 7) % 7 <= (last - first + 7) % 7)
+}
+
+test "a list of three or more weekdays has just those, whatever joins them" {
+  chosen = each(0..128)
+  wanted = Weekday.all.filter(day => (chosen >> Int(day)) % 2 == 1)
+  if wanted.size < 3 { return }
+  (ending, link) = (each("", "s"), each("-", " - ", ", ", "/", " and "))
+  expect days_booked(wanted.map(day => "{names.weekday(day).english}{ending}").join(link)) == wanted
+}
