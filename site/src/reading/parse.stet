@@ -59,8 +59,8 @@ fn gather(line: [Chunk]) -> Said {
       :part(part) => said.parts.push(part)
       :counting(counting) => said.countings.push(counting)
       :repeat(interval) => said.intervals.push(interval)
-      :every(day) => {
-        said.weekdays.push(day)
+      :every(days) => {
+        said.weekdays.extend(days)
         said.says_plural_weekday = true
       }
       :length(length) => said.lengths.push(length)

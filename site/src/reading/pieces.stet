@@ -15,14 +15,18 @@ pub type Piece =
   | part(DayPart)
   | counting(Counting)
   | repeat(Interval)
-  | every(Weekday)
+  | every(List<Weekday>)
   | length(Length)
 
 // A piece, and the tokens that follow it.
 pub data Found { piece: Piece, rest: [Kind] }
 
 pub fn first_piece(kinds: [Kind]) -> Found? {
-  date_piece(kinds) else hours_piece(kinds) else repeat_piece(kinds) else marker_piece(kinds)
+  date_piece(kinds)
+    else hours_piece(kinds)
+    else repeat_piece(kinds)
+    else weekdays_piece(kinds)
+    else marker_piece(kinds)
 }
 
 fn found(take piece: Piece, rest: [Kind]) -> Found { Found { piece, rest } }
@@ -140,7 +144,6 @@ fn repeat_piece(kinds: [Kind]) -> Found? {
   }
 
   match kinds {
-    [:weekdays(day), ..] => found(:every(day), kinds[1..])
     [:weekly, ..] | [:every, :weekday(_) | :weekdays(_), ..] => found(:repeat(1), kinds[1..])
     [:every, :week, ..] => found(:repeat(1), kinds[2..])
     [:every, :other, :week, ..] => found(:repeat(2), kinds[3..])
@@ -159,15 +162,42 @@ fn repeat_piece(kinds: [Kind]) -> Found? {
 
 fn marker_piece(kinds: [Kind]) -> Found? {
   match kinds {
-    [:weekday(first), :dash | :to | :until, :weekday(last), ..] if date_piece(kinds[1..]) is none =>
-      found(:weekdays(weekdays_from(first, last)), kinds[3..])
-    [:weekday(day), ..] => found(:weekdays([day]), kinds[1..])
     [:era(:ethiopian), :oclock, ..] => found(:counting(:local), kinds[2..])
     [:era(:gregorian), :oclock, ..] => found(:counting(:international), kinds[2..])
     [:era(era), ..] => found(:era(era), kinds[1..])
     [:counting(counting), ..] =>
       found(:counting(counting), skip(kinds[1..], it => it is :oclock | :hours))
     [:part(part), ..] => found(:part(part), kinds[1..])
+    else => none
+  }
+}
+
+// "Mon-Wed" is a run of days, but "Mon-Wed-Fri" is a list.
+fn weekdays_piece(kinds: [Kind]) -> Found? {
+  is_plural = kinds is [:weekdays(_), ..]
+  first = try weekday_at(kinds, is_plural)
+  var days: List<Weekday> = [first], rest = kinds[1..]
+  while rest is [:dash, ..] and weekday_at(rest[1..], is_plural) is some(next) {
+    days.push(next)
+    rest = rest[2..]
+  }
+
+  if days.size == 2 {
+    days = weekdays_from(first, days[1])
+  } else if days.size == 1
+      and rest is [:to | :until, ..]
+      and weekday_at(rest[1..], is_plural) is some(last)
+      and date_piece(rest) is none {
+    days = weekdays_from(first, last)
+    rest = rest[2..]
+  }
+
+  found(if is_plural { :every(days) } else { :weekdays(days) }, rest)
+}
+
+fn weekday_at(kinds: [Kind], is_plural: Bool) -> Weekday? {
+  match (try kinds.first(), is_plural) {
+    (:weekday(day), false) | (:weekdays(day), true) => day
     else => none
   }
 }

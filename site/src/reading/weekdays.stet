@@ -88,7 +88,7 @@ fn day_lists(line: [Chunk]) -> List<DayList> {
   for at, chunk in line {
     (days, is_plural): (List<Weekday>, Bool) = match chunk.meaning {
       :piece(:weekdays(named)) => (named, false)
-      :piece(:every(day)) => ([day], true)
+      :piece(:every(named)) => (named, true)
       else => continue
     }
 
