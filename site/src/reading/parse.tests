@@ -109,6 +109,12 @@ test "a run of weekdays has those between its ends, and a list with dashes doesn
     == "11 Jan, 13 Jan, 15 Jan 14:00–16:00"
 }
 
+test "a day that's ruled out isn't booked" {
+  expect problem("Law: Mondays 14-16, no Fridays") == :stray("no")
+  expect problem("Law: Mondays 14-16, apart from Tir 10") == :stray("apart from")
+  expect problem("ሕግ፦ ዘወትር ሰኞ ከጥር 17 በፊት፣ 14:00-16:00") == :stray("በፊት")
+}
+
 test "bare hours and bare figures are questions" {
   expect booked(each("Law: Tir 3, 2:00-4:00", "Law: 11 Jan, 08:00-10:00", "Law: 3/5, 14-16"))
     == "a question"
