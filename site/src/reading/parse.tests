@@ -388,3 +388,27 @@ test "a list of three or more weekdays has just those, whatever joins them" {
   (ending, link) = (each("", "s"), each("-", " - ", ", ", "/", " and "))
   expect days_booked(wanted.map(day => "{names.weekday(day).english}{ending}").join(link)) == wanted
 }
+
+test "a repeat with an exception is unclear, whichever days it rules out" {
+  repeat = each("Mondays", "every Mon-Fri", "weekly on Monday")
+  lead = each(
+    "no",
+    "not on",
+    "never on",
+    "no class on",
+    "without",
+    "except",
+    "other than",
+    "apart from",
+    "aside from",
+    "but not",
+  )
+  days = each("Tir 10", "Monday Tir 10", "Friday", "Fridays", "Tuesdays and Fridays", "Wed-Fri")
+  gap = each(", ", " ")
+  expect problem("Law: {repeat} 14-16{gap}{lead} {days}") is some(:stray(_))
+}
+
+test "so is one in Amharic, where the word comes after the day" {
+  (day, word) = (each("ከጥር 17", "ከጥር 17 ቀን", "ከዓርብ"), each("በስተቀር", "ውጪ", "ውጭ", "በፊት"))
+  expect problem("ሕግ፦ ዘወትር ሰኞ {day} {word}፣ 14:00-16:00") is some(:stray(_))
+}
