@@ -29,7 +29,7 @@ pub fn chunks(line: Str) -> List<Chunk> {
   }
 
   add_clause(edit all, opener, clause)
-  doubt_labels_before_dates(edit all)
+  doubt_labels_before_days(edit all)
   all
 }
 
@@ -83,18 +83,21 @@ fn resume_name(stop: Token, clause: [Run]) -> List<Chunk>? {
 
 fn department_at(line: [Chunk]) -> Int? { line.find_where(it => it.meaning == :label) }
 
-// In "Mondays, last session Tir 30", the date isn't the first one, as it otherwise would be.
-fn doubt_labels_before_dates(edit line: List<Chunk>) {
+// In "Mondays, last session Tir 30", the date isn't the first one, as it otherwise would be. In
+// "Mondays, no class on Fridays", Friday isn't one more day to repeat on.
+fn doubt_labels_before_days(edit line: List<Chunk>) {
   repeat_at = line.find_where(it => it.meaning is :piece(:repeat(_) | :every(_))) else return
   var previous = repeat_at
   for at in repeat_at + 1..line.size {
-    if line[at].meaning is :piece(:date(_)) and line[previous].meaning == :label {
-      line[previous].meaning = :stray
-    }
+    is_another_day = line[at].meaning is :piece(:date(_))
+      or (line[at].names_weekdays() and line[..at].any(it => it.names_weekdays()))
+    if is_another_day and line[previous].meaning == :label { line[previous].meaning = :stray }
 
     if line[at].meaning != :nothing { previous = at }
   }
 }
+
+fn Chunk.names_weekdays(self) -> Bool { @meaning is :piece(:weekdays(_) | :every(_)) }
 
 fn chunk(tokens: [Token], meaning: Meaning) -> Chunk { Chunk { text: joined(tokens), meaning } }
 

@@ -77,6 +77,7 @@ const keywords: List<(Kind, Text)> = [
   (:unsupported, "today tonight tomorrow next noon midnight"),
   (:unsupported, "except excluding skip cancel canceled cancelled besteker"),
   (:vague, "or not but before after half quarter past day days weym tekul rub"),
+  (:vague, "befit wichi wich"),
 ]
 
 // Each of these is one token, since a word such as "once" or "all" is ordinary by itself.
@@ -91,6 +92,8 @@ pub const phrases: List<(Kind, List<Text>)> = [
   (:whole_term, ["all", "term"]),
   (:whole_term, ["throughout", "the", "semester"]),
   (:whole_term, ["throughout", "the", "term"]),
+  (:unsupported, ["apart", "from"]),
+  (:unsupported, ["aside", "from"]),
 ]
 
 // The usual spellings besides those in names.stet, in the calendar's order.
