@@ -115,6 +115,17 @@ test "a day that's ruled out isn't booked" {
   expect problem("ሕግ፦ ዘወትር ሰኞ ከጥር 17 በፊት፣ 14:00-16:00") == :stray("በፊት")
 }
 
+test "a class isn't cut to two sessions by a 2 that counts something else" {
+  expect problem("Law: every Mon and Wed, 14-16, 2 times weekly") == :stray("2 times")
+  expect problem("Law: Year 2 classes, Mondays, 14-16") == :stray("Year 2 classes")
+}
+
+test "a title gives a class no year and no interval" {
+  expect problem("Law: Tir 10, 2018 batch, 14-16") == :stray("Tir 10, 2018 batch")
+  expect booked("Law: Alternate dispute resolution, Mondays, 14-16")
+    == "11 Jan, 18 Jan, 25 Jan 14:00–16:00"
+}
+
 test "bare hours and bare figures are questions" {
   expect booked(each("Law: Tir 3, 2:00-4:00", "Law: 11 Jan, 08:00-10:00", "Law: 3/5, 14-16"))
     == "a question"
