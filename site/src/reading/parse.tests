@@ -423,3 +423,48 @@ test "so is one in Amharic, where the word comes after the day" {
   (day, word) = (each("ከጥር 17", "ከጥር 17 ቀን", "ከዓርብ"), each("በስተቀር", "ውጪ", "ውጭ", "በፊት"))
   expect problem("ሕግ፦ ዘወትር ሰኞ {day} {word}፣ 14:00-16:00") is some(:stray(_))
 }
+
+test "a title may make a request unclear, but never changes its sessions" {
+  title = each(
+    "Year 2 classes",
+    "Section 3 sessions",
+    "Windows 11 classes",
+    "2018 batch",
+    "2020 entry",
+    "Alternate dispute resolution",
+    "Alternate exam",
+    "Year 2",
+    "40 students",
+    "Week 3 lab",
+  )
+  var parts: List<Text> = each("Tir 10|14-16", "Mondays|14-16", "weekly|from 18 January|14-16")
+    .split('|')
+    .list()
+    .map(it => Text(it))
+  untitled = booked("Law: {parts.join(", ")}")
+  parts.insert(each(0..=parts.size), title)
+  line = "Law: {parts.join(", ")}"
+  expect problem(line) is some(:stray(_)) or booked(line) == untitled
+}
+
+test "a number of times in each week is never taken for the number in all" {
+  count = each(1..=7)
+  often = each(
+    "N times weekly",
+    "Nx weekly",
+    "xN weekly",
+    "N sessions each week",
+    "N classes every week",
+    "weekly N times",
+    "every week N sessions",
+    "በየሳምንቱ N ጊዜ",
+    "N ጊዜ በየሳምንቱ",
+  ).replace("N", "{count}")
+  expect problem("Law: {each("Tir 3", "every Mon and Wed")}, 14-16, {often}") is some(:stray(_))
+}
+
+test "a number of times in all is read where it can't be the number in each week" {
+  total = each("weekly, 2 times", "weekly for 2 sessions", "2 classes, weekly", "weekly x2")
+  expect booked("Law: Tir 3, 14-16, {total}") == "11 Jan, 18 Jan 14:00–16:00"
+  expect booked("Law: Tir 3, 14-16, weekly 8 times") == booked("Law: Tir 3, 14-16, weekly x8")
+}
