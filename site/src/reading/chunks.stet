@@ -1,6 +1,6 @@
 // Sorts every token of a line into a piece of the schedule, plain text, or something stray. A stray
 // might change when the session is, so it makes the request unclear and is never just skipped.
-import ./pieces { Found, Piece, first_piece }
+import ./pieces { Piece, first_piece }
 import ./tokens { Token, joined, tokenize }
 import ./vocabulary { Kind }
 
@@ -128,7 +128,7 @@ fn runs(tokens: [Token]) -> List<Run> {
 
     if first_piece(kinds[at..]) is some(next) {
       end = tokens.size - next.rest.size
-      if has_two_meanings(next, kinds[..at]) {
+      if has_two_meanings(next.piece, kinds[..at], kinds[at..end], next.rest) {
         for token in tokens[at..end] {
           add_leftover(edit found, Token { ..token, kind: :unsupported })
         }
@@ -147,8 +147,18 @@ fn runs(tokens: [Token]) -> List<Run> {
 }
 
 // The words beside a piece can give it another meaning, which the page can't follow.
-fn has_two_meanings(found: Found, before: [Kind]) -> Bool {
-  match found.piece {
+fn has_two_meanings(piece: Piece, before: [Kind], own: [Kind], after: [Kind]) -> Bool {
+  match piece {
+    // "Tir 10, 2018 batch"
+    :date(_) | :starting(_) => own is [.., :separator, :number(_)] and after is [:word, ..]
+
+    // "Year 2 classes"
+    :length(:times(_)) if before is [.., :word] and own is [_, :sessions] => true
+
+    // "2 times weekly" counts the days of one week, but "weekly x2" counts them all.
+    :length(:times(1..=7)) => after is [:weekly, ..] | [:every, :week, ..]
+      or (before is [.., :weekly] | [.., :every, :week] and own is [:number(_), _])
+
     // "Starting Saturday" is a start with no date, and not a day to repeat on.
     :weekdays([_]) => before.last_where(it => it != :filler) == Kind.starting
     else => false

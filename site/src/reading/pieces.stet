@@ -147,8 +147,10 @@ fn repeat_piece(kinds: [Kind]) -> Found? {
     [:weekly, ..] | [:every, :weekday(_) | :weekdays(_), ..] => found(:repeat(1), kinds[1..])
     [:every, :week, ..] => found(:repeat(1), kinds[2..])
     [:every, :other, :week, ..] => found(:repeat(2), kinds[3..])
-    [:every, :other, :weekday(_), ..] | [:fortnightly, :weeks, ..] => found(:repeat(2), kinds[2..])
-    [:fortnightly, ..] => found(:repeat(2), kinds[1..])
+    [:every, :other, :weekday(_), ..] | [:alternate, :weeks | :week, ..] =>
+      found(:repeat(2), kinds[2..])
+    [:fortnightly, ..] | [:alternate, :weekday(_) | :weekdays(_), ..] =>
+      found(:repeat(2), kinds[1..])
     [:every, :number(count), :weeks | :week, ..] if count >= 1 => found(:repeat(count), kinds[3..])
     [:whole_term, ..] => found(:length(:rest_of_term), kinds[1..])
     [:lasting, :number(count), :weeks | :week, ..] if count >= 1 =>

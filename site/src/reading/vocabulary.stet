@@ -23,6 +23,7 @@ pub type Kind =
   | other
   | weekly
   | fortnightly
+  | alternate
   | week
   | weeks
   | times
@@ -60,7 +61,8 @@ const keywords: List<(Kind, Text)> = [
   (:every, "every each beye zewetr"),
   (:other, "other"),
   (:weekly, "weekly samintawi"),
-  (:fortnightly, "fortnightly alternate"),
+  (:fortnightly, "fortnightly"),
+  (:alternate, "alternate"),
   (:week, "week samint samintu"),
   (:weeks, "weeks wks samintat"),
   (:times, "x times gize"),
