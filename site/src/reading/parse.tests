@@ -126,6 +126,14 @@ test "a title gives a class no year and no interval" {
     == "11 Jan, 18 Jan, 25 Jan 14:00–16:00"
 }
 
+test "words about how often or when aren't printed as the title and ignored" {
+  expect booked("Law: Tir 3, 14-16, once per week") == "11 Jan, 18 Jan, 25 Jan 14:00–16:00"
+  expect problem("Law: Tir 3, 14-16, for the entire semester") == :not_said_to_repeat
+  expect problem("Law: Tir 3, 7-9, in the late evening") == :stray("in the late evening")
+  expect problem("Law: Tir 3, two to four thirty in the morning") == :stray("thirty")
+  expect problem("ሕግ፦ ጥር 3፣ 14-16፣ በየሳምንቱ፣ ለስድስት ሳምንት") == :stray("ስድስት ሳምንት")
+}
+
 test "bare hours and bare figures are questions" {
   expect booked(each("Law: Tir 3, 2:00-4:00", "Law: 11 Jan, 08:00-10:00", "Law: 3/5, 14-16"))
     == "a question"
