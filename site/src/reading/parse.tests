@@ -476,3 +476,53 @@ test "a number of times in all is read where it can't be the number in each week
   expect booked("Law: Tir 3, 14-16, {total}") == "11 Jan, 18 Jan 14:00–16:00"
   expect booked("Law: Tir 3, 14-16, weekly 8 times") == booked("Law: Tir 3, 14-16, weekly x8")
 }
+
+const qualifying: List<Text> = [
+  "a", "all", "this", "the whole", "the entire", "the full", "the rest of the", "per", "once a",
+  "once per", "the late", "the early",
+]
+
+test "a word about time is read or doubted, and never left in the title, however it's qualified" {
+  period = each("week", "fortnight", "semester", "term", "day", "morning", "evening", "night")
+  words = "{each("", "for ", "in ")}{qualifying[each(0..qualifying.size)]} {period}"
+  line = "Law: Moot, {each("Tir 3", "Mondays")}, 14-16{each(", ", " ")}{words}"
+  expect labels(chunks(line)).all(it => not it.contains(period)) or problem(line) is some(:stray(_))
+}
+
+test "a repeat that lasts the term ends with it, however that's put" {
+  lead = each("this", "for this", "for the entire", "the full", "for the rest of the")
+  expect booked("Law: Mondays 14-16{each(", ", " ")}{lead} {each("semester", "term")}")
+    == "11 Jan, 18 Jan, 25 Jan 14:00–16:00"
+}
+
+test "a repeat or a time that the page can't follow makes a request unclear" {
+  words = each(
+    "everyday",
+    "weekdays",
+    "on weekends",
+    "recurring",
+    "for 3 consecutive Mondays",
+    "once a term",
+    "evenings only",
+    "fifteen",
+    "forty five",
+    "ከግማሽ",
+    "ከሰላሳ",
+    "በየወሩ",
+    "ለ2 ወር",
+    "ለ3 ወራት",
+  )
+  expect problem("Law: Tir 3, 2 to 4{each(", ", " ")}{words}") is some(:stray(_))
+}
+
+test "so does a number of weeks in Amharic words" {
+  numbers = "አንድ ሁለት ሶስት ሦስት አራት አምስት ስድስት ሰባት ስምንት ዘጠኝ አስር አሥር አስራ".words().list()
+  words = "{each("ለ", "በየ")}{numbers[each(0..numbers.size)]} ሳምንት"
+  expect problem("ሕግ፦ ዘወትር ሰኞ፣ 14-16፣ {words}") is some(:stray(_))
+}
+
+test "such words are harmless in a title that has others" {
+  title = each("Everyday English", "Late registration", "Review of this semester", "ክፍል ሁለት", "A")
+  expect labels(chunks("Law: {title}, Tir 3, 14-16")) == ["Law", title]
+  expect booked("Law: {title}, Tir 3, 14-16") == "11 Jan 14:00–16:00"
+}
