@@ -2,7 +2,7 @@
 // might change when the session is, so it makes the request unclear and is never just skipped.
 import ./pieces { Piece, first_piece }
 import ./tokens { Token, joined, tokenize }
-import ./vocabulary { Kind }
+import ./vocabulary { Kind, other_qualifiers, spelling, words_for_all_of }
 
 // A `label` is the department, or a part of the title.
 pub type Meaning = piece(Piece) | label | stray | nothing
@@ -202,9 +202,8 @@ fn clause_chunks(clause: [Run]) -> List<Chunk> {
   tokens = clause.flat_map(run => run.tokens)
 
   if has_word(tokens) and clause.all(run => run.could_be_in_a_title()) {
-    return [
-      chunk(tokens, if tokens.any(it => is_never_a_label(it.kind)) { :stray } else { :label }),
-    ]
+    is_stray = tokens.any(it => is_never_a_label(it.kind))
+    return [chunk(tokens, if is_stray { :stray } else { meaning_of_words(tokens) })]
   }
 
   var found = List<Chunk>()
@@ -222,7 +221,7 @@ fn leftover_chunks(tokens: [Token], before: read Piece?) -> List<Chunk> {
   start = tokens.find_where(it => not is_link(it.kind)) else return [chunk(tokens, :nothing)]
   end = (tokens.find_last_where(it => not is_link(it.kind)) else start) + 1
   core = tokens[start..end]
-  meaning: Meaning = if is_label_between(core, before) { :label } else { :stray }
+  meaning: Meaning = if is_label_between(core, before) { meaning_of_words(core) } else { :stray }
   [chunk(tokens[..start], :nothing), chunk(core, meaning), chunk(tokens[end..], :nothing)]
 }
 
@@ -234,6 +233,19 @@ fn is_label_between(tokens: [Token], before: read Piece?) -> Bool {
     some(:era(_) | :counting(_)) => false  // "2-4 International trade"
     else => tokens[0].kind == :word        // Not "Tir 3 and 5 exam"
   }
+}
+
+// "Late registration" is a title, but "in the late evening" says nothing except when.
+fn meaning_of_words(tokens: [Token]) -> Meaning {
+  words = tokens.filter(it => it.kind == :word).map(it => spelling(it.text))
+  others = tokens.map(it => it.kind).filter(it => it != :word and not is_link(it))
+  if others == [:term] and words.all(it => words_for_all_of.has(it)) {
+    return :piece(:length(:rest_of_term))
+  }
+
+  is_about_time = others.any(it => it is :week | :term | :part(_) | :vague)
+    and words.all(it => words_for_all_of.has(it) or other_qualifiers.has(it))
+  if is_about_time { :stray } else { :label }
 }
 
 fn has_word(tokens: [Token]) -> Bool { tokens.any(it => it.kind == :word) }

@@ -503,7 +503,6 @@ test "a repeat or a time that the page can't follow makes a request unclear" {
     "recurring",
     "for 3 consecutive Mondays",
     "once a term",
-    "evenings only",
     "fifteen",
     "forty five",
     "ከግማሽ",
@@ -513,6 +512,8 @@ test "a repeat or a time that the page can't follow makes a request unclear" {
     "ለ3 ወራት",
   )
   expect problem("Law: Tir 3, 2 to 4{each(", ", " ")}{words}") is some(:stray(_))
+  expect problem("Law: Tir 3, 2 to 4, evenings only") == :stray("evenings only")
+  expect problem("Law: Tir 3, 2 to 4 evenings only") == :closed([span(20, 22)])
 }
 
 test "so does a number of weeks in Amharic words" {

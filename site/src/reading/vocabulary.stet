@@ -75,11 +75,13 @@ const keywords: List<(Kind, Text)> = [
   (:between, "between"),
   (:of, "of"),
   (:filler, "and at in on the up calendar be ina na ken jemro behwala akotater"),
-  (:unsupported, "daily monthly month months bi biweekly twice"),
+  (:unsupported, "daily monthly month months bi biweekly twice wer weru werat"),
   (:unsupported, "today tonight tomorrow next noon midnight"),
   (:unsupported, "except excluding skip cancel canceled cancelled besteker"),
   (:vague, "or not but before after half quarter past day days weym tekul rub"),
-  (:vague, "befit wichi wich"),
+  (:vague, "everyday weekdays weekends fortnight recurring consecutive befit wichi wich"),
+  (:vague, "fifteen twenty thirty forty fifty gimash selasa"),
+  (:vague, "hulet sost arat amist sidist sebat simint zetegn asr asra"),
 ]
 
 // Each of these is one token, since a word such as "once" or "all" is ordinary by itself.
@@ -88,6 +90,7 @@ pub const phrases: List<(Kind, List<Text>)> = [
   (:part(:morning), ["keketr", "befit"]),
   (:part(:afternoon), ["keketr", "behwala"]),
   (:weekly, ["once", "a", "week"]),
+  (:weekly, ["once", "per", "week"]),
   (:whole_term, ["for", "the", "whole", "semester"]),
   (:whole_term, ["for", "the", "whole", "term"]),
   (:whole_term, ["all", "semester"]),
@@ -97,6 +100,10 @@ pub const phrases: List<(Kind, List<Text>)> = [
   (:unsupported, ["apart", "from"]),
   (:unsupported, ["aside", "from"]),
 ]
+
+// These are ordinary words, but too slight to make a title of a word such as "week" or "evening".
+pub const words_for_all_of: List<Text> = ["all", "this", "whole", "entire", "full", "rest"]
+pub const other_qualifiers: List<Text> = ["a", "once", "per", "early", "late", "only"]
 
 // The usual spellings besides those in names.stet, in the calendar's order.
 const other_ethiopian_months: List<Text> = [
