@@ -134,6 +134,11 @@ test "words about how often or when aren't printed as the title and ignored" {
   expect problem("ሕግ፦ ጥር 3፣ 14-16፣ በየሳምንቱ፣ ለስድስት ሳምንት") == :stray("ስድስት ሳምንት")
 }
 
+test "a weekly class doesn't end on its first day because that's given in both calendars" {
+  expect booked("Law - Moot - Tir 3 - 11 Jan - weekly - 14-16")
+    == "11 Jan, 18 Jan, 25 Jan 14:00–16:00"
+}
+
 test "bare hours and bare figures are questions" {
   expect booked(each("Law: Tir 3, 2:00-4:00", "Law: 11 Jan, 08:00-10:00", "Law: 3/5, 14-16"))
     == "a question"
