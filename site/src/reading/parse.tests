@@ -532,3 +532,12 @@ test "such words are harmless in a title that has others" {
   expect labels(chunks("Law: {title}, Tir 3, 14-16")) == ["Law", title]
   expect booked("Law: {title}, Tir 3, 14-16") == "11 Jan 14:00–16:00"
 }
+
+test "giving the first date in the other calendar too changes no session" (offset: DayOfFortnight) {
+  day: Day = context.pasted_on + offset
+  (ethiopian, gregorian) = (names.ethiopian_day(day).english, names.gregorian_day(day))
+  (first, again) = each((ethiopian, gregorian), (gregorian, ethiopian))
+  both = "{first}{each(" - ", "-", " – ", " / ", ", ", " ", "\t")}{again}"
+  line = each("Law: DATE, 14-16", "Law: DATE, weekly, 14-16", "Law: Mondays from DATE, 14-16")
+  expect booked(line.replace("DATE", both)) == booked(line.replace("DATE", first))
+}
