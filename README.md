@@ -86,6 +86,7 @@ The page knows a fixed set of words. A leftover number, or a word such as "excep
 - "Once a week" means "weekly". "For the whole semester", "all semester" and "throughout the semester", or the same with "term", mean until the end of term, and are unclear unless the request also says how it repeats. A title that contains one, such as "All term papers", needs quotation marks. "This semester", "for the entire term" and the like mean the same, but only when they aren't part of a title.
 - Words that say nothing but when, in a way that the page can't follow, make a request unclear. Examples are "for a week", "weekdays", "in the late evening", "four thirty", and numbers in Amharic words.
 - A weekday has to match its date, and a date that's given in both calendars has to agree with itself. That goes for a last date too, as in "until Tir 21 (29 January)". In "from Tir 1 (Saturday)" or "until Tir 21 (Friday)", the lone weekday in brackets describes the date, and isn't a day to repeat on. So does one without brackets, if the repeat has days of its own, as in "Mondays until Tir 21, Friday".
+- A dash between two dates means "until", unless they're in different calendars. "Tir 3 - 11 January" is one date given twice, so write "Tir 3 until 26 March" in full.
 - "Mon-Wed" and "Mondays to Wednesdays" take in Tuesday, but "Mon-Wed-Fri" is a list of three days.
 - A repeat's weekdays are listed together, and share one interval. So "Mondays, starting Saturday" and "Mondays and every other Friday" are unclear.
 - A clash cancels nothing by itself. A session may start as another ends.

@@ -121,9 +121,14 @@ fn ends_heading(token: Token) -> Bool {
 fn runs(tokens: [Token]) -> List<Run> {
   var kinds = tokens.map(it => it.kind), found = List<Run>(), at = 0
   while at < tokens.size {
-    // A dash between two dates means "until".
-    if kinds[at] == :dash and found.last()?.piece is some(:date(_) | :starting(_)) {
+    // A dash between two dates means "until", unless they're in different calendars.
+    if kinds[at] == :dash and found.last()?.piece is some(:date(first) | :starting(first)) {
       kinds[at] = :to
+      if first_piece(kinds[at..])?.piece is some(:until(next))
+          and first.calendar is some(calendar)
+          and (next.calendar else calendar) != calendar {
+        kinds[at] = :dash
+      }
     }
 
     if first_piece(kinds[at..]) is some(next) {
