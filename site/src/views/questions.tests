@@ -28,6 +28,15 @@ test "a date in figures is chosen apart from the hours" {
   expect tab.is_visible("This date could be in either calendar. Which is meant?")
 }
 
+test "a wrong choice of calendar can be taken back, even if it's after the term ends" {
+  tab = tab_with(["Law: 3/8, 14-16, weekly"])
+  tab.click("Read #1 as Gregorian, 3 Aug 2027")
+  expect tab.texts(css(".problem strong")) == ["It starts after the term ends."]
+  tab.click("Choose the date of #1 again")
+  tab.click("Read #1 as Ethiopian, 11 Apr 2027")
+  expect tab.texts(css(".request .badge")) == ["Booked"]
+}
+
 test "conventions settle one department's requests, until they're unset" {
   tab = tab_with(["Law: 4/7, 2-4", "Physics: 4/7, 2-4"])
   tab.type("Hours of Law", "Local")
