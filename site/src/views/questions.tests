@@ -1,4 +1,4 @@
-import test_tabs { css }
+import test_tabs { BrowserTab, css }
 import ../fonts { Fonts }
 import ./helpers { FakeFonts, go_to, tab_with }
 
@@ -35,6 +35,32 @@ test "a wrong choice of calendar can be taken back, even if it's after the term 
   tab.click("Choose the date of #1 again")
   tab.click("Read #1 as Ethiopian, 11 Apr 2027")
   expect tab.texts(css(".request .badge")) == ["Booked"]
+}
+
+test "whatever becomes of a request, its choice of calendar can be taken back" {
+  set_time_limit(120s)
+  (request, closes, outcome) = each(
+    ("3/8, 14-16", "18:00 (12:00 evening)", "Booked"),
+    ("3/8, 2-4", "18:00 (12:00 evening)", "Your choice"),
+    ("3/8, 14-16", "15:00 (9:00 afternoon)", "Unclear"),
+    ("3/8, 14-16, weekly", "18:00 (12:00 evening)", "Unclear"),
+    ("Mondays from 3/8 until 4/8, 14-16", "18:00 (12:00 evening)", "Unclear"),
+  )
+  tab = tab_with(["Law: {request}"])
+  offered = tab.texts(css(".option"))
+  tab.click("Read #1 as Gregorian, 3 Aug 2027")
+  close_at(tab, closes)
+  expect tab.texts(css(".request .badge")) == [outcome]
+
+  tab.click("Choose the date of #1 again")
+  close_at(tab, "18:00 (12:00 evening)")
+  expect tab.texts(css(".option")) == offered
+}
+
+fn close_at(tab: BrowserTab, time: Str) {
+  tab.click("Room settings")
+  tab.type("Closes", time)
+  tab.click("Save")
 }
 
 test "conventions settle one department's requests, until they're unset" {
