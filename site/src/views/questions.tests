@@ -32,6 +32,7 @@ test "a wrong choice of calendar can be taken back, even if it's after the term 
   tab = tab_with(["Law: 3/8, 14-16, weekly"])
   tab.click("Read #1 as Gregorian, 3 Aug 2027")
   expect tab.texts(css(".problem strong")) == ["It starts after the term ends."]
+  expect tab.is_visible("You chose Hamle 27 (Tue 3 Aug 2027).")
   tab.click("Choose the date of #1 again")
   tab.click("Read #1 as Ethiopian, 11 Apr 2027")
   expect tab.texts(css(".request .badge")) == ["Booked"]

@@ -22,7 +22,7 @@ header { display: flex; gap: 0.25rem 0.6rem; align-items: baseline; margin: 0 }
   line-height: 1.45;
 }
 
-.problem, .canceled { margin: 0; font-size: 0.875rem; overflow-wrap: anywhere }
+.problem, .chosen, .canceled { margin: 0; font-size: 0.875rem; overflow-wrap: anywhere }
 .problem strong { color: var(--trouble) }
 
 @media (max-width: 40rem) {

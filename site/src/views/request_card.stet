@@ -8,7 +8,7 @@ import ../reading/chunks { Chunk, Meaning }
 import ../state
 import ./questions { Questions }
 import ./script { spelled }
-import ./stage_results { StageResults }
+import ./stage_results { ChangeDate, StageResults }
 
 pub view RequestCard(entry: Entry) {
   var is_editing = false
@@ -39,10 +39,13 @@ pub view RequestCard(entry: Entry) {
       <Editor request={entry.request} on.close={@is_editing = false}/>
     }
     match entry.outcome {
-      :unclear(problem) => <p class="problem">
-        <strong>"{spelled(explain.summary(problem).english)}. "</strong>
-        {explain.advice(problem)}
-      </p>
+      :unclear(problem) => {
+        <p class="problem">
+          <strong>"{spelled(explain.summary(problem).english)}. "</strong>
+          {explain.advice(problem)}
+        </p>
+        <ChosenDate request={entry.request}/>
+      }
       :read(wanted, stages) => {
         <StageResults id={id} wanted={wanted} stages={stages}/>
         <Questions entry={entry} wanted={wanted} stages={stages}/>
@@ -66,6 +69,16 @@ view Editor(request: Request, on.close) {
     <button aria-label="Save #{request.id}" disabled={@text.is_blank()}>"Save"</button>
     <button type="button" class="ghost" on.click={on.close()}>"Cancel"</button>
   </form>
+}
+
+// The date that was chosen may be what makes a request unclear.
+view ChosenDate(request: Request) {
+  day = request.answers.dates?.first else return
+
+  <p class="chosen">
+    <span>"You chose {names.ethiopian_day(day).english} ({names.full_date(day).english}). "</span>
+    <ChangeDate id={request.id}/>
+  </p>
 }
 
 view CanceledDays(entry: Entry) {

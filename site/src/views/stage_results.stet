@@ -32,20 +32,22 @@ view DateResult(id: Int, stages: Stages, is_written: Bool) {
         } else {
           "Counted from when it was pasted"
         }
-        if reason == :answer {
-          <button
-            class="link"
-            aria-label="Choose the date of #{id} again"
-            on.click={state.answer_dates(id, none)}
-          >
-            "Change"
-          </button>
-        }
+        if reason == :answer { <ChangeDate id={id}/> }
       </dd>
     } else {
       <dd class="waiting">"Waiting for you"</dd>
     }
   </div>
+}
+
+pub view ChangeDate(id: Int) {
+  <button
+    class="link"
+    aria-label="Choose the date of #{id} again"
+    on.click={state.answer_dates(id, none)}
+  >
+    "Change"
+  </button>
 }
 
 view HoursResult(id: Int, decided: HoursDecision) {
