@@ -86,6 +86,18 @@ test "Undo brings back a request with its answer, and keeps what another tab did
   }
 }
 
+test "Undo brings back two requests that have come to have the same words" {
+  tab = tab_with(["Law: 3 March, 2-4", "Law: 3 Marc, 2-4"])
+  tab.click("Read #1 as 08:00–10:00")
+  tab.click("Edit #2")
+  tab.type("Wording of #2", "Law: 3 March, 2-4")
+  tab.click("Save #2")
+  tab.click("Read #2 as 14:00–16:00")
+  tab.click("Remove all")
+  tab.click("Undo")
+  expect tab.texts(css(".hours-stage .gregorian")) == ["08:00–10:00", "14:00–16:00"]
+}
+
 test "a convention that was tried on an example goes with it, but a real one is remembered" {
   tab = open_tab("/")
   tab.type("Hours of Physics", "Local")
