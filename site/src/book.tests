@@ -33,3 +33,34 @@ test "a request that's put back in a cleared book keeps its id to itself" {
   cleared.paste("b", 0)
   expect texts(cleared) == ["2 b", "1 a"]
 }
+
+test "putting back any removal gives the book that there was" (lines: List<(Bool, Bool)>) {
+  var book = Book(0), ids = List<Int>()
+  for (says_a, is_removed) in lines {
+    if is_removed { ids.push(book.next_id) }
+    book.requests.push(Request {
+      id: book.next_id,
+      text: if says_a { "a" } else { "b" },
+      pasted_on: 0,
+    })
+
+    book.next_id += 1
+  }
+
+  before = copy book
+  removed = book.remove(ids)
+  expect book.requests == before.requests.filter(it => not ids.has(it.id))
+  book.restore(removed)
+  expect book == before
+}
+
+test "a line that was removed, pasted again and removed again comes back once" {
+  var book = Book(0)
+  book.paste("a", 0)
+  first = book.remove([1])
+  book.paste("a", 0)
+  second = book.remove([2])
+  book.restore(first)
+  book.restore(second)
+  expect texts(book) == ["1 a"]
+}
