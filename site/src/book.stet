@@ -113,12 +113,17 @@ pub fn Book.change_request(edit self, id: Int, change: fn(edit Request)) {
   change(edit @requests[at])
 }
 
-// Puts back requests that were removed, each at the position that it had.
-pub fn Book.restore(edit self, removed: [(Size, Request)]) {
+// Each request comes with the position that it had. `ids_before` is of the whole book.
+pub data Removed { requests: List<(Size, Request)>, ids_before: List<Int> }
+
+// Puts back requests that were removed, unless they've been pasted again since.
+pub fn Book.restore(edit self, removed: Removed) {
   claim if (old self).has_distinct_ids() { @has_distinct_ids() }
 
-  for (position, request) in removed {
-    if @requests.any(it => it.id == request.id or name_key(it.text) == name_key(request.text)) {
+  newer = @requests.filter(it => not removed.ids_before.has(it.id))
+  pasted_since = Set.of(newer.map(it => name_key(it.text)))
+  for (position, request) in removed.requests {
+    if @requests.any(it => it.id == request.id) or pasted_since.has(name_key(request.text)) {
       continue
     }
 
@@ -129,12 +134,12 @@ pub fn Book.restore(edit self, removed: [(Size, Request)]) {
   }
 }
 
-pub fn Book.remove(edit self, ids: [Int]) -> List<(Size, Request)> {
+pub fn Book.remove(edit self, ids: [Int]) -> Removed {
   claim if (old self).has_distinct_ids() { @has_distinct_ids() }
 
-  var removed = List<(Size, Request)>()
+  var removed = Removed { requests: [], ids_before: @requests.map(it => it.id) }
   for position, request in @requests {
-    if ids.has(request.id) { removed.push((position, request)) }
+    if ids.has(request.id) { removed.requests.push((position, request)) }
   }
 
   @requests.retain(it => not ids.has(it.id))

@@ -1,5 +1,5 @@
 // The changes to the book that depend on what its requests say.
-import ./book { Book, Request, department_key }
+import ./book { Book, Removed, Request, department_key }
 import ./reading/chunks { chunks }
 import ./reading/parse { labels, parse }
 import ./rules/stages { Conventions, Wanted }
@@ -25,13 +25,13 @@ fn wanted_in(text: Str) -> Wanted? {
 }
 
 // What a removal took out of the book, for Undo.
-pub data Removal { requests: List<(Size, Request)>, conventions: List<(Text, Conventions)> }
+pub data Removal { removed: Removed, conventions: List<(Text, Conventions)> }
 
 // A convention that was only tried out on an example goes with it. Otherwise it would quietly
 // settle the real department's requests later on.
 pub fn remove_requests(edit from: Book, ids: [Int]) -> Removal {
-  var removal = Removal { requests: from.remove(ids), conventions: [] }
-  examples = removal.requests.filter(it => it.1.is_example).map(it => department_of(it.1))
+  var removal = Removal { removed: from.remove(ids), conventions: [] }
+  examples = removal.removed.requests.filter(it => it.1.is_example).map(it => department_of(it.1))
   for key in examples {
     if from.requests.any(it => department_of(it) == key) { continue }
     removal.conventions.push((key, from.conventions.swap_remove(key) else continue))
@@ -41,7 +41,7 @@ pub fn remove_requests(edit from: Book, ids: [Int]) -> Removal {
 }
 
 pub fn undo_removal(edit into: Book, removal: Removal) {
-  into.restore(removal.requests)
+  into.restore(removal.removed)
   for (key, conventions) in removal.conventions {
     if not into.conventions.has(key) { into.conventions[key] = conventions }
   }

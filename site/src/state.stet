@@ -79,7 +79,7 @@ pub action remove(ids: List<Int>) {
   overlap if running
 
   removal = @store.change(it => changes.remove_requests(edit it, ids))
-  count = removal.requests.size.with_noun("request", "requests")
+  count = removal.removed.requests.size.with_noun("request", "requests")
   if await toasts.show_with_button("Removed {count}.", "Undo") {
     @store.change(it => changes.undo_removal(edit it, removal))
   }
