@@ -114,6 +114,17 @@ test "a convention that was tried on an example goes with it, but a real one is 
   expect tab.is_visible("Booked")
 }
 
+test "a look at the examples doesn't cost a department its real convention" {
+  tab = tab_with(["Physics: 3 March, 2-4"])
+  tab.type("Hours of Physics", "Local")
+  tab.click("Remove all")
+  tab.click("Show examples")
+  tab.reload()
+  tab.click("Remove the examples")
+  paste(tab, "Physics: 4 March, 2-4")
+  expect tab.value("Hours of Physics") == "local"
+}
+
 test "a class that's once a week is booked every week" {
   (words, last, count) = each(
     ("once a week", "to Wed 16 Jun 2027", "15 sessions, until the term ends"),
