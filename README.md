@@ -91,6 +91,7 @@ The page knows a fixed set of words. A leftover number, or a word such as "excep
 - A repeat's weekdays are listed together, and share one interval. So "Mondays, starting Saturday" and "Mondays and every other Friday" are unclear.
 - A clash cancels nothing by itself. A session may start as another ends.
 - A line that's already in the list isn't pasted again. Editing a request's date or hours drops the answer about them.
+- A convention that was only tried on an example goes when the example does. One that has had a real request stays.
 - There's one room, with the same opening hours every day.
 
 ## The code

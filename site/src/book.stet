@@ -23,10 +23,12 @@ pub data Room { name: Text, opening: Span, term_end: Day }
 pub Room is Json
 
 // `conventions` is keyed by `department_key`. The latest paste is at the top of `requests`.
+// `past_departments` has the keys of those that had a convention when a real request was removed.
 pub data Book {
   room: Room,
   requests: List<Request> = [],
   conventions: Map<Text, Conventions> = Map(),
+  past_departments: List<Text> = [],
   next_id: Int = 1,
 }
 

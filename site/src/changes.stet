@@ -31,9 +31,18 @@ pub data Removal { removed: Removed, conventions: List<(Text, Conventions)> }
 // settle the real department's requests later on.
 pub fn remove_requests(edit from: Book, ids: [Int]) -> Removal {
   var removal = Removal { removed: from.remove(ids), conventions: [] }
+  for (_, request) in removal.removed.requests {
+    key = department_of(request)
+    if request.is_example or from.past_departments.has(key) { continue }
+    if from.conventions.has(key) { from.past_departments.push(key) }
+  }
+
   examples = removal.removed.requests.filter(it => it.1.is_example).map(it => department_of(it.1))
   for key in examples {
-    if from.requests.any(it => department_of(it) == key) { continue }
+    if from.past_departments.has(key) or from.requests.any(it => department_of(it) == key) {
+      continue
+    }
+
     removal.conventions.push((key, from.conventions.swap_remove(key) else continue))
   }
 
