@@ -322,7 +322,7 @@ test "a repeat is read in any wording and place, and takes no word from the titl
   }
 }
 
-const scraps = "Law: , - Tir Pagume Dec 0 2 4 6 31 9999 24:00 3/5 31/12/9999 1/1/100 am EC local Mondays Friday every other weeks x from for until term hours ከ ፻ “ ”"
+const scraps = "Law: , - Tir Pagume Dec 0 2 4 6 31 9999 24:00 3/5 31/12/9999 1/1/100 am EC local Mondays Friday every other weeks x from for until term hours ከ ፻ “ ” ( ) and Mon alternate weekly this"
 
 test "no jumble of words causes a panic" (picks: List<u8>) {
   words = scraps.words().list()
@@ -376,6 +376,16 @@ test "a weekday that's named apart from a repeat's own days is never added to th
     "and every 3 weeks on Saturday",
   )
   expect problem("Law: {repeat} {aside}, 14-16") is not none
+}
+
+test "a weekday that's joined on with \"and\" is never dropped as a date's description" {
+  line = each(
+    "from Tir 3, Monday and Wednesdays",
+    "from Tir 3, Monday & every Wednesday",
+    "every Monday until Tir 21 and Friday",
+    "ከጥር 3 ጀምሮ ሰኞና ዘወትር ረቡዕ",
+  )
+  expect problem("Law: {line}, 14-16") == :scattered_weekdays
 }
 
 test "a repeat's days can be listed in many ways" {

@@ -3,7 +3,7 @@ import ../rules/calendar { Weekday }
 import ../rules/problems { Problem }
 import ../rules/repeats { Interval }
 import ./chunks { Chunk }
-import ./pieces { Piece }
+import ./vocabulary { spelling }
 
 // Weekdays that are named together, as in "Mon, Wed and Fri", from the chunk at `first` to the one
 // at `last`. It has an `interval` if it follows a word such as "every".
@@ -23,7 +23,7 @@ pub fn with_described_dates(line: [Chunk]) -> List<Chunk> {
   lists = day_lists(described)
   if not lists.any(it => it.says_it_repeats()) { return described }
   for list in lists {
-    if list.says_it_repeats() or list.days.size > 1 { continue }
+    if list.says_it_repeats() or list.days.size > 1 or is_joined_on(line, list.first) { continue }
     if date_beside(described, list.first) is some(date_at) {
       describe(edit described, date_at, list.first)
     }
@@ -55,6 +55,15 @@ fn date_before_brackets(line: [Chunk], at: Int) -> Int? {
   } else {
     none
   }
+}
+
+// In "from Tir 3, Monday and Wednesdays", Monday is wanted too.
+fn is_joined_on(line: [Chunk], at: Int) -> Bool {
+  line[at].text.ends_with("ና")
+    or line[max(at - 1, 0)..min(at + 2, line.size)].any(
+      it => it.meaning == :nothing
+        and it.text.words().list().any(word => spelling(word) is "and" | "&" | "ina")
+    )
 }
 
 // A date that has a weekday already takes no other.
