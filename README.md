@@ -26,8 +26,16 @@ It's written in Stet, whose pages are experimental. It has only been tried in Ch
 - **Is the Amharic right?** No native speaker has checked it. It was written on a machine with no Ge'ez font, so its layout has only been seen in Latin letters, which the page falls back on there. That spelling is approximate.
 - **Do "am" and "pm" mean the international count?** The page assumes that they needn't, since "2 am" can mean 08:00. If only the local reading is within opening hours and there's no convention, the attendant confirms it.
 - **Is "daytime" (ከቀኑ) earlier than "afternoon", and when does "night" start?** The page treats a request that says both "daytime" and "afternoon" as an afternoon one. It gives night no start, so that word alone never calls for confirming.
-- **Where does a week begin, for "every other week"?** The page counts weeks from the repeat's start. So "every other Mon and Wed" from a Tuesday has that Wednesday and the next Monday, and then skips seven days.
+- **Where does a week begin, for "every other week"?** The page counts weeks from the repeat's start. So "every other Mon and Wed" from a Tuesday has that Wednesday and the next Monday, and then skips seven days. With no start, the weeks depend on the day of pasting. Counting from Monday would keep both days in one week.
 - **Does the day always come before the month?** The page assumes so, unless the year comes first.
+- **Should a convention settle hours that start before their "pm" or "afternoon"?** It does, so in a department with local hours, "4:30-6:30 pm" is booked at 10:30, and "2:00-6:30 in the afternoon" at 08:00. The page could ask, as it does with no convention.
+- **Should "evening" in a title bear on the hours?** It doesn't, since an evening program may meet by day. So "Evening class, Mondays, 7-9" is booked at 13:00 if the room is closed at 19:00. The page could ask.
+- **Should a request wait if a word beside its schedule isn't known?** It doesn't, and the word becomes the title. So "postponed", "GMT", "second semester" and "break from Tir 10" are booked as if those words weren't there. Waiting would also hold up most titles that have no comma after them.
+- **Should a date that has passed be confirmed?** Only one that's over a year ago is. So "15 October", pasted in January, is booked last October.
+- **May a first and a last date be in different calendars, if only one says so?** They're taken to be in the same one. So "from 11/1 until Megabit 20" starts in September, with no question.
+- **Is "Tue-Thu" two days or three?** The page books three.
+- **Should moving the end of term lengthen earlier requests?** It does, for any that gave no end, so last term's classes run on unless they're removed.
+- **Should the page guard the book more closely?** "Remove all" can only be undone while its toast shows. An example that's been reworded still goes with the examples. A saved book that can't be read gives way to the examples with no message, and its text is kept in the browser as "book.unread".
 
 ## The rules that are proved
 
@@ -56,7 +64,7 @@ The proofs start from the dates, hours, repeat and department that were read fro
 
 **Hours**
 
-- A reading keeps the written figures, apart from local hours being six behind, and never goes against "am", "pm" or a count that's named. Bare hours that span less than twelve always have what was meant among their readings.
+- A reading keeps the written figures, apart from local hours being six behind, and never goes against a count that's named. An "am" or "pm" binds only the time that it follows, so "11-1 pm" can start at 11:00. Bare hours that span less than twelve always have what was meant among their readings.
 - **A part of the day rules out just the readings that have no minute in it.** Morning is before 12:00, afternoon is 12:00 to 18:00, daytime is 06:00 to 18:00, evening is from 16:00, and night is 18:00 to 06:00.
 - **Opening hours alone never move an afternoon request into the morning.** They never settle a reading that starts before 12:00 for "afternoon", or before 16:00 for "evening". Of two parts of the day, the earlier counts. The question that the attendant gets instead is only tested.
 - An answer is never overruled, and settles the hours for as long as it fits. With no answer, the department's convention settles them wherever it leaves one reading that fits, and only words with a single meaning go against it. The one exception is a request that names its count of hours, which is read as if a convention for the other count weren't set. That hours with neither an answer nor a convention are settled when only one reading fits is only tested.
@@ -69,7 +77,7 @@ The proofs start from the dates, hours, repeat and department that were read fro
 
 ## What's only tested
 
-Reading the words of a request, the reason that it's unclear, writing dates and hours out, saving, what each button changes, and all that the page shows. That includes picking the week's rows and clashes for the door, and writing the CSV. A generated test checks that a date and time as the page writes them, in either language, read back as the same session. Another checks that a department's convention reaches every spelling of its name, and no other department.
+Reading the words of a request, the reason that it's unclear, writing dates and hours out, saving, what each button changes, and all that the page shows. That includes picking the week's rows and clashes for the door, and writing the CSV. A generated test checks that a date and time as the page writes them, in either language, read back as the same session. Another checks that a department's convention reaches every spelling of its name, and no other department. Others check that a repeat has just the weekdays that it asks for, that Undo gives back the book that there was, and that a real convention outlasts the examples.
 
 A saved book's days and hours are checked for range as it's loaded. That hours end after they start, and that a day is in the years 0 to 9999, are checked at run time wherever the compiler can't prove them.
 
