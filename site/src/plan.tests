@@ -1,10 +1,16 @@
+import ./language/names
 import ./rules/helpers { day_at, span }
 
 fn book_of(text: Str) -> Book {
   today = day_at("2027-01-08")
   var book = Book(today)
+  book.room.term_end = day_at("2027-02-07")
   book.paste(text, today)
   book
+}
+
+fn days_booked(book: Book) -> List<Text> {
+  Plan(book).timetable.sessions.map(it => names.gregorian_date(it.day))
 }
 
 test "a convention applies to its own department, however that's capitalized" {
@@ -91,4 +97,11 @@ test "a name is read whole, and its convention reaches all of its spellings and 
   for at, other in others {
     expect outcomes[at + 2] == if other.plain() == ours.plain() { :booked } else { :to_choose }
   }
+}
+
+test "a fortnightly class has both its days in the same week" {
+  expect days_booked(book_of("Law: Lab, every other Mon and Wed from 12 January, 14:00-16:00"))
+    == ["13 Jan 2027", "25 Jan 2027", "27 Jan 2027"]
+  expect days_booked(book_of("Law: Lab, Every other Monday from 12 January, 14:00-16:00"))
+    == ["18 Jan 2027", "1 Feb 2027"]
 }
