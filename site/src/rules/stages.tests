@@ -1,4 +1,4 @@
-import ./calendar { gregorian }
+import ./calendar { gregorian, monday_of }
 import ./dates { WrittenDate }
 import ./helpers { day_at, span }
 import ./hours { DayPart, WrittenTime }
@@ -104,4 +104,22 @@ test "a repeat may be on the last day of term, but not on the day after" {
   repeat = Repeat { interval: 1, weekdays: [], length: :rest_of_term }
   expect days_of_month(repeat, Context { ..plain, term_end: day_at("2027-01-11") }) == [11]
   expect days_of_month(repeat, Context { ..plain, term_end: day_at("2027-01-24") }) == [11, 18]
+}
+
+type DayOfWeek = Int where 0 <= it < 7
+type FewWeeks = Int where 1 <= it <= 4
+
+test "a repeat that skips weeks has all of a week's days or none, wherever it starts" (
+  offset: DayOfWeek,
+  one: Weekday,
+  others: List<Weekday>,
+  interval: FewWeeks,
+) {
+  start: Day = plain.pasted_on + offset
+  repeat = Repeat { interval, weekdays: others + [one], length: :weeks(10) }
+  range = DayRange { first: start, last: start }
+  every_week = expand(Repeat { ..repeat, interval: 1 }, range, plain.term_end)
+  mondays = List.filled_by(11, at => monday_of(every_week[0]) + 7 * interval * at)
+  expect expand(repeat, range, plain.term_end)
+    == every_week.filter(it => mondays.has(monday_of(it)))
 }
