@@ -26,7 +26,6 @@ It's written in Stet, whose pages are experimental. It has only been tried in Ch
 - **Is the Amharic right?** No native speaker has checked it. It was written on a machine with no Ge'ez font, so its layout has only been seen in Latin letters, which the page falls back on there. That spelling is approximate.
 - **Do "am" and "pm" mean the international count?** The page assumes that they needn't, since "2 am" can mean 08:00. If only the local reading is within opening hours and there's no convention, the attendant confirms it.
 - **Is "daytime" (ከቀኑ) earlier than "afternoon", and when does "night" start?** The page treats a request that says both "daytime" and "afternoon" as an afternoon one. It gives night no start, so that word alone never calls for confirming.
-- **Where does a week begin, for "every other week"?** The page counts weeks from the repeat's start. So "every other Mon and Wed" from a Tuesday has that Wednesday and the next Monday, and then skips seven days. With no start, the weeks depend on the day of pasting. Counting from Monday would keep both days in one week.
 - **Does the day always come before the month?** The page assumes so, unless the year comes first.
 - **Should a convention settle hours that start before their "pm" or "afternoon"?** It does, so in a department with local hours, "4:30-6:30 pm" is booked at 10:30, and "2:00-6:30 in the afternoon" at 08:00. The page could ask, as it does with no convention.
 - **Should "evening" in a title bear on the hours?** It doesn't, since an evening program may meet by day. So "Evening class, Mondays, 7-9" is booked at 13:00 if the room is closed at 19:00. The page could ask.
@@ -71,7 +70,7 @@ The proofs start from the dates, hours, repeat and department that were read fro
 
 **Repeats**
 
-- A request that doesn't repeat has just its one day. A repeat has exactly its wanted weekdays in its wanted weeks, each once, from its start to its end.
+- A request that doesn't repeat has just its one day. A repeat has exactly its wanted weekdays in its wanted weeks, each once, from its start to its end. Weeks run from Monday to Sunday. For "every other week", or any longer interval, they count from the week of the first wanted day on or after the start.
 - **It ends with its last date, after its weeks, after its number of times, or with the last day of term.**
 - None lasts over 366 days, and one is only refused if it would, if it has no days, or if it starts in the year 9999. Which reason the card gives is only tested.
 

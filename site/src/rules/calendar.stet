@@ -108,3 +108,10 @@ pub fn days_since_monday(day: Day) -> Int { (day + 3).floor_mod(7) }
 pub fn weekday(day: Day) -> Weekday { Weekday.all[days_since_monday(day)] }
 
 pub fn monday_of(day: Day) -> Day { day - days_since_monday(day) }
+
+// Numbers the weeks, which run from Monday to Sunday.
+pub fn week_of(day: Day) -> Int {
+  claim 7 * result - 3 == day - days_since_monday(day)
+
+  (day + 3).floor_div(7)
+}

@@ -7,7 +7,7 @@ import ./dates { DateReading, WrittenDates, is_plausible }
 import ./decision { Decision, Reading, decide, doubted }
 import ./hours { Counting, Span, WrittenHours, WrittenTime }
 import ./problems { Problem }
-import ./repeats { DayRange, Interval, Length, weekly }
+import ./repeats { DayRange, Interval, Length, is_due, weekly }
 
 const longest_repeat_in_days = 366
 
@@ -392,15 +392,12 @@ fn closed_hours(written: WrittenHours, opening: Span) -> List<Span> {
   closed.map(it => it.meaning).sorted_by(it => it.from)
 }
 
-// Its weeks are counted from `start`, and not from a Monday.
 spec fn Repeat.falls_on(self, day: Day, start: Day) -> Bool {
-  is_wanted = if @weekdays.is_empty() {
-    (day - start) % 7 == 0
+  if @weekdays.is_empty() {
+    start <= day and (day - start) % 7 == 0 and (day - start) / 7 % @interval == 0
   } else {
-    @weekdays.has(weekday(day))
+    is_due(day, start, @weekdays, @interval)
   }
-
-  start <= day and is_wanted and (day - start) / 7 % @interval == 0
 }
 
 // These are all the days of a repeat, in order, from its start to its end and no further.
