@@ -1,3 +1,4 @@
+import clock { FakeClock }
 import test_tabs { BrowserTab, css, open_tab }
 import ../fonts { Fonts }
 
@@ -26,3 +27,19 @@ pub fn paste(tab: BrowserTab, text: Str) {
 }
 
 pub fn go_to(tab: BrowserTab, screen: Str) { tab.click(css(".screen-name", text: screen)) }
+
+pub fn friday_8_january() -> FakeClock { FakeClock { ms: 1_799_398_800_000 } }
+
+// For a test that has that clock. The term ends on Sunday 7 February.
+pub fn january_tab(requests: [Str]) -> BrowserTab {
+  tab = tab_with([])
+  move_term_end(tab, "2027-02-07")
+  paste(tab, requests.join("\n"))
+  tab
+}
+
+pub fn move_term_end(tab: BrowserTab, iso_date: Str) {
+  tab.click("Room settings")
+  tab.type(css("input[type=date]"), iso_date)
+  tab.click("Save")
+}

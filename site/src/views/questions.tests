@@ -1,6 +1,6 @@
 import test_tabs { BrowserTab, css }
 import ../fonts { Fonts }
-import ./helpers { FakeFonts, go_to, tab_with }
+import ./helpers { FakeFonts, friday_8_january, go_to, january_tab, tab_with }
 
 with test_tabs, Fonts = FakeFonts {}
 
@@ -151,4 +151,32 @@ test "a request that names its count comes before a convention for the other" {
   tab.click("Save")
   expect tab.texts(css(".request .badge")) == ["Your choice"]
   expect tab.texts(css(".option .gregorian")) == ["08:00–10:00", "20:00–22:00"]
+}
+
+test "a local convention doesn't book a pm or an afternoon request in the morning"
+    with Clock = friday_8_january() {
+  tab = january_tab(["Law: Moot, Tir 3, 4-6 pm", "Law: Moot, Tir 4, 2:00-6:30 in the afternoon"])
+  tab.type("Hours of Law", "Local")
+  expect tab.texts(css(".request .badge")) == ["Your choice", "Your choice"]
+  expect tab.texts(css(".question > p")) == [
+    "Both readings fall within opening hours. Which is meant?",
+    "The likelier reading, 14:00–18:30, is outside opening hours. Is this one meant?",
+  ]
+  expect tab.texts(css(".option .gregorian")) == ["10:00–12:00", "16:00–18:00", "08:00–12:30"]
+  tab.click("Read #1 as 16:00–18:00")
+  expect tab.texts(css(".stages .gregorian"))
+    == ["Mon 11 Jan 2027", "16:00–18:00", "Tue 12 Jan 2027"]
+}
+
+test "other pm requests are booked with no question" with Clock = friday_8_january() {
+  tab = january_tab([
+    "Law: Moot, Tir 3, 8-10 pm",
+    "Law: Moot, Tir 4, 4 am-7 pm",
+    "Law: Moot, Tir 5, 4-6 pm local time",
+    "Art: Studio, Tir 6, 11-1 pm",
+  ])
+  tab.type("Hours of Law", "Local")
+  tab.type("Hours of Art", "International")
+  expect tab.texts(css(".hours-stage .gregorian"))
+    == ["14:00–16:00", "10:00–13:00", "10:00–12:00", "11:00–13:00"]
 }
