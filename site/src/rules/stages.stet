@@ -158,6 +158,27 @@ pub proof fn an_afternoon_is_not_moved_into_the_morning(
   }
 }
 
+// It says "pm" or "afternoon", and neither "am" nor "morning".
+spec fn is_said_to_be_after_noon(written: WrittenHours) -> Bool {
+  (written.parts.has(:afternoon) or written.from.half == :pm or written.to.half == :pm)
+    and not (written.parts.has(:morning) or written.from.half == :am or written.to.half == :am)
+}
+
+// Whatever the convention, the local count only starts such a request before noon if the attendant
+// says so, or if its words can mean nothing else.
+pub proof fn the_local_count_does_not_move_pm_into_the_morning(
+  written: WrittenHours,
+  context: Context,
+  other: Span,
+  counting: Counting,
+) {
+  require is_said_to_be_after_noon(written)
+  require context.answers.hours is none and written.can_mean(other, counting)
+  claim if convert_hours(written, context) is :settled(reading, _) and reading.system == :local {
+    reading.meaning.from >= 12 * 60 or reading.meaning == other
+  }
+}
+
 // A request that names its count is read as if a convention for the other count weren't set.
 pub proof fn its_own_words_come_first(written: WrittenHours, context: Context, unset: Context) {
   require written.counting is not none and context.conventions.counting != written.counting
