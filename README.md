@@ -27,7 +27,6 @@ It's written in Stet, whose pages are experimental. It has only been tried in Ch
 - **Do "am" and "pm" mean the international count?** The page assumes that they needn't, since "2 am" can mean 08:00. If only the local reading is within opening hours and there's no convention, the attendant confirms it.
 - **Is "daytime" (ከቀኑ) earlier than "afternoon", and when does "night" start?** The page treats a request that says both "daytime" and "afternoon" as an afternoon one. It gives night no start, so that word alone never calls for confirming.
 - **Does the day always come before the month?** The page assumes so, unless the year comes first.
-- **Should a convention settle hours that start before their "pm" or "afternoon"?** It does, so in a department with local hours, "4:30-6:30 pm" is booked at 10:30, and "2:00-6:30 in the afternoon" at 08:00. The page could ask, as it does with no convention.
 - **Should "evening" in a title bear on the hours?** It doesn't, since an evening program may meet by day. So "Evening class, Mondays, 7-9" is booked at 13:00 if the room is closed at 19:00. The page could ask.
 - **Should a request wait if a word beside its schedule isn't known?** It doesn't, and the word becomes the title. So "postponed", "GMT", "second semester" and "break from Tir 10" are booked as if those words weren't there. Waiting would also hold up most titles that have no comma after them.
 - **Should a date that has passed be confirmed?** Only one that's over a year ago is. So "15 October", pasted in January, is booked last October.
@@ -66,7 +65,8 @@ The proofs start from the dates, hours, repeat and department that were read fro
 - A reading keeps the written figures, apart from local hours being six behind, and never goes against a count that's named. An "am" or "pm" binds only the time that it follows, so "11-1 pm" can start at 11:00. Bare hours that span less than twelve always have what was meant among their readings.
 - **A part of the day rules out just the readings that have no minute in it.** Morning is before 12:00, afternoon is 12:00 to 18:00, daytime is 06:00 to 18:00, evening is from 16:00, and night is 18:00 to 06:00.
 - **Opening hours alone never move an afternoon request into the morning.** They never settle a reading that starts before 12:00 for "afternoon", or before 16:00 for "evening". Of two parts of the day, the earlier counts. The question that the attendant gets instead is only tested.
-- An answer is never overruled, and settles the hours for as long as it fits. With no answer, the department's convention settles them wherever it leaves one reading that fits, and only words with a single meaning go against it. The one exception is a request that names its count of hours, which is read as if a convention for the other count weren't set. That hours with neither an answer nor a convention are settled when only one reading fits is only tested.
+- **A local convention doesn't move "pm" into the morning either.** If a request says "pm" or "afternoon", and neither "am" nor "morning", the convention doesn't settle hours that start before 12:00, and the attendant is asked as if it weren't set. Hours with one meaning need no confirming.
+- An answer is never overruled, and settles the hours for as long as it fits. With no answer, the department's convention settles them wherever it leaves one reading that fits, and only words with a single meaning go against it. The exceptions are the rule on "pm" above, and a request that names its count of hours, which is read as if a convention for the other count weren't set. That hours with neither an answer nor a convention are settled when only one reading fits is only tested.
 
 **Repeats**
 

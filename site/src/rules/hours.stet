@@ -109,6 +109,11 @@ pub fn WrittenHours.is_too_early(self, span: Span) -> Bool {
   }
 }
 
+pub fn WrittenHours.says(self, half: Half) -> Bool {
+  part: DayPart = if half == :am { :morning } else { :afternoon }
+  @from.half == half or @to.half == half or @parts.has(part)
+}
+
 // "8-9 pm" is one hour and not thirteen, but "8 am - 9 pm" means what it says.
 fn WrittenHours.allows(self, span: Span, counting: Counting) -> Bool {
   can_be_long = @from.names_its_half() and @to.names_its_half()

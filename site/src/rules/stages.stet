@@ -187,7 +187,30 @@ pub proof fn its_own_words_come_first(written: WrittenHours, context: Context, u
   claim convert_hours(written, context) == convert_hours(written, unset)
 }
 
-// That's the only exception. Otherwise a convention settles the hours wherever it leaves one
+// The hours have several meanings, and the only local one that fits starts before its "pm".
+spec fn is_too_early_for_local(written: WrittenHours, opening: Span) -> Bool {
+  readings = hours_readings(written, opening)
+  is_said_to_be_after_noon(written)
+    and readings.size > 1
+    and readings.filter(it => it.fits).filter(it => it.system == :local) is [only]
+    and only.meaning.from < 12 * 60
+}
+
+// The attendant is then asked, as if no convention were set.
+pub proof fn pm_comes_before_a_local_convention(
+  written: WrittenHours,
+  context: Context,
+  unset: Context,
+) {
+  require is_too_early_for_local(written, context.opening)
+  require context.conventions.counting == :local and context.answers.hours is none
+  require unset.conventions.counting is none
+  require unset.opening == context.opening and unset.answers == context.answers
+  claim convert_hours(written, context) == convert_hours(written, unset)
+  claim convert_hours(written, context) is :ask(_)
+}
+
+// Those are the only exceptions. Otherwise a convention settles the hours wherever it leaves one
 // reading that fits, and only words with a single meaning go against it.
 pub proof fn a_convention_is_followed(written: WrittenHours, context: Context, usual: Counting) {
   require context.conventions.counting == usual and context.answers.hours is none
@@ -197,6 +220,7 @@ pub proof fn a_convention_is_followed(written: WrittenHours, context: Context, u
   spec decision = convert_hours(written, context)
   claim if readings.filter(it => it.fits).count(it => it.system == usual) == 1 {
     decision is :settled(_, _)
+      or (usual == :local and is_too_early_for_local(written, context.opening))
   }
 
   claim if decision is :settled(reading, _) { reading.system == usual or readings.size == 1 }
@@ -386,7 +410,17 @@ fn convert_hours(written: WrittenHours, context: Context) -> HoursDecision {
   usual = context.conventions.counting
   convention = if written.counting is none or written.counting == usual { usual } else { none }
   readings = hours_readings(written, context.opening)
-  decision = decide(readings, convention, context.answers.hours)
+  var decision = decide(readings, convention, context.answers.hours)
+
+  // Someone in a department with local hours who writes "4-6 pm" may well mean 16:00.
+  if decision is :settled(reading, :convention)
+      and reading.system == :local
+      and reading.meaning.from < 12 * 60
+      and written.says(:pm)
+      and not written.says(:am) {
+    decision = decide(readings, none, context.answers.hours)
+  }
+
   if decision is :settled(reading, :only_fit) and is_unlikely(reading, written) {
     return doubted(decision)
   }

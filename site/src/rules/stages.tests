@@ -44,7 +44,7 @@ test "2 am is offered as 08:00, but not assumed to be" {
   expect run_stages(wanted, plain).hours is :ask([only]) and only.meaning == span(8, 10)
 }
 
-test "hours that start before their part of the day need a convention or an answer" {
+test "hours that start before their part of the day need an answer, or for an evening a convention" {
   (from, to, part, early) =
     each((2, 7, DayPart.afternoon, span(8, 13)), (9, 11, DayPart.evening, span(15, 17)))
   hours = WrittenHours {
@@ -55,8 +55,9 @@ test "hours that start before their part of the day need a convention or an answ
 
   wanted = Wanted { ..once, hours }
   expect run_stages(wanted, plain).hours is :ask([only]) and only.meaning == early
+  by_convention: List<Span> = if part == :evening { [early] } else { [] }
   expect booked_hours(wanted, Context { ..plain, conventions: Conventions { counting: :local } })
-    == [early]
+    == by_convention
   expect booked_hours(wanted, Context { ..plain, answers: Answers { hours: early } }) == [early]
 }
 
