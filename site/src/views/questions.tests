@@ -180,3 +180,23 @@ test "other pm requests are booked with no question" with Clock = friday_8_janua
   expect tab.texts(css(".hours-stage .gregorian"))
     == ["14:00–16:00", "10:00–13:00", "10:00–12:00", "11:00–13:00"]
 }
+
+test "an evening class waits to be confirmed before it's booked at lunchtime"
+    with Clock = friday_8_january() {
+  tab = january_tab([
+    "Law: Evening class, Mondays, 7-9",
+    "Ext. Evening: Lab, Mondays, 7-9",
+    "Law: የማታ ተማሪዎች, Mondays, 7-9",
+    "History: Evening program lab, Mondays, 14:00-16:00",
+  ])
+  expect tab.texts(css(".request .badge"))
+    == ["Your choice", "Your choice", "Your choice", "Booked"]
+  question = "The likelier reading, 19:00–21:00, is outside opening hours. Is this one meant?"
+  expect tab.texts(css(".question > p")) == [question, question, question]
+  expect tab.texts(css(".option .gregorian")) == ["13:00–15:00", "13:00–15:00", "13:00–15:00"]
+
+  tab.type("Hours of Law", "Local")
+  expect tab.texts(css(".hours-stage .gregorian")) == ["13:00–15:00", "13:00–15:00", "14:00–16:00"]
+  tab.click("Read #2 as 13:00–15:00")
+  expect tab.is_visible("To choose (0)")
+}
