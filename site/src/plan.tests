@@ -105,3 +105,39 @@ test "a fortnightly class has both its days in the same week" {
   expect days_booked(book_of("Law: Lab, Every other Monday from 12 January, 14:00-16:00"))
     == ["18 Jan 2027", "1 Feb 2027"]
 }
+
+fn hours_decided(line: Str) -> stages.HoursDecision? {
+  :read(_, decided) = Plan(book_of(line)).entries.values()[0].outcome else return none
+  decided.hours
+}
+
+type DialHour = Int where 1 <= it <= 12
+type FewHours = Int where 1 <= it <= 4
+
+test "a name that says evening or night holds up just what opening hours would start before 16:00" (
+  from: DialHour,
+  length: FewHours,
+) {
+  (name, says_evening) = each(
+    ("Law: Evening class", true),
+    ("Law: Lab, for NIGHT students", true),
+    ("Ext. Evening: Lab", true),
+    ("Law: \"Evening\"", true),
+    ("Law: Lab (evening/extension)", true),
+    ("ሕግ፦ የማታ ተማሪዎች", true),
+    ("ሕግ፦ ማታ ተማሪዎች", true),
+    ("የምሽት ክፍል፦ ሥልጠና", true),
+    ("ሕግ፦ ምሽት ተማሪዎች", true),
+    ("Nursing: Nightingale", false),
+    ("Law: Overnight loans", false),
+    ("ሕግ፦ ማታለል", false),
+  )
+  hours = "{from}-{(from + length - 1) % 12 + 1}{each("", " local time")}"
+  expected: stages.HoursDecision? = match hours_decided("Law: Lab, Tir 3, {hours}") {
+    some(:settled(reading, :only_fit)) if says_evening and reading.meaning.from < 16 * 60 =>
+      some(:ask([reading]))
+    unnamed => unnamed
+  }
+
+  expect hours_decided("{name}, Tir 3, {hours}") == expected
+}
