@@ -27,7 +27,6 @@ It's written in Stet, whose pages are experimental. It has only been tried in Ch
 - **Do "am" and "pm" mean the international count?** The page assumes that they needn't, since "2 am" can mean 08:00. If only the local reading is within opening hours and there's no convention, the attendant confirms it.
 - **Is "daytime" (ከቀኑ) earlier than "afternoon", and when does "night" start?** The page treats a request that says both "daytime" and "afternoon" as an afternoon one. It gives night no start, so that word alone never calls for confirming.
 - **Does the day always come before the month?** The page assumes so, unless the year comes first.
-- **Should "evening" in a title bear on the hours?** It doesn't, since an evening program may meet by day. So "Evening class, Mondays, 7-9" is booked at 13:00 if the room is closed at 19:00. The page could ask.
 - **Should a request wait if a word beside its schedule isn't known?** It doesn't, and the word becomes the title. So "postponed", "GMT", "second semester" and "break from Tir 10" are booked as if those words weren't there. Waiting would also hold up most titles that have no comma after them.
 - **Should a date that has passed be confirmed?** Only one that's over a year ago is. So "15 October", pasted in January, is booked last October.
 - **May a first and a last date be in different calendars, if only one says so?** They're taken to be in the same one. So "from 11/1 until Megabit 20" starts in September, with no question.
@@ -66,6 +65,7 @@ The proofs start from the dates, hours, repeat and department that were read fro
 - **A part of the day rules out just the readings that have no minute in it.** Morning is before 12:00, afternoon is 12:00 to 18:00, daytime is 06:00 to 18:00, evening is from 16:00, and night is 18:00 to 06:00.
 - **Opening hours alone never move an afternoon request into the morning.** They never settle a reading that starts before 12:00 for "afternoon", or before 16:00 for "evening". Of two parts of the day, the earlier counts. The question that the attendant gets instead is only tested.
 - **A local convention doesn't move "pm" into the morning either.** If a request says "pm" or "afternoon", and neither "am" nor "morning", the convention doesn't settle hours that start before 12:00, and the attendant is asked as if it weren't set. Hours with one meaning need no confirming.
+- **Opening hours alone never start an evening class before 16:00.** The attendant confirms such a reading, unless the hours have one meaning. Being an evening class changes nothing else, and rules out no reading. Telling one by its name, and the hours that the question names, are only tested.
 - An answer is never overruled, and settles the hours for as long as it fits. With no answer, the department's convention settles them wherever it leaves one reading that fits, and only words with a single meaning go against it. The exceptions are the rule on "pm" above, and a request that names its count of hours, which is read as if a convention for the other count weren't set. That hours with neither an answer nor a convention are settled when only one reading fits is only tested.
 
 **Repeats**
@@ -87,6 +87,7 @@ The page knows a fixed set of words. A leftover number, or a word such as "excep
 - A department's name ends at a colon, a comma, a semicolon, a bar, a tab or a dash after a space, or where the schedule begins. A full stop (. or ።) doesn't end it, so "Law. Moot" is one name. A name such as "Ext. Evening" needs a colon after it, or its last word is read as the schedule.
 - Case, spacing and full stops don't make a different department, so "I.T.", "I T" and "it" are one. If an older book has conventions for two such spellings that disagree, that convention counts as not set.
 - Where only the opening hours would pick a reading that starts before its afternoon or evening, or a local one for "am" or "pm", the attendant confirms it, and the question names the likelier hours that the room is closed for. Hours that a convention settles, or that have one meaning, need no confirming.
+- A request is an evening class if its title or its department's name has the whole word "evening", "night", ማታ, የማታ, ምሽት or የምሽት. No other word in a name bears on the hours, so "Afternoon class" and "Movie nights" don't.
 - A year is recent if it's within two of the one in which the request was pasted. Of a first and a last date, one that names its calendar speaks for the other.
 - A repeat with no start begins when it's pasted, and one with no end runs to the end of term. A number of times lasts until its last session, but a number of weeks lasts all of them, so "53 times" can fit in 366 days and "53 weeks" can't. Holidays aren't skipped, and a canceled day isn't made up.
 - A number that could count something else makes a request unclear, as in "2 times weekly", "Year 2 classes" or "Tir 10, 2018 batch". Write "weekly, 6 times" for six in all, and put such a title in quotation marks.

@@ -1,7 +1,7 @@
 // What the whole book comes to: how each request was read, and the timetable that results.
 import ./book { Book, Request, department_key, name_key }
 import ./reading/chunks { Chunk, chunks }
-import ./reading/parse { labels, parse }
+import ./reading/parse { labels, names_an_evening_class, parse }
 import ./rules/clashes { Session, Timetable, share_a_minute }
 import ./rules/problems { Problem }
 import ./rules/stages { Context, Conventions, Stages, Wanted, run_stages }
@@ -13,6 +13,7 @@ pub data Entry {
   chunks: List<Chunk>,
   department: Text,
   title: Text,
+  context: Context,
   outcome: Outcome,
 }
 
@@ -69,6 +70,7 @@ spec fn context_of(book: Book, request: Request) -> Context {
     pasted_on: request.pasted_on,
     conventions: book.conventions.get(department_key(department_of(request))) else Conventions {},
     answers: request.answers,
+    is_evening_class: names_an_evening_class(chunks(request.text)),
   }
 }
 
@@ -113,6 +115,7 @@ fn review(request: Request, book: Book) -> Entry {
     pasted_on: request.pasted_on,
     conventions: conventions_of(book, department),
     answers: request.answers,
+    is_evening_class: names_an_evening_class(line),
   }
 
   Entry {
@@ -121,6 +124,7 @@ fn review(request: Request, book: Book) -> Entry {
     chunks: line,
     department,
     title: title.join(", "),
+    context,
   }
 }
 

@@ -1,4 +1,5 @@
 // Puts a line's chunks together into what it asks for.
+import unicode
 import ../rules/calendar { Calendar, Weekday }
 import ../rules/dates { WrittenDate, WrittenDates }
 import ../rules/hours { Counting, DayPart, WrittenHours }
@@ -6,11 +7,17 @@ import ../rules/problems { Problem }
 import ../rules/repeats { Interval, Length }
 import ../rules/stages { Repeat, Wanted }
 import ./chunks { Chunk }
+import ./vocabulary { evening_names }
 import ./weekdays { check_day_lists, with_described_dates }
 
 // The first label is the department, and the others make up the title.
 pub fn labels(line: [Chunk]) -> List<Text> {
   line.filter(it => it.meaning == :label).map(it => Text(it.text.trim()))
+}
+
+pub fn names_an_evening_class(line: [Chunk]) -> Bool {
+  words = unicode.lower(labels(line).join(" "))
+  unicode.split_where(words, c => not unicode.is_letter(c)).any(it => evening_names.has(it))
 }
 
 // Fails with a Problem.

@@ -105,6 +105,9 @@ pub const phrases: List<(Kind, List<Text>)> = [
 pub const words_for_all_of: List<Text> = ["all", "this", "whole", "entire", "full", "rest"]
 pub const other_qualifiers: List<Text> = ["a", "once", "per", "early", "late", "only"]
 
+// One of these in a title or a department's name suggests an evening class.
+pub const evening_names: List<Text> = ["evening", "night", "ማታ", "የማታ", "ምሽት", "የምሽት"]
+
 // The usual spellings besides those in names.stet, in the calendar's order.
 const other_ethiopian_months: List<Text> = [
   "meskerm maskaram",

@@ -47,7 +47,7 @@ spec fn DayPart.has_a_minute_of(self, span: Span) -> Bool {
   any minute in span.from..span.to { @includes(minute) }
 }
 
-fn DayPart.touches(self, span: Span) -> Bool {
+pub fn DayPart.touches(self, span: Span) -> Bool {
   claim result == @has_a_minute_of(span)
 
   spec witnesses = [span.from, span.to - 1, 6 * 60, 12 * 60]

@@ -5,7 +5,7 @@ import ./calendar { Calendar, Day, Weekday, weekday }
 import ./clashes { Session }
 import ./dates { DateReading, WrittenDates, is_plausible }
 import ./decision { Decision, Reading, decide, doubted }
-import ./hours { Counting, Span, WrittenHours, WrittenTime }
+import ./hours { Counting, DayPart, Span, WrittenHours, WrittenTime }
 import ./problems { Problem }
 import ./repeats { DayRange, Interval, Length, is_due, weekly }
 
@@ -24,13 +24,15 @@ pub Conventions is Json
 pub data Answers { dates: DayRange? = none, hours: Span? = none }
 pub Answers is Json
 
-// Everything besides its words that bears on a request.
+// Everything besides its schedule that bears on a request. It's an evening class if its title or
+// its department's name says so.
 pub data Context {
   opening: Span,
   term_end: Day,
   pasted_on: Day,
   conventions: Conventions,
   answers: Answers,
+  is_evening_class: Bool = false,
 }
 
 pub type DateDecision = Decision<Calendar, DayRange>
@@ -179,10 +181,38 @@ pub proof fn the_local_count_does_not_move_pm_into_the_morning(
   }
 }
 
+// Without an answer or a convention behind it, an evening class only starts before 16:00 if its
+// words can mean nothing else.
+pub proof fn an_evening_class_is_not_moved_into_the_day(
+  written: WrittenHours,
+  context: Context,
+  other: Span,
+  counting: Counting,
+) {
+  require context.is_evening_class
+  require context.answers.hours is none and written.can_mean(other, counting)
+  claim if convert_hours(written, context) is :settled(reading, _) {
+    reading.meaning.from >= 16 * 60
+      or context.conventions.counting == reading.system
+      or reading.meaning == other
+  }
+}
+
+// Evening programs also meet by day, so the name rules out nothing. All it does is to ask.
+pub proof fn an_evening_class_may_meet_by_day(written: WrittenHours, context: Context) {
+  spec named = convert_hours(written, Context { ..context, is_evening_class: true })
+  spec unnamed = convert_hours(written, Context { ..context, is_evening_class: false })
+  claim if unnamed is :settled(reading, :only_fit) and reading.meaning.from < 16 * 60 {
+    named is :ask([only]) and only == reading
+  } else {
+    named == unnamed
+  }
+}
+
 // A request that names its count is read as if a convention for the other count weren't set.
 pub proof fn its_own_words_come_first(written: WrittenHours, context: Context, unset: Context) {
   require written.counting is not none and context.conventions.counting != written.counting
-  require unset.conventions.counting is none
+  require unset.conventions.counting is none and unset.is_evening_class == context.is_evening_class
   require unset.opening == context.opening and unset.answers == context.answers
   claim convert_hours(written, context) == convert_hours(written, unset)
 }
@@ -421,7 +451,8 @@ fn convert_hours(written: WrittenHours, context: Context) -> HoursDecision {
     decision = decide(readings, none, context.answers.hours)
   }
 
-  if decision is :settled(reading, :only_fit) and is_unlikely(reading, written) {
+  if decision is :settled(reading, :only_fit)
+      and (is_unlikely(reading, written) or context.is_early_for_its_name(reading.meaning)) {
     return doubted(decision)
   }
 
@@ -435,11 +466,17 @@ fn is_unlikely(reading: HoursReading, written: WrittenHours) -> Bool {
   (says_am_or_pm and reading.system == :local) or written.is_too_early(reading.meaning)
 }
 
-// The closed hours that may be meant instead. There are none unless the words make `offered`
-// unlikely.
-pub fn likelier_hours(offered: HoursReading, written: WrittenHours, opening: Span) -> List<Span> {
-  if not is_unlikely(offered, written) { return [] }
-  closed_hours(written, opening)
+pub fn Context.is_early_for_its_name(self, span: Span) -> Bool {
+  @is_evening_class and span.from < 16 * 60
+}
+
+// The closed hours that may be meant instead. There are none unless the words or the name make
+// `offered` unlikely.
+pub fn likelier_hours(offered: HoursReading, written: WrittenHours, context: Context) -> List<Span> {
+  closed = closed_hours(written, context.opening)
+  if is_unlikely(offered, written) { return closed }
+  if not context.is_early_for_its_name(offered.meaning) { return [] }
+  closed.filter(span => DayPart.evening.touches(span))
 }
 
 fn closed_hours(written: WrittenHours, opening: Span) -> List<Span> {

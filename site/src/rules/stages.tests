@@ -1,7 +1,7 @@
 import ./calendar { gregorian, monday_of }
 import ./dates { WrittenDate }
 import ./helpers { day_at, span }
-import ./hours { DayPart, WrittenTime }
+import ./hours { WrittenTime }
 
 const plain = Context {
   opening: span(8, 18),

@@ -50,7 +50,11 @@ fn hours_question(entry: Entry, written: WrittenHours, options: [HoursReading]) 
   if entry.request.answers.hours is some(chosen) {
     "You chose {names.international_hours(chosen)}, but the room is now closed then. Move it?"
   } else if options is [only] {
-    likelier = likelier_hours(only, written, state.room.opening).map(names.international_hours)
+    likelier = likelier_hours(only, written, entry.context).map(names.international_hours)
+    if likelier.is_empty() and entry.context.is_early_for_its_name(only.meaning) {
+      return "Its name suggests the evening, but these hours start earlier. Are they meant?"
+    }
+
     named = if likelier.is_empty() { "" } else { ", {likelier.join(" or ")}," }
     "The likelier reading{named} is outside opening hours. Is this one meant?"
   } else {

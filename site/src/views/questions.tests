@@ -200,3 +200,10 @@ test "an evening class waits to be confirmed before it's booked at lunchtime"
   tab.click("Read #2 as 13:00–15:00")
   expect tab.is_visible("To choose (0)")
 }
+
+test "an evening class that can't mean the evening is confirmed without naming other hours" {
+  tab = tab_with(["Law: Evening program, Megabit 1, 8-10 am"])
+  expect tab.texts(css(".question > p"))
+    == ["Its name suggests the evening, but these hours start earlier. Are they meant?"]
+  expect tab.texts(css(".option .gregorian")) == ["08:00–10:00"]
+}
