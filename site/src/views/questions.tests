@@ -207,3 +207,46 @@ test "an evening class that can't mean the evening is confirmed without naming o
     == ["Its name suggests the evening, but these hours start earlier. Are they meant?"]
   expect tab.texts(css(".option .gregorian")) == ["08:00–10:00"]
 }
+
+const year_question =
+  "No year is given. Is the one below meant? If it's another, edit the request and write the year."
+
+test "a date with no year waits if it has passed, or is over 180 days off"
+    with Clock = friday_8_january() {
+  dates = ["15 October", "7 January", "8 July", "8 January", "7 July", "15 October 2026"]
+  tab = january_tab([dates.map(date => "Law: Exam, {date}, 14:00-16:00").join("\n")])
+  expect tab.texts(css(".request .badge"))
+    == ["Your choice", "Your choice", "Your choice", "Booked", "Booked", "Booked"]
+  expect tab.texts(css(".question > p")) == [year_question, year_question, year_question]
+  expect tab.texts(css(".option .gregorian"))
+    == ["Thu 15 Oct 2026", "Thu 7 Jan 2027", "Thu 8 Jul 2027"]
+  go_to(tab, "Door")
+  expect tab.count(css(".session")) == 1 and tab.count(css(".unsettled li")) == 3
+
+  go_to(tab, "Requests")
+  tab.click("Remove #6")
+  tab.click("Read #1 as Gregorian, 15 Oct 2026")
+  expect tab.texts(css(".request .badge"))[0] == "Booked"
+  expect tab.texts(css(".date-stage .gregorian"))
+    == ["Thu 15 Oct 2026", "Fri 8 Jan 2027", "Wed 7 Jul 2027"]
+}
+
+test "a repeat may have begun already, but waits if its guessed year is the next"
+    with Clock = friday_8_january() {
+  tab = january_tab([
+    "Law: Lab, Mondays from Meskerem 18 until Tir 30, 14:00-16:00",
+    "Law: Lab, Mondays from 11/1 until Megabit 20, 14:00-16:00",
+    "Law: Lab, Mondays from 4 January, 14:00-16:00",
+  ])
+  expect tab.texts(css(".request .badge")) == ["Your choice", "Your choice", "Booked"]
+  expect tab.texts(css(".repeat-stage .how")) == ["5 sessions, until the term ends"]
+  expect tab.texts(css(".option > *"))[1..4]
+    == ["Meskerem 18, 2020", "Wed 29 Sep 2027", "until Tir 30, 2020 (8 Feb 2028)"]
+
+  tab.click("Edit #1")
+  tab.type("Wording of #1", "Law: Lab, Mondays from Meskerem 18, 2019 until Tir 30, 14:00-16:00")
+  tab.click("Save #1")
+  expect tab.texts(css(".stages .gregorian"))[..3]
+    == ["Mon 28 Sep 2026", "14:00–16:00", "to Mon 1 Feb 2027"]
+  expect tab.texts(css(".repeat-stage .how"))[0] == "19 sessions"
+}
