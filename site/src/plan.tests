@@ -1,4 +1,6 @@
+import ./examples { example_book }
 import ./language/names
+import ./rules/calendar { Calendar, Day }
 import ./rules/helpers { day_at, span }
 
 fn book_of(text: Str) -> Book {
@@ -140,4 +142,42 @@ test "a name that says evening or night holds up just what opening hours would s
   }
 
   expect hours_decided("{name}, Tir 3, {hours}") == expected
+}
+
+// These are all the days that a date with no year can be taken for.
+type DaysFromPasting = Int where -90 <= it <= 274
+
+test "only a guessed year holds up a date that has passed or is far off, whatever the convention" (
+  drawn: DaysFromPasting,
+  convention: Calendar?,
+) {
+  offset = each(drawn, -1, 0, 180, 181)
+  today = day_at("2027-01-08")
+  day: Day = today + offset
+  (bare, with_year) = each(
+    (names.ethiopian_day(day).english, names.ethiopian_date(day).english),
+    (names.gregorian_day(day), names.gregorian_date(day)),
+    (
+      names.ethiopian_day(day).english,
+      "{names.ethiopian_day(day).english} ({names.gregorian_date(day)})",
+    ),
+  )
+  (wording, waits) = each(
+    ("DATE", offset < 0 or offset > 180),
+    ("weekly from DATE, 3 times", offset > 180),
+    ("weekly from 10 October until DATE", offset < 0),
+  )
+  var book =
+    book_of([bare, with_year].map(it => "Law: {wording.replace("DATE", it)}, 14-16").join("\n"))
+  book.conventions["law"] = Conventions { calendar: convention }
+  plan = Plan(book)
+  expect plan.entries.values().map(it => it.status())
+    == [if waits { :to_choose } else { :booked }, :booked]
+  expect plan.timetable.sessions.any(it => it.request == 1) == not waits
+}
+
+test "the examples raise the same questions on every day of a leap year" {
+  today: Day = day_at("2027-01-04") + each(0..371)
+  expect Plan(example_book(today)).unsettled().map(it => (it.department, it.status()))
+    == [("Physics", :to_choose), ("Geography", :unclear)]
 }
