@@ -28,7 +28,6 @@ It's written in Stet, whose pages are experimental. It has only been tried in Ch
 - **Is "daytime" (ከቀኑ) earlier than "afternoon", and when does "night" start?** The page treats a request that says both "daytime" and "afternoon" as an afternoon one. It gives night no start, so that word alone never calls for confirming.
 - **Does the day always come before the month?** The page assumes so, unless the year comes first.
 - **Should a request wait if a word beside its schedule isn't known?** It doesn't, and the word becomes the title. So "postponed", "GMT", "second semester" and "break from Tir 10" are booked as if those words weren't there. Waiting would also hold up most titles that have no comma after them.
-- **Should a date that has passed be confirmed?** Only one that's over a year ago is. So "15 October", pasted in January, is booked last October.
 - **May a first and a last date be in different calendars, if only one says so?** They're taken to be in the same one. So "from 11/1 until Megabit 20" starts in September, with no question.
 - **Is "Tue-Thu" two days or three?** The page books three.
 - **Should moving the end of term lengthen earlier requests?** It does, for any that gave no end, so last term's classes run on unless they're removed.
@@ -57,7 +56,8 @@ The proofs start from the dates, hours, repeat and department that were read fro
 
 - A settled date has the day, the month and any year and weekday that were written, and agrees with itself if it's given twice. With no year, it's the first such day that's at most 90 days before the request was pasted, or for a last date, before the first date.
 - An answer is never overruled, and a first date over a year ago or over two years ahead needs one. Only an answer, or a calendar or recent year that the request gives, goes against the department's convention.
-- A date is settled once it's answered. A nearby one is also settled if it can be in the department's calendar, or has one meaning and no convention.
+- **Where a request gives no year, the attendant confirms a single or last date that's before the day of pasting, and a single or first date that's over 180 days after it,** whatever the convention. What the question says is only tested.
+- A date is settled once it's answered. One that neither rule above holds up is also settled if it can be in the department's calendar, or has one meaning and no convention.
 
 **Hours**
 
@@ -89,6 +89,7 @@ The page knows a fixed set of words. A leftover number, or a word such as "excep
 - Where only the opening hours would pick a reading that starts before its afternoon or evening, or a local one for "am" or "pm", the attendant confirms it, and the question names the likelier hours that the room is closed for. Hours that a convention settles, or that have one meaning, need no confirming.
 - A request is an evening class if its title or its department's name has the whole word "evening", "night", ማታ, የማታ, ምሽት or የምሽት. No other word in a name bears on the hours, so "Afternoon class" and "Movie nights" don't.
 - A year is recent if it's within two of the one in which the request was pasted. Of a first and a last date, one that names its calendar speaks for the other.
+- A year that's written anywhere in a request, even in a date that's given twice, counts for all its dates. A last date is one that's written, so "15 October, weekly for 3 weeks", pasted in January, is booked from last October with no question.
 - A repeat with no start begins when it's pasted, and one with no end runs to the end of term. A number of times lasts until its last session, but a number of weeks lasts all of them, so "53 times" can fit in 366 days and "53 weeks" can't. Holidays aren't skipped, and a canceled day isn't made up.
 - A number that could count something else makes a request unclear, as in "2 times weekly", "Year 2 classes" or "Tir 10, 2018 batch". Write "weekly, 6 times" for six in all, and put such a title in quotation marks.
 - "Once a week" means "weekly". "For the whole semester", "all semester" and "throughout the semester", or the same with "term", mean until the end of term, and are unclear unless the request also says how it repeats. A title that contains one, such as "All term papers", needs quotation marks. "This semester", "for the entire term" and the like mean the same, but only when they aren't part of a title.

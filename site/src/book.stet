@@ -1,6 +1,7 @@
 // The attendant's book, which is all that's saved. Sessions are always worked out afresh from it.
 import json { Json }
 import unicode
+import ./examples { update_examples }
 import ./rules/calendar { Day, monday_of }
 import ./rules/hours { Span }
 import ./rules/stages { Answers, Conventions }
@@ -73,6 +74,7 @@ pub fn read_book(saved: Str) -> Book? {
     }
   }
 
+  update_examples(edit book)
   book
 }
 

@@ -162,10 +162,11 @@ test "only a guessed year holds up a date that has passed or is far off, whateve
       "{names.ethiopian_day(day).english} ({names.gregorian_date(day)})",
     ),
   )
+  first: Day = today + max(offset - 100, -90)
   (wording, waits) = each(
     ("DATE", offset < 0 or offset > 180),
     ("weekly from DATE, 3 times", offset > 180),
-    ("weekly from 10 October until DATE", offset < 0),
+    ("weekly from {names.gregorian_day(first)} until DATE", offset < 0),
   )
   var book =
     book_of([bare, with_year].map(it => "Law: {wording.replace("DATE", it)}, 14-16").join("\n"))

@@ -147,6 +147,22 @@ pub fn is_plausible(day: Day, pasted_on: Day) -> Bool {
   pasted_on - 365 <= day <= pasted_on + 2 * 365
 }
 
+// A repeat may have begun already, and may end far ahead. Otherwise a date that has passed, or is
+// over half a year off, is probably not in the year that was guessed for it.
+pub fn WrittenDates.has_doubtful_year(
+  self,
+  range: DayRange,
+  repeats: Bool,
+  pasted_on: Day,
+) -> Bool {
+  if (@first?.year else @restated?.year else @last?.year else @last_restated?.year) is not none {
+    return false
+  }
+
+  has_passed = range.last < pasted_on and (@last is not none or not repeats)
+  has_passed or range.first > pasted_on + 180
+}
+
 // Gives a reading for each calendar in which the dates make sense, and fails if there's none.
 pub fn WrittenDates.readings(self, pasted_on: Day) -> List<DateReading> {
   claim if succeeds {

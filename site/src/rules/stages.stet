@@ -48,7 +48,7 @@ pub spec fn Wanted.is_settled(self, context: Context) -> Bool {
 
   convert_hours(@hours, context) returns _
     and convert_hours(@hours, context) is :settled(_, _)
-    and read_dates(@dates, context) returns :settled(dates, _)
+    and read_dates(@dates, @repeat, context) returns :settled(dates, _)
     and expand(@repeat, dates.meaning, context.term_end) returns _
 }
 
@@ -59,7 +59,7 @@ pub spec fn Wanted.books(self, day: Day, span: Span, context: Context) -> Bool {
   @is_settled(context)
     and convert_hours(@hours, context) is :settled(hours, _)
     and span == hours.meaning
-    and read_dates(@dates, context) returns :settled(dates, _)
+    and read_dates(@dates, @repeat, context) returns :settled(dates, _)
     and expand(@repeat, dates.meaning, context.term_end) returns days
     and days.has(day)
 }
@@ -79,7 +79,7 @@ pub fn run_stages(wanted: Wanted, context: Context) -> Stages {
     (succeeds and result.hold(it.day, it.span)) == wanted.books(it.day, it.span, context)
   }
 
-  dates = read_dates(wanted.dates, context)
+  dates = read_dates(wanted.dates, wanted.repeat, context)
   hours = convert_hours(wanted.hours, context)
   if hours is :nothing_fits {
     spans = closed_hours(wanted.hours, context.opening)
@@ -260,6 +260,7 @@ pub proof fn a_convention_is_followed(written: WrittenHours, context: Context, u
 // recent year shows which is meant. Both are offered.
 pub proof fn figures_that_fit_both_calendars_are_asked_about(
   written: WrittenDates,
+  repeat: Repeat?,
   context: Context,
   ethiopian: DayRange,
   gregorian: DayRange,
@@ -268,7 +269,7 @@ pub proof fn figures_that_fit_both_calendars_are_asked_about(
   require every system: Calendar { written.may_be_in(system, context.pasted_on) }
   require written.can_mean(ethiopian, :ethiopian, context.pasted_on)
   require written.can_mean(gregorian, :gregorian, context.pasted_on)
-  claim read_dates(written, context) is :ask(options)
+  claim read_dates(written, repeat, context) is :ask(options)
     and options.any(it => it.meaning == ethiopian)
     and options.any(it => it.meaning == gregorian)
 
@@ -333,14 +334,35 @@ pub proof fn an_ambiguous_request_is_not_settled(wanted: Wanted, context: Contex
   prove every both: (DayRange, DayRange) {
     if wanted.has_two_dates(both.0, both.1, context) { not wanted.is_settled(context) }
   } by {
-    figures_that_fit_both_calendars_are_asked_about(wanted.dates, context, both.0, both.1)
+    figures_that_fit_both_calendars_are_asked_about(
+      wanted.dates, wanted.repeat, context, both.0, both.1,
+    )
   }
+}
+
+// No year is given, and a single or last date is before the day of pasting, or a single or first
+// date is over 180 days after it.
+spec fn needs_its_year(
+  written: WrittenDates,
+  repeat: Repeat?,
+  range: DayRange,
+  pasted_on: Day,
+) -> Bool {
+  gives_no_year = written.first?.year is none
+    and written.restated?.year is none
+    and written.last?.year is none
+    and written.last_restated?.year is none
+  gives_no_year
+    and ((repeat is none and written.last is none and range.first < pasted_on)
+      or (written.last is not none and range.last < pasted_on)
+      or range.first - pasted_on > 180)
 }
 
 // A page that asked about every date would keep the rules above. This one settles a date that the
 // attendant has chosen, and a nearby one that's in the department's calendar or has one meaning.
 pub proof fn a_clear_date_is_settled(
   written: WrittenDates,
+  repeat: Repeat?,
   context: Context,
   range: DayRange,
   system: Calendar,
@@ -349,8 +371,9 @@ pub proof fn a_clear_date_is_settled(
   require written.may_be_in(system, context.pasted_on)
 
   spec is_settled =
-    read_dates(written, context) is :settled(reading, _) and reading.meaning == range
+    read_dates(written, repeat, context) is :settled(reading, _) and reading.meaning == range
   spec is_near = -365 <= range.first - context.pasted_on <= 730
+    and not needs_its_year(written, repeat, range, context.pasted_on)
   spec is_alone = every other: DateReading {
     other.system == system or not written.can_mean(other.meaning, other.system, context.pasted_on)
   }
@@ -363,7 +386,7 @@ pub proof fn a_clear_date_is_settled(
   prove written.readings(context.pasted_on).has(DateReading { system, meaning: range, fits: true })
 }
 
-fn read_dates(written: WrittenDates, context: Context) -> DateDecision {
+fn read_dates(written: WrittenDates, repeat: Repeat?, context: Context) -> DateDecision {
   claim if succeeds and result is :settled(reading, _) {
     written.can_mean(reading.meaning, reading.system, context.pasted_on)
   }
@@ -374,6 +397,11 @@ fn read_dates(written: WrittenDates, context: Context) -> DateDecision {
       some(chosen) => reading.meaning == chosen
       none => -365 <= reading.meaning.first - context.pasted_on <= 730
     }
+  }
+
+  // So does a year that was guessed badly, whatever the convention.
+  claim if succeeds and result is :settled(reading, _) and context.answers.dates is none {
+    not needs_its_year(written, repeat, reading.meaning, context.pasted_on)
   }
 
   // Only the request's own calendar or year can go against its department's convention.
@@ -392,15 +420,24 @@ fn read_dates(written: WrittenDates, context: Context) -> DateDecision {
   decision = decide(readings, context.conventions.calendar, context.answers.dates)
   :settled(reading, _) = decision else return decision
 
-  // Figures that make sense only in the calendar that this department doesn't use may be a slip.
-  is_unusual = context.conventions.calendar is some(usual)
-    and usual != reading.system
-    and written.likely_calendars(context.pasted_on).has(usual)
-  if is_unusual or not is_plausible(reading.meaning.first, context.pasted_on) {
+  if is_in_the_other_calendar(reading, written, context)
+      or not is_plausible(reading.meaning.first, context.pasted_on)
+      or written.has_doubtful_year(reading.meaning, repeat is not none, context.pasted_on) {
     doubted(decision)
   } else {
     decision
   }
+}
+
+// Figures that make sense only in the calendar that this department doesn't use may be a slip.
+pub fn is_in_the_other_calendar(
+  reading: DateReading,
+  written: WrittenDates,
+  context: Context,
+) -> Bool {
+  context.conventions.calendar is some(usual)
+    and usual != reading.system
+    and written.likely_calendars(context.pasted_on).has(usual)
 }
 
 fn hours_readings(written: WrittenHours, opening: Span) -> List<HoursReading> {
@@ -472,7 +509,11 @@ pub fn Context.is_early_for_its_name(self, span: Span) -> Bool {
 
 // The closed hours that may be meant instead. There are none unless the words or the name make
 // `offered` unlikely.
-pub fn likelier_hours(offered: HoursReading, written: WrittenHours, context: Context) -> List<Span> {
+pub fn likelier_hours(
+  offered: HoursReading,
+  written: WrittenHours,
+  context: Context,
+) -> List<Span> {
   closed = closed_hours(written, context.opening)
   if is_unlikely(offered, written) { return closed }
   if not context.is_early_for_its_name(offered.meaning) { return [] }

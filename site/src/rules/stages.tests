@@ -69,10 +69,10 @@ test "a distant date, or figures that only fit the other calendar, have to be co
 
   thirty_first = WrittenDates { first: WrittenDate { day: 31, month: 1 } }
   with_year = WrittenDates { first: WrittenDate { day: 31, month: 1, year: 2027 } }
-  expect read_dates(distant, plain) is :ask([_])
-  expect read_dates(thirty_first, plain) is :settled(_, _)
-  expect read_dates(thirty_first, ethiopian) is :ask([_])
-  expect read_dates(with_year, ethiopian) is :settled(_, _)
+  expect read_dates(distant, none, plain) is :ask([_])
+  expect read_dates(thirty_first, none, plain) is :settled(_, _)
+  expect read_dates(thirty_first, none, ethiopian) is :ask([_])
+  expect read_dates(with_year, none, ethiopian) is :settled(_, _)
 }
 
 test "a repeat ends after its weeks, after its sessions, or with the term" {

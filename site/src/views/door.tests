@@ -14,7 +14,7 @@ test "the sheet has this week's sessions, each under its own day" {
   tab = door_with([
     "Physics: Optics, Mondays, 2-4 local",
     "Law: Moot, 7 March, 14:30-16",
-    "Music: 28 February, 14-16",
+    "Music: 28 February 2027, 14-16",
   ])
   expect tab.texts(css(".week span"))
     == ["የካቲት 22፣ 2019 – የካቲት 28፣ 2019", "1 Mar 2027 – 7 Mar 2027"]
@@ -92,7 +92,7 @@ test "a request reaches the sheet only once its hours and its date are both chos
 }
 
 test "the weeks can be stepped through, or skipped to the one in which the year turns" {
-  tab = door_with(["Law: Pagume 6, 14-16"])
+  tab = door_with(["Law: Pagume 6, 2019, 14-16"])
   tab.click("Previous week")
   expect tab.is_visible("22 Feb 2027 – 28 Feb 2027")
   tab.click("Skip to the next session")

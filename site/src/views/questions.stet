@@ -3,30 +3,42 @@ import ../language/names
 import ../plan { Entry }
 import ../rules/dates { DateReading, is_plausible }
 import ../rules/hours { WrittenHours }
-import ../rules/stages { HoursReading, Stages, Wanted, likelier_hours }
+import ../rules/stages { HoursReading, Stages, Wanted, is_in_the_other_calendar, likelier_hours }
 import ../state
 import ./day_bar { DayBar, Stretch }
 import ./script { spelled }
 
 pub view Questions(entry: Entry, wanted: Wanted, stages: Stages) {
-  if stages.dates is :ask(options) { <DateQuestion entry={entry} options={options}/> }
+  if stages.dates is :ask(options) {
+    <DateQuestion entry={entry} wanted={wanted} options={options}/>
+  }
   if stages.hours is :ask(options) {
     <HoursQuestion entry={entry} written={wanted.hours} options={options}/>
   }
 }
 
-fn date_question(entry: Entry, options: [DateReading]) -> Text {
-  match options {
-    [only] if not is_plausible(only.meaning.first, entry.request.pasted_on) =>
+fn date_question(entry: Entry, wanted: Wanted, options: [DateReading]) -> Text {
+  (pasted_on, repeats) = (entry.request.pasted_on, wanted.repeat is not none)
+  doubts_year = options.any(it => wanted.dates.has_doubtful_year(it.meaning, repeats, pasted_on))
+  question: Text = match options {
+    [only] if not is_plausible(only.meaning.first, pasted_on) =>
       "This date is a long way from now. Is its year right?"
+    [only] if doubts_year and not is_in_the_other_calendar(only, wanted.dates, entry.context) =>
+      "No year is given. Is the one below meant?"
     [_] =>
       "This date doesn't work in the calendar that {entry.department} uses. Is the other one meant?"
     else => "This date could be in either calendar. Which is meant?"
   }
+
+  if doubts_year {
+    "{question} If another year is meant, edit the request and write it in."
+  } else {
+    question
+  }
 }
 
-view DateQuestion(entry: Entry, options: [DateReading]) {
-  <Question text={date_question(entry, options)}>
+view DateQuestion(entry: Entry, wanted: Wanted, options: [DateReading]) {
+  <Question text={date_question(entry, wanted, options)}>
     for option in options key option.system {
       (system, day) = (names.calendar_name(option.system), option.meaning.first)
       last = option.meaning.last
@@ -39,7 +51,7 @@ view DateQuestion(entry: Entry, options: [DateReading]) {
         <strong class="ethiopian">{names.ethiopian_date(day).english}</strong>
         <strong class="gregorian">{names.full_date(day).english}</strong>
         if last != day {
-          <small>"until {names.ethiopian_day(last).english} ({names.gregorian_date(last)})"</small>
+          <small>"until {names.ethiopian_date(last).english} ({names.gregorian_date(last)})"</small>
         }
       </button>
     }

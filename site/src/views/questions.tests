@@ -208,8 +208,7 @@ test "an evening class that can't mean the evening is confirmed without naming o
   expect tab.texts(css(".option .gregorian")) == ["08:00–10:00"]
 }
 
-const year_question =
-  "No year is given. Is the one below meant? If it's another, edit the request and write the year."
+const year_question = "No year is given. Is the one below meant? If another year is meant, edit the request and write it in."
 
 test "a date with no year waits if it has passed, or is over 180 days off"
     with Clock = friday_8_january() {
@@ -249,4 +248,17 @@ test "a repeat may have begun already, but waits if its guessed year is the next
   expect tab.texts(css(".stages .gregorian"))[..3]
     == ["Mon 28 Sep 2026", "14:00–16:00", "to Mon 1 Feb 2027"]
   expect tab.texts(css(".repeat-stage .how"))[0] == "19 sessions"
+}
+
+test "a question about the calendar also says when the year is in doubt"
+    with Clock = friday_8_january() {
+  tab = january_tab(["Law: Exam, 15/10, 14-16", "Art: Exam, 31/10, 14-16"])
+  tab.type("Calendar of Art", "Ethiopian")
+  advice = "If another year is meant, edit the request and write it in."
+  expect tab.texts(css(".question > p")) == [
+    "This date could be in either calendar. Which is meant? {advice}",
+    "This date doesn't work in the calendar that Art uses. Is the other one meant? {advice}",
+  ]
+  tab.click("Read #1 as Gregorian, 15 Oct 2026")
+  expect tab.texts(css(".request .badge")) == ["Booked", "Your choice"]
 }

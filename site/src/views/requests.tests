@@ -1,6 +1,6 @@
 import test_tabs { css, open_tab }
 import ../fonts { Fonts }
-import ./helpers { FakeFonts, paste, tab_with }
+import ./helpers { FakeFonts, friday_8_january, paste, tab_with }
 
 with test_tabs, Fonts = FakeFonts {}
 
@@ -156,5 +156,19 @@ test "a class that lasts all semester has to say how often, but a title needn't"
 
 test "a date with no year is counted from the day that it's pasted" {
   tab = tab_with(["Law: 1 December, 14-16", "Art: 30 November, 14-16"])
+  tab.click("Read #1 as Gregorian, 1 Dec 2026")
+  tab.click("Read #2 as Gregorian, 30 Nov 2027")
   expect tab.texts(css(".date-stage .gregorian")) == ["Tue 1 Dec 2026", "Tue 30 Nov 2027"]
+}
+
+test "the examples in an older book raise no question about a year"
+    with Clock = friday_8_january() {
+  tab = open_tab("/")
+  tab.type("Hours of Registrar", "Local")
+  saved = tab.stored(:local, "book") else panic("the convention was saved")
+  older = saved.replace("Tahsas 28, 2019", "Tahsas 28")
+  expect older != saved
+  tab.store(:local, "book", older)
+  tab.reload()
+  expect tab.texts(css(".segmented button")) == ["All (7)", "To choose (1)", "Unclear (1)"]
 }

@@ -6,9 +6,9 @@ with test_tabs, Fonts = FakeFonts {}
 
 test "sessions are listed in time order, in both systems, through a leap Pagume" {
   tab = tab_with([
-    "Physics: Optics, Nehase 29, 8-10 in the afternoon, weekly for 3 weeks",
-    "Law: 11 September, 8:30-10 am",
-    "Music: 12 September, 2-4",
+    "Physics: Optics, Nehase 29, 2019, 8-10 in the afternoon, weekly for 3 weeks",
+    "Law: 11 September 2027, 8:30-10 am",
+    "Music: 12 September 2027, 2-4",
   ])
   go_to(tab, "Sessions")
   expect tab.texts(css("td .ethiopian")).join(" | ")
