@@ -44,6 +44,7 @@ The proofs start from the dates, hours, repeat and department that were read fro
 **The whole book**
 
 - **With no convention set and both readings of a time within opening hours, the attendant must choose.** The same goes for a date whose figures fit both calendars, unless its year is recent in one. Both readings are offered. Until one is chosen, the request has no session in the timetable, and is listed as unsettled.
+- **Hours or dates that need confirming have no session until the attendant answers, and are listed as unsettled.** The rules on "pm", evening classes and missing years below say which need it.
 - **The timetable is exactly the settled requests' sessions, less their canceled days,** each once and in order. The unsettled list is exactly the other requests.
 - Each request is read with its own answers, its own day of pasting and its own department's conventions. Finding the department's name, and which spellings are the same name, are only tested.
 - **Every session is within opening hours, on a day and at hours that its request could mean.**

@@ -204,18 +204,25 @@ pub proof fn every_session_was_asked_for(book: Book, session: Session) {
   }
 }
 
-// The attendant must choose. Until then the request is listed as unsettled, and has no sessions.
+// The attendant must choose or confirm. Until then the request is listed as unsettled, and has no
+// sessions.
 pub proof fn the_timetable_waits_for_the_attendant(book: Book, request: Request, wanted: Wanted) {
   require book.has_distinct_ids() and book.requests.has(request)
   require parse(chunks(request.text)) returns parsed and parsed == wanted
   require wanted.is_ambiguous(context_of(book, request))
+    or wanted.needs_confirming(context_of(book, request))
   claim if Plan(book) returns plan {
     every it in plan.timetable.sessions { it.request != request.id }
   }
 
   claim if Plan(book) returns plan { plan.unsettled().any(it => it.request == request) }
 
-  stages.an_ambiguous_request_is_not_settled(wanted, context_of(book, request))
+  if wanted.is_ambiguous(context_of(book, request)) {
+    stages.an_ambiguous_request_is_not_settled(wanted, context_of(book, request))
+  } else {
+    stages.a_request_to_confirm_is_not_settled(wanted, context_of(book, request))
+  }
+
   prove every session: Session { not grants(book, request, session) }
   prove every other in book.requests { other.id != request.id or identical(other, request) }
   prove every other in book.requests {

@@ -358,6 +358,46 @@ spec fn needs_its_year(
       or range.first - pasted_on > 180)
 }
 
+// The page would pick hours that go against a "pm" or an evening name, or a badly guessed year, and
+// the attendant hasn't answered.
+pub spec fn Wanted.needs_confirming(self, context: Context) -> Bool {
+  opaque
+
+  @has_hours_to_confirm(context) or any it: DateReading { @has_year_to_confirm(it, context) }
+}
+
+spec fn Wanted.has_hours_to_confirm(self, context: Context) -> Bool {
+  readings = hours_readings(@hours, context.opening)
+  context.answers.hours is none and match context.conventions.counting {
+    some(usual) => usual == :local and is_too_early_for_local(@hours, context.opening)
+    none => context.is_evening_class
+      and readings.size > 1
+      and readings.filter(it => it.fits) is [only]
+      and only.meaning.from < 16 * 60
+  }
+}
+
+spec fn Wanted.has_year_to_confirm(self, reading: DateReading, context: Context) -> Bool {
+  context.answers.dates is none
+    and (context.conventions.calendar else reading.system) == reading.system
+    and reading.fits
+    and @dates.can_mean(reading.meaning, reading.system, context.pasted_on)
+    and @dates.may_be_in(reading.system, context.pasted_on)
+    and needs_its_year(@dates, @repeat, reading.meaning, context.pasted_on)
+}
+
+pub proof fn a_request_to_confirm_is_not_settled(wanted: Wanted, context: Context) {
+  require wanted.needs_confirming(context)
+  claim not wanted.is_settled(context)
+
+  prove if wanted.has_hours_to_confirm(context) { convert_hours(wanted.hours, context) is :ask(_) }
+  prove every it: DateReading {
+    if wanted.has_year_to_confirm(it, context) { not wanted.is_settled(context) }
+  } by {
+    prove wanted.dates.readings(context.pasted_on).has(it)
+  }
+}
+
 // A page that asked about every date would keep the rules above. This one settles a date that the
 // attendant has chosen, and a nearby one that's in the department's calendar or has one meaning.
 pub proof fn a_clear_date_is_settled(
