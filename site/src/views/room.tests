@@ -1,6 +1,6 @@
 import test_tabs { BrowserTab, css }
 import ../fonts { Fonts }
-import ./helpers { FakeFonts, friday_8_january, january_tab, move_term_end }
+import ./helpers { FakeFonts, friday_8_january, go_to, january_tab, move_term_end }
 
 with test_tabs, Fonts = FakeFonts {}, Clock = friday_8_january()
 
@@ -38,4 +38,46 @@ test "a new term doesn't revive last term's class until the attendant lets it ru
   tab.click("Let #1 run on")
   expect repeats(tab)[..2] == ["to Mon 1 Mar 2027", "8 sessions, until the term ends"]
   expect not tab.is_visible("Let #1 run on")
+}
+
+fn days_listed(tab: BrowserTab) -> List<Text> {
+  go_to(tab, "Sessions")
+  tab.texts(css("td .gregorian")).filter(it => it.ends_with("2027"))
+}
+
+test "however a class stood when the end of term moved, it gains nothing unless it's let run on" {
+  set_time_limit(120s)
+  (request, before, after) = each(
+    ("Mondays, 14-16", "", ""),
+    ("Mondays all semester, 14-16", "", ""),
+    ("Mondays, 2-4", "", "Read #1 as 14:00–16:00"),
+    ("Mondays from 3/5, 14-16", "", "Read #1 as Ethiopian, 11 Jan 2027"),
+    ("Mondays from 3/5, 14-16", "Read #1 as Ethiopian, 11 Jan 2027", ""),
+    ("Mondays, 18:00-20:00", "", "open late"),
+    ("Mondays", "", "give hours"),
+    ("Mondays, 14-16", "Remove #1", "Undo"),
+  )
+  tab = january_tab(["Law: Lab, {request}"])
+  tab.reload()
+  if before != "" { tab.click(before) }
+  move_term_end(tab, "2027-02-28")
+  if tab.is_visible("Keep the old end") { tab.click("Keep the old end") }
+  match after {
+    "" => {}
+    "open late" => {
+      tab.click("Room settings")
+      tab.type("Closes", "22:00 (4:00 evening)")
+      tab.click("Save")
+    }
+    "give hours" => {
+      tab.click("Edit #1")
+      tab.type("Wording of #1", "Law: Lab, Mondays, 14-16")
+      tab.click("Save #1")
+    }
+    else => tab.click(after)
+  }
+
+  expect tab.texts(css(".room .gregorian"))[1] == "28 Feb 2027"
+  expect days_listed(tab)
+    == ["Mon 11 Jan 2027", "Mon 18 Jan 2027", "Mon 25 Jan 2027", "Mon 1 Feb 2027"]
 }
