@@ -30,7 +30,6 @@ It's written in Stet, whose pages are experimental. It has only been tried in Ch
 - **Should a request wait if a word beside its schedule isn't known?** It doesn't, and the word becomes the title. So "postponed", "GMT", "second semester" and "break from Tir 10" are booked as if those words weren't there. Waiting would also hold up most titles that have no comma after them.
 - **May a first and a last date be in different calendars, if only one says so?** They're taken to be in the same one. So "from 11/1 until Megabit 20" starts in September, with no question.
 - **Is "Tue-Thu" two days or three?** The page books three.
-- **Should moving the end of term lengthen earlier requests?** It does, for any that gave no end, so last term's classes run on unless they're removed.
 - **Should the page guard the book more closely?** "Remove all" can only be undone while its toast shows. An example that's been reworded still goes with the examples. A saved book that can't be read gives way to the examples with no message, and its text is kept in the browser as "book.unread".
 
 ## The rules that are proved
@@ -72,8 +71,14 @@ The proofs start from the dates, hours, repeat and department that were read fro
 **Repeats**
 
 - A request that doesn't repeat has just its one day. A repeat has exactly its wanted weekdays in its wanted weeks, each once, from its start to its end. Weeks run from Monday to Sunday. For "every other week", or any longer interval, they count from the week of the first wanted day on or after the start.
-- **It ends with its last date, after its weeks, after its number of times, or with the last day of term.**
+- **It ends with its last date, after its weeks, after its number of times, or with the last day of term,** or with its kept end if that's earlier.
 - None lasts over 366 days, and one is only refused if it would, if it has no days, or if it starts in the year 9999. Which reason the card gives is only tested.
+
+**Moving the end of term**
+
+- **A class gains sessions from a move only if the attendant lets it run on, or if it starts after the old end.** Any other repeat that a later end would lengthen keeps the old end, and nothing else about a request changes.
+- No move drops a kept end or puts it later, and no repeat that follows the term has a session after its kept end.
+- Which requests the question counts, that those still unsettled are among them, and what its buttons pass on, are only tested. So is Undo of a removal from before the move.
 
 ## What's only tested
 
@@ -92,6 +97,9 @@ The page knows a fixed set of words. A leftover number, or a word such as "excep
 - A year is recent if it's within two of the one in which the request was pasted. Of a first and a last date, one that names its calendar speaks for the other.
 - A year that's written anywhere in a request, even in a date that's given twice, counts for all its dates. A last date is one that's written, so "15 October, weekly for 3 weeks", pasted in January, is booked from last October with no question.
 - A repeat with no start begins when it's pasted, and one with no end runs to the end of term. A number of times lasts until its last session, but a number of weeks lasts all of them, so "53 times" can fit in 366 days and "53 weeks" can't. Holidays aren't skipped, and a canceled day isn't made up.
+- When a later end of term would lengthen repeats that gave no end and start by the old one, the page says how many, and the attendant lets them all run on or keeps the old end. Backing out saves none of the room's settings. A card shows its kept end, which outlasts an edit, and can let it run on after all.
+- That question counts a repeat that lasts "all semester", one with a reading still on offer that would be lengthened, and one that lacks its hours. It can't count a line whose dates or repeat can't be read, or that has a leftover word, so once that's corrected it runs to the end of term as it then is. A request that Undo brings back after a move keeps the old end.
+- A repeat that would run for over a year is unclear, so an earlier end of term can book it. The page asks about that too.
 - A number that could count something else makes a request unclear, as in "2 times weekly", "Year 2 classes" or "Tir 10, 2018 batch". Write "weekly, 6 times" for six in all, and put such a title in quotation marks.
 - "Once a week" means "weekly". "For the whole semester", "all semester" and "throughout the semester", or the same with "term", mean until the end of term, and are unclear unless the request also says how it repeats. A title that contains one, such as "All term papers", needs quotation marks. "This semester", "for the entire term" and the like mean the same, but only when they aren't part of a title.
 - Words that say nothing but when, in a way that the page can't follow, make a request unclear. Examples are "for a week", "weekdays", "in the late evening", "four thirty", and numbers in Amharic words.
@@ -106,7 +114,7 @@ The page knows a fixed set of words. A leftover number, or a word such as "excep
 
 ## The code
 
-In site/src/, rules/ has the calendars, hours, decisions, repeats and clashes, reading/ turns a line into what it asks for, and language/ writes both languages. book.stet is what's saved, plan.stet works the sessions out from it, state.stet holds both, and views/ draws them.
+In site/src/, rules/ has the calendars, hours, decisions, repeats and clashes, reading/ turns a line into what it asks for, and language/ writes both languages. book.stet is what's saved, plan.stet works the sessions out from it, term.stet moves its end of term, state.stet holds the book and the plan, and views/ draws them.
 
 The page uses Stet's look, data_table, tabs, dialog, toasts and icons. It leaves these parts:
 

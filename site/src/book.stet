@@ -9,6 +9,7 @@ import ./rules/stages { Answers, Conventions }
 const usual_weeks_in_a_term = 16
 
 // A date with no year is read from `pasted_on`, so that it doesn't move as time passes.
+// `kept_end` is an earlier end of term that the attendant has held it to.
 pub data Request {
   id: Int,
   text: Text,
@@ -16,9 +17,13 @@ pub data Request {
   answers: Answers = Answers {},
   canceled_days: List<Day> = [],
   is_example: Bool = false,
+  kept_end: Day? = none,
 }
 
 pub Request is Json
+
+// The day until which it runs, if it's a repeat that gives no end.
+pub fn Request.end_within(self, term_end: Day) -> Day { min(@kept_end else term_end, term_end) }
 
 pub data Room { name: Text, opening: Span, term_end: Day }
 pub Room is Json

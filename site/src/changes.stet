@@ -2,7 +2,9 @@
 import ./book { Book, Removed, Request, department_key }
 import ./reading/chunks { chunks }
 import ./reading/parse { labels, parse }
+import ./rules/calendar { Day }
 import ./rules/stages { Conventions, Wanted }
+import ./term { held_back }
 
 // An answer is about the words that were there, so it goes if they change. A new title keeps it.
 pub fn reword(edit request: Request, text: Str) {
@@ -25,12 +27,12 @@ fn wanted_in(text: Str) -> Wanted? {
 }
 
 // What a removal took out of the book, for Undo.
-pub data Removal { removed: Removed, conventions: List<(Text, Conventions)> }
+pub data Removal { removed: Removed, conventions: List<(Text, Conventions)>, term_end: Day }
 
 // A convention that was only tried out on an example goes with it. Otherwise it would quietly
 // settle the real department's requests later on.
 pub fn remove_requests(edit from: Book, ids: [Int]) -> Removal {
-  var removal = Removal { removed: from.remove(ids), conventions: [] }
+  var removal = Removal { removed: from.remove(ids), conventions: [], term_end: from.room.term_end }
   for (_, request) in removal.removed.requests {
     key = department_of(request)
     if request.is_example or from.past_departments.has(key) { continue }
@@ -50,10 +52,18 @@ pub fn remove_requests(edit from: Book, ids: [Int]) -> Removal {
 }
 
 pub fn undo_removal(edit into: Book, removal: Removal) {
-  into.restore(removal.removed)
   for (key, conventions) in removal.conventions {
     if not into.conventions.has(key) { into.conventions[key] = conventions }
   }
+
+  // If the end of term has moved meanwhile, nobody was asked about these.
+  requests = removal.removed.requests.map(
+    ((position, request)) => (
+      position,
+      held_back(into, request, removal.term_end, into.room.term_end),
+    )
+  )
+  into.restore(Removed { ..removal.removed, requests })
 }
 
 fn department_of(request: Request) -> Text {

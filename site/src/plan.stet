@@ -2,6 +2,7 @@
 import ./book { Book, Request, department_key, name_key }
 import ./reading/chunks { Chunk, chunks }
 import ./reading/parse { labels, names_an_evening_class, parse }
+import ./rules/calendar { Day }
 import ./rules/clashes { Session, Timetable, share_a_minute }
 import ./rules/problems { Problem }
 import ./rules/stages { Context, Conventions, Stages, Wanted, run_stages }
@@ -62,11 +63,20 @@ pub fn Entry.canceled_sessions(self) -> List<Session> {
 
 spec fn department_of(request: Request) -> Text { labels(chunks(request.text)).first() else "" }
 
+// A kept end holds unless the term ends sooner.
+spec fn end_of(book: Book, request: Request) -> Day {
+  if request.kept_end is some(kept) and kept < book.room.term_end {
+    kept
+  } else {
+    book.room.term_end
+  }
+}
+
 // A request is read with the room's settings, its own answers and its own department's conventions.
-spec fn context_of(book: Book, request: Request) -> Context {
+pub spec fn context_of(book: Book, request: Request) -> Context {
   Context {
     opening: book.room.opening,
-    term_end: book.room.term_end,
+    term_end: end_of(book, request),
     pasted_on: request.pasted_on,
     conventions: book.conventions.get(department_key(department_of(request))) else Conventions {},
     answers: request.answers,
@@ -75,7 +85,7 @@ spec fn context_of(book: Book, request: Request) -> Context {
 }
 
 // The request is settled, and this is one of its sessions that hasn't been canceled.
-spec fn grants(book: Book, request: Request, session: Session) -> Bool {
+pub spec fn grants(book: Book, request: Request, session: Session) -> Bool {
   opaque
 
   session.request == request.id
@@ -94,9 +104,27 @@ fn conventions_of(book: Book, department: Str) -> Conventions {
   book.conventions.get(department_key(department)) else Conventions {}
 }
 
-fn outcome_of(line: [Chunk], context: Context) -> Outcome {
+// `line` is the request's text, in chunks.
+pub fn context_for(book: Book, request: Request, line: [Chunk]) -> Context {
+  claim if line == chunks(request.text) { result == context_of(book, request) }
+
+  Context {
+    opening: book.room.opening,
+    term_end: request.end_within(book.room.term_end),
+    pasted_on: request.pasted_on,
+    conventions: conventions_of(book, labels(line).first() else ""),
+    answers: request.answers,
+    is_evening_class: names_an_evening_class(line),
+  }
+}
+
+fn outcome_of(line: [Chunk], context: Context, kept_end: Day?) -> Outcome {
   wanted = parse(line) catch problem { return :unclear(problem) }
-  stages = run_stages(wanted, context) catch problem { return :unclear(problem) }
+  stages = run_stages(wanted, context) catch problem {
+    is_held = problem == :after_term and kept_end == context.term_end
+    return :unclear(if is_held { :after_kept_end } else { problem })
+  }
+
   :read(wanted, stages)
 }
 
@@ -109,17 +137,9 @@ fn review(request: Request, book: Book) -> Entry {
   line = chunks(request.text)
   var title = labels(line)
   department = if title.is_empty() { "" } else { title.remove(0) }
-  context = Context {
-    opening: book.room.opening,
-    term_end: book.room.term_end,
-    pasted_on: request.pasted_on,
-    conventions: conventions_of(book, department),
-    answers: request.answers,
-    is_evening_class: names_an_evening_class(line),
-  }
-
+  context = context_for(book, request, line)
   Entry {
-    outcome: outcome_of(line, context),
+    outcome: outcome_of(line, context, request.kept_end),
     request,
     chunks: line,
     department,
@@ -190,7 +210,7 @@ pub proof fn every_session_was_asked_for(book: Book, session: Session) {
   claim any request in book.requests {
     request.id == session.request
       and parse(chunks(request.text)) returns wanted
-      and wanted.can_mean(session.day, session.span, request.pasted_on, book.room.term_end)
+      and wanted.can_mean(session.day, session.span, request.pasted_on, end_of(book, request))
   }
 
   if book.requests.first_where(it => grants(book, it, session)) is some(request)

@@ -1,6 +1,6 @@
 import ./examples { example_book }
 import ./language/names
-import ./rules/calendar { Calendar, Day }
+import ./rules/calendar { Calendar }
 import ./rules/helpers { day_at, span }
 
 fn book_of(text: Str) -> Book {

@@ -12,6 +12,7 @@ import ./rules/calendar { Calendar, Day }
 import ./rules/hours { Counting, Span }
 import ./rules/repeats { DayRange }
 import ./rules/stages { Conventions }
+import ./term
 
 pub var today = current_day()
 
@@ -64,7 +65,16 @@ pub fn set_counting(department: Str, counting: Counting?) {
   )
 }
 
-pub fn set_room(changed: Room) { @store.change(it => it.room = changed) }
+pub fn gaining_from(term_end: Day) -> List<Int> { term.gaining_from(@store.value, term_end) }
+
+// Returns false if the attendant has to be asked again.
+pub fn set_room(changed: Room, running_on: [Int]) -> Bool {
+  @store.change(it => term.change_room(edit it, changed, running_on))
+}
+
+pub fn let_run_on(id: Int) {
+  @store.change(it => it.change_request(id, request => request.kept_end = none))
+}
 
 pub fn reword(id: Int, text: Str) {
   @store.change(it => it.change_request(id, request => changes.reword(edit request, text)))

@@ -27,6 +27,7 @@ pub fn summary(problem: Problem) -> Phrase {
     :senseless_hours => Phrase("The hours don't make sense", unclear_hours)
     :closed(_) => Phrase("It's outside opening hours", "ከሥራ ሰዓት ውጪ ነው")
     :after_term => Phrase("It starts after the term ends", unclear_repeat)
+    :after_kept_end => Phrase("It starts after its kept end", unclear_repeat)
     :no_days => Phrase("None of its weekdays falls between its dates", unclear_repeat)
     :too_long => Phrase("It repeats for over a year", unclear_repeat)
   }
@@ -49,6 +50,7 @@ pub fn advice(problem: Problem) -> Text {
     :senseless_hours => "They have to end after they start, on the same day, and suit the part of the day that's named."
     :closed(spans) => "It could only mean {spans.map(names.international_hours).join(" or ")}."
     :after_term => "Give it an end, as in “for 6 weeks”, or move the end of term."
+    :after_kept_end => "Give it an end, as in “for 6 weeks”, or let it run on."
     :no_days => "Check the weekdays and the last date."
     :too_long => "Give it an earlier end."
   }

@@ -31,6 +31,15 @@ pub fn parse(line: [Chunk]) -> Wanted {
   wanted
 }
 
+// A line's dates and repeat can be read even if it lacks its hours or its department. Fails with a
+// Problem.
+pub fn parse_days(line: [Chunk]) -> (WrittenDates, Repeat?) {
+  claim if parse(line) returns wanted { succeeds and result == (wanted.dates, wanted.repeat) }
+
+  said = gather(with_described_dates(line))
+  (said.written_dates(), said.repeat())
+}
+
 // All that a line says, before any of it is checked against the rest.
 data Said {
   dates: List<WrittenDate> = [],

@@ -16,5 +16,6 @@ pub type Problem =
   | senseless_hours
   | closed(List<Span>)
   | after_term
+  | after_kept_end
   | no_days
   | too_long

@@ -7,7 +7,7 @@ import ./dates { DateReading, WrittenDates, is_plausible }
 import ./decision { Decision, Reading, decide, doubted }
 import ./hours { Counting, DayPart, Span, WrittenHours, WrittenTime }
 import ./problems { Problem }
-import ./repeats { DayRange, Interval, Length, is_due, weekly }
+import ./repeats { DayRange, Interval, Length, is_due, meets_on, weekly }
 
 const longest_repeat_in_days = 366
 
@@ -25,7 +25,7 @@ pub data Answers { dates: DayRange? = none, hours: Span? = none }
 pub Answers is Json
 
 // Everything besides its schedule that bears on a request. It's an evening class if its title or
-// its department's name says so.
+// its department's name says so. `term_end` is the end that it has kept, if that's earlier.
 pub data Context {
   opening: Span,
   term_end: Day,
@@ -573,6 +573,10 @@ spec fn Repeat.falls_on(self, day: Day, start: Day) -> Bool {
   }
 }
 
+fn Repeat.weekdays_from(self, start: Day) -> List<Weekday> {
+  if @weekdays.is_empty() { [weekday(start)] } else { @weekdays }
+}
+
 // These are all the days of a repeat, in order, from its start to its end and no further.
 spec fn are_its_days(days: [Day], repeat: Repeat?, range: DayRange, term_end: Day) -> Bool {
   rule = repeat else return days == [range.first]
@@ -603,12 +607,7 @@ fn expand(repeat: Repeat?, range: DayRange, term_end: Day) -> List<Day> {
   }
 
   rule = repeat else return [range.first]
-  weekdays: List<Weekday> = if rule.weekdays.is_empty() {
-    [weekday(range.first)]
-  } else {
-    rule.weekdays
-  }
-
+  weekdays = rule.weekdays_from(range.first)
   length_in_days = match rule.length {
     none => range.last - range.first + 1
     some(:weeks(count)) => 7 * count
@@ -633,4 +632,57 @@ fn expand(repeat: Repeat?, range: DayRange, term_end: Day) -> List<Day> {
 
   if days.is_empty() { fail Problem.no_days }
   days
+}
+
+// Whether moving the end of term would give more days to a repeat that starts by the present end.
+// If its dates aren't settled, any reading that's offered counts.
+pub fn gains_days(written: WrittenDates, repeat: Repeat?, context: Context, new_end: Day) -> Bool {
+  rule = repeat else return false
+  if rule.length != :rest_of_term { return false }
+  decision = read_dates(written, repeat, context) catch _ { return false }
+  match decision {
+    :settled(reading, _) => rule.gains(reading.meaning.first, context.term_end, new_end)
+    :ask(options) => options.any(it => rule.gains(it.meaning.first, context.term_end, new_end))
+    :nothing_fits => false
+  }
+}
+
+fn Repeat.gains(self, start: Day, old_end: Day, new_end: Day) -> Bool {
+  spec had_days = start <= old_end and not new_end < start + 366 <= old_end
+  claim result
+    == (start <= old_end and any day: Day {
+      @falls_on(day, start) and day <= new_end and (day > old_end or not had_days)
+    })
+
+  if start > old_end { return false }
+
+  // One that's refused as too long has no days, so it gains all that an earlier end leaves it.
+  is_cut_to_fit = new_end < start + longest_repeat_in_days <= old_end
+  weekdays = @weekdays_from(start)
+  for day in (if is_cut_to_fit { start } else { old_end + 1 })..=new_end {
+    if meets_on(day, start, weekdays, @interval) { return true }
+  }
+
+  false
+}
+
+pub spec fn Wanted.starts_after(self, end: Day, context: Context) -> Bool {
+  opaque
+
+  read_dates(@dates, @repeat, context) returns :settled(dates, _) and dates.meaning.first > end
+}
+
+// `gains_days` misses no session that a move would add, unless the request starts after the old
+// end.
+pub proof fn no_gain_is_missed(
+  wanted: Wanted,
+  context: Context,
+  new_end: Day,
+  day: Day,
+  span: Span,
+) {
+  require wanted.books(day, span, Context { ..context, term_end: new_end })
+  require not gains_days(wanted.dates, wanted.repeat, context, new_end)
+  claim wanted.books(day, span, context)
+    or (new_end > context.term_end and wanted.starts_after(context.term_end, context))
 }

@@ -45,10 +45,12 @@ pub view RequestCard(entry: Entry) {
           {explain.advice(problem)}
         </p>
         <ChosenDate request={entry.request}/>
+        <KeptEnd request={entry.request}/>
       }
       :read(wanted, stages) => {
-        <StageResults id={id} wanted={wanted} stages={stages}/>
+        <StageResults entry={entry} wanted={wanted} stages={stages}/>
         <Questions entry={entry} wanted={wanted} stages={stages}/>
+        if wanted.repeat?.length == :rest_of_term { <KeptEnd request={entry.request}/> }
         <CanceledDays entry={entry}/>
       }
     }
@@ -78,6 +80,23 @@ view ChosenDate(request: Request) {
   <p class="chosen">
     <span>"You chose {names.ethiopian_day(day).english} ({names.full_date(day).english}). "</span>
     <ChangeDate id={request.id}/>
+  </p>
+}
+
+view KeptEnd(request: Request) {
+  day = request.kept_end else return
+
+  <p class="chosen">
+    <span>
+      "You kept its end at {names.ethiopian_day(day).english} ({names.full_date(day).english}). "
+    </span>
+    <button
+      class="link"
+      aria-label="Let #{request.id} run on"
+      on.click={state.let_run_on(request.id)}
+    >
+      "Let it run on"
+    </button>
   </p>
 }
 

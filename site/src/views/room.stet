@@ -3,7 +3,7 @@ import time
 import widgets/dialog
 import ../book { Room }
 import ../language/names
-import ../rules/calendar { gregorian }
+import ../rules/calendar { Day, gregorian }
 import ../rules/hours { Minute, Span }
 import ../state
 
@@ -34,16 +34,21 @@ view RoomDialog(on.close) {
   var opens: Minute = state.room.opening.from
   var closes: Minute = state.room.opening.to
   var term_end: time.Date? = gregorian(state.room.term_end)
+  var is_asking = false
 
   live changed = room_of(@name, @opens, @closes, @term_end)
 
-  fn save() {
-    state.set_room(@changed else return)
-    on.close()
+  fn submit() {
+    room = @changed else return
+    if state.gaining_from(room.term_end).is_empty() { save([]) } else { @is_asking = true }
+  }
+
+  fn save(running_on: [Int]) {
+    if state.set_room(@changed else return, running_on) { on.close() }
   }
 
   <dialog.Dialog aria-label="Settings of the room" on.close={on.close()}>
-    <form on.submit={save()}>
+    <form on.submit={submit()}>
       <h2>"Room settings"</h2>
       <label>"Name on the door" <input required maxlength="60" value={edit @name}/></label>
       <TimeField label="Opens" minute={edit @opens}/>
@@ -62,6 +67,37 @@ view RoomDialog(on.close) {
       </footer>
     </form>
   </dialog.Dialog>
+  if @is_asking and @changed is some(room) {
+    <TermQuestion new_end={room.term_end} on.answer={save(value)} on.close={@is_asking = false}/>
+  }
+}
+
+// The answer is the ids of the requests that may run on.
+view TermQuestion(new_end: Day, on.answer: List<Int>, on.close) {
+  live gaining = state.gaining_from(new_end)
+
+  count = @gaining.size.with_noun("repeat", "repeats")
+  (old_date, new_date) = (names.gregorian_date(state.room.term_end), names.gregorian_date(new_end))
+  is_later = new_end > state.room.term_end
+
+  <dialog.AlertDialog aria-label="Repeats with no end" on.close={on.close()}>
+    if is_later {
+      <h2>"This would lengthen {count} with no end"</h2>
+      <p>
+        "Run on to {new_date}, or keep the old end of {old_date}? The term's end moves either way."
+      </p>
+    } else {
+      <h2>"This would book {count} with no end"</h2>
+      <p>"A repeat can't run for over a year, to {old_date}, but can run on to {new_date}."</p>
+    }
+    <footer>
+      <button type="button" autofocus on.click={on.close()}>"Back"</button>
+      if is_later {
+        <button type="button" on.click={on.answer([])}>"Keep the old end"</button>
+      }
+      <button type="button" on.click={on.answer(@gaining)}>"Run on"</button>
+    </footer>
+  </dialog.AlertDialog>
 }
 
 fn room_of(name: Str, opens: Minute, closes: Minute, term_end: time.Date?) -> Room? {

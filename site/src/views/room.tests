@@ -1,6 +1,6 @@
-import test_tabs { BrowserTab, css }
+import test_tabs { BrowserTab, css, open_tab }
 import ../fonts { Fonts }
-import ./helpers { FakeFonts, friday_8_january, go_to, january_tab, move_term_end }
+import ./helpers { FakeFonts, friday_8_january, go_to, january_tab, move_term_end, paste }
 
 with test_tabs, Fonts = FakeFonts {}, Clock = friday_8_january()
 
@@ -80,4 +80,77 @@ test "however a class stood when the end of term moved, it gains nothing unless 
   expect tab.texts(css(".room .gregorian"))[1] == "28 Feb 2027"
   expect days_listed(tab)
     == ["Mon 11 Jan 2027", "Mon 18 Jan 2027", "Mon 25 Jan 2027", "Mon 1 Feb 2027"]
+}
+
+test "backing out of a later end changes nothing, not even the room's other settings" {
+  tab = january_tab(["Law: Mondays, 14-16", "Art: Tuesdays, 2-4"])
+  saved = tab.stored(:local, "book")
+  tab.click("Room settings")
+  tab.type("Name on the door", "Lab 2")
+  tab.type(css("input[type=date]"), "2027-02-28")
+  tab.click("Save")
+  expect tab.is_visible("This would lengthen 2 repeats with no end")
+  if each(true, false) { tab.click("Back") } else { tab.press("escape") }
+  tab.click("Cancel")
+  expect tab.stored(:local, "book") == saved
+}
+
+test "only the repeats that a move would lengthen are asked about" {
+  tab = january_tab([
+    "Law: Mondays, 14-16",
+    "Art: Wednesdays, 14-16",
+    "IT: every other Tuesday from 19 January, 14-16",
+    "Music: Mondays until 1 February, 8-10 am",
+    "History: Mondays for 8 weeks, 10-11 am",
+    "Physics: Tuesdays from 8 February, 8-10 am",
+  ])
+  move_term_end(tab, "2027-02-09")
+  expect tab.is_visible("This would lengthen 1 repeat with no end")
+  tab.click("Keep the old end")
+  expect tab.count(css(".chosen")) == 1 and tab.is_visible("Let #1 run on")
+  expect repeats(tab).last() == "1 session, until the term ends"
+}
+
+test "a kept end gives way to an earlier end of term, and is never passed afterward" {
+  tab = january_tab(["Law: Mondays, 14-16"])
+  move_term_end(tab, "2027-02-28")
+  tab.click("Keep the old end")
+  move_term_end(tab, "2027-01-24")
+  expect repeats(tab) == ["to Mon 18 Jan 2027", "2 sessions, until the term ends"]
+  move_term_end(tab, "2027-03-31")
+  tab.click("Run on")
+  expect repeats(tab) == ["to Mon 1 Feb 2027", "4 sessions, until its kept end"]
+}
+
+test "a request that turns out to start after its kept end says so, and can run on" {
+  tab = january_tab(["Law: Mondays from 3/5, 14-16"])
+  move_term_end(tab, "2027-05-10")
+  tab.click("Keep the old end")
+  tab.click("Read #1 as Gregorian, 3 May 2027")
+  expect tab.texts(css(".problem strong")) == ["It starts after its kept end."]
+  tab.click("Let #1 run on")
+  expect repeats(tab) == ["to Mon 10 May 2027", "2 sessions, until the term ends"]
+}
+
+test "an earlier end asks before it books a repeat that ran for over a year" {
+  tab = january_tab(["Law: Mondays, 14-16"])
+  move_term_end(tab, "2028-02-28")
+  tab.click("Run on")
+  expect tab.texts(css(".problem strong")) == ["It repeats for over a year."]
+  move_term_end(tab, "2027-02-28")
+  expect tab.is_visible("This would book 1 repeat with no end") and repeats(tab) == []
+  expect not tab.is_visible("Keep the old end")
+  tab.click("Run on")
+  expect repeats(tab) == ["to Mon 22 Feb 2027", "7 sessions, until the term ends"]
+}
+
+test "a class that another tab pastes while the question is open is counted" {
+  tab = january_tab(["Law: Mondays, 14-16"])
+  other = open_tab("/")
+  move_term_end(tab, "2027-02-28")
+  paste(other, "Art: Tuesdays, 14-16")
+  expect tab.is_visible("This would lengthen 2 repeats with no end")
+  tab.click("Keep the old end")
+  expect other.texts(css(".repeat-stage .how"))
+    == ["4 sessions, until its kept end", "4 sessions, until its kept end"]
 }

@@ -1,15 +1,19 @@
 // What the three stages made of a request, side by side.
 import ../language/names
+import ../plan { Entry }
 import ../rules/calendar { Day }
 import ../rules/decision { Reason }
 import ../rules/stages { HoursDecision, Repeat, Stages, Wanted }
 import ../state
 
-pub view StageResults(id: Int, wanted: Wanted, stages: Stages) {
+pub view StageResults(entry: Entry, wanted: Wanted, stages: Stages) {
+  id = entry.request.id
+  is_held = entry.request.kept_end == entry.context.term_end
+
   <dl class="stages">
     <DateResult id={id} stages={stages} is_written={wanted.dates.first is not none}/>
     <HoursResult id={id} decided={stages.hours}/>
-    <RepeatResult repeat={wanted.repeat} days={stages.days}/>
+    <RepeatResult repeat={wanted.repeat} days={stages.days} is_held={is_held}/>
   </dl>
 }
 
@@ -74,7 +78,7 @@ view HoursResult(id: Int, decided: HoursDecision) {
   </div>
 }
 
-view RepeatResult(repeat: Repeat?, days: [Day]) {
+view RepeatResult(repeat: Repeat?, days: [Day], is_held: Bool) {
   <div class="repeat-stage">
     <dt>"Repeat"</dt>
     match (repeat, days.last()) {
@@ -84,7 +88,9 @@ view RepeatResult(repeat: Repeat?, days: [Day]) {
         <dd class="gregorian">"to {names.full_date(last).english}"</dd>
         <dd class="how">
           {days.size.with_noun("session", "sessions")}
-          if rule.length == :rest_of_term { ", until the term ends" }
+          if rule.length == :rest_of_term {
+            if is_held { ", until its kept end" } else { ", until the term ends" }
+          }
         </dd>
       }
       else => <dd class="waiting">"Waiting for the date"</dd>
