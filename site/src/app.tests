@@ -1,5 +1,5 @@
-import test_tabs { css, open_tab, wait }
-import ./views/helpers { FakeFonts, go_to, tab_with }
+import test_tabs { BrowserTab, css, open_tab, wait }
+import ./views/helpers { FakeFonts, go_to, paste, tab_with }
 
 test "every screen fits a phone, with the browser's real fonts" with test_tabs {
   set_time_limit(120s)
@@ -23,4 +23,35 @@ test "today moves on overnight, and requests stay where they were"
 test "random use causes no panic" with test_tabs, Fonts = FakeFonts {} {
   set_time_limit(120s)
   open_tab("/").run_random_steps(200)
+}
+
+const unread_notice = "Your saved book couldn't be read."
+
+// Returns the damaged text.
+fn cut_the_book_in_half(tab: BrowserTab) -> Text {
+  saved = tab.stored(:local, "book") else panic("the book was saved")
+  damaged = Text(saved.first_bytes(saved.size / 2))
+  tab.store(:local, "book", damaged, is_heard: false)
+  tab.reload()
+  damaged
+}
+
+test "a book that can't be read is reported until that's dismissed, and can be downloaded"
+    with test_tabs, Fonts = FakeFonts {} {
+  expect not open_tab("/", browser: "first visit").is_visible(unread_notice)
+  tab = tab_with(["ሕግ፦ ዘወትር ሰኞ፣ 14-16", "Law: 3 March, 14-16", "Art: 4 March, 14-16"])
+  damaged = cut_the_book_in_half(tab)
+  expect tab.is_visible(unread_notice)
+  tab.click("Download the unread text")
+
+  paste(tab, "Law: 5 March, 14-16")
+  expect tab.is_visible(unread_notice)
+  tab.reload()
+  tab.click("Download the unread text")
+  expect tab.downloads().map(it => it.text()) == [damaged, damaged]
+
+  tab.click("Dismiss this message")
+  expect not tab.is_visible(unread_notice)
+  tab.reload()
+  expect not tab.is_visible(unread_notice) and tab.is_visible("All (8)")
 }

@@ -172,3 +172,18 @@ test "the examples in an older book raise no question about a year"
   tab.reload()
   expect tab.texts(css(".segmented button")) == ["All (7)", "To choose (1)", "Unclear (1)"]
 }
+
+test "Remove all asks first, and can still be undone" {
+  tab = tab_with(["Law: 3 March, 14-16", "Law: 4 March, 14-16", "Art: 5 March, 2-4"])
+  tab.click("Remove all")
+  expect tab.count(css(".request")) == 3 and tab.is_visible("Remove 3 requests?")
+  tab.click("Cancel")
+  tab.reload()
+  expect tab.count(css(".request")) == 3
+
+  tab.click("Remove all")
+  tab.click("Remove")
+  expect tab.count(css(".request")) == 0
+  tab.click("Undo")
+  expect tab.count(css(".request")) == 3
+}
