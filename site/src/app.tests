@@ -55,3 +55,43 @@ test "a book that can't be read is reported until that's dismissed, and can be d
   tab.reload()
   expect not tab.is_visible(unread_notice) and tab.is_visible("All (8)")
 }
+
+type Damage = cut_short | emptied | out_of_range
+type Step = damage(Damage) | paste | reload | dismiss
+type Steps = List<Step> where it.size <= 6
+
+test "each loss of the book is reported in every tab, from when it happens until it's dismissed" (
+  first: Damage,
+  later: Steps,
+) with test_tabs, Fonts = FakeFonts {} {
+  set_time_limit(120s)
+  tab = tab_with(["Law: 3 March, 14-16"])
+  other = open_tab("/")
+  saved = tab.stored(:local, "book") else panic("the paste was saved")
+  var unread: Text? = none
+  for step in [Step.damage(first)] + later {
+    match step {
+      :damage(damage) => {
+        unread = match damage {
+          :cut_short => Text(saved.first_bytes(saved.size - 1))
+          :emptied => Text("")
+          :out_of_range => saved.replace(`"from":480`, `"from":4800`)
+        }
+
+        tab.store(:local, "book", unread)
+      }
+      :paste => paste(tab, "Law: 4 March, 14-16")
+      :reload => tab.reload()
+      :dismiss => if unread.take() is not none { tab.click("Dismiss this message") }
+    }
+
+    for each_tab in [tab, other] {
+      expect each_tab.is_visible(unread_notice) == (unread is not none)
+    }
+
+    if unread is some(text) {
+      other.click("Download the unread text")
+      expect other.downloads().last()?.text() == text
+    }
+  }
+}
