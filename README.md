@@ -30,7 +30,6 @@ It's written in Stet, whose pages are experimental. It has only been tried in Ch
 - **Should a request wait if a word beside its schedule isn't known?** It doesn't, and the word becomes the title. So "postponed", "GMT", "second semester" and "break from Tir 10" are booked as if those words weren't there. Waiting would also hold up most titles that have no comma after them.
 - **May a first and a last date be in different calendars, if only one says so?** They're taken to be in the same one. So "from 11/1 until Megabit 20" starts in September, with no question.
 - **Is "Tue-Thu" two days or three?** The page books three.
-- **Should the page guard the book more closely?** "Remove all" can only be undone while its toast shows. An example that's been reworded still goes with the examples. A saved book that can't be read gives way to the examples with no message, and its text is kept in the browser as "book.unread".
 
 ## The rules that are proved
 
@@ -109,6 +108,8 @@ The page knows a fixed set of words. A leftover number, or a word such as "excep
 - A repeat's weekdays are listed together, and share one interval. So "Mondays, starting Saturday" and "Mondays and every other Friday" are unclear.
 - A clash cancels nothing by itself. A session may start as another ends.
 - A line that's already in the list isn't pasted again. Editing a request's date or hours drops the answer about them.
+- "Remove all" asks first, with the count, and can be undone while its toast shows.
+- A saved book that can't be read gives way to the examples. Every screen says so, and offers the unread text as a download, until the attendant dismisses that. If it's lost again before that, each text is a file of its own. The browser keeps what was last dismissed as "book.aside".
 - A convention that was only tried on an example goes when the example does. One that has had a real request stays.
 - There's one room, with the same opening hours every day.
 

@@ -1,3 +1,4 @@
+import widgets/dialog
 import widgets/tabs
 import widgets/toasts
 import ./fonts { BrowserFonts, Fonts }
@@ -9,6 +10,7 @@ import ./views/hour_converter { HourConverter }
 import ./views/requests { Requests }
 import ./views/script { Amharic, ScriptPicker }
 import ./views/sessions { Sessions }
+import ./views/unread_book { UnreadBook }
 
 with Fonts = BrowserFonts {}
 
@@ -24,6 +26,7 @@ var screen = Screen.requests
 view Page() {
   <div class="app">
     <Masthead/>
+    <UnreadBook/>
     <div class="screens no-print">
       <tabs.Tabs
         id="screens"
@@ -46,6 +49,7 @@ view Page() {
       </tabs.Panel>
     </main>
     <toasts.ToastList/>
+    <dialog.ConfirmDialog/>
   </div>
 }
 

@@ -90,8 +90,39 @@ test "each loss of the book is reported in every tab, from when it happens until
     }
 
     if unread is some(text) {
+      earlier = other.downloads().size
       other.click("Download the unread text")
-      expect other.downloads().last()?.text() == text
+      wait(2s)  // Only ten downloads can begin in 1.2 seconds.
+      expect other.downloads()[earlier..].any(it => it.text() == text)
     }
   }
+}
+
+test "a full disk doesn't cost the unread text, and dismissing it doesn't erase it"
+    with test_tabs, Fonts = FakeFonts {} {
+  tab = tab_with(["Law: 3 March, 14-16"])
+  damaged = cut_the_book_in_half(tab)
+  tab.set_storage_full(true)
+  paste(tab, "Law: 5 March, 14-16")
+  tab.click("Download the unread text")
+  expect tab.downloads().map(it => it.text()) == [damaged]
+  tab.click("Dismiss this message")
+  expect tab.is_visible("The browser has no room to set the unread text aside.")
+
+  tab.set_storage_full(false)
+  tab.reload()
+  tab.click("Dismiss this message")
+  expect tab.stored(:local, "book.aside") == damaged
+}
+
+test "a second loss doesn't cost the text of the first" with test_tabs, Fonts = FakeFonts {} {
+  tab = tab_with(["Law: 3 March, 14-16"])
+  first = cut_the_book_in_half(tab)
+  paste(tab, "Law: 4 March, 14-16")
+  second = cut_the_book_in_half(tab)
+  if each(false, true) { paste(tab, "Law: 5 March, 14-16") }
+  tab.click("Download the unread text")
+  expect tab.downloads().map(it => it.text()) == [first, second]
+  tab.click("Dismiss this message")
+  expect tab.stored_keys(:local) == ["book", "book.aside"]
 }

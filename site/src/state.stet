@@ -1,4 +1,5 @@
 // The book as the browser keeps it, and each change that the attendant can make to it.
+import json
 import locale
 import storage
 import widgets/toasts
@@ -18,6 +19,11 @@ pub var today = current_day()
 
 live store = storage.slot("book", example_book(@today), from_text: read_book)
 
+// If the slot can't read its text, it copies that to this key as it next saves.
+live unread = storage.slot("book.unread", "", from_text: as_written)
+
+pub live has_unread_book = @store.is_unreadable or @unread.found is not none
+
 pub live room = @store.value.room
 pub live requests = @store.value.requests
 pub live current = Plan(@store.value)
@@ -36,6 +42,30 @@ task follow_the_date {
 
 fn current_day() -> Day {
   (locale.local_date(Clock.now()) else panic("the clock is past the year 9999")).day_number()
+}
+
+fn as_written(text: Str) -> Text? { Text(text) }
+
+// A second loss is copied to "book.unread.2", and so on.
+fn unread_keys() -> List<Text> {
+  Storage.keys(:local).filter(it => it.starts_with("book.unread"))
+}
+
+pub fn unread_texts() -> List<Text> {
+  var keys = unread_keys()
+  if @store.is_unreadable { keys.push("book") }
+  Set.of(keys.filter_map(key => Storage.get(:local, key))).keys()
+}
+
+// The texts move to another key, so that they aren't erased and a later loss is reported afresh.
+pub fn dismiss_unread_book() {
+  // The slot wouldn't save a value that hasn't changed, so this writes over its text directly.
+  is_dismissed = Storage.set(:local, "book.aside", unread_texts().join("\n"))
+    and (not @store.is_unreadable or Storage.set(:local, "book", json.encode(@store.value)))
+    and unread_keys().reversed().all(key => Storage.set(:local, key, none))
+  if not is_dismissed {
+    toasts.show("The browser has no room to set the unread text aside.")
+  }
 }
 
 pub fn paste(text: Str) -> Pasted {

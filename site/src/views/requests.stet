@@ -1,4 +1,5 @@
 // The screen where requests are pasted and put right.
+import widgets/dialog
 import ../plan { Status }
 import ../state
 import ./departments { Departments }
@@ -28,6 +29,15 @@ pub view Requests() {
   </div>
 }
 
+// Only the requests that were counted go, and not one that another tab pastes meanwhile.
+action remove_all() {
+  skip if running
+
+  ids = state.requests.map(it => it.id)
+  question = "Remove {ids.size.with_noun("request", "requests")}?"
+  if await dialog.confirm(question, accept: "Remove", is_destructive: true) { state.remove(ids) }
+}
+
 view ListTools() {
   live example_ids = state.requests.filter(it => it.is_example).map(it => it.id)
 
@@ -47,9 +57,7 @@ view ListTools() {
     } else if state.requests.is_empty() {
       <button class="ghost end" on.click={show_examples()}>"Show examples"</button>
     } else if @only is none {
-      <button class="ghost end" on.click={state.remove(state.requests.map(it => it.id))}>
-        "Remove all"
-      </button>
+      <button class="ghost end" on.click={remove_all()}>"Remove all"</button>
     }
   </div>
 }

@@ -45,6 +45,7 @@ test "the examples show each kind of request, and go without taking any other" {
   tab.reload()
   expect tab.texts(css(".line")) == ["Law: 3 March, 14-16"]
   tab.click("Remove all")
+  tab.click("Remove")
   tab.click("Show examples")
   expect tab.count(css(".request")) == 7
 }
@@ -94,6 +95,7 @@ test "Undo brings back two requests that have come to have the same words" {
   tab.click("Save #2")
   tab.click("Read #2 as 14:00–16:00")
   tab.click("Remove all")
+  tab.click("Remove")
   tab.click("Undo")
   expect tab.texts(css(".hours-stage .gregorian")) == ["08:00–10:00", "14:00–16:00"]
 }
@@ -110,6 +112,7 @@ test "a convention that was tried on an example goes with it, but a real one is 
 
   tab.type("Hours of Physics", "Local")
   tab.click("Remove all")
+  tab.click("Remove")
   paste(tab, "Physics: 4 March, 2-4")
   expect tab.is_visible("Booked")
 }
@@ -118,6 +121,7 @@ test "a look at the examples doesn't cost a department its real convention" {
   tab = tab_with(["Physics: 3 March, 2-4"])
   tab.type("Hours of Physics", "Local")
   tab.click("Remove all")
+  tab.click("Remove")
   tab.click("Show examples")
   tab.reload()
   tab.click("Remove the examples")
