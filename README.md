@@ -24,12 +24,6 @@ It's written in Stet, whose pages are experimental. It has only been tried in Ch
 ## Open questions
 
 - **Is the Amharic right?** No native speaker has checked it. It was written on a machine with no Ge'ez font, so its layout has only been seen in Latin letters, which the page falls back on there. That spelling is approximate.
-- **Do "am" and "pm" mean the international count?** The page assumes that they needn't, since "2 am" can mean 08:00. If only the local reading is within opening hours and there's no convention, the attendant confirms it.
-- **Is "daytime" (ከቀኑ) earlier than "afternoon", and when does "night" start?** The page treats a request that says both "daytime" and "afternoon" as an afternoon one. It gives night no start, so that word alone never calls for confirming.
-- **Does the day always come before the month?** The page assumes so, unless the year comes first.
-- **Should a request wait if a word beside its schedule isn't known?** It doesn't, and the word becomes the title. So "postponed", "GMT", "second semester" and "break from Tir 10" are booked as if those words weren't there. Waiting would also hold up most titles that have no comma after them.
-- **May a first and a last date be in different calendars, if only one says so?** They're taken to be in the same one. So "from 11/1 until Megabit 20" starts in September, with no question.
-- **Is "Tue-Thu" two days or three?** The page books three.
 
 ## The rules that are proved
 
@@ -81,19 +75,23 @@ The proofs start from the dates, hours, repeat and department that were read fro
 
 ## What's only tested
 
-Reading the words of a request, the reason that it's unclear, writing dates and hours out, saving, what each button changes, and all that the page shows. That includes picking the week's rows and clashes for the door, and writing the CSV. A generated test checks that a date and time as the page writes them, in either language, read back as the same session. Another checks that a department's convention reaches every spelling of its name, and no other department. Others check that a repeat has just the weekdays that it asks for, that Undo gives back the book that there was, and that a real convention outlasts the examples.
+Reading the words of a request, the reason that it's unclear, writing dates and hours out, saving, what each button changes, and all that the page shows. That includes picking the week's rows and clashes for the door, and writing the CSV. A generated test checks that a date and time as the page writes them, in either language, read back as the same session. Another checks that a department's convention reaches every spelling of its name, and no other department. Others check that a repeat has just the weekdays that it asks for, that Undo gives back the book that there was, that a book which can't be read is reported until that's dismissed, and that a real convention outlasts the examples.
 
 A saved book's days and hours are checked for range as it's loaded. That hours end after they start, and that a day is in the years 0 to 9999, are checked at run time wherever the compiler can't prove them.
 
 The page knows a fixed set of words. A leftover number, or a word such as "except", makes a request unclear, but words that it doesn't know become the title. So glance at each card: only what's highlighted affects the schedule.
 
-## Other rules
+## Other rules and limits
 
 - A department's name ends at a colon, a comma, a semicolon, a bar, a tab or a dash after a space, or where the schedule begins. A full stop (. or ።) doesn't end it, so "Law. Moot" is one name. A name such as "Ext. Evening" needs a colon after it, or its last word is read as the schedule.
 - Case, spacing and full stops don't make a different department, so "I.T.", "I T" and "it" are one. If an older book has conventions for two such spellings that disagree, that convention counts as not set.
-- Where only the opening hours would pick a reading that starts before its afternoon or evening, or a local one for "am" or "pm", the attendant confirms it, and the question names the likelier hours that the room is closed for. Hours that a convention settles, or that have one meaning, need no confirming.
+- "Am" and "pm" needn't mean the international count, since "2 am" can mean 08:00.
+- A request that says both "daytime" (ከቀኑ) and "afternoon" is an afternoon one. "Night" has no start, so among the hours, that word alone never calls for confirming.
+- Where only the opening hours would pick a reading that starts before its afternoon or evening, or a local one for "am" or "pm", the attendant confirms it, and the question names the likelier hours that the room is closed for. Hours that have one meaning need no confirming, and nor do those that a convention settles, apart from the rule on "pm" above.
 - A request is an evening class if its title or its department's name has the whole word "evening", "night", ማታ, የማታ, ምሽት or የምሽት. No other word in a name bears on the hours, so "Afternoon class" and "Movie nights" don't.
-- A year is recent if it's within two of the one in which the request was pasted. Of a first and a last date, one that names its calendar speaks for the other.
+- In figures, the day comes before the month, unless the year comes first.
+- A year is recent if it's within two of the one in which the request was pasted.
+- A first and a last date are in one calendar, and one that names it speaks for the other. So "from 11/1 until Megabit 20" starts in September.
 - A year that's written anywhere in a request, even in a date that's given twice, counts for all its dates. A last date is one that's written, so "15 October, weekly for 3 weeks", pasted in January, is booked from last October with no question.
 - A repeat with no start begins when it's pasted, and one with no end runs to the end of term. A number of times lasts until its last session, but a number of weeks lasts all of them, so "53 times" can fit in 366 days and "53 weeks" can't. Holidays aren't skipped, and a canceled day isn't made up.
 - When a later end of term would lengthen repeats that gave no end and start by the old one, the page says how many, and the attendant lets them all run on or keeps the old end. Backing out saves none of the room's settings. A card shows its kept end, which outlasts an edit, and can let it run on after all.
@@ -101,15 +99,17 @@ The page knows a fixed set of words. A leftover number, or a word such as "excep
 - A repeat that would run for over a year is unclear, so an earlier end of term can book it. The page asks about that too.
 - A number that could count something else makes a request unclear, as in "2 times weekly", "Year 2 classes" or "Tir 10, 2018 batch". Write "weekly, 6 times" for six in all, and put such a title in quotation marks.
 - "Once a week" means "weekly". "For the whole semester", "all semester" and "throughout the semester", or the same with "term", mean until the end of term, and are unclear unless the request also says how it repeats. A title that contains one, such as "All term papers", needs quotation marks. "This semester", "for the entire term" and the like mean the same, but only when they aren't part of a title.
+- A word that the page doesn't know becomes the title. So a request with "postponed", "GMT", "second semester" or "break from Tir 10" is booked as if the words that it doesn't know weren't there.
 - Words that say nothing but when, in a way that the page can't follow, make a request unclear. Examples are "for a week", "weekdays", "in the late evening", "four thirty", and numbers in Amharic words.
 - A weekday has to match its date, and a date that's given in both calendars has to agree with itself. That goes for a last date too, as in "until Tir 21 (29 January)". In "from Tir 1 (Saturday)" or "until Tir 21 (Friday)", the lone weekday in brackets describes the date, and isn't a day to repeat on. So does one without brackets, if the repeat has days of its own, as in "Mondays until Tir 21, Friday".
 - A dash between two dates means "until", unless they're in different calendars. "Tir 3 - 11 January" is one date given twice, so write "Tir 3 until 26 March" in full.
-- "Mon-Wed" and "Mondays to Wednesdays" take in Tuesday, but "Mon-Wed-Fri" is a list of three days.
+- "Tue-Thu" and "Tuesdays to Thursdays" are three days, and take in Wednesday, but "Mon-Wed-Fri" is a list.
 - A repeat's weekdays are listed together, and share one interval. So "Mondays, starting Saturday" and "Mondays and every other Friday" are unclear.
 - A clash cancels nothing by itself. A session may start as another ends.
 - A line that's already in the list isn't pasted again. Editing a request's date or hours drops the answer about them.
 - "Remove all" asks first, with the count, and can be undone while its toast shows.
 - A saved book that can't be read gives way to the examples. Every screen says so, and offers the unread text as a download, until the attendant dismisses that. If it's lost again before that, each text is a file of its own. The browser keeps what was last dismissed as "book.aside".
+- An example that's been reworded is still an example, and goes with the others.
 - A convention that was only tried on an example goes when the example does. One that has had a real request stays.
 - There's one room, with the same opening hours every day.
 
