@@ -160,8 +160,6 @@ proof fn an_unasked_request_gains_nothing(
   prove context_of(after, held) == Context { ..context, term_end: end }
   if end != context.term_end {
     prove not gains_days(wanted.dates, wanted.repeat, context_of(before, request), end)
-    prove not gains_days(wanted.dates, wanted.repeat, context, end)
-    prove wanted.books(session.day, session.span, Context { ..context, term_end: end })
     stages.no_gain_is_missed(wanted, context, end, session.day, session.span)
     prove end < context.term_end or context.term_end == old_end
   }

@@ -42,7 +42,6 @@ pub fn meets_on(day: Day, start: Day, weekdays: [Weekday], interval: Interval) -
     first += 1
   }
 
-  prove is_first_wanted(first, start, weekdays)
   (week_of(day) - week_of(first)) % interval == 0
 }
 
