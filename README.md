@@ -92,7 +92,7 @@ The page knows a fixed set of words. A leftover number, or a word such as "excep
 - In figures, the day comes before the month, unless the year comes first.
 - A year is recent if it's within two of the one in which the request was pasted.
 - A first and a last date are in one calendar, and one that names it speaks for the other. So "from 11/1 until Megabit 20" starts in September.
-- A year that's written anywhere in a request, even in a date that's given twice, counts for all its dates. A last date is one that's written, so "15 October, weekly for 3 weeks", pasted in January, is booked from last October with no question.
+- A request gives a year if any of its dates has one, even a date that only restates another. Only a last date that's written is confirmed for having passed, so "15 October, weekly for 3 weeks", pasted in January, is booked from last October with no question.
 - A repeat with no start begins when it's pasted, and one with no end runs to the end of term. A number of times lasts until its last session, but a number of weeks lasts all of them, so "53 times" can fit in 366 days and "53 weeks" can't. Holidays aren't skipped, and a canceled day isn't made up.
 - When a later end of term would lengthen repeats that gave no end and start by the old one, the page says how many, and the attendant lets them all run on or keeps the old end. Backing out saves none of the room's settings. A card shows its kept end, which outlasts an edit, and can let it run on after all.
 - That question counts a repeat that lasts "all semester", one with a reading still on offer that would be lengthened, and one that lacks its hours. It can't count a line whose dates or repeat can't be read, or that has a leftover word, so once that's corrected it runs to the end of term as it then is. A request that Undo brings back after a move keeps the old end.

@@ -24,7 +24,7 @@ fn date_question(entry: Entry, wanted: Wanted, options: [DateReading]) -> Text {
     [only] if not is_plausible(only.meaning.first, pasted_on) =>
       "This date is a long way from now. Is its year right?"
     [only] if doubts_year and not is_in_the_other_calendar(only, wanted.dates, entry.context) =>
-      "No year is given. Is the one below meant?"
+      "No year is given. Is this guess right?"
     [_] =>
       "This date doesn't work in the calendar that {entry.department} uses. Is the other one meant?"
     else => "This date could be in either calendar. Which is meant?"

@@ -208,7 +208,7 @@ test "an evening class that can't mean the evening is confirmed without naming o
   expect tab.texts(css(".option .gregorian")) == ["08:00–10:00"]
 }
 
-const year_question = "No year is given. Is the one below meant? If another year is meant, edit the request and write it in."
+const year_question = "No year is given. Is this guess right? If another year is meant, edit the request and write it in."
 
 test "a date with no year waits if it has passed, or is over 180 days off"
     with Clock = friday_8_january() {
