@@ -11,7 +11,7 @@ It's written in Stet, whose pages are experimental. It has only been tried in Ch
 
 ## Using it
 
-1. **Requests.** Remove the examples, set the opening hours and the end of term, and paste one request on each line. A card shows what was read as the date, the hours and the repeat. Answer its question, or set the department's conventions to answer for all of its requests.
+1. **Requests.** Remove the examples, set the opening hours and the end of term, and paste one request on each line. A card shows what was read as the date, the hours and the repeat. Answer its question, or set the department's conventions to say which calendar and count its requests use.
 
        Physics: Optics lab, Tir 3, 2:00-4:00, weekly for 6 weeks
        Law: Moot court, every Mon and Wed from 11 January until 26 March, 2-4 pm

@@ -133,6 +133,7 @@ pub fn change_room(edit book: Book, room: Room, running_on: [Int]) -> Bool {
   true
 }
 
+// `held` is what becomes of `request` when the end of term moves from `before` to `after`.
 proof fn an_unasked_request_gains_nothing(
   before: Book,
   after: Book,
