@@ -17,13 +17,15 @@ It's written in Stet, whose pages are experimental. It has only been tried in Ch
        Law: Moot court, every Mon and Wed from 11 January until 26 March, 2-4 pm
        ኬሚስትሪ፦ ጥር 5 ቀን 2019 ዓ.ም. ከጠዋቱ 2:00 እስከ 4:00
 
-2. **Sessions** has the clashes, where either side can be canceled for that day, and the whole list, to search or download.
+2. **Sessions** has a card for each pair of requests that clash, where either side can be canceled or moved to a free slot. Under those is the whole list, to search, download, cancel from or move from.
 3. **Door schedule** prints a week in both systems, with that week's clashes and every request that isn't settled.
 4. **Convert** looks up a single date or time.
 
 ## Open questions
 
 - **Is the Amharic right?** No native speaker has checked it. It was written on a machine with no Ge'ez font, so its layout has only been seen in Latin letters, which the page falls back on there. That spelling is approximate.
+- **Should a move that doesn't apply still hold its day?** For now it holds it against the request's other sessions with the same hours, since two of them would be on one day if it applied again. Putting it back frees the day. It holds nothing against other settled requests.
+- **What does a waiting request hold, if it has canceled days or moves?** For now, no slot is offered on any day of its readings, even a canceled or moved one, or where a move would put it once it's answered. That can hide a slot until it's answered.
 
 ## The rules that are proved
 
@@ -81,6 +83,19 @@ A saved book's days and hours are checked for range as it's loaded. That hours e
 
 The page knows a fixed set of words. A leftover number, or a word such as "except", makes a request unclear, but words that it doesn't know become the title. So glance at each card: only what's highlighted affects the schedule.
 
+## Clashes and moves
+
+- A card has the clashes of two requests from today on, and the tab counts the cards. They're in the order of their first clashes. One click cancels either side on all of a card's days, and Undo brings back only what that click canceled. Earlier clashes stay marked in the list, on the door and on the request's card.
+- Any session can be canceled. One that's today or later can be moved, alone or with every later one that its request asks for on the same weekday and that isn't canceled. That goes by the weekday that was asked for, wherever they are now. They all go to one weekday and time, and each stays in its own Monday-to-Sunday week.
+- For each session being moved, a free slot keeps its length, starts on the hour or half hour, is within opening hours, and is today or later. It may pass the end of the repeat or the term. It shares no minute with another request's session, or with a reading that a waiting request offers. It isn't on another day that its own request asks for, even a canceled one, or has been moved to.
+- A slot that would change nothing is left out. The suggestion is the fewest days from where the first session now is, then the closest start, then the earlier. If the slot has been taken or the sessions have changed by the time that it's chosen, nothing moves, and the page says so.
+- A move belongs to the day and hours that were asked for. It applies while the request is settled and asks for those, doesn't also ask for the new day, and the new hours are within opening hours. Otherwise it's kept, the request is booked without it, and the card says why. Sessions that a repeat gains later aren't moved.
+- A move that applies again can land in a clash, as can one that's put back or undone. It's then listed like any other.
+- Moving a session again replaces its move, so "moved from" is always what was asked for. Moving it to where it was asked for drops its move.
+- A cancellation belongs to the day that was asked for, so a session stays canceled whether or not its move applies.
+- Undo of a move, or of putting one back, does nothing if one of its sessions has been moved since, or if another of the request's sessions has been moved to its day. The page says so.
+- The list, the CSV and the door say where a session was moved from. If its day changed, the door's old day says where it went. The CSV has that in two last columns, one for each system.
+
 ## Other rules and limits
 
 - A department's name ends at a colon, a comma, a semicolon, a bar, a tab or a dash after a space, or where the schedule begins. A full stop (. or ።) doesn't end it, so "Law. Moot" is one name. A name such as "Ext. Evening" needs a colon after it, or its last word is read as the schedule.
@@ -92,9 +107,9 @@ The page knows a fixed set of words. A leftover number, or a word such as "excep
 - In figures, the day comes before the month, unless the year comes first.
 - A year is recent if it's within two of the one in which the request was pasted.
 - A first and a last date are in one calendar, and one that names it speaks for the other. So "from 11/1 until Megabit 20" starts in September.
-- A request gives a year if any of its dates has one, even a date that only restates another. Only a last date that's written is confirmed for having passed, so "15 October, weekly for 3 weeks", pasted in January, is booked from last October with no question.
+- A request gives a year if any of its dates has one, even a date that only restates another. With no year, a repeat of so many weeks or times is confirmed if its last session is before the day of pasting, even if its last week isn't over.
 - A repeat with no start begins when it's pasted, and one with no end runs to the end of term. A number of times lasts until its last session, but a number of weeks lasts all of them, so "53 times" can fit in 366 days and "53 weeks" can't. Holidays aren't skipped, and a canceled day isn't made up.
-- When a later end of term would lengthen repeats that gave no end and start by the old one, the page says how many, and the attendant lets them all run on or keeps the old end. Backing out saves none of the room's settings. A card shows its kept end, which outlasts an edit, and can let it run on after all.
+- When a later end of term would lengthen repeats that gave no end and start by the old one, the page says how many, gives both ends in both calendars, and the attendant lets them all run on or keeps the old end. Backing out saves none of the room's settings. A card shows its kept end, which outlasts an edit, and can let it run on after all.
 - That question counts a repeat that lasts "all semester", one with a reading still on offer that would be lengthened, and one that lacks its hours. It can't count a line whose dates or repeat can't be read, or that has a leftover word, so once that's corrected it runs to the end of term as it then is. A request that Undo brings back after a move keeps the old end.
 - A repeat that would run for over a year is unclear, so an earlier end of term can book it. The page asks about that too.
 - A number that could count something else makes a request unclear, as in "2 times weekly", "Year 2 classes" or "Tir 10, 2018 batch". Write "weekly, 6 times" for six in all, and put such a title in quotation marks.
