@@ -151,7 +151,7 @@ test "only a guessed year holds up a date that has passed or is far off, whateve
   drawn: DaysFromPasting,
   convention: Calendar?,
 ) {
-  offset = each(drawn, -1, 0, 180, 181)
+  offset = each(drawn, -15, -14, -1, 0, 180, 181)
   today = day_at("2027-01-08")
   day: Day = today + offset
   (bare, with_year) = each(
@@ -165,7 +165,8 @@ test "only a guessed year holds up a date that has passed or is far off, whateve
   first: Day = today + max(offset - 100, -90)
   (wording, waits) = each(
     ("DATE", offset < 0 or offset > 180),
-    ("weekly from DATE, 3 times", offset > 180),
+    ("weekly from DATE, 3 times", offset + 14 < 0 or offset > 180),
+    ("weekly from DATE, for 3 weeks", offset + 14 < 0 or offset > 180),
     ("weekly from {names.gregorian_day(first)} until DATE", offset < 0),
   )
   var book =
@@ -175,6 +176,17 @@ test "only a guessed year holds up a date that has passed or is far off, whateve
   expect plan.entries.values().map(it => it.status())
     == [if waits { :to_choose } else { :booked }, :booked]
   expect plan.timetable.sessions.any(it => it.request == 1) == not waits
+}
+
+test "it's the last session of a repeat that has to have passed, on whichever weekday" {
+  (wording, status) = each(
+    ("every Mon and Thu from 21 December, for 3 weeks", Status.to_choose),
+    ("every Mon and Fri from 21 December, for 3 weeks", Status.booked),
+    ("every Mon and Fri from 21 December, 5 times", Status.to_choose),
+    ("every other Monday from 14 December, 3 times", Status.booked),
+    ("Mondays from 12 October", Status.booked),
+  )
+  expect Plan(book_of("Law: {wording}, 14-16")).entries.values().map(it => it.status()) == [status]
 }
 
 test "the examples raise the same questions on every day of a leap year" {

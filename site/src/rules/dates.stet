@@ -147,6 +147,10 @@ pub fn is_plausible(day: Day, pasted_on: Day) -> Bool {
   pasted_on - 365 <= day <= pasted_on + 2 * 365
 }
 
+pub fn WrittenDates.gives_a_year(self) -> Bool {
+  (@first?.year else @restated?.year else @last?.year else @last_restated?.year) is not none
+}
+
 // A repeat may have begun already, and may end far ahead. Otherwise a date that has passed, or is
 // over half a year off, is probably not in the year that was guessed for it.
 pub fn WrittenDates.has_doubtful_year(
@@ -155,10 +159,7 @@ pub fn WrittenDates.has_doubtful_year(
   repeats: Bool,
   pasted_on: Day,
 ) -> Bool {
-  if (@first?.year else @restated?.year else @last?.year else @last_restated?.year) is not none {
-    return false
-  }
-
+  if @gives_a_year() { return false }
   has_passed = range.last < pasted_on and (@last is not none or not repeats)
   has_passed or range.first > pasted_on + 180
 }

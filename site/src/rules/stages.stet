@@ -340,8 +340,8 @@ pub proof fn an_ambiguous_request_is_not_settled(wanted: Wanted, context: Contex
   }
 }
 
-// No year is given, and a single or last date is before the day of pasting, or a single or first
-// date is over 180 days after it.
+// No year is given, and a single or last date is before the day of pasting, as is every session of
+// so many weeks or times, or a single or first date is over 180 days after it.
 spec fn needs_its_year(
   written: WrittenDates,
   repeat: Repeat?,
@@ -355,6 +355,9 @@ spec fn needs_its_year(
   gives_no_year
     and ((repeat is none and written.last is none and range.first < pasted_on)
       or (written.last is not none and range.last < pasted_on)
+      or (repeat?.length is some(:weeks(_) | :times(_))
+        and expand(repeat, range, range.first) returns days
+        and every day in days { day < pasted_on })
       or range.first - pasted_on > 180)
 }
 
@@ -462,11 +465,27 @@ fn read_dates(written: WrittenDates, repeat: Repeat?, context: Context) -> DateD
 
   if is_in_the_other_calendar(reading, written, context)
       or not is_plausible(reading.meaning.first, context.pasted_on)
-      or written.has_doubtful_year(reading.meaning, repeat is not none, context.pasted_on) {
+      or is_year_in_doubt(written, repeat, reading.meaning, context.pasted_on) {
     doubted(decision)
   } else {
     decision
   }
+}
+
+// So many weeks or times that were over before they were pasted are probably in another year too.
+pub fn is_year_in_doubt(
+  written: WrittenDates,
+  repeat: Repeat?,
+  range: DayRange,
+  pasted_on: Day,
+) -> Bool {
+  if written.has_doubtful_year(range, repeat is not none, pasted_on) { return true }
+  if written.gives_a_year() or range.first >= pasted_on { return false }
+  if repeat?.length is not some(:weeks(_) | :times(_)) { return false }
+
+  // The end of term has no bearing on these.
+  days = expand(repeat, range, range.first) catch _ { return false }
+  days.all(day => day < pasted_on)
 }
 
 // Figures that make sense only in the calendar that this department doesn't use may be a slip.

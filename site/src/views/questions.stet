@@ -3,7 +3,9 @@ import ../language/names
 import ../plan { Entry }
 import ../rules/dates { DateReading, is_plausible }
 import ../rules/hours { WrittenHours }
-import ../rules/stages { HoursReading, Stages, Wanted, is_in_the_other_calendar, likelier_hours }
+import ../rules/stages {
+  HoursReading, Stages, Wanted, is_in_the_other_calendar, is_year_in_doubt, likelier_hours,
+}
 import ../state
 import ./day_bar { DayBar, Stretch }
 import ./script { spelled }
@@ -18,8 +20,9 @@ pub view Questions(entry: Entry, wanted: Wanted, stages: Stages) {
 }
 
 fn date_question(entry: Entry, wanted: Wanted, options: [DateReading]) -> Text {
-  (pasted_on, repeats) = (entry.request.pasted_on, wanted.repeat is not none)
-  doubts_year = options.any(it => wanted.dates.has_doubtful_year(it.meaning, repeats, pasted_on))
+  pasted_on = entry.request.pasted_on
+  doubts_year =
+    options.any(it => is_year_in_doubt(wanted.dates, wanted.repeat, it.meaning, pasted_on))
   question: Text = match options {
     [only] if not is_plausible(only.meaning.first, pasted_on) =>
       "This date is a long way from now. Is its year right?"

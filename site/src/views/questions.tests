@@ -262,3 +262,18 @@ test "a question about the calendar also says when the year is in doubt"
   tab.click("Read #1 as Gregorian, 15 Oct 2026")
   expect tab.texts(css(".request .badge")) == ["Booked", "Your choice"]
 }
+
+test "so many weeks with no year wait if they were over before they were pasted"
+    with Clock = friday_8_january() {
+  dates = ["15 October", "28 December", "15 October 2026"]
+  tab = january_tab([
+    dates.map(it => "Law: Exam, {it}, weekly for 3 weeks, 14:00-16:00").join("\n"),
+  ])
+  expect tab.texts(css(".request .badge")) == ["Your choice", "Booked", "Booked"]
+  expect tab.texts(css(".question > p")) == [year_question]
+  expect tab.texts(css(".option .gregorian")) == ["Thu 15 Oct 2026"]
+
+  tab.click("Remove #3")
+  tab.click("Read #1 as Gregorian, 15 Oct 2026")
+  expect tab.texts(css(".request .badge")) == ["Booked", "Booked"]
+}
