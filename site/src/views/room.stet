@@ -72,12 +72,16 @@ view RoomDialog(on.close) {
   }
 }
 
+fn in_both_calendars(day: Day) -> Text {
+  "{names.ethiopian_date(day).english} ({names.gregorian_date(day)})"
+}
+
 // The answer is the ids of the requests that may run on.
 view TermQuestion(new_end: Day, on.answer: List<Int>, on.close) {
   live gaining = state.gaining_from(new_end)
 
   count = @gaining.size.with_noun("repeat", "repeats")
-  (old_date, new_date) = (names.gregorian_date(state.room.term_end), names.gregorian_date(new_end))
+  (old_date, new_date) = (in_both_calendars(state.room.term_end), in_both_calendars(new_end))
   is_later = new_end > state.room.term_end
 
   <dialog.AlertDialog aria-label="Repeats with no end" on.close={on.close()}>

@@ -19,6 +19,9 @@ test "a new term doesn't revive last term's class until the attendant lets it ru
   move_term_end(tab, "2027-02-28")
   expect repeats(tab) == ["to Mon 1 Feb 2027", "4 sessions, until the term ends"]
   expect tab.is_visible("This would lengthen 1 repeat with no end")
+  expect tab.is_visible(
+    "Run on to Yekatit 21, 2019 (28 Feb 2027), or keep the old end of Tir 30, 2019 (7 Feb 2027)? The term's end moves either way."
+  )
   tab.click("Keep the old end")
   tab.reload()
   expect repeats(tab) == [
@@ -139,6 +142,9 @@ test "an earlier end asks before it books a repeat that ran for over a year" {
   expect tab.texts(css(".problem strong")) == ["It repeats for over a year."]
   move_term_end(tab, "2027-02-28")
   expect tab.is_visible("This would book 1 repeat with no end") and repeats(tab) == []
+  expect tab.is_visible(
+    "A repeat can't run for over a year, to Yekatit 20, 2020 (28 Feb 2028), but can run on to Yekatit 21, 2019 (28 Feb 2027)."
+  )
   expect not tab.is_visible("Keep the old end")
   tab.click("Run on")
   expect repeats(tab) == ["to Mon 22 Feb 2027", "7 sessions, until the term ends"]
