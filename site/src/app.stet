@@ -71,7 +71,7 @@ view Masthead() {
 }
 
 view ScreenLabel(screen: Screen) {
-  clashes = state.current.timetable.clashes.size
+  clashes = state.clashes_by_pair.size
 
   <span>
     <span class="screen-name">{screen.label}</span>

@@ -122,6 +122,14 @@ pub fn Book.change_request(edit self, id: Int, change: fn(edit Request)) {
   change(edit @requests[at])
 }
 
+// Returns the days that weren't canceled already, which are all that an Undo should bring back.
+pub fn Book.cancel(edit self, id: Int, days: [Day]) -> List<Day> {
+  at = @requests.find_where(it => it.id == id) else return []
+  fresh = days.filter(day => not @requests[at].canceled_days.has(day))
+  @requests[at].canceled_days.extend(fresh)
+  fresh
+}
+
 // Each request comes with the position that it had. `ids_before` is of the whole book.
 pub data Removed { requests: List<(Size, Request)>, ids_before: List<Int> }
 

@@ -64,3 +64,10 @@ test "a line that was removed, pasted again and removed again comes back once" {
   book.restore(second)
   expect texts(book) == ["1 a"]
 }
+
+test "canceling reports only the days that weren't canceled already" {
+  var book = Book(0)
+  book.paste("a", 0)
+  expect book.cancel(1, [7]) == [7] and book.cancel(1, [0, 7, 14]) == [0, 14]
+  expect book.requests[0].canceled_days == [7, 0, 14] and book.cancel(2, [7]) == []
+}

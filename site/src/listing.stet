@@ -26,6 +26,8 @@ pub data Listed {
 
 pub Listed is fields.Fields
 
+pub fn Listed.session(self) -> Session { Session { request: @request, day: @day, span: @span } }
+
 // How the words are spelled is only tested, but each column is about this session.
 spec fn Listed.shows(self, session: Session, plan: Plan) -> Bool {
   opaque

@@ -10,6 +10,7 @@ import ./language/names
 import ./listing { list_sessions }
 import ./plan { Plan }
 import ./rules/calendar { Calendar, Day }
+import ./rules/clashes { Session }
 import ./rules/hours { Counting, Span }
 import ./rules/repeats { DayRange }
 import ./rules/stages { Conventions }
@@ -29,6 +30,7 @@ pub live requests = @store.value.requests
 pub live current = Plan(@store.value)
 pub live sessions = list_sessions(@current)
 pub live clashing_sessions = @sessions.filter(it => it.is_clashing)
+pub live clashes_by_pair = @current.timetable.clashes_by_pair(@today)
 pub live unsettled = @current.unsettled()
 pub live departments = @current.departments(@store.value)
 
@@ -125,18 +127,20 @@ pub action remove(ids: List<Int>) {
   }
 }
 
-// Cancels one day of a request, and leaves the rest of its repeat.
-pub action cancel_session(id: Int, day: Day) {
+// Cancels some sessions of one request, and leaves the rest of its repeat.
+pub action cancel_sessions(going: List<Session>) {
   overlap if running
 
-  @store.change(it => it.change_request(id, request => request.canceled_days.push(day)))
-  if await toasts.show_with_button("Canceled #{id} on {names.full_date(day).english}.", "Undo") {
-    restore_session(id, day)
+  (id, days) = (going[0].request, going.map(it => it.day))
+  canceled = @store.change(it => it.cancel(id, days))
+  when = if going is [only] { names.full_date(only.day).english } else { "{going.size} days" }
+  if await toasts.show_with_button("Canceled #{id} on {when}.", "Undo") {
+    restore_sessions(id, canceled)
   }
 }
 
-pub fn restore_session(id: Int, day: Day) {
+pub fn restore_sessions(id: Int, days: [Day]) {
   @store.change(
-    it => it.change_request(id, request => request.canceled_days.retain(other => other != day))
+    it => it.change_request(id, request => request.canceled_days.retain(day => not days.has(day)))
   )
 }

@@ -11,6 +11,16 @@ pub data Clash { earlier: Session, later: Session }
 // A request has at most one session on a day, so this tells a clash from every other.
 pub fn Clash.id(self) -> Text { "{@earlier.day} {@earlier.request} {@later.request}" }
 
+// The two requests' ids, whichever of them starts first that day.
+pub fn Clash.pair(self) -> (Int, Int) {
+  (min(@earlier.request, @later.request), max(@earlier.request, @later.request))
+}
+
+// The session of one of its two requests.
+pub fn Clash.side(self, request: Int) -> Session {
+  if @earlier.request == request { @earlier } else { @later }
+}
+
 spec fn takes_up(span: Span, minute: Int) -> Bool { span.from <= minute < span.to }
 
 pub fn Clash.shared_hours(self) -> Span {
@@ -69,6 +79,20 @@ pub fn Timetable.new(unsorted: [Session]) -> Timetable {
 
   sessions = unsorted.sorted_by(session => session.start())
   Timetable { clashes: find_clashes(sessions), sessions }
+}
+
+// The clashes from today on, for each pair of requests. The pairs come in the order of their first.
+pub fn Timetable.clashes_by_pair(self, today: Day) -> Map<(Int, Int), List<Clash>> {
+  claim every pair: (Int, Int) {
+    every clash: Clash {
+      (result.get(pair) is some(found) and found.has(clash))
+        == (@clashes.has(clash) and clash.earlier.day >= today and clash.pair() == pair)
+    }
+  }
+
+  claim every _, found in result { not found.is_empty() }
+
+  @clashes.filter(it => it.earlier.day >= today).group_by(it => it.pair())
 }
 
 fn find_clashes(sessions: [Session]) -> List<Clash> {

@@ -26,3 +26,12 @@ test "each clash has an id of its own" {
   sessions = List.filled_by(6, at => Session { request: at % 3, day: at / 3, span: span(8, 10) })
   expect Set.of(Timetable(sessions).clashes.map(it => it.id())).size == 6
 }
+
+test "a pair is one pair whichever starts first, and the pair that clashes soonest comes first" {
+  sessions = [
+    (1, 5, 8), (2, 5, 9), (2, 9, 8), (1, 9, 9), (3, 4, 8), (4, 4, 8), (1, 3, 8), (2, 3, 8),
+  ].map(((request, day, hour)) => Session { request, day, span: span(hour, hour + 2) })
+  pairs = Timetable(sessions).clashes_by_pair(4)
+  expect pairs.keys() == [(3, 4), (1, 2)]
+  expect pairs[(1, 2)].map(it => it.side(2)) == [sessions[1], sessions[2]]
+}

@@ -1,59 +1,99 @@
-// Each pair of sessions that overlap, with a way to cancel either.
+// Each pair of requests that overlap from today on, with a way to cancel either.
 import ../language/names
-import ../listing { Listed, listed }
-import ../rules/clashes { Clash }
+import ../listing { listed }
+import ../rules/calendar { Day }
+import ../rules/clashes { Clash, Session }
 import ../state
 import ./day_bar { DayBar, Stretch }
 import ./script { Amharic, spelled }
 
-const clashes_at_a_time = 6
+const pairs_at_a_time = 6
 
 pub view ClashList() {
-  var limit = clashes_at_a_time
+  var limit = pairs_at_a_time
 
-  clashes = state.current.timetable.clashes
+  live pairs = state.clashes_by_pair.keys()
 
-  if clashes.is_empty() { return }
+  if @pairs.is_empty() { return }
   <ul class="clashes" tabindex="-1" aria-label="Clashes">
-    for clash in clashes[..min(@limit, clashes.size)] key clash.id() { <ClashCard clash={clash}/> }
+    for pair in @pairs[..min(@limit, @pairs.size)] key "{pair.0} {pair.1}" {
+      clashes = state.clashes_by_pair.get(pair) else continue
+      <ClashCard clashes={clashes}/>
+    }
   </ul>
-  if clashes.size > @limit {
-    <button on.click={@limit *= 2}>"Show more clashes ({clashes.size - @limit} left)"</button>
+  if @pairs.size > @limit {
+    <button on.click={@limit *= 2}>"Show more clashes ({@pairs.size - @limit} left)"</button>
   }
 }
 
-view ClashCard(clash: Clash) {
-  date = names.full_date(clash.earlier.day)
+view ClashCard(clashes: [Clash]) {
+  var is_open = false
+
+  first = clashes.first() else return
+  last = clashes[clashes.size - 1]
+  (one, other) = (first.earlier.request, first.later.request)
 
   <li class="clash card panel">
     <h2>
-      <span class="badge danger">"Clash"</span>
-      <Amharic text={date.amharic}/>
-      <span class="gregorian">{date.english}</span>
+      <span class="badge danger">"Clash on {clashes.size.with_noun("day", "days")}"</span>
+      <Dates first={first.earlier.day} last={last.earlier.day}/>
     </h2>
-    <Side session={listed(state.current, clash.earlier, true)}/>
-    <Side session={listed(state.current, clash.later, true)}/>
+    <Side sessions={clashes.map(it => it.side(one))}/>
+    <Side sessions={clashes.map(it => it.side(other))}/>
+    if clashes.size > 1 {
+      <button
+        class="link opener"
+        aria-label="Each day of #{one} and #{other}"
+        aria-expanded={@is_open}
+        on.click={@is_open = not @is_open}
+      >
+        if @is_open { "Hide each day" } else { "Show each day" }
+      </button>
+      if @is_open {
+        for clash in clashes key clash.earlier.day {
+          <section class="clash-day">
+            <h3><Dates first={clash.earlier.day} last={clash.earlier.day}/></h3>
+            <Side sessions={[clash.side(one)]}/>
+            <Side sessions={[clash.side(other)]}/>
+          </section>
+        }
+      }
+    }
   </li>
 }
 
-view Side(session: Listed) {
+view Dates(first: Day, last: Day) {
+  days: List<Day> = if first == last { [first] } else { [first, last] }
+
+  <Amharic text={days.map(day => names.full_date(day).amharic).join(" – ")}/>
+  <span class="gregorian">{days.map(day => names.full_date(day).english).join(" – ")}</span>
+}
+
+// One request's part in a clash. The hours are those of its first session.
+view Side(sessions: [Session]) {
+  first = sessions.first() else return
+  row = listed(state.current, first, true)
+  when = if sessions.size == 1 { row.gregorian_date } else { "all {sessions.size} days" }
+
   <div class="side">
-    <p class="who"><strong>{spelled(session.department)}</strong>" {spelled(session.title)}"</p>
+    <p class="who"><strong>{spelled(row.department)}</strong>" {spelled(row.title)}"</p>
     <p class="when">
-      <Amharic text={session.local_hours}/>
+      <Amharic text={row.local_hours}/>
       " · "
-      <span class="gregorian">{session.international_hours}</span>
+      <span class="gregorian">{row.international_hours}</span>
     </p>
-    <button
-      class="small"
-      aria-label="Cancel #{session.request} on {session.gregorian_date}"
-      on.click={state.cancel_session(session.request, session.day)}
-    >
-      "Cancel this day"
-    </button>
+    <div class="side-buttons">
+      <button
+        class="small"
+        aria-label="Cancel #{row.request} on {when}"
+        on.click={state.cancel_sessions(sessions)}
+      >
+        if sessions.size == 1 { "Cancel this day" } else { "Cancel {when}" }
+      </button>
+    </div>
     <div class="bar">
       <DayBar opening={state.room.opening}>
-        <Stretch span={session.span} opening={state.room.opening} is_clashing={true}/>
+        <Stretch span={row.span} opening={state.room.opening} is_clashing={true}/>
       </DayBar>
     </div>
   </div>

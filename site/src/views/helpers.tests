@@ -38,6 +38,22 @@ pub fn january_tab(requests: [Str]) -> BrowserTab {
   tab
 }
 
+// These are #1, #2 and #3. Physics clashes with Law every Monday, and with Art once.
+pub const the_three = """
+  Law: Lab, Mondays, 14:00-16:00
+  Physics: Optics, Mondays, 15:00-17:00
+  Art: Exam, 25 January, 16:30-18:00
+  """
+
+// The list's rows for one department, as "Mon 11 Jan 2027 14:00–16:00".
+pub fn listed_for(tab: BrowserTab, department: Str) -> List<Text> {
+  go_to(tab, "Sessions")
+  tab.texts(css("td > .gregorian, td strong"))
+    .chunks(3)
+    .filter(it => it[2] == department)
+    .map(it => "{it[0]} {it[1]}")
+}
+
 pub fn move_term_end(tab: BrowserTab, iso_date: Str) {
   tab.click("Room settings")
   tab.type(css("input[type=date]"), iso_date)

@@ -15,6 +15,7 @@ const columns = [
   data_table.column("international_hours", "Hours", sortable: false),
   data_table.column("department", "Department", filter: true, cell_class: "wrap"),
   data_table.column("title", "Title", cell_class: "wrap", also_shows: ["latin_spelling"]),
+  data_table.actions_column("Changes", width: 150),
 ]
 
 pub view Sessions() {
@@ -53,6 +54,17 @@ view Cell(row: Listed, field: Str) {
       if row.is_clashing { " " <span class="badge danger">"Clash"</span> }
     }
     "department" => <strong>{spelled(row.department)}</strong>
+    "actions" => <RowButtons row={row}/>
     else => "{spelled(row.title)}"
   }
+}
+
+view RowButtons(row: Listed) {
+  <button
+    class="ghost small"
+    aria-label="Cancel the session of #{row.request} on {row.gregorian_date}"
+    on.click={state.cancel_sessions([row.session()])}
+  >
+    "Cancel"
+  </button>
 }
