@@ -4,12 +4,14 @@ import unicode
 import ./examples { update_examples }
 import ./rules/calendar { Day, monday_of }
 import ./rules/hours { Span }
+import ./rules/moves { Moves }
 import ./rules/stages { Answers, Conventions }
 
 const usual_weeks_in_a_term = 16
 
 // A date with no year is read from `pasted_on`, so that it doesn't move as time passes.
-// `kept_end` is an earlier end of term that the attendant has held it to.
+// `kept_end` is an earlier end of term that the attendant has held it to. `canceled_days` are
+// days that it asked for, wherever their sessions have been moved.
 pub data Request {
   id: Int,
   text: Text,
@@ -18,6 +20,7 @@ pub data Request {
   canceled_days: List<Day> = [],
   is_example: Bool = false,
   kept_end: Day? = none,
+  moves: Moves = Moves(),
 }
 
 pub Request is Json

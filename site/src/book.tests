@@ -71,3 +71,11 @@ test "canceling reports only the days that weren't canceled already" {
   expect book.cancel(1, [7]) == [7] and book.cancel(1, [0, 7, 14]) == [0, 14]
   expect book.requests[0].canceled_days == [7, 0, 14] and book.cancel(2, [7]) == []
 }
+
+test "a book from before there were moves still loads" {
+  saved = `{"room":{"name":"Lab","opening":{"from":480,"to":1080},"term_end":20856},"requests":[`
+    + `{"id":1,"text":"Law: Mondays, 14-16","pasted_on":20826,"answers":{},"canceled_days":[20829],`
+    + `"is_example":false}],"conventions":{},"past_departments":[],"next_id":2}`
+  expect read_book(saved)?.requests
+    == [Request { id: 1, text: "Law: Mondays, 14-16", pasted_on: 20826, canceled_days: [20829] }]
+}

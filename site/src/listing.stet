@@ -5,7 +5,7 @@ import ./language/geez { romanize }
 import ./language/names
 import ./plan { Plan, has_one_a_day }
 import ./rules/calendar { Day, gregorian }
-import ./rules/clashes { Session, share_a_minute }
+import ./rules/clashes { Session, Slot, share_a_minute }
 import ./rules/hours { Span }
 
 // `latin_spelling` lets a search find the Amharic from an English keyboard.
@@ -14,6 +14,7 @@ pub data Listed {
   request: Int,
   day: Day,
   span: Span,
+  moved_from: Slot?,
   ethiopian_date: Text,
   local_hours: Text,
   gregorian_date: Text,
@@ -26,13 +27,15 @@ pub data Listed {
 
 pub Listed is fields.Fields
 
-pub fn Listed.session(self) -> Session { Session { request: @request, day: @day, span: @span } }
+pub fn Listed.session(self) -> Session {
+  Session { request: @request, day: @day, span: @span, moved_from: @moved_from }
+}
 
 // How the words are spelled is only tested, but each column is about this session.
 spec fn Listed.shows(self, session: Session, plan: Plan) -> Bool {
   opaque
 
-  (@request, @day, @span) == (session.request, session.day, session.span)
+  @session() == session
     and plan.entries.get(session.request)?.department == @department
     and @ethiopian_date == names.full_date(session.day).amharic
     and @gregorian_date == names.full_date(session.day).english
@@ -50,6 +53,7 @@ pub fn listed(plan: Plan, session: Session, is_clashing: Bool) -> Listed {
     request: session.request,
     day: session.day,
     span: session.span,
+    moved_from: session.moved_from,
     ethiopian_date: date.amharic,
     local_hours: names.local_hours(session.span).amharic,
     gregorian_date: date.english,

@@ -3,7 +3,8 @@ import ./book { Book, Request, department_key, name_key }
 import ./reading/chunks { Chunk, chunks }
 import ./reading/parse { labels, names_an_evening_class, parse }
 import ./rules/calendar { Day }
-import ./rules/clashes { Session, Timetable, share_a_minute }
+import ./rules/clashes { Session, Slot, Timetable, share_a_minute }
+import ./rules/moves { Move }
 import ./rules/problems { Problem }
 import ./rules/stages { Context, Conventions, Stages, Wanted, run_stages }
 
@@ -31,14 +32,19 @@ pub fn Entry.status(self) -> Status {
 // This includes those that have been canceled.
 fn Entry.all_sessions(self) -> List<Session> {
   :read(_, stages) = @outcome else return []
-  stages.sessions(@request.id)
+  stages.sessions(@request.id).map(it => @request.moves.apply_to(it, stages.days, @context.opening))
 }
 
 spec fn Entry.has(self, session: Session) -> Bool {
   session.request == @request.id
-    and not @request.canceled_days.has(session.day)
+    and not @request.canceled_days.has(session.asked().day)
     and @outcome is :read(_, stages)
-    and stages.hold(session.day, session.span)
+    and stages.hold(session.asked().day, session.asked().span)
+    and session == @request.moves.apply_to(
+      Session { request: @request.id, day: session.asked().day, span: session.asked().span },
+      stages.days,
+      @context.opening,
+    )
 }
 
 // No request has two sessions on one day, so none can clash with itself.
@@ -54,11 +60,11 @@ pub fn Entry.sessions(self) -> List<Session> {
   claim every session: Session { result.has(session) == @has(session) }
   claim if @has_distinct_days() { has_one_a_day(result) }
 
-  @all_sessions().filter(it => not @request.canceled_days.has(it.day))
+  @all_sessions().filter(it => not @request.canceled_days.has(it.asked().day))
 }
 
 pub fn Entry.canceled_sessions(self) -> List<Session> {
-  @all_sessions().filter(it => @request.canceled_days.has(it.day))
+  @all_sessions().filter(it => @request.canceled_days.has(it.asked().day))
 }
 
 spec fn department_of(request: Request) -> Text { labels(chunks(request.text)).first() else "" }
@@ -84,14 +90,40 @@ pub spec fn context_of(book: Book, request: Request) -> Context {
   }
 }
 
-// The request is settled, and this is one of its sessions that hasn't been canceled.
+// The request is settled, and this is one of its days at its hours.
+pub spec fn asks_for(book: Book, request: Request, slot: Slot) -> Bool {
+  opaque
+
+  parse(chunks(request.text)) returns wanted
+    and wanted.books(slot.day, slot.span, context_of(book, request))
+}
+
+// The request still asks for what was moved, doesn't also ask for the new day, and the room is
+// open.
+pub spec fn applies(book: Book, request: Request, move: Move) -> Bool {
+  asks_for(book, request, move.asked)
+    and (move.to.day == move.asked.day
+      or not asks_for(book, request, Slot { ..move.asked, day: move.to.day }))
+    and book.room.opening.from <= move.to.span.from
+    and move.to.span.to <= book.room.opening.to
+}
+
+// This is one of the request's sessions that hasn't been canceled. It's where it was moved to if
+// that move applies, and otherwise where it was asked for.
 pub spec fn grants(book: Book, request: Request, session: Session) -> Bool {
   opaque
 
   session.request == request.id
-    and not request.canceled_days.has(session.day)
-    and parse(chunks(request.text)) returns wanted
-    and wanted.books(session.day, session.span, context_of(book, request))
+    and not request.canceled_days.has(session.asked().day)
+    and asks_for(book, request, session.asked())
+    and match session.moved_from {
+      some(asked) => any move in request.moves.all {
+        move.asked == asked and move.to == session.slot() and applies(book, request, move)
+      }
+      none => every move in request.moves.all {
+        move.asked != session.slot() or not applies(book, request, move)
+      }
+    }
 }
 
 spec fn is_settled(book: Book, request: Request) -> Bool {
@@ -152,7 +184,8 @@ fn review(request: Request, book: Book) -> Entry {
 pub data Plan { entries: Map<Int, Entry>, timetable: Timetable }
 
 pub fn Plan.new(book: Book) -> Plan {
-  // The timetable is exactly the settled sessions, less the canceled days.
+  // The timetable is exactly the settled sessions, less the canceled ones, with the moves that
+  // apply.
   claim every session: Session {
     result.timetable.sessions.has(session)
       == any request in book.requests { grants(book, request, session) }
@@ -203,24 +236,24 @@ fn timetable_of(entries: [Entry]) -> Timetable {
   Timetable(sessions)
 }
 
-// Nobody is sent to a locked room, or on a day or at an hour that their request couldn't mean.
+// Nobody is sent to a locked room. A session was asked for on a day and at an hour that its request
+// could mean, and it's either there or where the attendant moved it.
 pub proof fn every_session_was_asked_for(book: Book, session: Session) {
   require Plan(book).timetable.sessions.has(session)
+
+  spec asked = session.asked()
   claim book.room.opening.from <= session.span.from and session.span.to <= book.room.opening.to
   claim any request in book.requests {
     request.id == session.request
       and parse(chunks(request.text)) returns wanted
-      and wanted.can_mean(session.day, session.span, request.pasted_on, end_of(book, request))
+      and wanted.can_mean(asked.day, asked.span, request.pasted_on, end_of(book, request))
+      and (session.slot() == asked
+        or any move in request.moves.all { move.asked == asked and move.to == session.slot() })
   }
 
   if book.requests.first_where(it => grants(book, it, session)) is some(request)
       and parse(chunks(request.text)) returns wanted {
-    stages.only_what_was_written_is_booked(
-      wanted,
-      context_of(book, request),
-      session.day,
-      session.span,
-    )
+    stages.only_what_was_written_is_booked(wanted, context_of(book, request), asked.day, asked.span)
   }
 }
 

@@ -50,6 +50,41 @@ test "each request has its own conventions, answers, canceled days and day of pa
   ]
 }
 
+fn with_monday_moved_to_tuesday(text: Str) -> Book {
+  var book = book_of(text)
+  move = Move {
+    asked: Slot { day: day_at("2027-01-11"), span: span(14, 16) },
+    to: Slot { day: day_at("2027-01-12"), span: span(8, 10) },
+  }
+
+  book.requests[0].moves = book.requests[0].moves.after([move]) else panic("it's the only one")
+  book
+}
+
+test "a request is booked with a move that applies, and without one that doesn't" {
+  (text, opens, days) = each(
+    ("IT: 11 January, 14-16", 8, "12 Jan 2027"),
+    ("IT: 11 January, 14-16", 9, "11 Jan 2027"),
+    ("IT: 11 January, 14-15", 8, "11 Jan 2027"),
+    ("IT: 13 January, 14-16", 8, "13 Jan 2027"),
+    ("IT: 11 January, 2-4", 8, ""),
+    ("IT: every Mon and Tue, 14-16, 2 times", 8, "11 Jan 2027, 12 Jan 2027"),
+    ("IT: Mondays, 14-16, 2 times", 8, "12 Jan 2027, 18 Jan 2027"),
+  )
+  var book = with_monday_moved_to_tuesday(text)
+  book.room.opening = span(opens, 18)
+  expect days_booked(book).join(", ") == days
+}
+
+test "a moved session is canceled by the day that was asked for" {
+  var book = with_monday_moved_to_tuesday("IT: 11 January, 14-16")
+  _ = book.cancel(1, [day_at("2027-01-12")])
+  expect days_booked(book) == ["12 Jan 2027"]
+  _ = book.cancel(1, [day_at("2027-01-11")])
+  expect days_booked(book) == []
+  expect Plan(book).entries[1].canceled_sessions().map(it => it.day) == [day_at("2027-01-12")]
+}
+
 // Some of these words, or their last letters, would be about the schedule if they stood alone.
 const name_starts: List<Text> = ["Dept", "2nd. Year", "M.L.T", "C.B.E", "ትም"]
 const name_parts: List<Text> = ["of Law", "of Physics", "Sci", "No. 2", "& Tech", "ክፍል"]

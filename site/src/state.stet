@@ -131,7 +131,7 @@ pub action remove(ids: List<Int>) {
 pub action cancel_sessions(going: List<Session>) {
   overlap if running
 
-  (id, days) = (going[0].request, going.map(it => it.day))
+  (id, days) = (going[0].request, going.map(it => it.asked().day))
   canceled = @store.change(it => it.cancel(id, days))
   when = if going is [only] { names.full_date(only.day).english } else { "{going.size} days" }
   if await toasts.show_with_button("Canceled #{id} on {when}.", "Undo") {

@@ -4,7 +4,7 @@ import ./plan { context_for, context_of, grants }
 import ./reading/chunks { chunks }
 import ./reading/parse { parse, parse_days }
 import ./rules/calendar { Day }
-import ./rules/clashes { Session }
+import ./rules/clashes { Session, Slot }
 import ./rules/stages { Context, Wanted, gains_days }
 
 // It's a repeat with no end of its own that starts by the old end, and the new one gives it more.
@@ -28,13 +28,13 @@ pub fn held_back(book: Book, request: Request, old_end: Day, new_end: Day) -> Re
   Request { ..request, kept_end: old_end }
 }
 
-// The book has this session already, or else its request starts after the term ends.
+// The book has this session already, moved or not, or else its request starts after the term ends.
 spec fn is_no_surprise(book: Book, request: Request, session: Session) -> Bool {
   opaque
 
   if parse(chunks(request.text)) returns wanted {
     context = context_of(book, request)
-    wanted.books(session.day, session.span, context)
+    wanted.books(session.asked().day, session.asked().span, context)
       or wanted.starts_after(book.room.term_end, context)
   }
 }
@@ -117,7 +117,8 @@ pub fn change_room(edit book: Book, room: Room, running_on: [Int]) -> Bool {
   } by {
     if parse(chunks(request.text)) returns wanted {
       prove book.requests[at].text == request.text
-      prove wanted.books(session.day, session.span, context_of(book, book.requests[at]))
+      spec asked = session.asked()
+      prove wanted.books(asked.day, asked.span, context_of(book, book.requests[at]))
       an_unasked_request_gains_nothing(
         before,
         book,
@@ -125,7 +126,7 @@ pub fn change_room(edit book: Book, room: Room, running_on: [Int]) -> Bool {
         request,
         book.requests[at],
         wanted,
-        session,
+        asked,
       )
     }
   }
@@ -141,7 +142,7 @@ proof fn an_unasked_request_gains_nothing(
   request: Request,
   held: Request,
   wanted: Wanted,
-  session: Session,
+  slot: Slot,
 ) {
   spec old_end = before.room.term_end
   spec new_end = after.room.term_end
@@ -151,17 +152,17 @@ proof fn an_unasked_request_gains_nothing(
   require identical(unmoved.conventions, before.conventions)
   require unmoved.room.opening == after.room.opening and unmoved.room.term_end == old_end
   require parse(chunks(request.text)) returns parsed and parsed == wanted
-  require wanted.books(session.day, session.span, context_of(after, held))
+  require wanted.books(slot.day, slot.span, context_of(after, held))
   require new_end >= old_end or not gains(before, request, old_end, new_end)
   require held == held_back(before, request, old_end, new_end)
 
-  claim wanted.books(session.day, session.span, context) or wanted.starts_after(old_end, context)
+  claim wanted.books(slot.day, slot.span, context) or wanted.starts_after(old_end, context)
 
   spec end = held.end_within(new_end)
   prove context_of(after, held) == Context { ..context, term_end: end }
   if end != context.term_end {
     prove not gains_days(wanted.dates, wanted.repeat, context_of(before, request), end)
-    stages.no_gain_is_missed(wanted, context, end, session.day, session.span)
+    stages.no_gain_is_missed(wanted, context, end, slot.day, slot.span)
     prove end < context.term_end or context.term_end == old_end
   }
 }

@@ -1,9 +1,18 @@
 // Finds the sessions that want the room at the same time.
+import json { Json }
 import ./calendar { Day }
 import ./hours { Span }
 
-// `request` is the id of the request that it came from.
-pub data Session { request: Int, day: Day, span: Span }
+pub data Slot { day: Day, span: Span }
+pub Slot is Json
+
+// `request` is the id of the request that it came from. `day` and `span` are where it is now.
+pub data Session { request: Int, day: Day, span: Span, moved_from: Slot? = none }
+
+pub fn Session.slot(self) -> Slot { Slot { day: @day, span: @span } }
+
+// Where its request asked for it.
+pub fn Session.asked(self) -> Slot { @moved_from else @slot() }
 
 // `earlier` starts no later than `later`.
 pub data Clash { earlier: Session, later: Session }

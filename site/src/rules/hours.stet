@@ -11,6 +11,8 @@ pub type Minute = Int where 0 <= it <= 24 * 60
 pub data Span { from: Minute, to: Minute } where from < to
 pub Span is Json
 
+pub fn Span.length(self) -> Int { @to - @from }
+
 pub fn Span.is_within(self, other: Span) -> Bool { other.from <= @from and @to <= other.to }
 
 pub fn Span.overlaps(self, other: Span) -> Bool { @from < other.to and other.from < @to }

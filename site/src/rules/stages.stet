@@ -97,7 +97,7 @@ pub fn Stages.sessions(self, request: Int) -> List<Session> {
 
   claim if @hours is :settled(_, _) { result.map(it => it.day) == @days }
   claim every it: Session {
-    result.has(it) == (it.request == request and @hold(it.day, it.span))
+    result.has(it) == (it.request == request and it.moved_from is none and @hold(it.day, it.span))
   }
 
   :settled(reading, _) = @hours else return []

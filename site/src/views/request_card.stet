@@ -108,7 +108,7 @@ view CanceledDays(entry: Entry) {
       <button
         class="link"
         aria-label="Restore #{session.request} on {date}"
-        on.click={state.restore_sessions(session.request, [session.day])}
+        on.click={state.restore_sessions(session.request, [session.asked().day])}
       >
         "Restore"
       </button>

@@ -1,0 +1,75 @@
+// The sessions of one request that the attendant has moved, and when each move applies.
+import json { Json }
+import ./calendar { Day, week_of }
+import ./clashes { Session, Slot }
+import ./hours { Span }
+
+// A move belongs to the day and hours that were asked for.
+pub data Move { asked: Slot, to: Slot }
+  where asked.span.length() == to.span.length() and week_of(asked.day) == week_of(to.day)
+
+pub Move is Json
+
+fn Move.changes_the_day(self) -> Bool { @to.day != @asked.day }
+
+// Whether it keeps another session off `day`. Moves from the same hours can come to apply together,
+// so one that doesn't apply now counts too.
+pub fn Move.keeps_off(self, other: Slot, day: Day) -> Bool {
+  @changes_the_day() and @to.day == day and @asked.span == other.span and @asked.day != other.day
+}
+
+// Why a move doesn't apply.
+pub type Obstacle = unsettled | not_asked_for | new_day_asked_for | closed
+
+// The request asks for `hours` on each of `days`.
+pub fn Move.obstacle(self, days: [Day], hours: Span, opening: Span) -> Obstacle? {
+  if @asked.span != hours or not days.has(@asked.day) { return :not_asked_for }
+  if @changes_the_day() and days.has(@to.day) { return :new_day_asked_for }
+  if not @to.span.is_within(opening) { return :closed }
+  none
+}
+
+// They're for different sessions, and can't put those on one day.
+fn Move.can_go_with(self, other: Move) -> Bool {
+  @asked != other.asked and not (other.changes_the_day() and @keeps_off(other.asked, other.to.day))
+}
+
+fn are_consistent(moves: [Move]) -> Bool {
+  claim result
+    == ((every it in moves { it.asked != it.to }) and every i, one in moves {
+      every j, other in moves { i == j or one.can_go_with(other) }
+    })
+
+  for at, move in moves {
+    if move.asked == move.to or not moves[..at].all(it => it.can_go_with(move)) { return false }
+  }
+
+  true
+}
+
+pub type Moves { pub readonly all: List<Move> }
+  claim are_consistent(@all)
+
+pub Moves is Json
+
+pub fn Moves.new() -> Moves { Moves { all: [] } }
+
+// Where a session goes if its move applies. One that has none stays where it was asked for.
+pub fn Moves.place_of(self, asked: Slot) -> Slot {
+  @all.first_where(it => it.asked == asked)?.to else asked
+}
+
+// Gives a session that was asked for as it's booked. `days` are all that its request asks for.
+pub fn Moves.apply_to(self, session: Session, days: [Day], opening: Span) -> Session {
+  move = @all.first_where(it => it.asked == session.slot()) else return session
+  if move.obstacle(days, session.span, opening) is not none { return session }
+  Session { request: session.request, day: move.to.day, span: move.to.span, moved_from: move.asked }
+}
+
+// Each of `changes` replaces its session's move, and one to where it was asked for puts it back.
+// Returns none if two sessions could then end up on one day.
+pub fn Moves.after(self, changes: [Move]) -> Moves? {
+  all = @all.filter(it => not changes.any(change => change.asked == it.asked))
+    + changes.filter(it => it.asked != it.to)
+  if are_consistent(all) { Moves { all } } else { none }
+}
