@@ -29,6 +29,30 @@ pub fn Entry.status(self) -> Status {
   }
 }
 
+// It's settled, and this is one of its days at its hours, whether or not that's canceled or moved.
+pub fn Entry.asks_for(self, slot: Slot) -> Bool {
+  @outcome is :read(_, stages)
+    and stages.hours is :settled(reading, _)
+    and slot.span == reading.meaning
+    and stages.days.has(slot.day)
+}
+
+// A request that's waiting holds each reading that it offers, and wherever its moves would put
+// that.
+fn Entry.held_slots(self) -> List<Slot> {
+  :read(wanted, stages) = @outcome else return []
+  if stages.are_settled() { return [] }
+  var held = List<Slot>()
+  for (days, span) in stages.readings(wanted.repeat, @context.term_end) {
+    for day in days { held.push(Slot { day, span }) }
+    for move in @request.moves.all {
+      if move.obstacle(days, span, @context.opening) is none { held.push(move.to) }
+    }
+  }
+
+  held
+}
+
 // This includes those that have been canceled.
 fn Entry.all_sessions(self) -> List<Session> {
   :read(_, stages) = @outcome else return []
@@ -288,6 +312,8 @@ pub proof fn the_timetable_waits_for_the_attendant(book: Book, request: Request,
 pub fn Plan.unsettled(self) -> List<Entry> {
   @entries.values().filter(it => it.status() != :booked)
 }
+
+pub fn Plan.held_slots(self) -> List<Slot> { @unsettled().flat_map(it => it.held_slots()) }
 
 pub fn Plan.clashing_sessions(self) -> Set<Session> {
   claim if has_one_a_day(@timetable.sessions) {

@@ -1,15 +1,8 @@
 import ./examples { example_book }
+import ./helpers as books { book_of }
 import ./language/names
 import ./rules/calendar { Calendar }
 import ./rules/helpers { day_at, span }
-
-fn book_of(text: Str) -> Book {
-  today = day_at("2027-01-08")
-  var book = Book(today)
-  book.room.term_end = day_at("2027-02-07")
-  book.paste(text, today)
-  book
-}
 
 fn days_booked(book: Book) -> List<Text> {
   Plan(book).timetable.sessions.map(it => names.gregorian_date(it.day))

@@ -11,6 +11,17 @@ pub type Decision<System, Meaning> =
   | ask(List<Reading<System, Meaning>>)
   | nothing_fits
 
+// The meaning that's settled, or those that the attendant is offered.
+pub fn still_open<System: Equal + Copy + Owned, Meaning: Equal + Copy + Owned>(
+  decision: Decision<System, Meaning>,
+) -> List<Meaning> {
+  match decision {
+    :settled(reading, _) => [reading.meaning]
+    :ask(options) => options.map(it => it.meaning)
+    :nothing_fits => []
+  }
+}
+
 // `convention` is the department's, and `answer` is what the attendant has already chosen.
 pub fn decide<System: Equal + Copy + Owned, Meaning: Equal + Copy + Owned>(
   readings: [Reading<System, Meaning>],

@@ -4,7 +4,7 @@ import json { Json }
 import ./calendar { Calendar, Day, Weekday, weekday }
 import ./clashes { Session }
 import ./dates { DateReading, WrittenDates, is_plausible }
-import ./decision { Decision, Reading, decide, doubted }
+import ./decision { Decision, Reading, decide, doubted, still_open }
 import ./hours { Counting, DayPart, Span, WrittenHours, WrittenTime }
 import ./problems { Problem }
 import ./repeats { DayRange, Interval, Length, is_due, meets_on, weekly }
@@ -102,6 +102,17 @@ pub fn Stages.sessions(self, request: Int) -> List<Session> {
 
   :settled(reading, _) = @hours else return []
   @days.map(day => Session { request, day, span: reading.meaning })
+}
+
+// The days and hours of each reading that's still on offer. One whose repeat is refused has none.
+pub fn Stages.readings(self, repeat: Repeat?, term_end: Day) -> List<(List<Day>, Span)> {
+  var found = List<(List<Day>, Span)>()
+  for range in still_open(@dates) {
+    days = expand(repeat, range, term_end) catch _ { continue }
+    for span in still_open(@hours) { found.push((days, span)) }
+  }
+
+  found
 }
 
 // The hours are a meaning of the written ones, and so is the day of the written dates and repeat.

@@ -1,0 +1,19 @@
+import ./book { Book }
+import ./plan { Plan }
+import ./rules/clashes { Session }
+import ./rules/helpers { day_at }
+
+// It's pasted on Friday 8 January 2027, and the term ends on Sunday 7 February.
+pub fn book_of(text: Str) -> Book {
+  today = day_at("2027-01-08")
+  var book = Book(today)
+  book.room.term_end = day_at("2027-02-07")
+  book.paste(text, today)
+  book
+}
+
+pub fn session_on(book: Book, request: Int, iso_date: Str) -> Session {
+  sessions = Plan(book).timetable.sessions
+  sessions.first_where(it => it.request == request and it.day == day_at(iso_date))
+    else panic("it has no session that day")
+}
