@@ -53,6 +53,8 @@ body::before {
 .converters { display: grid; grid-template-columns: repeat(auto-fit, minmax(min(30rem, 100%), 1fr)); gap: 1.5rem }
 .converters > * { margin: 0 }
 
+.move-dialog { width: min(44rem, 100%); max-width: calc(100vw - 1.5rem) }
+
 @page { margin: 14mm }
 
 @media print {

@@ -8,12 +8,14 @@ import ./changes
 import ./examples { add_examples, example_book }
 import ./language/names
 import ./listing { list_sessions }
+import ./moving { Moved }
 import ./plan { Plan }
 import ./rules/calendar { Calendar, Day }
-import ./rules/clashes { Session }
+import ./rules/clashes { Session, Slot }
 import ./rules/hours { Counting, Span }
 import ./rules/repeats { DayRange }
 import ./rules/stages { Conventions }
+import ./slots { Picked }
 import ./term
 
 pub var today = current_day()
@@ -143,4 +145,28 @@ pub fn restore_sessions(id: Int, days: [Day]) {
   @store.change(
     it => it.change_request(id, request => request.canceled_days.retain(day => not days.has(day)))
   )
+}
+
+// Returns false if the slot is no longer free, as when another tab has taken it.
+pub fn move_sessions(picked: Picked, slot: Slot) -> Bool {
+  day = @today
+  moved = @store.change(it => moving.move_sessions(edit it, picked, slot, day)) else return false
+  (id, hours) = (moved.request, names.international_hours(slot.span))
+  message = if moved.after.size == 1 {
+    "Moved #{id} to {names.full_date(slot.day).english}, {hours}."
+  } else {
+    "Moved {moved.after.size} sessions of #{id} to {names.weekday_of(slot.day).english}s, {hours}."
+  }
+
+  offer_undo(message, moved)
+  true
+}
+
+action offer_undo(message: Text, moved: Moved) {
+  overlap if running
+
+  if not await toasts.show_with_button(message, "Undo") { return }
+  if not @store.change(it => moving.undo(edit it, moved)) {
+    toasts.show("#{moved.request} has changed since, so that wasn't undone.")
+  }
 }

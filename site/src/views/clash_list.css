@@ -11,3 +11,7 @@ h2, h3 { display: flex; flex-wrap: wrap; gap: 0.25rem 0.75rem; align-items: cent
 .opener { justify-self: start }
 .clash-day { display: grid; gap: 0.5rem; padding-top: 0.6rem; border-top: 1px solid var(--border); font-size: 0.875rem }
 .clash-day h3 { margin: 0; font: 600 1em var(--font-sans) }
+
+@media (max-width: 40rem) {
+  .side-buttons { grid-area: auto / 1 / auto / -1 }
+}

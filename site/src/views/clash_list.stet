@@ -1,15 +1,16 @@
-// Each pair of requests that overlap from today on, with a way to cancel either.
+// Each pair of requests that overlap from today on, with a way to cancel or move either.
 import ../language/names
 import ../listing { listed }
 import ../rules/calendar { Day }
 import ../rules/clashes { Clash, Session }
 import ../state
 import ./day_bar { DayBar, Stretch }
+import ./move_dialog { MoveButton }
 import ./script { Amharic, spelled }
 
 const pairs_at_a_time = 6
 
-pub view ClashList() {
+pub view ClashList(on.move: Session) {
   var limit = pairs_at_a_time
 
   live pairs = state.clashes_by_pair.keys()
@@ -18,7 +19,7 @@ pub view ClashList() {
   <ul class="clashes" tabindex="-1" aria-label="Clashes">
     for pair in @pairs[..min(@limit, @pairs.size)] key "{pair.0} {pair.1}" {
       clashes = state.clashes_by_pair.get(pair) else continue
-      <ClashCard clashes={clashes}/>
+      <ClashCard clashes={clashes} on.move={on.move(value)}/>
     }
   </ul>
   if @pairs.size > @limit {
@@ -26,7 +27,7 @@ pub view ClashList() {
   }
 }
 
-view ClashCard(clashes: [Clash]) {
+view ClashCard(clashes: [Clash], on.move: Session) {
   var is_open = false
 
   first = clashes.first() else return
@@ -38,8 +39,8 @@ view ClashCard(clashes: [Clash]) {
       <span class="badge danger">"Clash on {clashes.size.with_noun("day", "days")}"</span>
       <Dates first={first.earlier.day} last={last.earlier.day}/>
     </h2>
-    <Side sessions={clashes.map(it => it.side(one))}/>
-    <Side sessions={clashes.map(it => it.side(other))}/>
+    <Side sessions={clashes.map(it => it.side(one))} on.move={on.move(value)}/>
+    <Side sessions={clashes.map(it => it.side(other))} on.move={on.move(value)}/>
     if clashes.size > 1 {
       <button
         class="link opener"
@@ -53,8 +54,8 @@ view ClashCard(clashes: [Clash]) {
         for clash in clashes key clash.earlier.day {
           <section class="clash-day">
             <h3><Dates first={clash.earlier.day} last={clash.earlier.day}/></h3>
-            <Side sessions={[clash.side(one)]}/>
-            <Side sessions={[clash.side(other)]}/>
+            <Side sessions={[clash.side(one)]} on.move={on.move(value)}/>
+            <Side sessions={[clash.side(other)]} on.move={on.move(value)}/>
           </section>
         }
       }
@@ -69,8 +70,8 @@ view Dates(first: Day, last: Day) {
   <span class="gregorian">{days.map(day => names.full_date(day).english).join(" – ")}</span>
 }
 
-// One request's part in a clash. The hours are those of its first session.
-view Side(sessions: [Session]) {
+// One request's part in a clash. The hours, and a move, are those of its first session.
+view Side(sessions: [Session], on.move: Session) {
   first = sessions.first() else return
   row = listed(state.current, first, true)
   when = if sessions.size == 1 { row.gregorian_date } else { "all {sessions.size} days" }
@@ -83,6 +84,12 @@ view Side(sessions: [Session]) {
       <span class="gregorian">{row.international_hours}</span>
     </p>
     <div class="side-buttons">
+      <MoveButton
+        class="small"
+        session={first}
+        label="Move #{row.request} from {row.gregorian_date}"
+        on.move={on.move(value)}
+      />
       <button
         class="small"
         aria-label="Cancel #{row.request} on {when}"

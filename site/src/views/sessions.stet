@@ -3,8 +3,10 @@ import browser
 import icons { Icon }
 import extra/data_table { DataTable }
 import ../listing { Listed, to_csv }
+import ../rules/clashes { Session }
 import ../state
 import ./clash_list { ClashList }
+import ./move_dialog { MoveButton, MoveDialog }
 import ./script { Amharic, spelled }
 
 // The rows come in time order. Sorting a date's words would only put them in the alphabet's.
@@ -19,6 +21,8 @@ const columns = [
 ]
 
 pub view Sessions() {
+  var to_move: Session? = none
+
   live table = data_table.table(state.sessions, row => row.id, columns)
 
   <div class="stack">
@@ -27,10 +31,12 @@ pub view Sessions() {
         "This list leaves out {state.unsettled.size.with_noun("request", "requests")} that you still have to settle."
       </p>
     }
-    <ClashList/>
+    <ClashList on.move={@to_move = value}/>
     <section class="card panel">
       <DataTable table={@table} label="All sessions" empty="Nothing is booked yet.">
-        view cell(row, field) { <Cell row={row} field={field}/> }
+        view cell(row, field) {
+          <Cell row={row} field={field} on.move={@to_move = value}/>
+        }
         view buttons() {
           <button
             disabled={state.sessions.is_empty()}
@@ -42,9 +48,12 @@ pub view Sessions() {
       </DataTable>
     </section>
   </div>
+  if @to_move is some(session) {
+    <MoveDialog session={session} on.close={@to_move = none}/>
+  }
 }
 
-view Cell(row: Listed, field: Str) {
+view Cell(row: Listed, field: Str, on.move: Session) {
   match field {
     "ethiopian_date" => <Amharic text={row.ethiopian_date}/>
     "local_hours" => <Amharic text={row.local_hours}/>
@@ -54,12 +63,18 @@ view Cell(row: Listed, field: Str) {
       if row.is_clashing { " " <span class="badge danger">"Clash"</span> }
     }
     "department" => <strong>{spelled(row.department)}</strong>
-    "actions" => <RowButtons row={row}/>
+    "actions" => <RowButtons row={row} on.move={on.move(value)}/>
     else => "{spelled(row.title)}"
   }
 }
 
-view RowButtons(row: Listed) {
+view RowButtons(row: Listed, on.move: Session) {
+  <MoveButton
+    class="ghost small"
+    session={row.session()}
+    label="Move the session of #{row.request} on {row.gregorian_date}"
+    on.move={on.move(value)}
+  />
   <button
     class="ghost small"
     aria-label="Cancel the session of #{row.request} on {row.gregorian_date}"
