@@ -93,6 +93,8 @@ pub fn to_csv(sessions: [Listed]) -> Text {
     "Department",
     "Title",
     "Clash",
+    "Moved from (Ethiopian)",
+    "Moved from (Gregorian)",
   ])
   for row in sessions {
     sheet.write_row([
@@ -103,6 +105,10 @@ pub fn to_csv(sessions: [Listed]) -> Text {
       row.department,
       row.title,
       if row.is_clashing { "yes" } else { "no" },
+      row.moved_from.map(
+        it => "{names.full_date(it.day).amharic}፣ {names.local_hours(it.span).amharic}"
+      ) else "",
+      row.moved_from.map(it => "{gregorian(it.day)} {names.international_hours(it.span)}") else "",
     ])
   }
 

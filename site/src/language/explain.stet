@@ -1,4 +1,5 @@
-// Says what's wrong with an unclear request, and how to put it right.
+// Says what's wrong with an unclear request, and how to put it right, and what became of a move.
+import ../rules/clashes { Slot }
 import ../rules/problems { Problem }
 import ../rules/stages { Stages }
 import ./names { Phrase }
@@ -70,4 +71,28 @@ pub fn open_question(stages: Stages) -> Phrase {
   }
 
   Phrase(doubts.map(it => it.english).join(" "), doubts.map(it => it.amharic).join("፣ "))
+}
+
+fn day_and_hours(slot: Slot) -> Phrase {
+  day = names.day_in_both(slot.day)
+  Phrase(
+    "{day.english}, {names.international_hours(slot.span)}",
+    "{day.amharic}፣ {names.local_hours(slot.span).amharic}",
+  )
+}
+
+// It names the day only if that changed.
+pub fn moved_from(asked: Slot, now: Slot) -> Phrase {
+  was = if asked.day == now.day {
+    Phrase(names.international_hours(asked.span), names.local_hours(asked.span).amharic)
+  } else {
+    day_and_hours(asked)
+  }
+
+  Phrase("Moved from {was.english}", "የተዛወረ፣ ቀድሞ {was.amharic}")
+}
+
+pub fn moved_to(now: Slot) -> Phrase {
+  place = day_and_hours(now)
+  Phrase("Moved to {place.english}", "ወደ {place.amharic} ተዛውሯል")
 }

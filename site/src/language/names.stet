@@ -107,3 +107,13 @@ pub fn local_hours(span: Span) -> Phrase {
   (part, times) = (part_of_day(span.from), local_times(span))
   Phrase("{times} {part.english}", "{part.amharic} {times}")
 }
+
+// Tuesday Tir 4 (12 January), and ማክሰኞ ጥር 4 (12 ጃንዋሪ).
+pub fn day_in_both(day: Day) -> Phrase {
+  (name, local, date) = (weekday_of(day), ethiopian_day(day), gregorian(day))
+  month = gregorian_months[date.month - 1]
+  Phrase(
+    "{name.english} {local.english} ({date.day} {month.english})",
+    "{name.amharic} {local.amharic} ({date.day} {month.amharic})",
+  )
+}

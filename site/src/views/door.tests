@@ -1,6 +1,6 @@
 import test_tabs { BrowserTab, css }
 import ../fonts { Fonts }
-import ./helpers { FakeFonts, go_to, tab_with }
+import ./helpers { FakeFonts, friday_8_january, go_to, january_tab, move, tab_with, the_three }
 
 with test_tabs, Fonts = FakeFonts {}
 
@@ -113,4 +113,41 @@ test "a session's bar covers its share of the day, and only the sheet is printed
   expect tab.is_visible(css(".sheet"))
     and not tab.is_visible("Print")
     and not tab.is_visible(css("h1"))
+}
+
+test "a session at new hours says where it was moved from" with Clock = friday_8_january() {
+  tab = january_tab([the_three])
+  move(tab, "#2 on Mon 11 Jan 2027", "Mon 11 Jan 2027, 12:00–14:00", later: "Monday")
+  go_to(tab, "Door")
+  tab.click("Next week")
+  expect tab.texts(css(".session > span")) == [
+    "ከሰዓት 6:00–8:00",
+    "12:00–14:00",
+    "Physics Optics",
+    "የተዛወረ፣ ቀድሞ ከሰዓት 9:00–11:00 · Moved from 15:00–17:00",
+    "ከሰዓት 8:00–10:00",
+    "14:00–16:00",
+    "Law Lab",
+  ]
+  expect tab.count(css(".moved-away, .flag")) == 0
+}
+
+test "the day that a session left says where it went, unless it's canceled"
+    with Clock = friday_8_january() {
+  tab = january_tab(["IT: Intro, every Mon and Wed, 14:00-16:00"])
+  move(tab, "#1 on Mon 11 Jan 2027", "Tue 12 Jan 2027, 14:00–16:00")
+  go_to(tab, "Door")
+  tab.click("Next week")
+  expect tab.texts(css(".day:has(.moved) h3 .gregorian, .moved-away strong, .moved")) == [
+    "Monday 11 Jan",
+    "IT Intro",
+    "ወደ ማክሰኞ ጥር 4 (12 ጃንዋሪ)፣ ከሰዓት 8:00–10:00 ተዛውሯል · Moved to Tuesday Tir 4 (12 January), 14:00–16:00",
+    "Tuesday 12 Jan",
+    "የተዛወረ፣ ቀድሞ ሰኞ ጥር 3 (11 ጃንዋሪ)፣ ከሰዓት 8:00–10:00 · Moved from Monday Tir 3 (11 January), 14:00–16:00",
+  ]
+
+  go_to(tab, "Sessions")
+  tab.click("Cancel the session of #1 on Tue 12 Jan 2027")
+  go_to(tab, "Door")
+  expect tab.count(css(".moved")) == 0 and tab.count(css(".session")) == 1
 }

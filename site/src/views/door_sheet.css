@@ -14,6 +14,9 @@ h3 { font: 700 1em / 1.45 var(--font-sans) }
 
 .booked { display: grid; gap: 0.3rem; align-content: start; padding-top: 0.3rem }
 .session { display: grid; grid-template-columns: 11em 7.5em minmax(0, 1fr); gap: 0 0.25rem }
+.moved { display: block; grid-column: 1 / -1; font-size: 0.85em }
+.moved-away { padding-inline-start: 0.5rem; border-inline-start: 2px dotted }
+.moved-away strong { font-weight: 500 }
 .free { font-size: 0.75rem; filter: grayscale(1) }
 .flag { display: inline-block; padding-inline: 0.35em; border: 1px solid; border-radius: 3px; color: var(--trouble); font-size: 0.8em; white-space: nowrap }
 

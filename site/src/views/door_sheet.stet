@@ -57,6 +57,7 @@ view Ruler() {
 
 view DayRow(day: Day) {
   live sessions = state.sessions.filter(it => it.day == day)
+  live moved_away = state.sessions.filter(it => it.moved_from?.day == day and it.day != day)
 
   weekday = names.weekday_of(day)
 
@@ -79,6 +80,12 @@ view DayRow(day: Day) {
       if @sessions.is_empty() {
         <p class="free"><Both phrase={Phrase("Not booked", "አልተያዘም")}/></p>
       }
+      for session in @moved_away {
+        <p class="moved-away">
+          <strong>{spelled("{session.department} {session.title}")}</strong>
+          <span class="moved"><Both phrase={explain.moved_to(session.session().slot())}/></span>
+        </p>
+      }
     </div>
   </section>
 }
@@ -92,6 +99,11 @@ view SessionLine(session: Listed) {
       " {spelled(session.title)} "
       if session.is_clashing { <span class="flag">{spelled("ግጭት · Clash")}</span> }
     </span>
+    if session.moved_from is some(asked) {
+      <span class="moved">
+        <Both phrase={explain.moved_from(asked, session.session().slot())}/>
+      </span>
+    }
   </p>
 }
 

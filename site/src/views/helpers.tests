@@ -54,6 +54,14 @@ pub fn listed_for(tab: BrowserTab, department: Str) -> List<Text> {
     .map(it => "{it[0]} {it[1]}")
 }
 
+// `session` is as in "#1 on Mon 11 Jan 2027". `later` is the weekday whose later sessions go too.
+pub fn move(tab: BrowserTab, session: Str, slot: Str, later: Str? = none) {
+  go_to(tab, "Sessions")
+  tab.click("Move the session of {session}")
+  if later is some(weekday) { tab.click("With every later {weekday}") }
+  tab.click("Move to {slot}")
+}
+
 pub fn move_term_end(tab: BrowserTab, iso_date: Str) {
   tab.click("Room settings")
   tab.type(css("input[type=date]"), iso_date)

@@ -2,6 +2,7 @@
 import browser
 import icons { Icon }
 import extra/data_table { DataTable }
+import ../language/explain
 import ../listing { Listed, to_csv }
 import ../rules/clashes { Session }
 import ../state
@@ -64,7 +65,15 @@ view Cell(row: Listed, field: Str, on.move: Session) {
     }
     "department" => <strong>{spelled(row.department)}</strong>
     "actions" => <RowButtons row={row} on.move={on.move(value)}/>
-    else => "{spelled(row.title)}"
+    else => {
+      "{spelled(row.title)}"
+      if row.moved_from is some(asked) {
+        note = explain.moved_from(asked, row.session().slot())
+        <small class="hint moved">
+          <Amharic text={note.amharic}/>" · "<span class="gregorian">{note.english}</span>
+        </small>
+      }
+    }
   }
 }
 

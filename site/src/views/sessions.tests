@@ -1,5 +1,5 @@
 import test_tabs { css }
-import ./helpers { FakeFonts, go_to, tab_with }
+import ./helpers { FakeFonts, go_to, move, tab_with }
 import ../fonts { Fonts }
 
 with test_tabs, Fonts = FakeFonts {}
@@ -32,7 +32,7 @@ test "the spreadsheet has the same sessions" {
   tab.click("Download all as CSV")
   lines = tab.downloads()[0].text().lines().map(it => it.replace("\"", ""))
   expect lines[1..]
-    == ["ረቡዕ መጋቢት 1፣ 2019,ከሰዓት 8:00–10:00,2027-03-10,14:00–16:00,Law,Moot court, Year 2,no"]
+    == ["ረቡዕ መጋቢት 1፣ 2019,ከሰዓት 8:00–10:00,2027-03-10,14:00–16:00,Law,Moot court, Year 2,no,,"]
 }
 
 test "the spreadsheet marks both sides of a clash" {
@@ -40,7 +40,29 @@ test "the spreadsheet marks both sides of a clash" {
   go_to(tab, "Sessions")
   tab.click("Download all as CSV")
   rows = tab.downloads()[0].text().lines().map(it => it.replace("\"", ""))
-  expect rows[1..].map(it => it.ends_with(",yes")) == [true, true, false]
+  expect rows[1..].map(it => it.ends_with(",yes,,")) == [true, true, false]
+}
+
+test "the list and the spreadsheet have a session's new time, and where it was asked for" {
+  tab = tab_with(["Law: Moot, 10 March, 14-16", "Art: Exam, 12 March, 14-16"])
+  move(tab, "#1 on Wed 10 Mar 2027", "Tue 9 Mar 2027, 10:00–12:00")
+  move(tab, "#1 on Tue 9 Mar 2027", "Thu 11 Mar 2027, 08:00–10:00")
+  move(tab, "#2 on Fri 12 Mar 2027", "Fri 12 Mar 2027, 16:00–18:00")
+  expect tab.texts(css("td .gregorian")) == [
+    "Thu 11 Mar 2027",
+    "08:00–10:00",
+    "Moved from Wednesday Megabit 1 (10 March), 14:00–16:00",
+    "Fri 12 Mar 2027",
+    "16:00–18:00",
+    "Moved from 14:00–16:00",
+  ]
+
+  tab.click("Download all as CSV")
+  lines = tab.downloads()[0].text().lines().map(it => it.replace("\"", ""))
+  expect lines[0].ends_with(",Title,Clash,Moved from (Ethiopian),Moved from (Gregorian)")
+  expect lines[1]
+    == "ሐሙስ መጋቢት 2፣ 2019,ጠዋት 2:00–4:00,2027-03-11,08:00–10:00,Law,Moot,no,"
+      + "ረቡዕ መጋቢት 1፣ 2019፣ ከሰዓት 8:00–10:00,2027-03-10 14:00–16:00"
 }
 
 test "an empty list says so" {
