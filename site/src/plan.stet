@@ -4,7 +4,7 @@ import ./reading/chunks { Chunk, chunks }
 import ./reading/parse { labels, names_an_evening_class, parse }
 import ./rules/calendar { Day }
 import ./rules/clashes { Session, Slot, Timetable, share_a_minute }
-import ./rules/moves { Move }
+import ./rules/moves { Move, Obstacle }
 import ./rules/problems { Problem }
 import ./rules/stages { Context, Conventions, Stages, Wanted, run_stages }
 
@@ -35,6 +35,15 @@ pub fn Entry.asks_for(self, slot: Slot) -> Bool {
     and stages.hours is :settled(reading, _)
     and slot.span == reading.meaning
     and stages.days.has(slot.day)
+}
+
+// Returns none if the move applies.
+pub fn Entry.obstacle_to(self, move: Move) -> Obstacle? {
+  if @outcome is :read(_, stages) and stages.are_settled() and stages.hours is :settled(hours, _) {
+    move.obstacle(stages.days, hours.meaning, @context.opening)
+  } else {
+    :unsettled
+  }
 }
 
 // A request that's waiting holds each reading that it offers, and wherever its moves would put

@@ -162,6 +162,11 @@ pub fn move_sessions(picked: Picked, slot: Slot) -> Bool {
   true
 }
 
+pub fn put_back(id: Int, asked: [Slot]) {
+  moved = @store.change(it => moving.put_back(edit it, id, asked)) else return
+  offer_undo("Put back {asked.size.with_noun("move", "moves")} of #{id}.", moved)
+}
+
 action offer_undo(message: Text, moved: Moved) {
   overlap if running
 

@@ -1,5 +1,6 @@
 // Says what's wrong with an unclear request, and how to put it right, and what became of a move.
 import ../rules/clashes { Slot }
+import ../rules/moves { Obstacle }
 import ../rules/problems { Problem }
 import ../rules/stages { Stages }
 import ./names { Phrase }
@@ -95,4 +96,11 @@ pub fn moved_from(asked: Slot, now: Slot) -> Phrase {
 pub fn moved_to(now: Slot) -> Phrase {
   place = day_and_hours(now)
   Phrase("Moved to {place.english}", "ወደ {place.amharic} ተዛውሯል")
+}
+
+pub table obstacle(why: Obstacle) -> Str {
+  :unsettled         => "the request isn't settled"
+  :not_asked_for     => "the request no longer asks for that day and those hours"
+  :new_day_asked_for => "the request now asks for the new day too"
+  :closed            => "the new hours are outside opening hours"
 }

@@ -6,6 +6,7 @@ import ../language/names
 import ../plan { Entry }
 import ../reading/chunks { Chunk, Meaning }
 import ../state
+import ./move_list { MoveList }
 import ./questions { Questions }
 import ./script { spelled }
 import ./stage_results { ChangeDate, StageResults }
@@ -54,6 +55,7 @@ pub view RequestCard(entry: Entry) {
         <CanceledDays entry={entry}/>
       }
     }
+    <MoveList entry={entry}/>
   </li>
 }
 

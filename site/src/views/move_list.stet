@@ -1,0 +1,52 @@
+// A request's moves, whether or not they apply, with a way to put them back.
+import ../language/explain
+import ../language/names
+import ../plan { Entry }
+import ../rules/clashes { Slot }
+import ../state
+
+pub view MoveList(entry: Entry) {
+  (id, moves) = (entry.request.id, entry.request.moves.all.sorted_by(it => it.asked.day))
+
+  if moves.is_empty() { return }
+  <ul class="moves" aria-label="Moves of #{id}">
+    for move in moves key "{move.asked.day} {move.asked.span.from} {move.asked.span.to}" {
+      (asked, obstacle) = (move.asked, entry.obstacle_to(move))
+      to = if move.to.day == asked.day { in_both_counts(move.to) } else { in_full(move.to) }
+      <li>
+        <span class="move" class.muted={obstacle is not none}>
+          "Moved from {in_full(asked)} to {to}. "
+        </span>
+        if obstacle is some(why) {
+          <strong>"This move doesn't apply, since {explain.obstacle(why)}. "</strong>
+        }
+        <button
+          class="link"
+          aria-label="Put #{id} back on {names.full_date(asked.day).english}, {names.international_hours(asked.span)}"
+          on.click={state.put_back(id, [asked])}
+        >
+          "Put back"
+        </button>
+      </li>
+    }
+    if moves.size > 1 {
+      <li>
+        <button
+          class="link"
+          aria-label="Put all of #{id} back"
+          on.click={state.put_back(id, moves.map(it => it.asked))}
+        >
+          "Put all {moves.size} back"
+        </button>
+      </li>
+    }
+  </ul>
+}
+
+fn in_both_counts(slot: Slot) -> Text {
+  "{names.international_hours(slot.span)} ({names.local_times(slot.span)} local)"
+}
+
+fn in_full(slot: Slot) -> Text {
+  "{names.ethiopian_day(slot.day).english} ({names.full_date(slot.day).english}), {in_both_counts(slot)}"
+}
