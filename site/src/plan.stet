@@ -2,7 +2,7 @@
 import ./book { Book, Request, department_key, name_key }
 import ./reading/chunks { Chunk, chunks }
 import ./reading/parse { labels, names_an_evening_class, parse }
-import ./rules/calendar { Day }
+import ./rules/calendar { Day, week_of }
 import ./rules/clashes { Session, Slot, Timetable, share_a_minute }
 import ./rules/moves { Move, Obstacle }
 import ./rules/problems { Problem }
@@ -159,6 +159,17 @@ pub spec fn grants(book: Book, request: Request, session: Session) -> Bool {
     }
 }
 
+pub spec fn is_booked(book: Book, session: Session) -> Bool {
+  any request in book.requests { grants(book, request, session) }
+}
+
+// The entry has the request, the room's hours, and just what the request asks for.
+pub spec fn Entry.is_of(self, request: Request, book: Book) -> Bool {
+  @request == request
+    and @context.opening == book.room.opening
+    and every slot: Slot { @asks_for(slot) == asks_for(book, request, slot) }
+}
+
 spec fn is_settled(book: Book, request: Request) -> Bool {
   opaque
 
@@ -193,11 +204,23 @@ fn outcome_of(line: [Chunk], context: Context, kept_end: Day?) -> Outcome {
   :read(wanted, stages)
 }
 
+proof fn an_entry_has_what_is_granted(entry: Entry, book: Book, session: Session) {
+  require entry.is_of(entry.request, book)
+  claim entry.has(session) == grants(book, entry.request, session)
+
+  prove entry.asks_for(session.asked()) == asks_for(book, entry.request, session.asked())
+
+  if entry.request.moves.all.first_where(it => it.asked == session.asked()) is some(move) {
+    spec new_day = Slot { ..move.asked, day: move.to.day }
+    prove entry.asks_for(new_day) == asks_for(book, entry.request, new_day)
+    prove every other in entry.request.moves.all { other.asked != move.asked or other == move }
+  }
+}
+
 fn review(request: Request, book: Book) -> Entry {
   claim result.request == request and result.department == department_of(request)
   claim (result.status() == :booked) == is_settled(book, request)
-  claim result.has_distinct_days()
-  claim every session: Session { result.has(session) == grants(book, request, session) }
+  claim result.has_distinct_days() and result.is_of(request, book)
 
   line = chunks(request.text)
   var title = labels(line)
@@ -241,7 +264,19 @@ pub fn Plan.new(book: Book) -> Plan {
     }
   }
 
+  claim if book.has_distinct_ids() {
+    every request in book.requests {
+      result.entries.get(request.id) is some(entry) and entry.is_of(request, book)
+    }
+  }
+
   entries = book.requests.map(request => review(request, book))
+  prove every entry in entries {
+    every session: Session { entry.has(session) == grants(book, entry.request, session) }
+  } by {
+    an_entry_has_what_is_granted(entry, book, session)
+  }
+
   timetable = timetable_of(entries)
   Plan { entries: Map.of(entries, it => (it.request.id, it)), timetable }
 }
@@ -287,6 +322,56 @@ pub proof fn every_session_was_asked_for(book: Book, session: Session) {
   if book.requests.first_where(it => grants(book, it, session)) is some(request)
       and parse(chunks(request.text)) returns wanted {
     stages.only_what_was_written_is_booked(wanted, context_of(book, request), asked.day, asked.span)
+  }
+}
+
+// Whatever has been moved, each session that's asked for and not canceled is in the timetable just
+// once, at its full length and in its own week.
+pub proof fn no_move_loses_doubles_or_resizes_a_session(book: Book, request: Request, asked: Slot) {
+  require book.has_distinct_ids() and book.requests.has(request)
+  require asks_for(book, request, asked) and not request.canceled_days.has(asked.day)
+  claim if Plan(book) returns plan {
+    plan.timetable.sessions.any(it => it.request == request.id and it.asked() == asked)
+  }
+
+  claim if Plan(book) returns plan {
+    every i, one in plan.timetable.sessions {
+      if one.request == request.id and one.asked() == asked {
+        one.span.to - one.span.from == asked.span.to - asked.span.from
+          and week_of(one.day) == week_of(asked.day)
+          and every j, other in plan.timetable.sessions {
+            i == j or other.request != request.id or other.asked() != asked
+          }
+      }
+    }
+  }
+
+  spec move = request.moves.all.first_where(it => it.asked == asked)
+  spec placed = if move is some(it) and applies(book, request, it) {
+    Session { request: request.id, day: it.to.day, span: it.to.span, moved_from: asked }
+  } else {
+    Session { request: request.id, day: asked.day, span: asked.span }
+  }
+
+  prove every it in request.moves.all { it.asked != asked or move == it }
+  prove grants(book, request, placed)
+  prove every session: Session {
+    if grants(book, request, session) and session.asked() == asked { session == placed }
+  }
+
+  prove every other in book.requests { other.id != request.id or identical(other, request) }
+  prove every session: Session {
+    if session.request == request.id and session.asked() == asked {
+      is_booked(book, session) == (session == placed)
+    }
+  }
+
+  prove placed.span.length() == asked.span.length() and week_of(placed.day) == week_of(asked.day)
+  prove if Plan(book) returns plan { plan.timetable.sessions.has(placed) }
+  prove if Plan(book) returns plan {
+    every one in plan.timetable.sessions {
+      if one.request == request.id and one.asked() == asked { one == placed }
+    }
   }
 }
 

@@ -20,11 +20,36 @@ pub fn Picked.sessions(self, plan: Plan) -> List<Session> {
 
 // The same weekday and hours in another day's week. It's none only past the year 9999.
 pub fn in_week_of(slot: Slot, day: Day) -> Slot? {
+  claim if result is some(to) {
+    to.span == slot.span
+      and week_of(to.day) == week_of(day)
+      and weekday(to.day) == weekday(slot.day)
+  }
+
   Slot { day: try Day.of(slot.day + 7 * (week_of(day) - week_of(slot.day))), span: slot.span }
 }
 
-// All that's in this request's way: the others' sessions, and what waiting requests hold.
+spec fn takes_a_minute_of(one: Slot, other: Slot) -> Bool {
+  one.day == other.day and max(one.span.from, other.span.from) < min(one.span.to, other.span.to)
+}
+
+// Another request has a session then, or a waiting one holds it.
+pub spec fn is_wanted_by_others(to: Slot, plan: Plan, request: Int) -> Bool {
+  opaque
+
+  (any it in plan.timetable.sessions { it.request != request and takes_a_minute_of(it.slot(), to) })
+    or any held in plan.held_slots() { takes_a_minute_of(held, to) }
+}
+
+fn is_taken(to: Slot, taken: Map<Day, List<Slot>>) -> Bool {
+  taken.get(to.day) is some(others) and others.any(it => it.span.overlaps(to.span))
+}
+
 fn taken_for(plan: Plan, request: Int) -> Map<Day, List<Slot>> {
+  claim every to: Slot {
+    is_taken(to, result) == is_wanted_by_others(to, plan, request)
+  }
+
   booked = plan.timetable.sessions.filter(it => it.request != request).map(it => it.slot())
   (booked + plan.held_slots()).group_by(it => it.day)
 }
@@ -32,33 +57,91 @@ fn taken_for(plan: Plan, request: Int) -> Map<Day, List<Slot>> {
 fn is_free(to: Slot, session: Session, entry: Entry, taken: Map<Day, List<Slot>>) -> Bool {
   asked = session.asked()
   if to.span.length() != asked.span.length() { return false }
-  if taken.get(to.day) is some(others) and others.any(it => it.span.overlaps(to.span)) {
-    return false
-  }
-
+  if is_taken(to, taken) { return false }
   to.day == asked.day
     or not (entry.asks_for(Slot { day: to.day, span: asked.span })
       or entry.request.moves.all.any(it => it.keeps_off(asked, to.day)))
 }
 
-// Each slot in the session's week that has its length, and starts on the hour or half hour.
-fn slots_around(session: Session, opening: Span) -> List<Slot> {
-  var found = List<Slot>()
-  for days_on in 0..7 {
-    day = Day.of(7 * week_of(session.day) - 3 + days_on) else continue
-    for half_hours in 0..48 {
-      (from, to) = (30 * half_hours, 30 * half_hours + session.span.length())
-      if opening.from <= from and to <= opening.to {
-        found.push(Slot { day, span: Span { from, to } })
-      }
-    }
+fn days_in_week_of(day: Day) -> List<Day> {
+  claim every other: Day { result.has(other) == (week_of(other) == week_of(day)) }
+
+  var found = List<Day>()
+  monday = 7 * week_of(day) - 3
+  for number in monday..monday + 7 {
+    invariant every other: Day { found.has(other) == (monday <= other < number) }
+
+    if Day.of(number) is some(next) { found.push(next) }
   }
 
   found
 }
 
+// The hours as long as `like` that start on the hour or half hour, within opening hours.
+fn half_hourly(like: Span, opening: Span) -> List<Span> {
+  claim every span: Span { result.has(span) == is_like(span, like, opening) }
+
+  var found = List<Span>()
+  for half_hours in 0..48 {
+    invariant every span: Span {
+      found.has(span) == (is_like(span, like, opening) and span.from < 30 * half_hours)
+    }
+
+    (from, to) = (30 * half_hours, 30 * half_hours + like.length())
+    if opening.from <= from and to <= opening.to { found.push(Span { from, to }) }
+  }
+
+  found
+}
+
+spec fn is_like(span: Span, like: Span, opening: Span) -> Bool {
+  span.length() == like.length() and span.from % 30 == 0 and span.is_within(opening)
+}
+
+fn slots_around(session: Session, opening: Span) -> List<Slot> {
+  claim every slot: Slot {
+    result.has(slot)
+      == (week_of(slot.day) == week_of(session.day) and is_like(slot.span, session.span, opening))
+  }
+
+  spans = half_hourly(session.span, opening)
+  days_in_week_of(session.day).flat_map(day => spans.map(span => Slot { day, span }))
+}
+
+// It keeps every rule for this one session.
+spec fn suits(to: Slot, session: Session, plan: Plan, entry: Entry, today: Day) -> Bool {
+  (asked, opening) = (session.asked(), entry.context.opening)
+  to.span.to - to.span.from == asked.span.to - asked.span.from
+    and to.span.from % 30 == 0
+    and opening.from <= to.span.from
+    and to.span.to <= opening.to
+    and to.day >= today
+    and not is_wanted_by_others(to, plan, session.request)
+    and (to.day == asked.day
+      or (not entry.asks_for(Slot { ..asked, day: to.day })
+        and every move in entry.request.moves.all { not move.keeps_off(asked, to.day) }))
+}
+
+pub spec fn is_on_offer(slot: Slot, plan: Plan, picked: Picked, today: Day) -> Bool {
+  picked.first.day >= today
+    and plan.timetable.sessions.has(picked.first)
+    and week_of(slot.day) == week_of(picked.first.day)
+    and slot.span.length() == picked.first.span.length()
+    and plan.entries.get(picked.first.request) is some(entry)
+    and (every it in plan.timetable.sessions {
+      if picked.takes_in(it) {
+        in_week_of(slot, it.day) is some(to) and suits(to, it, plan, entry, today)
+      }
+    })
+    and any it in plan.timetable.sessions {
+      picked.takes_in(it) and in_week_of(slot, it.day) != it.slot()
+    }
+}
+
 // Gives where the first session would go, in order. The others go to the same in their own weeks.
 pub fn free_slots(plan: Plan, picked: Picked, today: Day) -> List<Slot> {
+  claim every slot: Slot { result.has(slot) == is_on_offer(slot, plan, picked, today) }
+
   if picked.first.day < today or not plan.timetable.sessions.has(picked.first) { return [] }
   entry = plan.entries.get(picked.first.request) else panic("each session comes from an entry")
   (moving, taken) = (picked.sessions(plan), taken_for(plan, picked.first.request))
@@ -73,7 +156,19 @@ pub fn free_slots(plan: Plan, picked: Picked, today: Day) -> List<Slot> {
 }
 
 // The fewest days away, then the closest start, and the earlier on a tie.
+spec fn is_nearer(one: Slot, other: Slot, now: Slot) -> Bool {
+  days = (one.day - now.day).abs() - (other.day - now.day).abs()
+  minutes = (one.span.from - now.span.from).abs() - (other.span.from - now.span.from).abs()
+  is_earlier = one.day < other.day or (one.day == other.day and one.span.from < other.span.from)
+  days < 0 or (days == 0 and (minutes < 0 or (minutes == 0 and is_earlier)))
+}
+
 pub fn nearest(slots: [Slot], now: Slot) -> Slot? {
+  claim (result is none) == slots.is_empty()
+  claim if result is some(best) {
+    slots.has(best) and every other in slots { not is_nearer(other, best, now) }
+  }
+
   slots.min_by(
     it => ((it.day - now.day).abs(), (it.span.from - now.span.from).abs(), it.day, it.span.from)
   )

@@ -69,6 +69,17 @@ pub fn Moves.apply_to(self, session: Session, days: [Day], opening: Span) -> Ses
 // Each of `changes` replaces its session's move, and one to where it was asked for puts it back.
 // Returns none if two sessions could then end up on one day.
 pub fn Moves.after(self, changes: [Move]) -> Moves? {
+  claim if result is some(moves) {
+    every move: Move {
+      moves.all.has(move)
+        == if changes.any(it => it.asked == move.asked) {
+          changes.has(move) and move.asked != move.to
+        } else {
+          @all.has(move)
+        }
+    }
+  }
+
   all = @all.filter(it => not changes.any(change => change.asked == it.asked))
     + changes.filter(it => it.asked != it.to)
   if are_consistent(all) { Moves { all } } else { none }

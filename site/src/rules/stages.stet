@@ -2,7 +2,7 @@
 // its repeat.
 import json { Json }
 import ./calendar { Calendar, Day, Weekday, weekday }
-import ./clashes { Session }
+import ./clashes { Session, Slot }
 import ./dates { DateReading, WrittenDates, is_plausible }
 import ./decision { Decision, Reading, decide, doubted, still_open }
 import ./hours { Counting, DayPart, Span, WrittenHours, WrittenTime }
@@ -75,7 +75,7 @@ pub fn run_stages(wanted: Wanted, context: Context) -> Stages {
   claim if succeeds { result.hours == convert_hours(wanted.hours, context) }
   claim (succeeds and result.are_settled()) == wanted.is_settled(context)
   claim if succeeds { result.days.all_distinct(day => day) }
-  claim every it: Session {
+  claim every it: Slot {
     (succeeds and result.hold(it.day, it.span)) == wanted.books(it.day, it.span, context)
   }
 
