@@ -66,19 +66,35 @@ pub fn Moves.apply_to(self, session: Session, days: [Day], opening: Span) -> Ses
   Session { request: session.request, day: move.to.day, span: move.to.span, moved_from: move.asked }
 }
 
-// Each of `changes` replaces its session's move, and one to where it was asked for puts it back.
+spec fn is_replaced(move: Move, changes: [Move]) -> Bool {
+  any change in changes { change.asked == move.asked }
+}
+
+// Each of `changes` has replaced its session's move, or dropped it if it's to where that was asked
+// for.
+pub spec fn Moves.are_after(self, before: Moves, changes: [Move]) -> Bool {
+  every move: Move {
+    @all.has(move)
+      == if is_replaced(move, changes) {
+        changes.has(move) and move.asked != move.to
+      } else {
+        before.all.has(move)
+      }
+  }
+}
+
+// The changes are in different weeks, and each stays on its day or goes to one that's not kept.
+pub spec fn Moves.can_take(self, changes: [Move]) -> Bool {
+  changes.all_distinct(it => week_of(it.asked.day)) and every change in changes {
+    change.to.day == change.asked.day
+      or every move in @all { not move.keeps_off(change.asked, change.to.day) }
+  }
+}
+
 // Returns none if two sessions could then end up on one day.
 pub fn Moves.after(self, changes: [Move]) -> Moves? {
-  claim if result is some(moves) {
-    every move: Move {
-      moves.all.has(move)
-        == if changes.any(it => it.asked == move.asked) {
-          changes.has(move) and move.asked != move.to
-        } else {
-          @all.has(move)
-        }
-    }
-  }
+  claim if result is some(moves) { moves.are_after(self, changes) }
+  claim if @can_take(changes) { result is not none }
 
   all = @all.filter(it => not changes.any(change => change.asked == it.asked))
     + changes.filter(it => it.asked != it.to)
