@@ -4,7 +4,7 @@ import ./plan { Plan, applies, asks_for, context_of, grants, has_one_a_day, is_b
 import ./rules/calendar { Day, week_of }
 import ./rules/clashes { Session, Slot, share_a_minute }
 import ./rules/moves { Move }
-import ./slots { Picked, free_slots, in_week_of, is_on_offer, is_wanted_by_others }
+import ./slots { Picked, free_slots, in_week_of, is_on_offer }
 
 // Where some of a request's sessions were and where they went, for Undo.
 pub data Moved { request: Int, before: List<Move>, after: List<Move> }
@@ -164,7 +164,6 @@ proof fn changes_that_apply_are_followed(
       none => grants(before, was, session)
     }
 
-  prove context_of(after, now) == context_of(before, was)
   prove every slot: Slot { asks_for(after, now, slot) == asks_for(before, was, slot) }
   prove every move: Move { applies(after, now, move) == applies(before, was, move) }
 
@@ -221,7 +220,6 @@ proof fn an_offered_move_is_sound(
   require change.asked == session.asked() and in_week_of(slot, session.day) == change.to
   claim is_sound(change, book, request)
 
-  prove not is_wanted_by_others(change.to, plan, request.id)
   prove every other in plan.timetable.sessions {
     other.request == request.id
       or not share_a_minute(placed(request.id, change.asked, change.to), other)
@@ -262,7 +260,6 @@ proof fn an_offer_is_carried_out(
   claim is_done and has_moved_just(picked, slot, before, after) and has_no_new_clash(before, after)
 
   prove is_booked(before, picked.first)
-  prove before.requests.any(it => it.id == id)
   if before.requests.find_where(it => it.id == id) is some(at) {
     spec was = before.requests[at]
     spec now = after.requests[at]
@@ -338,10 +335,6 @@ proof fn only_its_own_request_grants(book: Book, at: Int, session: Session) {
     and 0 <= at < book.requests.size
     and book.requests[at].id == session.request
   claim is_booked(book, session) == grants(book, book.requests[at], session)
-
-  prove every other in book.requests {
-    if grants(book, other, session) { other.id == session.request }
-  }
 }
 
 proof fn a_session_has_one_place(book: Book, request: Request, one: Session, other: Session) {
@@ -349,10 +342,6 @@ proof fn a_session_has_one_place(book: Book, request: Request, one: Session, oth
     and grants(book, request, other)
     and one.asked() == other.asked()
   claim one == other
-
-  prove every a in request.moves.all {
-    every b in request.moves.all { a.asked != b.asked or a == b }
-  }
 }
 
 proof fn sound_changes_are_followed(
@@ -373,12 +362,8 @@ proof fn sound_changes_are_followed(
 
   claim is_booked(after, session) == is_booked_after(before, was.id, changes, session)
 
-  prove after.has_distinct_ids()
   if session.request == was.id {
-    only_its_own_request_grants(before, at, session)
-    only_its_own_request_grants(after, at, session)
     changes_that_apply_are_followed(before, after, was, after.requests[at], changes, session)
-    prove every it in changes { placed(was.id, it.asked, it.to).asked() == it.asked }
   } else {
     prove every i in 0..before.requests.size {
       grants(after, after.requests[i], session) == grants(before, before.requests[i], session)
@@ -394,7 +379,5 @@ proof fn sound_changes_are_followed(
         )
       }
     }
-
-    prove is_booked(after, session) == is_booked(before, session)
   }
 }

@@ -208,12 +208,9 @@ proof fn an_entry_has_what_is_granted(entry: Entry, book: Book, session: Session
   require entry.is_of(entry.request, book)
   claim entry.has(session) == grants(book, entry.request, session)
 
-  prove entry.asks_for(session.asked()) == asks_for(book, entry.request, session.asked())
-
   if entry.request.moves.all.first_where(it => it.asked == session.asked()) is some(move) {
     spec new_day = Slot { ..move.asked, day: move.to.day }
     prove entry.asks_for(new_day) == asks_for(book, entry.request, new_day)
-    prove every other in entry.request.moves.all { other.asked != move.asked or other == move }
   }
 }
 
@@ -354,19 +351,13 @@ pub proof fn no_move_loses_doubles_or_resizes_a_session(book: Book, request: Req
   }
 
   prove every it in request.moves.all { it.asked != asked or move == it }
-  prove grants(book, request, placed)
-  prove every session: Session {
-    if grants(book, request, session) and session.asked() == asked { session == placed }
-  }
 
-  prove every other in book.requests { other.id != request.id or identical(other, request) }
   prove every session: Session {
     if session.request == request.id and session.asked() == asked {
       is_booked(book, session) == (session == placed)
     }
   }
 
-  prove placed.span.length() == asked.span.length() and week_of(placed.day) == week_of(asked.day)
   prove if Plan(book) returns plan { plan.timetable.sessions.has(placed) }
   prove if Plan(book) returns plan {
     every one in plan.timetable.sessions {

@@ -34,7 +34,7 @@ spec fn takes_a_minute_of(one: Slot, other: Slot) -> Bool {
 }
 
 // Another request has a session then, or a waiting one holds it.
-pub spec fn is_wanted_by_others(to: Slot, plan: Plan, request: Int) -> Bool {
+spec fn is_wanted_by_others(to: Slot, plan: Plan, request: Int) -> Bool {
   opaque
 
   (any it in plan.timetable.sessions { it.request != request and takes_a_minute_of(it.slot(), to) })
@@ -69,8 +69,6 @@ fn days_in_week_of(day: Day) -> List<Day> {
   var found = List<Day>()
   monday = 7 * week_of(day) - 3
   for number in monday..monday + 7 {
-    invariant every other: Day { found.has(other) == (monday <= other < number) }
-
     if Day.of(number) is some(next) { found.push(next) }
   }
 
