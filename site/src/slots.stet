@@ -20,10 +20,11 @@ pub fn Picked.sessions(self, plan: Plan) -> List<Session> {
 
 // The same weekday and hours in another day's week. It's none only past the year 9999.
 pub fn in_week_of(slot: Slot, day: Day) -> Slot? {
-  claim if result is some(to) {
-    to.span == slot.span
-      and week_of(to.day) == week_of(day)
-      and weekday(to.day) == weekday(slot.day)
+  claim every to: Slot {
+    (result == to)
+      == (to.span == slot.span
+        and week_of(to.day) == week_of(day)
+        and weekday(to.day) == weekday(slot.day))
   }
 
   Slot { day: try Day.of(slot.day + 7 * (week_of(day) - week_of(slot.day))), span: slot.span }
