@@ -74,6 +74,20 @@ spec fn has_no_new_clash(before: Book, after: Book) -> Bool {
   }
 }
 
+fn moves_to(slot: Slot, moving: [Session]) -> List<Move> {
+  claim result.size == moving.size and every at, it in moving {
+    result[at].asked == it.asked() and in_week_of(slot, it.day) == result[at].to
+  }
+
+  var changes = List<Move>()
+  for session in moving {
+    to = in_week_of(slot, session.day) else panic("a free slot is in every week")
+    changes.push(Move { asked: session.asked(), to })
+  }
+
+  changes
+}
+
 // Moves nothing, and returns none, unless the slot is on offer in this book.
 pub fn move_sessions(edit book: Book, picked: Picked, slot: Slot, today: Day) -> Moved? {
   spec before = old book
@@ -92,11 +106,7 @@ pub fn move_sessions(edit book: Book, picked: Picked, slot: Slot, today: Day) ->
   plan = Plan(book)
   if not free_slots(plan, picked, today).has(slot) { return none }
   moving = picked.sessions(plan)
-  changes = moving.map(it => Move {
-    asked: it.asked(),
-    to: in_week_of(slot, it.day) else panic("the slot is free"),
-  })
-
+  changes = moves_to(slot, moving)
   moved = change_moves(edit book, picked.first.request, changes)
   prove if before.has_distinct_ids() {
     moved is not none
