@@ -218,12 +218,13 @@ fn review(request: Request, book: Book) -> Entry {
   claim result.request == request and result.department == department_of(request)
   claim (result.status() == :booked) == is_settled(book, request)
   claim result.has_distinct_days() and result.is_of(request, book)
+  claim every session: Session { result.has(session) == grants(book, request, session) }
 
   line = chunks(request.text)
   var title = labels(line)
   department = if title.is_empty() { "" } else { title.remove(0) }
   context = context_for(book, request, line)
-  Entry {
+  entry = Entry {
     outcome: outcome_of(line, context, request.kept_end),
     request,
     chunks: line,
@@ -231,6 +232,13 @@ fn review(request: Request, book: Book) -> Entry {
     title: title.join(", "),
     context,
   }
+
+  prove entry.is_of(request, book)
+  prove every session: Session { entry.has(session) == grants(book, request, session) } by {
+    an_entry_has_what_is_granted(entry, book, session)
+  }
+
+  entry
 }
 
 // `entries` is keyed by id, and is in the book's order.
@@ -268,12 +276,6 @@ pub fn Plan.new(book: Book) -> Plan {
   }
 
   entries = book.requests.map(request => review(request, book))
-  prove every entry in entries {
-    every session: Session { entry.has(session) == grants(book, entry.request, session) }
-  } by {
-    an_entry_has_what_is_granted(entry, book, session)
-  }
-
   timetable = timetable_of(entries)
   Plan { entries: Map.of(entries, it => (it.request.id, it)), timetable }
 }
