@@ -39,11 +39,11 @@ The proofs start from the dates, hours, repeat and department that were read fro
 
 - **With no convention set and both readings of a time within opening hours, the attendant must choose.** The same goes for a date whose figures fit both calendars, unless its year is recent in one. Both readings are offered. Until one is chosen, the request has no session in the timetable, and is listed as unsettled.
 - **Hours or dates that need confirming have no session until the attendant answers, and are listed as unsettled.** The rules on "pm", evening classes and missing years below say which need it.
-- **The timetable is exactly the settled requests' sessions, less their canceled days,** each once and in order. The unsettled list is exactly the other requests.
+- **The timetable is exactly the settled requests' sessions, less the canceled ones and with the moves that apply,** each once and in order. No request has two on one day. The unsettled list is exactly the other requests.
 - Each request is read with its own answers, its own day of pasting and its own department's conventions. Finding the department's name, and which spellings are the same name, are only tested.
-- **Every session is within opening hours, on a day and at hours that its request could mean.**
+- **Every session is within opening hours. It was asked for on a day and at hours that its request could mean, and it's there or where the attendant moved it.** An unsettled request has none, moved or not.
 - Every pair of sessions that share a minute is listed as a clash, and no other pair.
-- There's a row for each session, with its day, its hours and its request's department. It's marked as a clash just when another request shares a minute with it.
+- There's a row for each session, with its day, its hours, where it was moved from and its request's department. It's marked as a clash just when another request shares a minute with it.
 - Whatever above ties a session or an unsettled entry to one request takes it that ids are distinct. A new book's are, and pasting, removing and restoring requests keep them so. That no other change touches an id isn't proved, and a saved book's ids are taken on trust.
 - Editing a request drops its answer about the date or the hours just when those read differently, and otherwise changes only its text.
 
@@ -51,7 +51,7 @@ The proofs start from the dates, hours, repeat and department that were read fro
 
 - A settled date has the day, the month and any year and weekday that were written, and agrees with itself if it's given twice. With no year, it's the first such day that's at most 90 days before the request was pasted, or for a last date, before the first date.
 - An answer is never overruled, and a first date over a year ago or over two years ahead needs one. Only an answer, or a calendar or recent year that the request gives, goes against the department's convention.
-- **Where a request gives no year, the attendant confirms a single or last date that's before the day of pasting, and a single or first date that's over 180 days after it,** whatever the convention. What the question says is only tested.
+- **Where a request gives no year, the attendant confirms a single or last date that's before the day of pasting, so many weeks or times whose last session is before it, and a single or first date that's over 180 days after it,** whatever the convention. What the question says is only tested.
 - A date is settled once it's answered. One that neither rule above holds up is also settled if it can be in the department's calendar, or has one meaning and no convention.
 
 **Hours**
@@ -65,27 +65,38 @@ The proofs start from the dates, hours, repeat and department that were read fro
 
 **Repeats**
 
+These and the rules on the end of term are about the days that are asked for. The attendant may move a session off them, even past the end.
+
 - A request that doesn't repeat has just its one day. A repeat has exactly its wanted weekdays in its wanted weeks, each once, from its start to its end. Weeks run from Monday to Sunday. For "every other week", or any longer interval, they count from the week of the first wanted day on or after the start.
 - **It ends with its last date, after its weeks, after its number of times, or with the last day of term,** or with its kept end if that's earlier.
 - None lasts over 366 days, and one is only refused if it would, if it has no days, or if it starts in the year 9999. Which reason the card gives is only tested.
 
 **Moving the end of term**
 
-- **A class gains sessions from a move only if the attendant lets it run on, or if it starts after the old end.** Any other repeat that a later end would lengthen keeps the old end, and nothing else about a request changes.
-- No move drops a kept end or puts it later, and no repeat that follows the term has a session after its kept end.
+- **A class gains sessions from a new end of term only if the attendant lets it run on, or if it starts after the old end.** Any other repeat that a later end would lengthen keeps the old end, and nothing else about a request changes.
+- No new end drops a kept end or puts it later, and no repeat that follows the term asks for a day after its kept end.
 - Which requests the question counts, that those still unsettled are among them, and what its buttons pass on, are only tested. So is Undo of a removal from before the move.
+
+**Clashes and moves**
+
+- Each clash from today on is in the group for its two requests, and no other clash is. The order of the groups, and the cards that show them, are only tested.
+- **Moving to an offered slot never makes a clash.** Any two sessions that share a minute afterward were both in the same places before. The slot is checked again in the newest book, and the move is made just if it's still on offer. Otherwise nothing changes.
+- The sessions that were picked then have the slot's weekday and hours, each in its own week, and every other session stays where it was. Moving, putting back and Undo change nothing but one request's moves. Where putting back and Undo leave its sessions is only tested.
+- **No move loses, doubles, shortens or lengthens a session.** Whatever moves a book has, each session that's asked for and not canceled is in the timetable once, at its full length and in its own week.
+- A move applies just while its request is settled, asks for its day and hours, doesn't also ask for the new day, and the new hours are within opening hours. What the card says about that is only tested.
+- **The slots on offer are exactly the free ones,** as "Clashes and moves" below has them, and the suggestion is the nearest. Three things that this starts from are only tested: which later sessions go along, what a waiting request holds, and which days a request's other moves hold.
 
 ## What's only tested
 
-Reading the words of a request, the reason that it's unclear, writing dates and hours out, saving, what each button changes, and all that the page shows. That includes picking the week's rows and clashes for the door, and writing the CSV. A generated test checks that a date and time as the page writes them, in either language, read back as the same session. Another checks that a department's convention reaches every spelling of its name, and no other department. Others check that a repeat has just the weekdays that it asks for, that Undo gives back the book that there was, that a book which can't be read is reported until that's dismissed, and that a real convention outlasts the examples.
+Reading the words of a request, the reason that it's unclear, writing dates and hours out, saving, what each button changes, and all that the page shows. That includes picking the week's rows and clashes for the door, and writing the CSV. A generated test checks that a date and time as the page writes them, in either language, read back as the same session. Another checks that a department's convention reaches every spelling of its name, and no other department. Others check that a repeat has just the weekdays that it asks for, that Undo gives back the book that there was, that a book which can't be read is reported until that's dismissed, and that a real convention outlasts the examples. A slow model of the rules on moves is compared with the sessions, the slots and the suggestion, through drawn moves, cancellations, edits, answers and opening hours.
 
-A saved book's days and hours are checked for range as it's loaded. That hours end after they start, and that a day is in the years 0 to 9999, are checked at run time wherever the compiler can't prove them.
+A saved book's days and hours are checked for range as it's loaded. Its moves are checked then too, for keeping their length and their week, and for never putting two sessions on one day. Those, that hours end after they start, and that a day is in the years 0 to 9999, are checked at run time wherever the compiler can't prove them.
 
 The page knows a fixed set of words. A leftover number, or a word such as "except", makes a request unclear, but words that it doesn't know become the title. So glance at each card: only what's highlighted affects the schedule.
 
 ## Clashes and moves
 
-- A card has the clashes of two requests from today on, and the tab counts the cards. They're in the order of their first clashes. One click cancels either side on all of a card's days, and Undo brings back only what that click canceled. Earlier clashes stay marked in the list, on the door and on the request's card.
+- A card has the clashes of two requests from today on, and the tab counts the cards. They're in the order of their first clashes. Until a card is opened, its hours and its Move buttons are those of its first day. One click cancels either side on all of a card's days, and Undo brings back only what that click canceled. Earlier clashes stay marked in the list, on the door and on the request's card.
 - Any session can be canceled. One that's today or later can be moved, alone or with every later one that its request asks for on the same weekday and that isn't canceled. That goes by the weekday that was asked for, wherever they are now. They all go to one weekday and time, and each stays in its own Monday-to-Sunday week.
 - For each session being moved, a free slot keeps its length, starts on the hour or half hour, is within opening hours, and is today or later. It may pass the end of the repeat or the term. It shares no minute with another request's session, or with a reading that a waiting request offers. It isn't on another day that its own request asks for, even a canceled one, or has been moved to.
 - A slot that would change nothing is left out. The suggestion is the fewest days from where the first session now is, then the closest start, then the earlier. If the slot has been taken or the sessions have changed by the time that it's chosen, nothing moves, and the page says so.
@@ -130,11 +141,11 @@ The page knows a fixed set of words. A leftover number, or a word such as "excep
 
 ## The code
 
-In site/src/, rules/ has the calendars, hours, decisions, repeats and clashes, reading/ turns a line into what it asks for, and language/ writes both languages. book.stet is what's saved, plan.stet works the sessions out from it, term.stet moves its end of term, state.stet holds the book and the plan, and views/ draws them.
+In site/src/, rules/ has the calendars, hours, decisions, repeats, clashes and moves, reading/ turns a line into what it asks for, and language/ writes both languages. book.stet is what's saved, plan.stet works the sessions out from it, term.stet moves its end of term, slots.stet finds the free slots, moving.stet moves sessions to them, state.stet holds the book and the plan, and views/ draws them.
 
 The page uses Stet's look, data_table, tabs, dialog, toasts and icons. It leaves these parts:
 
-- **data_table, for the door sheet and the month.** They're a poster and a calendar, whose empty days have to show, with nothing to sort or filter.
+- **data_table, for the door sheet and the month.** They're a poster and a calendar, whose empty days have to show, with nothing to sort or filter. The free slots are buttons to choose from, and not rows.
 - **code_view's field, for pasting.** Requests are prose, and its lines don't wrap.
 - **undo.** It keeps whole copies, which would erase another tab's work. A toast's Undo reverses only its own change.
 - **uploads.** Requests are pasted, and there's nowhere to send a file.
