@@ -23,9 +23,7 @@ It's written in Stet, whose pages are experimental. It has only been tried in Ch
 
 ## Open questions
 
-- **Is the Amharic right?** No native speaker has checked it. It was written on a machine with no Ge'ez font, so its layout has only been seen in Latin letters, which the page falls back on there. That spelling is approximate.
-- **Should a move that doesn't apply still hold its day?** For now it holds it against the request's other sessions with the same hours, since two of them would be on one day if it applied again. Putting it back frees the day. It holds nothing against other settled requests.
-- **What does a waiting request hold, if it has canceled days or moves?** For now, no slot is offered on any day of its readings, even a canceled or moved one, or where a move would put it once it's answered. That can hide a slot until it's answered.
+- **Should a canceled, moved or past day count against a request?** For now it does, as it's still a day that the request asks for. So closing on Sundays makes a request for Sunday unclear even if that session was canceled, was moved to Monday, or is over. Editing the request, or opening the day again, books it.
 
 ## The rules that are proved
 
@@ -94,13 +92,26 @@ A saved book's days and hours are checked for range as it's loaded. Its moves ar
 
 The page knows a fixed set of words. A leftover number, or a word such as "except", makes a request unclear, but words that it doesn't know become the title. So glance at each card: only what's highlighted affects the schedule.
 
+## Opening hours
+
+- Monday to Friday share their hours. Saturday and Sunday are each the same as weekdays, have their own hours, or are closed. New and older books start with both the same as weekdays. The room's card shows each that isn't, in both counts.
+- No session, and no slot on offer, is outside its own day's opening hours.
+- A reading of a request's hours fits only if the room is open for it on every day that the request asks for. A weekday that it names but never reaches, as when the term ends first, doesn't count. If no reading fits, the request is unclear and none of it is booked.
+- Its card then names the days that can take none of its readings, or if there are none, those that rule one out. It gives their hours, or says that they're closed.
+- While a request waits for its date, hours fit if they fit either reading of the date, and they're read again once that's chosen. Opening hours never choose a date. A repeat that's refused, as for starting after the term, goes by the weekdays that it names.
+- An earlier end of term can book a repeat by leaving out a day that held it up. The page asks first.
+- On the door, a closed day says "Closed", and a day with its own hours gives them in both counts. The ruler runs from the week's earliest opening to its latest closing, and each day's bar covers that day's hours.
+
 ## Clashes and moves
 
 - A card has the clashes of two requests from today on, and the tab counts the cards. They're in the order of their first clashes. Until a card is opened, its hours and its Move buttons are those of its first day. One click cancels either side on all of a card's days, and Undo brings back only what that click canceled. Earlier clashes stay marked in the list, on the door and on the request's card.
 - Any session can be canceled. One that's today or later can be moved, alone or with every later one that its request asks for on the same weekday and that isn't canceled. That goes by the weekday that was asked for, wherever they are now. They all go to one weekday and time, and each stays in its own Monday-to-Sunday week.
-- For each session being moved, a free slot keeps its length, starts on the hour or half hour, is within opening hours, and is today or later. It may pass the end of the repeat or the term. It shares no minute with another request's session, or with a reading that a waiting request offers. It isn't on another day that its own request asks for, even a canceled one, or has been moved to.
+- For each session being moved, a free slot keeps its length, starts on the hour or half hour, is within its day's opening hours, and is today or later. It may pass the end of the repeat or the term. It shares no minute with another request's session, or with a reading that a waiting request offers. It isn't on another day that its own request asks for, even a canceled one, or has been moved to.
+- A waiting request holds every day of each reading that the room can take, even a canceled or moved one, and wherever a move would put it once it's answered.
 - A slot that would change nothing is left out. The suggestion is the fewest days from where the first session now is, then the closest start, then the earlier. If the slot has been taken or the sessions have changed by the time that it's chosen, nothing moves, and the page says so.
-- A move belongs to the day and hours that were asked for. It applies while the request is settled and asks for those, doesn't also ask for the new day, and the new hours are within opening hours. Otherwise it's kept, the request is booked without it, and the card says why. Sessions that a repeat gains later aren't moved.
+- A move belongs to the day and hours that were asked for. It applies while the request is settled and asks for those, doesn't also ask for the new day, and the new hours are within the new day's opening hours. Otherwise it's kept, the request is booked without it, and the card says why. Sessions that a repeat gains later aren't moved.
+- A move that doesn't apply still holds its day against the request's other sessions with the same hours, since two of them would be on one day if it applied again. Putting it back frees the day. It holds nothing against other settled requests.
+- A card folds more than three moves behind their count, and says how many of them don't apply.
 - A move that applies again can land in a clash, as can one that's put back or undone. It's then listed like any other.
 - Moving a session again replaces its move, so "moved from" is always what was asked for. Moving it to where it was asked for drops its move.
 - A cancellation belongs to the day that was asked for, so a session stays canceled whether or not its move applies.
@@ -137,7 +148,8 @@ The page knows a fixed set of words. A leftover number, or a word such as "excep
 - A saved book that can't be read gives way to the examples. Every screen says so, and offers the unread text as a download, until the attendant dismisses that. If it's lost again before that, each text is a file of its own. The browser keeps what was last dismissed as "book.aside".
 - An example that's been reworded is still an example, and goes with the others.
 - A convention that was only tried on an example goes when the example does. One that has had a real request stays.
-- There's one room, with the same opening hours every day.
+- There's one room.
+- No native speaker has checked the Amharic. It was written on a machine with no Ge'ez font, so its layout has only been seen in Latin letters, which the page falls back on there. That spelling is approximate.
 
 ## The code
 
