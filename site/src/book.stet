@@ -5,6 +5,7 @@ import ./examples { update_examples }
 import ./rules/calendar { Day, monday_of }
 import ./rules/hours { Span }
 import ./rules/moves { Moves }
+import ./rules/opening { Opening, WeekendHours }
 import ./rules/stages { Answers, Conventions }
 
 const usual_weeks_in_a_term = 16
@@ -28,8 +29,20 @@ pub Request is Json
 // The day until which it runs, if it's a repeat that gives no end.
 pub fn Request.end_within(self, term_end: Day) -> Day { min(@kept_end else term_end, term_end) }
 
-pub data Room { name: Text, opening: Span, term_end: Day }
+// `opening` is for Monday to Friday.
+pub data Room {
+  name: Text,
+  opening: Span,
+  term_end: Day,
+  saturday: WeekendHours = :as_weekdays,
+  sunday: WeekendHours = :as_weekdays,
+}
+
 pub Room is Json
+
+pub fn Room.hours(self) -> Opening {
+  Opening { weekdays: @opening, saturday: @saturday, sunday: @sunday }
+}
 
 // `conventions` is keyed by `department_key`. The latest paste is at the top of `requests`.
 // `past_departments` has the keys of those that had a convention when a real request was removed.

@@ -1,3 +1,5 @@
+import ./rules/helpers { span }
+
 fn texts(book: Book) -> List<Text> { book.requests.map(it => "{it.id} {it.text}") }
 
 test "a paste skips blank lines, list markers and what's already there" {
@@ -78,4 +80,18 @@ test "a book from before there were moves still loads" {
     + `"is_example":false}],"conventions":{},"past_departments":[],"next_id":2}`
   expect read_book(saved)?.requests
     == [Request { id: 1, text: "Law: Mondays, 14-16", pasted_on: 20826, canceled_days: [20829] }]
+}
+
+test "new and older books have both weekend days the same as weekdays" {
+  saved = `{"room":{"name":"Lab","opening":{"from":480,"to":1080},"term_end":20856}}`
+  expect read_book(saved)?.room.hours() == Opening { weekdays: span(8, 18) }
+  expect Book(0).room.hours()
+    == Opening { weekdays: span(8, 18), saturday: :as_weekdays, sunday: :as_weekdays }
+}
+
+test "a weekend's hours read back, unless they close as they open" {
+  var book = Book(0)
+  (book.room.saturday, book.room.sunday) = (:own(span(8, 12)), :closed)
+  expect read_book(json.encode(book)) == book
+  expect read_book(json.encode(book).replace(`"to":720`, `"to":480`)) is none
 }
