@@ -1,7 +1,7 @@
 import ./book { Book }
 import ./plan { Plan }
 import ./rules/clashes { Session }
-import ./rules/helpers { day_at }
+import ./rules/helpers { day_at, span }
 
 // It's pasted on Friday 8 January 2027, and the term ends on Sunday 7 February.
 pub fn book_of(text: Str) -> Book {
@@ -9,6 +9,13 @@ pub fn book_of(text: Str) -> Book {
   var book = Book(today)
   book.room.term_end = day_at("2027-02-07")
   book.paste(text, today)
+  book
+}
+
+// The room closes at noon on Saturdays, and doesn't open on Sundays.
+pub fn weekend_book(text: Str) -> Book {
+  var book = book_of(text)
+  (book.room.saturday, book.room.sunday) = (:own(span(8, 12)), :closed)
   book
 }
 

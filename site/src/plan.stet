@@ -52,7 +52,7 @@ fn Entry.held_slots(self) -> List<Slot> {
   :read(wanted, stages) = @outcome else return []
   if stages.are_settled() { return [] }
   var held = List<Slot>()
-  for (days, span) in stages.readings(wanted.repeat, @context.term_end) {
+  for (days, span) in stages.readings(wanted.repeat, @context) {
     for day in days { held.push(Slot { day, span }) }
     for move in @request.moves.all {
       if move.obstacle(days, span, @context.opening) is none { held.push(move.to) }
@@ -114,7 +114,7 @@ spec fn end_of(book: Book, request: Request) -> Day {
 // A request is read with the room's settings, its own answers and its own department's conventions.
 pub spec fn context_of(book: Book, request: Request) -> Context {
   Context {
-    opening: book.room.opening,
+    opening: book.room.hours(),
     term_end: end_of(book, request),
     pasted_on: request.pasted_on,
     conventions: book.conventions.get(department_key(department_of(request))) else Conventions {},
@@ -137,8 +137,7 @@ pub spec fn applies(book: Book, request: Request, move: Move) -> Bool {
   asks_for(book, request, move.asked)
     and (move.to.day == move.asked.day
       or not asks_for(book, request, Slot { ..move.asked, day: move.to.day }))
-    and book.room.opening.from <= move.to.span.from
-    and move.to.span.to <= book.room.opening.to
+    and book.room.hours().has(move.to)
 }
 
 // This is one of the request's sessions that hasn't been canceled. It's where it was moved to if
@@ -166,7 +165,7 @@ pub spec fn is_booked(book: Book, session: Session) -> Bool {
 // The entry has the request, the room's hours, and just what the request asks for.
 pub spec fn Entry.is_of(self, request: Request, book: Book) -> Bool {
   @request == request
-    and @context.opening == book.room.opening
+    and @context.opening == book.room.hours()
     and every slot: Slot { @asks_for(slot) == asks_for(book, request, slot) }
 }
 
@@ -185,7 +184,7 @@ pub fn context_for(book: Book, request: Request, line: [Chunk]) -> Context {
   claim if line == chunks(request.text) { result == context_of(book, request) }
 
   Context {
-    opening: book.room.opening,
+    opening: book.room.hours(),
     term_end: request.end_within(book.room.term_end),
     pasted_on: request.pasted_on,
     conventions: conventions_of(book, labels(line).first() else ""),
@@ -309,7 +308,7 @@ pub proof fn every_session_was_asked_for(book: Book, session: Session) {
   require Plan(book).timetable.sessions.has(session)
 
   spec asked = session.asked()
-  claim book.room.opening.from <= session.span.from and session.span.to <= book.room.opening.to
+  claim book.room.hours().has(session.slot())
   claim any request in book.requests {
     request.id == session.request
       and parse(chunks(request.text)) returns wanted

@@ -1,5 +1,6 @@
 import ./examples { example_book }
-import ./helpers as books { book_of }
+import ./helpers as books { book_of, weekend_book }
+import ./language/explain
 import ./language/names
 import ./rules/calendar { Calendar }
 import ./rules/helpers { day_at, span }
@@ -221,4 +222,92 @@ test "the examples raise the same questions on every day of a leap year" {
   today: Day = day_at("2027-01-04") + each(0..371)
   expect Plan(example_book(today)).unsettled().map(it => (it.department, it.status()))
     == [("Physics", :to_choose), ("Geography", :unclear)]
+}
+
+// The first request's sessions, or else its question or its problem.
+fn reading_of(book: Book) -> Text {
+  plan = Plan(book)
+  match plan.entries.values()[0].outcome {
+    :unclear(problem) => explain.advice(problem)
+    :read(_, decided) if not decided.are_settled() => explain.open_question(decided).english
+    :read(_, _) => {
+      sessions = plan.timetable.sessions
+      days = sessions.map(it => names.gregorian_day(it.day)).join(", ")
+      "{days} {names.international_hours(sessions[0].span)}"
+    }
+  }
+}
+
+const on_saturdays = "On Saturdays the room is open 08:00–12:00 (2:00–6:00 local)."
+
+test "hours are read against every day that's asked for" {
+  (request, expected) = each(
+    ("Saturdays, 2-4", "9 Jan, 16 Jan, 23 Jan, 30 Jan, 6 Feb 08:00–10:00"),
+    ("Tir 8, 4-6", "16 Jan 10:00–12:00"),
+    ("every Wed and Sat, 2-4, 2 times", "9 Jan, 13 Jan 08:00–10:00"),
+    ("Wednesdays, 2-4", "Is it 08:00–10:00 or 14:00–16:00?"),
+    ("9 January, 4-6 pm", "Is it 10:00–12:00?"),
+    ("every Wed and Sat from 11 January until 15 January, 14-16", "13 Jan 14:00–16:00"),
+    ("9 January, 14:00-16:00", "It could only mean 14:00–16:00. {on_saturdays}"),
+    ("every Wed and Sat, 14:00-16:00", "It could only mean 14:00–16:00. {on_saturdays}"),
+    ("10 January, 14:00-16:00", "The room is closed on Sundays."),
+    ("every Sat and Sun, 2-4", "The room is closed on Sundays."),
+    (
+      "every Sat and Sun, 14-16",
+      "It could only mean 14:00–16:00. {on_saturdays} The room is closed on Sundays.",
+    ),
+    (
+      "every Mon, Wed and Fri, 18-20",
+      "It could only mean 18:00–20:00. On Mondays, Wednesdays and Fridays the room is open 08:00–18:00 (2:00–12:00 local).",
+    ),
+  )
+  expect reading_of(weekend_book("Law: Lab, {request}")) == expected
+}
+
+test "a request is unclear if each of its days takes only a reading that another can't" {
+  var book = weekend_book("Law: Lab, every Sat and Sun, 2-4 local time")
+  book.room.sunday = :own(span(18, 22))
+  expect reading_of(book)
+    == "It could only mean 08:00–10:00 or 20:00–22:00. {on_saturdays} On Sundays the room is open 18:00–22:00 (12:00–4:00 local)."
+}
+
+test "opening hours never choose a date, and hours are read again once it's chosen" {
+  var book = weekend_book("Law: Lab, 5/6, 2-4")
+  expect reading_of(book) == "Is it 12 Feb 2027 or 5 Jun 2027? Is it 08:00–10:00 or 14:00–16:00?"
+  book.conventions["law"] = Conventions { calendar: :gregorian }
+  expect reading_of(book) == "5 Jun 08:00–10:00"
+
+  book = weekend_book("Law: Lab, 7/6, 14-16")
+  expect reading_of(book) == "Is it 14 Feb 2027 or 7 Jun 2027?"
+  book.conventions["law"] = Conventions { calendar: :ethiopian }
+  expect reading_of(book) == "The room is closed on Sundays."
+
+  expect reading_of(weekend_book("Law: Lab, 6/6, 14-16"))
+    == "It could only mean 14:00–16:00. {on_saturdays} The room is closed on Sundays."
+}
+
+test "a repeat that's refused goes by the weekdays that it names" {
+  expect reading_of(weekend_book("Law: Saturdays from 3/5, 2-4"))
+    == "Is it 11 Jan 2027 or 3 May 2027?"
+
+  var book = weekend_book("Law: Saturdays from 20 February, 18:00-20:00")
+  book.room.saturday = :own(span(8, 20))
+  expect Plan(book).entries[1].outcome == :unclear(:after_term)
+}
+
+test "neither an answer nor a convention is overruled on a short day" {
+  var book = weekend_book("Law: Lab, 9 January, 2-4")
+  if each(true, false) {
+    book.requests[0].answers.hours = span(14, 16)
+  } else {
+    book.conventions["law"] = Conventions { counting: :international }
+  }
+
+  expect reading_of(book) == "Is it 08:00–10:00?"
+}
+
+test "a canceled day still has to be open" {
+  var book = weekend_book("Law: every Sun and Mon, 14-16, 2 times")
+  _ = book.cancel(1, [day_at("2027-01-10")])
+  expect reading_of(book) == "The room is closed on Sundays."
 }

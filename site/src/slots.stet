@@ -3,6 +3,7 @@ import ./plan { Entry, Plan }
 import ./rules/calendar { Day, week_of, weekday }
 import ./rules/clashes { Session, Slot }
 import ./rules/hours { Span }
+import ./rules/opening { Opening }
 
 // The session that the attendant picked, alone or with the later ones on its weekday.
 pub data Picked { first: Session, with_later: Bool }
@@ -97,23 +98,28 @@ spec fn is_like(span: Span, like: Span, opening: Span) -> Bool {
   span.length() == like.length() and span.from % 30 == 0 and span.is_within(opening)
 }
 
-fn slots_around(session: Session, opening: Span) -> List<Slot> {
+fn slots_on(day: Day, like: Span, opening: Opening) -> List<Slot> {
+  hours = opening.on(weekday(day)) else return []
+  half_hourly(like, hours).map(span => Slot { day, span })
+}
+
+fn slots_around(session: Session, opening: Opening) -> List<Slot> {
   claim every slot: Slot {
     result.has(slot)
-      == (week_of(slot.day) == week_of(session.day) and is_like(slot.span, session.span, opening))
+      == (week_of(slot.day) == week_of(session.day)
+        and opening.on(weekday(slot.day)) is some(hours)
+        and is_like(slot.span, session.span, hours))
   }
 
-  spans = half_hourly(session.span, opening)
-  days_in_week_of(session.day).flat_map(day => spans.map(span => Slot { day, span }))
+  days_in_week_of(session.day).flat_map(day => slots_on(day, session.span, opening))
 }
 
 // It keeps every rule for this one session.
 spec fn suits(to: Slot, session: Session, plan: Plan, entry: Entry, today: Day) -> Bool {
-  (asked, opening) = (session.asked(), entry.context.opening)
+  asked = session.asked()
   to.span.to - to.span.from == asked.span.to - asked.span.from
     and to.span.from % 30 == 0
-    and opening.from <= to.span.from
-    and to.span.to <= opening.to
+    and entry.context.opening.has(to)
     and to.day >= today
     and not is_wanted_by_others(to, plan, session.request)
     and (to.day == asked.day

@@ -1,5 +1,5 @@
 import ./book { Book }
-import ./helpers as books { book_of, session_on }
+import ./helpers as books { book_of, session_on, weekend_book }
 import ./language/names
 import ./rules/helpers { day_at, span }
 import ./views/helpers as page { the_three }
@@ -91,4 +91,22 @@ test "the nearest is the fewest days away, then the closest start, then the earl
     each(((10, 8), (11, 12)), ((11, 12), (9, 11)), ((9, 13), (11, 11)), ((10, 11), (10, 13)))
   slots = [further, nearer].map(((day, hour)) => Slot { day, span: span(hour, hour + 1) })
   expect nearest(slots, now) == slots[1] and nearest(slots.reversed(), now) == slots[1]
+}
+
+test "free slots follow each day's own hours" {
+  var book = weekend_book("Physics: Optics, 8 January, 14:00-16:00")
+  slots = offered(book, alone(book, 1, "2027-01-08"))
+  expect slots.count(it => it.day == today) == 16 and slots.size == 21
+  expect starts_on("2027-01-09", slots) == "08:00 08:30 09:00 09:30 10:00"
+
+  book.room.sunday = :own(span(18, 21))
+  expect starts_on("2027-01-10", offered(book, alone(book, 1, "2027-01-08"))) == "18:00 18:30 19:00"
+}
+
+test "a waiting request doesn't hold a date and hours that the room can't take together" {
+  // 6/6 is Saturday 13 February or Sunday 6 June.
+  var book = weekend_book("Law: 6/6, 11:00-13:00\nArt: 12 February, 14-16\nIT: 4 June, 14-16")
+  book.room.sunday = :own(span(10, 15))
+  expect starts_on("2027-02-13", offered(book, alone(book, 2, "2027-02-12"))).ends_with("10:00")
+  expect starts_on("2027-06-06", offered(book, alone(book, 3, "2027-06-04"))) == "13:00"
 }

@@ -150,7 +150,7 @@ proof fn an_unasked_request_gains_nothing(
 
   require identical(after.conventions, before.conventions)
   require identical(unmoved.conventions, before.conventions)
-  require unmoved.room.opening == after.room.opening and unmoved.room.term_end == old_end
+  require unmoved.room.hours() == after.room.hours() and unmoved.room.term_end == old_end
   require parse(chunks(request.text)) returns parsed and parsed == wanted
   require wanted.books(slot.day, slot.span, context_of(after, held))
   require new_end >= old_end or not gains(before, request, old_end, new_end)

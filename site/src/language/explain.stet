@@ -1,6 +1,8 @@
 // Says what's wrong with an unclear request, and how to put it right, and what became of a move.
 import ../rules/clashes { Slot }
+import ../rules/hours { Span }
 import ../rules/moves { Obstacle }
+import ../rules/opening { DayHours }
 import ../rules/problems { Problem }
 import ../rules/stages { Stages }
 import ./names { Phrase }
@@ -27,7 +29,7 @@ pub fn summary(problem: Problem) -> Phrase {
     :date(:two_dates) => Phrase("It gives two different dates", unclear_date)
     :date(:backwards) => Phrase("The last date comes before the first", unclear_date)
     :senseless_hours => Phrase("The hours don't make sense", unclear_hours)
-    :closed(_) => Phrase("It's outside opening hours", "ከሥራ ሰዓት ውጪ ነው")
+    :closed(_, _) => Phrase("It's outside opening hours", "ከሥራ ሰዓት ውጪ ነው")
     :after_term => Phrase("It starts after the term ends", unclear_repeat)
     :after_kept_end => Phrase("It starts after its kept end", unclear_repeat)
     :no_days => Phrase("None of its weekdays falls between its dates", unclear_repeat)
@@ -50,12 +52,35 @@ pub fn advice(problem: Problem) -> Text {
     :date(:wrong_weekday(day)) => "{names.ethiopian_date(day).english} is {names.gregorian_date(day)}, a {names.weekday_of(day).english}."
     :date(:backwards) => "Check both dates, and add their years."
     :senseless_hours => "They have to end after they start, on the same day, and suit the part of the day that's named."
-    :closed(spans) => "It could only mean {spans.map(names.international_hours).join(" or ")}."
+    :closed(readings, days) => why_closed(readings, days)
     :after_term => "Give it an end, as in “for 6 weeks”, or move the end of term."
     :after_kept_end => "Give it an end, as in “for 6 weeks”, or let it run on."
     :no_days => "Check the weekdays and the last date."
     :too_long => "Give it an earlier end."
   }
+}
+
+// Days that have the same hours share a sentence.
+fn why_closed(readings: [Span], days: [DayHours]) -> Text {
+  var sentences = List<Text>()
+  if days.any(it => it.hours is not none) {
+    sentences.push("It could only mean {readings.map(names.international_hours).join(" or ")}.")
+  }
+
+  for hours, alike in days.group_by(it => it.hours) {
+    named = in_a_list(alike.map(it => "{names.weekday(it.day).english}s"))
+    sentences.push(match hours {
+      some(span) => "On {named} the room is open {names.in_both_counts(span)}."
+      none => "The room is closed on {named}."
+    })
+  }
+
+  sentences.join(" ")
+}
+
+fn in_a_list(words: [Text]) -> Text {
+  last = words.size - 1
+  if last == 0 { words[0] } else { "{words[..last].join(", ")} and {words[last]}" }
 }
 
 // Describes a request that's waiting for the attendant's choice.

@@ -102,6 +102,11 @@ pub fn international_hours(span: Span) -> Text {
 // 2:00–4:00
 pub fn local_times(span: Span) -> Text { "{local_time(span.from)}–{local_time(span.to)}" }
 
+// 08:00–10:00 (2:00–4:00 local)
+pub fn in_both_counts(span: Span) -> Text {
+  "{international_hours(span)} ({local_times(span)} local)"
+}
+
 // 2:00–4:00 morning. The part of the day is the one in which it starts.
 pub fn local_hours(span: Span) -> Phrase {
   (part, times) = (part_of_day(span.from), local_times(span))

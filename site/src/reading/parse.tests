@@ -2,11 +2,12 @@ import ../language/names
 import ../rules/calendar { Day, Weekday, gregorian }
 import ../rules/helpers { day_at, span }
 import ../rules/hours { Span }
+import ../rules/opening { DayHours, Opening }
 import ../rules/stages { Answers, Context, Conventions, run_stages }
 import ./chunks { chunks }
 
 const context = Context {
-  opening: span(8, 18),
+  opening: Opening { weekdays: span(8, 18) },
   term_end: day_at("2027-01-31"),
   pasted_on: day_at("2027-01-08"),
   conventions: Conventions {},
@@ -23,6 +24,10 @@ fn booked(line: Str) -> Text {
 fn problem(line: Str) -> Problem? {
   _ = booked(line) catch found { return found }
   none
+}
+
+fn closed_on_monday(readings: [Span]) -> Problem {
+  :closed(readings, [DayHours { day: :monday, hours: span(8, 18) }])
 }
 
 test "one session, in many wordings" {
@@ -159,10 +164,10 @@ test "hours that suit their earliest part of the day, or have one meaning, need 
 test "an evening or a night class isn't booked at lunchtime because the room is open then" {
   expect booked("Law: weekly on Monday, 7-9") == "11 Jan, 18 Jan, 25 Jan 13:00–15:00"
   expect problem(each("Law: weekly on Monday evenings, 7-9", "ሕግ፦ ጥር 3 ምሽት 7-9"))
-    == :closed([span(19, 21)])
+    == closed_on_monday([span(19, 21)])
   expect problem(
     each("Law: weekly on Monday nights, 7-9", "Law: Tir 3, 7-9 at night", "ሕግ፦ ጥር 3 ከሌሊቱ 7-9")
-  ) == :closed([span(1, 3), span(19, 21)])
+  ) == closed_on_monday([span(1, 3), span(19, 21)])
   expect problem("Law: Tir 3, 7-9 tonight") == :stray("tonight")
 }
 
@@ -171,7 +176,7 @@ test "a class that's before noon isn't booked in the afternoon" {
     == "11 Jan 08:00–10:00"
 }
 
-const always_open = Context { ..context, opening: span(0, 24) }
+const always_open = Context { ..context, opening: Opening { weekdays: span(0, 24) } }
 
 fn possible_hours(line: Str) -> List<Span> {
   match run_stages(parse(chunks(line)), always_open).hours {
@@ -233,7 +238,7 @@ test "each kind of unclear request" {
   expect problem("Law: Friday Tir 3, 2-4, weekly") == :date(:wrong_weekday(day_at("2027-01-11")))
   expect problem("Law: Tir 3 and Tir 5, 2-4") == :date(:two_dates)
   expect problem("Law: Tir 3, 16:00-14:00") == :senseless_hours
-  expect problem("Law: Tir 3, 17:00-19:00") == :closed([span(17, 19)])
+  expect problem("Law: Tir 3, 17:00-19:00") == closed_on_monday([span(17, 19)])
   expect problem("Law: Fridays from Tir 3 until Tir 5, 2-4") == :no_days
 }
 
@@ -528,7 +533,7 @@ test "a repeat or a time that the page can't follow makes a request unclear" {
   )
   expect problem("Law: Tir 3, 2 to 4{each(", ", " ")}{words}") is some(:stray(_))
   expect problem("Law: Tir 3, 2 to 4, evenings only") == :stray("evenings only")
-  expect problem("Law: Tir 3, 2 to 4 evenings only") == :closed([span(20, 22)])
+  expect problem("Law: Tir 3, 2 to 4 evenings only") == closed_on_monday([span(20, 22)])
 }
 
 test "so does a number of weeks in Amharic words" {

@@ -3,6 +3,7 @@ import json { Json }
 import ./calendar { Day, week_of }
 import ./clashes { Session, Slot }
 import ./hours { Span }
+import ./opening { Opening }
 
 // A move belongs to the day and hours that were asked for.
 pub data Move { asked: Slot, to: Slot }
@@ -22,10 +23,10 @@ pub fn Move.keeps_off(self, other: Slot, day: Day) -> Bool {
 pub type Obstacle = unsettled | not_asked_for | new_day_asked_for | closed
 
 // The request asks for `hours` on each of `days`.
-pub fn Move.obstacle(self, days: [Day], hours: Span, opening: Span) -> Obstacle? {
+pub fn Move.obstacle(self, days: [Day], hours: Span, opening: Opening) -> Obstacle? {
   if @asked.span != hours or not days.has(@asked.day) { return :not_asked_for }
   if @changes_the_day() and days.has(@to.day) { return :new_day_asked_for }
-  if not @to.span.is_within(opening) { return :closed }
+  if not opening.has(@to) { return :closed }
   none
 }
 
@@ -60,7 +61,7 @@ pub fn Moves.place_of(self, asked: Slot) -> Slot {
 }
 
 // Gives a session that was asked for as it's booked. `days` are all that its request asks for.
-pub fn Moves.apply_to(self, session: Session, days: [Day], opening: Span) -> Session {
+pub fn Moves.apply_to(self, session: Session, days: [Day], opening: Opening) -> Session {
   move = @all.first_where(it => it.asked == session.slot()) else return session
   if move.obstacle(days, session.span, opening) is not none { return session }
   Session { request: session.request, day: move.to.day, span: move.to.span, moved_from: move.asked }

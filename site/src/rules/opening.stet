@@ -1,6 +1,7 @@
 // When the room is open, on each day of the week.
 import json { Json }
-import ./calendar { Weekday }
+import ./calendar { Weekday, days_since_monday, weekday }
+import ./clashes { Slot }
 import ./hours { Span }
 
 // What's set for Saturday, or for Sunday.
@@ -32,6 +33,45 @@ pub fn Opening.on(self, day: Weekday) -> Span? {
 
 pub fn Opening.is_open(self, day: Weekday, span: Span) -> Bool {
   @on(day) is some(hours) and span.is_within(hours)
+}
+
+pub fn Opening.has(self, slot: Slot) -> Bool {
+  // Nobody comes to a locked room. This is worded afresh, since other claims rest on it.
+  spec setting = match days_since_monday(slot.day) {
+    5 => @saturday
+    6 => @sunday
+    else => WeekendHours.as_weekdays
+  }
+
+  claim result == match setting {
+    :as_weekdays => @weekdays.from <= slot.span.from and slot.span.to <= @weekdays.to
+    :own(hours) => hours.from <= slot.span.from and slot.span.to <= hours.to
+    :closed => false
+  }
+
+  @is_open(weekday(slot.day), slot.span)
+}
+
+// The weekdays that a request asks for, in each reading of its dates that's still on offer.
+pub type AskedDays = List<List<Weekday>>
+
+// The room is open for these hours on all the days of some reading.
+pub fn Opening.can_take(self, span: Span, asked: AskedDays) -> Bool {
+  asked.any(days => days.all(day => @is_open(day, span)))
+}
+
+// `hours` is none if the room is closed that day.
+pub data DayHours { day: Weekday, hours: Span? }
+
+// The days that can take none of `spans`, or if there's no such day, those that rule one out.
+pub fn Opening.days_against(self, spans: [Span], asked: AskedDays) -> List<DayHours> {
+  against = asked.flat_map(days => {
+    take_none = days.filter(day => not spans.any(span => @is_open(day, span)))
+    rule_one_out = days.filter(day => not spans.all(span => @is_open(day, span)))
+    if take_none.is_empty() { rule_one_out } else { take_none }
+  })
+
+  Weekday.all.filter(day => against.has(day)).map(day => DayHours { day, hours: @on(day) })
 }
 
 // From the week's earliest opening to its latest closing.

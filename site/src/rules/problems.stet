@@ -1,6 +1,7 @@
 // The reasons that a request has to be corrected before it can be booked.
 import ./dates { DateFault }
 import ./hours { Span }
+import ./opening { DayHours }
 
 pub type Problem =
   | stray(Text)
@@ -14,7 +15,7 @@ pub type Problem =
   | not_said_to_repeat
   | date(DateFault)
   | senseless_hours
-  | closed(List<Span>)
+  | closed(readings: List<Span>, days: List<DayHours>)
   | after_term
   | after_kept_end
   | no_days

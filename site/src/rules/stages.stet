@@ -6,6 +6,7 @@ import ./clashes { Session, Slot }
 import ./dates { DateReading, WrittenDates, is_plausible }
 import ./decision { Decision, Reading, decide, doubted, still_open }
 import ./hours { Counting, DayPart, Span, WrittenHours, WrittenTime }
+import ./opening { AskedDays, Opening }
 import ./problems { Problem }
 import ./repeats { DayRange, Interval, Length, is_due, meets_on, weekly }
 
@@ -27,7 +28,7 @@ pub Answers is Json
 // Everything besides its schedule that bears on a request. It's an evening class if its title or
 // its department's name says so. `term_end` is the end that it has kept, if that's earlier.
 pub data Context {
-  opening: Span,
+  opening: Opening,
   term_end: Day,
   pasted_on: Day,
   conventions: Conventions,
@@ -40,14 +41,23 @@ pub type HoursDecision = Decision<Counting, Span>
 pub type HoursReading = Reading<Counting, Span>
 
 // `days` is empty until the dates are settled.
-pub data Stages { dates: DateDecision, hours: HoursDecision, days: List<Day> }
+pub data Stages { dates: DateDecision, asked: AskedDays, hours: HoursDecision, days: List<Day> }
+
+// There are none if its dates can't be read.
+spec fn Wanted.asked_days(self, context: Context) -> AskedDays {
+  if read_dates(@dates, @repeat, context) returns dates {
+    weekdays_asked(dates, @repeat, context.term_end)
+  } else {
+    []
+  }
+}
 
 // Its hours and its dates need no more choosing, and its repeat isn't refused.
 pub spec fn Wanted.is_settled(self, context: Context) -> Bool {
   opaque
 
-  convert_hours(@hours, context) returns _
-    and convert_hours(@hours, context) is :settled(_, _)
+  convert_hours(@hours, @asked_days(context), context) returns _
+    and convert_hours(@hours, @asked_days(context), context) is :settled(_, _)
     and read_dates(@dates, @repeat, context) returns :settled(dates, _)
     and expand(@repeat, dates.meaning, context.term_end) returns _
 }
@@ -57,7 +67,7 @@ pub spec fn Wanted.books(self, day: Day, span: Span, context: Context) -> Bool {
   opaque
 
   @is_settled(context)
-    and convert_hours(@hours, context) is :settled(hours, _)
+    and convert_hours(@hours, @asked_days(context), context) is :settled(hours, _)
     and span == hours.meaning
     and read_dates(@dates, @repeat, context) returns :settled(dates, _)
     and expand(@repeat, dates.meaning, context.term_end) returns days
@@ -72,7 +82,10 @@ pub spec fn Stages.hold(self, day: Day, span: Span) -> Bool {
 
 // Fails with a Problem.
 pub fn run_stages(wanted: Wanted, context: Context) -> Stages {
-  claim if succeeds { result.hours == convert_hours(wanted.hours, context) }
+  claim if succeeds {
+    result.hours == convert_hours(wanted.hours, wanted.asked_days(context), context)
+  }
+
   claim (succeeds and result.are_settled()) == wanted.is_settled(context)
   claim if succeeds { result.days.all_distinct(day => day) }
   claim every it: Slot {
@@ -80,14 +93,27 @@ pub fn run_stages(wanted: Wanted, context: Context) -> Stages {
   }
 
   dates = read_dates(wanted.dates, wanted.repeat, context)
-  hours = convert_hours(wanted.hours, context)
+  asked = weekdays_asked(dates, wanted.repeat, context.term_end)
+  hours = convert_hours(wanted.hours, asked, context)
   if hours is :nothing_fits {
-    spans = closed_hours(wanted.hours, context.opening)
-    fail if spans.is_empty() { Problem.senseless_hours } else { Problem.closed(spans) }
+    spans = closed_hours(wanted.hours, asked, context.opening)
+    if spans.is_empty() { fail Problem.senseless_hours }
+    fail Problem.closed(spans, context.opening.days_against(spans, asked))
   }
 
-  :settled(reading, _) = dates else return Stages { dates, hours, days: [] }
-  Stages { days: expand(wanted.repeat, reading.meaning, context.term_end), dates, hours }
+  :settled(reading, _) = dates else return Stages { dates, asked, hours, days: [] }
+  Stages { days: expand(wanted.repeat, reading.meaning, context.term_end), dates, asked, hours }
+}
+
+fn weekdays_asked(dates: DateDecision, repeat: Repeat?, term_end: Day) -> AskedDays {
+  still_open(dates).map(range => weekdays_in(range, repeat, term_end))
+}
+
+// A repeat that's refused has no days, so it goes by the weekdays that it names.
+fn weekdays_in(range: DayRange, repeat: Repeat?, term_end: Day) -> List<Weekday> {
+  rule = repeat else return [weekday(range.first)]
+  days = expand(repeat, range, term_end) catch _ { return rule.weekdays_from(range.first) }
+  Weekday.all.filter(it => days.any(day => weekday(day) == it))
 }
 
 pub fn Stages.sessions(self, request: Int) -> List<Session> {
@@ -104,12 +130,15 @@ pub fn Stages.sessions(self, request: Int) -> List<Session> {
   @days.map(day => Session { request, day, span: reading.meaning })
 }
 
-// The days and hours of each reading that's still on offer. One whose repeat is refused has none.
-pub fn Stages.readings(self, repeat: Repeat?, term_end: Day) -> List<(List<Day>, Span)> {
+// The days and hours of each reading that's still on offer, and that the room can take. One whose
+// repeat is refused has none.
+pub fn Stages.readings(self, repeat: Repeat?, context: Context) -> List<(List<Day>, Span)> {
   var found = List<(List<Day>, Span)>()
   for range in still_open(@dates) {
-    days = expand(repeat, range, term_end) catch _ { continue }
-    for span in still_open(@hours) { found.push((days, span)) }
+    days = expand(repeat, range, context.term_end) catch _ { continue }
+    for span in still_open(@hours) {
+      if days.all(day => context.opening.has(Slot { day, span })) { found.push((days, span)) }
+    }
   }
 
   found
@@ -133,7 +162,7 @@ pub proof fn only_what_was_written_is_booked(
   span: Span,
 ) {
   require wanted.books(day, span, context)
-  claim context.opening.from <= span.from and span.to <= context.opening.to
+  claim context.opening.has(Slot { day, span })
   claim wanted.can_mean(day, span, context.pasted_on, context.term_end)
 }
 
@@ -141,15 +170,16 @@ pub proof fn only_what_was_written_is_booked(
 // must choose. Both are offered.
 pub proof fn the_attendant_must_choose(
   wanted: Wanted,
+  asked: AskedDays,
   context: Context,
   local: Span,
   international: Span,
 ) {
   require context.conventions.counting is none and context.answers.hours is none
-  require wanted.hours.can_mean(local, :local) and local.is_within(context.opening)
+  require wanted.hours.can_mean(local, :local) and context.opening.can_take(local, asked)
   require wanted.hours.can_mean(international, :international)
-    and international.is_within(context.opening)
-  claim convert_hours(wanted.hours, context) is :ask(options)
+    and context.opening.can_take(international, asked)
+  claim convert_hours(wanted.hours, asked, context) is :ask(options)
     and options.any(it => it.meaning == local)
     and options.any(it => it.meaning == international)
 }
@@ -158,13 +188,14 @@ pub proof fn the_attendant_must_choose(
 // convention behind it, it only starts before noon if its words can mean nothing else.
 pub proof fn an_afternoon_is_not_moved_into_the_morning(
   written: WrittenHours,
+  asked: AskedDays,
   context: Context,
   other: Span,
   counting: Counting,
 ) {
   require written.parts.has(:afternoon) and not written.parts.has(:morning)
   require context.answers.hours is none and written.can_mean(other, counting)
-  claim if convert_hours(written, context) is :settled(reading, _) {
+  claim if convert_hours(written, asked, context) is :settled(reading, _) {
     reading.meaning.from >= 12 * 60
       or context.conventions.counting == reading.system
       or reading.meaning == other
@@ -181,13 +212,15 @@ spec fn is_said_to_be_after_noon(written: WrittenHours) -> Bool {
 // says so, or if its words can mean nothing else.
 pub proof fn the_local_count_does_not_move_pm_into_the_morning(
   written: WrittenHours,
+  asked: AskedDays,
   context: Context,
   other: Span,
   counting: Counting,
 ) {
   require is_said_to_be_after_noon(written)
   require context.answers.hours is none and written.can_mean(other, counting)
-  claim if convert_hours(written, context) is :settled(reading, _) and reading.system == :local {
+  claim if convert_hours(written, asked, context) is :settled(reading, _)
+      and reading.system == :local {
     reading.meaning.from >= 12 * 60 or reading.meaning == other
   }
 }
@@ -196,13 +229,14 @@ pub proof fn the_local_count_does_not_move_pm_into_the_morning(
 // words can mean nothing else.
 pub proof fn an_evening_class_is_not_moved_into_the_day(
   written: WrittenHours,
+  asked: AskedDays,
   context: Context,
   other: Span,
   counting: Counting,
 ) {
   require context.is_evening_class
   require context.answers.hours is none and written.can_mean(other, counting)
-  claim if convert_hours(written, context) is :settled(reading, _) {
+  claim if convert_hours(written, asked, context) is :settled(reading, _) {
     reading.meaning.from >= 16 * 60
       or context.conventions.counting == reading.system
       or reading.meaning == other
@@ -210,9 +244,13 @@ pub proof fn an_evening_class_is_not_moved_into_the_day(
 }
 
 // Evening programs also meet by day, so the name rules out nothing. All it does is to ask.
-pub proof fn an_evening_class_may_meet_by_day(written: WrittenHours, context: Context) {
-  spec named = convert_hours(written, Context { ..context, is_evening_class: true })
-  spec unnamed = convert_hours(written, Context { ..context, is_evening_class: false })
+pub proof fn an_evening_class_may_meet_by_day(
+  written: WrittenHours,
+  asked: AskedDays,
+  context: Context,
+) {
+  spec named = convert_hours(written, asked, Context { ..context, is_evening_class: true })
+  spec unnamed = convert_hours(written, asked, Context { ..context, is_evening_class: false })
   claim if unnamed is :settled(reading, :only_fit) and reading.meaning.from < 16 * 60 {
     named is :ask([only]) and only == reading
   } else {
@@ -221,16 +259,21 @@ pub proof fn an_evening_class_may_meet_by_day(written: WrittenHours, context: Co
 }
 
 // A request that names its count is read as if a convention for the other count weren't set.
-pub proof fn its_own_words_come_first(written: WrittenHours, context: Context, unset: Context) {
+pub proof fn its_own_words_come_first(
+  written: WrittenHours,
+  asked: AskedDays,
+  context: Context,
+  unset: Context,
+) {
   require written.counting is not none and context.conventions.counting != written.counting
   require unset.conventions.counting is none and unset.is_evening_class == context.is_evening_class
   require unset.opening == context.opening and unset.answers == context.answers
-  claim convert_hours(written, context) == convert_hours(written, unset)
+  claim convert_hours(written, asked, context) == convert_hours(written, asked, unset)
 }
 
 // The hours have several meanings, and the only local one that fits starts before its "pm".
-spec fn is_too_early_for_local(written: WrittenHours, opening: Span) -> Bool {
-  readings = hours_readings(written, opening)
+spec fn is_too_early_for_local(written: WrittenHours, asked: AskedDays, opening: Opening) -> Bool {
+  readings = hours_readings(written, asked, opening)
   is_said_to_be_after_noon(written)
     and readings.size > 1
     and readings.filter(it => it.fits).filter(it => it.system == :local) is [only]
@@ -240,28 +283,34 @@ spec fn is_too_early_for_local(written: WrittenHours, opening: Span) -> Bool {
 // The attendant is then asked, as if no convention were set.
 pub proof fn pm_comes_before_a_local_convention(
   written: WrittenHours,
+  asked: AskedDays,
   context: Context,
   unset: Context,
 ) {
-  require is_too_early_for_local(written, context.opening)
+  require is_too_early_for_local(written, asked, context.opening)
   require context.conventions.counting == :local and context.answers.hours is none
   require unset.conventions.counting is none
   require unset.opening == context.opening and unset.answers == context.answers
-  claim convert_hours(written, context) == convert_hours(written, unset)
-  claim convert_hours(written, context) is :ask(_)
+  claim convert_hours(written, asked, context) == convert_hours(written, asked, unset)
+  claim convert_hours(written, asked, context) is :ask(_)
 }
 
 // Those are the only exceptions. Otherwise a convention settles the hours wherever it leaves one
 // reading that fits, and only words with a single meaning go against it.
-pub proof fn a_convention_is_followed(written: WrittenHours, context: Context, usual: Counting) {
+pub proof fn a_convention_is_followed(
+  written: WrittenHours,
+  asked: AskedDays,
+  context: Context,
+  usual: Counting,
+) {
   require context.conventions.counting == usual and context.answers.hours is none
   require written.counting is none or written.counting == usual
 
-  spec readings = hours_readings(written, context.opening)
-  spec decision = convert_hours(written, context)
+  spec readings = hours_readings(written, asked, context.opening)
+  spec decision = convert_hours(written, asked, context)
   claim if readings.filter(it => it.fits).count(it => it.system == usual) == 1 {
     decision is :settled(_, _)
-      or (usual == :local and is_too_early_for_local(written, context.opening))
+      or (usual == :local and is_too_early_for_local(written, asked, context.opening))
   }
 
   claim if decision is :settled(reading, _) { reading.system == usual or readings.size == 1 }
@@ -303,8 +352,19 @@ spec fn Wanted.has_two_times(self, local: Span, international: Span, context: Co
     and context.answers.hours is none
     and @hours.can_mean(local, :local)
     and @hours.can_mean(international, :international)
-    and context.opening.from <= min(local.from, international.from)
-    and max(local.to, international.to) <= context.opening.to
+    and every day: Day {
+      if @asks_on(day, context) {
+        context.opening.has(Slot { day, span: local })
+          and context.opening.has(Slot { day, span: international })
+      }
+    }
+}
+
+// Its dates are settled, and this is one of its days.
+spec fn Wanted.asks_on(self, day: Day, context: Context) -> Bool {
+  read_dates(@dates, @repeat, context) returns :settled(dates, _)
+    and expand(@repeat, dates.meaning, context.term_end) returns days
+    and days.has(day)
 }
 
 spec fn Wanted.has_two_dates(
@@ -325,7 +385,12 @@ pub proof fn two_to_four_is_ambiguous(wanted: Wanted, context: Context) {
   require wanted.hours
     == WrittenHours { from: WrittenTime { hour: 2 }, to: WrittenTime { hour: 4 } }
   require context.conventions.counting is none and context.answers.hours is none
-  require context.opening.from <= 8 * 60 and context.opening.to >= 16 * 60
+  require every day: Day {
+    if wanted.asks_on(day, context) {
+      context.opening.has(Slot { day, span: Span { from: 8 * 60, to: 16 * 60 } })
+    }
+  }
+
   claim wanted.is_ambiguous(context)
 
   spec both = (Span { from: 8 * 60, to: 10 * 60 }, Span { from: 14 * 60, to: 16 * 60 })
@@ -339,7 +404,9 @@ pub proof fn an_ambiguous_request_is_not_settled(wanted: Wanted, context: Contex
   prove every both: (Span, Span) {
     if wanted.has_two_times(both.0, both.1, context) { not wanted.is_settled(context) }
   } by {
-    the_attendant_must_choose(wanted, context, both.0, both.1)
+    if wanted.is_settled(context) {
+      the_attendant_must_choose(wanted, wanted.asked_days(context), context, both.0, both.1)
+    }
   }
 
   prove every both: (DayRange, DayRange) {
@@ -381,9 +448,10 @@ pub spec fn Wanted.needs_confirming(self, context: Context) -> Bool {
 }
 
 spec fn Wanted.has_hours_to_confirm(self, context: Context) -> Bool {
-  readings = hours_readings(@hours, context.opening)
+  asked = @asked_days(context)
+  readings = hours_readings(@hours, asked, context.opening)
   context.answers.hours is none and match context.conventions.counting {
-    some(usual) => usual == :local and is_too_early_for_local(@hours, context.opening)
+    some(usual) => usual == :local and is_too_early_for_local(@hours, asked, context.opening)
     none => context.is_evening_class
       and readings.size > 1
       and readings.filter(it => it.fits) is [only]
@@ -404,7 +472,10 @@ pub proof fn a_request_to_confirm_is_not_settled(wanted: Wanted, context: Contex
   require wanted.needs_confirming(context)
   claim not wanted.is_settled(context)
 
-  prove if wanted.has_hours_to_confirm(context) { convert_hours(wanted.hours, context) is :ask(_) }
+  prove if wanted.has_hours_to_confirm(context) {
+    convert_hours(wanted.hours, wanted.asked_days(context), context) is :ask(_)
+  }
+
   prove every it: DateReading {
     if wanted.has_year_to_confirm(it, context) { not wanted.is_settled(context) }
   } by {
@@ -510,25 +581,32 @@ pub fn is_in_the_other_calendar(
     and written.likely_calendars(context.pasted_on).has(usual)
 }
 
-fn hours_readings(written: WrittenHours, opening: Span) -> List<HoursReading> {
-  readings_in(:local, written, opening) + readings_in(:international, written, opening)
+fn hours_readings(written: WrittenHours, asked: AskedDays, opening: Opening) -> List<HoursReading> {
+  readings_in(:local, written, asked, opening)
+    + readings_in(:international, written, asked, opening)
 }
 
-fn readings_in(system: Counting, written: WrittenHours, opening: Span) -> List<HoursReading> {
+fn readings_in(
+  system: Counting,
+  written: WrittenHours,
+  asked: AskedDays,
+  opening: Opening,
+) -> List<HoursReading> {
   written.meanings(system)
-    .map(span => HoursReading { system, meaning: span, fits: span.is_within(opening) })
+    .map(span => HoursReading { system, meaning: span, fits: opening.can_take(span, asked) })
 }
 
-fn convert_hours(written: WrittenHours, context: Context) -> HoursDecision {
+fn convert_hours(written: WrittenHours, asked: AskedDays, context: Context) -> HoursDecision {
   claim if result is :settled(reading, _) {
-    reading.meaning.is_within(context.opening) and written.can_mean(reading.meaning, reading.system)
+    context.opening.can_take(reading.meaning, asked)
+      and written.can_mean(reading.meaning, reading.system)
   }
 
   // An answer is never overruled, and it settles the hours for as long as it fits.
   claim if context.answers.hours is some(chosen) {
     match result {
       :settled(reading, _) => reading.meaning == chosen
-      else => not chosen.is_within(context.opening)
+      else => not context.opening.can_take(chosen, asked)
         or every counting: Counting { not written.can_mean(chosen, counting) }
     }
   }
@@ -546,7 +624,7 @@ fn convert_hours(written: WrittenHours, context: Context) -> HoursDecision {
 
   usual = context.conventions.counting
   convention = if written.counting is none or written.counting == usual { usual } else { none }
-  readings = hours_readings(written, context.opening)
+  readings = hours_readings(written, asked, context.opening)
   var decision = decide(readings, convention, context.answers.hours)
 
   // Someone in a department with local hours who writes "4-6 pm" may well mean 16:00.
@@ -582,16 +660,17 @@ pub fn Context.is_early_for_its_name(self, span: Span) -> Bool {
 pub fn likelier_hours(
   offered: HoursReading,
   written: WrittenHours,
+  asked: AskedDays,
   context: Context,
 ) -> List<Span> {
-  closed = closed_hours(written, context.opening)
+  closed = closed_hours(written, asked, context.opening)
   if is_unlikely(offered, written) { return closed }
   if not context.is_early_for_its_name(offered.meaning) { return [] }
   closed.filter(span => DayPart.evening.touches(span))
 }
 
-fn closed_hours(written: WrittenHours, opening: Span) -> List<Span> {
-  closed = hours_readings(written, opening).filter(it => not it.fits)
+fn closed_hours(written: WrittenHours, asked: AskedDays, opening: Opening) -> List<Span> {
+  closed = hours_readings(written, asked, opening).filter(it => not it.fits)
   closed.map(it => it.meaning).sorted_by(it => it.from)
 }
 

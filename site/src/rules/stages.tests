@@ -4,7 +4,7 @@ import ./helpers { day_at, span }
 import ./hours { WrittenTime }
 
 const plain = Context {
-  opening: span(8, 18),
+  opening: Opening { weekdays: span(8, 18) },
   term_end: day_at("2027-02-01"),
   pasted_on: day_at("2027-01-08"),
   conventions: Conventions {},
@@ -32,10 +32,15 @@ test "two to four is booked only once something says which it is" {
 }
 
 test "a session may begin as the room opens, and end as it closes" {
-  expect booked_hours(once, Context { ..plain, opening: span(8, 16) }) == []
-  expect booked_hours(once, Context { ..plain, opening: span(8, 15) }) == [span(8, 10)]
-  expect booked_hours(once, Context { ..plain, opening: span(9, 16) }) == [span(14, 16)]
-  expect booked_hours(once, Context { ..plain, opening: span(9, 15) }) fails Problem.closed(_)
+  expect booked_hours(once, Context { ..plain, opening: Opening { weekdays: span(8, 16) } }) == []
+  expect booked_hours(once, Context { ..plain, opening: Opening { weekdays: span(8, 15) } })
+    == [span(8, 10)]
+  expect booked_hours(once, Context { ..plain, opening: Opening { weekdays: span(9, 16) } })
+    == [span(14, 16)]
+  expect booked_hours(once, Context {
+    ..plain,
+    opening: Opening { weekdays: span(9, 15) },
+  }) fails Problem.closed(_, _)
 }
 
 test "2 am is offered as 08:00, but not assumed to be" {

@@ -99,8 +99,8 @@ view Side(sessions: [Session], on.move: Session) {
       </button>
     </div>
     <div class="bar">
-      <DayBar opening={state.room.opening}>
-        <Stretch span={row.span} opening={state.room.opening} is_clashing={true}/>
+      <DayBar opening={state.widest_hours}>
+        <Stretch span={row.span} opening={state.widest_hours} is_clashing={true}/>
       </DayBar>
     </div>
   </div>

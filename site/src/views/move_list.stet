@@ -12,7 +12,11 @@ pub view MoveList(entry: Entry) {
   <ul class="moves" aria-label="Moves of #{id}">
     for move in moves key "{move.asked.day} {move.asked.span.from} {move.asked.span.to}" {
       (asked, obstacle) = (move.asked, entry.obstacle_to(move))
-      to = if move.to.day == asked.day { in_both_counts(move.to) } else { in_full(move.to) }
+      to = if move.to.day == asked.day {
+        names.in_both_counts(move.to.span)
+      } else {
+        in_full(move.to)
+      }
       <li>
         <span class="move" class.muted={obstacle is not none}>
           "Moved from {in_full(asked)} to {to}. "
@@ -43,10 +47,6 @@ pub view MoveList(entry: Entry) {
   </ul>
 }
 
-fn in_both_counts(slot: Slot) -> Text {
-  "{names.international_hours(slot.span)} ({names.local_times(slot.span)} local)"
-}
-
 fn in_full(slot: Slot) -> Text {
-  "{names.ethiopian_day(slot.day).english} ({names.full_date(slot.day).english}), {in_both_counts(slot)}"
+  "{names.ethiopian_day(slot.day).english} ({names.full_date(slot.day).english}), {names.in_both_counts(slot.span)}"
 }

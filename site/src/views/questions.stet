@@ -3,6 +3,7 @@ import ../language/names
 import ../plan { Entry }
 import ../rules/dates { DateReading, is_plausible }
 import ../rules/hours { WrittenHours }
+import ../rules/opening { AskedDays }
 import ../rules/stages {
   HoursReading, Stages, Wanted, is_in_the_other_calendar, is_year_in_doubt, likelier_hours,
 }
@@ -15,7 +16,7 @@ pub view Questions(entry: Entry, wanted: Wanted, stages: Stages) {
     <DateQuestion entry={entry} wanted={wanted} options={options}/>
   }
   if stages.hours is :ask(options) {
-    <HoursQuestion entry={entry} written={wanted.hours} options={options}/>
+    <HoursQuestion entry={entry} written={wanted.hours} asked={stages.asked} options={options}/>
   }
 }
 
@@ -61,11 +62,16 @@ view DateQuestion(entry: Entry, wanted: Wanted, options: [DateReading]) {
   </Question>
 }
 
-fn hours_question(entry: Entry, written: WrittenHours, options: [HoursReading]) -> Text {
+fn hours_question(
+  entry: Entry,
+  written: WrittenHours,
+  asked: AskedDays,
+  options: [HoursReading],
+) -> Text {
   if entry.request.answers.hours is some(chosen) {
     "You chose {names.international_hours(chosen)}, but the room is now closed then. Move it?"
   } else if options is [only] {
-    likelier = likelier_hours(only, written, entry.context).map(names.international_hours)
+    likelier = likelier_hours(only, written, asked, entry.context).map(names.international_hours)
     if likelier.is_empty() and entry.context.is_early_for_its_name(only.meaning) {
       return "Its name suggests the evening, but these hours start earlier. Are they meant?"
     }
@@ -77,8 +83,8 @@ fn hours_question(entry: Entry, written: WrittenHours, options: [HoursReading]) 
   }
 }
 
-view HoursQuestion(entry: Entry, written: WrittenHours, options: [HoursReading]) {
-  <Question text={hours_question(entry, written, options)}>
+view HoursQuestion(entry: Entry, written: WrittenHours, asked: AskedDays, options: [HoursReading]) {
+  <Question text={hours_question(entry, written, asked, options)}>
     for option in options key option.meaning.from {
       hours = names.international_hours(option.meaning)
       <button
@@ -89,8 +95,8 @@ view HoursQuestion(entry: Entry, written: WrittenHours, options: [HoursReading])
         <small>"{names.counting_name(option.system)} hours"</small>
         <strong class="ethiopian">{names.local_hours(option.meaning).english}</strong>
         <strong class="gregorian">{hours}</strong>
-        <DayBar opening={state.room.opening}>
-          <Stretch span={option.meaning} opening={state.room.opening}/>
+        <DayBar opening={state.widest_hours}>
+          <Stretch span={option.meaning} opening={state.widest_hours}/>
         </DayBar>
       </button>
     }
