@@ -3,6 +3,7 @@ import ./helpers as books { book_of, session_on }
 import ./rules/clashes { Session }
 import ./rules/helpers { day_at, span }
 import ./rules/hours { Span }
+import ./rules/opening { WeekendHours }
 import ./slots { nearest }
 
 const monday = day_at("2027-01-11")
@@ -61,8 +62,9 @@ test "a waiting request holds the place that its move would give it" {
 }
 
 // The rest is a slow model, written from the ticket. Days count from Monday 11 January.
-type Days = mondays | mon_and_wed | mon_to_wed
+type Days = mondays | mon_and_wed | mon_to_wed | wed_and_sat | sundays
 type Hours = two_to_four | three_to_five | short | either
+type Weekend = usual | until_noon | from_one_to_eight | shut
 
 data Place { day: Int, from: Int, to: Int }
 
@@ -74,54 +76,87 @@ data Class {
   moves: Map<Place, Place> = Map(),
 }
 
-data Model { classes: List<Class>, opens: Int = 480, today: Int = 0 }
+data Week { opens: Int = 480, saturday: Weekend = :usual, sunday: Weekend = :usual }
+
+data Model { classes: List<Class>, week: Week = Week {}, today: Int = 0 }
+
+fn Week.is_open(self, place: Place) -> Bool {
+  kind = [Weekend.usual, :usual, :usual, :usual, :usual, @saturday, @sunday][place.day % 7]
+  match kind {
+    :usual => place.from >= @opens and place.to <= 1080
+    :until_noon => place.from >= 480 and place.to <= 720
+    :from_one_to_eight => place.from >= 780 and place.to <= 1200
+    :shut => false
+  }
+}
+
+table setting(weekend: Weekend) -> WeekendHours {
+  :usual             => :as_weekdays
+  :until_noon        => :own(span(8, 12))
+  :from_one_to_eight => :own(span(13, 20))
+  :shut              => :closed
+}
 
 fn Class.text(self, id: Int) -> Text {
-  days = ["Mondays", "every Mon and Wed", "every Mon, Tue and Wed"][Int(@days)]
+  days = [
+    "Mondays",
+    "every Mon and Wed",
+    "every Mon, Tue and Wed",
+    "every Wed and Sat",
+    "Sundays",
+  ][Int(@days)]
   hours = ["14:00-16:00", "15:00-17:00", "15:10-16:30", "3-5"][Int(@hours)]
   "{["Law", "Art", "IT"][id]}: {days} from 11 January until 31 January, {hours}"
 }
 
 fn Class.asks_on(self, day: Int) -> Bool {
-  match day % 7 {
-    0 => true
-    1 => @days == :mon_to_wed
-    2 => @days != :mondays
-    else => false
+  match @days {
+    :mondays => day % 7 == 0
+    :mon_and_wed => day % 7 is 0 | 2
+    :mon_to_wed => day % 7 <= 2
+    :wed_and_sat => day % 7 is 2 | 5
+    :sundays => day % 7 == 6
   }
 }
 
-// What it asks for, in each reading that's left. It's settled if that's one.
-fn Class.readings(self) -> List<List<Place>> {
+// What it asks for, in each reading for which the room is open on all its days.
+fn Class.readings(self, week: Week) -> List<List<Place>> {
   hours: List<(Int, Int)> = match @hours {
     :two_to_four => [(840, 960)]
     :three_to_five => [(900, 1020)]
     :short => [(910, 990)]
-    :either => if @answer is some(from) { [(from, from + 120)] } else { [(540, 660), (900, 1020)] }
+    :either => [(540, 660), (900, 1020)]
   }
 
   days = List.filled_by(21, day => Int(day)).filter(day => @asks_on(day))
-  hours.map(((from, to)) => days.map(day => Place { day, from, to }))
+  hours
+    .map(((from, to)) => days.map(day => Place { day, from, to }))
+    .filter(places => places.all(it => week.is_open(it)))
 }
 
-fn Class.place_of(self, asked: Place, opens: Int) -> Place {
+fn Class.settled(self, week: Week) -> List<Place>? {
+  [only] = @readings(week).filter(it => @answer is none or @answer == it[0].from) else return none
+  only
+}
+
+fn Class.place_of(self, asked: Place, week: Week) -> Place {
   to = @moves.get(asked) else return asked
-  if to.from >= opens and (to.day == asked.day or not @asks_on(to.day)) { to } else { asked }
+  if week.is_open(to) and (to.day == asked.day or not @asks_on(to.day)) { to } else { asked }
 }
 
 // Each is where it was asked for, and then where it is.
-fn Class.sessions(self, opens: Int) -> List<(Place, Place)> {
-  [only] = @readings() else return []
-  only.filter(it => not @canceled.has(it.day)).map(it => (it, @place_of(it, opens)))
+fn Class.sessions(self, week: Week) -> List<(Place, Place)> {
+  only = @settled(week) else return []
+  only.filter(it => not @canceled.has(it.day)).map(it => (it, @place_of(it, week)))
 }
 
 fn Model.is_free(self, id: Int, asked: Place, to: Place) -> Bool {
-  if to.from < @opens or to.to > 1080 or to.day < @today { return false }
+  if not @week.is_open(to) or to.day < @today { return false }
   for other_id, other in @classes {
     if other_id == id { continue }
-    var taken = other.sessions(@opens).map(it => it.1)
-    if other.readings().size > 1 {
-      taken = other.readings().flat_map(all => all + all.map(it => other.place_of(it, @opens)))
+    var taken = other.sessions(@week).map(it => it.1)
+    if other.settled(@week) is none {
+      taken = other.readings(@week).flat_map(all => all + all.map(it => other.place_of(it, @week)))
     }
 
     if taken.any(it => it.day == to.day and it.from < to.to and to.from < it.to) { return false }
@@ -147,7 +182,7 @@ fn Model.offers(self, id: Int, group: [(Place, Place)]) -> List<Place> {
   now = group[0].1
   if now.day < @today { return [] }
   for day in now.day / 7 * 7..now.day / 7 * 7 + 7 {
-    for from in 360..1140 by 30 {
+    for from in 360..1260 by 30 {
       slot = Place { day, from, to: from + now.to - now.from }
       if group.all(it => it.1 == it.1.going_to(slot)) { continue }
       if group.all(it => @is_free(id, it.0, it.0.going_to(slot))) { found.push(slot) }
@@ -176,12 +211,13 @@ type Step =
   | reword(Days, Hours)
   | answer(is_local: Bool?)
   | open(is_late: Bool)
+  | weekend(Weekend, Weekend)
   | next_day
 
 type Steps = List<(Id, Step)> where it.size <= 14
 
 fn move_in_both(edit book: Book, edit model: Model, id: Id, nth: u8, with_later: Bool, choice: u8) {
-  all = model.classes[id].sessions(model.opens)
+  all = model.classes[id].sessions(model.week)
   if all.is_empty() { return }
   (asked, now) = all[nth % all.size]
   group = all.filter(
@@ -212,6 +248,7 @@ fn move_in_both(edit book: Book, edit model: Model, id: Id, nth: u8, with_later:
 
 test "sessions and free slots agree with a slow model" (
   classes: ((Days, Hours), (Days, Hours), (Days, Hours)),
+  weekend: (Weekend, Weekend),
   first_move: (Id, u8, Bool, u8),
   steps: Steps,
 ) {
@@ -220,12 +257,13 @@ test "sessions and free slots agree with a slow model" (
   var model = Model { classes: drawn.map(((days, hours)) => Class { days, hours }) }
   var book = book_of([0, 1, 2].map(id => model.classes[id].text(id)).join("\n"))
   opening_step = (first_move.0, Step.move(first_move.1, first_move.2, first_move.3))
-  for (id, step) in [opening_step] + steps + [opening_step] {
+  first_weekend = (first_move.0, Step.weekend(weekend.0, weekend.1))
+  for (id, step) in [first_weekend, opening_step] + steps + [opening_step] {
     match step {
       :move(nth, with_later, choice) =>
         move_in_both(edit book, edit model, id, nth, with_later, choice)
       :cancel(nth) => {
-        all = model.classes[id].sessions(model.opens)
+        all = model.classes[id].sessions(model.week)
         if all.is_empty() { continue }
         model.classes[id].canceled.push(all[nth % all.size].0.day)
         _ = book.cancel(id + 1, [all[nth % all.size].0.slot().day])
@@ -251,15 +289,18 @@ test "sessions and free slots agree with a slow model" (
         book.requests[id].answers.hours = from.map(it => Span { from: it, to: it + 120 })
       }
       :open(is_late) => {
-        model.opens = if is_late { 540 } else { 480 }
-        book.room.opening = Span { from: model.opens, to: 1080 }
+        model.week.opens = if is_late { 540 } else { 480 }
+        book.room.opening = Span { from: model.week.opens, to: 1080 }
+      }
+      :weekend(saturday, sunday) => {
+        (model.week.saturday, model.week.sunday) = (saturday, sunday)
+        (book.room.saturday, book.room.sunday) = (setting(saturday), setting(sunday))
       }
       :next_day => model.today += 1
     }
 
     expected = [0, 1, 2].flat_map(
-      it => model.classes[it].sessions(model.opens)
-        .map(((asked, now)) => session_of(it, asked, now))
+      it => model.classes[it].sessions(model.week).map(((asked, now)) => session_of(it, asked, now))
     )
     expect Plan(book).timetable.sessions
       == expected.sorted_by(it => (it.day, it.span.from, it.request))
