@@ -102,6 +102,8 @@ pub fn set_counting(department: Str, counting: Counting?) {
 
 pub fn gaining_from(term_end: Day) -> List<Int> { term.gaining_from(@store.value, term_end) }
 
+pub fn let_in_by(changed: Room) -> List<Int> { term.let_in_by(@store.value, changed) }
+
 // Returns false if the attendant has to be asked again.
 pub fn set_room(changed: Room, running_on: [Int]) -> Bool {
   @store.change(it => term.change_room(edit it, changed, running_on))

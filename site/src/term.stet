@@ -5,7 +5,7 @@ import ./reading/chunks { chunks }
 import ./reading/parse { parse, parse_days }
 import ./rules/calendar { Day }
 import ./rules/clashes { Session, Slot }
-import ./rules/stages { Context, Wanted, gains_days }
+import ./rules/stages { Context, Wanted, gains_days, is_let_in }
 
 // It's a repeat with no end of its own that starts by the old end, and the new one gives it more.
 fn gains(book: Book, request: Request, old_end: Day, new_end: Day) -> Bool {
@@ -18,6 +18,23 @@ fn gains(book: Book, request: Request, old_end: Day, new_end: Day) -> Bool {
 // The ids of the requests that the attendant has to be asked about.
 pub fn gaining_from(book: Book, new_end: Day) -> List<Int> {
   book.requests.filter(it => gains(book, it, book.room.term_end, new_end)).map(it => it.id)
+}
+
+// With the hours that `room` has, its earlier end leaves out a day that holds the request up.
+fn lets_in(book: Book, request: Request, room: Room) -> Bool {
+  line = chunks(request.text)
+  wanted = parse(line) catch _ { return false }
+  context = Context { ..context_for(book, request, line), opening: room.hours() }
+  is_let_in(wanted, context, request.end_within(room.term_end))
+}
+
+// The ids of the others that the attendant has to be asked about, if the end is earlier.
+pub fn let_in_by(book: Book, room: Room) -> List<Int> {
+  book.requests
+    .filter(
+      it => lets_in(book, it, room) and not gains(book, it, book.room.term_end, room.term_end)
+    )
+    .map(it => it.id)
 }
 
 // Gives the request the old end to keep, if a later one would lengthen it.
@@ -40,13 +57,14 @@ spec fn is_no_surprise(book: Book, request: Request, session: Session) -> Bool {
 }
 
 // `running_on` has the ids of the requests that the attendant lets gain sessions. An earlier end
-// can book a repeat that ran for over a year. No kept end would stop that, so unless it's among
-// them, this changes nothing and returns false.
+// can book a repeat that ran for over a year, or that one of its days held up. No kept end would
+// stop that, so unless it's among them, this changes nothing and returns false.
 pub fn change_room(edit book: Book, room: Room, running_on: [Int]) -> Bool {
   spec before = old book
   claim result
     == (room.term_end >= before.room.term_end or every it in before.requests {
-      running_on.has(it.id) or not gains(before, it, before.room.term_end, room.term_end)
+      running_on.has(it.id)
+        or not (gains(before, it, before.room.term_end, room.term_end) or lets_in(before, it, room))
     })
 
   claim result or identical(book, before)
@@ -89,8 +107,9 @@ pub fn change_room(edit book: Book, room: Room, running_on: [Int]) -> Bool {
   }
 
   (old_end, new_end) = (book.room.term_end, room.term_end)
-  if new_end < old_end and not gaining_from(book, new_end).all(id => running_on.has(id)) {
-    return false
+  if new_end < old_end {
+    to_ask = gaining_from(book, new_end) + let_in_by(book, room)
+    if not to_ask.all(id => running_on.has(id)) { return false }
   }
 
   book.requests = book.requests.map(it => if running_on.has(it.id) {
@@ -105,7 +124,9 @@ pub fn change_room(edit book: Book, room: Room, running_on: [Int]) -> Bool {
   }
 
   prove every request in before.requests {
-    running_on.has(request.id) or new_end >= old_end or not gains(before, request, old_end, new_end)
+    running_on.has(request.id)
+      or new_end >= old_end
+      or not (gains(before, request, old_end, new_end) or lets_in(before, request, room))
   }
 
   prove every at, request in before.requests {
@@ -153,7 +174,8 @@ proof fn an_unasked_request_gains_nothing(
   require unmoved.room.hours() == after.room.hours() and unmoved.room.term_end == old_end
   require parse(chunks(request.text)) returns parsed and parsed == wanted
   require wanted.books(slot.day, slot.span, context_of(after, held))
-  require new_end >= old_end or not gains(before, request, old_end, new_end)
+  require new_end >= old_end
+    or not (gains(before, request, old_end, new_end) or lets_in(before, request, after.room))
   require held == held_back(before, request, old_end, new_end)
 
   claim wanted.books(slot.day, slot.span, context) or wanted.starts_after(old_end, context)

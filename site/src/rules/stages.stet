@@ -775,14 +775,26 @@ fn Repeat.gains(self, start: Day, old_end: Day, new_end: Day) -> Bool {
   false
 }
 
+// An earlier end of term can leave out a day whose opening hours kept a repeat from being settled.
+pub fn is_let_in(wanted: Wanted, context: Context, new_end: Day) -> Bool {
+  if new_end >= context.term_end or wanted.repeat?.length != :rest_of_term { return false }
+  span = settled_hours(wanted, Context { ..context, term_end: new_end }) else return false
+  settled_hours(wanted, context) != span
+}
+
+fn settled_hours(wanted: Wanted, context: Context) -> Span? {
+  stages = run_stages(wanted, context) catch _ { return none }
+  if stages.are_settled() and stages.hours is :settled(reading, _) { reading.meaning } else { none }
+}
+
 pub spec fn Wanted.starts_after(self, end: Day, context: Context) -> Bool {
   opaque
 
   read_dates(@dates, @repeat, context) returns :settled(dates, _) and dates.meaning.first > end
 }
 
-// `gains_days` misses no session that a move would add, unless the request starts after the old
-// end.
+// `gains_days` and `is_let_in` miss no session that a move would add, unless the request starts
+// after the old end.
 pub proof fn no_gain_is_missed(
   wanted: Wanted,
   context: Context,
@@ -792,6 +804,7 @@ pub proof fn no_gain_is_missed(
 ) {
   require wanted.books(day, span, Context { ..context, term_end: new_end })
   require not gains_days(wanted.dates, wanted.repeat, context, new_end)
+  require not is_let_in(wanted, context, new_end)
   claim wanted.books(day, span, context)
     or (new_end > context.term_end and wanted.starts_after(context.term_end, context))
 }

@@ -38,6 +38,15 @@ pub fn january_tab(requests: [Str]) -> BrowserTab {
   tab
 }
 
+// `closes` is as the list of times has it. Saturday opens at 08:00, and Sunday is closed.
+pub fn set_weekend(tab: BrowserTab, closes: Str = "12:00 (6:00 afternoon)") {
+  tab.click("Room settings")
+  tab.type("Saturday", "Its own hours")
+  tab.type("Saturday closes", closes)
+  tab.type("Sunday", "Closed")
+  tab.click("Save")
+}
+
 // These are #1, #2 and #3. Physics clashes with Law every Monday, and with Art once.
 pub const the_three = """
   Law: Lab, Mondays, 14:00-16:00

@@ -1,6 +1,8 @@
 import test_tabs { BrowserTab, css, open_tab }
 import ../fonts { Fonts }
-import ./helpers { FakeFonts, friday_8_january, go_to, january_tab, move_term_end, paste }
+import ./helpers {
+  FakeFonts, friday_8_january, go_to, january_tab, listed_for, move_term_end, paste, set_weekend,
+}
 
 with test_tabs, Fonts = FakeFonts {}, Clock = friday_8_january()
 
@@ -159,4 +161,102 @@ test "a class that another tab pastes while the question is open is counted" {
   tab.click("Keep the old end")
   expect other.texts(css(".repeat-stage .how"))
     == ["4 sessions, until its kept end", "4 sessions, until its kept end"]
+}
+
+test "the room's card shows each weekend day that differs, in both counts" {
+  tab = january_tab(["Law: Mondays, 14-16"])
+  expect tab.count(css(".weekend")) == 0
+  set_weekend(tab)
+  tab.reload()
+  expect tab.texts(css(".weekend span"))
+    == ["Saturday", "2:00–6:00 local", "08:00–12:00", "Sunday", "Closed"]
+
+  tab.click("Room settings")
+  tab.type("Sunday", "Same as weekdays")
+  tab.click("Save")
+  expect tab.texts(css(".weekend span")) == ["Saturday", "2:00–6:00 local", "08:00–12:00"]
+}
+
+test "a weekend day that opens and closes at once can't be saved" {
+  day = each("Saturday", "Sunday")
+  tab = january_tab(["Law: Mondays, 14-16"])
+  tab.click("Room settings")
+  tab.type(day, "Its own hours")
+  tab.type("{day} opens", "12:00 (6:00 afternoon)")
+  tab.type("{day} closes", "12:00 (6:00 afternoon)")
+  expect tab.is_disabled("Save")
+  expect tab.is_visible("On {day}, the room has to close after it opens.")
+
+  tab.type(day, "Closed")
+  tab.click("Save")
+  expect tab.texts(css(".weekend span")) == [day, "Closed"]
+}
+
+test "a Saturday's hours settle a request with no question" {
+  tab = january_tab(["Law: Lab, Saturdays, 2-4", "Art: Exam, Tir 8, 4-6"])
+  expect tab.count(css(".question")) == 2
+  set_weekend(tab)
+  expect tab.count(css(".question")) == 0
+  expect listed_for(tab, "Law")
+    == ["9 Jan", "16 Jan", "23 Jan", "30 Jan", "6 Feb"].map(day => "Sat {day} 2027 08:00–10:00")
+  expect listed_for(tab, "Art") == ["Sat 16 Jan 2027 10:00–12:00"]
+}
+
+test "a request that one of its days can't take names that day, and isn't booked in part" {
+  tab = january_tab([
+    "Art: Exam, 9 January, 14:00-16:00",
+    "Art: Exam, 10 January, 14:00-16:00",
+    "IT: Intro, every Wed and Sat, 14:00-16:00",
+  ])
+  set_weekend(tab)
+  saturday = "It's outside opening hours. It could only mean 14:00–16:00. On Saturdays the room is open 08:00–12:00 (2:00–6:00 local)."
+  expect tab.texts(css(".problem"))
+    == [saturday, "It's outside opening hours. The room is closed on Sundays.", saturday]
+  expect listed_for(tab, "IT") == [] and tab.is_visible("Nothing is booked yet.")
+
+  go_to(tab, "Requests")
+  tab.click("Room settings")
+  tab.type("Saturday", "Same as weekdays")
+  tab.click("Save")
+  expect listed_for(tab, "IT").size == 9
+}
+
+test "a Saturday that's open late takes hours that a weekday can't" {
+  tab = january_tab(["Art: Exam, 9 January, 18:00-20:00", "Art: Exam, 11 January, 18:00-20:00"])
+  set_weekend(tab, closes: "20:00 (2:00 evening)")
+  expect tab.texts(css(".request .badge")) == ["Booked", "Unclear"]
+  expect tab.texts(css(".problem")) == [
+    "It's outside opening hours. It could only mean 18:00–20:00. On Mondays the room is open 08:00–18:00 (2:00–12:00 local).",
+  ]
+}
+
+test "in an older book, Sunday follows the weekdays" {
+  tab = open_tab("/")
+  saved = `{"room":{"name":"Lab","opening":{"from":480,"to":1080},"term_end":20856},"requests":[`
+    + `{"id":1,"text":"Art: Exam, 10 January, 16:00-18:00","pasted_on":20826}],"next_id":2}`
+  tab.store(:local, "book", saved)
+  tab.reload()
+  expect listed_for(tab, "Art") == ["Sun 10 Jan 2027 16:00–18:00"]
+
+  go_to(tab, "Requests")
+  tab.click("Room settings")
+  tab.type("Closes", "17:00 (11:00 afternoon)")
+  tab.click("Save")
+  expect tab.texts(css(".problem")) == [
+    "It's outside opening hours. It could only mean 16:00–18:00. On Sundays the room is open 08:00–17:00 (2:00–11:00 local).",
+  ]
+}
+
+test "an earlier end asks before it books a repeat by leaving out the day that held it up" {
+  tab = january_tab(["IT: every Wed and Sat from 1 February, 14-16", "Law: Mondays, 14-16"])
+  set_weekend(tab)
+  expect tab.texts(css(".request .badge")) == ["Unclear", "Booked"]
+  move_term_end(tab, "2027-02-05")
+  expect tab.is_visible("This would book 1 repeat with no end")
+  expect tab.texts(css("[role=alertdialog] p")) == [
+    "A day's opening hours hold up a repeat that runs to Tir 30, 2019 (7 Feb 2027), but it can run on to Tir 28, 2019 (5 Feb 2027).",
+  ]
+  expect tab.texts(css(".request .badge")) == ["Unclear", "Booked"]
+  tab.click("Run on")
+  expect listed_for(tab, "IT") == ["Wed 3 Feb 2027 14:00–16:00"]
 }
