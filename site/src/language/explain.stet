@@ -99,6 +99,10 @@ pub fn open_question(stages: Stages) -> Phrase {
   Phrase(doubts.map(it => it.english).join(" "), doubts.map(it => it.amharic).join("፣ "))
 }
 
+pub fn open_for(hours: Span) -> Phrase {
+  Phrase("Open {names.international_hours(hours)}", "ክፍት፣ {names.local_hours(hours).amharic}")
+}
+
 fn day_and_hours(slot: Slot) -> Phrase {
   day = names.day_in_both(slot.day)
   Phrase(

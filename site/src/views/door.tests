@@ -1,6 +1,8 @@
 import test_tabs { BrowserTab, css }
 import ../fonts { Fonts }
-import ./helpers { FakeFonts, friday_8_january, go_to, january_tab, move, tab_with, the_three }
+import ./helpers {
+  FakeFonts, friday_8_january, go_to, january_tab, move, set_weekend, tab_with, the_three,
+}
 
 with test_tabs, Fonts = FakeFonts {}
 
@@ -150,4 +152,37 @@ test "the day that a session left says where it went, unless it's canceled"
   tab.click("Cancel the session of #1 on Tue 12 Jan 2027")
   go_to(tab, "Door")
   expect tab.count(css(".moved")) == 0 and tab.count(css(".session")) == 1
+}
+
+test "a day with its own hours gives them, and a closed one says so"
+    with Clock = friday_8_january() {
+  tab = january_tab(["Law: 7 January 2027, 14-16"])
+  go_to(tab, "Door")
+  expect tab.count(css(".own-hours, .closed")) == 0 and tab.count(css(".free")) == 6
+
+  go_to(tab, "Requests")
+  set_weekend(tab)
+  tab.reload()
+  go_to(tab, "Door")
+  expect tab.texts(css(".day:has(.own-hours, .closed) :is(h3 .gregorian, p)")) == [
+    "Saturday 9 Jan",
+    "ክፍት፣ ጠዋት 2:00–6:00 · Open 08:00–12:00",
+    "አልተያዘም · Not booked",
+    "Sunday 10 Jan",
+    "ዝግ · Closed",
+  ]
+}
+
+test "a bar that's later than the weekdays' hours is drawn whole, under its hours"
+    with Clock = friday_8_january() {
+  tab = january_tab(["Art: Exam, 9 January, 18:00-20:00"])
+  set_weekend(tab, closes: "20:00 (2:00 evening)")
+  go_to(tab, "Door")
+  expect tab.texts(css(".mark .gregorian")).join(" ") == "08 09 10 11 12 13 14 15 16 17 18 19 20"
+
+  (ruler, session) = (tab.bounding_box(css(".marks")), tab.bounding_box(css(".stretch")))
+  expect (12.0 * (session.x - ruler.x) / ruler.width).to_fixed(1) == "10.0"
+  expect (12.0 * session.width / ruler.width).to_fixed(1) == "2.0"
+  mondays_bar = tab.bounding_box(css(".ruler + .day .day-bar"))
+  expect (12.0 * mondays_bar.width / ruler.width).to_fixed(1) == "10.0"
 }

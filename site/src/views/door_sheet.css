@@ -18,6 +18,8 @@ h3 { font: 700 1em / 1.45 var(--font-sans) }
 .moved-away { padding-inline-start: 0.5rem; border-inline-start: 2px dotted }
 .moved-away strong { font-weight: 500 }
 .free { font-size: 0.75rem; filter: grayscale(1) }
+.own-hours { font-size: 0.85em; font-style: italic }
+.closed { font-weight: 700 }
 .flag { display: inline-block; padding-inline: 0.35em; border: 1px solid; border-radius: 3px; color: var(--trouble); font-size: 0.8em; white-space: nowrap }
 
 .notes { margin-top: 0.9rem; padding: 0.1rem 0 0.1rem 0.75rem; border-left: 4px solid var(--question) }

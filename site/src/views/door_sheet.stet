@@ -3,8 +3,8 @@ import ../language/explain
 import ../language/names { Phrase }
 import ../listing { Listed, listed }
 import ../plan { Entry }
-import ../rules/calendar { Day }
-import ../rules/hours { Counting }
+import ../rules/calendar { Day, weekday }
+import ../rules/hours { Counting, Span }
 import ../state
 import ./day_bar { DayBar, Stretch, percent_at }
 import ./script { Amharic, spelled }
@@ -38,7 +38,7 @@ view Both(phrase: Phrase) {
 
 // The same hours in both counts, above each day's bar.
 view Ruler() {
-  opening = state.room.opening
+  opening = state.widest_hours
   step = if opening.to - opening.from > 14 * 60 { 2 } else { 1 }
 
   <div class="ruler">
@@ -59,25 +59,23 @@ view DayRow(day: Day) {
   live sessions = state.sessions.filter(it => it.day == day)
   live moved_away = state.sessions.filter(it => it.moved_from?.day == day and it.day != day)
 
-  weekday = names.weekday_of(day)
+  (name, opening) = (names.weekday_of(day), state.room.hours())
+  hours = opening.on(weekday(day))
 
   <section class="day">
     <h3 class="pair">
-      <Amharic text="{weekday.amharic} {names.ethiopian_day(day).amharic}"/>
-      <span class="gregorian">"{weekday.english} {names.gregorian_day(day)}"</span>
+      <Amharic text="{name.amharic} {names.ethiopian_day(day).amharic}"/>
+      <span class="gregorian">"{name.english} {names.gregorian_day(day)}"</span>
     </h3>
     <div class="booked">
-      <DayBar opening={state.room.opening}>
-        for session in @sessions {
-          <Stretch
-            span={session.span}
-            opening={state.room.opening}
-            is_clashing={session.is_clashing}
-          />
-        }
-      </DayBar>
+      if hours is some(span) { <BarOfDay hours={span} sessions={@sessions}/> }
+      if opening.setting_for(weekday(day)) is :own(span) {
+        <p class="own-hours"><Both phrase={explain.open_for(span)}/></p>
+      }
       for session in @sessions { <SessionLine session={session}/> }
-      if @sessions.is_empty() {
+      if hours is none {
+        <p class="closed"><Both phrase={Phrase("Closed", "ዝግ")}/></p>
+      } else if @sessions.is_empty() {
         <p class="free"><Both phrase={Phrase("Not booked", "አልተያዘም")}/></p>
       }
       for session in @moved_away {
@@ -88,6 +86,19 @@ view DayRow(day: Day) {
       }
     </div>
   </section>
+}
+
+// It lies under the part of the ruler for which the room is open that day.
+view BarOfDay(hours: Span, sessions: [Listed]) {
+  left = percent_at(hours.from, state.widest_hours)
+
+  <div style.margin-left="{left}%" style.width="{percent_at(hours.to, state.widest_hours) - left}%">
+    <DayBar opening={hours}>
+      for session in sessions {
+        <Stretch span={session.span} opening={hours} is_clashing={session.is_clashing}/>
+      }
+    </DayBar>
+  </div>
 }
 
 view SessionLine(session: Listed) {

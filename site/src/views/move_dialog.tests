@@ -1,6 +1,8 @@
 import test_tabs { BrowserTab, css, open_tab }
 import ../fonts { Fonts }
-import ./helpers { FakeFonts, friday_8_january, go_to, january_tab, listed_for, paste, the_three }
+import ./helpers {
+  FakeFonts, friday_8_january, go_to, january_tab, listed_for, paste, set_weekend, the_three,
+}
 
 with test_tabs, Fonts = FakeFonts {}, Clock = friday_8_january()
 
@@ -102,4 +104,24 @@ test "Undo leaves alone a session that another tab has moved since, and says so"
   tab.click("Undo")
   expect tab.is_visible("#2 has changed since, so that wasn't undone.")
   expect listed_for(tab, "Physics")[0] == "Wed 13 Jan 2027 08:00–10:00"
+}
+
+test "a short Saturday has only its own slots, and a closed Sunday has none" {
+  tab = january_tab(["Physics: Optics, 8 January, 14:00-16:00"])
+  set_weekend(tab)
+  go_to(tab, "Sessions")
+  tab.click("Move the session of #1 on Fri 8 Jan 2027")
+  expect days_offered(tab) == ["8 Jan 2027", "9 Jan 2027"]
+  expect tab.count(css(".suggested + .free-day .slot")) == 16
+  expect tab.texts(css(".free-day + .free-day .slot .gregorian"))
+    == ["08:00–10:00", "08:30–10:30", "09:00–11:00", "09:30–11:30", "10:00–12:00"]
+}
+
+test "a slot that another tab has closed is no longer offered" {
+  tab = january_tab(["Physics: Optics, 8 January, 14:00-16:00"])
+  go_to(tab, "Sessions")
+  tab.click("Move the session of #1 on Fri 8 Jan 2027")
+  expect days_offered(tab) == ["8 Jan 2027", "9 Jan 2027", "10 Jan 2027"]
+  set_weekend(open_tab("/"))
+  expect days_offered(tab) == ["8 Jan 2027", "9 Jan 2027"]
 }
