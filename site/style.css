@@ -53,6 +53,16 @@ body::before {
 .converters { display: grid; grid-template-columns: repeat(auto-fit, minmax(min(30rem, 100%), 1fr)); gap: 1.5rem }
 .converters > * { margin: 0 }
 
+/* The department and the title give way, so that a row's buttons stay in view. */
+.session-list .words { min-width: 6.5rem; white-space: normal; overflow-wrap: anywhere }
+.session-list :is(th, td):not(:last-child) { padding-inline-end: 0.25rem }
+
+/* A note is part of the row above it, on a phone too. */
+.session-list tr:has(+ .moved-note), .session-list tr:has(+ .moved-note) > td { border-bottom: 0 }
+.session-list .moved-note { border-bottom: 1px solid var(--border); background: none }
+.session-list .moved-note td { height: auto; padding-block: 0 0.5rem; background: none; box-shadow: none; font-weight: 400; white-space: normal }
+
+.room-dialog { width: min(32rem, 100%); max-width: calc(100vw - 1.5rem) }
 .move-dialog { width: min(44rem, 100%); max-width: calc(100vw - 1.5rem) }
 
 @page { margin: 14mm }

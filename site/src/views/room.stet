@@ -109,14 +109,15 @@ view RoomDialog(on.close) {
     if state.set_room(@changed else return, running_on) { on.close() }
   }
 
-  <dialog.Dialog aria-label="Settings of the room" on.close={on.close()}>
+  <dialog.Dialog class="room-dialog" aria-label="Settings of the room" on.close={on.close()}>
     <form on.submit={submit()}>
       <h2>"Room settings"</h2>
       <label>"Name on the door" <input required maxlength="60" value={edit @name}/></label>
-      <div class="times" role="group" aria-label="Weekdays">
+      <fieldset class="times">
+        <legend>"Weekdays"</legend>
         <TimeField label="Opens" minute={edit @opens}/>
         <TimeField label="Closes" minute={edit @closes}/>
-      </div>
+      </fieldset>
       if @opens >= @closes {
         <p class="danger" role="alert">"The room has to close after it opens."</p>
       }

@@ -1,7 +1,7 @@
 // The screen with the one list of every session.
 import browser
 import icons { Icon }
-import extra/data_table { DataTable }
+import extra/data_table
 import ../language/explain
 import ../listing { Listed, to_csv }
 import ../rules/clashes { Session }
@@ -16,8 +16,8 @@ const columns = [
   data_table.column("local_hours", "Local hours", sortable: false),
   data_table.column("gregorian_date", "Gregorian date", sortable: false),
   data_table.column("international_hours", "Hours", sortable: false),
-  data_table.column("department", "Department", filter: true, cell_class: "wrap"),
-  data_table.column("title", "Title", cell_class: "wrap", also_shows: ["latin_spelling"]),
+  data_table.column("department", "Department", filter: true, cell_class: "words"),
+  data_table.column("title", "Title", cell_class: "words", also_shows: ["latin_spelling"]),
   data_table.actions_column("Changes", width: 150),
 ]
 
@@ -34,19 +34,30 @@ pub view Sessions() {
     }
     <ClashList on.move={@to_move = value}/>
     <section class="card panel">
-      <DataTable table={@table} label="All sessions" empty="Nothing is booked yet.">
-        view cell(row, field) {
-          <Cell row={row} field={field} on.move={@to_move = value}/>
+      <data_table.Toolbar table={@table}>
+        <button
+          disabled={state.sessions.is_empty()}
+          on.click={Files.download(File([to_csv(state.sessions)], "sessions.csv"))}
+        >
+          <Icon name={icons.download}/>"Download all as CSV"
+        </button>
+      </data_table.Toolbar>
+      <data_table.Table
+        class="session-list"
+        table={@table}
+        label="All sessions"
+        empty="Nothing is booked yet."
+      >
+        view row(index, row) {
+          <data_table.TableRow table={@table} index={index} row={row}>
+            view cell(listed, field) {
+              <Cell row={listed} field={field} on.move={@to_move = value}/>
+            }
+          </data_table.TableRow>
+          <MovedNote row={row.record} width={@table.visible_columns.size}/>
         }
-        view buttons() {
-          <button
-            disabled={state.sessions.is_empty()}
-            on.click={Files.download(File([to_csv(state.sessions)], "sessions.csv"))}
-          >
-            <Icon name={icons.download}/>"Download all as CSV"
-          </button>
-        }
-      </DataTable>
+      </data_table.Table>
+      <data_table.Footer table={@table}/>
     </section>
   </div>
   if @to_move is some(session) {
@@ -65,16 +76,22 @@ view Cell(row: Listed, field: Str, on.move: Session) {
     }
     "department" => <strong>{spelled(row.department)}</strong>
     "actions" => <RowButtons row={row} on.move={on.move(value)}/>
-    else => {
-      "{spelled(row.title)}"
-      if row.moved_from is some(asked) {
-        note = explain.moved_from(asked, row.session().slot())
-        <small class="hint moved">
-          <Amharic text={note.amharic}/>" · "<span class="gregorian">{note.english}</span>
-        </small>
-      }
-    }
+    else => "{spelled(row.title)}"
   }
+}
+
+// No column is wide enough for this, so it runs under the whole of its session's row.
+view MovedNote(row: Listed, width: Size) {
+  asked = row.moved_from else return
+  note = explain.moved_from(asked, row.session().slot())
+
+  <tr class="moved-note">
+    <td colspan={width}>
+      <small class="hint moved">
+        <Amharic text={note.amharic}/>" · "<span class="gregorian">{note.english}</span>
+      </small>
+    </td>
+  </tr>
 }
 
 view RowButtons(row: Listed, on.move: Session) {

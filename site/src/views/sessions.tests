@@ -1,4 +1,4 @@
-import test_tabs { css }
+import test_tabs { BrowserTab, css }
 import ./helpers { FakeFonts, go_to, move, tab_with }
 import ../fonts { Fonts }
 
@@ -69,4 +69,55 @@ test "an empty list says so" {
   tab = tab_with([])
   go_to(tab, "Sessions")
   expect tab.is_visible("Nothing is booked yet.") and tab.is_disabled("Download all as CSV")
+}
+
+fn wide_list(requests: [Str]) -> BrowserTab {
+  tab = tab_with(requests)
+  tab.resize(1280, 900)
+  tab.type("Script for Amharic", "Amharic in Latin letters")
+  go_to(tab, "Sessions")
+  tab
+}
+
+// The buttons are in one column, so the first row's speaks for all.
+fn expect_cancel_to_show_whole(tab: BrowserTab) {
+  list = tab.bounding_box(css(".session-list"))
+  cancel = tab.bounding_box(css("tbody tr:first-child button", text: "Cancel"))
+  expect cancel.x + cancel.width <= list.x + list.width
+  expect not tab.overflows_horizontally(css(".session-list"))
+}
+
+// This is less than three lines of the note's 13 pixel letters.
+const three_lines = 3.0 * 16.0
+
+test "at 1280 pixels, every Cancel shows whole and a move's note takes three lines at most" {
+  set_time_limit(120s)
+  tab = wide_list([
+    "Law: Lab, Mondays, 14:00-16:00",
+    "Physics: Optics, Mondays, 15:00-17:00",
+    "IT: Intro, Tuesdays, 16:30-18:00",
+  ])
+  expect_cancel_to_show_whole(tab)
+
+  move(tab, "#2 on Mon 1 Mar 2027", "Wed 3 Mar 2027, 15:00–17:00", later: "Monday")
+  expect_cancel_to_show_whole(tab)
+  expect tab.count(css(".moved")) == 8
+  for day in [
+    "1 March", "8 March", "15 March", "22 March", "29 March", "5 April", "12 April", "19 April",
+  ] {
+    note = tab.texts(css(".moved")).first_where(it => it.contains("({day})")) else panic("no note")
+    expect tab.bounding_box(css(".moved", text: note)).height <= three_lines
+  }
+}
+
+test "so they do with the longest dates, a clash and long names" {
+  set_time_limit(120s)
+  tab = wide_list([
+    "Electrical and Computer Engineering: Microprocessors, 28 September 2027, 16:30-18:00",
+    "Law: Pneumonoultramicroscopicsilicovolcanoconiosis, 28 September 2027, 16:30-18:00",
+    "IT: Intro, 29 September 2027, 16:30-18:00",
+  ])
+  move(tab, "#3 on Wed 29 Sep 2027", "Mon 27 Sep 2027, 16:30–18:00")
+  expect_cancel_to_show_whole(tab)
+  expect tab.bounding_box(css(".moved")).height <= three_lines
 }
