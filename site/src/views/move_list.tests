@@ -1,7 +1,9 @@
+import clock
 import test_tabs { BrowserTab, css }
 import ../fonts { Fonts }
 import ./helpers {
-  FakeFonts, friday_8_january, go_to, january_tab, listed_for, move, move_term_end, the_three,
+  FakeFonts, friday_8_january, go_to, january_tab, listed_for, move, move_term_end, set_weekend,
+  tab_with, the_three,
 }
 
 with test_tabs, Fonts = FakeFonts {}, Clock = friday_8_january()
@@ -26,6 +28,11 @@ fn reword(tab: BrowserTab, id: Int, text: Str) {
 
 fn expect_not_to_apply(tab: BrowserTab, count: Size, reason: Str) {
   go_to(tab, "Requests")
+  if count > 3 {
+    expect tab.texts(css(".move-count strong")) == ["{count} of them don't apply."]
+    tab.click(css(".move-count button"))
+  }
+
   expect tab.texts(css(".moves strong"))
     == List.filled(count, "This move doesn't apply, since {reason}.")
 }
@@ -33,6 +40,7 @@ fn expect_not_to_apply(tab: BrowserTab, count: Size, reason: Str) {
 test "the card lists the moves, and puts one or all back, even into a clash" {
   tab = physics_at_noon()
   expect tab.texts(css(".line"))[1] == "Physics: Optics, Mondays, 15:00-17:00"
+  tab.click("Each move of #2")
   expect tab.count(css(".move")) == 4 and tab.count(css(".moves strong")) == 0
   expect tab.texts(css(".move"))[0]
     == "Moved from Tir 3 (Mon 11 Jan 2027), 15:00–17:00 (9:00–11:00 local) to 12:00–14:00 (6:00–8:00 local)."
@@ -118,4 +126,33 @@ test "a moved session is canceled and restored where it was moved to" {
   expect tab.is_visible("Canceled on Tir 4 (Tue 12 Jan 2027).")
   tab.click("Restore #1 on Tue 12 Jan 2027")
   expect listed_for(tab, "Law") == ["Tue 12 Jan 2027 08:00–10:00"]
+}
+
+test "sixteen moves are folded behind their count, and open to a list"
+    with Clock = clock.FakeClock { ms: 1_803_891_600_000 } {
+  tab = tab_with(["Law: Lab, Mondays, 14:00-16:00", "Physics: Optics, Mondays, 15:00-17:00"])
+  move(tab, "#2 on Mon 1 Mar 2027", "Wed 3 Mar 2027, 15:00–17:00", later: "Monday")
+  go_to(tab, "Requests")
+  expect tab.texts(css(".move-count > *")) == ["16 sessions are moved.", "Show each move"]
+  expect tab.count(css(".move")) == 0
+  tab.click("Each move of #2")
+  expect tab.count(css(".move")) == 16 and tab.is_visible("Put all of #2 back")
+  tab.click("Each move of #2")
+  expect tab.count(css(".move")) == 0
+}
+
+test "folded moves say if one doesn't apply, and three aren't folded" {
+  tab = physics_at_noon()
+  move(tab, "#2 on Mon 18 Jan 2027", "Sun 24 Jan 2027, 08:00–10:00")
+  go_to(tab, "Requests")
+  set_weekend(tab)
+  expect tab.texts(css(".move-count > *"))
+    == ["It has 4 moves.", "1 of them doesn't apply.", "Show each move"]
+  expect listed_for(tab, "Physics")[1] == "Mon 18 Jan 2027 15:00–17:00"
+
+  go_to(tab, "Requests")
+  tab.click("Each move of #2")
+  tab.click("Put #2 back on Mon 18 Jan 2027, 15:00–17:00")
+  tab.reload()
+  expect tab.count(css(".move-count")) == 0 and tab.count(css(".move")) == 3
 }
