@@ -274,6 +274,8 @@ pub fn Plan.new(book: Book) -> Plan {
     }
   }
 
+  claim every _, entry in result.entries { entry.context.opening == book.room.hours() }
+
   entries = book.requests.map(request => review(request, book))
   timetable = timetable_of(entries)
   Plan { entries: Map.of(entries, it => (it.request.id, it)), timetable }

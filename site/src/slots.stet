@@ -1,4 +1,5 @@
 // The free slots that sessions can be moved to.
+import ./book { Book }
 import ./plan { Entry, Plan }
 import ./rules/calendar { Day, week_of, weekday }
 import ./rules/clashes { Session, Slot }
@@ -158,6 +159,19 @@ pub fn free_slots(plan: Plan, picked: Picked, today: Day) -> List<Slot> {
           and is_free(to, it, entry, taken)
       )
   })
+}
+
+// Nobody is offered a locked room, for the first session or for any that goes with it.
+pub proof fn every_slot_on_offer_is_open(
+  book: Book,
+  picked: Picked,
+  today: Day,
+  slot: Slot,
+  day: Day,
+) {
+  require free_slots(Plan(book), picked, today).has(slot)
+  claim book.room.hours().has(slot)
+  claim if in_week_of(slot, day) is some(to) { book.room.hours().has(to) }
 }
 
 // The fewest days away, then the closest start, and the earlier on a tie.

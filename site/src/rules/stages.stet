@@ -88,6 +88,7 @@ pub fn run_stages(wanted: Wanted, context: Context) -> Stages {
 
   claim (succeeds and result.are_settled()) == wanted.is_settled(context)
   claim if succeeds { result.days.all_distinct(day => day) }
+
   claim every it: Slot {
     (succeeds and result.hold(it.day, it.span)) == wanted.books(it.day, it.span, context)
   }
@@ -164,6 +165,42 @@ pub proof fn only_what_was_written_is_booked(
   require wanted.books(day, span, context)
   claim context.opening.has(Slot { day, span })
   claim wanted.can_mean(day, span, context.pasted_on, context.term_end)
+}
+
+// The claims on hours go by `can_take`. Once a request has its days, that's true of just the hours
+// for which the room is open on every one of them.
+pub proof fn hours_fit_if_every_day_takes_them(wanted: Wanted, context: Context, span: Span) {
+  require read_dates(wanted.dates, wanted.repeat, context) returns :settled(dates, _)
+    and expand(wanted.repeat, dates.meaning, context.term_end) returns _
+  claim context.opening.can_take(span, wanted.asked_days(context)) == every day: Day {
+    if wanted.asks_on(day, context) { context.opening.has(Slot { day, span }) }
+  }
+}
+
+// A request is unclear if none of its readings suits all of its days.
+pub proof fn what_the_room_cannot_take_is_unclear(wanted: Wanted, context: Context) {
+  require every it: HoursReading {
+    not (wanted.hours.can_mean(it.meaning, it.system)
+      and context.opening.can_take(it.meaning, wanted.asked_days(context)))
+  }
+
+  claim not run_stages(wanted, context) returns _
+
+  prove every it in hours_readings(wanted.hours, wanted.asked_days(context), context.opening) {
+    not it.fits
+  }
+
+  prove convert_hours(wanted.hours, wanted.asked_days(context), context) is :nothing_fits
+}
+
+// With both weekend days the same as weekdays, a request's days have no bearing on its hours.
+pub proof fn one_set_of_hours_fits_every_day(wanted: Wanted, context: Context, span: Span) {
+  require context.opening == Opening { weekdays: context.opening.weekdays }
+  require read_dates(wanted.dates, wanted.repeat, context) returns _
+
+  spec is_within = span.is_within(context.opening.weekdays)
+  claim context.opening.can_take(span, wanted.asked_days(context)) == is_within
+  claim every day: Day { context.opening.has(Slot { day, span }) == is_within }
 }
 
 // When no convention is set and both readings of a time fall within opening hours, the attendant
@@ -405,6 +442,8 @@ pub proof fn an_ambiguous_request_is_not_settled(wanted: Wanted, context: Contex
     if wanted.has_two_times(both.0, both.1, context) { not wanted.is_settled(context) }
   } by {
     if wanted.is_settled(context) {
+      hours_fit_if_every_day_takes_them(wanted, context, both.0)
+      hours_fit_if_every_day_takes_them(wanted, context, both.1)
       the_attendant_must_choose(wanted, wanted.asked_days(context), context, both.0, both.1)
     }
   }
@@ -783,6 +822,12 @@ pub fn is_let_in(wanted: Wanted, context: Context, new_end: Day) -> Bool {
 }
 
 fn settled_hours(wanted: Wanted, context: Context) -> Span? {
+  claim (result is not none) == wanted.is_settled(context)
+  claim if result is some(span) {
+    convert_hours(wanted.hours, wanted.asked_days(context), context) is :settled(reading, _)
+      and reading.meaning == span
+  }
+
   stages = run_stages(wanted, context) catch _ { return none }
   if stages.are_settled() and stages.hours is :settled(reading, _) { reading.meaning } else { none }
 }
@@ -807,4 +852,54 @@ pub proof fn no_gain_is_missed(
   require not is_let_in(wanted, context, new_end)
   claim wanted.books(day, span, context)
     or (new_end > context.term_end and wanted.starts_after(context.term_end, context))
+
+  spec moved = Context { ..context, term_end: new_end }
+  prove read_dates(wanted.dates, wanted.repeat, moved)
+    == read_dates(wanted.dates, wanted.repeat, context)
+  if read_dates(wanted.dates, wanted.repeat, context) returns :settled(dates, _)
+      and not (new_end > context.term_end and dates.meaning.first > context.term_end) {
+    spec range = dates.meaning
+    an_end_that_gains_nothing(wanted.repeat, range, context.term_end, new_end)
+    if new_end >= context.term_end or wanted.repeat?.length != :rest_of_term {
+      the_same_days_have_the_same_weekdays(wanted.repeat, range, context.term_end, new_end)
+      prove wanted.asked_days(context) == wanted.asked_days(moved)
+    } else {
+      prove settled_hours(wanted, moved) == span
+      prove settled_hours(wanted, context) == span
+    }
+  }
+}
+
+// The old end has all the days that the new one has, and more only if it cuts the repeat off later.
+proof fn an_end_that_gains_nothing(repeat: Repeat?, range: DayRange, old_end: Day, new_end: Day) {
+  require expand(repeat, range, new_end) returns _
+  require not (new_end > old_end and range.first > old_end)
+  require if repeat is some(rule) and rule.length == :rest_of_term {
+    not rule.gains(range.first, old_end, new_end)
+  }
+
+  claim expand(repeat, range, old_end) returns _
+  claim every day in expand(repeat, range, new_end) { expand(repeat, range, old_end).has(day) }
+  claim if new_end >= old_end or repeat?.length != :rest_of_term {
+    every day in expand(repeat, range, old_end) { expand(repeat, range, new_end).has(day) }
+  }
+}
+
+proof fn the_same_days_have_the_same_weekdays(
+  repeat: Repeat?,
+  range: DayRange,
+  one: Day,
+  other: Day,
+) {
+  require expand(repeat, range, one) returns _ and expand(repeat, range, other) returns _
+  require every day: Day {
+    expand(repeat, range, one).has(day) == expand(repeat, range, other).has(day)
+  }
+
+  claim weekdays_in(range, repeat, one) == weekdays_in(range, repeat, other)
+
+  prove every it: Weekday {
+    expand(repeat, range, one).any(day => weekday(day) == it)
+      == expand(repeat, range, other).any(day => weekday(day) == it)
+  }
 }
