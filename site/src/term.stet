@@ -186,7 +186,6 @@ proof fn an_unasked_request_gains_nothing(
     prove not gains_days(wanted.dates, wanted.repeat, context_of(before, request), end)
     prove context == Context { ..context_of(before, request), opening: after.room.hours() }
     prove if end < context.term_end { new_end < old_end and end == request.end_within(new_end) }
-    prove not is_let_in(wanted, context, end)
     stages.no_gain_is_missed(wanted, context, end, slot.day, slot.span)
     prove end < context.term_end or context.term_end == old_end
   }

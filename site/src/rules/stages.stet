@@ -862,7 +862,6 @@ pub proof fn no_gain_is_missed(
     an_end_that_gains_nothing(wanted.repeat, range, context.term_end, new_end)
     if new_end >= context.term_end or wanted.repeat?.length != :rest_of_term {
       the_same_days_have_the_same_weekdays(wanted.repeat, range, context.term_end, new_end)
-      prove wanted.asked_days(context) == wanted.asked_days(moved)
     } else {
       prove settled_hours(wanted, moved) == span
       prove settled_hours(wanted, context) == span
