@@ -11,7 +11,7 @@ It's written in Stet, whose pages are experimental. It has only been tried in Ch
 
 ## Using it
 
-1. **Requests.** Remove the examples, set the opening hours and the end of term, and paste one request on each line. A card shows what was read as the date, the hours and the repeat. Answer its question, or set the department's conventions to say which calendar and count its requests use.
+1. **Requests.** Remove the examples, set the opening hours for weekdays, Saturday and Sunday and the end of term, and paste one request on each line. A card shows what was read as the date, the hours and the repeat. Answer its question, or set the department's conventions to say which calendar and count its requests use.
 
        Physics: Optics lab, Tir 3, 2:00-4:00, weekly for 6 weeks
        Law: Moot court, every Mon and Wed from 11 January until 26 March, 2-4 pm
@@ -35,11 +35,11 @@ The proofs start from the dates, hours, repeat and department that were read fro
 
 **The whole book**
 
-- **With no convention set and both readings of a time within opening hours, the attendant must choose.** The same goes for a date whose figures fit both calendars, unless its year is recent in one. Both readings are offered. Until one is chosen, the request has no session in the timetable, and is listed as unsettled.
+- **With no convention set and both readings of a time within opening hours on all of a request's days, the attendant must choose.** The same goes for a date whose figures fit both calendars, unless its year is recent in one. Both readings are offered. Until one is chosen, the request has no session in the timetable, and is listed as unsettled.
 - **Hours or dates that need confirming have no session until the attendant answers, and are listed as unsettled.** The rules on "pm", evening classes and missing years below say which need it.
 - **The timetable is exactly the settled requests' sessions, less the canceled ones and with the moves that apply,** each once and in order. No request has two on one day. The unsettled list is exactly the other requests.
 - Each request is read with its own answers, its own day of pasting and its own department's conventions. Finding the department's name, and which spellings are the same name, are only tested.
-- **Every session is within opening hours. It was asked for on a day and at hours that its request could mean, and it's there or where the attendant moved it.** An unsettled request has none, moved or not.
+- **Every session is within its own day's opening hours. It was asked for on a day and at hours that its request could mean, and it's there or where the attendant moved it.** An unsettled request has none, moved or not.
 - Every pair of sessions that share a minute is listed as a clash, and no other pair.
 - There's a row for each session, with its day, its hours, where it was moved from and its request's department. It's marked as a clash just when another request shares a minute with it.
 - Whatever above ties a session or an unsettled entry to one request takes it that ids are distinct. A new book's are, and pasting, removing and restoring requests keep them so. That no other change touches an id isn't proved, and a saved book's ids are taken on trust.
@@ -54,6 +54,8 @@ The proofs start from the dates, hours, repeat and department that were read fro
 
 **Hours**
 
+- **Once a request has its days, a reading fits just if the room is open for it on every one of them.** If none fits, the request is unclear. What fits while the date is still to choose or the repeat is refused, and which days the card names, are only tested.
+- **With Saturday and Sunday the same as weekdays, a reading fits, and a day is open for it, just if it's within the weekdays' hours,** whatever the request's days. That nothing else has changed for such a book is only tested.
 - A reading keeps the written figures, apart from local hours being six behind, and never goes against a count that's named. An "am" or "pm" binds only the time that it follows, so "11-1 pm" can start at 11:00. Bare hours that span less than twelve always have what was meant among their readings.
 - **A part of the day rules out just the readings that have no minute in it.** Morning is before 12:00, afternoon is 12:00 to 18:00, daytime is 06:00 to 18:00, evening is from 16:00, and night is 18:00 to 06:00.
 - **Opening hours alone never move an afternoon request into the morning.** They never settle a reading that starts before 12:00 for "afternoon", or before 16:00 for "evening". Of two parts of the day, the earlier counts. The question that the attendant gets instead is only tested.
@@ -81,12 +83,13 @@ These and the rules on the end of term are about the days that are asked for. Th
 - **Moving to an offered slot never makes a clash.** Any two sessions that share a minute afterward were both in the same places before. The slot is checked again in the newest book, and the move is made just if it's still on offer. Otherwise nothing changes.
 - The sessions that were picked then have the slot's weekday and hours, each in its own week, and every other session stays where it was. Moving, putting back and Undo change nothing but one request's moves. Where putting back and Undo leave its sessions is only tested.
 - **No move loses, doubles, shortens or lengthens a session.** Whatever moves a book has, each session that's asked for and not canceled is in the timetable once, at its full length and in its own week.
-- A move applies just while its request is settled, asks for its day and hours, doesn't also ask for the new day, and the new hours are within opening hours. What the card says about that is only tested.
+- A move applies just while its request is settled, asks for its day and hours, doesn't also ask for the new day, and the new hours are within the new day's opening hours. What the card says about that is only tested.
+- **No slot on offer is outside its own day's opening hours,** in any of the weeks that it's for.
 - **The slots on offer are exactly the free ones,** as "Clashes and moves" below has them, and the suggestion is the nearest. Three things that this starts from are only tested: which later sessions go along, what a waiting request holds, and which days a request's other moves hold.
 
 ## What's only tested
 
-Reading the words of a request, the reason that it's unclear, writing dates and hours out, saving, what each button changes, and all that the page shows. That includes picking the week's rows and clashes for the door, and writing the CSV. A generated test checks that a date and time as the page writes them, in either language, read back as the same session. Another checks that a department's convention reaches every spelling of its name, and no other department. Others check that a repeat has just the weekdays that it asks for, that Undo gives back the book that there was, that a book which can't be read is reported until that's dismissed, and that a real convention outlasts the examples. A slow model of the rules on moves is compared with the sessions, the slots and the suggestion, through drawn moves, cancellations, edits, answers and opening hours.
+Reading the words of a request, the reason that it's unclear, writing dates and hours out, saving, what each button changes, and all that the page shows. That includes picking the week's rows and clashes for the door, and writing the CSV. A generated test checks that a date and time as the page writes them, in either language, read back as the same session. Another checks that a department's convention reaches every spelling of its name, and no other department. Others check that a repeat has just the weekdays that it asks for, that Undo gives back the book that there was, that a book which can't be read is reported until that's dismissed, and that a real convention outlasts the examples. A slow model of the rules on moves is compared with the sessions, the slots and the suggestion, through drawn moves, cancellations, edits, answers and opening hours, with short, late and closed weekend days. The list's layout is tested at 1280 pixels wide, in Latin letters.
 
 A saved book's days and hours are checked for range as it's loaded. Its moves are checked then too, for keeping their length and their week, and for never putting two sessions on one day. Those, that hours end after they start, and that a day is in the years 0 to 9999, are checked at run time wherever the compiler can't prove them.
 
@@ -99,7 +102,7 @@ The page knows a fixed set of words. A leftover number, or a word such as "excep
 - A reading of a request's hours fits only if the room is open for it on every day that the request asks for. A weekday that it names but never reaches, as when the term ends first, doesn't count. If no reading fits, the request is unclear and none of it is booked.
 - Its card then names the days that can take none of its readings, or if there are none, those that rule one out. It gives their hours, or says that they're closed.
 - While a request waits for its date, hours fit if they fit either reading of the date, and they're read again once that's chosen. Opening hours never choose a date. A repeat that's refused, as for starting after the term, goes by the weekdays that it names.
-- An earlier end of term can book a repeat by leaving out a day that held it up. The page asks first.
+- An earlier end of term can book a repeat by leaving out a day that held it up. The page asks first. A repeat that's let run on to a later end becomes unclear if it gains a day that can't take it.
 - On the door, a closed day says "Closed", and a day with its own hours gives them in both counts. The ruler runs from the week's earliest opening to its latest closing, and each day's bar covers that day's hours.
 
 ## Clashes and moves
@@ -116,7 +119,7 @@ The page knows a fixed set of words. A leftover number, or a word such as "excep
 - Moving a session again replaces its move, so "moved from" is always what was asked for. Moving it to where it was asked for drops its move.
 - A cancellation belongs to the day that was asked for, so a session stays canceled whether or not its move applies.
 - Undo of a move, or of putting one back, does nothing if one of its sessions has been moved since, or if another of the request's sessions has been moved to its day. The page says so.
-- The list, the CSV and the door say where a session was moved from. If its day changed, the door's old day says where it went. The CSV has that in two last columns, one for each system.
+- The list, the CSV and the door say where a session was moved from. In the list that's a line under its row. If its day changed, the door's old day says where it went. The CSV has that in two last columns, one for each system.
 
 ## Other rules and limits
 
@@ -153,7 +156,7 @@ The page knows a fixed set of words. A leftover number, or a word such as "excep
 
 ## The code
 
-In site/src/, rules/ has the calendars, hours, decisions, repeats, clashes and moves, reading/ turns a line into what it asks for, and language/ writes both languages. book.stet is what's saved, plan.stet works the sessions out from it, term.stet moves its end of term, slots.stet finds the free slots, moving.stet moves sessions to them, state.stet holds the book and the plan, and views/ draws them.
+In site/src/, rules/ has the calendars, hours, opening hours, decisions, repeats, clashes and moves, reading/ turns a line into what it asks for, and language/ writes both languages. book.stet is what's saved, plan.stet works the sessions out from it, term.stet moves its end of term, slots.stet finds the free slots, moving.stet moves sessions to them, state.stet holds the book and the plan, and views/ draws them.
 
 The page uses Stet's look, data_table, tabs, dialog, toasts and icons. It leaves these parts:
 
