@@ -99,8 +99,16 @@ pub fn open_question(stages: Stages) -> Phrase {
   Phrase(doubts.map(it => it.english).join(" "), doubts.map(it => it.amharic).join("፣ "))
 }
 
+// Twelve hours or more also say when they end, or 08:00–21:00 would read as "morning 2:00–3:00".
 pub fn open_for(hours: Span) -> Phrase {
-  Phrase("Open {names.international_hours(hours)}", "ክፍት፣ {names.local_hours(hours).amharic}")
+  (opens, closes) = (names.part_of_day(hours.from).amharic, names.part_of_day(hours.to).amharic)
+  local = if hours.length() < 12 * 60 {
+    names.local_hours(hours).amharic
+  } else {
+    "{opens} {names.local_time(hours.from)} – {closes} {names.local_time(hours.to)}"
+  }
+
+  Phrase("Open {names.international_hours(hours)}", "ክፍት፣ {local}")
 }
 
 fn day_and_hours(slot: Slot) -> Phrase {

@@ -179,6 +179,7 @@ test "a bar that's later than the weekdays' hours is drawn whole, under its hour
   set_weekend(tab, closes: "20:00 (2:00 evening)")
   go_to(tab, "Door")
   expect tab.texts(css(".mark .gregorian")).join(" ") == "08 09 10 11 12 13 14 15 16 17 18 19 20"
+  expect tab.texts(css(".own-hours")) == ["ክፍት፣ ጠዋት 2:00 – ማታ 2:00 · Open 08:00–20:00"]
 
   (ruler, session) = (tab.bounding_box(css(".marks")), tab.bounding_box(css(".stretch")))
   expect (12.0 * (session.x - ruler.x) / ruler.width).to_fixed(1) == "10.0"
