@@ -29,6 +29,15 @@ It's written in Stet, whose pages are experimental. It has only been tried in Ch
 
 The proofs start from the dates, hours, repeat and department that were read from a line, and end at the rows that the list, the door and the CSV are drawn from. They say nothing about a call that panics. `stet prove --list-claims` prints the claims.
 
+A *reading* is one thing that a request's date or hours could mean, and an *answer* is the reading that the attendant chose. A request is *settled* once its date and its hours each have one reading picked, and nothing makes it unclear.
+
+Several rules share these gaps:
+
+- **Reading a line's words is only tested.** Wherever a rule speaks of what a request says or gives, it means what the page took it to say. REVIEWS.md has lines that are misread, and booked with no question.
+- **That each day gets the opening hours that were set for it is only tested.** The proofs would still hold if Saturday's setting were given to Sunday.
+- **That clear hours are booked with no question is only partly proved.** It's proved where an answer or the convention picks the reading. It's only tested where neither does, as for "14:00-16:00" in a department with local hours or with no convention.
+- **Each request is taken to have its own number.** That's proved for a new book, and for pasting, removing and restoring requests. It isn't for other changes, and a saved book's numbers are taken on trust.
+
 **The calendars**
 
 - **A date converted to the other calendar and back is the same day,** leap years included. That covers the Gregorian years 0 to 9999 and the Ethiopian years 1 to 9991. No Ethiopian date is skipped or repeated. That the calendars line up on the right day is only tested, against dates such as Adwa's, and so is which weekday a day is.
@@ -42,15 +51,18 @@ The proofs start from the dates, hours, repeat and department that were read fro
 - **Every session is within its own day's opening hours. It was asked for on a day and at hours that its request could mean, and it's there or where the attendant moved it.** An unsettled request has none, moved or not.
 - Every pair of sessions that share a minute is listed as a clash, and no other pair.
 - There's a row for each session, with its day, its hours, where it was moved from and its request's department. It's marked as a clash just when another request shares a minute with it.
-- Whatever above ties a session or an unsettled entry to one request takes it that ids are distinct. A new book's are, and pasting, removing and restoring requests keep them so. That no other change touches an id isn't proved, and a saved book's ids are taken on trust.
-- Editing a request drops its answer about the date or the hours just when those read differently, and otherwise changes only its text.
+- Editing a request drops its answer about the date if the date now reads differently, and likewise for the hours. An edit that stops the line from being read drops both, even if it's only to the title. Nothing else changes but its text.
 
 **Dates**
 
-- A settled date has the day, the month and any year and weekday that were written, and agrees with itself if it's given twice. With no year, it's the first such day that's at most 90 days before the request was pasted, or for a last date, before the first date.
+- A settled date has the day, the month and any year and weekday that were written, and agrees with itself if it's given twice.
+- With no year, it's the first such day, counting from 90 days before the request was pasted. A last date counts from 90 days before the first date.
 - An answer is never overruled, and a first date over a year ago or over two years ahead needs one. Only an answer, or a calendar or recent year that the request gives, goes against the department's convention.
-- **Where a request gives no year, the attendant confirms a single or last date that's before the day of pasting, so many weeks or times whose last session is before it, and a single or first date that's over 180 days after it,** whatever the convention. What the question says is only tested.
-- A date is settled once it's answered. One that neither rule above holds up is also settled if it can be in the department's calendar, or has one meaning and no convention.
+- **Where a request gives no year, the attendant confirms a doubtful guess,** whatever the convention. What the question says is only tested. A guess is doubtful in three cases:
+  - A single or last date is before the day of pasting.
+  - A repeat such as "for 6 weeks" or "6 times" has its last session before that day.
+  - A single or first date is over 180 days after that day.
+- A date is settled once it's answered. One that needs no confirming is also settled if it can be in the department's calendar, or has one meaning and no convention.
 
 **Hours**
 
@@ -59,29 +71,31 @@ The proofs start from the dates, hours, repeat and department that were read fro
 - A reading keeps the written figures, apart from local hours being six behind, and never goes against a count that's named. An "am" or "pm" binds only the time that it follows, so "11-1 pm" can start at 11:00. Bare hours that span less than twelve always have what was meant among their readings.
 - **A part of the day rules out just the readings that have no minute in it.** Morning is before 12:00, afternoon is 12:00 to 18:00, daytime is 06:00 to 18:00, evening is from 16:00, and night is 18:00 to 06:00.
 - **Opening hours alone never move an afternoon request into the morning.** They never settle a reading that starts before 12:00 for "afternoon", or before 16:00 for "evening". Of two parts of the day, the earlier counts. The question that the attendant gets instead is only tested.
-- **A local convention doesn't move "pm" into the morning either.** If a request says "pm" or "afternoon", and neither "am" nor "morning", the convention doesn't settle hours that start before 12:00, and the attendant is asked as if it weren't set. Hours with one meaning need no confirming.
-- **Opening hours alone never start an evening class before 16:00.** The attendant confirms such a reading, unless the hours have one meaning. Being an evening class changes nothing else, and rules out no reading. Telling one by its name, and the hours that the question names, are only tested.
-- An answer is never overruled, and settles the hours for as long as it fits. With no answer, the department's convention settles them wherever it leaves one reading that fits, and only words with a single meaning go against it. The exceptions are the rule on "pm" above, and a request that names its count of hours, which is read as if a convention for the other count weren't set. That hours with neither an answer nor a convention are settled when only one reading fits is only tested.
+- **A local convention doesn't move "pm" into the morning either.** If a request says "pm" or "afternoon", and neither "am" nor "morning", the convention doesn't settle hours that start before 12:00, and the attendant is asked as if it weren't set. This leaves out hours that have only one meaning.
+- **Opening hours alone never start an evening class before 16:00.** The attendant confirms such a reading, unless the hours have one meaning. Being an evening class changes nothing else, and rules out no reading. Telling whether "evening" is part of its name or of its hours, and the hours that the question names, are only tested.
+- An answer is never overruled, and settles the hours for as long as it fits.
+- With no answer, the department's convention settles the hours wherever it leaves one reading that fits, apart from the rule on "pm" above. Hours are only settled against it if they have a single meaning, or if the request names the other count. A request that names it is read as if no convention were set.
 
 **Repeats**
 
 These and the rules on the end of term are about the days that are asked for. The attendant may move a session off them, even past the end.
 
 - A request that doesn't repeat has just its one day. A repeat has exactly its wanted weekdays in its wanted weeks, each once, from its start to its end. Weeks run from Monday to Sunday. For "every other week", or any longer interval, they count from the week of the first wanted day on or after the start.
-- **It ends with its last date, after its weeks, after its number of times, or with the last day of term,** or with its kept end if that's earlier.
-- None lasts over 366 days, and one is only refused if it would, if it has no days, or if it starts in the year 9999. Which reason the card gives is only tested.
+- **It ends with its last date, after its weeks, after its number of times, or with the last day of term.** One that follows the term stops sooner if the attendant has kept an earlier end for it.
+- None lasts over 366 days. Opening hours aside, a repeat is only refused if it would, if it has no days, or if it starts in the year 9999. Which reason the card gives is only tested.
 
 **Moving the end of term**
 
 - **A class gains sessions from a new end of term only if the attendant lets it run on, or if it starts after the old end.** Any other repeat that a later end would lengthen keeps the old end, and nothing else about a request changes.
+- "The old end" is whichever was saved last, even by mistake. New opening hours are outside this rule: they can book a request, unbook it or change its reading, with no question.
 - No new end drops a kept end or puts it later, and no repeat that follows the term asks for a day after its kept end.
 - Which requests the question counts, that those still unsettled are among them, and what its buttons pass on, are only tested. So is Undo of a removal from before the move.
 
 **Clashes and moves**
 
-- Each clash from today on is in the group for its two requests, and no other clash is. The order of the groups, and the cards that show them, are only tested.
+- Each clash from today on is in just one of the groups that become clash cards, and no earlier clash is. That each pair of requests has a group of its own, the groups' order, and the cards themselves are only tested.
 - **Moving to an offered slot never makes a clash.** Any two sessions that share a minute afterward were both in the same places before. The slot is checked again in the newest book, and the move is made just if it's still on offer. Otherwise nothing changes.
-- The sessions that were picked then have the slot's weekday and hours, each in its own week, and every other session stays where it was. Moving, putting back and Undo change nothing but one request's moves. Where putting back and Undo leave its sessions is only tested.
+- The sessions that were picked then have the slot's weekday and hours, each in its own week, and every other session stays where it was. A move, putting one back, and their Undo change nothing but one request's moves. Where putting back and Undo leave its sessions is only tested.
 - **No move loses, doubles, shortens or lengthens a session.** Whatever moves a book has, each session that's asked for and not canceled is in the timetable once, at its full length and in its own week.
 - A move applies just while its request is settled, asks for its day and hours, doesn't also ask for the new day, and the new hours are within the new day's opening hours. What the card says about that is only tested.
 - **No slot on offer is outside its own day's opening hours,** in any of the weeks that it's for.
