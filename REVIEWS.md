@@ -63,3 +63,74 @@ These keep to the rules as they're written, but could hurt someone.
 - **Should correcting a mistyped end of term ask before lengthening classes?** With `Law: Lab, Mondays, 14-16`, save the end as 20 June 2026 and then as 20 June 2027. It goes from four sessions to 23 with no question, since it "starts after the old end".
 - **Should Room settings undo what another tab has saved?** Open it in one tab, close on Sundays in another, and then change only the name in the first. Sunday is open again, and its requests are booked, with no message.
 - **Should a cancellation outlast new hours?** Cancel a class on all the days of its clash, and then edit it to free hours. It stays canceled, and each day has to be restored from its card.
+
+## 8 January 2027, second review, at b8a2478
+
+I looked where the first review didn't, and ran about 370 new request lines through the code, some with a convention set. In Chromium I tried the list's search and filter, double clicks, printing in dark mode, a phone's width, dates typed a key at a time, midnight in Addis Ababa with the Move dialog open, and rewording an example. Pasting 1,500 single requests, and opening the list and the door, took under 10 s in all. No proved rule failed. Bugs 9 to 16 book the wrong thing with no question, and 17 and 18 are in what's shown.
+
+The settings are the first review's, and so is "booked". The numbers go on from its bugs, which are all still open. Each bug's first input was seen on the page in Chromium.
+
+### Bugs, worst first
+
+9. **"Ethiopian" after the hours is ignored, and the class is six hours out.** This is the reverse of bug 1.
+   - Input: ሕግ has international hours, and `ሕግ፦ ላብ፣ ጥር 3፣ ከ2-4 ሰዓት በኢትዮጵያ አቆጣጠር` ("2-4 o'clock by the Ethiopian count")
+   - Right: 08:00–10:00, as with `ከ2-4 በኢትዮጵያ ሰዓት አቆጣጠር`, or a question. The page says that "a request's own words come first".
+   - Seen: booked at 14:00–16:00, "by convention". The same goes for `Law: Lab, Tir 3, 2-4 (Ethiopian)` and `2-4 o'clock Ethiopian`. With local hours, `Law: Lab, 11 January, 2-4 (European)` is booked at 08:00–10:00.
+
+10. **One more word beside "afternoon" or "morning" cancels it, if a comma comes first.**
+    - Input: Law has local hours, and `Law: Lab, Tir 3, 2-4, in the afternoon please`
+    - Right: 14:00–16:00, as it is without "please", or without the last comma. README.md says that a request is booked as if the words that the page doesn't know weren't there, and that a local convention doesn't move "afternoon" into the morning.
+    - Seen: booked at 08:00–10:00, under the title "Lab, in the afternoon please".
+    - With no convention, `ሕግ፦ ላብ፣ ጥር 3፣ ጠዋት ላይ፣ 1-3` ("in the morning") is booked at 13:00–15:00, though it's unclear without ላይ. With Law's calendar set to Gregorian, `Law: Exam, 3/6, 14:00-16:00, Ethiopian date` is booked on 3 June, and not on 10 February.
+
+11. **The second of two days is taken for a year.**
+    - Input: `Law: Exam, January 27/28, 14:00-16:00`
+    - Right: unclear or a question, as `27/28 January` and `January 12/13` are. README.md says that a number that could count something else makes a request unclear.
+    - Seen: booked on 27 January 2028, so the exam is on none of this term's door sheets. `Tir 17/18` and `January 25/26` are booked on 25 January 2026, and `Tir 19/20` on 28 January 2028.
+
+12. **"Monday afternoons" is booked once.**
+    - Input: `Law: Lab, Monday afternoons from 11 January, 14:00-16:00`
+    - Right: four sessions, as for `Mondays in the afternoon from 11 January`, or unclear. The page knows every word, and a repeat with no end runs to the end of term.
+    - Seen: booked on 11 January alone. So is `Monday mornings from 11 January, 9-11`, and `ሕግ፦ ላብ፣ ሰኞ ሰኞ ከጥር 3 ጀምሮ፣ 14:00-16:00`, where the doubled weekday means "on Mondays".
+
+13. **A dash doesn't end the department's name if a colon comes later, and the repeat can be lost in it.**
+    - Input: `Law - every other week: Mondays 14:00-16:00`
+    - Right: Law, on 11 and 25 January, as with a comma for the colon. README.md says that a name ends at a dash after a space, or where the schedule begins.
+    - Seen: booked on all four Mondays, for a department called "Law - every other week". `Law - weekly - Lab: Tir 3, 14-16` is booked once. `Law - Moot: Tir 3, 2-4` makes a second department, which Law's convention doesn't reach.
+
+14. **How long a session lasts is booked as when it is.**
+    - Input: `Law: Exam, Tir 3, for 1 to 2 hours`
+    - Right: unclear, since it gives no start and no end.
+    - Seen: booked at 13:00–14:00. `Law: Exam, Tir 3, in the afternoon, for 2-3 hours` is booked for one hour, at 14:00–15:00.
+
+15. **A count of Mondays is dropped into the title.**
+    - Input: `Law: Lab for 2 Mondays, 14:00-16:00`
+    - Right: two sessions, or unclear, as it is with a comma after "Lab". README.md says that a leftover number makes a request unclear.
+    - Seen: booked on every Monday to the end of term, under the title "Lab for 2". `Law: Lab, the first two Mondays, 14:00-16:00` gets all four too.
+
+16. **A convention that was only tried on an example can stay, and settle a real request.**
+    - Input: on a first visit, set Physics to local hours, reword example #1 to `Biology: Lab, Tir 3, 2-4`, and remove the examples. Then paste `Physics: Lab, Tir 3, 2-4`.
+    - Right: the attendant chooses. README.md says that such a convention goes when the example does, and that a reworded example is still one.
+    - Seen: Conventions lists no department before the paste, but the request is booked at 08:00–10:00, "by convention".
+
+17. **The list's filter splits one department by its spellings.**
+    - Input: paste `IT: Intro, 11 January, 14-16`, `I.T.: Exam, 12 January, 14-16` and `it: Lab, 13 January, 14-16`, and filter Sessions by department.
+    - Right: one choice, with three sessions. README.md says that these are one department, and Conventions shows them as one.
+    - Seen: three choices, and picking "I.T." shows one session.
+
+18. **"C++" and "C#" are both printed as "C".**
+    - Input: `IT: C++ on Tir 3, 14:00-16:00`
+    - Right: the title "C++", as `Law, C#, Tir 3, 2-4 pm` keeps its "#".
+    - Seen: the door says "IT C", and `C# on Tir 3` gets the same title. `IT: Lab (group A) Tir 3, 2-4 pm` has the title "Lab (group A", and `IT: Node.js, Tir 3, 2-4 pm` has "Node, js".
+
+### For the owner to decide
+
+These keep to the rules as they're written, but could hurt someone.
+
+- **Should a repeat's date need "from" to be its start, when unknown words are beside it?** `Law: Lab, Mondays, 14:00-16:00, 18 January excluded` is booked on 18 January and loses the 11th, though with `excluding 18 January` it's unclear. `Law: Lab, up to and including 25 January, Mondays, 14:00-16:00` starts on 25 January.
+- **Should an interval or a start that follows one weekday apply to them all?** `Law: Lab, Mondays 14-16 and Fridays 14-16 every other week` makes the Mondays fortnightly too. `Law: Lab, Mondays 14-16, and from 25 January Wednesdays 14-16` loses the first two Mondays.
+- **Should a local convention settle "7-9 pm" without asking?** It's booked at 13:00–15:00. With no convention, the page doubts that same reading and asks.
+- **Should a slot that has already begun be offered?** At 14:00 on 8 January, with `Law: Lab, Fridays, 14-16` and `Art: Exam, 8 January, 15-17`, the suggestion for moving Law is 13:00–15:00 that day, and 08:00 is on offer too.
+- **Should next term's request be skipped as a repeat of this term's?** With `Law: Lab, Mondays, 14:00-16:00`, move the end of term to 20 June and keep the old end. Pasting the line again adds nothing. A toast says that it's "already in the list", and the card says "Booked", though its last session is on 1 February.
+- **Should the door mark the examples?** Until they're removed, it prints them as real bookings, and lists their clashes with real ones. And an example that's been reworded into a real request goes with "Remove the examples", which doesn't ask.
+- **Should the search take a date as it's pasted?** "11 January", "Monday" and "2027-01-11" find nothing, though there's a session that day. "Tir 3" also finds 13 January and 3 February.
