@@ -1,6 +1,8 @@
 import test_tabs { BrowserTab, css }
 import ../fonts { Fonts }
-import ./helpers { FakeFonts, friday_8_january, go_to, january_tab, tab_with }
+import ./helpers {
+  FakeFonts, friday_8_january, go_to, january_tab, listed_for, set_weekend, tab_with,
+}
 
 with test_tabs, Fonts = FakeFonts {}
 
@@ -276,4 +278,40 @@ test "so many weeks with no year wait if they were over before they were pasted"
   tab.click("Remove #3")
   tab.click("Read #1 as Gregorian, 15 Oct 2026")
   expect tab.texts(css(".request .badge")) == ["Booked", "Booked"]
+}
+
+const wednesdays_and_saturdays = [
+  "Sat 9 Jan", "Wed 13 Jan", "Sat 16 Jan", "Wed 20 Jan", "Sat 23 Jan", "Wed 27 Jan", "Sat 30 Jan",
+  "Wed 3 Feb", "Sat 6 Feb",
+]
+
+test "a short Saturday doesn't choose Wednesday's hours" with Clock = friday_8_january() {
+  tab = january_tab([
+    "IT: Intro, every Wed and Sat, 2-4",
+    "Law: Lab, Saturdays, 2-4",
+    "Art: Lab, every Wed and Sun, 2-4",
+  ])
+  set_weekend(tab)
+  expect tab.texts(css(".request .badge")) == ["Your choice", "Booked", "Unclear"]
+  expect tab.texts(css(".question > p"))
+    == ["Saturday's hours rule out 14:00–16:00. Is this one meant?"]
+  expect tab.texts(css(".option .gregorian")) == ["08:00–10:00"]
+  expect listed_for(tab, "IT") == []
+  go_to(tab, "Door")
+  expect tab.texts(css(".unsettled strong"))
+    == ["IT: Intro, every Wed and Sat, 2-4", "Art: Lab, every Wed and Sun, 2-4"]
+
+  go_to(tab, "Requests")
+  tab.click("Read #1 as 08:00–10:00")
+  tab.reload()
+  expect listed_for(tab, "IT") == wednesdays_and_saturdays.map(day => "{day} 2027 08:00–10:00")
+}
+
+test "a convention settles what a short Saturday doesn't" with Clock = friday_8_january() {
+  tab = january_tab(["IT: Intro, every Wed and Sat, 2-4"])
+  expect tab.texts(css(".request .badge")) == ["Your choice"]
+  set_weekend(tab)
+  expect tab.texts(css(".request .badge")) == ["Your choice"]
+  tab.type("Hours of IT", "Local")
+  expect listed_for(tab, "IT") == wednesdays_and_saturdays.map(day => "{day} 2027 08:00–10:00")
 }
