@@ -119,8 +119,8 @@ fn Class.asks_on(self, day: Int) -> Bool {
   }
 }
 
-// What it asks for, in each reading for which the room is open on all its days.
-fn Class.readings(self, week: Week) -> List<List<Place>> {
+// What it asks for, in each meaning of its hours.
+fn Class.meanings(self) -> List<List<Place>> {
   hours: List<(Int, Int)> = match @hours {
     :two_to_four => [(840, 960)]
     :three_to_five => [(900, 1020)]
@@ -129,12 +129,22 @@ fn Class.readings(self, week: Week) -> List<List<Place>> {
   }
 
   days = List.filled_by(21, day => Int(day)).filter(day => @asks_on(day))
-  hours
-    .map(((from, to)) => days.map(day => Place { day, from, to }))
-    .filter(places => places.all(it => week.is_open(it)))
+  hours.map(((from, to)) => days.map(day => Place { day, from, to }))
+}
+
+// Those for which the room is open on all its days.
+fn Class.readings(self, week: Week) -> List<List<Place>> {
+  @meanings().filter(places => places.all(it => week.is_open(it)))
 }
 
 fn Class.settled(self, week: Week) -> List<Place>? {
+  // It waits if any one of its days is open for both.
+  if @answer is none and @meanings() is [local, international] {
+    for at, place in local {
+      if week.is_open(place) and week.is_open(international[at]) { return none }
+    }
+  }
+
   [only] = @readings(week).filter(it => @answer is none or @answer == it[0].from) else return none
   only
 }

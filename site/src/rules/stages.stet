@@ -221,6 +221,31 @@ pub proof fn the_attendant_must_choose(
     and options.any(it => it.meaning == international)
 }
 
+// One day that's open for two readings is enough, whatever the hours of the request's other days.
+// The attendant is offered just the readings that fit them all.
+pub proof fn no_day_chooses_the_hours_of_another(
+  written: WrittenHours,
+  asked: AskedDays,
+  context: Context,
+  day: Weekday,
+  both: (HoursReading, HoursReading),
+) {
+  require context.conventions.counting is none and context.answers.hours is none
+  require asked.any(days => days.has(day))
+  require both.0.system != both.1.system or both.0.meaning != both.1.meaning
+  require every it in [both.0, both.1] {
+    written.can_mean(it.meaning, it.system) and context.opening.is_open(day, it.meaning)
+  }
+
+  claim convert_hours(written, asked, context) is not :settled(_, _)
+  claim if convert_hours(written, asked, context) is :ask(options) {
+    every it: HoursReading {
+      options.has(HoursReading { ..it, fits: true })
+        == (written.can_mean(it.meaning, it.system) and context.opening.can_take(it.meaning, asked))
+    }
+  }
+}
+
 // Opening hours alone never move an afternoon request into the morning. Without an answer or a
 // convention behind it, it only starts before noon if its words can mean nothing else.
 pub proof fn an_afternoon_is_not_moved_into_the_morning(
@@ -389,12 +414,15 @@ spec fn Wanted.has_two_times(self, local: Span, international: Span, context: Co
     and context.answers.hours is none
     and @hours.can_mean(local, :local)
     and @hours.can_mean(international, :international)
-    and every day: Day {
-      if @asks_on(day, context) {
-        context.opening.has(Slot { day, span: local })
-          and context.opening.has(Slot { day, span: international })
-      }
-    }
+    and (@has_no_days(context) or any day: Day {
+      @asks_on(day, context)
+        and context.opening.has(Slot { day, span: local })
+        and context.opening.has(Slot { day, span: international })
+    })
+}
+
+spec fn Wanted.has_no_days(self, context: Context) -> Bool {
+  every day: Day { not @asks_on(day, context) }
 }
 
 // Its dates are settled, and this is one of its days.
@@ -422,10 +450,9 @@ pub proof fn two_to_four_is_ambiguous(wanted: Wanted, context: Context) {
   require wanted.hours
     == WrittenHours { from: WrittenTime { hour: 2 }, to: WrittenTime { hour: 4 } }
   require context.conventions.counting is none and context.answers.hours is none
-  require every day: Day {
-    if wanted.asks_on(day, context) {
-      context.opening.has(Slot { day, span: Span { from: 8 * 60, to: 16 * 60 } })
-    }
+  require wanted.has_no_days(context) or any day: Day {
+    wanted.asks_on(day, context)
+      and context.opening.has(Slot { day, span: Span { from: 8 * 60, to: 16 * 60 } })
   }
 
   claim wanted.is_ambiguous(context)
@@ -441,10 +468,23 @@ pub proof fn an_ambiguous_request_is_not_settled(wanted: Wanted, context: Contex
   prove every both: (Span, Span) {
     if wanted.has_two_times(both.0, both.1, context) { not wanted.is_settled(context) }
   } by {
-    if wanted.is_settled(context) {
-      hours_fit_if_every_day_takes_them(wanted, context, both.0)
-      hours_fit_if_every_day_takes_them(wanted, context, both.1)
-      the_attendant_must_choose(wanted, wanted.asked_days(context), context, both.0, both.1)
+    spec asked = wanted.asked_days(context)
+    spec local = HoursReading { system: :local, meaning: both.0, fits: true }
+    spec international = HoursReading { system: :international, meaning: both.1, fits: true }
+    prove every day: Day {
+      if wanted.asks_on(day, context)
+          and context.opening.has(Slot { day, span: both.0 })
+          and context.opening.has(Slot { day, span: both.1 }) {
+        not wanted.is_settled(context)
+      }
+    } by {
+      no_day_chooses_the_hours_of_another(
+        wanted.hours,
+        asked,
+        context,
+        weekday(day),
+        (local, international),
+      )
     }
   }
 
