@@ -44,7 +44,7 @@ Several rules share these gaps:
 
 **The whole book**
 
-- **With no convention set and both readings of a time within opening hours on all of a request's days, the attendant must choose.** The same goes for a date whose figures fit both calendars, unless its year is recent in one. Both readings are offered. Until one is chosen, the request has no session in the timetable, and is listed as unsettled.
+- **With no convention set and both readings of a time within opening hours on any one of a request's days, the attendant must choose.** Just the readings that fit all its days are offered. The attendant also chooses between both readings of a date whose figures fit both calendars, unless its year is recent in one. Until one is chosen, the request has no session in the timetable, and is listed as unsettled.
 - **Hours or dates that need confirming have no session until the attendant answers, and are listed as unsettled.** The rules on "pm", evening classes and missing years below say which need it.
 - **The timetable is exactly the settled requests' sessions, less the canceled ones and with the moves that apply,** each once and in order. No request has two on one day. The unsettled list is exactly the other requests.
 - Each request is read with its own answers, its own day of pasting and its own department's conventions. Finding the department's name, and which spellings are the same name, are only tested.
@@ -115,6 +115,7 @@ The page knows a fixed set of words. A leftover number, or a word such as "excep
 - No session, and no slot on offer, is outside its own day's opening hours.
 - A reading of a request's hours fits only if the room is open for it on every day that the request asks for. A weekday that it names but never reaches, as when the term ends first, doesn't count. If no reading fits, the request is unclear and none of it is booked.
 - Its card then names the days that can take none of its readings, or if there are none, those that rule one out. It gives their hours, or says that they're closed.
+- One day's hours never choose another's. With no convention, a request waits if any one of its days is open for two readings, even if only one fits them all. Its card offers that one, and says which days rule the other out.
 - While a request waits for its date, hours fit if they fit either reading of the date, and they're read again once that's chosen. Opening hours never choose a date. A repeat that's refused, as for starting after the term, goes by the weekdays that it names.
 - An earlier end of term can book a repeat by leaving out a day that held it up. The page asks first. A repeat that's let run on to a later end becomes unclear if it gains a day that can't take it.
 - On the door, a closed day says "Closed", and a day with its own hours gives them in both counts. The ruler runs from the week's earliest opening to its latest closing, and each day's bar covers that day's hours.

@@ -244,7 +244,12 @@ test "hours are read against every day that's asked for" {
   (request, expected) = each(
     ("Saturdays, 2-4", "9 Jan, 16 Jan, 23 Jan, 30 Jan, 6 Feb 08:00–10:00"),
     ("Tir 8, 4-6", "16 Jan 10:00–12:00"),
-    ("every Wed and Sat, 2-4, 2 times", "9 Jan, 13 Jan 08:00–10:00"),
+    ("every Wed and Sat, 2-4, 2 times", "Is it 08:00–10:00?"),
+    (
+      "every Wed and Sat from 11 January until 15 January, 2-4",
+      "Is it 08:00–10:00 or 14:00–16:00?",
+    ),
+    ("every Wed and Sat, 2-4 local time, 2 times", "9 Jan, 13 Jan 08:00–10:00"),
     ("Wednesdays, 2-4", "Is it 08:00–10:00 or 14:00–16:00?"),
     ("9 January, 4-6 pm", "Is it 10:00–12:00?"),
     ("every Wed and Sat from 11 January until 15 January, 14-16", "13 Jan 14:00–16:00"),

@@ -78,6 +78,11 @@ fn why_closed(readings: [Span], days: [DayHours]) -> Text {
   sentences.join(" ")
 }
 
+pub fn ruled_out(span: Span, days: [DayHours]) -> Text {
+  whose = in_a_list(days.map(it => "{names.weekday(it.day).english}'s"))
+  "{whose} hours rule out {names.international_hours(span)}."
+}
+
 fn in_a_list(words: [Text]) -> Text {
   last = words.size - 1
   if last == 0 { words[0] } else { "{words[..last].join(", ")} and {words[last]}" }

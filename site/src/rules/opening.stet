@@ -60,6 +60,10 @@ pub fn Opening.can_take(self, span: Span, asked: AskedDays) -> Bool {
   asked.any(days => days.all(day => @is_open(day, span)))
 }
 
+pub fn Opening.is_open_on_any(self, span: Span, asked: AskedDays) -> Bool {
+  asked.any(days => days.any(day => @is_open(day, span)))
+}
+
 // `hours` is none if the room is closed that day.
 pub data DayHours { day: Weekday, hours: Span? }
 

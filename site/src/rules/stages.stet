@@ -244,6 +244,20 @@ pub proof fn no_day_chooses_the_hours_of_another(
         == (written.can_mean(it.meaning, it.system) and context.opening.can_take(it.meaning, asked))
     }
   }
+
+  spec readings = hours_readings(written, asked, context.opening)
+  prove if convert_hours(written, asked, context) is :ask(options) {
+    options == readings.filter(it => it.fits)
+  }
+
+  prove every it in [both.0, both.1] {
+    readings.has(HoursReading { ..it, fits: context.opening.can_take(it.meaning, asked) })
+  }
+
+  prove every it in [both.0, both.1] {
+    context.opening.can_take(it.meaning, asked)
+      or partly_open_hours(written, asked, context.opening).has(it.meaning)
+  }
 }
 
 // Opening hours alone never move an afternoon request into the morning. Without an answer or a
@@ -461,6 +475,15 @@ pub proof fn two_to_four_is_ambiguous(wanted: Wanted, context: Context) {
   prove wanted.has_two_times(both.0, both.1, context)
 }
 
+proof fn its_weekday_is_asked_for(wanted: Wanted, context: Context, day: Day) {
+  require wanted.asks_on(day, context)
+  claim wanted.asked_days(context).any(days => days.has(weekday(day)))
+
+  if read_dates(wanted.dates, wanted.repeat, context) returns :settled(dates, _) {
+    prove weekdays_in(dates.meaning, wanted.repeat, context.term_end).has(weekday(day))
+  }
+}
+
 pub proof fn an_ambiguous_request_is_not_settled(wanted: Wanted, context: Context) {
   require wanted.is_ambiguous(context)
   claim not wanted.is_settled(context)
@@ -478,6 +501,7 @@ pub proof fn an_ambiguous_request_is_not_settled(wanted: Wanted, context: Contex
         not wanted.is_settled(context)
       }
     } by {
+      its_weekday_is_asked_for(wanted, context, day)
       no_day_chooses_the_hours_of_another(
         wanted.hours,
         asked,
@@ -661,6 +685,12 @@ pub fn is_in_the_other_calendar(
 }
 
 fn hours_readings(written: WrittenHours, asked: AskedDays, opening: Opening) -> List<HoursReading> {
+  claim every it: HoursReading {
+    result.has(it)
+      == (written.can_mean(it.meaning, it.system)
+        and it.fits == opening.can_take(it.meaning, asked))
+  }
+
   readings_in(:local, written, asked, opening)
     + readings_in(:international, written, asked, opening)
 }
@@ -716,7 +746,9 @@ fn convert_hours(written: WrittenHours, asked: AskedDays, context: Context) -> H
   }
 
   if decision is :settled(reading, :only_fit)
-      and (is_unlikely(reading, written) or context.is_early_for_its_name(reading.meaning)) {
+      and (is_unlikely(reading, written)
+        or context.is_early_for_its_name(reading.meaning)
+        or not partly_open_hours(written, asked, context.opening).is_empty()) {
     return doubted(decision)
   }
 
@@ -751,6 +783,11 @@ pub fn likelier_hours(
 fn closed_hours(written: WrittenHours, asked: AskedDays, opening: Opening) -> List<Span> {
   closed = hours_readings(written, asked, opening).filter(it => not it.fits)
   closed.map(it => it.meaning).sorted_by(it => it.from)
+}
+
+// The readings that one of the request's days is open for, and that another rules out.
+pub fn partly_open_hours(written: WrittenHours, asked: AskedDays, opening: Opening) -> List<Span> {
+  closed_hours(written, asked, opening).filter(span => opening.is_open_on_any(span, asked))
 }
 
 spec fn Repeat.falls_on(self, day: Day, start: Day) -> Bool {

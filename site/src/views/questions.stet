@@ -1,4 +1,5 @@
 // The choices that only the attendant can make.
+import ../language/explain
 import ../language/names
 import ../plan { Entry }
 import ../rules/dates { DateReading, is_plausible }
@@ -6,6 +7,7 @@ import ../rules/hours { WrittenHours }
 import ../rules/opening { AskedDays }
 import ../rules/stages {
   HoursReading, Stages, Wanted, is_in_the_other_calendar, is_year_in_doubt, likelier_hours,
+  partly_open_hours,
 }
 import ../state
 import ./day_bar { DayBar, Stretch }
@@ -76,6 +78,10 @@ fn hours_question(
       return "Its name suggests the evening, but these hours start earlier. Are they meant?"
     }
 
+    if likelier.is_empty() and not ruled_out(entry, written, asked).is_empty() {
+      return "Is this one meant?"
+    }
+
     named = if likelier.is_empty() { "" } else { ", {likelier.join(" or ")}," }
     "The likelier reading{named} is outside opening hours. Is this one meant?"
   } else {
@@ -83,8 +89,17 @@ fn hours_question(
   }
 }
 
+// A sentence for each reading that isn't offered, though one of the request's days is open for it.
+fn ruled_out(entry: Entry, written: WrittenHours, asked: AskedDays) -> List<Text> {
+  opening = entry.context.opening
+  partly_open_hours(written, asked, opening)
+    .map(span => explain.ruled_out(span, opening.days_against([span], asked)))
+}
+
 view HoursQuestion(entry: Entry, written: WrittenHours, asked: AskedDays, options: [HoursReading]) {
-  <Question text={hours_question(entry, written, asked, options)}>
+  sentences = ruled_out(entry, written, asked) + [hours_question(entry, written, asked, options)]
+
+  <Question text={sentences.join(" ")}>
     for option in options key option.meaning.from {
       hours = names.international_hours(option.meaning)
       <button

@@ -315,3 +315,16 @@ test "a convention settles what a short Saturday doesn't" with Clock = friday_8_
   tab.type("Hours of IT", "Local")
   expect listed_for(tab, "IT") == wednesdays_and_saturdays.map(day => "{day} 2027 08:00–10:00")
 }
+
+test "a card names every day that rules a reading out, whatever else it asks"
+    with Clock = friday_8_january() {
+  tab = january_tab(["IT: every Wed and Sat, 4-6 pm", "Art: every Mon, Wed and Sat, 8-10"])
+  set_weekend(tab)
+  expect tab.texts(css(".question > p")) == [
+    "Saturday's hours rule out 16:00–18:00. The likelier reading, 16:00–18:00, is outside opening hours. Is this one meant?",
+    "Saturday's hours rule out 14:00–16:00. Is this one meant?",
+  ]
+  set_weekend(tab, closes: "22:00 (4:00 evening)")
+  expect tab.texts(css(".question > p"))[1]
+    == "Monday's and Wednesday's hours rule out 20:00–22:00. Both readings fall within opening hours. Which is meant?"
+}
