@@ -328,3 +328,30 @@ test "a card names every day that rules a reading out, whatever else it asks"
   expect tab.texts(css(".question > p"))[1]
     == "Monday's and Wednesday's hours rule out 20:00–22:00. Both readings fall within opening hours. Which is meant?"
 }
+
+test "a request that only names its calendar waits for its hours" with Clock = friday_8_january() {
+  tab = january_tab([
+    each(
+      "Law: Lab, 18 January (international calendar), 2-4",
+      "Law: Lab, Tir 10 (local calendar), 8-10",
+      "ሕግ፦ ላብ፣ 18 January በፈረንጅ አቆጣጠር፣ 2-4",
+    ),
+  ])
+  expect tab.texts(css(".request .badge")) == ["Your choice"]
+  expect tab.texts(css(".option .gregorian")) == ["08:00–10:00", "14:00–16:00"]
+  tab.click("Read #1 as 08:00–10:00")
+  expect tab.texts(css(".stages .gregorian")) == ["Mon 18 Jan 2027", "08:00–10:00"]
+}
+
+test "a request that names its calendar comes before the convention for its date alone"
+    with Clock = friday_8_january() {
+  tab = january_tab([
+    "Law: Lab, 18 January (international calendar), 2-4",
+    "Law: Exam, 3/6 (international calendar), 14:00-16:00",
+    "Law: Lab, Tir 3, 2-4 (international)",
+  ])
+  tab.type("Hours of Law", "Local")
+  tab.type("Calendar of Law", "Ethiopian")
+  expect listed_for(tab, "Law")
+    == ["Mon 11 Jan 2027 14:00–16:00", "Mon 18 Jan 2027 08:00–10:00", "Thu 3 Jun 2027 14:00–16:00"]
+}
