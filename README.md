@@ -140,6 +140,7 @@ The page knows a fixed set of words. A leftover number, or a word such as "excep
 
 - A department's name ends at a colon, a comma, a semicolon, a bar, a tab or a dash after a space, or where the schedule begins. A full stop (. or ።) doesn't end it, so "Law. Moot" is one name. A name such as "Ext. Evening" needs a colon after it, or its last word is read as the schedule.
 - Case, spacing and full stops don't make a different department, so "I.T.", "I T" and "it" are one. If an older book has conventions for two such spellings that disagree, that convention counts as not set.
+- "International calendar" means Gregorian, and "local calendar" means Ethiopian. A calendar's name bears on the date alone, and comes before the department's convention. በፈረንጅ አቆጣጠር names the calendar straight after or before a date, and otherwise the count of hours. "E.C." or "G.C." straight after a date names the calendar even if "time" follows.
 - "Am" and "pm" needn't mean the international count, since "2 am" can mean 08:00.
 - A request that says both "daytime" (ከቀኑ) and "afternoon" is an afternoon one. "Night" has no start, so among the hours, that word alone never calls for confirming.
 - Where only the opening hours would pick a reading that starts before its afternoon or evening, or a local one for "am" or "pm", the attendant confirms it, and the question names the likelier hours that the room is closed for. Hours that have one meaning need no confirming, and nor do those that a convention settles, apart from the rule on "pm" above.

@@ -1,5 +1,6 @@
 // Sorts every token of a line into a piece of the schedule, plain text, or something stray. A stray
 // might change when the session is, so it makes the request unclear and is never just skipped.
+import ./calendars { with_named_calendars }
 import ./pieces { Piece, first_piece }
 import ./tokens { Token, joined, tokenize }
 import ./vocabulary { Kind, other_qualifiers, spelling, words_for_all_of }
@@ -11,11 +12,11 @@ pub type Meaning = piece(Piece) | label | stray | nothing
 pub data Chunk { text: Text, meaning: Meaning }
 
 // Either one piece, or all the tokens between two.
-data Run { tokens: List<Token>, piece: Piece? = none }
+pub data Run { tokens: List<Token>, piece: Piece? = none }
 
 pub fn chunks(line: Str) -> List<Chunk> {
   var all = List<Chunk>(), opener = List<Token>(), clause = List<Run>()
-  for run in runs(with_plain_heading(tokenize(line))) {
+  for run in with_named_calendars(runs(with_plain_heading(tokenize(line)))) {
     if not run.ends_clause() {
       add_run(edit clause, run)
     } else if run.tokens[0].text == "."
@@ -190,7 +191,7 @@ fn add_leftover(edit found: List<Run>, token: Token) {
   }
 }
 
-fn Run.ends_clause(self) -> Bool {
+pub fn Run.ends_clause(self) -> Bool {
   @tokens is [token] and (token.kind == :separator or (token.kind == :dash and token.follows_space))
 }
 

@@ -69,6 +69,7 @@ fn gather(line: [Chunk]) -> Said {
         said.says_starting = true
       }
       :until(date) => said.last_dates.push(date)
+      :era(era) if calendar_before(line[..at]) == era => {}
       :era(era) => said.eras.push(era)
       :weekdays(days) => said.weekdays.extend(days)
       :hours(hours) => said.hours.push(hours)
@@ -92,6 +93,14 @@ fn restates_last_date(date: WrittenDate, before: [Chunk]) -> Bool {
     before.last_where(it => it.meaning is not :nothing | :piece(:weekdays(_) | :era(_)))
   previous?.meaning is some(:piece(:until(last)))
     and (date.calendar is none or date.calendar != last.calendar)
+}
+
+// In "18 January (international calendar), Tir 10", the era isn't about the second date.
+fn calendar_before(before: [Chunk]) -> Calendar? {
+  :piece(:date(date) | :starting(date) | :until(date)) = (try before.last_where(
+    it => it.meaning is not :nothing | :piece(:era(_))
+  )).meaning else return none
+  date.calendar
 }
 
 // Saying a thing twice is fine, but saying two different things is a problem.

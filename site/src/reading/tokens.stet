@@ -8,6 +8,13 @@ pub data Token { kind: Kind, text: Text, follows_space: Bool }
 
 pub fn Token.is_full_stop(self) -> Bool { @text is "." | "።" }
 
+pub fn Token.is_mark(self) -> Bool {
+  @kind is :filler | :dash and not @text.chars.any(unicode.is_letter)
+}
+
+// As vocabulary.stet would list it. A word that the page knows takes in any full stop after it.
+pub fn Token.spelled(self) -> Text { spelling(@text.trim_suffix(".")) }
+
 pub fn Token.continues_initials(self) -> Bool {
   not @follows_space and @text.char_list() is [first, '.', ..] and unicode.is_letter(first)
 }

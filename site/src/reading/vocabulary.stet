@@ -105,6 +105,9 @@ pub const phrases: List<(Kind, List<Text>)> = [
 pub const words_for_all_of: List<Text> = ["all", "this", "whole", "entire", "full", "rest"]
 pub const other_qualifiers: List<Text> = ["a", "once", "per", "early", "late", "only"]
 
+// Unlike "E.C.", these go with "time" even straight after a date, as in "Tir 3 Ethiopian time 2-4".
+pub const spelled_out_eras: List<Text> = ["ethiopian", "ityopya", "gregorian", "european"]
+
 // One of these in a title or a department's name suggests an evening class.
 pub const evening_names: List<Text> = ["evening", "night", "ማታ", "የማታ", "ምሽት", "የምሽት"]
 

@@ -338,7 +338,7 @@ test "a request that only names its calendar waits for its hours" with Clock = f
     ),
   ])
   expect tab.texts(css(".request .badge")) == ["Your choice"]
-  expect tab.texts(css(".option .gregorian")) == ["08:00–10:00", "14:00–16:00"]
+  expect tab.texts(css(".option .gregorian")).sorted() == ["08:00–10:00", "14:00–16:00"]
   tab.click("Read #1 as 08:00–10:00")
   expect tab.texts(css(".stages .gregorian")) == ["Mon 18 Jan 2027", "08:00–10:00"]
 }

@@ -1,0 +1,57 @@
+// Tells a calendar from a count of hours, since words such as "international" can name either.
+import ../rules/calendar { Calendar }
+import ./chunks { Run }
+import ./pieces { Piece }
+import ./vocabulary { spelled_out_eras }
+
+// Makes an era of each count of hours that turns out to name a calendar.
+pub fn with_named_calendars(take line: List<Run>) -> List<Run> {
+  for at in 0..line.size {
+    some(:counting(counting)) = line[at].piece else continue
+    calendar: Calendar = if counting == :local { :ethiopian } else { :gregorian }
+    if names_calendar(calendar, line, at) { line[at].piece = :era(calendar) }
+  }
+
+  line
+}
+
+fn names_calendar(calendar: Calendar, line: [Run], at: Int) -> Bool {
+  (before, after) = (line[..at], line[at + 1..])
+
+  // In "3/5/2019 E.C. time: 2-4", the era ends the date, and "time" begins the hours.
+  if line[at].tokens is [first, _, ..] {
+    return first.kind is :era(_)
+      and not spelled_out_eras.has(first.spelled())
+      and is_a_date(before.last()?.piece)
+  }
+
+  // "Calendar: international"
+  if before is [.., heading, colon]
+      and colon.tokens[0].text == ":"
+      and heading.tokens.last()?.spelled() == "calendar" {
+    return true
+  }
+
+  own_before = before[(before.find_last_where(it => it.ends_clause()) else -1) + 1..]
+  own_after = after[..(after.find_where(it => it.ends_clause()) else after.size)]
+  previous = own_before.filter_map(it => it.piece).last()
+  next = own_after.filter_map(it => it.piece).first()
+  follows_hours = previous is some(:hours(_) | :part(_))
+
+  // "The local (Ethiopian) calendar" is one name, but "2-4 local (Ethiopian calendar)" has two.
+  words = own_after
+    .flat_map(it => it.tokens)
+    .filter(it => not it.is_mark() and (follows_hours or it.kind != :era(calendar)))
+    .map(it => it.spelled())
+  match words {
+    ["calendar", ..] | ["ken", "akotater", ..] => true
+
+    // አቆጣጠር is a reckoning of either days or hours, so it goes by what it stands beside.
+    ["akotater", ..] if previous is none and next is none =>
+      is_a_date(before.filter_map(it => it.piece).last())
+    ["akotater", ..] => not follows_hours and (is_a_date(previous) or is_a_date(next))
+    else => false
+  }
+}
+
+fn is_a_date(piece: read Piece?) -> Bool { piece is some(:date(_) | :starting(_) | :until(_)) }
