@@ -355,3 +355,46 @@ test "a request that names its calendar comes before the convention for its date
   expect listed_for(tab, "Law")
     == ["Mon 11 Jan 2027 14:00–16:00", "Mon 18 Jan 2027 08:00–10:00", "Thu 3 Jun 2027 14:00–16:00"]
 }
+
+test "an evening in the title stays there, and rules out no reading"
+    with Clock = friday_8_january() {
+  (request, title) = each(
+    ("Lab for evening students on Saturdays 10-12", "Lab for evening students"),
+    ("Evening class Saturdays 10-12", "Evening class"),
+    ("Lab, Saturdays, 10-12 (evening students)", "Lab, evening students"),
+  )
+  tab = january_tab(["Law: {request}", "Art: Lab, Saturdays, 10-12 in the evening"])
+  expect tab.texts(css(".request .badge")) == ["Your choice", "Booked"]
+  expect tab.texts(css(".option .gregorian")) == ["16:00–18:00", "10:00–12:00"]
+  expect tab.texts(css(".hours-stage .gregorian")) == ["16:00–18:00"]
+  tab.click("Read #1 as 10:00–12:00")
+  go_to(tab, "Door")
+  expect tab.texts(css(".who")) == ["Law {title}", "Art Lab"]
+}
+
+test "hours outside the morning or afternoon in a title wait, whatever the convention"
+    with Clock = friday_8_january() {
+  tab = january_tab([
+    "Law: Lab, Tir 3, 2-4, in the afternoon please",
+    "Law: Afternoon class, Tir 3, 2-4",
+    "ሕግ፦ ላብ፣ ጥር 3፣ ጠዋት ላይ፣ 1-3",
+    "Law: Afternoon class, Tir 4, 8-10",
+    "Law: Morning class, Tir 5, 14:00-16:00",
+    "Law: Evening class, Saturdays, 2-4",
+  ])
+  tab.type("Hours of Law", "Local")
+  expect tab.texts(css(".option .gregorian"))
+    == ["08:00–10:00", "14:00–16:00", "08:00–10:00", "14:00–16:00", "13:00–15:00"]
+  afternoon =
+    "Its name suggests the afternoon, but the convention gives 08:00–10:00. Which is meant?"
+  expect tab.texts(css(".question > p")) == [
+    afternoon,
+    afternoon,
+    "Its name suggests the morning, but these hours are outside it. Are they meant?",
+  ]
+  expect tab.texts(css(".hours-stage .gregorian")) == ["14:00–16:00", "14:00–16:00", "08:00–10:00"]
+
+  tab.click("Read #1 as 14:00–16:00")
+  tab.click("Read #2 as 08:00–10:00")
+  expect tab.texts(css(".hours-stage .gregorian"))[..2] == ["14:00–16:00", "08:00–10:00"]
+}
