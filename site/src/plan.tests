@@ -3,7 +3,9 @@ import ./helpers as books { book_of, weekend_book }
 import ./language/explain
 import ./language/names
 import ./rules/calendar { Calendar }
+import ./rules/decision { still_open }
 import ./rules/helpers { day_at, span }
+import ./rules/hours { Span }
 
 fn days_booked(book: Book) -> List<Text> {
   Plan(book).timetable.sessions.map(it => names.gregorian_date(it.day))
@@ -394,4 +396,86 @@ test "the same words still name the count where they go with the hours" {
   expect reading_of(book_of("Law: Lab, {request}")) == "11 Jan 14:00–16:00"
   expect reading_of(book_of("Law: Lab, Tir 3 {each("European time", "በፈረንጅ ሰዓት")} 2-4"))
     == "11 Jan 14:00–16:00"
+}
+
+// Each comes with its morning or afternoon, if it names one.
+const titles_with_a_part: List<(Text, Span?)> = [
+  ("Morning class", span(0, 12)),
+  ("Lab for morning students", span(0, 12)),
+  ("Coffee mornings", span(0, 12)),
+  ("ጠዋት ተማሪዎች", span(0, 12)),
+  ("የጠዋት ፈረቃ", span(0, 12)),
+  ("ከሰዓት በፊት ተማሪዎች", span(0, 12)),
+  ("Afternoon-shift lab", span(12, 18)),
+  ("Year 2 afternoon group", span(12, 18)),
+  ("\"Afternoon tea\"", span(12, 18)),
+  ("የከሰዓት ተማሪዎች", span(12, 18)),
+  ("Daytime students", none),
+  ("Evening class", none),
+  ("Evening/extension lab", none),
+  ("Lab in the evening program", none),
+  ("Movie night", none),
+  ("ማታ ተማሪዎች", none),
+]
+
+test "a part of the day in a title stays there, and at most has the hours confirmed" (
+  conventions: Conventions,
+  from: DialHour,
+  length: FewHours,
+  is_beyond_noon: Bool,
+) {
+  (title, part) = titles_with_a_part[each(0..titles_with_a_part.size)]
+  layout = each(
+    "TITLE, Saturdays, HOURS",
+    "TITLE Saturdays HOURS",
+    "TITLE on Saturdays from HOURS",
+    "Saturdays TITLE, HOURS",
+    "Saturdays, HOURS TITLE",
+    "Saturdays, HOURS (TITLE)",
+    "Saturdays HOURS for TITLE",
+    "Saturdays, HOURS, TITLE",
+  )
+  hours = if is_beyond_noon { "{from + 11}-24" } else { "{from}-{(from + length - 1) % 12 + 1}" }
+  is_evening = title.lower_ascii().contains("evening") or title is "Movie night" | "ማታ ተማሪዎች"
+  plain = if is_evening { "\"Evening\"" } else { "Lab" }
+  var book = book_of(
+    "Law: {layout.replace("TITLE", title).replace("HOURS", hours)}\nLaw: {plain}, Saturdays, {hours}"
+  )
+  book.conventions["law"] = conventions
+  book.room.opening = span(6, 24)
+  plan = Plan(book)
+  expect plan.entries[1].title == title
+
+  (:read(_, found), :read(_, untitled)) =
+    (plan.entries[1].outcome, plan.entries[2].outcome) else panic("some reading always fits")
+  if untitled.hours is :settled(reading, :convention | :only_fit)
+      and part is some(named)
+      and not named.overlaps(reading.meaning) {
+    book.conventions.clear()
+    :read(_, unset) = Plan(book).entries[2].outcome else panic("the same readings fit")
+    expect found.hours is :ask(_) and still_open(found.hours) == still_open(unset.hours)
+  } else {
+    expect found.hours == untitled.hours
+  }
+}
+
+test "a part of the day that plainly goes with the hours is read, even with a title beside it" {
+  (request, title) = each(
+    ("Lab Saturdays 10-12 in the evening", "Lab"),
+    ("Saturdays 10-12 in the evening please", "please"),
+    ("Saturdays 10-12 at evening with Dr Abebe", "with Dr Abebe"),
+    ("Saturdays 10-12 evening for Lab", "Lab"),
+    ("Saturdays 10-12 (evening) Lab", "Lab"),
+    ("Saturdays 10-12 evening. Lab", "Lab"),
+    ("Saturdays 10-12 evenings please", "please"),
+    ("Saturdays Lab evening from 10-12", "Lab"),
+    ("Lab in the evening on Saturdays 10-12", "Lab"),
+    ("Lab on Saturdays evening 10-12", "Lab"),
+    ("ዘወትር ቅዳሜ ላብ ማታ 10-12", "ላብ"),
+    ("ዘወትር ቅዳሜ 10-12 ከምሽቱ ላብ", "ላብ"),
+  )
+  var book = book_of("Law: {request}")
+  book.conventions["law"] = Conventions { counting: each(none, some(:local)) }
+  expect Plan(book).entries[1].title == title
+  expect reading_of(book) == "9 Jan, 16 Jan, 23 Jan, 30 Jan, 6 Feb 16:00–18:00"
 }

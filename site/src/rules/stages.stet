@@ -26,7 +26,8 @@ pub data Answers { dates: DayRange? = none, hours: Span? = none }
 pub Answers is Json
 
 // Everything besides its schedule that bears on a request. It's an evening class if its title or
-// its department's name says so. `term_end` is the end that it has kept, if that's earlier.
+// its department's name says so, and `named_parts` has any morning or afternoon that they mention.
+// `term_end` is the end that it has kept, if that's earlier.
 pub data Context {
   opening: Opening,
   term_end: Day,
@@ -34,6 +35,7 @@ pub data Context {
   conventions: Conventions,
   answers: Answers,
   is_evening_class: Bool = false,
+  named_parts: List<DayPart> = [],
 }
 
 pub type DateDecision = Decision<Calendar, DayRange>
@@ -331,6 +333,25 @@ pub proof fn an_evening_class_may_meet_by_day(
     named is :ask([only]) and only == reading
   } else {
     named == unnamed
+  }
+}
+
+// Whatever the convention, hours are only settled wholly outside the morning or the afternoon in a
+// request's name if the attendant says so, or if its words can mean nothing else.
+pub proof fn a_class_is_not_moved_out_of_its_part_of_the_day(
+  written: WrittenHours,
+  asked: AskedDays,
+  context: Context,
+  other: Span,
+  counting: Counting,
+) {
+  require context.answers.hours is none and written.can_mean(other, counting)
+  claim if convert_hours(written, asked, context) is :settled(reading, _)
+      and reading.meaning != other {
+    (if context.named_parts.has(:morning) { reading.meaning.from < 12 * 60 })
+      and if context.named_parts.has(:afternoon) {
+        reading.meaning.from < 18 * 60 and reading.meaning.to > 12 * 60
+      }
   }
 }
 
