@@ -45,7 +45,7 @@ Several rules share these gaps:
 **The whole book**
 
 - **With no convention set and both readings of a time within opening hours on any one of a request's days, the attendant must choose.** Just the readings that fit all its days are offered. The attendant also chooses between both readings of a date whose figures fit both calendars, unless its year is recent in one. Until one is chosen, the request has no session in the timetable, and is listed as unsettled.
-- **Hours or dates that need confirming have no session until the attendant answers, and are listed as unsettled.** The rules on "pm", evening classes and missing years below say which need it.
+- **Hours or dates that need confirming have no session until the attendant answers, and are listed as unsettled.** The rules on "pm", on a part of the day in a name, on evening classes and on years below say which need it.
 - **The timetable is exactly the settled requests' sessions, less the canceled ones and with the moves that apply,** each once and in order. No request has two on one day. The unsettled list is exactly the other requests.
 - Each request is read with its own answers, its own day of pasting and its own department's conventions. Finding the department's name, and which spellings are the same name, are only tested.
 - **Every session is within its own day's opening hours. It was asked for on a day and at hours that its request could mean, and it's there or where the attendant moved it.** An unsettled request has none, moved or not.
@@ -73,8 +73,9 @@ Several rules share these gaps:
 - **Opening hours alone never move an afternoon request into the morning.** They never settle a reading that starts before 12:00 for "afternoon", or before 16:00 for "evening". Of two parts of the day, the earlier counts. The question that the attendant gets instead is only tested.
 - **A local convention doesn't move "pm" into the morning either.** If a request says "pm" or "afternoon", and neither "am" nor "morning", the convention doesn't settle hours that start before 12:00, and the attendant is asked as if it weren't set. This leaves out hours that have only one meaning.
 - **Opening hours alone never start an evening class before 16:00.** The attendant confirms such a reading, unless the hours have one meaning. Being an evening class changes nothing else, and rules out no reading. Telling whether "evening" is part of its name or of its hours, and the hours that the question names, are only tested.
+- **Hours are only booked wholly outside the morning or afternoon in a request's name once the attendant confirms them,** whatever the convention. This leaves out hours that have only one meaning. The name rules out no reading and changes nothing else, and every reading that fits is offered. Finding those words in the name, and telling them from the hours, are only tested.
 - An answer is never overruled, and settles the hours for as long as it fits.
-- With no answer, the department's convention settles the hours wherever it leaves one reading that fits, apart from the rule on "pm" above. Hours are only settled against it if they have a single meaning, or if the request names the other count. A request that names it is read as if no convention were set.
+- With no answer, the department's convention settles the hours wherever it leaves one reading that fits, apart from the rules above on "pm" and on a morning or afternoon in the name. Hours are only settled against it if they have a single meaning, or if the request names the other count. A request that names it is read as if no convention were set.
 
 **Repeats**
 
@@ -143,8 +144,15 @@ The page knows a fixed set of words. A leftover number, or a word such as "excep
 - "International calendar" means Gregorian, and "local calendar" means Ethiopian. A calendar's name bears on the date alone, and comes before the department's convention. በፈረንጅ አቆጣጠር names the calendar straight after or before a date, and otherwise the count of hours. "E.C." or "G.C." straight after a date names the calendar even if "time" follows.
 - "Am" and "pm" needn't mean the international count, since "2 am" can mean 08:00.
 - A request that says both "daytime" (ከቀኑ) and "afternoon" is an afternoon one. "Night" has no start, so among the hours, that word alone never calls for confirming.
-- Where only the opening hours would pick a reading that starts before its afternoon or evening, or a local one for "am" or "pm", the attendant confirms it, and the question names the likelier hours that the room is closed for. Hours that have one meaning need no confirming, and nor do those that a convention settles, apart from the rule on "pm" above.
-- A request is an evening class if its title or its department's name has the whole word "evening", "night", ማታ, የማታ, ምሽት or የምሽት. No other word in a name bears on the hours, so "Afternoon class" and "Movie nights" don't.
+- Where only the opening hours would pick a reading that starts before its afternoon or evening, or a local one for "am" or "pm", the attendant confirms it, and the question names the likelier hours that the room is closed for. Hours that have one meaning need no confirming, and nor do those that a convention settles, apart from the rules on "pm" and on a morning or afternoon in the name.
+- A request is an evening class if its title or its department's name has the whole word "evening", "night", ማታ, የማታ, ምሽት or የምሽት. "Movie nights" isn't one.
+- A part of the day that stands among words that the page doesn't know stays in the title, and rules out no reading. If the title or the department's name has "morning" or "afternoon", in either language and even in quotation marks, hours with more than one meaning are confirmed before they're booked wholly outside it. With both words, they have to have a minute in each.
+- A part of the day still goes with the hours, in the same clause as the schedule, if it comes straight before them, or after "in the", "at", ከ or በ. So it does straight after the schedule, if it's plural or "for" or a bracket comes next. But before a word such as "class", "program" or "students", it's always in the title.
+- That rule has limits, since the words can't always tell a title from the hours:
+  - "Movie night 7-9" and "10-12 in the evening lab" are read as evening hours. A comma or quotation marks keep the word in the title.
+  - An evening in the title never overrules a convention. So with international hours, "10-12, in the evening please" is booked at 10:00.
+  - "Daytime", and a word for the evening that doesn't make an evening class, have no effect in a title.
+  - Hours with one meaning are booked whatever the title says, as in "Morning class, 14:00-16:00". So are any with one minute in its part of the day.
 - In figures, the day comes before the month, unless the year comes first.
 - A year is recent if it's within two of the one in which the request was pasted.
 - A first and a last date are in one calendar, and one that names it speaks for the other. So "from 11/1 until Megabit 20" starts in September.

@@ -1,7 +1,7 @@
 // What the whole book comes to: how each request was read, and the timetable that results.
 import ./book { Book, Request, department_key, name_key }
 import ./reading/chunks { Chunk, chunks }
-import ./reading/parse { labels, names_an_evening_class, parse }
+import ./reading/parse { labels, named_parts, names_an_evening_class, parse }
 import ./rules/calendar { Day, week_of }
 import ./rules/clashes { Session, Slot, Timetable, share_a_minute }
 import ./rules/moves { Move, Obstacle }
@@ -120,6 +120,7 @@ pub spec fn context_of(book: Book, request: Request) -> Context {
     conventions: book.conventions.get(department_key(department_of(request))) else Conventions {},
     answers: request.answers,
     is_evening_class: names_an_evening_class(chunks(request.text)),
+    named_parts: named_parts(chunks(request.text)),
   }
 }
 
@@ -190,6 +191,7 @@ pub fn context_for(book: Book, request: Request, line: [Chunk]) -> Context {
     conventions: conventions_of(book, labels(line).first() else ""),
     answers: request.answers,
     is_evening_class: names_an_evening_class(line),
+    named_parts: named_parts(line),
   }
 }
 

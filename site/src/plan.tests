@@ -435,7 +435,12 @@ test "a part of the day in a title stays there, and at most has the hours confir
     "Saturdays HOURS for TITLE",
     "Saturdays, HOURS, TITLE",
   )
-  hours = if is_beyond_noon { "{from + 11}-24" } else { "{from}-{(from + length - 1) % 12 + 1}" }
+  hours = if is_beyond_noon {
+    "{13 + from % 11}-24"
+  } else {
+    "{from}-{(from + length - 1) % 12 + 1}"
+  }
+
   is_evening = title.lower_ascii().contains("evening") or title is "Movie night" | "ማታ ተማሪዎች"
   plain = if is_evening { "\"Evening\"" } else { "Lab" }
   var book = book_of(

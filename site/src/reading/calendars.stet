@@ -34,8 +34,7 @@ fn names_calendar(calendar: Calendar, line: [Run], at: Int) -> Bool {
 
   own_before = before[(before.find_last_where(it => it.ends_clause()) else -1) + 1..]
   own_after = after[..(after.find_where(it => it.ends_clause()) else after.size)]
-  previous = own_before.filter_map(it => it.piece).last()
-  next = own_after.filter_map(it => it.piece).first()
+  (previous, next) = (last_piece(own_before), first_piece(own_after))
   follows_hours = previous is some(:hours(_) | :part(_))
 
   // "The local (Ethiopian) calendar" is one name, but "2-4 local (Ethiopian calendar)" has two.
@@ -48,10 +47,14 @@ fn names_calendar(calendar: Calendar, line: [Run], at: Int) -> Bool {
 
     // አቆጣጠር is a reckoning of either days or hours, so it goes by what it stands beside.
     ["akotater", ..] if previous is none and next is none =>
-      is_a_date(before.filter_map(it => it.piece).last())
+      is_a_date(last_piece(before))
     ["akotater", ..] => not follows_hours and (is_a_date(previous) or is_a_date(next))
     else => false
   }
 }
+
+fn first_piece(runs: [Run]) -> read Piece? { runs.first_where(it => it.piece is not none)?.piece }
+
+fn last_piece(runs: [Run]) -> read Piece? { runs.last_where(it => it.piece is not none)?.piece }
 
 fn is_a_date(piece: read Piece?) -> Bool { piece is some(:date(_) | :starting(_) | :until(_)) }

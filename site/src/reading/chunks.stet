@@ -1,9 +1,10 @@
 // Sorts every token of a line into a piece of the schedule, plain text, or something stray. A stray
 // might change when the session is, so it makes the request unclear and is never just skipped.
 import ./calendars { with_named_calendars }
+import ./day_parts { with_parts_in_titles }
 import ./pieces { Piece, first_piece }
 import ./tokens { Token, joined, tokenize }
-import ./vocabulary { Kind, other_qualifiers, spelling, words_for_all_of }
+import ./vocabulary { Kind, is_slight, spelling, words_for_all_of }
 
 // A `label` is the department, or a part of the title.
 pub type Meaning = piece(Piece) | label | stray | nothing
@@ -171,7 +172,7 @@ fn has_two_meanings(piece: Piece, before: [Kind], own: [Kind], after: [Kind]) ->
   }
 }
 
-fn add_run(edit clause: List<Run>, run: Run) {
+pub fn add_run(edit clause: List<Run>, run: Run) {
   if run.piece is none {
     for token in run.tokens { add_leftover(edit clause, token) }
   } else {
@@ -212,11 +213,12 @@ fn clause_chunks(clause: [Run]) -> List<Chunk> {
     return [chunk(tokens, if is_stray { :stray } else { meaning_of_words(tokens) })]
   }
 
+  titled = with_parts_in_titles(clause)
   var found = List<Chunk>()
-  for at, run in clause {
+  for at, run in titled {
     match run.piece {
       some(piece) => found.push(chunk(run.tokens, :piece(piece)))
-      none => found.append(leftover_chunks(run.tokens, clause.get(at - 1)?.piece))
+      none => found.append(leftover_chunks(run.tokens, titled.get(at - 1)?.piece))
     }
   }
 
@@ -234,8 +236,8 @@ fn leftover_chunks(tokens: [Token], before: read Piece?) -> List<Chunk> {
 // Text that shares a clause with the schedule is more likely to be a part of it.
 fn is_label_between(tokens: [Token], before: read Piece?) -> Bool {
   if tokens.any(it => is_never_a_label(it.kind) or it.kind is :vague | :week) { return false }
+  if before is none or tokens[0].kind is :part(_) { return has_word(tokens) }
   match before {
-    none => has_word(tokens)
     some(:era(_) | :counting(_)) => false  // "2-4 International trade"
     else => tokens[0].kind == :word        // Not "Tir 3 and 5 exam"
   }
@@ -249,14 +251,14 @@ fn meaning_of_words(tokens: [Token]) -> Meaning {
     return :piece(:length(:rest_of_term))
   }
 
-  is_about_time = others.any(it => it is :week | :term | :part(_) | :vague)
-    and words.all(it => words_for_all_of.has(it) or other_qualifiers.has(it))
+  is_about_time =
+    others.any(it => it is :week | :term | :part(_) | :vague) and words.all(it => is_slight(it))
   if is_about_time { :stray } else { :label }
 }
 
 fn has_word(tokens: [Token]) -> Bool { tokens.any(it => it.kind == :word) }
 
-fn is_link(kind: Kind) -> Bool {
+pub fn is_link(kind: Kind) -> Bool {
   kind is :filler | :of | :dash | :starting | :lasting | :to | :oclock
 }
 

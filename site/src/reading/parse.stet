@@ -7,6 +7,7 @@ import ../rules/problems { Problem }
 import ../rules/repeats { Interval, Length }
 import ../rules/stages { Repeat, Wanted }
 import ./chunks { Chunk }
+import ./tokens { tokenize }
 import ./vocabulary { evening_names }
 import ./weekdays { check_day_lists, with_described_dates }
 
@@ -18,6 +19,15 @@ pub fn labels(line: [Chunk]) -> List<Text> {
 pub fn names_an_evening_class(line: [Chunk]) -> Bool {
   words = unicode.lower(labels(line).join(" "))
   unicode.split_where(words, c => not unicode.is_letter(c)).any(it => evening_names.has(it))
+}
+
+// Any morning or afternoon in the title or the department's name, even in quotation marks.
+pub fn named_parts(line: [Chunk]) -> List<DayPart> {
+  words = unicode.split_where(labels(line).join(" "), c => not unicode.is_letter(c))
+
+  // Amharic joins "of" to the word that follows, as in የጠዋት ፈረቃ.
+  tokens = tokenize(words.map(it => it.trim_prefix("የ")).join(" "))
+  [DayPart.morning, :afternoon].filter(part => tokens.any(it => it.kind == :part(part)))
 }
 
 // Fails with a Problem.

@@ -15,6 +15,9 @@ pub fn Token.is_mark(self) -> Bool {
 // As vocabulary.stet would list it. A word that the page knows takes in any full stop after it.
 pub fn Token.spelled(self) -> Text { spelling(@text.trim_suffix(".")) }
 
+// "Mornings"
+pub fn Token.is_plural_part(self) -> Bool { @kind is :part(_) and @spelled().ends_with("s") }
+
 pub fn Token.continues_initials(self) -> Bool {
   not @follows_space and @text.char_list() is [first, '.', ..] and unicode.is_letter(first)
 }

@@ -103,7 +103,15 @@ pub const phrases: List<(Kind, List<Text>)> = [
 
 // These are ordinary words, but too slight to make a title of a word such as "week" or "evening".
 pub const words_for_all_of: List<Text> = ["all", "this", "whole", "entire", "full", "rest"]
-pub const other_qualifiers: List<Text> = ["a", "once", "per", "early", "late", "only"]
+const other_qualifiers: List<Text> = ["a", "once", "per", "early", "late", "only"]
+
+pub fn is_slight(word: Str) -> Bool { words_for_all_of.has(word) or other_qualifiers.has(word) }
+
+// A part of the day just before one of these describes it, as in "in the evening program".
+pub const words_for_a_class: List<Text> = [
+  "batch", "class", "division", "group", "program", "programme", "school", "section", "session",
+  "shift", "students", "ተማሪዎች", "ክፍል", "ፈረቃ", "ፕሮግራም",
+]
 
 // Unlike "E.C.", these go with "time" even straight after a date, as in "Tir 3 Ethiopian time 2-4".
 pub const spelled_out_eras: List<Text> = ["ethiopian", "ityopya", "gregorian", "european"]

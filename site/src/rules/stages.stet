@@ -365,6 +365,7 @@ pub proof fn its_own_words_come_first(
   require written.counting is not none and context.conventions.counting != written.counting
   require unset.conventions.counting is none and unset.is_evening_class == context.is_evening_class
   require unset.opening == context.opening and unset.answers == context.answers
+  require unset.named_parts == context.named_parts
   claim convert_hours(written, asked, context) == convert_hours(written, asked, unset)
 }
 
@@ -392,6 +393,36 @@ pub proof fn pm_comes_before_a_local_convention(
   claim convert_hours(written, asked, context) is :ask(_)
 }
 
+// The hours have several meanings, and the only one that fits in this count has no minute in a part
+// of the day that the request's name has.
+spec fn is_outside_its_name(
+  written: WrittenHours,
+  asked: AskedDays,
+  context: Context,
+  usual: Counting,
+) -> Bool {
+  readings = hours_readings(written, asked, context.opening)
+  readings.size > 1
+    and readings.filter(it => it.fits).filter(it => it.system == usual) is [only]
+    and any part in context.named_parts { not part.touches(only.meaning) }
+}
+
+// The name rules out nothing. All it does is to ask, with every reading that fits on offer.
+pub proof fn a_part_of_the_day_in_a_name_only_asks(
+  written: WrittenHours,
+  asked: AskedDays,
+  context: Context,
+) {
+  spec named = convert_hours(written, asked, context)
+  spec unnamed = convert_hours(written, asked, Context { ..context, named_parts: [] })
+  claim if unnamed is :settled(reading, :convention | :only_fit)
+      and any part in context.named_parts { not part.touches(reading.meaning) } {
+    named == :ask(hours_readings(written, asked, context.opening).filter(it => it.fits))
+  } else {
+    named == unnamed
+  }
+}
+
 // Those are the only exceptions. Otherwise a convention settles the hours wherever it leaves one
 // reading that fits, and only words with a single meaning go against it.
 pub proof fn a_convention_is_followed(
@@ -408,6 +439,7 @@ pub proof fn a_convention_is_followed(
   claim if readings.filter(it => it.fits).count(it => it.system == usual) == 1 {
     decision is :settled(_, _)
       or (usual == :local and is_too_early_for_local(written, asked, context.opening))
+      or is_outside_its_name(written, asked, context, usual)
   }
 
   claim if decision is :settled(reading, _) { reading.system == usual or readings.size == 1 }
@@ -563,8 +595,8 @@ spec fn needs_its_year(
       or range.first - pasted_on > 180)
 }
 
-// The page would pick hours that go against a "pm" or an evening name, or a badly guessed year, and
-// the attendant hasn't answered.
+// The page would pick hours that go against a "pm" or the request's name, or a badly guessed year,
+// and the attendant hasn't answered.
 pub spec fn Wanted.needs_confirming(self, context: Context) -> Bool {
   opaque
 
@@ -575,11 +607,12 @@ spec fn Wanted.has_hours_to_confirm(self, context: Context) -> Bool {
   asked = @asked_days(context)
   readings = hours_readings(@hours, asked, context.opening)
   context.answers.hours is none and match context.conventions.counting {
-    some(usual) => usual == :local and is_too_early_for_local(@hours, asked, context.opening)
-    none => context.is_evening_class
-      and readings.size > 1
+    some(usual) => (usual == :local and is_too_early_for_local(@hours, asked, context.opening))
+      or is_outside_its_name(@hours, asked, context, usual)
+    none => readings.size > 1
       and readings.filter(it => it.fits) is [only]
-      and only.meaning.from < 16 * 60
+      and ((context.is_evening_class and only.meaning.from < 16 * 60)
+        or is_outside_its_name(@hours, asked, context, only.system))
   }
 }
 
@@ -773,6 +806,11 @@ fn convert_hours(written: WrittenHours, asked: AskedDays, context: Context) -> H
     return doubted(decision)
   }
 
+  if decision is :settled(reading, :convention | :only_fit)
+      and context.part_missed_by(reading.meaning) is not none {
+    return :ask(readings.filter(it => it.fits))
+  }
+
   decision
 }
 
@@ -785,6 +823,11 @@ fn is_unlikely(reading: HoursReading, written: WrittenHours) -> Bool {
 
 pub fn Context.is_early_for_its_name(self, span: Span) -> Bool {
   @is_evening_class and span.from < 16 * 60
+}
+
+// A part of the day in the request's name that has no minute of these hours.
+pub fn Context.part_missed_by(self, span: Span) -> DayPart? {
+  @named_parts.first_where(part => not part.touches(span))
 }
 
 // The closed hours that may be meant instead. There are none unless the words or the name make

@@ -78,12 +78,20 @@ fn hours_question(
       return "Its name suggests the evening, but these hours start earlier. Are they meant?"
     }
 
+    if likelier.is_empty() and entry.context.part_missed_by(only.meaning) is some(part) {
+      return "Its name suggests the {part.name}, but these hours are outside it. Are they meant?"
+    }
+
     if likelier.is_empty() and not ruled_out(entry, written, asked).is_empty() {
       return "Is this one meant?"
     }
 
     named = if likelier.is_empty() { "" } else { ", {likelier.join(" or ")}," }
     "The likelier reading{named} is outside opening hours. Is this one meant?"
+  } else if options.filter(it => entry.context.conventions.counting == it.system) is [usual]
+      and entry.context.part_missed_by(usual.meaning) is some(part) {
+    hours = names.international_hours(usual.meaning)
+    "Its name suggests the {part.name}, but the convention gives {hours}. Which is meant?"
   } else {
     "{if options.size == 2 { "Both" } else { "All these" }} readings fall within opening hours. Which is meant?"
   }
