@@ -556,3 +556,18 @@ test "giving the first date in the other calendar too changes no session" (offse
   line = each("Law: DATE, 14-16", "Law: DATE, weekly, 14-16", "Law: Mondays from DATE, 14-16")
   expect booked(line.replace("DATE", both)) == booked(line.replace("DATE", first))
 }
+
+test "a weekday with afternoons, or one that's doubled in Amharic, isn't booked just once" {
+  line = each(
+    "Law: Lab, Monday afternoons from 11 January, 14:00-16:00",
+    "ሕግ፦ ላብ፣ ሰኞ ሰኞ ከጥር 3 ጀምሮ፣ 14:00-16:00",
+  )
+  expect booked(line) == "11 Jan, 18 Jan, 25 Jan 14:00–16:00"
+  expect booked("Law: Lab, Monday mornings from 11 January, 9-11")
+    == "11 Jan, 18 Jan, 25 Jan 09:00–11:00"
+}
+
+test "nor is any other weekday with a date that it starts from" {
+  expect problem("Law: Lab, Monday 14:00-16:00 starting Tir 3") is not none
+  expect booked("Law: Lab, Monday afternoon, 11 January, 14:00-16:00") == "11 Jan 14:00–16:00"
+}

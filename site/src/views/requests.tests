@@ -1,6 +1,6 @@
 import test_tabs { css, open_tab }
 import ../fonts { Fonts }
-import ./helpers { FakeFonts, friday_8_january, paste, tab_with }
+import ./helpers { FakeFonts, friday_8_january, january_tab, listed_for, paste, tab_with }
 
 with test_tabs, Fonts = FakeFonts {}
 
@@ -190,4 +190,15 @@ test "Remove all asks first, and can still be undone" {
   expect tab.count(css(".request")) == 0
   tab.click("Undo")
   expect tab.count(css(".request")) == 3
+}
+
+test "Monday afternoons are booked to the end of term" with Clock = friday_8_january() {
+  tab = january_tab([
+    "Law: Lab, Monday afternoons from 11 January, 14:00-16:00",
+    "ሕግ፦ ላብ፣ ሰኞ ሰኞ ከጥር 3 ጀምሮ፣ 14:00-16:00",
+    "Art: Lab, Monday mornings from 11 January, 9-11",
+  ])
+  mondays = ["11 Jan", "18 Jan", "25 Jan", "1 Feb"]
+  expect listed_for(tab, each("Law", "ሕግ")) == mondays.map(day => "Mon {day} 2027 14:00–16:00")
+  expect listed_for(tab, "Art") == mondays.map(day => "Mon {day} 2027 09:00–11:00")
 }
