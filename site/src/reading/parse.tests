@@ -571,3 +571,100 @@ test "nor is any other weekday with a date that it starts from" {
   expect problem("Law: Lab, Monday 14:00-16:00 starting Tir 3") is not none
   expect booked("Law: Lab, Monday afternoon, 11 January, 14:00-16:00") == "11 Jan 14:00–16:00"
 }
+
+const starts: List<Text> = [
+  "from DATE", "starting DATE", "beginning on DATE", "starts: DATE", "DATE onwards",
+  "commencing DATE", "ከ DATE ጀምሮ", "DATE ቀን ጀምሮ",
+]
+
+// None of these says that it repeats.
+const single_weekdays: List<Text> = [
+  "DAY START",
+  "on DAY afternoon, START",
+  "START, DAY",
+  "START (DAY)",
+  "DAY 14-16 START",
+]
+
+test "a weekday with a start and no end gets all its weeks, or is unclear" (
+  offset: DayOfFortnight,
+  wording: u8,
+) {
+  first: Day = context.pasted_on + offset
+  name = names.weekday_of(first)
+  (day, date) = (each(name.english, name.amharic), names.ethiopian_day(first).english)
+  start = starts[each(0..starts.size)]
+  days = each(
+    pick(single_weekdays, wording)
+      .replace("DAY", day)
+      .replace("START", start.replace("DATE", date)),
+    start.replace("DATE", "{day} {date}"),
+  )
+  line = "Law: Lab, {days}, 14-16"
+  expect problem(line) is not none or booked(line) == booked("Law: weekly from {date}, 14-16")
+}
+
+test "afternoons and a doubled Amharic weekday are read just as a plural weekday is" (
+  one: Weekday,
+  other: Weekday,
+  start: DayOfFortnight,
+) {
+  (wording, plural) = each(
+    ("ONE afternoons", "ONEs"),
+    ("Moot on ONE afternoons", "ONEs"),
+    ("ONE afternoons please", "ONEs"),
+    ("ONE, in the afternoons", "ONEs"),
+    ("ONE 14-16 afternoons", "ONEs"),
+    ("afternoons on ONE", "ONEs"),
+    ("ONE and OTHER afternoons", "ONEs and OTHERs"),
+    ("ONE afternoons and OTHER afternoons", "ONEs and OTHERs"),
+    ("ONE-OTHER afternoons", "ONEs-OTHERs"),
+    ("every other ONE afternoons", "every other ONE"),
+    ("አንድ አንድ", "ONEs"),
+    ("ሥልጠና አንድ አንድ", "ONEs"),
+    ("አንድ አንድና ሌላ ሌላ", "ONEs and OTHERs"),
+  )
+  first = names.day_in_both(context.pasted_on + start).english.cut(' ').1 else panic("no date")
+  layout = each(
+    "DAYS, 14-16",
+    "DAYS from {first}, 14-16",
+    "from {first}, DAYS, 14-16",
+    "from Tir 1 (Saturday), DAYS, 14-16",
+    "DAYS until Tir 21, Friday, 14-16",
+    "DAYS, 14-16, for 2 weeks",
+  )
+  lines = [wording, plural].map(
+    days => "Law: {layout.replace("DAYS", days)}"
+      .replace("ONE", names.weekday(one).english)
+      .replace("OTHER", names.weekday(other).english)
+      .replace("አንድ", names.weekday(one).amharic)
+      .replace("ሌላ", names.weekday(other).amharic)
+  )
+  expect booked(lines[0]) == booked(lines[1])
+}
+
+test "each part of the day repeats its weekday in the plural, and not in the singular" {
+  part = each("morning", "afternoon", "evening", "night")
+  expect parse(chunks("Law: Monday {part}s, 11 January, 2-4")).repeat
+    == Repeat { interval: 1, weekdays: [:monday], length: :rest_of_term }
+  expect parse(chunks("Law: Monday {part}, 11 January, 2-4")).repeat is none
+}
+
+test "a single session isn't repeated by its title, or by a weekday that's only restated" {
+  request = each(
+    "Movie nights, Monday 11 January, 14-16",
+    "Quiz afternoons on Monday 11 January 14-16",
+    "11 January, Monday, Evenings with poets, 14-16",
+    "ሰኞ ጥር 3 (Monday 11 January), 14-16",
+    "ሰኞ Monday 11 January, 14-16",
+    "Effective writing, Monday 11 January from 14 to 16",
+  )
+  expect booked("Law: {request}") == "11 Jan 14:00–16:00"
+}
+
+test "afternoons never add a weekday that may only describe a date, or that's ruled out" {
+  expect problem("Law: until Tir 21, Friday, Monday afternoons, 14-16") is not none
+  expect problem("Law: Monday afternoons, 14-16, no class on Fridays") == :stray("no class")
+  expect booked("Law: Mondays until Tir 21, Friday, 14-16, afternoons")
+    == "11 Jan, 18 Jan, 25 Jan 14:00–16:00"
+}
