@@ -166,6 +166,11 @@ The page knows a fixed set of words. A leftover number, or a word such as "excep
 - A word that the page doesn't know becomes the title. So a request with "postponed", "GMT", "second semester" or "break from Tir 10" is booked as if the words that it doesn't know weren't there.
 - Words that say nothing but when, in a way that the page can't follow, make a request unclear. Examples are "for a week", "weekdays", "in the late evening", "four thirty", and numbers in Amharic words.
 - A weekday has to match its date, and a date that's given in both calendars has to agree with itself. That goes for a last date too, as in "until Tir 21 (29 January)". In "from Tir 1 (Saturday)" or "until Tir 21 (Friday)", the lone weekday in brackets describes the date, and isn't a day to repeat on. So does one without brackets, if the repeat has days of its own, as in "Mondays until Tir 21, Friday".
+- A weekday with "mornings", "afternoons", "evenings" or "nights" repeats weekly, and so does a doubled Amharic weekday, as in ሰኞ ሰኞ. That goes for all the weekdays that are listed with it. Any other weekday with a date that it starts from is unclear, unless the request says how it repeats. The limits are these:
+  - A start is known by words such as "from", "starting", "commencing", "as of", "onwards", ከ and ጀምሮ. Without one, "Monday afternoon, 11 January" is booked once, and so is "Monday, start date 11 January".
+  - With no weekday, "from 11 January" and "afternoons from 11 January" are booked once.
+  - A plural in the title makes no repeat, as in "Movie nights, Monday 11 January".
+  - "From 11 January, Mon, Wed afternoons" is unclear, since Monday may only describe the date. Put the days first.
 - A dash between two dates means "until", unless they're in different calendars. "Tir 3 - 11 January" is one date given twice, so write "Tir 3 until 26 March" in full.
 - "Tue-Thu" and "Tuesdays to Thursdays" are three days, and take in Wednesday, but "Mon-Wed-Fri" is a list.
 - A repeat's weekdays are listed together, and share one interval. So "Mondays, starting Saturday" and "Mondays and every other Friday" are unclear.

@@ -24,6 +24,7 @@ pub fn summary(problem: Problem) -> Phrase {
     :mixed_calendars => Phrase("The date mixes the two calendars", unclear_date)
     :not_said_to_repeat =>
       Phrase("It covers several days, but doesn't say how often", unclear_repeat)
+    :only_a_start => Phrase("It gives a start, but doesn't say whether it repeats", unclear_repeat)
     :date(:no_such_date) => Phrase("There's no such date", "እንዲህ ያለ ቀን የለም")
     :date(:wrong_weekday(_)) => Phrase("The weekday doesn't match the date", "ዕለቱና ቀኑ አይገጣጠሙም")
     :date(:two_dates) => Phrase("It gives two different dates", unclear_date)
@@ -48,6 +49,7 @@ pub fn advice(problem: Problem) -> Text {
     :scattered_weekdays => "List the days to repeat on together, as in “every Monday and Friday”."
     :mixed_calendars => "Use an Ethiopian month with E.C., and a Gregorian month with G.C."
     :not_said_to_repeat => "Add “weekly”, or name the days, as in “every Monday to Friday”."
+    :only_a_start => "Add “weekly”. For a single session, take out the word that makes its date a start, such as “from”."
     :date(:no_such_date) => "The day comes before the month. An Ethiopian month has 30 days, and Pagume has 5, or 6 in a leap year."
     :date(:wrong_weekday(day)) => "{names.ethiopian_date(day).english} is {names.gregorian_date(day)}, a {names.weekday_of(day).english}."
     :date(:backwards) => "Check both dates, and add their years."

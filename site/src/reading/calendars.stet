@@ -1,7 +1,6 @@
 // Tells a calendar from a count of hours, since words such as "international" can name either.
 import ../rules/calendar { Calendar }
-import ./chunks { Run }
-import ./pieces { Piece }
+import ./chunks { Run, first_piece_of, is_a_date, last_piece_of }
 import ./vocabulary { spelled_out_eras }
 
 // Makes an era of each count of hours that turns out to name a calendar.
@@ -34,7 +33,7 @@ fn names_calendar(calendar: Calendar, line: [Run], at: Int) -> Bool {
 
   own_before = before[(before.find_last_where(it => it.ends_clause()) else -1) + 1..]
   own_after = after[..(after.find_where(it => it.ends_clause()) else after.size)]
-  (previous, next) = (last_piece(own_before), first_piece(own_after))
+  (previous, next) = (last_piece_of(own_before), first_piece_of(own_after))
   follows_hours = previous is some(:hours(_) | :part(_))
 
   // "The local (Ethiopian) calendar" is one name, but "2-4 local (Ethiopian calendar)" has two.
@@ -47,14 +46,8 @@ fn names_calendar(calendar: Calendar, line: [Run], at: Int) -> Bool {
 
     // አቆጣጠር is a reckoning of either days or hours, so it goes by what it stands beside.
     ["akotater", ..] if previous is none and next is none =>
-      is_a_date(last_piece(before))
+      is_a_date(last_piece_of(before))
     ["akotater", ..] => not follows_hours and (is_a_date(previous) or is_a_date(next))
     else => false
   }
 }
-
-fn first_piece(runs: [Run]) -> read Piece? { runs.first_where(it => it.piece is not none)?.piece }
-
-fn last_piece(runs: [Run]) -> read Piece? { runs.last_where(it => it.piece is not none)?.piece }
-
-fn is_a_date(piece: read Piece?) -> Bool { piece is some(:date(_) | :starting(_) | :until(_)) }

@@ -3,6 +3,7 @@
 import ./calendars { with_named_calendars }
 import ./day_parts { with_parts_in_titles }
 import ./pieces { Piece, first_piece }
+import ./plurals { with_plural_weekdays }
 import ./tokens { Token, joined, tokenize }
 import ./vocabulary { Kind, is_slight, spelling, words_for_all_of }
 
@@ -16,8 +17,9 @@ pub data Chunk { text: Text, meaning: Meaning }
 pub data Run { tokens: List<Token>, piece: Piece? = none }
 
 pub fn chunks(line: Str) -> List<Chunk> {
+  tokens = with_plain_heading(tokenize(line))
   var all = List<Chunk>(), opener = List<Token>(), clause = List<Run>()
-  for run in with_named_calendars(runs(with_plain_heading(tokenize(line)))) {
+  for run in with_plural_weekdays(with_named_calendars(runs(tokens))) {
     if not run.ends_clause() {
       add_run(edit clause, run)
     } else if run.tokens[0].text == "."
@@ -196,6 +198,16 @@ pub fn Run.ends_clause(self) -> Bool {
   @tokens is [token] and (token.kind == :separator or (token.kind == :dash and token.follows_space))
 }
 
+pub fn first_piece_of(line: [Run]) -> read Piece? {
+  line.first_where(it => it.piece is not none)?.piece
+}
+
+pub fn last_piece_of(line: [Run]) -> read Piece? {
+  line.last_where(it => it.piece is not none)?.piece
+}
+
+pub fn is_a_date(piece: read Piece?) -> Bool { piece is some(:date(_) | :starting(_) | :until(_)) }
+
 // In "International trade" or "Year 2 evening class", no word is about the schedule.
 fn Run.could_be_in_a_title(self) -> Bool {
   match @piece {
@@ -256,7 +268,7 @@ fn meaning_of_words(tokens: [Token]) -> Meaning {
   if is_about_time { :stray } else { :label }
 }
 
-fn has_word(tokens: [Token]) -> Bool { tokens.any(it => it.kind == :word) }
+pub fn has_word(tokens: [Token]) -> Bool { tokens.any(it => it.kind == :word) }
 
 pub fn is_link(kind: Kind) -> Bool {
   kind is :filler | :of | :dash | :starting | :lasting | :to | :oclock

@@ -8,7 +8,7 @@ import ../rules/repeats { Interval, Length }
 import ../rules/stages { Repeat, Wanted }
 import ./chunks { Chunk }
 import ./tokens { tokenize }
-import ./vocabulary { evening_names }
+import ./vocabulary { evening_names, words_after_a_start, words_before_a_start }
 import ./weekdays { check_day_lists, with_described_dates }
 
 // The first label is the department, and the others make up the title.
@@ -54,6 +54,7 @@ pub fn parse_days(line: [Chunk]) -> (WrittenDates, Repeat?) {
 data Said {
   dates: List<WrittenDate> = [],
   says_starting: Bool = false,
+  hints_at_a_start: Bool = false,
   last_dates: List<WrittenDate> = [],
   last_restated: List<WrittenDate> = [],
   eras: List<Calendar> = [],
@@ -73,7 +74,10 @@ fn gather(line: [Chunk]) -> Said {
     :piece(piece) = chunk.meaning else continue
     match piece {
       :date(date) if restates_last_date(date, line[..at]) => said.last_restated.push(date)
-      :date(date) => said.dates.push(date)
+      :date(date) => {
+        said.dates.push(date)
+        if is_like_a_start(line, at) { said.hints_at_a_start = true }
+      }
       :starting(date) => {
         said.dates.push(date)
         said.says_starting = true
@@ -105,6 +109,20 @@ fn restates_last_date(date: WrittenDate, before: [Chunk]) -> Bool {
     and (date.calendar is none or date.calendar != last.calendar)
 }
 
+// "Effective 11 January", "11 January onwards" and ጥር 3 ጀምሮ.
+fn is_like_a_start(line: [Chunk], date_at: Int) -> Bool {
+  (before, after) = (words_beside(line[..date_at]), words_beside(line[date_at + 1..]))
+  words_before_a_start.has(before.last() else "") or words_after_a_start.has(after.first() else "")
+}
+
+// A date's own words, such as its weekday, don't come between it and the word beside it.
+fn words_beside(part: [Chunk]) -> List<Text> {
+  tokenize(part.map(it => it.text).join(""))
+    .filter(it => it.kind is not :weekday(_) | :era(_) | :of | :separator and not it.is_mark())
+    .map(it => it.spelled())
+    .filter(it => it is not "ken" | "on")
+}
+
 // In "18 January (international calendar), Tir 10", the era isn't about the second date.
 fn calendar_before(before: [Chunk]) -> Calendar? {
   :piece(:date(date) | :starting(date) | :until(date)) = (try before.last_where(
@@ -131,6 +149,9 @@ fn Said.repeat(self) -> Repeat? {
       fail Problem.not_said_to_repeat
     }
 
+    // "Monday from Tir 3" might mean that day, or every Monday from then on.
+    names_a_weekday = not @weekdays.is_empty() or @dates.any(it => not it.weekdays.is_empty())
+    if names_a_weekday and (@says_starting or @hints_at_a_start) { fail Problem.only_a_start }
     return none
   }
 

@@ -568,7 +568,8 @@ test "a weekday with afternoons, or one that's doubled in Amharic, isn't booked 
 }
 
 test "nor is any other weekday with a date that it starts from" {
-  expect problem("Law: Lab, Monday 14:00-16:00 starting Tir 3") is not none
+  expect problem("Law: Lab, Monday 14:00-16:00 starting Tir 3") == :only_a_start
+  expect problem("Law: Lab, starts: Monday Tir 3, 14:00-16:00") == :only_a_start
   expect booked("Law: Lab, Monday afternoon, 11 January, 14:00-16:00") == "11 Jan 14:00–16:00"
 }
 
@@ -618,6 +619,7 @@ test "afternoons and a doubled Amharic weekday are read just as a plural weekday
     ("afternoons on ONE", "ONEs"),
     ("ONE and OTHER afternoons", "ONEs and OTHERs"),
     ("ONE afternoons and OTHER afternoons", "ONEs and OTHERs"),
+    ("ONE afternoons and OTHERs", "ONEs and OTHERs"),
     ("ONE-OTHER afternoons", "ONEs-OTHERs"),
     ("every other ONE afternoons", "every other ONE"),
     ("አንድ አንድ", "ONEs"),

@@ -43,7 +43,7 @@ fn date_piece(kinds: [Kind]) -> Found? {
   }
 
   // The weekday in "until Friday 26 March" describes that date, and isn't one to repeat on.
-  after_lead = skip(kinds[1..], it => it is :filler | :starting)
+  after_lead = skip(kinds[1..], it => it is :filler | :starting | :separator)
   (date, rest) = try date_at(skip(after_lead, it => it is :weekday(_) | :filler | :separator))
   weekdays: List<Weekday> = if after_lead is [:weekday(day), ..] { [day] } else { [] }
   described = WrittenDate { ..date, weekdays }

@@ -15,6 +15,8 @@ pub fn Token.is_mark(self) -> Bool {
 // As vocabulary.stet would list it. A word that the page knows takes in any full stop after it.
 pub fn Token.spelled(self) -> Text { spelling(@text.trim_suffix(".")) }
 
+pub fn Token.is_amharic(self) -> Bool { geez.romanize(@text) != @text }
+
 // "Mornings"
 pub fn Token.is_plural_part(self) -> Bool { @kind is :part(_) and @spelled().ends_with("s") }
 

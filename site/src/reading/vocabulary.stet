@@ -116,6 +116,10 @@ pub const words_for_a_class: List<Text> = [
 // Unlike "E.C.", these go with "time" even straight after a date, as in "Tir 3 Ethiopian time 2-4".
 pub const spelled_out_eras: List<Text> = ["ethiopian", "ityopya", "gregorian", "european"]
 
+// The page doesn't follow these as it does "from", but they make a start of the date beside them.
+pub const words_before_a_start: List<Text> = ["as", "commencing", "effective", "since"]
+pub const words_after_a_start: List<Text> = ["onward", "onwards", "jemro"]
+
 // One of these in a title or a department's name suggests an evening class.
 pub const evening_names: List<Text> = ["evening", "night", "ማታ", "የማታ", "ምሽት", "የምሽት"]
 

@@ -13,6 +13,7 @@ pub type Problem =
   | scattered_weekdays
   | mixed_calendars
   | not_said_to_repeat
+  | only_a_start
   | date(DateFault)
   | senseless_hours
   | closed(readings: List<Span>, days: List<DayHours>)
