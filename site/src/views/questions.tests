@@ -398,3 +398,37 @@ test "hours outside the morning or afternoon in a title wait, whatever the conve
   tab.click("Read #2 as 08:00–10:00")
   expect tab.texts(css(".hours-stage .gregorian"))[..2] == ["14:00–16:00", "08:00–10:00"]
 }
+
+test "a batch's year doesn't book a class in another year" with Clock = friday_8_january() {
+  tab = january_tab([
+    "Law: Lab, Tir 10 (2018 batch), 14:00-16:00",
+    "Law: Lab, 18 January (2028 graduates), 14:00-16:00",
+    "Law: Exam, January 27/28, 14:00-16:00",
+    "Law: Exam, Tir 10/19, 14:00-16:00",
+  ])
+  expect tab.texts(css(".request .badge"))
+    == ["Your choice", "Your choice", "Your choice", "Booked"]
+  expect listed_for(tab, "Law") == ["Mon 18 Jan 2027 14:00–16:00"]
+  go_to(tab, "Door")
+  expect tab.count(css(".unsettled li")) == 3
+}
+
+test "a far date's question gives its year in both calendars, and confirming books that day"
+    with Clock = friday_8_january() {
+  tab = january_tab(["Law: Exam, 11 January 2026, 14:00-16:00"])
+  expect tab.texts(css(".question > p")) == [
+    "Tir 3, 2018 (11 January 2026) is over 180 days from when this was pasted. Is its year right? If another year is meant, edit the request and write it in.",
+  ]
+  expect tab.texts(css(".option strong")) == ["Tir 3, 2018", "Sun 11 Jan 2026"]
+  tab.click("Read #1 as Gregorian, 11 Jan 2026")
+  tab.reload()
+  expect tab.texts(css(".request .badge")) == ["Booked"]
+  expect tab.texts(css(".stages .gregorian")) == ["Sun 11 Jan 2026", "14:00–16:00"]
+}
+
+test "a date that gives its year is booked up to 180 days either way"
+    with Clock = friday_8_january() {
+  dates = ["7 July 2027", "12 July 2026", "8 July 2027", "11 July 2026"]
+  tab = january_tab([dates.map(date => "Law: Exam, {date}, 14:00-16:00").join("\n")])
+  expect tab.texts(css(".request .badge")) == ["Booked", "Booked", "Your choice", "Your choice"]
+}
