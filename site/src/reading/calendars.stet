@@ -45,8 +45,7 @@ fn names_calendar(calendar: Calendar, line: [Run], at: Int) -> Bool {
     ["calendar", ..] | ["ken", "akotater", ..] => true
 
     // አቆጣጠር is a reckoning of either days or hours, so it goes by what it stands beside.
-    ["akotater", ..] if previous is none and next is none =>
-      is_a_date(last_piece_of(before))
+    ["akotater", ..] if previous is none and next is none => is_a_date(last_piece_of(before))
     ["akotater", ..] => not follows_hours and (is_a_date(previous) or is_a_date(next))
     else => false
   }

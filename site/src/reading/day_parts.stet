@@ -27,23 +27,23 @@ fn is_in_a_title(clause: [Run], at: Int) -> Bool {
   if after is [next, ..] and words_for_a_class.has(next.text.lower_ascii()) { return true }
 
   // "In the evening please", and ከምሽቱ or በምሽት.
-  says_when = before.map(it => it.spelled())
-    is [.., "in" | "during", "the"] | [.., "in" | "at" | "ke" | "be"]
+  says_when =
+    before.map(it => it.spelled()) is [.., "in" | "during", "the"] | [.., "in" | "at" | "ke" | "be"]
 
   // "Lab evening 10-12"
   leads_to_hours = clause.get(end)?.piece is some(:hours(_)) and after.all(it => is_link(it.kind))
 
   // "10-12 evening for Lab", but not "10-12 evening students"
   is_set_off = after.first() is some(next) and (next.kind == :lasting or next.text is "(" | ")")
-  follows_schedule = start > 0
-    and before.all(it => is_link(it.kind))
-    and (is_set_off or part.is_plural_part())
+  follows_schedule =
+    start > 0 and before.all(it => is_link(it.kind)) and (is_set_off or part.is_plural_part())
   not (says_when or leads_to_hours or follows_schedule)
 }
 
 fn ends_a_title(run: Run) -> Bool { run.piece is not none | some(:part(_)) }
 
-// The full stop in "Law. Afternoon Tir 3" is a word of the name, but makes no title of what follows.
+// The full stop in "Law. Afternoon Tir 3" is a word of the name, but makes no title of what
+// follows.
 fn words_in(runs: [Run]) -> List<Token> {
   runs.flat_map(it => it.tokens).filter(it => not it.is_full_stop() and not is_slight(it.spelled()))
 }

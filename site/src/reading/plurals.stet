@@ -7,7 +7,7 @@ pub fn with_plural_weekdays(take line: List<Run>) -> List<Run> {
     list = weekdays_around(line, at)
     if list.is_empty() or may_describe_a_date(line, list) { continue }
     for place in list {
-      if line[place].piece is some(:weekdays(days)) { line[place].piece = :every(days) }
+      if line[place].piece is some(:weekdays(days)) { line[place].piece = :every(copy days) }
     }
   }
 
@@ -45,7 +45,10 @@ fn weekdays_around(line: [Run], at: Int) -> List<Int> {
 // The bracket in "from Tir 1 (Saturday), Monday afternoons" ends a list.
 fn can_be_in_a_list(line: [Run], at: Int) -> Bool {
   run = line[at]
-  if run.piece is some(piece) { return piece is :weekdays(_) | :hours(_) | :part(_) | :counting(_) }
+  if run.piece is some(piece) {
+    return piece is :weekdays(_) | :hours(_) | :part(_) | :counting(_)
+  }
+
   if run.tokens[0].text == ")" and at > 0 and names_weekdays(line[at - 1]) { return false }
   run.ends_clause() or run.tokens.all(it => is_link(it.kind))
 }
@@ -54,5 +57,6 @@ fn can_be_in_a_list(line: [Run], at: Int) -> Bool {
 fn may_describe_a_date(line: [Run], list: [Int]) -> Bool {
   (first, last) = (list[0], list[list.size - 1])
   line[first..last].any(it => it.ends_clause())
-    and (is_a_date(last_piece_of(line[..first])) or first_piece_of(line[last + 1..]) is some(:date(_)))
+    and (is_a_date(last_piece_of(line[..first]))
+      or first_piece_of(line[last + 1..]) is some(:date(_)))
 }
