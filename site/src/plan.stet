@@ -4,6 +4,7 @@ import ./reading/chunks { Chunk, chunks }
 import ./reading/parse { labels, named_parts, names_an_evening_class, parse }
 import ./rules/calendar { Day, week_of }
 import ./rules/clashes { Session, Slot, Timetable, share_a_minute }
+import ./rules/dates { DateReading }
 import ./rules/moves { Move, Obstacle }
 import ./rules/problems { Problem }
 import ./rules/stages { Context, Conventions, Stages, Wanted, run_stages }
@@ -396,6 +397,18 @@ pub proof fn the_timetable_waits_for_the_attendant(book: Book, request: Request,
     every session: Session {
       if grants(book, other, session) { session.request == other.id }
     }
+  }
+}
+
+// No class is put in another year unseen. Unless the attendant has confirmed its dates, a session
+// is of a request whose first date is within 180 days of when it was pasted.
+pub proof fn no_far_date_is_booked_unconfirmed(book: Book, request: Request, session: Session) {
+  require grants(book, request, session)
+  claim parse(chunks(request.text)) returns wanted and any dates: DateReading {
+    wanted.dates.can_mean(dates.meaning, dates.system, request.pasted_on)
+      and wanted.has_day(session.asked().day, dates.meaning, end_of(book, request))
+      and (request.answers.dates == dates.meaning
+        or -180 <= dates.meaning.first - request.pasted_on <= 180)
   }
 }
 

@@ -152,9 +152,15 @@ pub spec fn Wanted.can_mean(self, day: Day, span: Span, pasted_on: Day, term_end
   opaque
 
   (any counting: Counting { @hours.can_mean(span, counting) }) and any dates: DateReading {
-    @dates.can_mean(dates.meaning, dates.system, pasted_on) and any days: List<Day> {
-      are_its_days(days, @repeat, dates.meaning, term_end) and days.has(day)
-    }
+    @dates.can_mean(dates.meaning, dates.system, pasted_on)
+      and @has_day(day, dates.meaning, term_end)
+  }
+}
+
+// With its dates read as `range`, this is one of its days.
+pub spec fn Wanted.has_day(self, day: Day, range: DayRange, term_end: Day) -> Bool {
+  any days: List<Day> {
+    are_its_days(days, @repeat, range, term_end) and days.has(day)
   }
 }
 
@@ -595,8 +601,8 @@ spec fn needs_its_year(
       or range.first - pasted_on > 180)
 }
 
-// The page would pick hours that go against a "pm" or the request's name, or a badly guessed year,
-// and the attendant hasn't answered.
+// The page would pick hours that go against a "pm" or the request's name, a badly guessed year or a
+// far date, and the attendant hasn't answered.
 pub spec fn Wanted.needs_confirming(self, context: Context) -> Bool {
   opaque
 
@@ -622,7 +628,8 @@ spec fn Wanted.has_year_to_confirm(self, reading: DateReading, context: Context)
     and reading.fits
     and @dates.can_mean(reading.meaning, reading.system, context.pasted_on)
     and @dates.may_be_in(reading.system, context.pasted_on)
-    and needs_its_year(@dates, @repeat, reading.meaning, context.pasted_on)
+    and (needs_its_year(@dates, @repeat, reading.meaning, context.pasted_on)
+      or not -180 <= reading.meaning.first - context.pasted_on <= 180)
 }
 
 pub proof fn a_request_to_confirm_is_not_settled(wanted: Wanted, context: Context) {
@@ -673,11 +680,11 @@ fn read_dates(written: WrittenDates, repeat: Repeat?, context: Context) -> DateD
     written.can_mean(reading.meaning, reading.system, context.pasted_on)
   }
 
-  // An answer is never overruled, and a date over a year ago or two years ahead needs one.
+  // An answer is never overruled, and a first date over 180 days from the day of pasting needs one.
   claim if succeeds and result is :settled(reading, _) {
     match context.answers.dates {
       some(chosen) => reading.meaning == chosen
-      none => -365 <= reading.meaning.first - context.pasted_on <= 730
+      none => -180 <= reading.meaning.first - context.pasted_on <= 180
     }
   }
 
