@@ -57,7 +57,8 @@ Several rules share these gaps:
 
 - A settled date has the day, the month and any year and weekday that were written, and agrees with itself if it's given twice.
 - With no year, it's the first such day, counting from 90 days before the request was pasted. A last date counts from 90 days before the first date.
-- An answer is never overruled, and a first date over a year ago or over two years ahead needs one. Only an answer, or a calendar or recent year that the request gives, goes against the department's convention.
+- An answer is never overruled. Only an answer, or a calendar or recent year that the request gives, goes against the department's convention.
+- **No request whose single or first date is over 180 days before or after its day of pasting is booked until the attendant confirms it,** even if it gives its year, and whatever the convention. That the question shows the year in both calendars is only tested.
 - **Where a request gives no year, the attendant confirms a doubtful guess,** whatever the convention. What the question says is only tested. A guess is doubtful in three cases:
   - A single or last date is before the day of pasting.
   - A repeat such as "for 6 weeks" or "6 times" has its last session before that day.
@@ -156,6 +157,11 @@ The page knows a fixed set of words. A leftover number, or a word such as "excep
 - In figures, the day comes before the month, unless the year comes first.
 - A year is recent if it's within two of the one in which the request was pasted.
 - A first and a last date are in one calendar, and one that names it speaks for the other. So "from 11/1 until Megabit 20" starts in September.
+- A number that looks like a year after a date is taken for its year, as in "Tir 10 (2018 batch)" or "January 27/28", and the rule on 180 days is all that catches it. That has limits:
+  - A wrong year that lands within 180 days is booked, as "Hamle 20 (2018 batch)" is if it's pasted in January 2027.
+  - The rule goes by a repeat's first date as it's written, and not by its sessions or its last date.
+  - The days count from pasting, even after an edit. Choosing between two calendars confirms the date that's chosen.
+  - The question offers only what was written. For another year, edit the request.
 - A request gives a year if any of its dates has one, even a date that only restates another. With no year, a repeat of so many weeks or times is confirmed if its last session is before the day of pasting, even if its last week isn't over.
 - A repeat with no start begins when it's pasted, and one with no end runs to the end of term. A number of times lasts until its last session, but a number of weeks lasts all of them, so "53 times" can fit in 366 days and "53 weeks" can't. Holidays aren't skipped, and a canceled day isn't made up.
 - When a later end of term would lengthen repeats that gave no end and start by the old one, the page says how many, gives both ends in both calendars, and the attendant lets them all run on or keeps the old end. Backing out saves none of the room's settings. A card shows its kept end, which outlasts an edit, and can let it run on after all.

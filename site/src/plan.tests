@@ -178,7 +178,7 @@ test "a name that says evening or night holds up just what opening hours would s
 // These are all the days that a date with no year can be taken for.
 type DaysFromPasting = Int where -90 <= it <= 274
 
-test "only a guessed year holds up a date that has passed or is far off, whatever the convention" (
+test "a far first date waits, and so does one that has passed if its year is guessed, whatever the convention" (
   drawn: DaysFromPasting,
   convention: Calendar?,
 ) {
@@ -204,8 +204,9 @@ test "only a guessed year holds up a date that has passed or is far off, whateve
     book_of([bare, with_year].map(it => "Law: {wording.replace("DATE", it)}, 14-16").join("\n"))
   book.conventions["law"] = Conventions { calendar: convention }
   plan = Plan(book)
+  is_far = offset > 180 and not wording.contains("until")
   expect plan.entries.values().map(it => it.status())
-    == [if waits { :to_choose } else { :booked }, :booked]
+    == [if waits { :to_choose } else { :booked }, if is_far { :to_choose } else { :booked }]
   expect plan.timetable.sessions.any(it => it.request == 1) == not waits
 }
 

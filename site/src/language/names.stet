@@ -66,6 +66,13 @@ pub fn gregorian_day(day: Day) -> Text {
 // 11 Jan 2027
 pub fn gregorian_date(day: Day) -> Text { "{gregorian_day(day)} {gregorian(day).year}" }
 
+// Tir 3, 2019 (11 January 2027)
+pub fn date_in_both(day: Day) -> Text {
+  date = gregorian(day)
+  month = gregorian_months[date.month - 1].english
+  "{ethiopian_date(day).english} ({date.day} {month} {date.year})"
+}
+
 // Each language gets the calendar that its readers use: Mon 11 Jan 2027, and ሰኞ ጥር 3፣ 2019.
 pub fn full_date(day: Day) -> Phrase {
   name = weekday_of(day)

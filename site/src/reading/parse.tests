@@ -3,6 +3,7 @@ import ../rules/calendar { Day, Weekday, gregorian }
 import ../rules/helpers { day_at, span }
 import ../rules/hours { Span }
 import ../rules/opening { DayHours, Opening }
+import ../rules/repeats { DayRange }
 import ../rules/stages { Answers, Context, Conventions, run_stages }
 import ./chunks { chunks }
 
@@ -283,7 +284,13 @@ test "what the page prints, in either language, reads back as the same session" 
     "Law: {names.ethiopian_date(day).english}, {names.local_hours(hours).english}",
     "Law: {names.full_date(day).english}, {names.international_hours(hours)} international",
   )
-  expect run_stages(parse(chunks(line)), context).sessions(1).map(it => (it.day, it.span))
+  var answered = context
+  if offset > 180 {
+    expect run_stages(parse(chunks(line)), context).dates is :ask([only]) and only.meaning.first == day
+    answered.answers.dates = DayRange { first: day, last: day }
+  }
+
+  expect run_stages(parse(chunks(line)), answered).sessions(1).map(it => (it.day, it.span))
     == [(day, hours)]
 }
 

@@ -6,6 +6,9 @@ import ./repeats { DayRange }
 // A date with no year may be this far in the past. Any earlier, and it means next year's.
 const days_of_grace = 90
 
+// A first date that's further than this from the day of pasting may well be in the wrong year.
+pub const plausible_days = 180
+
 // A month's name or "E.C." gives it a `calendar`. If it has `weekdays`, it has to be on one of
 // them.
 pub data WrittenDate {
@@ -142,9 +145,8 @@ fn WrittenDates.range_in(self, system: Calendar, pasted_on: Day) -> DayRange {
   DayRange { first, last }
 }
 
-// A day that's further off than this probably has a slip in its year.
 pub fn is_plausible(day: Day, pasted_on: Day) -> Bool {
-  pasted_on - 365 <= day <= pasted_on + 2 * 365
+  pasted_on - plausible_days <= day <= pasted_on + plausible_days
 }
 
 pub fn WrittenDates.gives_a_year(self) -> Bool {
@@ -161,7 +163,7 @@ pub fn WrittenDates.has_doubtful_year(
 ) -> Bool {
   if @gives_a_year() { return false }
   has_passed = range.last < pasted_on and (@last is not none or not repeats)
-  has_passed or range.first > pasted_on + 180
+  has_passed or range.first > pasted_on + plausible_days
 }
 
 // Gives a reading for each calendar in which the dates make sense, and fails if there's none.

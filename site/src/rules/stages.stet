@@ -661,7 +661,7 @@ pub proof fn a_clear_date_is_settled(
 
   spec is_settled =
     read_dates(written, repeat, context) is :settled(reading, _) and reading.meaning == range
-  spec is_near = -365 <= range.first - context.pasted_on <= 730
+  spec is_near = -180 <= range.first - context.pasted_on <= 180
     and not needs_its_year(written, repeat, range, context.pasted_on)
   spec is_alone = every other: DateReading {
     other.system == system or not written.can_mean(other.meaning, other.system, context.pasted_on)

@@ -94,7 +94,9 @@ test "a request reaches the sheet only once its hours and its date are both chos
 }
 
 test "the weeks can be stepped through, or skipped to the one in which the year turns" {
-  tab = door_with(["Law: Pagume 6, 2019, 14-16"])
+  tab = tab_with(["Law: Pagume 6, 2019, 14-16"])
+  tab.click("Read #1 as Ethiopian, 11 Sep 2027")
+  go_to(tab, "Door")
   tab.click("Previous week")
   expect tab.is_visible("22 Feb 2027 – 28 Feb 2027")
   tab.click("Skip to the next session")

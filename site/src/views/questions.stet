@@ -2,7 +2,7 @@
 import ../language/explain
 import ../language/names
 import ../plan { Entry }
-import ../rules/dates { DateReading, is_plausible }
+import ../rules/dates { DateReading, is_plausible, plausible_days }
 import ../rules/hours { WrittenHours }
 import ../rules/opening { AskedDays }
 import ../rules/stages {
@@ -24,11 +24,12 @@ pub view Questions(entry: Entry, wanted: Wanted, stages: Stages) {
 
 fn date_question(entry: Entry, wanted: Wanted, options: [DateReading]) -> Text {
   pasted_on = entry.request.pasted_on
-  doubts_year =
-    options.any(it => is_year_in_doubt(wanted.dates, wanted.repeat, it.meaning, pasted_on))
+  is_far =
+    wanted.dates.gives_a_year() and options.any(it => not is_plausible(it.meaning.first, pasted_on))
+  doubts_year = is_far
+    or options.any(it => is_year_in_doubt(wanted.dates, wanted.repeat, it.meaning, pasted_on))
   question: Text = match options {
-    [only] if not is_plausible(only.meaning.first, pasted_on) =>
-      "This date is a long way from now. Is its year right?"
+    [only] if is_far => "{names.date_in_both(only.meaning.first)} is over {plausible_days} days from when this was pasted. Is its year right?"
     [only] if doubts_year and not is_in_the_other_calendar(only, wanted.dates, entry.context) =>
       "No year is given. Is this guess right?"
     [_] =>

@@ -10,6 +10,8 @@ test "sessions are listed in time order, in both systems, through a leap Pagume"
     "Law: 11 September 2027, 8:30-10 am",
     "Music: 12 September 2027, 2-4",
   ])
+  tab.click("Read #1 as Ethiopian, 4 Sep 2027")
+  tab.click("Read #2 as Gregorian, 11 Sep 2027")
   go_to(tab, "Sessions")
   expect tab.texts(css("td .ethiopian")).join(" | ")
     == "ቅዳሜ ነሐሴ 29፣ 2019 | ከሰዓት 8:00–10:00 | ቅዳሜ ጳጉሜ 6፣ 2019 | ጠዋት 2:30–4:00 | "
@@ -117,6 +119,11 @@ test "so they do with the longest dates, a clash and long names" {
     "Law: Pneumonoultramicroscopicsilicovolcanoconiosis, 28 September 2027, 16:30-18:00",
     "IT: Intro, 29 September 2027, 16:30-18:00",
   ])
+  go_to(tab, "Requests")
+  for (id, day) in [(1, 28), (2, 28), (3, 29)] {
+    tab.click("Read #{id} as Gregorian, {day} Sep 2027")
+  }
+
   move(tab, "#3 on Wed 29 Sep 2027", "Mon 27 Sep 2027, 16:30–18:00")
   expect_cancel_to_show_whole(tab)
   expect tab.bounding_box(css(".moved")).height <= three_lines
