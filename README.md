@@ -142,13 +142,13 @@ The page knows a fixed set of words. A leftover number, or a word such as "excep
 
 - A department's name ends at a colon, a comma, a semicolon, a bar, a tab or a dash after a space, or where the schedule begins. A full stop (. or ።) doesn't end it, so "Law. Moot" is one name. A name such as "Ext. Evening" needs a colon after it, or its last word is read as the schedule.
 - Case, spacing and full stops don't make a different department, so "I.T.", "I T" and "it" are one. If an older book has conventions for two such spellings that disagree, that convention counts as not set.
-- "International calendar" means Gregorian, and "local calendar" means Ethiopian. A calendar's name bears on the date alone, and comes before the department's convention. በፈረንጅ አቆጣጠር names the calendar straight after or before a date, and otherwise the count of hours. "E.C." or "G.C." straight after a date names the calendar even if "time" follows.
+- "International calendar" means Gregorian, and "local calendar" means Ethiopian. A calendar's name bears on the date alone, and comes before the department's convention. በፈረንጅ አቆጣጠር names the calendar straight after a date, or beside one that can be Gregorian, and otherwise the count of hours. "E.C." or "G.C." straight after a date names the calendar even if "time" follows.
 - "Am" and "pm" needn't mean the international count, since "2 am" can mean 08:00.
 - A request that says both "daytime" (ከቀኑ) and "afternoon" is an afternoon one. "Night" has no start, so among the hours, that word alone never calls for confirming.
 - Where only the opening hours would pick a reading that starts before its afternoon or evening, or a local one for "am" or "pm", the attendant confirms it, and the question names the likelier hours that the room is closed for. Hours that have one meaning need no confirming, and nor do those that a convention settles, apart from the rules on "pm" and on a morning or afternoon in the name.
-- A request is an evening class if its title or its department's name has the whole word "evening", "night", ማታ, የማታ, ምሽት or የምሽት. "Movie nights" isn't one.
+- A request is an evening class if its title or its department's name has the whole word "evening", "night", ማታ or ምሽት, with or without the የ, ለ, በ or ከ that Amharic joins to it. "Movie nights" isn't one.
 - A part of the day that stands among words that the page doesn't know stays in the title, and rules out no reading. If the title or the department's name has "morning" or "afternoon", in either language and even in quotation marks, hours with more than one meaning are confirmed before they're booked wholly outside it. With both words, they have to have a minute in each.
-- A part of the day still goes with the hours, in the same clause as the schedule, if it comes straight before them, or after "in the", "at", ከ or በ. So it does straight after the schedule, if it's plural or "for" or a bracket comes next. But before a word such as "class", "program" or "students", it's always in the title.
+- A part of the day still goes with the hours, in the same clause as the schedule, if it comes straight before them, or after "in the", "at", ከ or በ. So it does straight after the schedule, if it's plural or ከሰዓት, or if "for" or a bracket comes next. But before a word such as "class", "program" or "students", it's always in the title.
 - That rule has limits, since the words can't always tell a title from the hours:
   - "Movie night 7-9" and "10-12 in the evening lab" are read as evening hours. A comma or quotation marks keep the word in the title.
   - An evening in the title never overrules a convention. So with international hours, "10-12, in the evening please" is booked at 10:00.

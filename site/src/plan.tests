@@ -159,6 +159,7 @@ test "a name that says evening or night holds up just what opening hours would s
     ("Law: Lab (evening/extension)", true),
     ("ሕግ፦ የማታ ተማሪዎች", true),
     ("ሕግ፦ ማታ ተማሪዎች", true),
+    ("ሕግ፦ ላብ ለማታ ተማሪዎች", true),
     ("የምሽት ክፍል፦ ሥልጠና", true),
     ("ሕግ፦ ምሽት ተማሪዎች", true),
     ("Nursing: Nightingale", false),
@@ -389,6 +390,8 @@ test "the same words still name the count where they go with the hours" {
     "2-4 international (Ethiopian calendar)",
     "(Ethiopian calendar) international time 2-4",
     "2-4 G.C. time",
+    "2-4 (international calendar and time)",
+    "በፈረንጅ አቆጣጠር፣ 2-4",
     "2-4 በፈረንጅ አቆጣጠር",
     "በፈረንጅ አቆጣጠር 2-4",
     "በፈረንጅ ሰዓት አቆጣጠር፣ 2-4",
@@ -411,6 +414,7 @@ const titles_with_a_part: List<(Text, Span?)> = [
   ("Year 2 afternoon group", span(12, 18)),
   ("\"Afternoon tea\"", span(12, 18)),
   ("የከሰዓት ተማሪዎች", span(12, 18)),
+  ("ከሰዓት በኋላ ተማሪዎች", span(12, 18)),
   ("Daytime students", none),
   ("Evening class", none),
   ("Evening/extension lab", none),
@@ -479,6 +483,7 @@ test "a part of the day that plainly goes with the hours is read, even with a ti
     ("Lab on Saturdays evening 10-12", "Lab"),
     ("ዘወትር ቅዳሜ ላብ ማታ 10-12", "ላብ"),
     ("ዘወትር ቅዳሜ 10-12 ከምሽቱ ላብ", "ላብ"),
+    ("ዘወትር ቅዳሜ 16-18 ከሰዓት በኋላ ላብ", "ላብ"),
   )
   var book = book_of("Law: {request}")
   book.conventions["law"] = Conventions { counting: each(none, some(:local)) }

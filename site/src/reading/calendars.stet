@@ -1,6 +1,7 @@
 // Tells a calendar from a count of hours, since words such as "international" can name either.
 import ../rules/calendar { Calendar }
 import ./chunks { Run, first_piece_of, is_a_date, last_piece_of }
+import ./pieces { Piece }
 import ./vocabulary { spelled_out_eras }
 
 // Makes an era of each count of hours that turns out to name a calendar.
@@ -42,11 +43,18 @@ fn names_calendar(calendar: Calendar, line: [Run], at: Int) -> Bool {
     .filter(it => not it.is_mark() and (follows_hours or it.kind != :era(calendar)))
     .map(it => it.spelled())
   match words {
+    ["calendar", "and", "time" | "hours", ..] => false
     ["calendar", ..] | ["ken", "akotater", ..] => true
 
     // አቆጣጠር is a reckoning of either days or hours, so it goes by what it stands beside.
-    ["akotater", ..] if previous is none and next is none => is_a_date(last_piece_of(before))
-    ["akotater", ..] => not follows_hours and (is_a_date(previous) or is_a_date(next))
+    ["akotater", ..] if previous is none and next is none =>
+      can_be_in(calendar, last_piece_of(before))
+    ["akotater", ..] => not follows_hours and (is_a_date(previous) or can_be_in(calendar, next))
     else => false
   }
+}
+
+fn can_be_in(calendar: Calendar, piece: read Piece?) -> Bool {
+  piece is some(:date(date) | :starting(date) | :until(date))
+    and (date.calendar else calendar) == calendar
 }

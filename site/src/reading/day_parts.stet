@@ -24,7 +24,10 @@ fn is_in_a_title(clause: [Run], at: Int) -> Bool {
   if not (before + after).any(it => it.kind == :word) { return false }
 
   // "In the evening program"
-  if after is [next, ..] and words_for_a_class.has(next.text.lower_ascii()) { return true }
+  if after.first_where(it => it.spelled() != "behwala") is some(next)
+      and words_for_a_class.has(next.text.lower_ascii()) {
+    return true
+  }
 
   // "In the evening please", and ከምሽቱ or በምሽት.
   says_when =
@@ -33,10 +36,11 @@ fn is_in_a_title(clause: [Run], at: Int) -> Bool {
   // "Lab evening 10-12"
   leads_to_hours = clause.get(end)?.piece is some(:hours(_)) and after.all(it => is_link(it.kind))
 
-  // "10-12 evening for Lab", but not "10-12 evening students"
+  // "10-12 evening for Lab" and "8-10 ከሰዓት ላብ", but not "10-12 evening students"
   is_set_off = after.first() is some(next) and (next.kind == :lasting or next.text is "(" | ")")
-  follows_schedule =
-    start > 0 and before.all(it => is_link(it.kind)) and (is_set_off or part.is_plural_part())
+  follows_schedule = start > 0
+    and before.all(it => is_link(it.kind))
+    and (is_set_off or part.is_plural_part() or part.text.starts_with("ከ"))
   not (says_when or leads_to_hours or follows_schedule)
 }
 

@@ -7,7 +7,7 @@ import ../rules/problems { Problem }
 import ../rules/repeats { Interval, Length }
 import ../rules/stages { Repeat, Wanted }
 import ./chunks { Chunk }
-import ./tokens { tokenize }
+import ./tokens { Token, tokenize }
 import ./vocabulary { evening_names, words_after_a_start, words_before_a_start }
 import ./weekdays { check_day_lists, with_described_dates }
 
@@ -17,17 +17,22 @@ pub fn labels(line: [Chunk]) -> List<Text> {
 }
 
 pub fn names_an_evening_class(line: [Chunk]) -> Bool {
-  words = unicode.lower(labels(line).join(" "))
-  unicode.split_where(words, c => not unicode.is_letter(c)).any(it => evening_names.has(it))
+  name_words(line).any(it => evening_names.has(it.text))
 }
 
-// Any morning or afternoon in the title or the department's name, even in quotation marks.
+// Any morning or afternoon in the title or the department's name.
 pub fn named_parts(line: [Chunk]) -> List<DayPart> {
-  words = unicode.split_where(labels(line).join(" "), c => not unicode.is_letter(c))
+  words = name_words(line)
+  [DayPart.morning, :afternoon].filter(part => words.any(it => it.kind == :part(part)))
+}
+
+// The words of the department's name and the title, even those in quotation marks.
+fn name_words(line: [Chunk]) -> List<Token> {
+  name = unicode.lower(labels(line).join(" "))
 
   // Amharic joins "of" to the word that follows, as in የጠዋት ፈረቃ.
-  tokens = tokenize(words.map(it => it.trim_prefix("የ")).join(" "))
-  [DayPart.morning, :afternoon].filter(part => tokens.any(it => it.kind == :part(part)))
+  words = unicode.split_where(name, c => not unicode.is_letter(c)).map(it => it.trim_prefix("የ"))
+  tokenize(words.join(" "))
 }
 
 // Fails with a Problem.

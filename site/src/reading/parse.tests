@@ -286,7 +286,8 @@ test "what the page prints, in either language, reads back as the same session" 
   )
   var answered = context
   if offset > 180 {
-    expect run_stages(parse(chunks(line)), context).dates is :ask([only]) and only.meaning.first == day
+    expect run_stages(parse(chunks(line)), context).dates is :ask([only])
+      and only.meaning.first == day
     answered.answers.dates = DayRange { first: day, last: day }
   }
 

@@ -121,7 +121,7 @@ pub const words_before_a_start: List<Text> = ["as", "commencing", "effective", "
 pub const words_after_a_start: List<Text> = ["onward", "onwards", "jemro"]
 
 // One of these in a title or a department's name suggests an evening class.
-pub const evening_names: List<Text> = ["evening", "night", "ማታ", "የማታ", "ምሽት", "የምሽት"]
+pub const evening_names: List<Text> = ["evening", "night", "ማታ", "ምሽት"]
 
 // The usual spellings besides those in names.stet, in the calendar's order.
 const other_ethiopian_months: List<Text> = [
