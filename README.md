@@ -182,6 +182,7 @@ The page knows a fixed set of words. A leftover number, or a word such as "excep
 - A repeat's weekdays are listed together, and share one interval. So "Mondays, starting Saturday" and "Mondays and every other Friday" are unclear.
 - A clash cancels nothing by itself. A session may start as another ends.
 - A line that's already in the list isn't pasted again. Editing a request's date or hours drops the answer about them.
+- An older book is read by today's rules, and keeps its answers. If a date that was chosen goes against the calendar that its request names, the request waits, and its card says what was chosen.
 - "Remove all" asks first, with the count, and can be undone while its toast shows.
 - A saved book that can't be read gives way to the examples. Every screen says so, and offers the unread text as a download, until the attendant dismisses that. If it's lost again before that, each text is a file of its own. The browser keeps what was last dismissed as "book.aside".
 - An example that's been reworded is still an example, and goes with the others.

@@ -23,6 +23,11 @@ pub view Questions(entry: Entry, wanted: Wanted, stages: Stages) {
 }
 
 fn date_question(entry: Entry, wanted: Wanted, options: [DateReading]) -> Text {
+  // An older book's answer may be from before the page could read the calendar that's named.
+  if entry.request.answers.dates is some(chosen) {
+    return "You chose {names.date_in_both(chosen.first)}, but its words can't mean that. Change it?"
+  }
+
   pasted_on = entry.request.pasted_on
   is_far =
     wanted.dates.gives_a_year() and options.any(it => not is_plausible(it.meaning.first, pasted_on))

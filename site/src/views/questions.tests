@@ -1,4 +1,4 @@
-import test_tabs { BrowserTab, css }
+import test_tabs { BrowserTab, css, open_tab }
 import ../fonts { Fonts }
 import ./helpers {
   FakeFonts, friday_8_january, go_to, january_tab, listed_for, set_weekend, tab_with,
@@ -431,4 +431,32 @@ test "a date that gives its year is booked up to 180 days either way"
   dates = ["7 July 2027", "12 July 2026", "8 July 2027", "11 July 2026"]
   tab = january_tab([dates.map(date => "Law: Exam, {date}, 14:00-16:00").join("\n")])
   expect tab.texts(css(".request .badge")) == ["Booked", "Booked", "Your choice", "Your choice"]
+}
+
+test "an older book follows the new rules, and keeps its answers" with Clock = friday_8_january() {
+  requests = [
+    ("Law: Lab, 18 January (international calendar), 2-4", `{}`),
+    ("Law: Exam, 11 January 2026, 14-16", `{}`),
+    ("Law: Lab, Monday afternoons from 11/1, 14-16", `{"dates":{"first":20829,"last":20829}}`),
+    ("Law: Afternoon class, Tir 4, 2-4", `{"hours":{"from":480,"to":600}}`),
+    ("Law: Exam, 11 January 2025, 14-16", `{"dates":{"first":20099,"last":20099}}`),
+    ("Law: Exam, 3/6 (international calendar), 14-16", `{"dates":{"first":20859,"last":20859}}`),
+  ]
+  var saved = List<Text>()
+  for at, (text, answers) in requests {
+    saved.push(`{"id":` + "{at + 1},\"text\":\"{text}\",\"pasted_on\":20826,\"answers\":{answers}}")
+  }
+
+  tab = open_tab("/")
+  room = `{"room":{"name":"Lab","opening":{"from":480,"to":1080},"term_end":20856}`
+  tab.store(:local, "book", room + `,"next_id":7,"requests":[` + saved.join(",") + "]}")
+  tab.reload()
+  expect tab.texts(css(".request .badge"))
+    == ["Your choice", "Your choice", "Booked", "Booked", "Booked", "Your choice"]
+  expect tab.texts(css(".question > p"))[2]
+    == "You chose Yekatit 3, 2019 (10 February 2027), but its words can't mean that. Change it?"
+  expect listed_for(tab, "Law") == [
+    "Sat 11 Jan 2025 14:00–16:00", "Mon 11 Jan 2027 14:00–16:00", "Tue 12 Jan 2027 08:00–10:00",
+    "Mon 18 Jan 2027 14:00–16:00", "Mon 25 Jan 2027 14:00–16:00", "Mon 1 Feb 2027 14:00–16:00",
+  ]
 }
