@@ -21,10 +21,6 @@ It's written in Stet, whose pages are experimental. It has only been tried in Ch
 3. **Door schedule** prints a week in both systems, with that week's clashes and every request that isn't settled.
 4. **Convert** looks up a single date or time.
 
-## Open questions
-
-- **Should a canceled, moved or past day count against a request?** For now it does, as it's still a day that the request asks for. So closing on Sundays makes a request for Sunday unclear even if that session was canceled, was moved to Monday, or is over. Editing the request, or opening the day again, books it.
-
 ## The rules that are proved
 
 The proofs start from the dates, hours, repeat and department that were read from a line, and end at the rows that the list, the door and the CSV are drawn from. They say nothing about a call that panics. `stet prove --list-claims` prints the claims.
@@ -33,7 +29,7 @@ A *reading* is one thing that a request's date or hours could mean, and an *answ
 
 Several rules share these gaps:
 
-- **Reading a line's words is only tested.** Wherever a rule speaks of what a request says or gives, it means what the page took it to say. REVIEWS.md has lines that are misread, and booked with no question.
+- **Reading a line's words is only tested.** Wherever a rule speaks of what a request says or gives, it means what the page took it to say. REVIEWS.md has lines that are still misread, and booked with no question.
 - **That each day gets the opening hours that were set for it is only tested.** The proofs would still hold if Saturday's setting were given to Sunday.
 - **That clear hours are booked with no question is only partly proved.** It's proved where an answer or the convention picks the reading. It's only tested where neither does, as for "14:00-16:00" in a department with local hours or with no convention.
 - **Each request is taken to have its own number.** That's proved for a new book, and for pasting, removing and restoring requests. It isn't for other changes, and a saved book's numbers are taken on trust.
@@ -105,7 +101,7 @@ These and the rules on the end of term are about the days that are asked for. Th
 
 ## What's only tested
 
-Reading the words of a request, the reason that it's unclear, writing dates and hours out, saving, what each button changes, and all that the page shows. That includes picking the week's rows and clashes for the door, and writing the CSV. A generated test checks that a date and time as the page writes them, in either language, read back as the same session. Another checks that a department's convention reaches every spelling of its name, and no other department. Others check that a repeat has just the weekdays that it asks for, that Undo gives back the book that there was, that a book which can't be read is reported until that's dismissed, and that a real convention outlasts the examples. A slow model of the rules on moves is compared with the sessions, the slots and the suggestion, through drawn moves, cancellations, edits, answers and opening hours, with short, late and closed weekend days. The list's layout is tested at 1280 pixels wide, in Latin letters.
+Reading the words of a request, the reason that it's unclear, writing dates and hours out, saving, what each button changes, and all that the page shows. That includes picking the week's rows and clashes for the door, and writing the CSV. A generated test checks that a date and time as the page writes them, in either language, read back as the same session. Another checks that a department's convention reaches every spelling of its name, and no other department. Others check that a calendar's name never bears on the hours, that a part of the day in a title stays there, that a weekday with a start is never booked just once, that a repeat has just the weekdays that it asks for, that Undo gives back the book that there was, that a book which can't be read is reported until that's dismissed, and that a real convention outlasts the examples. A slow model of the rules on moves is compared with the sessions, the slots and the suggestion, through drawn moves, cancellations, edits, answers and opening hours, with short, late and closed weekend days. The list's layout is tested at 1280 pixels wide, in Latin letters.
 
 A saved book's days and hours are checked for range as it's loaded. Its moves are checked then too, for keeping their length and their week, and for never putting two sessions on one day. Those, that hours end after they start, and that a day is in the years 0 to 9999, are checked at run time wherever the compiler can't prove them.
 
@@ -116,6 +112,7 @@ The page knows a fixed set of words. A leftover number, or a word such as "excep
 - Monday to Friday share their hours. Saturday and Sunday are each the same as weekdays, have their own hours, or are closed. New and older books start with both the same as weekdays. The room's card shows each that isn't, in both counts.
 - No session, and no slot on offer, is outside its own day's opening hours.
 - A reading of a request's hours fits only if the room is open for it on every day that the request asks for. A weekday that it names but never reaches, as when the term ends first, doesn't count. If no reading fits, the request is unclear and none of it is booked.
+- A canceled, moved or past day counts too, as it's still a day that the request asks for. So closing on Sundays makes a request for Sunday unclear even if that session was canceled, was moved to Monday, or is over. Editing the request, or opening the day again, books it.
 - Its card then names the days that can take none of its readings, or if there are none, those that rule one out. It gives their hours, or says that they're closed.
 - One day's hours never choose another's. With no convention, a request waits if any one of its days is open for two readings, even if only one fits them all. Its card offers that one, and says which days rule the other out.
 - While a request waits for its date, hours fit if they fit either reading of the date, and they're read again once that's chosen. Opening hours never choose a date. A repeat that's refused, as for starting after the term, goes by the weekdays that it names.
@@ -162,6 +159,7 @@ The page knows a fixed set of words. A leftover number, or a word such as "excep
   - The rule goes by a repeat's first date as it's written, and not by its sessions or its last date.
   - The days count from pasting, even after an edit. Choosing between two calendars confirms the date that's chosen.
   - The question offers only what was written. For another year, edit the request.
+  - If the room isn't open for it on the far day, the request is unclear, and its card gives that reason in place of the question.
 - A request gives a year if any of its dates has one, even a date that only restates another. With no year, a repeat of so many weeks or times is confirmed if its last session is before the day of pasting, even if its last week isn't over.
 - A repeat with no start begins when it's pasted, and one with no end runs to the end of term. A number of times lasts until its last session, but a number of weeks lasts all of them, so "53 times" can fit in 366 days and "53 weeks" can't. Holidays aren't skipped, and a canceled day isn't made up.
 - When a later end of term would lengthen repeats that gave no end and start by the old one, the page says how many, gives both ends in both calendars, and the attendant lets them all run on or keeps the old end. Backing out saves none of the room's settings. A card shows its kept end, which outlasts an edit, and can let it run on after all.
@@ -187,6 +185,7 @@ The page knows a fixed set of words. A leftover number, or a word such as "excep
 - A saved book that can't be read gives way to the examples. Every screen says so, and offers the unread text as a download, until the attendant dismisses that. If it's lost again before that, each text is a file of its own. The browser keeps what was last dismissed as "book.aside".
 - An example that's been reworded is still an example, and goes with the others.
 - A convention that was only tried on an example goes when the example does. One that has had a real request stays.
+- The owner has settled the questions in REVIEWS.md as the page was built, apart from the rules above on a part of the day in a title and on far dates.
 - There's one room.
 - No native speaker has checked the Amharic. It was written on a machine with no Ge'ez font, so its layout has only been seen in Latin letters, which the page falls back on there. That spelling is approximate.
 

@@ -1,5 +1,11 @@
 # Reviews
 
+Each review describes the page as it was at its commit. Since then:
+
+- Bugs 1, 6 and 12 are fixed, and so is 10 apart from its line with "Ethiopian date". The lines in bugs 2 and 11 wait to be confirmed. README.md gives the limits of those rules.
+- Bugs 3 to 5, 7 to 9 and 13 to 18 are open.
+- The owner has settled both lists of questions as built, except that a date over 180 days off is confirmed even if it gives its year, and that an unknown word beside a morning or an afternoon can hold a request up.
+
 ## 8 January 2027, at 04a0b76
 
 I read the code and its claims, and ran about 250 request lines in English and Amharic through it. In Chromium I tried moves, cancellations, edits, weekend hours, new ends of term, two tabs, full storage, a saved book cut in half, Pagume 6 in the converter, and 150 random steps. Pasting 300 repeats of sixteen weeks, and opening the list and the door, took under 5 s in all. No proved rule failed. Bugs 1 to 6 are in reading a request's words, and 7 and 8 in writing them out.
