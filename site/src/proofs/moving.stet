@@ -24,7 +24,6 @@ proof fn changes_that_apply_are_followed(
       none => grants(before, was, session)
     }
 
-  prove every slot: Slot { asks_for(after, now, slot) == asks_for(before, was, slot) }
   prove every move: Move { applies(after, now, move) == applies(before, was, move) }
 
   if changes.first_where(it => it.asked == session.asked()) is some(change) {

@@ -1012,7 +1012,6 @@ pub proof fn no_gain_is_missed(
       the_same_days_have_the_same_weekdays(wanted.repeat, range, context.term_end, new_end)
     } else {
       prove settled_hours(wanted, moved) == span
-      prove settled_hours(wanted, context) == span
     }
   }
 }
