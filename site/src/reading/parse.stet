@@ -16,23 +16,19 @@ pub fn labels(line: [Chunk]) -> List<Text> {
   line.filter(it => it.meaning == :label).map(it => Text(it.text.trim()))
 }
 
-pub fn names_an_evening_class(line: [Chunk]) -> Bool {
-  name_words(line).any(it => evening_names.has(it.text))
-}
-
-// Any morning or afternoon in the title or the department's name.
-pub fn named_parts(line: [Chunk]) -> List<DayPart> {
-  words = name_words(line)
-  [DayPart.morning, :afternoon].filter(part => words.any(it => it.kind == :part(part)))
-}
-
 // The words of the department's name and the title, even those in quotation marks.
-fn name_words(line: [Chunk]) -> List<Token> {
+pub fn name_words(line: [Chunk]) -> List<Token> {
   name = unicode.lower(labels(line).join(" "))
 
   // Amharic joins "of" to the word that follows, as in የጠዋት ፈረቃ.
   words = unicode.split_where(name, c => not unicode.is_letter(c)).map(it => it.trim_prefix("የ"))
   tokenize(words.join(" "))
+}
+
+pub fn names_an_evening_class(name: [Token]) -> Bool { name.any(it => evening_names.has(it.text)) }
+
+pub fn named_parts(name: [Token]) -> List<DayPart> {
+  [DayPart.morning, :afternoon].filter(part => name.any(it => it.kind == :part(part)))
 }
 
 // Fails with a Problem.
