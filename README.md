@@ -154,8 +154,8 @@ The page knows a fixed set of words. A leftover number, or a word such as "excep
 - In figures, the day comes before the month, unless the year comes first.
 - A year is recent if it's within two of the one in which the request was pasted.
 - A first and a last date are in one calendar, and one that names it speaks for the other. So "from 11/1 until Megabit 20" starts in September.
-- A number that looks like a year after a date is taken for its year, as in "Tir 10 (2018 batch)" or "January 27/28", and the rule on 180 days is all that catches it. That has limits:
-  - A wrong year that lands within 180 days is booked, as "Hamle 20 (2018 batch)" is if it's pasted in January 2027.
+- A number that looks like a year straight after a date is taken for its year, as in "Tir 10 (2018 batch)" or "January 27/28", and the rule on 180 days is all that catches it. That has limits:
+  - A wrong year that lands within 180 days is booked, as "Hamle 20 (2018 batch)" is if it's pasted on 8 January 2027.
   - The rule goes by a repeat's first date as it's written, and not by its sessions or its last date.
   - The days count from pasting, even after an edit. Choosing between two calendars confirms the date that's chosen.
   - The question offers only what was written. For another year, edit the request.
