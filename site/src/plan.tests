@@ -490,3 +490,26 @@ test "a part of the day that plainly goes with the hours is read, even with a ti
   expect Plan(book).entries[1].title == title
   expect reading_of(book) == "9 Jan, 16 Jan, 23 Jan, 30 Jan, 6 Feb 16:00–18:00"
 }
+
+test "a start that the page doesn't know, or one with no weekday, is booked once" {
+  expect reading_of(book_of("Law: Lab, Monday, start date 11 January, 14:00-16:00"))
+    == "11 Jan 14:00–16:00"
+  expect reading_of(book_of("Law: Lab, afternoons from 12 January, 14:00-16:00"))
+    == "12 Jan 14:00–16:00"
+}
+
+test "afternoons repeat all the weekdays of a list, unless the list follows a date" {
+  expect reading_of(book_of("Law: Lab, Mon, Wed afternoons from 11 January, 14:00-16:00"))
+    == "11 Jan, 13 Jan, 18 Jan, 20 Jan, 25 Jan, 27 Jan, 1 Feb, 3 Feb 14:00–16:00"
+  expect outcome_under(Conventions {}, "from 11 January, Mon, Wed afternoons, 14:00-16:00")
+    == :unclear(:not_said_to_repeat)
+  expect explain.summary(:not_said_to_repeat).english
+    == "It covers several days, but doesn't say how often"
+}
+
+test "a weekday that's effective from a date has to say whether it repeats" {
+  expect outcome_under(Conventions {}, "effective Monday 11 January, 14:00-16:00")
+    == :unclear(:only_a_start)
+  expect explain.summary(:only_a_start).english
+    == "It gives a start, but doesn't say whether it repeats"
+}

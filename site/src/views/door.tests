@@ -189,3 +189,13 @@ test "a bar that's later than the weekdays' hours is drawn whole, under its hour
   mondays_bar = tab.bounding_box(css(".ruler + .day .day-bar"))
   expect (12.0 * mondays_bar.width / ruler.width).to_fixed(1) == "10.0"
 }
+
+test "the ruler marks every second hour of a long day" {
+  tab = tab_with([])
+  tab.click("Room settings")
+  tab.type("Opens", "06:00 (12:00 morning)")
+  tab.type("Closes", "22:00 (4:00 evening)")
+  tab.click("Save")
+  go_to(tab, "Door")
+  expect tab.texts(css(".mark .gregorian")).join(" ") == "06 08 10 12 14 16 18 20 22"
+}

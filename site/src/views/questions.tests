@@ -460,3 +460,82 @@ test "an older book follows the new rules, and keeps its answers" with Clock = f
     "Mon 18 Jan 2027 14:00–16:00", "Mon 25 Jan 2027 14:00–16:00", "Mon 1 Feb 2027 14:00–16:00",
   ]
 }
+
+test "a day that rules a reading out is named before what the request's name suggests"
+    with Clock = friday_8_january() {
+  tab = january_tab([
+    "Law: Afternoon class, every Wed and Sat, 2-4",
+    "Art: Evening class, every Wed and Sat, 2-4",
+  ])
+  set_weekend(tab)
+  expect tab.texts(css(".question > p")) == [
+    "Saturday's hours rule out 14:00–16:00. Its name suggests the afternoon, but these hours are outside it. Are they meant?",
+    "Saturday's hours rule out 14:00–16:00. The likelier reading, 20:00–22:00, is outside opening hours. Is this one meant?",
+  ]
+  expect tab.texts(css(".option .gregorian")) == ["08:00–10:00", "08:00–10:00"]
+}
+
+test "a name with two parts of the day is asked about the one that its hours miss"
+    with Clock = friday_8_january() {
+  tab = january_tab([
+    "Law: Morning and afternoon groups, Tir 3, 5-7",
+    "Law: Morning and afternoon groups, Tir 3, 2-4",
+    "Law: Morning and afternoon groups, Tir 3, 8-10",
+    "Art: Morning class for evening students, Tir 3, 7-9",
+  ])
+  tab.type("Hours of Law", "Local")
+  expect tab.texts(css(".request .badge"))
+    == ["Booked", "Your choice", "Your choice", "Your choice"]
+  expect tab.texts(css(".hours-stage .gregorian")) == ["11:00–13:00"]
+  expect tab.texts(css(".question > p")) == [
+    "Its name suggests the afternoon, but the convention gives 08:00–10:00. Which is meant?",
+    "Its name suggests the morning, but the convention gives 14:00–16:00. Which is meant?",
+    "The likelier reading, 19:00–21:00, is outside opening hours. Is this one meant?",
+  ]
+  expect tab.texts(css(".request:last-child .option .gregorian")) == ["13:00–15:00"]
+}
+
+test "three readings that fit are all offered, unless the convention leaves just one"
+    with Clock = friday_8_january() {
+  tab = january_tab(["Law: Lab, Tir 3, 2-4"])
+  tab.click("Room settings")
+  tab.type("Opens", "06:00 (12:00 morning)")
+  tab.click("Save")
+  close_at(tab, "22:00 (4:00 evening)")
+  for convention in ["Hours: not set", "Local"] {
+    tab.type("Hours of Law", convention)
+    expect tab.texts(css(".question > p"))
+      == ["All these readings fall within opening hours. Which is meant?"]
+    expect tab.texts(css(".option .gregorian")) == ["08:00–10:00", "20:00–22:00", "14:00–16:00"]
+  }
+
+  tab.type("Hours of Law", "International")
+  expect listed_for(tab, "Law") == ["Mon 11 Jan 2027 14:00–16:00"]
+}
+
+test "a year that's recent in neither calendar is still confirmed once a convention picks one"
+    with Clock = friday_8_january() {
+  advice = "If another year is meant, edit the request and write it in."
+  tab = january_tab(["Law: Exam, 3/5/2022, 14:00-16:00"])
+  expect tab.texts(css(".question > p"))
+    == ["This date could be in either calendar. Which is meant? {advice}"]
+  expect tab.texts(css(".option .gregorian")) == ["Fri 11 Jan 2030", "Tue 3 May 2022"]
+
+  tab.type("Calendar of Law", "Ethiopian")
+  expect tab.texts(css(".question > p")) == [
+    "Tir 3, 2022 (11 January 2030) is over 180 days from when this was pasted. Is its year right? {advice}",
+  ]
+  expect tab.texts(css(".option .gregorian")) == ["Fri 11 Jan 2030"]
+}
+
+test "a night straight before the hours goes with them, and a comma keeps it in the title"
+    with Clock = friday_8_january() {
+  tab = january_tab(["Law: Movie night 7-9, Tir 3", "Law: Movie night, 7-9, Tir 3"])
+  expect tab.texts(css(".named")) == ["Law", "Movie", "Law", "Movie night"]
+  expect tab.texts(css(".problem")) == [
+    "It's outside opening hours. It could only mean 01:00–03:00 or 19:00–21:00. On Mondays the room is open 08:00–18:00 (2:00–12:00 local).",
+  ]
+  expect tab.texts(css(".question > p"))
+    == ["The likelier reading, 19:00–21:00, is outside opening hours. Is this one meant?"]
+  expect tab.texts(css(".option .gregorian")) == ["13:00–15:00"]
+}
