@@ -3,10 +3,10 @@ import json { Json }
 import unicode
 import ./examples { update_examples }
 import ./rules/calendar { Day, monday_of }
+import ./rules/context { Answers, Conventions }
 import ./rules/hours { Span }
 import ./rules/moves { Moves }
 import ./rules/opening { Opening, WeekendHours }
-import ./rules/stages { Answers, Conventions }
 
 const usual_weeks_in_a_term = 16
 

@@ -3,7 +3,8 @@ import ./book { Book, Removed, Request, department_key }
 import ./reading/chunks { chunks }
 import ./reading/parse { labels, parse }
 import ./rules/calendar { Day }
-import ./rules/stages { Conventions, Wanted }
+import ./rules/context { Conventions }
+import ./rules/stages { Wanted }
 import ./term { held_back }
 
 // An answer is about the words that were there, so it goes if they change. A new title keeps it.

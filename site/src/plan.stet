@@ -4,10 +4,11 @@ import ./reading/chunks { Chunk, chunks }
 import ./reading/parse { labels, name_words, named_parts, names_an_evening_class, parse }
 import ./rules/calendar { Day, week_of }
 import ./rules/clashes { Session, Slot, Timetable, share_a_minute }
+import ./rules/context { Context, Conventions }
 import ./rules/dates { DateReading }
 import ./rules/moves { Move, Obstacle }
 import ./rules/problems { Problem }
-import ./rules/stages { Context, Conventions, Stages, Wanted, run_stages }
+import ./rules/stages { Stages, Wanted, run_stages }
 
 pub type Outcome = unclear(Problem) | read(Wanted, Stages)
 

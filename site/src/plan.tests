@@ -6,6 +6,7 @@ import ./rules/calendar { Calendar }
 import ./rules/decision { still_open }
 import ./rules/helpers { day_at, span }
 import ./rules/hours { Span }
+import ./rules/hours_stage { HoursDecision }
 
 fn days_booked(book: Book) -> List<Text> {
   Plan(book).timetable.sessions.map(it => names.gregorian_date(it.day))
@@ -139,7 +140,7 @@ test "a fortnightly class has both its days in the same week" {
     == ["18 Jan 2027", "1 Feb 2027"]
 }
 
-fn hours_decided(line: Str) -> stages.HoursDecision? {
+fn hours_decided(line: Str) -> HoursDecision? {
   :read(_, decided) = Plan(book_of(line)).entries.values()[0].outcome else return none
   decided.hours
 }
@@ -167,7 +168,7 @@ test "a name that says evening or night holds up just what opening hours would s
     ("ሕግ፦ ማታለል", false),
   )
   hours = "{from}-{(from + length - 1) % 12 + 1}{each("", " local time")}"
-  expected: stages.HoursDecision? = match hours_decided("Law: Lab, Tir 3, {hours}") {
+  expected: HoursDecision? = match hours_decided("Law: Lab, Tir 3, {hours}") {
     some(:settled(reading, :only_fit)) if says_evening and reading.meaning.from < 16 * 60 =>
       some(:ask([reading]))
     unnamed => unnamed

@@ -12,9 +12,9 @@ import ./moving { Moved }
 import ./plan { Plan }
 import ./rules/calendar { Calendar, Day }
 import ./rules/clashes { Session, Slot }
+import ./rules/context { Conventions }
 import ./rules/hours { Counting, Span }
 import ./rules/repeats { DayRange }
-import ./rules/stages { Conventions }
 import ./slots { Picked }
 import ./term
 

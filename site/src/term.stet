@@ -5,7 +5,9 @@ import ./reading/chunks { chunks }
 import ./reading/parse { parse, parse_days }
 import ./rules/calendar { Day }
 import ./rules/clashes { Session, Slot }
-import ./rules/stages { Context, Wanted, gains_days, is_let_in }
+import ./rules/context { Context }
+import ./rules/stages { Wanted }
+import ./rules/term_end { gains_days, is_let_in, starts_after }
 
 // It's a repeat with no end of its own that starts by the old end, and the new one gives it more.
 fn gains(book: Book, request: Request, old_end: Day, new_end: Day) -> Bool {
@@ -52,7 +54,7 @@ spec fn is_no_surprise(book: Book, request: Request, session: Session) -> Bool {
   if parse(chunks(request.text)) returns wanted {
     context = context_of(book, request)
     wanted.books(session.asked().day, session.asked().span, context)
-      or wanted.starts_after(book.room.term_end, context)
+      or starts_after(wanted, book.room.term_end, context)
   }
 }
 
@@ -178,7 +180,7 @@ proof fn an_unasked_request_gains_nothing(
     or not (gains(before, request, old_end, new_end) or lets_in(before, request, after.room))
   require held == held_back(before, request, old_end, new_end)
 
-  claim wanted.books(slot.day, slot.span, context) or wanted.starts_after(old_end, context)
+  claim wanted.books(slot.day, slot.span, context) or starts_after(wanted, old_end, context)
 
   spec end = held.end_within(new_end)
   prove context_of(after, held) == Context { ..context, term_end: end }
@@ -186,7 +188,7 @@ proof fn an_unasked_request_gains_nothing(
     prove not gains_days(wanted.dates, wanted.repeat, context_of(before, request), end)
     prove context == Context { ..context_of(before, request), opening: after.room.hours() }
     prove if end < context.term_end { new_end < old_end and end == request.end_within(new_end) }
-    stages.no_gain_is_missed(wanted, context, end, slot.day, slot.span)
+    term_end.no_gain_is_missed(wanted, context, end, slot.day, slot.span)
     prove end < context.term_end or context.term_end == old_end
   }
 }

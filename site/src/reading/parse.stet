@@ -4,8 +4,9 @@ import ../rules/calendar { Calendar, Weekday }
 import ../rules/dates { WrittenDate, WrittenDates }
 import ../rules/hours { Counting, DayPart, WrittenHours }
 import ../rules/problems { Problem }
+import ../rules/repeat_stage { Repeat }
 import ../rules/repeats { Interval, Length }
-import ../rules/stages { Repeat, Wanted }
+import ../rules/stages { Wanted }
 import ./chunks { Chunk }
 import ./tokens { Token, tokenize }
 import ./vocabulary { evening_names, words_after_a_start, words_before_a_start }

@@ -1,10 +1,11 @@
 import ../language/names
 import ../rules/calendar { Day, Weekday, gregorian }
+import ../rules/context as contexts { Answers, Context, Conventions }
 import ../rules/helpers { day_at, span }
 import ../rules/hours { Span }
 import ../rules/opening { DayHours, Opening }
 import ../rules/repeats { DayRange }
-import ../rules/stages { Answers, Context, Conventions, run_stages }
+import ../rules/stages { run_stages }
 import ./chunks { chunks }
 
 const context = Context {

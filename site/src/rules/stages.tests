@@ -1,7 +1,8 @@
-import ./calendar { gregorian, monday_of }
+import ./calendar { Weekday, gregorian, monday_of }
+import ./context { Answers, Conventions }
 import ./dates { WrittenDate }
 import ./helpers { day_at, span }
-import ./hours { WrittenTime }
+import ./hours { DayPart }
 
 const plain = Context {
   opening: Opening { weekdays: span(8, 18) },

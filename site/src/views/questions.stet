@@ -2,13 +2,12 @@
 import ../language/explain
 import ../language/names
 import ../plan { Entry }
+import ../rules/date_stage { is_in_the_other_calendar, is_year_in_doubt }
 import ../rules/dates { DateReading, is_plausible, plausible_days }
 import ../rules/hours { WrittenHours }
+import ../rules/hours_stage { HoursReading, likelier_hours, partly_open_hours }
 import ../rules/opening { AskedDays }
-import ../rules/stages {
-  HoursReading, Stages, Wanted, is_in_the_other_calendar, is_year_in_doubt, likelier_hours,
-  partly_open_hours,
-}
+import ../rules/stages { Stages, Wanted }
 import ../state
 import ./day_bar { DayBar, Stretch }
 import ./script { spelled }

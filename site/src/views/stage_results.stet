@@ -3,7 +3,9 @@ import ../language/names
 import ../plan { Entry }
 import ../rules/calendar { Day }
 import ../rules/decision { Reason }
-import ../rules/stages { HoursDecision, Repeat, Stages, Wanted }
+import ../rules/hours_stage { HoursDecision }
+import ../rules/repeat_stage { Repeat }
+import ../rules/stages { Stages, Wanted }
 import ../state
 
 pub view StageResults(entry: Entry, wanted: Wanted, stages: Stages) {
