@@ -1,7 +1,7 @@
 // What the whole book comes to: how each request was read, and the timetable that results.
 import ./book { Book, Request, department_key, name_key }
 import ./reading/chunks { Chunk, chunks }
-import ./reading/parse { labels, name_words, named_parts, names_an_evening_class, parse }
+import ./reading/parse { labels, named_parts, parse }
 import ./rules/calendar { Day, week_of }
 import ./rules/clashes { Session, Slot, Timetable, share_a_minute }
 import ./rules/context { Context, Conventions }
@@ -121,8 +121,7 @@ pub spec fn context_of(book: Book, request: Request) -> Context {
     pasted_on: request.pasted_on,
     conventions: book.conventions.get(department_key(department_of(request))) else Conventions {},
     answers: request.answers,
-    is_evening_class: names_an_evening_class(name_words(chunks(request.text))),
-    named_parts: named_parts(name_words(chunks(request.text))),
+    named_parts: named_parts(chunks(request.text)),
   }
 }
 
@@ -186,15 +185,13 @@ fn conventions_of(book: Book, department: Str) -> Conventions {
 pub fn context_for(book: Book, request: Request, line: [Chunk]) -> Context {
   claim if line == chunks(request.text) { result == context_of(book, request) }
 
-  name = name_words(line)
   Context {
     opening: book.room.hours(),
     term_end: request.end_within(book.room.term_end),
     pasted_on: request.pasted_on,
     conventions: conventions_of(book, labels(line).first() else ""),
     answers: request.answers,
-    is_evening_class: names_an_evening_class(name),
-    named_parts: named_parts(name),
+    named_parts: named_parts(line),
   }
 }
 

@@ -3,10 +3,10 @@ import ./helpers as books { book_of, weekend_book }
 import ./language/explain
 import ./language/names
 import ./rules/calendar { Calendar }
-import ./rules/decision { still_open }
+import ./rules/decision { Reason, still_open }
 import ./rules/helpers { day_at, span }
 import ./rules/hours { Span }
-import ./rules/hours_stage { HoursDecision }
+import ./rules/hours_stage { HoursDecision, HoursReading }
 
 fn days_booked(book: Book) -> List<Text> {
   Plan(book).timetable.sessions.map(it => names.gregorian_date(it.day))
@@ -140,9 +140,20 @@ test "a fortnightly class has both its days in the same week" {
     == ["18 Jan 2027", "1 Feb 2027"]
 }
 
-fn hours_decided(line: Str) -> HoursDecision? {
+// What's settled and how, or what's offered, whatever the question says.
+type Verdict = settled(HoursReading, Reason) | ask(List<HoursReading>)
+
+fn verdict(decision: HoursDecision) -> Verdict? {
+  match decision {
+    :settled(reading, reason) => :settled(reading, reason)
+    :ask(options, _) => :ask(options)
+    :nothing_fits => none
+  }
+}
+
+fn hours_decided(line: Str) -> Verdict? {
   :read(_, decided) = Plan(book_of(line)).entries.values()[0].outcome else return none
-  decided.hours
+  verdict(decided.hours)
 }
 
 type DialHour = Int where 1 <= it <= 12
@@ -168,7 +179,7 @@ test "a name that says evening or night holds up just what opening hours would s
     ("ሕግ፦ ማታለል", false),
   )
   hours = "{from}-{(from + length - 1) % 12 + 1}{each("", " local time")}"
-  expected: HoursDecision? = match hours_decided("Law: Lab, Tir 3, {hours}") {
+  expected: Verdict? = match hours_decided("Law: Lab, Tir 3, {hours}") {
     some(:settled(reading, :only_fit)) if says_evening and reading.meaning.from < 16 * 60 =>
       some(:ask([reading]))
     unnamed => unnamed
@@ -464,9 +475,9 @@ test "a part of the day in a title stays there, and at most has the hours confir
       and not named.overlaps(reading.meaning) {
     book.conventions.clear()
     :read(_, unset) = Plan(book).entries[2].outcome else panic("the same readings fit")
-    expect found.hours is :ask(_) and still_open(found.hours) == still_open(unset.hours)
+    expect found.hours is :ask(_, _) and still_open(found.hours) == still_open(unset.hours)
   } else {
-    expect found.hours == untitled.hours
+    expect verdict(found.hours) == verdict(untitled.hours)
   }
 }
 

@@ -1,6 +1,9 @@
-// Says what's wrong with an unclear request, and how to put it right, and what became of a move.
+// Says what's wrong with an unclear request and how to put it right, why another waits, and what
+// became of a move.
 import ../rules/clashes { Slot }
+import ../rules/date_stage { DateDoubt, plausible_days }
 import ../rules/hours { Span }
+import ../rules/hours_stage { HoursDoubt, HoursQuestion, RuledOut }
 import ../rules/moves { Obstacle }
 import ../rules/opening { DayHours }
 import ../rules/problems { Problem }
@@ -10,6 +13,7 @@ import ./names { Phrase }
 const unclear_date = "ቀኑ ግልጽ አይደለም"
 const unclear_hours = "ሰዓቱ ግልጽ አይደለም"
 const unclear_repeat = "ድግግሞሹ ግልጽ አይደለም"
+const another_year = "If another year is meant, edit the request and write it in."
 
 // This is short enough for the door.
 pub fn summary(problem: Problem) -> Phrase {
@@ -80,25 +84,62 @@ fn why_closed(readings: [Span], days: [DayHours]) -> Text {
   sentences.join(" ")
 }
 
-pub fn ruled_out(span: Span, days: [DayHours]) -> Text {
-  whose = in_a_list(days.map(it => "{names.weekday(it.day).english}'s"))
-  "{whose} hours rule out {names.international_hours(span)}."
-}
-
 fn in_a_list(words: [Text]) -> Text {
   last = words.size - 1
   if last == 0 { words[0] } else { "{words[..last].join(", ")} and {words[last]}" }
 }
 
-// Describes a request that's waiting for the attendant's choice.
+pub fn date_question(doubt: DateDoubt, department: Str) -> Text {
+  match doubt {
+    :stale_answer(day) =>
+      "You chose {names.date_in_both(day)}, but its words can't mean that. Change it?"
+    :either_calendar(doubts_year) =>
+      "This date could be in either calendar. Which is meant?{year_advice(doubts_year)}"
+    :far_year(day) => "{names.date_in_both(day)} is over {plausible_days} days from when this was pasted. Is its year right? {another_year}"
+    :other_calendar(doubts_year) => "This date doesn't work in the calendar that {department} uses. Is the other one meant?{year_advice(doubts_year)}"
+    :guessed_year => "No year is given. Is this guess right? {another_year}"
+  }
+}
+
+fn year_advice(doubts_year: Bool) -> Text {
+  if doubts_year { " {another_year}" } else { "" }
+}
+
+pub fn hours_question(question: HoursQuestion) -> Text {
+  (question.ruled_out.map(why_ruled_out) + [hours_doubt(question.doubt)]).join(" ")
+}
+
+fn why_ruled_out(reading: RuledOut) -> Text {
+  whose = in_a_list(reading.days.map(it => "{names.weekday(it.day).english}'s"))
+  "{whose} hours rule out {names.international_hours(reading.span)}."
+}
+
+fn hours_doubt(doubt: HoursDoubt) -> Text {
+  match doubt {
+    :stale_answer(chosen) =>
+      "You chose {names.international_hours(chosen)}, but the room is now closed then. Move it?"
+    :several_fit(2) => "Both readings fall within opening hours. Which is meant?"
+    :several_fit(_) => "All these readings fall within opening hours. Which is meant?"
+    :convention_misses(part, usual) => "Its name suggests the {part.name}, but the convention gives {names.international_hours(usual)}. Which is meant?"
+    :likelier_closed(likelier) => "The likelier reading, {likelier.map(names.international_hours).join(" or ")}, is outside opening hours. Is this one meant?"
+    :before_its_evening =>
+      "Its name suggests the evening, but these hours start earlier. Are they meant?"
+    :outside_its_name(part) =>
+      "Its name suggests the {part.name}, but these hours are outside it. Are they meant?"
+    :ruled_out_on_some_days => "Is this one meant?"
+    :against_convention => "The likelier reading is outside opening hours. Is this one meant?"
+  }
+}
+
+// Describes a request that's waiting for the attendant's choice. This is short enough for the door.
 pub fn open_question(stages: Stages) -> Phrase {
   var doubts = List<Phrase>()
-  if stages.dates is :ask(options) {
+  if stages.dates is :ask(options, _) {
     dates = options.map(it => names.gregorian_date(it.meaning.first))
     doubts.push(Phrase("Is it {dates.join(" or ")}?", unclear_date))
   }
 
-  if stages.hours is :ask(options) {
+  if stages.hours is :ask(options, _) {
     hours = options.map(it => names.international_hours(it.meaning))
     doubts.push(Phrase("Is it {hours.join(" or ")}?", unclear_hours))
   }

@@ -17,8 +17,14 @@ pub fn labels(line: [Chunk]) -> List<Text> {
   line.filter(it => it.meaning == :label).map(it => Text(it.text.trim()))
 }
 
+// Any morning, afternoon or evening in the department's name or the title.
+pub fn named_parts(line: [Chunk]) -> List<DayPart> {
+  words = name_words(line)
+  [DayPart.morning, :afternoon, :evening].filter(part => words.any(it => names_part(it, part)))
+}
+
 // The words of the department's name and the title, even those in quotation marks.
-pub fn name_words(line: [Chunk]) -> List<Token> {
+fn name_words(line: [Chunk]) -> List<Token> {
   name = unicode.lower(labels(line).join(" "))
 
   // Amharic joins "of" to the word that follows, as in የጠዋት ፈረቃ.
@@ -26,10 +32,9 @@ pub fn name_words(line: [Chunk]) -> List<Token> {
   tokenize(words.join(" "))
 }
 
-pub fn names_an_evening_class(name: [Token]) -> Bool { name.any(it => evening_names.has(it.text)) }
-
-pub fn named_parts(name: [Token]) -> List<DayPart> {
-  [DayPart.morning, :afternoon].filter(part => name.any(it => it.kind == :part(part)))
+// Only a few words make an evening class, so "Movie nights" isn't one.
+fn names_part(word: Token, part: DayPart) -> Bool {
+  if part == :evening { evening_names.has(word.text) } else { word.kind == :part(part) }
 }
 
 // Fails with a Problem.

@@ -183,7 +183,7 @@ const always_open = Context { ..context, opening: Opening { weekdays: span(0, 24
 fn possible_hours(line: Str) -> List<Span> {
   match run_stages(parse(chunks(line)), always_open).hours {
     :settled(reading, _) => [reading.meaning]
-    :ask(options) => options.map(it => it.meaning).sorted_by(it => it.from)
+    :ask(options, _) => options.map(it => it.meaning).sorted_by(it => it.from)
     :nothing_fits => []
   }
 }
@@ -287,7 +287,7 @@ test "what the page prints, in either language, reads back as the same session" 
   )
   var answered = context
   if offset > 180 {
-    expect run_stages(parse(chunks(line)), context).dates is :ask([only])
+    expect run_stages(parse(chunks(line)), context).dates is :ask([only], _)
       and only.meaning.first == day
     answered.answers.dates = DayRange { first: day, last: day }
   }

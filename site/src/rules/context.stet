@@ -12,8 +12,7 @@ pub Conventions is Json
 pub data Answers { dates: DayRange? = none, hours: Span? = none }
 pub Answers is Json
 
-// It's an evening class if its title or its department's name says so, and `named_parts` has any
-// morning or afternoon that they mention.
+// `named_parts` has any morning, afternoon or evening in its title or its department's name.
 // `term_end` is the end that it has kept, if that's earlier.
 pub data Context {
   opening: Opening,
@@ -21,15 +20,5 @@ pub data Context {
   pasted_on: Day,
   conventions: Conventions,
   answers: Answers,
-  is_evening_class: Bool = false,
   named_parts: List<DayPart> = [],
-}
-
-pub fn Context.is_early_for_its_name(self, span: Span) -> Bool {
-  @is_evening_class and span.from < 16 * 60
-}
-
-// A part of the day in the request's name that has no minute of these hours.
-pub fn Context.part_missed_by(self, span: Span) -> DayPart? {
-  @named_parts.first_where(part => not part.touches(span))
 }

@@ -6,9 +6,6 @@ import ./repeats { DayRange }
 // A date with no year may be this far in the past. Any earlier, and it means next year's.
 const days_of_grace = 90
 
-// A first date that's further than this from the day of pasting may well be in the wrong year.
-pub const plausible_days = 180
-
 // A month's name or "E.C." gives it a `calendar`. If it has `weekdays`, it has to be on one of
 // them.
 pub data WrittenDate {
@@ -145,25 +142,8 @@ fn WrittenDates.range_in(self, system: Calendar, pasted_on: Day) -> DayRange {
   DayRange { first, last }
 }
 
-pub fn is_plausible(day: Day, pasted_on: Day) -> Bool {
-  pasted_on - plausible_days <= day <= pasted_on + plausible_days
-}
-
 pub fn WrittenDates.gives_a_year(self) -> Bool {
   (@first?.year else @restated?.year else @last?.year else @last_restated?.year) is not none
-}
-
-// A repeat may have begun already, and may end far ahead. Otherwise a date that has passed, or is
-// over half a year off, is probably not in the year that was guessed for it.
-pub fn WrittenDates.has_doubtful_year(
-  self,
-  range: DayRange,
-  repeats: Bool,
-  pasted_on: Day,
-) -> Bool {
-  if @gives_a_year() { return false }
-  has_passed = range.last < pasted_on and (@last is not none or not repeats)
-  has_passed or range.first > pasted_on + plausible_days
 }
 
 // Gives a reading for each calendar in which the dates make sense, and fails if there's none.

@@ -6,18 +6,22 @@ pub data Reading<System, Meaning> { system: System, meaning: Meaning, fits: Bool
 
 pub type Reason = only_reading | convention | only_fit | answer
 
-pub type Decision<System, Meaning> =
+// A decision can't ask without a `Doubt`, which says why.
+pub type Decision<System, Meaning, Doubt> =
   | settled(Reading<System, Meaning>, Reason)
-  | ask(List<Reading<System, Meaning>>)
+  | ask(List<Reading<System, Meaning>>, Doubt)
   | nothing_fits
 
+// Why `decide` asks. An answer is stale once it's no longer among the readings that fit.
+pub type Impasse<Meaning> = stale_answer(Meaning) | nothing_picks_one
+
 // The meaning that's settled, or those that the attendant is offered.
-pub fn still_open<System: Equal + Copy + Owned, Meaning: Equal + Copy + Owned>(
-  decision: Decision<System, Meaning>,
+pub fn still_open<System: Equal + Copy + Owned, Meaning: Equal + Copy + Owned, Doubt>(
+  decision: Decision<System, Meaning, Doubt>,
 ) -> List<Meaning> {
   match decision {
     :settled(reading, _) => [reading.meaning]
-    :ask(options) => options.map(it => it.meaning)
+    :ask(options, _) => options.map(it => it.meaning)
     :nothing_fits => []
   }
 }
@@ -27,18 +31,21 @@ pub fn decide<System: Equal + Copy + Owned, Meaning: Equal + Copy + Owned>(
   readings: [Reading<System, Meaning>],
   convention: System?,
   answer: Meaning?,
-) -> Decision<System, Meaning> {
+) -> Decision<System, Meaning, Impasse<Meaning>> {
   spec fitting = readings.filter(it => it.fits)
 
   // With no convention and two readings that fit, the attendant must choose, and is offered all.
-  claim if convention is none and answer is none and fitting.size >= 2 { result == :ask(fitting) }
+  claim if convention is none and answer is none and fitting.size >= 2 {
+    result == :ask(fitting, :nothing_picks_one)
+  }
+
   claim if convention is none and answer is none and fitting.size == 1 { result is :settled(_, _) }
   claim if answer is none and convention is some(system) {
     if fitting.count(it => it.system == system) == 1 { result is :settled(_, _) }
   }
 
   claim (result is :nothing_fits) == fitting.is_empty()
-  claim if result is :ask(options) { options == fitting }
+  claim if result is :ask(options, _) { options == fitting }
   claim if fitting.any(it => answer == it.meaning) { result is :settled(_, :answer) }
 
   // Nobody is sent to a locked room, and nothing is moved behind the attendant's back.
@@ -52,7 +59,8 @@ pub fn decide<System: Equal + Copy + Owned, Meaning: Equal + Copy + Owned>(
   if fits.is_empty() { return :nothing_fits }
 
   if answer is some(chosen) {
-    reading = fits.first_where(it => it.meaning == chosen) else return :ask(fits)
+    reading =
+      fits.first_where(it => it.meaning == chosen) else return :ask(fits, :stale_answer(chosen))
     return :settled(reading, :answer)
   }
 
@@ -60,19 +68,12 @@ pub fn decide<System: Equal + Copy + Owned, Meaning: Equal + Copy + Owned>(
 
   if convention is some(system) {
     usual = fits.filter(it => it.system == system)
-    return if usual.size == 1 { :settled(usual[0], :convention) } else { :ask(fits) }
+    return if usual.size == 1 {
+      :settled(usual[0], :convention)
+    } else {
+      :ask(fits, :nothing_picks_one)
+    }
   }
 
-  if fits.size == 1 { :settled(fits[0], :only_fit) } else { :ask(fits) }
-}
-
-// Has the attendant confirm a reading that the page would have picked by itself.
-pub fn doubted<System: Equal + Copy + Owned, Meaning: Equal + Copy + Owned>(
-  decision: Decision<System, Meaning>,
-) -> Decision<System, Meaning> {
-  if decision is :settled(reading, reason) and reason != :answer {
-    :ask([reading])
-  } else {
-    decision
-  }
+  if fits.size == 1 { :settled(fits[0], :only_fit) } else { :ask(fits, :nothing_picks_one) }
 }

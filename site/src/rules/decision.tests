@@ -9,7 +9,7 @@ fn closed(reading: Reading<Counting, Int>) -> Reading<Counting, Int> {
 }
 
 test "two readings that fit need a convention or an answer" {
-  expect decide([eight, fourteen], none, none) == :ask([eight, fourteen])
+  expect decide([eight, fourteen], none, none) == :ask([eight, fourteen], :nothing_picks_one)
   expect decide([eight, fourteen], :local, none) == :settled(eight, :convention)
   expect decide([eight, fourteen], :international, none) == :settled(fourteen, :convention)
   expect decide([eight, fourteen], none, 14) == :settled(fourteen, :answer)
@@ -25,17 +25,13 @@ test "an answer outranks a convention" {
 }
 
 test "a convention that leaves two readings, or none, settles nothing" {
-  expect decide([eight, fourteen, twenty], :local, none) == :ask([eight, fourteen, twenty])
-  expect decide([closed(eight), fourteen], :local, none) == :ask([fourteen])
+  expect decide([eight, fourteen, twenty], :local, none)
+    == :ask([eight, fourteen, twenty], :nothing_picks_one)
+  expect decide([closed(eight), fourteen], :local, none) == :ask([fourteen], :nothing_picks_one)
 }
 
 test "an answer that no longer fits is asked for again" {
-  expect decide([closed(eight), fourteen], none, 8) == :ask([fourteen])
-}
-
-test "only the page's own pick can be doubted" {
-  expect doubted(decide([eight], none, none)) == :ask([eight])
-  expect doubted(decide([eight], none, 8)) == :settled(eight, :answer)
+  expect decide([closed(eight), fourteen], none, 8) == :ask([fourteen], :stale_answer(8))
 }
 
 expect decide([closed(eight)], none, 8) == :nothing_fits

@@ -22,7 +22,7 @@ part proofs/stages
 pub data Wanted { dates: WrittenDates, hours: WrittenHours, repeat: Repeat? = none }
 
 // `days` is empty until the dates are settled.
-pub data Stages { dates: DateDecision, asked: AskedDays, hours: HoursDecision, days: List<Day> }
+pub data Stages { dates: DateDecision, hours: HoursDecision, days: List<Day> }
 
 // Fails with a Problem.
 pub fn run_stages(wanted: Wanted, context: Context) -> Stages {
@@ -41,13 +41,13 @@ pub fn run_stages(wanted: Wanted, context: Context) -> Stages {
   asked = weekdays_asked(dates, wanted.repeat, context.term_end)
   hours = convert_hours(wanted.hours, asked, context)
   if hours is :nothing_fits {
-    spans = closed_hours(wanted.hours, asked, context.opening)
+    spans = closed_hours(hours_readings(wanted.hours, asked, context.opening))
     if spans.is_empty() { fail Problem.senseless_hours }
     fail Problem.closed(spans, context.opening.days_against(spans, asked))
   }
 
-  :settled(reading, _) = dates else return Stages { dates, asked, hours, days: [] }
-  Stages { days: expand(wanted.repeat, reading.meaning, context.term_end), dates, asked, hours }
+  :settled(reading, _) = dates else return Stages { dates, hours, days: [] }
+  Stages { days: expand(wanted.repeat, reading.meaning, context.term_end), dates, hours }
 }
 
 fn weekdays_asked(dates: DateDecision, repeat: Repeat?, term_end: Day) -> AskedDays {

@@ -47,7 +47,7 @@ test "a session may begin as the room opens, and end as it closes" {
 test "2 am is offered as 08:00, but not assumed to be" {
   var wanted = once
   wanted.hours.from.half = :am
-  expect run_stages(wanted, plain).hours is :ask([only]) and only.meaning == span(8, 10)
+  expect run_stages(wanted, plain).hours is :ask([only], _) and only.meaning == span(8, 10)
 }
 
 test "hours that start before their part of the day need an answer, or for an evening a convention" {
@@ -60,7 +60,7 @@ test "hours that start before their part of the day need an answer, or for an ev
   }
 
   wanted = Wanted { ..once, hours }
-  expect run_stages(wanted, plain).hours is :ask([only]) and only.meaning == early
+  expect run_stages(wanted, plain).hours is :ask([only], _) and only.meaning == early
   by_convention: List<Span> = if part == :evening { [early] } else { [] }
   expect booked_hours(wanted, Context { ..plain, conventions: Conventions { counting: :local } })
     == by_convention
@@ -75,10 +75,24 @@ test "a distant date, or figures that only fit the other calendar, have to be co
 
   thirty_first = WrittenDates { first: WrittenDate { day: 31, month: 1 } }
   with_year = WrittenDates { first: WrittenDate { day: 31, month: 1, year: 2027 } }
-  expect read_dates(distant, none, plain) is :ask([_])
+  expect read_dates(distant, none, plain) is :ask([_], _)
   expect read_dates(thirty_first, none, plain) is :settled(_, _)
-  expect read_dates(thirty_first, none, ethiopian) is :ask([_])
+  expect read_dates(thirty_first, none, ethiopian) is :ask([_], _)
   expect read_dates(with_year, none, ethiopian) is :settled(_, _)
+}
+
+test "only the page's own pick of a date is doubted, and never the attendant's" {
+  far = WrittenDates { first: WrittenDate { day: 11, month: 1, year: 2026, calendar: :gregorian } }
+  day = day_at("2026-01-11")
+  reading = DateReading {
+    system: :gregorian,
+    meaning: DayRange { first: day, last: day },
+    fits: true,
+  }
+
+  expect read_dates(far, none, plain) == :ask([reading], :far_year(day))
+  expect read_dates(far, none, Context { ..plain, answers: Answers { dates: reading.meaning } })
+    == :settled(reading, :answer)
 }
 
 test "a repeat ends after its weeks, after its sessions, or with the term" {

@@ -17,7 +17,7 @@ pub fn gains_days(written: WrittenDates, repeat: Repeat?, context: Context, new_
   decision = read_dates(written, repeat, context) catch _ { return false }
   match decision {
     :settled(reading, _) => gains(rule, reading.meaning.first, context.term_end, new_end)
-    :ask(options) => options.any(it => gains(rule, it.meaning.first, context.term_end, new_end))
+    :ask(options, _) => options.any(it => gains(rule, it.meaning.first, context.term_end, new_end))
     :nothing_fits => false
   }
 }

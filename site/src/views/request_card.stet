@@ -50,7 +50,7 @@ pub view RequestCard(entry: Entry) {
       }
       :read(wanted, stages) => {
         <StageResults entry={entry} wanted={wanted} stages={stages}/>
-        <Questions entry={entry} wanted={wanted} stages={stages}/>
+        <Questions entry={entry} stages={stages}/>
         if wanted.repeat?.length == :rest_of_term { <KeptEnd request={entry.request}/> }
         <CanceledDays entry={entry}/>
       }

@@ -14,7 +14,7 @@ pub proof fn figures_that_fit_both_calendars_are_asked_about(
   require every system: Calendar { written.may_be_in(system, context.pasted_on) }
   require written.can_mean(ethiopian, :ethiopian, context.pasted_on)
   require written.can_mean(gregorian, :gregorian, context.pasted_on)
-  claim read_dates(written, repeat, context) is :ask(options)
+  claim read_dates(written, repeat, context) is :ask(options, _)
     and options.any(it => it.meaning == ethiopian)
     and options.any(it => it.meaning == gregorian)
 

@@ -21,7 +21,7 @@ pub proof fn the_attendant_must_choose(
   require day_takes_both or both_fit
 
   claim convert_hours(written, asked, context) is not :settled(_, _)
-  claim if convert_hours(written, asked, context) is :ask(options) {
+  claim if convert_hours(written, asked, context) is :ask(options, _) {
     every it: HoursReading {
       options.has(HoursReading { ..it, fits: true })
         == (written.can_mean(it.meaning, it.system) and context.opening.can_take(it.meaning, asked))
@@ -29,23 +29,22 @@ pub proof fn the_attendant_must_choose(
   }
 
   claim if both_fit {
-    convert_hours(written, asked, context) is :ask(options)
+    convert_hours(written, asked, context) is :ask(options, _)
       and options.any(it => it.meaning == both.0.meaning)
       and options.any(it => it.meaning == both.1.meaning)
   }
 
-  spec readings = hours_readings(written, asked, context.opening)
-  prove if convert_hours(written, asked, context) is :ask(options) {
-    options == readings.filter(it => it.fits)
-  }
+  if convert_hours(written, asked, context) returns decision {
+    spec readings = hours_readings(written, asked, context.opening)
+    prove if decision is :ask(options, _) { options == readings.filter(it => it.fits) }
+    prove every it in [both.0, both.1] {
+      readings.has(HoursReading { ..it, fits: context.opening.can_take(it.meaning, asked) })
+    }
 
-  prove every it in [both.0, both.1] {
-    readings.has(HoursReading { ..it, fits: context.opening.can_take(it.meaning, asked) })
-  }
-
-  prove every it in [both.0, both.1] {
-    context.opening.can_take(it.meaning, asked)
-      or partly_open_hours(written, asked, context.opening).has(it.meaning)
+    prove every it in [both.0, both.1] {
+      context.opening.can_take(it.meaning, asked)
+        or partly_open_hours(readings, asked, context.opening).has(it.meaning)
+    }
   }
 }
 
@@ -99,7 +98,7 @@ pub proof fn an_evening_class_is_not_moved_into_the_day(
   other: Span,
   counting: Counting,
 ) {
-  require context.is_evening_class
+  require context.named_parts.has(:evening)
   require context.answers.hours is none and written.can_mean(other, counting)
   claim if convert_hours(written, asked, context) is :settled(reading, _) {
     reading.meaning.from >= 16 * 60
@@ -108,18 +107,35 @@ pub proof fn an_evening_class_is_not_moved_into_the_day(
   }
 }
 
+// They settle the same reading in the same way, or offer the same ones, though maybe in other
+// words.
+spec fn decide_alike(one: HoursDecision, other: HoursDecision) -> Bool {
+  if one is :ask(options, _) { other is :ask(same, _) and same == options } else { one == other }
+}
+
+// The contexts differ only in the parts of the day in the request's name.
+spec fn is_renamed(context: Context, renamed: Context) -> Bool {
+  renamed == Context { ..context, named_parts: renamed.named_parts }
+}
+
 // Evening programs also meet by day, so the name rules out nothing. All it does is to ask.
 pub proof fn an_evening_class_may_meet_by_day(
   written: WrittenHours,
   asked: AskedDays,
   context: Context,
+  without: Context,
 ) {
-  spec named = convert_hours(written, asked, Context { ..context, is_evening_class: true })
-  spec unnamed = convert_hours(written, asked, Context { ..context, is_evening_class: false })
+  require context.named_parts.has(:evening) and is_renamed(context, without)
+  require every part: DayPart {
+    without.named_parts.has(part) == (part != :evening and context.named_parts.has(part))
+  }
+
+  spec named = convert_hours(written, asked, context)
+  spec unnamed = convert_hours(written, asked, without)
   claim if unnamed is :settled(reading, :only_fit) and reading.meaning.from < 16 * 60 {
-    named is :ask([only]) and only == reading
+    named is :ask([only], _) and only == reading
   } else {
-    named == unnamed
+    decide_alike(named, unnamed)
   }
 }
 
@@ -150,7 +166,7 @@ pub proof fn its_own_words_come_first(
   unset: Context,
 ) {
   require written.counting is not none and context.conventions.counting != written.counting
-  require unset.conventions.counting is none and unset.is_evening_class == context.is_evening_class
+  require unset.conventions.counting is none
   require unset.opening == context.opening and unset.answers == context.answers
   require unset.named_parts == context.named_parts
   claim convert_hours(written, asked, context) == convert_hours(written, asked, unset)
@@ -180,12 +196,12 @@ pub proof fn pm_comes_before_a_local_convention(
   require context.conventions.counting == :local and context.answers.hours is none
   require unset.conventions.counting is none
   require unset.opening == context.opening and unset.answers == context.answers
-  claim convert_hours(written, asked, context) == convert_hours(written, asked, unset)
-  claim convert_hours(written, asked, context) is :ask(_)
+  claim decide_alike(convert_hours(written, asked, context), convert_hours(written, asked, unset))
+  claim convert_hours(written, asked, context) is :ask(_, _)
 }
 
-// The hours have several meanings, and the only one that fits in this count has no minute in a part
-// of the day that the request's name has.
+// The hours have several meanings, and the only one that fits in this count has no minute in a
+// morning or afternoon that the request's name has.
 pub spec fn is_outside_its_name(
   written: WrittenHours,
   asked: AskedDays,
@@ -195,22 +211,31 @@ pub spec fn is_outside_its_name(
   readings = hours_readings(written, asked, context.opening)
   readings.size > 1
     and readings.filter(it => it.fits).filter(it => it.system == usual) is [only]
-    and any part in context.named_parts { not part.touches(only.meaning) }
+    and any part in context.named_parts { part != :evening and not part.touches(only.meaning) }
 }
 
-// The name rules out nothing. All it does is to ask, with every reading that fits on offer.
+// A morning or afternoon in the name rules out nothing. All it does is to ask, with every reading
+// that fits on offer.
 pub proof fn a_part_of_the_day_in_a_name_only_asks(
   written: WrittenHours,
   asked: AskedDays,
   context: Context,
+  without: Context,
 ) {
+  require is_renamed(context, without) and every part: DayPart {
+    without.named_parts.has(part) == (part == :evening and context.named_parts.has(part))
+  }
+
   spec named = convert_hours(written, asked, context)
-  spec unnamed = convert_hours(written, asked, Context { ..context, named_parts: [] })
+  spec unnamed = convert_hours(written, asked, without)
   claim if unnamed is :settled(reading, :convention | :only_fit)
-      and any part in context.named_parts { not part.touches(reading.meaning) } {
-    named == :ask(hours_readings(written, asked, context.opening).filter(it => it.fits))
+      and any part in context.named_parts {
+        part != :evening and not part.touches(reading.meaning)
+      } {
+    named is :ask(options, _)
+      and options == hours_readings(written, asked, context.opening).filter(it => it.fits)
   } else {
-    named == unnamed
+    decide_alike(named, unnamed)
   }
 }
 

@@ -222,7 +222,7 @@ spec fn Wanted.has_hours_to_confirm(self, context: Context) -> Bool {
       or is_outside_its_name(@hours, asked, context, usual)
     none => readings.size > 1
       and readings.filter(it => it.fits) is [only]
-      and ((context.is_evening_class and only.meaning.from < 16 * 60)
+      and ((context.named_parts.has(:evening) and only.meaning.from < 16 * 60)
         or is_outside_its_name(@hours, asked, context, only.system))
   }
 }
@@ -242,7 +242,7 @@ pub proof fn a_request_to_confirm_is_not_settled(wanted: Wanted, context: Contex
   claim not wanted.is_settled(context)
 
   prove if wanted.has_hours_to_confirm(context) {
-    convert_hours(wanted.hours, wanted.asked_days(context), context) is :ask(_)
+    convert_hours(wanted.hours, wanted.asked_days(context), context) is :ask(_, _)
   }
 
   prove every it: DateReading {
