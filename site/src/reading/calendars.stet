@@ -1,7 +1,7 @@
 // Tells a calendar from a count of hours, since words such as "international" can name either.
 import ../rules/calendar { Calendar }
-import ./chunks { Run, first_piece_of, is_a_date, last_piece_of }
-import ./pieces { Piece }
+import ./pieces { Piece, is_a_date }
+import ./runs { Run, first_piece_of, last_piece_of }
 import ./vocabulary { spelled_out_eras }
 
 // Makes an era of each count of hours that turns out to name a calendar.

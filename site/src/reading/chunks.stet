@@ -1,20 +1,36 @@
 // Sorts every token of a line into a piece of the schedule, plain text, or something stray. A stray
 // might change when the session is, so it makes the request unclear and is never just skipped.
+//
+// A word can't always be read without its neighbors, so a line goes through these passes in order:
+//
+// 1. tokens.stet cuts it into words, numbers and marks, which vocabulary.stet gives their kinds.
+// 2. `with_plain_heading` makes ordinary words of a department's name, before any is read as a date
+//    or an era.
+// 3. runs.stet groups the tokens into the dates, hours and repeats that pieces.stet knows.
+// 4. calendars.stet finds each "international" or "local" that names a calendar.
+// 5. plurals.stet reads "Monday afternoons" as "Mondays". It follows 4, since a count of hours can
+//    stand in a list of weekdays, and a calendar can't.
+// 6. This file divides the runs into clauses, and makes chunks of each. On the way, day_parts.stet
+//    gives the title any part of the day that belongs to it. That follows 5, which needs to see
+//    "afternoons" as a part of the day.
+// 7. `doubt_labels_before_days` makes a stray of a title such as "no class on". It needs the whole
+//    line's chunks, with the plurals from 5.
+//
+// A card shows those chunks. parse.stet then has weekdays.stet move each weekday that describes a
+// date into that date, and puts together what the request asks for.
 import ./calendars { with_named_calendars }
 import ./day_parts { with_parts_in_titles }
-import ./pieces { Piece, first_piece }
+import ./pieces { Piece }
 import ./plurals { with_plural_weekdays }
-import ./tokens { Token, joined, tokenize }
-import ./vocabulary { Kind, is_slight, spelling, words_for_all_of }
+import ./runs { Run, add_leftover, add_run, runs }
+import ./tokens { Token, has_word, joined, tokenize }
+import ./vocabulary { Kind, is_link, is_slight, spelling, words_for_all_of }
 
 // A `label` is the department, or a part of the title.
 pub type Meaning = piece(Piece) | label | stray | nothing
 
 // `text` includes any space before it.
 pub data Chunk { text: Text, meaning: Meaning }
-
-// Either one piece, or all the tokens between two.
-pub data Run { tokens: List<Token>, piece: Piece? = none }
 
 pub fn chunks(line: Str) -> List<Chunk> {
   tokens = with_plain_heading(tokenize(line))
@@ -94,14 +110,14 @@ fn doubt_labels_before_days(edit line: List<Chunk>) {
   var previous = repeat_at
   for at in repeat_at + 1..line.size {
     is_another_day = line[at].meaning is :piece(:date(_))
-      or (line[at].names_weekdays() and line[..at].any(it => it.names_weekdays()))
+      or (line[at].has_weekdays() and line[..at].any(it => it.has_weekdays()))
     if is_another_day and line[previous].meaning == :label { line[previous].meaning = :stray }
 
     if line[at].meaning != :nothing { previous = at }
   }
 }
 
-fn Chunk.names_weekdays(self) -> Bool { @meaning is :piece(:weekdays(_) | :every(_)) }
+fn Chunk.has_weekdays(self) -> Bool { @meaning is :piece(:weekdays(_) | :every(_)) }
 
 fn chunk(tokens: [Token], meaning: Meaning) -> Chunk { Chunk { text: joined(tokens), meaning } }
 
@@ -120,101 +136,6 @@ fn with_plain_heading(take tokens: List<Token>) -> List<Token> {
 fn ends_heading(token: Token) -> Bool {
   token.kind is :separator | :number(_) | :time(_) | :figures(_) | :weekday(_) | :weekdays(_)
     and not token.is_full_stop()
-}
-
-fn runs(tokens: [Token]) -> List<Run> {
-  var kinds = tokens.map(it => it.kind), found = List<Run>(), at = 0
-  while at < tokens.size {
-    // A dash between two dates means "until", unless they're in different calendars.
-    if kinds[at] == :dash and found.last()?.piece is some(:date(first) | :starting(first)) {
-      kinds[at] = :to
-      if first_piece(kinds[at..])?.piece is some(:until(next))
-          and first.calendar is some(calendar)
-          and (next.calendar else calendar) != calendar {
-        kinds[at] = :dash
-      }
-    }
-
-    if first_piece(kinds[at..]) is some(next) {
-      end = tokens.size - next.rest.size
-      if has_two_meanings(next.piece, kinds[..at], kinds[at..end], next.rest) {
-        for token in tokens[at..end] {
-          add_leftover(edit found, Token { ..token, kind: :unsupported })
-        }
-      } else {
-        found.push(Run { tokens: tokens[at..end], piece: next.piece })
-      }
-
-      at = end
-    } else {
-      add_leftover(edit found, tokens[at])
-      at += 1
-    }
-  }
-
-  found
-}
-
-// The words beside a piece can give it another meaning, which the page can't follow.
-fn has_two_meanings(piece: Piece, before: [Kind], own: [Kind], after: [Kind]) -> Bool {
-  match piece {
-    // "Tir 10, 2018 batch"
-    :date(_) | :starting(_) => own is [.., :separator, :number(_)] and after is [:word, ..]
-
-    // "Year 2 classes"
-    :length(:times(_)) if before is [.., :word] and own is [_, :sessions] => true
-
-    // "2 times weekly" counts the days of one week, but "weekly x2" counts them all.
-    :length(:times(1..=7)) => after is [:weekly, ..] | [:every, :week, ..]
-      or (before is [.., :weekly] | [.., :every, :week] and own is [:number(_), _])
-
-    // "Starting Saturday" is a start with no date, and not a day to repeat on.
-    :weekdays([_]) => before.last_where(it => it != :filler) == Kind.starting
-    else => false
-  }
-}
-
-pub fn add_run(edit clause: List<Run>, run: Run) {
-  if run.piece is none {
-    for token in run.tokens { add_leftover(edit clause, token) }
-  } else {
-    clause.push(run)
-  }
-}
-
-fn add_leftover(edit found: List<Run>, token: Token) {
-  alone = Run { tokens: [token] }
-  if found.last() is some(last)
-      and last.piece is none
-      and not last.ends_clause()
-      and not alone.ends_clause() {
-    found[found.size - 1].tokens.push(token)
-  } else {
-    found.push(alone)
-  }
-}
-
-pub fn Run.ends_clause(self) -> Bool {
-  @tokens is [token] and (token.kind == :separator or (token.kind == :dash and token.follows_space))
-}
-
-pub fn first_piece_of(line: [Run]) -> read Piece? {
-  line.first_where(it => it.piece is not none)?.piece
-}
-
-pub fn last_piece_of(line: [Run]) -> read Piece? {
-  line.last_where(it => it.piece is not none)?.piece
-}
-
-pub fn is_a_date(piece: read Piece?) -> Bool { piece is some(:date(_) | :starting(_) | :until(_)) }
-
-// In "International trade" or "Year 2 evening class", no word is about the schedule.
-fn Run.could_be_in_a_title(self) -> Bool {
-  match @piece {
-    none | some(:era(_) | :part(_) | :weekdays(_)) => true
-    some(:counting(_)) => @tokens.size == 1  // Not "local time"
-    else => false
-  }
 }
 
 fn clause_chunks(clause: [Run]) -> List<Chunk> {
@@ -266,12 +187,6 @@ fn meaning_of_words(tokens: [Token]) -> Meaning {
   is_about_time =
     others.any(it => it is :week | :term | :part(_) | :vague) and words.all(it => is_slight(it))
   if is_about_time { :stray } else { :label }
-}
-
-pub fn has_word(tokens: [Token]) -> Bool { tokens.any(it => it.kind == :word) }
-
-pub fn is_link(kind: Kind) -> Bool {
-  kind is :filler | :of | :dash | :starting | :lasting | :to | :oclock
 }
 
 fn is_never_a_label(kind: Kind) -> Bool {

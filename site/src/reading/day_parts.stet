@@ -1,7 +1,7 @@
 // Tells a part of the day that goes with the hours from one that's a word of the title.
-import ./chunks { Run, add_run, is_link }
+import ./runs { Run, add_run }
 import ./tokens { Token }
-import ./vocabulary { is_slight, words_for_a_class }
+import ./vocabulary { is_link, is_slight, words_for_a_class }
 
 // Makes plain text of each part of the day that's in a title.
 pub fn with_parts_in_titles(clause: [Run]) -> List<Run> {

@@ -18,6 +18,20 @@ pub type Piece =
   | every(List<Weekday>)
   | length(Length)
 
+pub fn is_a_date(piece: read Piece?) -> Bool { piece is some(:date(_) | :starting(_) | :until(_)) }
+
+// It doesn't end a list of weekdays, so "Monday 2-4 and Wednesday 2-4" is one list.
+pub fn Piece.can_be_among_weekdays(self) -> Bool { self is :hours(_) | :part(_) | :counting(_) }
+
+pub type Side = before | after
+
+// Which of the pieces beside a weekday is a date that it may only describe. In "Monday from Tir 3",
+// neither is.
+pub fn date_described(before: read Piece?, after: read Piece?) -> Side? {
+  if after is some(:date(_)) { return :after }
+  if is_a_date(before) { :before } else { none }
+}
+
 // A piece, and the tokens that follow it.
 pub data Found { piece: Piece, rest: [Kind] }
 

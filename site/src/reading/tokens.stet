@@ -45,6 +45,8 @@ pub fn tokenize(line: Str) -> List<Token> {
   }
 }
 
+pub fn has_word(tokens: [Token]) -> Bool { tokens.any(it => it.kind == :word) }
+
 // Puts tokens back together as they were written.
 pub fn joined(tokens: [Token]) -> Text {
   tokens.map(it => if it.follows_space { " {it.text}" } else { it.text }).join("")

@@ -43,6 +43,11 @@ pub type Kind =
   | vague        // The same beside a date or a time, but harmless in a title.
   | word
 
+// It only joins other words, and is left out at either end of a title.
+pub fn is_link(kind: Kind) -> Bool {
+  kind is :filler | :of | :dash | :starting | :lasting | :to | :oclock
+}
+
 // Amharic is listed as `romanize` spells it.
 const keywords: List<(Kind, Text)> = [
   (:era(:ethiopian), "ec ethiopian ityopya iia"),

@@ -3,6 +3,7 @@ import ../rules/calendar { Weekday }
 import ../rules/problems { Problem }
 import ../rules/repeats { Interval }
 import ./chunks { Chunk }
+import ./pieces { Piece, date_described }
 import ./vocabulary { spelling }
 
 // Weekdays that are named together, as in "Mon, Wed and Fri", from the chunk at `first` to the one
@@ -66,17 +67,20 @@ fn is_joined_on(line: [Chunk], at: Int) -> Bool {
     )
 }
 
-// A date that has a weekday already takes no other.
 fn date_beside(line: [Chunk], at: Int) -> Int? {
-  if line[at + 1..].find_where(it => it.meaning != :nothing) is some(gap)
-      and line[at + 1 + gap].meaning is :piece(:date(next))
-      and next.weekdays.is_empty() {
-    return at + 1 + gap
+  before = line[..at].find_last_where(it => it.meaning != :nothing)
+  after = line[at + 1..].find_where(it => it.meaning != :nothing).map(gap => at + 1 + gap)
+  match try date_described(bare_date_at(line, before), bare_date_at(line, after)) {
+    :before => before
+    :after => after
   }
+}
 
-  before = try line[..at].find_last_where(it => it.meaning != :nothing)
-  :piece(:date(date) | :starting(date) | :until(date)) = line[before].meaning else return none
-  if date.weekdays.is_empty() { before } else { none }
+// A date that has a weekday already takes no other.
+fn bare_date_at(line: [Chunk], at: Int?) -> Piece? {
+  :piece(piece) = line[try at].meaning else return none
+  (:date(date) | :starting(date) | :until(date)) = piece else return none
+  if date.weekdays.is_empty() { piece } else { none }
 }
 
 // Fails with a Problem unless the line's lists of weekdays make up one repeat.
@@ -103,7 +107,7 @@ fn day_lists(line: [Chunk]) -> List<DayList> {
 
     if lists.last() is some(list)
         and list.is_plural == is_plural
-        and line[list.last + 1..at].all(can_be_in_a_list) {
+        and line[list.last + 1..at].all(is_passed_over) {
       lists[lists.size - 1].days.extend(days)
       lists[lists.size - 1].last = at
     } else {
@@ -115,9 +119,8 @@ fn day_lists(line: [Chunk]) -> List<DayList> {
   lists
 }
 
-// "Monday 2-4 and Wednesday 2-4" is one list.
-fn can_be_in_a_list(chunk: Chunk) -> Bool {
-  chunk.meaning is :nothing | :piece(:hours(_) | :part(_) | :counting(_))
+fn is_passed_over(chunk: Chunk) -> Bool {
+  chunk.meaning == :nothing or (chunk.meaning is :piece(piece) and piece.can_be_among_weekdays())
 }
 
 fn interval_ending(line: [Chunk]) -> Interval? {
