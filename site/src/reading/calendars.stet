@@ -2,7 +2,7 @@
 import ../rules/calendar { Calendar }
 import ./pieces { Piece, is_a_date }
 import ./runs { Run, first_piece_of, last_piece_of }
-import ./vocabulary { spelled_out_eras }
+import ./vocabulary { spelled_out_eras, system_named }
 
 // Makes an era of each count of hours that turns out to name a calendar.
 pub fn with_named_calendars(take line: List<Run>) -> List<Run> {
@@ -28,7 +28,8 @@ fn names_calendar(calendar: Calendar, line: [Run], at: Int) -> Bool {
   // "Calendar: international"
   if before is [.., heading, colon]
       and colon.tokens[0].text == ":"
-      and heading.tokens.last()?.spelled() == "calendar" {
+      and heading.tokens.last() is some(word)
+      and system_named([word.spelled()]) == :calendar {
     return true
   }
 
@@ -42,15 +43,13 @@ fn names_calendar(calendar: Calendar, line: [Run], at: Int) -> Bool {
     .flat_map(it => it.tokens)
     .filter(it => not it.is_mark() and (follows_hours or it.kind != :era(calendar)))
     .map(it => it.spelled())
-  match words {
-    ["calendar", "and", "time" | "hours", ..] => false
-    ["calendar", ..] | ["ken", "akotater", ..] => true
+  match system_named(words) {
+    :calendar => true
+    :hours => false
 
-    // አቆጣጠር is a reckoning of either days or hours, so it goes by what it stands beside.
-    ["akotater", ..] if previous is none and next is none =>
-      can_be_in(calendar, last_piece_of(before))
-    ["akotater", ..] => not follows_hours and (is_a_date(previous) or can_be_in(calendar, next))
-    else => false
+    // A word for either goes by what it stands beside.
+    :either if previous is none and next is none => can_be_in(calendar, last_piece_of(before))
+    :either => not follows_hours and (is_a_date(previous) or can_be_in(calendar, next))
   }
 }
 

@@ -7,14 +7,16 @@
 // 2. `with_plain_heading` makes ordinary words of a department's name, before any is read as a date
 //    or an era.
 // 3. runs.stet groups the tokens into the dates, hours and repeats that pieces.stet knows.
-// 4. calendars.stet finds each "international" or "local" that names a calendar.
-// 5. plurals.stet reads "Monday afternoons" as "Mondays". It follows 4, since a count of hours can
+// 4. starts.stet marks a date that's beside a word such as "effective". It goes by the tokens from
+//    1, since that word may be in the heading.
+// 5. calendars.stet finds each "international" or "local" that names a calendar.
+// 6. plurals.stet reads "Monday afternoons" as "Mondays". It follows 5, since a count of hours can
 //    stand in a list of weekdays, and a calendar can't.
-// 6. This file divides the runs into clauses, and makes chunks of each. On the way, day_parts.stet
-//    gives the title any part of the day that belongs to it. That follows 5, which needs to see
+// 7. This file divides the runs into clauses, and makes chunks of each. On the way, day_parts.stet
+//    gives the title any part of the day that belongs to it. That follows 6, which needs to see
 //    "afternoons" as a part of the day.
-// 7. `doubt_labels_before_days` makes a stray of a title such as "no class on". It needs the whole
-//    line's chunks, with the plurals from 5.
+// 8. `doubt_labels_before_days` makes a stray of a title such as "no class on". It needs the whole
+//    line's chunks, with the plurals from 6.
 //
 // A card shows those chunks. parse.stet then has weekdays.stet move each weekday that describes a
 // date into that date, and puts together what the request asks for.
@@ -23,19 +25,21 @@ import ./day_parts { with_parts_in_titles }
 import ./pieces { Piece }
 import ./plurals { with_plural_weekdays }
 import ./runs { Run, add_leftover, add_run, runs }
+import ./starts { with_hinted_starts }
 import ./tokens { Token, has_word, joined, tokenize }
 import ./vocabulary { Kind, is_link, is_slight, spelling, words_for_all_of }
 
 // A `label` is the department, or a part of the title.
 pub type Meaning = piece(Piece) | label | stray | nothing
 
-// `text` includes any space before it.
-pub data Chunk { text: Text, meaning: Meaning }
+// `text` includes any space before it. `is_like_a_start` marks the date in "effective 11 January".
+pub data Chunk { text: Text, meaning: Meaning, is_like_a_start: Bool = false }
 
 pub fn chunks(line: Str) -> List<Chunk> {
-  tokens = with_plain_heading(tokenize(line))
+  tokens = tokenize(line)
+  grouped = with_hinted_starts(runs(with_plain_heading(tokens)), tokens)
   var all = List<Chunk>(), opener = List<Token>(), clause = List<Run>()
-  for run in with_plural_weekdays(with_named_calendars(runs(tokens))) {
+  for run in with_plural_weekdays(with_named_calendars(grouped)) {
     if not run.ends_clause() {
       add_run(edit clause, run)
     } else if run.tokens[0].text == "."
@@ -150,7 +154,10 @@ fn clause_chunks(clause: [Run]) -> List<Chunk> {
   var found = List<Chunk>()
   for at, run in titled {
     match run.piece {
-      some(piece) => found.push(chunk(run.tokens, :piece(piece)))
+      some(piece) => found.push(Chunk {
+        ..chunk(run.tokens, :piece(piece)),
+        is_like_a_start: run.is_like_a_start,
+      })
       none => found.append(leftover_chunks(run.tokens, titled.get(at - 1)?.piece))
     }
   }

@@ -1,7 +1,9 @@
 // Tells a part of the day that goes with the hours from one that's a word of the title.
 import ./runs { Run, add_run }
 import ./tokens { Token }
-import ./vocabulary { is_link, is_slight, words_for_a_class }
+import ./vocabulary {
+  has_its_own_lead, is_link, is_slight, lead_to_a_time, word_for_after, words_for_a_class,
+}
 
 // Makes plain text of each part of the day that's in a title.
 pub fn with_parts_in_titles(clause: [Run]) -> List<Run> {
@@ -24,14 +26,13 @@ fn is_in_a_title(clause: [Run], at: Int) -> Bool {
   if not (before + after).any(it => it.kind == :word) { return false }
 
   // "In the evening program"
-  if after.first_where(it => it.spelled() != "behwala") is some(next)
+  if after.first_where(it => it.spelled() != word_for_after) is some(next)
       and words_for_a_class.has(next.text.lower_ascii()) {
     return true
   }
 
   // "In the evening please", and ከምሽቱ or በምሽት.
-  says_when =
-    before.map(it => it.spelled()) is [.., "in" | "during", "the"] | [.., "in" | "at" | "ke" | "be"]
+  says_when = lead_to_a_time(before.map(it => it.spelled()))
 
   // "Lab evening 10-12"
   leads_to_hours = clause.get(end)?.piece is some(:hours(_)) and after.all(it => is_link(it.kind))
@@ -40,7 +41,7 @@ fn is_in_a_title(clause: [Run], at: Int) -> Bool {
   is_set_off = after.first() is some(next) and (next.kind == :lasting or next.text is "(" | ")")
   follows_schedule = start > 0
     and before.all(it => is_link(it.kind))
-    and (is_set_off or part.is_plural_part() or part.text.starts_with("ከ"))
+    and (is_set_off or part.is_plural_part() or has_its_own_lead(part.text))
   not (says_when or leads_to_hours or follows_schedule)
 }
 

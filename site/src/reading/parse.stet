@@ -9,7 +9,7 @@ import ../rules/repeats { Interval, Length }
 import ../rules/stages { Wanted }
 import ./chunks { Chunk }
 import ./tokens { Token, tokenize }
-import ./vocabulary { evening_names, words_after_a_start, words_before_a_start }
+import ./vocabulary { evening_names, without_of }
 import ./weekdays { check_day_lists, with_described_dates }
 
 // The first label is the department, and the others make up the title.
@@ -26,9 +26,7 @@ pub fn named_parts(line: [Chunk]) -> List<DayPart> {
 // The words of the department's name and the title, even those in quotation marks.
 fn name_words(line: [Chunk]) -> List<Token> {
   name = unicode.lower(labels(line).join(" "))
-
-  // Amharic joins "of" to the word that follows, as in የጠዋት ፈረቃ.
-  words = unicode.split_where(name, c => not unicode.is_letter(c)).map(it => it.trim_prefix("የ"))
+  words = unicode.split_where(name, c => not unicode.is_letter(c)).map(it => without_of(it))
   tokenize(words.join(" "))
 }
 
@@ -83,7 +81,7 @@ fn gather(line: [Chunk]) -> Said {
       :date(date) if restates_last_date(date, line[..at]) => said.last_restated.push(date)
       :date(date) => {
         said.dates.push(date)
-        if is_like_a_start(line, at) { said.hints_at_a_start = true }
+        if chunk.is_like_a_start { said.hints_at_a_start = true }
       }
       :starting(date) => {
         said.dates.push(date)
@@ -114,20 +112,6 @@ fn restates_last_date(date: WrittenDate, before: [Chunk]) -> Bool {
     before.last_where(it => it.meaning is not :nothing | :piece(:weekdays(_) | :era(_)))
   previous?.meaning is some(:piece(:until(last)))
     and (date.calendar is none or date.calendar != last.calendar)
-}
-
-// "Effective 11 January", "11 January onwards" and ጥር 3 ጀምሮ.
-fn is_like_a_start(line: [Chunk], date_at: Int) -> Bool {
-  (before, after) = (words_beside(line[..date_at]), words_beside(line[date_at + 1..]))
-  words_before_a_start.has(before.last() else "") or words_after_a_start.has(after.first() else "")
-}
-
-// A date's own words, such as its weekday, don't come between it and the word beside it.
-fn words_beside(part: [Chunk]) -> List<Text> {
-  tokenize(part.map(it => it.text).join(""))
-    .filter(it => it.kind is not :weekday(_) | :era(_) | :of | :separator and not it.is_mark())
-    .map(it => it.spelled())
-    .filter(it => it is not "ken" | "on")
 }
 
 // In "18 January (international calendar), Tir 10", the era isn't about the second date.

@@ -679,3 +679,12 @@ test "afternoons never add a weekday that may only describe a date, or that's ru
   expect booked("Law: Mondays until Tir 21, Friday, 14-16, afternoons")
     == "11 Jan, 18 Jan, 25 Jan 14:00–16:00"
 }
+
+test "a start is noticed in the heading, and across an era that runs into the month" {
+  line = each(
+    "Law as of: Monday 11 January, 14-16",
+    "Law: Monday, 14-16, since G.C. January 11",
+    "Law: Monday, 14-16, since G.C.January 11",
+  )
+  expect problem(line) == :only_a_start
+}

@@ -3,8 +3,8 @@ import ./pieces { Piece, first_piece }
 import ./tokens { Token }
 import ./vocabulary { Kind }
 
-// Either one piece, or all the tokens between two.
-pub data Run { tokens: List<Token>, piece: Piece? = none }
+// Either one piece, or all the tokens between two. Only a date can be like a start.
+pub data Run { tokens: List<Token>, piece: Piece? = none, is_like_a_start: Bool = false }
 
 pub fn runs(tokens: [Token]) -> List<Run> {
   var kinds = tokens.map(it => it.kind), found = List<Run>(), at = 0

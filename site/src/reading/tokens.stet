@@ -2,7 +2,9 @@
 import unicode
 import ../language/geez
 import ../rules/hours { WrittenHour, WrittenMinute, WrittenTime }
-import ./vocabulary { Kind, Number, look_up, phrases, spelling }
+import ./vocabulary {
+  Kind, Number, look_up, number_words, ordinal_endings, phrases, prefixes, spelling, without_and,
+}
 
 pub data Token { kind: Kind, text: Text, follows_space: Bool }
 
@@ -23,15 +25,6 @@ pub fn Token.is_plural_part(self) -> Bool { @kind is :part(_) and @spelled().end
 pub fn Token.continues_initials(self) -> Bool {
   not @follows_space and @text.char_list() is [first, '.', ..] and unicode.is_letter(first)
 }
-
-const number_words: List<Text> = [
-  "one", "two", "three", "four", "five", "six", "seven", "eight", "nine", "ten", "eleven", "twelve",
-]
-
-const ordinal_endings: List<Text> = ["st", "nd", "rd", "th", "ኛ"]
-
-// Amharic joins "until", "every", "from", "on" and "for" to the word that follows.
-const prefixes: List<Text> = ["እስከ", "በየ", "ከ", "በ", "ለ"]
 
 pub fn tokenize(line: Str) -> List<Token> {
   var tokens = List<Token>(), rest = line
@@ -132,9 +125,6 @@ fn word(text: Str) -> (Kind, Int) {
 
   (look_up(without_and(letters)) else :word, letters.size)
 }
-
-// Amharic joins "and" to the word before it.
-fn without_and(word: Str) -> Str { word.trim_suffix("ና") }
 
 // 2027-01-11 is a date, but the dash in 2-4 is a token of its own.
 fn dashed_date(text: Str) -> (Kind, Int)? {

@@ -1,4 +1,5 @@
-// The words of English and Amharic that say when something is.
+// The words of English and Amharic that say when something is. Every spelling that a pass looks for
+// is in this file.
 import ../language/geez { romanize }
 import ../language/names
 import ../rules/calendar { Calendar, Weekday }
@@ -123,7 +124,59 @@ pub const spelled_out_eras: List<Text> = ["ethiopian", "ityopya", "gregorian", "
 
 // The page doesn't follow these as it does "from", but they make a start of the date beside them.
 pub const words_before_a_start: List<Text> = ["as", "commencing", "effective", "since"]
-pub const words_after_a_start: List<Text> = ["onward", "onwards", "jemro"]
+pub const words_after_a_start: List<Text> = ["onward", "onwards", "jemro"]  // ጀምሮ, "starting"
+
+// These are a part of a date, as in "on Tir 3" and ጥር 3 ቀን.
+pub const words_of_a_date: List<Text> = ["on", "ken"]  // ቀን, "day"
+
+pub const words_for_and: List<Text> = ["and", "&", "ina"]  // እና
+
+// This is በኋላ, "after". It's a part of ከሰዓት በኋላ, "after noon".
+pub const word_for_after = "behwala"
+
+// A part of the day that follows these says when, as in "in the evening".
+pub fn lead_to_a_time(words: [Text]) -> Bool {
+  match words {
+    [.., "in" | "during", "the"] | [.., "in" | "at"] => true
+    [.., "ke" | "be"] => true  // ከ, "from", and በ, "at", as in ከምሽቱ and በምሽት
+    else => false
+  }
+}
+
+// ከሰዓት, "afternoon", is one word that has its ከ in it.
+pub fn has_its_own_lead(part_of_day: Str) -> Bool { part_of_day.starts_with("ከ") }
+
+pub type SystemNamed = calendar | hours | either
+
+// What a word such as "international" is about, going by the words that follow it.
+pub fn system_named(words: [Text]) -> SystemNamed {
+  match words {
+    ["calendar", "and", "time" | "hours", ..] => :hours
+    ["calendar", ..] => :calendar
+    ["ken", "akotater", ..] => :calendar  // ቀን አቆጣጠር, "reckoning of days"
+    ["akotater", ..] => :either           // አቆጣጠር, "reckoning"
+    else => :hours
+  }
+}
+
+pub const number_words: List<Text> = [
+  "one", "two", "three", "four", "five", "six", "seven", "eight", "nine", "ten", "eleven", "twelve",
+]
+
+pub const ordinal_endings: List<Text> = ["st", "nd", "rd", "th", "ኛ"]
+
+// Amharic joins "until", "every", "from", "on" and "for" to the word that follows.
+pub const prefixes: List<Text> = ["እስከ", "በየ", "ከ", "በ", "ለ"]
+
+// It does the same with "of", as in የጠዋት ፈረቃ, "the morning's shift".
+pub fn without_of(word: Str) -> Str { word.trim_prefix("የ") }
+
+// It joins "and" to the word before.
+const joined_and = "ና"
+
+pub fn ends_in_and(word: Str) -> Bool { word.ends_with(joined_and) }
+
+pub fn without_and(word: Str) -> Str { word.trim_suffix(joined_and) }
 
 // One of these in a title or a department's name suggests an evening class.
 pub const evening_names: List<Text> = ["evening", "night", "ማታ", "ምሽት"]

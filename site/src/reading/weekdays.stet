@@ -4,7 +4,7 @@ import ../rules/problems { Problem }
 import ../rules/repeats { Interval }
 import ./chunks { Chunk }
 import ./pieces { Piece, date_described }
-import ./vocabulary { spelling }
+import ./vocabulary { ends_in_and, spelling, words_for_and }
 
 // Weekdays that are named together, as in "Mon, Wed and Fri", from the chunk at `first` to the one
 // at `last`. It has an `interval` if it follows a word such as "every".
@@ -60,10 +60,10 @@ fn date_before_brackets(line: [Chunk], at: Int) -> Int? {
 
 // In "from Tir 3, Monday and Wednesdays", Monday is wanted too.
 fn is_joined_on(line: [Chunk], at: Int) -> Bool {
-  line[at].text.ends_with("ና")
+  ends_in_and(line[at].text)
     or line[max(at - 1, 0)..min(at + 2, line.size)].any(
       it => it.meaning == :nothing
-        and it.text.words().list().any(word => spelling(word) is "and" | "&" | "ina")
+        and it.text.words().list().any(word => words_for_and.has(spelling(word)))
     )
 }
 
