@@ -29,19 +29,18 @@ pub Request is Json
 // The day until which it runs, if it's a repeat that gives no end.
 pub fn Request.end_within(self, term_end: Day) -> Day { min(@kept_end else term_end, term_end) }
 
-// `opening` is for Monday to Friday.
 pub data Room {
   name: Text,
-  opening: Span,
+  weekday_hours: Span,
   term_end: Day,
   saturday: WeekendHours = :as_weekdays,
   sunday: WeekendHours = :as_weekdays,
 }
 
-pub Room is Json
+pub Room is Json { weekday_hours as "opening" }
 
-pub fn Room.hours(self) -> Opening {
-  Opening { weekdays: @opening, saturday: @saturday, sunday: @sunday }
+pub fn Room.opening(self) -> Opening {
+  Opening { weekdays: @weekday_hours, saturday: @saturday, sunday: @sunday }
 }
 
 // `conventions` is keyed by `department_key`. The latest paste is at the top of `requests`.
@@ -65,9 +64,9 @@ pub spec fn Book.has_distinct_ids(self) -> Bool {
 pub fn Book.new(today: Day) -> Book {
   claim result.has_distinct_ids()
 
-  opening = Span { from: 8 * 60, to: 18 * 60 }
+  weekday_hours = Span { from: 8 * 60, to: 18 * 60 }
   term_end = monday_of(today) + 7 * usual_weeks_in_a_term - 1
-  Book { room: Room { name: "Computer Room", opening, term_end } }
+  Book { room: Room { name: "Computer Room", weekday_hours, term_end } }
 }
 
 // Case and spacing don't make a different request. A full stop does, as in 1.12.27 and 11.2.27.

@@ -84,8 +84,8 @@ test "a book from before there were moves still loads" {
 
 test "new and older books have both weekend days the same as weekdays" {
   saved = `{"room":{"name":"Lab","opening":{"from":480,"to":1080},"term_end":20856}}`
-  expect read_book(saved)?.room.hours() == Opening { weekdays: span(8, 18) }
-  expect Book(0).room.hours()
+  expect read_book(saved)?.room.opening() == Opening { weekdays: span(8, 18) }
+  expect Book(0).room.opening()
     == Opening { weekdays: span(8, 18), saturday: :as_weekdays, sunday: :as_weekdays }
 }
 

@@ -35,14 +35,15 @@ pub data Removal { removed: Removed, conventions: List<(Text, Conventions)>, ter
 pub fn remove_requests(edit from: Book, ids: [Int]) -> Removal {
   var removal = Removal { removed: from.remove(ids), conventions: [], term_end: from.room.term_end }
   for (_, request) in removal.removed.requests {
-    key = department_of(request)
+    key = department_key_of(request)
     if request.is_example or from.past_departments.has(key) { continue }
     if from.conventions.has(key) { from.past_departments.push(key) }
   }
 
-  examples = removal.removed.requests.filter(it => it.1.is_example).map(it => department_of(it.1))
+  examples =
+    removal.removed.requests.filter(it => it.1.is_example).map(it => department_key_of(it.1))
   for key in examples {
-    if from.past_departments.has(key) or from.requests.any(it => department_of(it) == key) {
+    if from.past_departments.has(key) or from.requests.any(it => department_key_of(it) == key) {
       continue
     }
 
@@ -67,6 +68,6 @@ pub fn undo_removal(edit into: Book, removal: Removal) {
   into.restore(Removed { ..removal.removed, requests })
 }
 
-fn department_of(request: Request) -> Text {
+fn department_key_of(request: Request) -> Text {
   department_key(labels(chunks(request.text)).first() else "")
 }

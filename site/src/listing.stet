@@ -8,7 +8,31 @@ import ./rules/calendar { Day, gregorian }
 import ./rules/clashes { Session, Slot, share_a_minute }
 import ./rules/hours { Span }
 
-// `latin_spelling` lets a search find the Amharic from an English keyboard.
+// A session as it's written wherever it shows.
+pub data SessionWords {
+  ethiopian_date: Text,
+  local_hours: Text,
+  gregorian_date: Text,
+  international_hours: Text,
+  department: Text,
+  title: Text,
+}
+
+pub fn words_for(plan: Plan, session: Session) -> SessionWords {
+  entry = plan.entries.get(session.request) else panic("each session comes from an entry")
+  date = names.full_date(session.day)
+  SessionWords {
+    ethiopian_date: date.amharic,
+    local_hours: names.local_hours(session.span).amharic,
+    gregorian_date: date.english,
+    international_hours: names.international_hours(session.span),
+    department: entry.department,
+    title: entry.title,
+  }
+}
+
+// A row of the list. The table needs each column to be a field of its own. `latin_spelling` lets a
+// search find the Amharic from an English keyboard.
 pub data Listed {
   key id: Text,
   request: Int,
@@ -43,24 +67,23 @@ spec fn Listed.shows(self, session: Session, plan: Plan) -> Bool {
     and @international_hours == names.international_hours(session.span)
 }
 
-pub fn listed(plan: Plan, session: Session, is_clashing: Bool) -> Listed {
+fn listed(plan: Plan, session: Session, is_clashing: Bool) -> Listed {
   claim result.shows(session, plan) and result.is_clashing == is_clashing
 
-  entry = plan.entries.get(session.request) else panic("each session comes from an entry")
-  date = names.full_date(session.day)
+  words = words_for(plan, session)
   Listed {
     id: "{session.request} {session.day}",
     request: session.request,
     day: session.day,
     span: session.span,
     moved_from: session.moved_from,
-    ethiopian_date: date.amharic,
-    local_hours: names.local_hours(session.span).amharic,
-    gregorian_date: date.english,
-    international_hours: names.international_hours(session.span),
-    department: entry.department,
-    title: entry.title,
-    latin_spelling: romanize("{date.amharic} {entry.department} {entry.title}"),
+    latin_spelling: romanize("{words.ethiopian_date} {words.department} {words.title}"),
+    ethiopian_date: words.ethiopian_date,
+    local_hours: words.local_hours,
+    gregorian_date: words.gregorian_date,
+    international_hours: words.international_hours,
+    department: words.department,
+    title: words.title,
     is_clashing,
   }
 }

@@ -24,9 +24,9 @@ const intro = "IT: every Mon and Wed, 14-16, 2 times"
 test "a move that doesn't apply keeps its day for when it does" {
   var book = book_of(intro)
   expect move_alone(edit book, "2027-01-11", at(1, 8)) is not none
-  book.room.opening = span(9, 18)
+  book.room.weekday_hours = span(9, 18)
   expect move_alone(edit book, "2027-01-13", at(1, 14)) is none
-  book.room.opening = span(8, 18)
+  book.room.weekday_hours = span(8, 18)
   expect places(book) == [at(1, 8), at(2, 14)]
 }
 
@@ -300,7 +300,7 @@ test "sessions and free slots agree with a slow model" (
       }
       :open(is_late) => {
         model.week.opens = if is_late { 540 } else { 480 }
-        book.room.opening = Span { from: model.week.opens, to: 1080 }
+        book.room.weekday_hours = Span { from: model.week.opens, to: 1080 }
       }
       :weekend(saturday, sunday) => {
         (model.week.saturday, model.week.sunday) = (saturday, sunday)

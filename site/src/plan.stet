@@ -102,7 +102,9 @@ pub fn Entry.canceled_sessions(self) -> List<Session> {
   @all_sessions().filter(it => @request.canceled_days.has(it.asked().day))
 }
 
-spec fn department_of(request: Request) -> Text { labels(chunks(request.text)).first() else "" }
+spec fn department_name_of(request: Request) -> Text {
+  labels(chunks(request.text)).first() else ""
+}
 
 // A kept end holds unless the term ends sooner.
 spec fn end_of(book: Book, request: Request) -> Day {
@@ -116,10 +118,11 @@ spec fn end_of(book: Book, request: Request) -> Day {
 // A request is read with the room's settings, its own answers and its own department's conventions.
 pub spec fn context_of(book: Book, request: Request) -> Context {
   Context {
-    opening: book.room.hours(),
+    opening: book.room.opening(),
     term_end: end_of(book, request),
     pasted_on: request.pasted_on,
-    conventions: book.conventions.get(department_key(department_of(request))) else Conventions {},
+    conventions: book.conventions.get(department_key(department_name_of(request)))
+      else Conventions {},
     answers: request.answers,
     named_parts: named_parts(chunks(request.text)),
   }
@@ -139,7 +142,7 @@ pub spec fn applies(book: Book, request: Request, move: Move) -> Bool {
   asks_for(book, request, move.asked)
     and (move.to.day == move.asked.day
       or not asks_for(book, request, Slot { ..move.asked, day: move.to.day }))
-    and book.room.hours().has(move.to)
+    and book.room.opening().has(move.to)
 }
 
 // This is one of the request's sessions that hasn't been canceled. It's where it was moved to if
@@ -167,7 +170,7 @@ pub spec fn is_booked(book: Book, session: Session) -> Bool {
 // The entry has the request, the room's hours, and just what the request asks for.
 pub spec fn Entry.is_of(self, request: Request, book: Book) -> Bool {
   @request == request
-    and @context.opening == book.room.hours()
+    and @context.opening == book.room.opening()
     and every slot: Slot { @asks_for(slot) == asks_for(book, request, slot) }
 }
 
@@ -186,7 +189,7 @@ pub fn context_for(book: Book, request: Request, line: [Chunk]) -> Context {
   claim if line == chunks(request.text) { result == context_of(book, request) }
 
   Context {
-    opening: book.room.hours(),
+    opening: book.room.opening(),
     term_end: request.end_within(book.room.term_end),
     pasted_on: request.pasted_on,
     conventions: conventions_of(book, labels(line).first() else ""),
@@ -216,7 +219,7 @@ proof fn an_entry_has_what_is_granted(entry: Entry, book: Book, session: Session
 }
 
 fn review(request: Request, book: Book) -> Entry {
-  claim result.request == request and result.department == department_of(request)
+  claim result.request == request and result.department == department_name_of(request)
   claim (result.status() == :booked) == is_settled(book, request)
   claim result.has_distinct_days() and result.is_of(request, book)
   claim every session: Session { result.has(session) == grants(book, request, session) }
@@ -266,7 +269,7 @@ pub fn Plan.new(book: Book) -> Plan {
   // A session's id leads to the department that asked for it.
   claim if book.has_distinct_ids() {
     every request in book.requests {
-      result.entries.get(request.id)?.department == department_of(request)
+      result.entries.get(request.id)?.department == department_name_of(request)
     }
   }
 
@@ -276,7 +279,7 @@ pub fn Plan.new(book: Book) -> Plan {
     }
   }
 
-  claim every _, entry in result.entries { entry.context.opening == book.room.hours() }
+  claim every _, entry in result.entries { entry.context.opening == book.room.opening() }
 
   entries = book.requests.map(request => review(request, book))
   timetable = timetable_of(entries)
@@ -312,7 +315,7 @@ pub proof fn every_session_was_asked_for(book: Book, session: Session) {
   require Plan(book).timetable.sessions.has(session)
 
   spec asked = session.asked()
-  claim book.room.hours().has(session.slot())
+  claim book.room.opening().has(session.slot())
   claim any request in book.requests {
     request.id == session.request
       and parse(chunks(request.text)) returns wanted

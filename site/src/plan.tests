@@ -69,7 +69,7 @@ test "a request is booked with a move that applies, and without one that doesn't
     ("IT: Mondays, 14-16, 2 times", 8, "12 Jan 2027, 18 Jan 2027"),
   )
   var book = with_monday_moved_to_tuesday(text)
-  book.room.opening = span(opens, 18)
+  book.room.weekday_hours = span(opens, 18)
   expect days_booked(book).join(", ") == days
 }
 
@@ -464,7 +464,7 @@ test "a part of the day in a title stays there, and at most has the hours confir
     "Law: {layout.replace("TITLE", title).replace("HOURS", hours)}\nLaw: {plain}, Saturdays, {hours}"
   )
   book.conventions["law"] = conventions
-  book.room.opening = span(6, 24)
+  book.room.weekday_hours = span(6, 24)
   plan = Plan(book)
   expect plan.entries[1].title == title
 

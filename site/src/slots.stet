@@ -170,8 +170,8 @@ pub proof fn every_slot_on_offer_is_open(
   day: Day,
 ) {
   require free_slots(Plan(book), picked, today).has(slot)
-  claim book.room.hours().has(slot)
-  claim if in_week_of(slot, day) is some(to) { book.room.hours().has(to) }
+  claim book.room.opening().has(slot)
+  claim if in_week_of(slot, day) is some(to) { book.room.opening().has(to) }
 }
 
 // The fewest days away, then the closest start, and the earlier on a tie.

@@ -28,7 +28,7 @@ live unread = storage.slot("book.unread", "", from_text: as_written)
 pub live has_unread_book = @store.is_unreadable or @unread.found is not none
 
 pub live room = @store.value.room
-pub live widest_hours = @room.hours().widest()
+pub live widest_hours = @room.opening().widest()
 pub live requests = @store.value.requests
 pub live current = Plan(@store.value)
 pub live sessions = list_sessions(@current)

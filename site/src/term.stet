@@ -26,7 +26,7 @@ pub fn gaining_from(book: Book, new_end: Day) -> List<Int> {
 fn lets_in(book: Book, request: Request, room: Room) -> Bool {
   line = chunks(request.text)
   wanted = parse(line) catch _ { return false }
-  context = Context { ..context_for(book, request, line), opening: room.hours() }
+  context = Context { ..context_for(book, request, line), opening: room.opening() }
   is_let_in(wanted, context, request.end_within(room.term_end))
 }
 
@@ -173,7 +173,7 @@ proof fn an_unasked_request_gains_nothing(
 
   require identical(after.conventions, before.conventions)
   require identical(unmoved.conventions, before.conventions)
-  require unmoved.room.hours() == after.room.hours() and unmoved.room.term_end == old_end
+  require unmoved.room.opening() == after.room.opening() and unmoved.room.term_end == old_end
   require parse(chunks(request.text)) returns parsed and parsed == wanted
   require wanted.books(slot.day, slot.span, context_of(after, held))
   require new_end >= old_end
@@ -186,7 +186,7 @@ proof fn an_unasked_request_gains_nothing(
   prove context_of(after, held) == Context { ..context, term_end: end }
   if end != context.term_end {
     prove not gains_days(wanted.dates, wanted.repeat, context_of(before, request), end)
-    prove context == Context { ..context_of(before, request), opening: after.room.hours() }
+    prove context == Context { ..context_of(before, request), opening: after.room.opening() }
     prove if end < context.term_end { new_end < old_end and end == request.end_within(new_end) }
     term_end.no_gain_is_missed(wanted, context, end, slot.day, slot.span)
     prove end < context.term_end or context.term_end == old_end

@@ -110,7 +110,8 @@ fn department_at(line: [Chunk]) -> Int? { line.find_where(it => it.meaning == :l
 // In "Mondays, last session Tir 30", the date isn't the first one, as it otherwise would be. In
 // "Mondays, no class on Fridays", Friday isn't one more day to repeat on.
 fn doubt_labels_before_days(edit line: List<Chunk>) {
-  repeat_at = line.find_where(it => it.meaning is :piece(:repeat(_) | :every(_))) else return
+  repeat_at =
+    line.find_where(it => it.meaning is :piece(:repeat(_) | :plural_weekdays(_))) else return
   var previous = repeat_at
   for at in repeat_at + 1..line.size {
     is_another_day = line[at].meaning is :piece(:date(_))
@@ -121,7 +122,7 @@ fn doubt_labels_before_days(edit line: List<Chunk>) {
   }
 }
 
-fn Chunk.has_weekdays(self) -> Bool { @meaning is :piece(:weekdays(_) | :every(_)) }
+fn Chunk.has_weekdays(self) -> Bool { @meaning is :piece(:weekdays(_) | :plural_weekdays(_)) }
 
 fn chunk(tokens: [Token], meaning: Meaning) -> Chunk { Chunk { text: joined(tokens), meaning } }
 
@@ -138,7 +139,7 @@ fn with_plain_heading(take tokens: List<Token>) -> List<Token> {
 }
 
 fn ends_heading(token: Token) -> Bool {
-  token.kind is :separator | :number(_) | :time(_) | :figures(_) | :weekday(_) | :weekdays(_)
+  token.kind is :separator | :number(_) | :time(_) | :figures(_) | :weekday(_) | :plural_weekday(_)
     and not token.is_full_stop()
 }
 

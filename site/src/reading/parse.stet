@@ -95,7 +95,7 @@ fn gather(line: [Chunk]) -> Said {
       :part(part) => said.parts.push(part)
       :counting(counting) => said.countings.push(counting)
       :repeat(interval) => said.intervals.push(interval)
-      :every(days) => {
+      :plural_weekdays(days) => {
         said.weekdays.extend(days)
         said.says_plural_weekday = true
       }

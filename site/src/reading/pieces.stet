@@ -10,12 +10,12 @@ pub type Piece =
   | starting(WrittenDate)
   | until(WrittenDate)
   | era(Calendar)
-  | weekdays(List<Weekday>)
+  | weekdays(List<Weekday>)         // Monday, or Mon-Wed
+  | plural_weekdays(List<Weekday>)  // Mondays, or Mondays to Wednesdays
   | hours(WrittenHours)
   | part(DayPart)
   | counting(Counting)
-  | repeat(Interval)
-  | every(List<Weekday>)
+  | repeat(Interval)  // Weekly, or every other
   | length(Length)
 
 pub fn is_a_date(piece: read Piece?) -> Bool { piece is some(:date(_) | :starting(_) | :until(_)) }
@@ -158,12 +158,12 @@ fn repeat_piece(kinds: [Kind]) -> Found? {
   }
 
   match kinds {
-    [:weekly, ..] | [:every, :weekday(_) | :weekdays(_), ..] => found(:repeat(1), kinds[1..])
+    [:weekly, ..] | [:every, :weekday(_) | :plural_weekday(_), ..] => found(:repeat(1), kinds[1..])
     [:every, :week, ..] => found(:repeat(1), kinds[2..])
     [:every, :other, :week, ..] => found(:repeat(2), kinds[3..])
     [:every, :other, :weekday(_), ..] | [:alternate, :weeks | :week, ..] =>
       found(:repeat(2), kinds[2..])
-    [:fortnightly, ..] | [:alternate, :weekday(_) | :weekdays(_), ..] =>
+    [:fortnightly, ..] | [:alternate, :weekday(_) | :plural_weekday(_), ..] =>
       found(:repeat(2), kinds[1..])
     [:every, :number(count), :weeks | :week, ..] if count >= 1 => found(:repeat(count), kinds[3..])
     [:whole_term, ..] => found(:length(:rest_of_term), kinds[1..])
@@ -190,7 +190,7 @@ fn marker_piece(kinds: [Kind]) -> Found? {
 
 // "Mon-Wed" is a run of days, but "Mon-Wed-Fri" is a list.
 fn weekdays_piece(kinds: [Kind]) -> Found? {
-  is_plural = kinds is [:weekdays(_), ..]
+  is_plural = kinds is [:plural_weekday(_), ..]
   first = try weekday_at(kinds, is_plural)
   var days: List<Weekday> = [first], rest = kinds[1..]
   while rest is [:dash, ..] and weekday_at(rest[1..], is_plural) is some(next) {
@@ -208,12 +208,12 @@ fn weekdays_piece(kinds: [Kind]) -> Found? {
     rest = rest[2..]
   }
 
-  found(if is_plural { :every(days) } else { :weekdays(days) }, rest)
+  found(if is_plural { :plural_weekdays(days) } else { :weekdays(days) }, rest)
 }
 
 fn weekday_at(kinds: [Kind], is_plural: Bool) -> Weekday? {
   match (try kinds.first(), is_plural) {
-    (:weekday(day), false) | (:weekdays(day), true) => day
+    (:weekday(day), false) | (:plural_weekday(day), true) => day
     else => none
   }
 }

@@ -10,7 +10,9 @@ pub fn with_plural_weekdays(take line: List<Run>) -> List<Run> {
     list = weekdays_around(line, at)
     if list.is_empty() or is_in_doubt(line, list) { continue }
     for place in list {
-      if line[place].piece is some(:weekdays(days)) { line[place].piece = :every(copy days) }
+      if line[place].piece is some(:weekdays(days)) {
+        line[place].piece = :plural_weekdays(copy days)
+      }
     }
   }
 
@@ -34,7 +36,7 @@ fn is_a_weekdays_part(line: [Run], at: Int) -> Bool {
   // It's in the title in "Movie nights, Monday 11 January", and about Mondays in "Mondays until
   // Tir 21, Friday, 2-4, afternoons".
   not line[max(at - 1, 0)..min(at + 2, line.size)].any(it => has_word(it.tokens))
-    and not line.any(it => it.piece is some(:repeat(_) | :every(_)))
+    and not line.any(it => it.piece is some(:repeat(_) | :plural_weekdays(_)))
 }
 
 // The positions of the weekdays that are listed together with the run at `at`.

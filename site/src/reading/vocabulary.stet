@@ -12,8 +12,8 @@ pub type Kind =
   | time(WrittenTime)
   | figures(List<Number>)  // 3/5/2019
   | month(Calendar, Int)
-  | weekday(Weekday)
-  | weekdays(Weekday)  // Mondays
+  | weekday(Weekday)         // Monday
+  | plural_weekday(Weekday)  // Mondays
   | era(Calendar)
   | counting(Counting)
   | half(Half)
@@ -220,7 +220,7 @@ fn build_vocabulary() -> Map<Text, Kind> {
     entries.push(
       (:weekday(day), "{spellings(name)} {name.english.first_chars(3)} {other_weekdays[at]}")
     )
-    entries.push((:weekdays(day), "{name.english}s"))
+    entries.push((:plural_weekday(day), "{name.english}s"))
   }
 
   var kinds = Map<Text, Kind>()

@@ -101,7 +101,7 @@ fn day_lists(line: [Chunk]) -> List<DayList> {
   for at, chunk in line {
     (days, is_plural): (List<Weekday>, Bool) = match chunk.meaning {
       :piece(:weekdays(named)) => (named, false)
-      :piece(:every(named)) => (named, true)
+      :piece(:plural_weekdays(named)) => (named, true)
       else => continue
     }
 

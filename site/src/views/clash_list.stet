@@ -1,6 +1,6 @@
 // Each pair of requests that overlap from today on, with a way to cancel or move either.
 import ../language/names
-import ../listing { listed }
+import ../listing { words_for }
 import ../rules/calendar { Day }
 import ../rules/clashes { Clash, Session }
 import ../state
@@ -73,26 +73,26 @@ view Dates(first: Day, last: Day) {
 // One request's part in a clash. The hours, and a move, are those of its first session.
 view Side(sessions: [Session], on.move: Session) {
   first = sessions.first() else return
-  row = listed(state.current, first, true)
-  when = if sessions.size == 1 { row.gregorian_date } else { "all {sessions.size} days" }
+  words = words_for(state.current, first)
+  when = if sessions.size == 1 { words.gregorian_date } else { "all {sessions.size} days" }
 
   <div class="side">
-    <p class="who"><strong>{spelled(row.department)}</strong>" {spelled(row.title)}"</p>
+    <p class="who"><strong>{spelled(words.department)}</strong>" {spelled(words.title)}"</p>
     <p class="when">
-      <Amharic text={row.local_hours}/>
+      <Amharic text={words.local_hours}/>
       " · "
-      <span class="gregorian">{row.international_hours}</span>
+      <span class="gregorian">{words.international_hours}</span>
     </p>
     <div class="side-buttons">
       <MoveButton
         class="small"
         session={first}
-        label="Move #{row.request} from {row.gregorian_date}"
+        label="Move #{first.request} from {words.gregorian_date}"
         on.move={on.move(value)}
       />
       <button
         class="small"
-        aria-label="Cancel #{row.request} on {when}"
+        aria-label="Cancel #{first.request} on {when}"
         on.click={state.cancel_sessions(sessions)}
       >
         if sessions.size == 1 { "Cancel this day" } else { "Cancel {when}" }
@@ -100,7 +100,7 @@ view Side(sessions: [Session], on.move: Session) {
     </div>
     <div class="bar">
       <DayBar opening={state.widest_hours}>
-        <Stretch span={row.span} opening={state.widest_hours} is_clashing={true}/>
+        <Stretch span={first.span} opening={state.widest_hours} is_clashing={true}/>
       </DayBar>
     </div>
   </div>

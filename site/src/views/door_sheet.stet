@@ -1,7 +1,7 @@
 // One week's schedule, as it's printed for the door.
 import ../language/explain
 import ../language/names { Phrase }
-import ../listing { Listed, listed }
+import ../listing { Listed, words_for }
 import ../plan { Entry }
 import ../rules/calendar { Day, weekday }
 import ../rules/hours { Counting, Span }
@@ -59,7 +59,7 @@ view DayRow(day: Day) {
   live sessions = state.sessions.filter(it => it.day == day)
   live moved_away = state.sessions.filter(it => it.moved_from?.day == day and it.day != day)
 
-  (name, opening) = (names.weekday_of(day), state.room.hours())
+  (name, opening) = (names.weekday_of(day), state.room.opening())
   hours = opening.on(weekday(day))
 
   <section class="day">
@@ -127,7 +127,7 @@ view WeekClashes(monday: Day) {
     <ul>
       for clash in @clashes key clash.id() {
         (first, second) =
-          (listed(state.current, clash.earlier, true), listed(state.current, clash.later, true))
+          (words_for(state.current, clash.earlier), words_for(state.current, clash.later))
         shared = clash.shared_hours()
         <li>
           <strong>{spelled("{first.department} / {second.department}")}</strong>

@@ -2,7 +2,7 @@
 import icons { Icon }
 import widgets/dialog
 import ../language/names
-import ../listing { listed }
+import ../listing { words_for }
 import ../rules/calendar { Day }
 import ../rules/clashes { Session, Slot }
 import ../slots { Picked, free_slots, nearest }
@@ -40,13 +40,13 @@ view Offers(session: Session, on.moved) {
     if state.move_sessions(@picked, slot) { on.moved() } else { @is_taken = true }
   }
 
-  row = listed(state.current, session, false)
+  words = words_for(state.current, session)
 
-  <h2>{spelled("Move {row.department} {row.title}")}</h2>
+  <h2>{spelled("Move {words.department} {words.title}")}</h2>
   <p class="now">
-    <Amharic text="{row.ethiopian_date}፣ {row.local_hours}"/>
+    <Amharic text="{words.ethiopian_date}፣ {words.local_hours}"/>
     " · "
-    <span class="gregorian">"{row.gregorian_date}, {row.international_hours}"</span>
+    <span class="gregorian">"{words.gregorian_date}, {words.international_hours}"</span>
   </p>
   if @in_all > 1 {
     <div class="segmented" role="group" aria-label="Sessions to move">

@@ -146,7 +146,7 @@ fn mark_class(meaning: Meaning) -> Literal {
   match meaning {
     :piece(:date(_) | :starting(_) | :era(_) | :weekdays(_)) => "marked date-stage"
     :piece(:hours(_) | :part(_) | :counting(_)) => "marked hours-stage"
-    :piece(:repeat(_) | :every(_) | :length(_) | :until(_)) => "marked repeat-stage"
+    :piece(:repeat(_) | :plural_weekdays(_) | :length(_) | :until(_)) => "marked repeat-stage"
     :stray => "marked stray"
     :label => "named"
     :nothing => "muted"

@@ -13,7 +13,7 @@ pub view RoomCard() {
 
   <section class="card panel room">
     <h2>{state.room.name}</h2>
-    <p><span class="hint">"Open"</span><OpenHours span={state.room.opening}/></p>
+    <p><span class="hint">"Open"</span><OpenHours span={state.room.weekday_hours}/></p>
     <WeekendLine day={:saturday} setting={state.room.saturday}/>
     <WeekendLine day={:sunday} setting={state.room.sunday}/>
     <p>
@@ -90,10 +90,10 @@ view WeekendFields(day: Str, edit draft: WeekendDraft) {
 
 view RoomDialog(on.close) {
   var name = state.room.name
-  var opens: Minute = state.room.opening.from
-  var closes: Minute = state.room.opening.to
-  var saturday = draft_of(state.room.saturday, state.room.opening)
-  var sunday = draft_of(state.room.sunday, state.room.opening)
+  var opens: Minute = state.room.weekday_hours.from
+  var closes: Minute = state.room.weekday_hours.to
+  var saturday = draft_of(state.room.saturday, state.room.weekday_hours)
+  var sunday = draft_of(state.room.sunday, state.room.weekday_hours)
   var term_end: time.Date? = gregorian(state.room.term_end)
   var is_asking = false
 
@@ -191,7 +191,7 @@ fn room_of(
   if name.is_blank() or opens >= closes { return none }
   Room {
     name: name.trim(),
-    opening: Span { from: opens, to: closes },
+    weekday_hours: Span { from: opens, to: closes },
     term_end: (try term_end).day_number(),
     saturday: try saturday.setting(),
     sunday: try sunday.setting(),
