@@ -12,12 +12,15 @@ import ./rules/stages { Stages, Wanted, run_stages }
 
 pub type Outcome = unclear(Problem) | read(Wanted, Stages)
 
+// `is_at_kept_end` says that the end of term in its `context` is one that the attendant kept for
+// it.
 pub data Entry {
   request: Request,
   chunks: List<Chunk>,
   department: Text,
   title: Text,
   context: Context,
+  is_at_kept_end: Bool,
   outcome: Outcome,
 }
 
@@ -198,11 +201,12 @@ pub fn context_for(book: Book, request: Request, line: [Chunk]) -> Context {
   }
 }
 
-fn outcome_of(line: [Chunk], context: Context, kept_end: Day?) -> Outcome {
+fn outcome_of(line: [Chunk], context: Context, is_at_kept_end: Bool) -> Outcome {
   wanted = parse(line) catch problem { return :unclear(problem) }
   stages = run_stages(wanted, context) catch problem {
-    is_held = problem == :after_term and kept_end == context.term_end
-    return :unclear(if is_held { :after_kept_end } else { problem })
+    return :unclear(
+      if problem == :after_term and is_at_kept_end { :after_kept_end } else { problem }
+    )
   }
 
   :read(wanted, stages)
@@ -228,13 +232,15 @@ fn review(request: Request, book: Book) -> Entry {
   var title = labels(line)
   department = if title.is_empty() { "" } else { title.remove(0) }
   context = context_for(book, request, line)
+  is_at_kept_end = request.kept_end == context.term_end
   entry = Entry {
-    outcome: outcome_of(line, context, request.kept_end),
+    outcome: outcome_of(line, context, is_at_kept_end),
     request,
     chunks: line,
     department,
     title: title.join(", "),
     context,
+    is_at_kept_end,
   }
 
   prove entry.is_of(request, book)

@@ -66,13 +66,6 @@ pub fn gregorian_day(day: Day) -> Text {
 // 11 Jan 2027
 pub fn gregorian_date(day: Day) -> Text { "{gregorian_day(day)} {gregorian(day).year}" }
 
-// Tir 3, 2019 (11 January 2027)
-pub fn date_in_both(day: Day) -> Text {
-  date = gregorian(day)
-  month = gregorian_months[date.month - 1].english
-  "{ethiopian_date(day).english} ({date.day} {month} {date.year})"
-}
-
 // Each language gets the calendar that its readers use: Mon 11 Jan 2027, and ሰኞ ጥር 3፣ 2019.
 pub fn full_date(day: Day) -> Phrase {
   name = weekday_of(day)
@@ -80,6 +73,33 @@ pub fn full_date(day: Day) -> Phrase {
     "{name.english.first_chars(3)} {gregorian_date(day)}",
     "{name.amharic} {ethiopian_date(day).amharic}",
   )
+}
+
+// Tir 3, 2019 (11 January 2027)
+pub fn date_in_both(day: Day) -> Text {
+  date = gregorian(day)
+  month = gregorian_months[date.month - 1].english
+  "{ethiopian_date(day).english} ({date.day} {month} {date.year})"
+}
+
+// Tir 3, 2019 (11 Jan 2027)
+pub fn short_date_in_both(day: Day) -> Text {
+  "{ethiopian_date(day).english} ({gregorian_date(day)})"
+}
+
+// Tuesday Tir 4 (12 January), and ማክሰኞ ጥር 4 (12 ጃንዋሪ).
+pub fn day_in_both(day: Day) -> Phrase {
+  (name, local, date) = (weekday_of(day), ethiopian_day(day), gregorian(day))
+  month = gregorian_months[date.month - 1]
+  Phrase(
+    "{name.english} {local.english} ({date.day} {month.english})",
+    "{name.amharic} {local.amharic} ({date.day} {month.amharic})",
+  )
+}
+
+// Tir 3 (Mon 11 Jan 2027)
+pub fn short_day_in_both(day: Day) -> Text {
+  "{ethiopian_day(day).english} ({full_date(day).english})"
 }
 
 // 08:00
@@ -118,14 +138,4 @@ pub fn in_both_counts(span: Span) -> Text {
 pub fn local_hours(span: Span) -> Phrase {
   (part, times) = (part_of_day(span.from), local_times(span))
   Phrase("{times} {part.english}", "{part.amharic} {times}")
-}
-
-// Tuesday Tir 4 (12 January), and ማክሰኞ ጥር 4 (12 ጃንዋሪ).
-pub fn day_in_both(day: Day) -> Phrase {
-  (name, local, date) = (weekday_of(day), ethiopian_day(day), gregorian(day))
-  month = gregorian_months[date.month - 1]
-  Phrase(
-    "{name.english} {local.english} ({date.day} {month.english})",
-    "{name.amharic} {local.amharic} ({date.day} {month.amharic})",
-  )
 }

@@ -45,11 +45,11 @@ view EachMove(entry: Entry) {
       to = if move.to.day == asked.day {
         names.in_both_counts(move.to.span)
       } else {
-        in_full(move.to)
+        day_and_hours(move.to)
       }
       <li>
         <span class="move" class.muted={obstacle is not none}>
-          "Moved from {in_full(asked)} to {to}. "
+          "Moved from {day_and_hours(asked)} to {to}. "
         </span>
         if obstacle is some(why) {
           <strong>"This move doesn't apply, since {explain.obstacle(why)}. "</strong>
@@ -77,6 +77,6 @@ view EachMove(entry: Entry) {
   </ul>
 }
 
-fn in_full(slot: Slot) -> Text {
-  "{names.ethiopian_day(slot.day).english} ({names.full_date(slot.day).english}), {names.in_both_counts(slot.span)}"
+fn day_and_hours(slot: Slot) -> Text {
+  "{names.short_day_in_both(slot.day)}, {names.in_both_counts(slot.span)}"
 }

@@ -38,9 +38,7 @@ view DateOption(id: Int, option: DateReading) {
     <small>"{system} calendar"</small>
     <strong class="ethiopian">{names.ethiopian_date(day).english}</strong>
     <strong class="gregorian">{names.full_date(day).english}</strong>
-    if last != day {
-      <small>"until {names.ethiopian_date(last).english} ({names.gregorian_date(last)})"</small>
-    }
+    if last != day { <small>"until {names.short_date_in_both(last)}"</small> }
   </button>
 }
 

@@ -80,7 +80,7 @@ view ChosenDate(request: Request) {
   day = request.answers.dates?.first else return
 
   <p class="chosen">
-    <span>"You chose {names.ethiopian_day(day).english} ({names.full_date(day).english}). "</span>
+    <span>"You chose {names.short_day_in_both(day)}. "</span>
     <ChangeDate id={request.id}/>
   </p>
 }
@@ -89,9 +89,7 @@ view KeptEnd(request: Request) {
   day = request.kept_end else return
 
   <p class="chosen">
-    <span>
-      "You kept its end at {names.ethiopian_day(day).english} ({names.full_date(day).english}). "
-    </span>
+    <span>"You kept its end at {names.short_day_in_both(day)}. "</span>
     <button
       class="link"
       aria-label="Let #{request.id} run on"
@@ -104,12 +102,11 @@ view KeptEnd(request: Request) {
 
 view CanceledDays(entry: Entry) {
   for session in entry.canceled_sessions() key session.day {
-    date = names.full_date(session.day).english
     <p class="canceled">
-      <span>"Canceled on {names.ethiopian_day(session.day).english} ({date}). "</span>
+      <span>"Canceled on {names.short_day_in_both(session.day)}. "</span>
       <button
         class="link"
-        aria-label="Restore #{session.request} on {date}"
+        aria-label="Restore #{session.request} on {names.full_date(session.day).english}"
         on.click={state.restore_sessions(session.request, [session.asked().day])}
       >
         "Restore"

@@ -3,7 +3,7 @@ import time
 import widgets/dialog
 import ../book { Room }
 import ../language/names
-import ../rules/calendar { Day, Weekday, gregorian }
+import ../rules/calendar { Weekday, gregorian }
 import ../rules/hours { Minute, Span }
 import ../rules/opening { WeekendHours }
 import ../state
@@ -139,10 +139,6 @@ view RoomDialog(on.close) {
   }
 }
 
-fn in_both_calendars(day: Day) -> Text {
-  "{names.ethiopian_date(day).english} ({names.gregorian_date(day)})"
-}
-
 // The answer is the ids of the requests that may run on.
 view TermQuestion(room: Room, on.answer: List<Int>, on.close) {
   live gaining = state.gaining_from(room.term_end)
@@ -150,7 +146,8 @@ view TermQuestion(room: Room, on.answer: List<Int>, on.close) {
 
   new_end = room.term_end
   count = (@gaining.size + @let_in.size).with_noun("repeat", "repeats")
-  (old_date, new_date) = (in_both_calendars(state.room.term_end), in_both_calendars(new_end))
+  (old_date, new_date) =
+    (names.short_date_in_both(state.room.term_end), names.short_date_in_both(new_end))
   is_later = new_end > state.room.term_end
 
   <dialog.AlertDialog aria-label="Repeats with no end" on.close={on.close()}>

@@ -10,12 +10,11 @@ import ../state
 
 pub view StageResults(entry: Entry, wanted: Wanted, stages: Stages) {
   id = entry.request.id
-  is_held = entry.request.kept_end == entry.context.term_end
 
   <dl class="stages">
     <DateResult id={id} stages={stages} is_written={wanted.dates.first is not none}/>
     <HoursResult id={id} decided={stages.hours}/>
-    <RepeatResult repeat={wanted.repeat} days={stages.days} is_held={is_held}/>
+    <RepeatResult repeat={wanted.repeat} days={stages.days} is_at_kept_end={entry.is_at_kept_end}/>
   </dl>
 }
 
@@ -80,7 +79,7 @@ view HoursResult(id: Int, decided: HoursDecision) {
   </div>
 }
 
-view RepeatResult(repeat: Repeat?, days: [Day], is_held: Bool) {
+view RepeatResult(repeat: Repeat?, days: [Day], is_at_kept_end: Bool) {
   <div class="repeat-stage">
     <dt>"Repeat"</dt>
     match (repeat, days.last()) {
@@ -91,7 +90,7 @@ view RepeatResult(repeat: Repeat?, days: [Day], is_held: Bool) {
         <dd class="how">
           {days.size.with_noun("session", "sessions")}
           if rule.length == :rest_of_term {
-            if is_held { ", until its kept end" } else { ", until the term ends" }
+            if is_at_kept_end { ", until its kept end" } else { ", until the term ends" }
           }
         </dd>
       }
