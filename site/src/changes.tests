@@ -1,17 +1,16 @@
 import ./examples { add_examples }
-import ./rules/helpers { day_at }
+import ./rules/helpers { day_of_pasting }
 
 type Step = paste | show_examples | remove_examples | remove_real | remove_all
 
 test "a convention outlasts every removal once it has had a real request" (steps: List<Step>) {
-  today = day_at("2027-01-08")
-  var book = Book(today)
-  book.paste("Physics: Tir 3, 2-4", today)
+  var book = Book(day_of_pasting)
+  book.paste("Physics: Tir 3, 2-4", day_of_pasting)
   book.conventions["physics"] = Conventions { counting: :local }
   for step in steps {
     match step {
-      :paste => book.paste("Physics: Tir 4, 2-4", today)
-      :show_examples => add_examples(edit book, today)
+      :paste => book.paste("Physics: Tir 4, 2-4", day_of_pasting)
+      :show_examples => add_examples(edit book, day_of_pasting)
       :remove_examples | :remove_real | :remove_all => {
         going = book.requests.filter(
           it => step == :remove_all or it.is_example == (step == :remove_examples)

@@ -61,7 +61,8 @@ test "a waiting request holds the place that its move would give it" {
   expect move_alone(edit book, "2027-01-13", at(1, 10)) is not none
 }
 
-// The rest is a slow model, written from the ticket. Days count from Monday 11 January.
+// The rest is a slow model of the rules on moves, which is kept apart from the code that it checks.
+// Days count from Monday 11 January.
 type Days = mondays | mon_and_wed | mon_to_wed | wed_and_sat | sundays
 type Hours = two_to_four | three_to_five | short | either
 type Weekend = usual | until_noon | from_one_to_eight | shut

@@ -1,10 +1,10 @@
 import ./examples { example_book }
-import ./helpers as books { book_of, weekend_book }
+import ./helpers as books { book_of, booked, booked_in, problem, weekend_book }
 import ./language/explain
 import ./language/names
 import ./rules/calendar { Calendar }
 import ./rules/decision { Reason, still_open }
-import ./rules/helpers { day_at, span }
+import ./rules/helpers { day_at, day_of_pasting, pick, span }
 import ./rules/hours { Span }
 import ./rules/hours_stage { HoursDecision, HoursReading }
 
@@ -90,8 +90,6 @@ const name_gaps: List<Text> = [" ", ". ", ".", " . ", ".. ", "። "]
 // Each of the parts that follow the start has a gap before it.
 data Name { start: u8, parts: List<(u8, u8)>, ends_in_a_stop: Bool } where parts.size <= 3
 
-fn pick(choices: [Text], number: u8) -> Text { choices[number % choices.size] }
-
 fn Name.written(self) -> Text {
   parts = @parts.map(((gap, part)) => pick(name_gaps, gap) + pick(name_parts, part))
   pick(name_starts, @start) + parts.join("") + (if @ends_in_a_stop { "." } else { "" })
@@ -117,7 +115,7 @@ test "a name is read whole, and its convention reaches all of its spellings and 
   var book = book_of("")
   for id, name in spellings {
     text = layout.replace("NAME", name)
-    book.requests.push(Request { id, text, pasted_on: day_at("2027-01-08") })
+    book.requests.push(Request { id, text, pasted_on: day_of_pasting })
   }
 
   before = Plan(book)
@@ -196,8 +194,7 @@ test "a far first date waits, and so does one that has passed if its year is gue
   convention: Calendar?,
 ) {
   offset = each(drawn, -15, -14, -1, 0, 180, 181)
-  today = day_at("2027-01-08")
-  day: Day = today + offset
+  day: Day = day_of_pasting + offset
   (bare, with_year) = each(
     (names.ethiopian_day(day).english, names.ethiopian_date(day).english),
     (names.gregorian_day(day), names.gregorian_date(day)),
@@ -206,7 +203,7 @@ test "a far first date waits, and so does one that has passed if its year is gue
       "{names.ethiopian_day(day).english} ({names.gregorian_date(day)})",
     ),
   )
-  first: Day = today + max(offset - 100, -90)
+  first: Day = day_of_pasting + max(offset - 100, -90)
   (wording, waits) = each(
     ("DATE", offset < 0 or offset > 180),
     ("weekly from DATE, 3 times", offset + 14 < 0 or offset > 180),
@@ -240,18 +237,8 @@ test "the examples raise the same questions on every day of a leap year" {
     == [("Physics", :to_choose), ("Geography", :unclear)]
 }
 
-// The first request's sessions, or else its question or its problem.
-fn reading_of(book: Book) -> Text {
-  plan = Plan(book)
-  match plan.entries.values()[0].outcome {
-    :unclear(problem) => explain.advice(problem)
-    :read(_, decided) if not decided.are_settled() => explain.open_question(decided).english
-    :read(_, _) => {
-      sessions = plan.timetable.sessions
-      days = sessions.map(it => names.gregorian_day(it.day)).join(", ")
-      "{days} {names.international_hours(sessions[0].span)}"
-    }
-  }
+fn booked_or_advice(book: Book) -> Text {
+  booked_in(book) catch found { explain.advice(found) }
 }
 
 const on_saturdays = "On Saturdays the room is open 08:00–12:00 (2:00–6:00 local)."
@@ -282,33 +269,34 @@ test "hours are read against every day that's asked for" {
       "It could only mean 18:00–20:00. On Mondays, Wednesdays and Fridays the room is open 08:00–18:00 (2:00–12:00 local).",
     ),
   )
-  expect reading_of(weekend_book("Law: Lab, {request}")) == expected
+  expect booked_or_advice(weekend_book("Law: Lab, {request}")) == expected
 }
 
 test "a request is unclear if each of its days takes only a reading that another can't" {
   var book = weekend_book("Law: Lab, every Sat and Sun, 2-4 local time")
   book.room.sunday = :own(span(18, 22))
-  expect reading_of(book)
+  expect booked_or_advice(book)
     == "It could only mean 08:00–10:00 or 20:00–22:00. {on_saturdays} On Sundays the room is open 18:00–22:00 (12:00–4:00 local)."
 }
 
 test "opening hours never choose a date, and hours are read again once it's chosen" {
   var book = weekend_book("Law: Lab, 5/6, 2-4")
-  expect reading_of(book) == "Is it 12 Feb 2027 or 5 Jun 2027? Is it 08:00–10:00 or 14:00–16:00?"
+  expect booked_or_advice(book)
+    == "Is it 12 Feb 2027 or 5 Jun 2027? Is it 08:00–10:00 or 14:00–16:00?"
   book.conventions["law"] = Conventions { calendar: :gregorian }
-  expect reading_of(book) == "5 Jun 08:00–10:00"
+  expect booked_or_advice(book) == "5 Jun 08:00–10:00"
 
   book = weekend_book("Law: Lab, 7/6, 14-16")
-  expect reading_of(book) == "Is it 14 Feb 2027 or 7 Jun 2027?"
+  expect booked_or_advice(book) == "Is it 14 Feb 2027 or 7 Jun 2027?"
   book.conventions["law"] = Conventions { calendar: :ethiopian }
-  expect reading_of(book) == "The room is closed on Sundays."
+  expect booked_or_advice(book) == "The room is closed on Sundays."
 
-  expect reading_of(weekend_book("Law: Lab, 6/6, 14-16"))
+  expect booked_or_advice(weekend_book("Law: Lab, 6/6, 14-16"))
     == "It could only mean 14:00–16:00. {on_saturdays} The room is closed on Sundays."
 }
 
 test "a repeat that's refused goes by the weekdays that it names" {
-  expect reading_of(weekend_book("Law: Saturdays from 3/5, 2-4"))
+  expect booked_or_advice(weekend_book("Law: Saturdays from 3/5, 2-4"))
     == "Is it 11 Jan 2027 or 3 May 2027?"
 
   var book = weekend_book("Law: Saturdays from 20 February, 18:00-20:00")
@@ -324,13 +312,13 @@ test "neither an answer nor a convention is overruled on a short day" {
     book.conventions["law"] = Conventions { counting: :international }
   }
 
-  expect reading_of(book) == "Is it 08:00–10:00?"
+  expect booked_or_advice(book) == "Is it 08:00–10:00?"
 }
 
 test "a canceled day still has to be open" {
   var book = weekend_book("Law: every Sun and Mon, 14-16, 2 times")
   _ = book.cancel(1, [day_at("2027-01-10")])
-  expect reading_of(book) == "The room is closed on Sundays."
+  expect booked_or_advice(book) == "The room is closed on Sundays."
 }
 
 // Each names a calendar when it follows a date.
@@ -409,9 +397,8 @@ test "the same words still name the count where they go with the hours" {
     "በፈረንጅ ሰዓት አቆጣጠር፣ 2-4",
   )
   request = each("Tir 3, {hours}", "{hours}, Tir 3")
-  expect reading_of(book_of("Law: Lab, {request}")) == "11 Jan 14:00–16:00"
-  expect reading_of(book_of("Law: Lab, Tir 3 {each("European time", "በፈረንጅ ሰዓት")} 2-4"))
-    == "11 Jan 14:00–16:00"
+  expect booked("Law: Lab, {request}") == "11 Jan 14:00–16:00"
+  expect booked("Law: Lab, Tir 3 {each("European time", "በፈረንጅ ሰዓት")} 2-4") == "11 Jan 14:00–16:00"
 }
 
 // Each comes with its morning or afternoon, if it names one.
@@ -500,28 +487,25 @@ test "a part of the day that plainly goes with the hours is read, even with a ti
   var book = book_of("Law: {request}")
   book.conventions["law"] = Conventions { counting: each(none, some(:local)) }
   expect Plan(book).entries[1].title == title
-  expect reading_of(book) == "9 Jan, 16 Jan, 23 Jan, 30 Jan, 6 Feb 16:00–18:00"
+  expect booked_in(book) == "9 Jan, 16 Jan, 23 Jan, 30 Jan, 6 Feb 16:00–18:00"
 }
 
 test "a start that the page doesn't know, or one with no weekday, is booked once" {
-  expect reading_of(book_of("Law: Lab, Monday, start date 11 January, 14:00-16:00"))
-    == "11 Jan 14:00–16:00"
-  expect reading_of(book_of("Law: Lab, afternoons from 12 January, 14:00-16:00"))
-    == "12 Jan 14:00–16:00"
+  expect booked("Law: Lab, Monday, start date 11 January, 14:00-16:00") == "11 Jan 14:00–16:00"
+  expect booked("Law: Lab, afternoons from 12 January, 14:00-16:00") == "12 Jan 14:00–16:00"
 }
 
 test "afternoons repeat all the weekdays of a list, unless the list follows a date" {
-  expect reading_of(book_of("Law: Lab, Mon, Wed afternoons from 11 January, 14:00-16:00"))
+  expect booked("Law: Lab, Mon, Wed afternoons from 11 January, 14:00-16:00")
     == "11 Jan, 13 Jan, 18 Jan, 20 Jan, 25 Jan, 27 Jan, 1 Feb, 3 Feb 14:00–16:00"
-  expect outcome_under(Conventions {}, "from 11 January, Mon, Wed afternoons, 14:00-16:00")
-    == :unclear(:not_said_to_repeat)
+  expect problem("Law: Lab, from 11 January, Mon, Wed afternoons, 14:00-16:00")
+    == :not_said_to_repeat
   expect explain.summary(:not_said_to_repeat).english
     == "It covers several days, but doesn't say how often"
 }
 
 test "a weekday that's effective from a date has to say whether it repeats" {
-  expect outcome_under(Conventions {}, "effective Monday 11 January, 14:00-16:00")
-    == :unclear(:only_a_start)
+  expect problem("Law: Lab, effective Monday 11 January, 14:00-16:00") == :only_a_start
   expect explain.summary(:only_a_start).english
     == "It gives a start, but doesn't say whether it repeats"
 }

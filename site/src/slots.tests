@@ -1,10 +1,8 @@
-import ./book { Book }
-import ./helpers as books { book_of, session_on, weekend_book }
+import ./helpers as books { book_of, session_on, three_clashing_requests, weekend_book }
 import ./language/names
-import ./rules/helpers { day_at, span }
-import ./views/helpers as page { the_three }
+import ./rules/helpers { day_at, day_of_pasting, span }
 
-const today = day_at("2027-01-08")
+const today = day_of_pasting
 
 fn offered(book: Book, picked: Picked) -> List<Slot> { free_slots(Plan(book), picked, today) }
 
@@ -23,7 +21,7 @@ fn alone(book: Book, request: Int, iso_date: Str) -> Picked {
 }
 
 test "a slot for the whole term has to be free in every week" {
-  book = book_of(the_three)
+  book = book_of(three_clashing_requests)
   first = alone(book, 2, "2027-01-11")
   expect suggested(book, first) == "11 Jan 16:00–18:00"
 
@@ -34,7 +32,7 @@ test "a slot for the whole term has to be free in every week" {
 }
 
 test "a waiting request holds each of its readings until it's answered" {
-  var book = book_of("{the_three}\nHistory: Seminar, 18 January, 4-6")
+  var book = book_of("{three_clashing_requests}\nHistory: Seminar, 18 January, 4-6")
   picked = alone(book, 2, "2027-01-18")
   expect starts_on("2027-01-18", offered(book, picked)) == "08:00 12:00"
   expect suggested(book, picked) == "18 Jan 12:00–14:00"

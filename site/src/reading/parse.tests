@@ -1,32 +1,13 @@
+import ../helpers as books { booked, four_mondays, problem, three_mondays }
 import ../language/names
-import ../rules/calendar { Day, Weekday, gregorian }
-import ../rules/context as contexts { Answers, Context, Conventions }
-import ../rules/helpers { day_at, span }
+import ../rules/calendar { Day }
+import ../rules/context { Context }
+import ../rules/helpers { day_at, day_of_pasting, pick, plain_context, span }
 import ../rules/hours { Span }
 import ../rules/opening { DayHours, Opening }
 import ../rules/repeats { DayRange }
 import ../rules/stages { run_stages }
 import ./chunks { chunks }
-
-const context = Context {
-  opening: Opening { weekdays: span(8, 18) },
-  term_end: day_at("2027-01-31"),
-  pasted_on: day_at("2027-01-08"),
-  conventions: Conventions {},
-  answers: Answers {},
-}
-
-fn booked(line: Str) -> Text {
-  sessions = run_stages(parse(chunks(line)), context).sessions(1)
-  first = sessions.first() else return "a question"
-  days = sessions.map(it => names.gregorian_day(it.day)).join(", ")
-  "{days} {names.international_hours(first.span)}"
-}
-
-fn problem(line: Str) -> Problem? {
-  _ = booked(line) catch found { return found }
-  none
-}
 
 fn closed_on_monday(readings: [Span]) -> Problem {
   :closed(readings, [DayHours { day: :monday, hours: span(8, 18) }])
@@ -39,7 +20,7 @@ test "one session, in many wordings" {
     "Physics: Tir 3 (11 Jan), 2:00-4:00 local time",
     "Physics: Lab 2 on Tir 3, between 2 and 4, using local time",
     "Physics: 3/5/2019, 8-10am",
-    "Evening Program. Tir 3. 8-10am.",
+    "Extension Program. Tir 3. 8-10am.",
     "Physics. Monday morning, 11 January, 2-4",
     "Physics. In the morning, Tir 3, 2-4",
     "ፊዚክስ። ጠዋት። ጥር 3። 2-4።",
@@ -50,23 +31,34 @@ test "one session, in many wordings" {
   expect booked(line) == "11 Jan 08:00–10:00"
 }
 
-test "three Mondays, in many wordings" {
+test "an evening that begins a department's name isn't read as a part of the hours" {
+  expect parse(chunks("Evening Program. Tir 3. 8-10am.")) == parse(chunks("Law: Tir 3, 8-10am"))
+  expect booked("Evening Program. Tir 3. 8-10am.") == "Is it 08:00–10:00?"
+}
+
+test "Mondays to the end of term, in many wordings" {
   line = each(
     "Law: Mondays 14:00-16:00",
     "Law: every Monday until the end of term, 2-4 pm",
+    "Law: from Tir 3, 14:00-16:00, once a week",
+    "Law: Mondays all term, 14-16",
+  )
+  expect booked(line) == four_mondays
+}
+
+test "three Mondays, in many wordings" {
+  line = each(
     "Law: Tir 3, 8-10 in the afternoon, weekly for 3 weeks",
     "Law: every Monday from Saturday 9 Jan until Friday 29 Jan, 14-16",
     "Law: Mondays 14-16, starts Tir 3, ends Tir 17",
     "Law: Tir 3, 14-16, weekly, 3 sessions",
-    "Law: from Tir 3, 14:00-16:00, once a week",
-    "Law: Mondays all term, 14-16",
     "Law: from Tir 1 to Tir 21 (every Monday), 14-16",
     "Law: weekly from Tir 1 to Tir 21 (Monday 14-16)",
     "Law: Tir 3 - Tir 17, weekly, 14:00 for two hours",
     "ሕግ፦ ዘወትር ሰኞ ከጥር 3 ጀምሮ እስከ ጥር 20፣ ከሰዓት በኋላ 8:00-10:00",
     "ሕግ፦ ጥር 3/2019፣ ከሰዓት 8-10፣ በየሳምንቱ ለ3 ሳምንታት",
   )
-  expect booked(line) == "11 Jan, 18 Jan, 25 Jan 14:00–16:00"
+  expect booked(line) == three_mondays
 }
 
 test "a date's weekday or its other calendar describes it, and changes no session" {
@@ -79,7 +71,7 @@ test "a date's weekday or its other calendar describes it, and changes no sessio
     "29 January / Tir 21",
     "ጥር 21 (ዓርብ እ.ኤ.አ. 29/1)",
   )
-  expect booked("Law: Mondays {first} until {last}, 14-16") == "11 Jan, 18 Jan, 25 Jan 14:00–16:00"
+  expect booked("Law: Mondays {first} until {last}, 14-16") == three_mondays
 }
 
 test "a date has to agree with what describes it" {
@@ -101,7 +93,7 @@ test "weekdays or a start that only follow a date don't describe it" {
 }
 
 test "a Monday class isn't also booked on the weekday that it starts or ends on" {
-  expect booked("Law: Mondays until Tir 21, Friday, 14-16") == "11 Jan, 18 Jan, 25 Jan 14:00–16:00"
+  expect booked("Law: Mondays until Tir 21, Friday, 14-16") == three_mondays
   expect problem("Law: Mondays, 14-16, starting Saturday") == :stray("Saturday")
 }
 
@@ -129,12 +121,11 @@ test "a class isn't cut to two sessions by a 2 that counts something else" {
 
 test "a title gives a class no year and no interval" {
   expect problem("Law: Tir 10, 2018 batch, 14-16") == :stray("Tir 10, 2018 batch")
-  expect booked("Law: Alternate dispute resolution, Mondays, 14-16")
-    == "11 Jan, 18 Jan, 25 Jan 14:00–16:00"
+  expect booked("Law: Alternate dispute resolution, Mondays, 14-16") == four_mondays
 }
 
 test "words about how often or when aren't printed as the title and ignored" {
-  expect booked("Law: Tir 3, 14-16, once per week") == "11 Jan, 18 Jan, 25 Jan 14:00–16:00"
+  expect booked("Law: Tir 3, 14-16, once per week") == four_mondays
   expect problem("Law: Tir 3, 14-16, for the entire semester") == :not_said_to_repeat
   expect problem("Law: Tir 3, 7-9, in the late evening") == :stray("in the late evening")
   expect problem("Law: Tir 3, two to four thirty in the morning") == :stray("thirty")
@@ -142,17 +133,17 @@ test "words about how often or when aren't printed as the title and ignored" {
 }
 
 test "a weekly class doesn't end on its first day because that's given in both calendars" {
-  expect booked("Law - Moot - Tir 3 - 11 Jan - weekly - 14-16")
-    == "11 Jan, 18 Jan, 25 Jan 14:00–16:00"
+  expect booked("Law - Moot - Tir 3 - 11 Jan - weekly - 14-16") == four_mondays
 }
 
 test "bare hours and bare figures are questions" {
-  expect booked(each("Law: Tir 3, 2:00-4:00", "Law: 11 Jan, 08:00-10:00", "Law: 3/5, 14-16"))
-    == "a question"
+  expect booked("Law: Tir 3, 2:00-4:00") == "Is it 08:00–10:00 or 14:00–16:00?"
+  expect booked("Law: 11 Jan, 08:00-10:00") == "Is it 14:00–16:00 or 08:00–10:00?"
+  expect booked("Law: 3/5, 14-16") == "Is it 11 Jan 2027 or 3 May 2027?"
 }
 
 test "8 to 10 in the daytime is a question too, since both readings are by day" {
-  expect booked("ሕግ፦ ጥር 3/2019፣ ከቀኑ 8-10") == "a question"
+  expect booked("ሕግ፦ ጥር 3/2019፣ ከቀኑ 8-10") == "Is it 14:00–16:00 or 08:00–10:00?"
 }
 
 test "hours that suit their earliest part of the day, or have one meaning, need no question" {
@@ -164,7 +155,7 @@ test "hours that suit their earliest part of the day, or have one meaning, need 
 }
 
 test "an evening or a night class isn't booked at lunchtime because the room is open then" {
-  expect booked("Law: weekly on Monday, 7-9") == "11 Jan, 18 Jan, 25 Jan 13:00–15:00"
+  expect booked("Law: weekly on Monday, 7-9") == "11 Jan, 18 Jan, 25 Jan, 1 Feb 13:00–15:00"
   expect problem(each("Law: weekly on Monday evenings, 7-9", "ሕግ፦ ጥር 3 ምሽት 7-9"))
     == closed_on_monday([span(19, 21)])
   expect problem(
@@ -178,7 +169,7 @@ test "a class that's before noon isn't booked in the afternoon" {
     == "11 Jan 08:00–10:00"
 }
 
-const always_open = Context { ..context, opening: Opening { weekdays: span(0, 24) } }
+const always_open = Context { ..plain_context, opening: Opening { weekdays: span(0, 24) } }
 
 fn possible_hours(line: Str) -> List<Span> {
   match run_stages(parse(chunks(line)), always_open).hours {
@@ -278,16 +269,16 @@ test "what the page prints, in either language, reads back as the same session" 
   offset: Offset,
   from: Start,
 ) {
-  day: Day = context.pasted_on + offset
+  day: Day = day_of_pasting + offset
   hours = Span { from, to: from + 60 }
   line = each(
     "Law: {names.full_date(day).amharic}፣ {names.local_hours(hours).amharic}",
     "Law: {names.ethiopian_date(day).english}, {names.local_hours(hours).english}",
     "Law: {names.full_date(day).english}, {names.international_hours(hours)} international",
   )
-  var answered = context
+  var answered = plain_context
   if offset > 180 {
-    expect run_stages(parse(chunks(line)), context).dates is :ask([only], _)
+    expect run_stages(parse(chunks(line)), plain_context).dates is :ask([only], _)
       and only.meaning.first == day
     answered.answers.dates = DayRange { first: day, last: day }
   }
@@ -306,8 +297,6 @@ const titles: List<Text> = [
   "Design", "End of semester exam", "Orientation week", "Group A", "Once upon a time",
   "A week in Addis", "Talk for the whole class", "Fall term review", "All terminals", "Art for all",
 ]
-
-fn pick(choices: [Text], number: u8) -> Text { choices[number % choices.size] }
 
 test "a repeat is read in any wording and place, and takes no word from the title" (
   often: u8,
@@ -330,7 +319,7 @@ test "a repeat is read in any wording and place, and takes no word from the titl
   line = "Art: {pick(titles, title)}, {parts.join(pick(gaps, gap))}"
   expect labels(chunks(line)) == ["Art", pick(titles, title)]
   if says_how_often {
-    expect booked(line) == "11 Jan, 18 Jan, 25 Jan 14:00–16:00"
+    expect booked(line) == four_mondays
   } else {
     expect problem(line) == :not_said_to_repeat
   }
@@ -362,7 +351,7 @@ test "a repeat has the weekdays that it asks for, whichever its first and last d
   extra: DayOfFortnight,
   ways: (u8, u8),
 ) {
-  first: Day = context.pasted_on + start
+  first: Day = day_of_pasting + start
   last: Day = first + 7 + extra
   repeat = each("DAYs", "every DAY", "weekly on DAY").replace("DAY", names.weekday(wanted).english)
   (from, until) = ("from {with_weekday(first, ways.0)}", "until {with_weekday(last, ways.1)}")
@@ -371,7 +360,7 @@ test "a repeat has the weekdays that it asks for, whichever its first and last d
     "Law: {from}, {until}, {repeat}, 14-16",
     "Law: {from}, {repeat} 14-16, {until}",
   )
-  expect run_stages(parse(chunks(line)), context).days
+  expect run_stages(parse(chunks(line)), plain_context).days
     == List
       .filled_by(last - first + 1, at => first + at)
       .filter(day => names.weekday_of(day) == names.weekday(wanted))
@@ -418,7 +407,8 @@ test "a repeat's days can be listed in many ways" {
 
 fn days_booked(days: Str) -> List<Weekday> {
   line = "Law: weekly on {days}, from Tir 3, 14-16, for 1 week"
-  run_stages(parse(chunks(line)), context).days.map(day => Weekday.all[day - day_at("2027-01-11")])
+  run_stages(parse(chunks(line)), plain_context).days
+    .map(day => Weekday.all[day - day_at("2027-01-11")])
 }
 
 test "a run of weekdays is booked from end to end, in the singular or the plural" {
@@ -521,7 +511,7 @@ test "a word about time is read or doubted, and never left in the title, however
 test "a repeat that lasts the term ends with it, however that's put" {
   lead = each("this", "for this", "for the entire", "the full", "for the rest of the")
   expect booked("Law: Mondays 14-16{each(", ", " ")}{lead} {each("semester", "term")}")
-    == "11 Jan, 18 Jan, 25 Jan 14:00–16:00"
+    == four_mondays
 }
 
 test "a repeat or a time that the page can't follow makes a request unclear" {
@@ -558,7 +548,7 @@ test "such words are harmless in a title that has others" {
 }
 
 test "giving the first date in the other calendar too changes no session" (offset: DayOfFortnight) {
-  day: Day = context.pasted_on + offset
+  day: Day = day_of_pasting + offset
   (ethiopian, gregorian) = (names.ethiopian_day(day).english, names.gregorian_day(day))
   (first, again) = each((ethiopian, gregorian), (gregorian, ethiopian))
   both = "{first}{each(" - ", "-", " – ", " / ", ", ", " ", "\t")}{again}"
@@ -571,9 +561,9 @@ test "a weekday with afternoons, or one that's doubled in Amharic, isn't booked 
     "Law: Lab, Monday afternoons from 11 January, 14:00-16:00",
     "ሕግ፦ ላብ፣ ሰኞ ሰኞ ከጥር 3 ጀምሮ፣ 14:00-16:00",
   )
-  expect booked(line) == "11 Jan, 18 Jan, 25 Jan 14:00–16:00"
+  expect booked(line) == four_mondays
   expect booked("Law: Lab, Monday mornings from 11 January, 9-11")
-    == "11 Jan, 18 Jan, 25 Jan 09:00–11:00"
+    == "11 Jan, 18 Jan, 25 Jan, 1 Feb 09:00–11:00"
 }
 
 test "nor is any other weekday with a date that it starts from" {
@@ -600,7 +590,7 @@ test "a weekday with a start and no end gets all its weeks, or is unclear" (
   offset: DayOfFortnight,
   wording: u8,
 ) {
-  first: Day = context.pasted_on + offset
+  first: Day = day_of_pasting + offset
   name = names.weekday_of(first)
   (day, date) = (each(name.english, name.amharic), names.ethiopian_day(first).english)
   start = starts[each(0..starts.size)]
@@ -635,7 +625,7 @@ test "afternoons and a doubled Amharic weekday are read just as a plural weekday
     ("ሥልጠና አንድ አንድ", "ONEs"),
     ("አንድ አንድና ሌላ ሌላ", "ONEs and OTHERs"),
   )
-  first = names.day_in_both(context.pasted_on + start).english.cut(' ').1 else panic("no date")
+  first = names.day_in_both(day_of_pasting + start).english.cut(' ').1 else panic("no date")
   layout = each(
     "DAYS, 14-16",
     "DAYS from {first}, 14-16",
@@ -676,8 +666,7 @@ test "a single session isn't repeated by its title, or by a weekday that's only 
 test "afternoons never add a weekday that may only describe a date, or that's ruled out" {
   expect problem("Law: until Tir 21, Friday, Monday afternoons, 14-16") is not none
   expect problem("Law: Monday afternoons, 14-16, no class on Fridays") == :stray("no class")
-  expect booked("Law: Mondays until Tir 21, Friday, 14-16, afternoons")
-    == "11 Jan, 18 Jan, 25 Jan 14:00–16:00"
+  expect booked("Law: Mondays until Tir 21, Friday, 14-16, afternoons") == three_mondays
 }
 
 test "a start is noticed in the heading, and across an era that runs into the month" {

@@ -1,11 +1,10 @@
 import ./calendar { gregorian }
-import ./helpers { day_at }
+import ./helpers { day_at, day_of_pasting }
 
-const today = day_at("2027-01-08")
 const tir_3 = WrittenDate { day: 3, month: 5, calendar: :ethiopian }
 
 fn meanings(first: WrittenDate) -> List<Text> {
-  WrittenDates { first }.readings(today).map(it => "{gregorian(it.meaning.first)}")
+  WrittenDates { first }.readings(day_of_pasting).map(it => "{gregorian(it.meaning.first)}")
 }
 
 test "figures with no year can be in either calendar" {
@@ -50,13 +49,13 @@ test "a year that's recent in neither calendar leaves both" {
 test "a date that's given twice has to agree with itself" {
   agreeing = WrittenDates { first: tir_3, restated: WrittenDate { day: 11, month: 1 } }
   differing = WrittenDates { first: tir_3, restated: WrittenDate { day: 12, month: 1 } }
-  expect agreeing.readings(today).size == 1
-  expect differing.readings(today) fails DateFault.two_dates
+  expect agreeing.readings(day_of_pasting).size == 1
+  expect differing.readings(day_of_pasting) fails DateFault.two_dates
 }
 
 test "the last date takes the first one's calendar, and can't come before it" {
   forwards = WrittenDates { first: tir_3, last: WrittenDate { day: 1, month: 6 } }
   backwards = WrittenDates { first: tir_3, last: WrittenDate { day: 2, month: 5 } }
-  expect forwards.readings(today).map(it => it.meaning.last) == [day_at("2027-02-08")]
-  expect backwards.readings(today) fails DateFault.backwards
+  expect forwards.readings(day_of_pasting).map(it => it.meaning.last) == [day_at("2027-02-08")]
+  expect backwards.readings(day_of_pasting) fails DateFault.backwards
 }

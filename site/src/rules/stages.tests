@@ -1,16 +1,8 @@
 import ./calendar { Weekday, gregorian, monday_of }
 import ./context { Answers, Conventions }
 import ./dates { WrittenDate }
-import ./helpers { day_at, span }
+import ./helpers { day_at, day_of_pasting, end_of_term, plain_context, span }
 import ./hours { DayPart }
-
-const plain = Context {
-  opening: Opening { weekdays: span(8, 18) },
-  term_end: day_at("2027-02-01"),
-  pasted_on: day_at("2027-01-08"),
-  conventions: Conventions {},
-  answers: Answers {},
-}
 
 const two_to_four = WrittenHours { from: WrittenTime { hour: 2 }, to: WrittenTime { hour: 4 } }
 const tir_3 = WrittenDates { first: WrittenDate { day: 3, month: 5, calendar: :ethiopian } }
@@ -20,26 +12,30 @@ fn booked_hours(wanted: Wanted, context: Context) -> List<Span> {
   run_stages(wanted, context).sessions(1).map(it => it.span)
 }
 
-fn days_of_month(repeat: Repeat, context: Context = plain) -> List<Int> {
+fn days_of_month(repeat: Repeat, context: Context = plain_context) -> List<Int> {
   run_stages(Wanted { ..once, repeat }, context).days.map(day => Int(gregorian(day).day))
 }
 
 test "two to four is booked only once something says which it is" {
-  expect booked_hours(once, plain) == []
-  expect booked_hours(once, Context { ..plain, conventions: Conventions { counting: :local } })
-    == [span(8, 10)]
-  expect booked_hours(once, Context { ..plain, answers: Answers { hours: span(14, 16) } })
+  expect booked_hours(once, plain_context) == []
+  expect booked_hours(once, Context {
+    ..plain_context,
+    conventions: Conventions { counting: :local },
+  }) == [span(8, 10)]
+
+  expect booked_hours(once, Context { ..plain_context, answers: Answers { hours: span(14, 16) } })
     == [span(14, 16)]
 }
 
 test "a session may begin as the room opens, and end as it closes" {
-  expect booked_hours(once, Context { ..plain, opening: Opening { weekdays: span(8, 16) } }) == []
-  expect booked_hours(once, Context { ..plain, opening: Opening { weekdays: span(8, 15) } })
+  expect booked_hours(once, Context { ..plain_context, opening: Opening { weekdays: span(8, 16) } })
+    == []
+  expect booked_hours(once, Context { ..plain_context, opening: Opening { weekdays: span(8, 15) } })
     == [span(8, 10)]
-  expect booked_hours(once, Context { ..plain, opening: Opening { weekdays: span(9, 16) } })
+  expect booked_hours(once, Context { ..plain_context, opening: Opening { weekdays: span(9, 16) } })
     == [span(14, 16)]
   expect booked_hours(once, Context {
-    ..plain,
+    ..plain_context,
     opening: Opening { weekdays: span(9, 15) },
   }) fails Problem.closed(_, _)
 }
@@ -47,7 +43,7 @@ test "a session may begin as the room opens, and end as it closes" {
 test "2 am is offered as 08:00, but not assumed to be" {
   var wanted = once
   wanted.hours.from.half = :am
-  expect run_stages(wanted, plain).hours is :ask([only], _) and only.meaning == span(8, 10)
+  expect run_stages(wanted, plain_context).hours is :ask([only], _) and only.meaning == span(8, 10)
 }
 
 test "hours that start before their part of the day need an answer, or for an evening a convention" {
@@ -60,23 +56,27 @@ test "hours that start before their part of the day need an answer, or for an ev
   }
 
   wanted = Wanted { ..once, hours }
-  expect run_stages(wanted, plain).hours is :ask([only], _) and only.meaning == early
+  expect run_stages(wanted, plain_context).hours is :ask([only], _) and only.meaning == early
   by_convention: List<Span> = if part == :evening { [early] } else { [] }
-  expect booked_hours(wanted, Context { ..plain, conventions: Conventions { counting: :local } })
-    == by_convention
-  expect booked_hours(wanted, Context { ..plain, answers: Answers { hours: early } }) == [early]
+  expect booked_hours(wanted, Context {
+    ..plain_context,
+    conventions: Conventions { counting: :local },
+  }) == by_convention
+
+  expect booked_hours(wanted, Context { ..plain_context, answers: Answers { hours: early } })
+    == [early]
 }
 
 test "a distant date, or figures that only fit the other calendar, have to be confirmed" {
-  ethiopian = Context { ..plain, conventions: Conventions { calendar: :ethiopian } }
+  ethiopian = Context { ..plain_context, conventions: Conventions { calendar: :ethiopian } }
   distant = WrittenDates {
     first: WrittenDate { day: 3, month: 5, year: 2027, calendar: :ethiopian },
   }
 
   thirty_first = WrittenDates { first: WrittenDate { day: 31, month: 1 } }
   with_year = WrittenDates { first: WrittenDate { day: 31, month: 1, year: 2027 } }
-  expect read_dates(distant, none, plain) is :ask([_], _)
-  expect read_dates(thirty_first, none, plain) is :settled(_, _)
+  expect read_dates(distant, none, plain_context) is :ask([_], _)
+  expect read_dates(thirty_first, none, plain_context) is :settled(_, _)
   expect read_dates(thirty_first, none, ethiopian) is :ask([_], _)
   expect read_dates(with_year, none, ethiopian) is :settled(_, _)
 }
@@ -90,9 +90,11 @@ test "only the page's own pick of a date is doubted, and never the attendant's" 
     fits: true,
   }
 
-  expect read_dates(far, none, plain) == :ask([reading], :far_year(day))
-  expect read_dates(far, none, Context { ..plain, answers: Answers { dates: reading.meaning } })
-    == :settled(reading, :answer)
+  expect read_dates(far, none, plain_context) == :ask([reading], :far_year(day))
+  expect read_dates(far, none, Context {
+    ..plain_context,
+    answers: Answers { dates: reading.meaning },
+  }) == :settled(reading, :answer)
 }
 
 test "a repeat ends after its weeks, after its sessions, or with the term" {
@@ -109,7 +111,7 @@ test "a repeat can't outlast a year, or run to the end of a term that's over" {
   expect days_of_month(Repeat { ..endless, length: :weeks(52) }).size == 52
   expect days_of_month(Repeat { ..endless, length: :weeks(53) }) fails Problem.too_long
   expect days_of_month(endless, Context {
-    ..plain,
+    ..plain_context,
     term_end: day_at("2027-01-10"),
   }) fails Problem.after_term
 }
@@ -123,8 +125,9 @@ test "a number of times is only too long if its last session is" {
 
 test "a repeat may be on the last day of term, but not on the day after" {
   repeat = Repeat { interval: 1, weekdays: [], length: :rest_of_term }
-  expect days_of_month(repeat, Context { ..plain, term_end: day_at("2027-01-11") }) == [11]
-  expect days_of_month(repeat, Context { ..plain, term_end: day_at("2027-01-24") }) == [11, 18]
+  expect days_of_month(repeat, Context { ..plain_context, term_end: day_at("2027-01-11") }) == [11]
+  expect days_of_month(repeat, Context { ..plain_context, term_end: day_at("2027-01-24") })
+    == [11, 18]
 }
 
 type DayOfWeek = Int where 0 <= it < 7
@@ -136,11 +139,10 @@ test "a repeat that skips weeks has all of a week's days or none, wherever it st
   others: List<Weekday>,
   interval: FewWeeks,
 ) {
-  start: Day = plain.pasted_on + offset
+  start: Day = day_of_pasting + offset
   repeat = Repeat { interval, weekdays: others + [one], length: :weeks(10) }
   range = DayRange { first: start, last: start }
-  every_week = expand(Repeat { ..repeat, interval: 1 }, range, plain.term_end)
+  every_week = expand(Repeat { ..repeat, interval: 1 }, range, end_of_term)
   mondays = List.filled_by(11, at => monday_of(every_week[0]) + 7 * interval * at)
-  expect expand(repeat, range, plain.term_end)
-    == every_week.filter(it => mondays.has(monday_of(it)))
+  expect expand(repeat, range, end_of_term) == every_week.filter(it => mondays.has(monday_of(it)))
 }

@@ -1,8 +1,7 @@
 import test_tabs { css }
 import ../fonts { Fonts }
-import ./helpers {
-  FakeFonts, friday_8_january, go_to, january_tab, listed_for, tab_with, the_three,
-}
+import ../helpers as books { three_clashing_requests }
+import ./helpers { FakeFonts, friday_8_january, go_to, january_tab, listed_for, tab_with }
 
 with test_tabs, Fonts = FakeFonts {}
 
@@ -70,7 +69,7 @@ test "a long list of clashes is shown a few at a time" {
 
 test "each pair has one card, and one click cancels a side on all of its days"
     with Clock = friday_8_january() {
-  tab = january_tab([the_three])
+  tab = january_tab([three_clashing_requests])
   go_to(tab, "Sessions")
   expect tab.texts(css(".screens .badge")) == ["2 clashes"]
   expect tab.texts(css(".clash h2 span")) == [

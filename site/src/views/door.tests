@@ -1,7 +1,9 @@
 import test_tabs { BrowserTab, css }
 import ../fonts { Fonts }
+import ../helpers as books { three_clashing_requests }
 import ./helpers {
-  FakeFonts, friday_8_january, go_to, january_tab, move, set_weekend, tab_with, the_three,
+  FakeFonts, change_room, close_at, friday_8_january, go_to, january_tab, move, open_at,
+  set_weekend, tab_with,
 }
 
 with test_tabs, Fonts = FakeFonts {}
@@ -60,9 +62,7 @@ test "a clash on Sunday belongs to the week that it ends" {
 
 test "the sheet is headed with the room's name" {
   tab = tab_with([])
-  tab.click("Room settings")
-  tab.type("Name on the door", "Lab 204")
-  tab.click("Save")
+  change_room(tab, "Name on the door", "Lab 204")
   go_to(tab, "Door")
   expect tab.texts(css(".sheet h2")) == ["Lab 204"]
 }
@@ -120,7 +120,7 @@ test "a session's bar covers its share of the day, and only the sheet is printed
 }
 
 test "a session at new hours says where it was moved from" with Clock = friday_8_january() {
-  tab = january_tab([the_three])
+  tab = january_tab([three_clashing_requests])
   move(tab, "#2 on Mon 11 Jan 2027", "Mon 11 Jan 2027, 12:00–14:00", later: "Monday")
   go_to(tab, "Door")
   tab.click("Next week")
@@ -192,10 +192,8 @@ test "a bar that's later than the weekdays' hours is drawn whole, under its hour
 
 test "the ruler marks every second hour of a long day" {
   tab = tab_with([])
-  tab.click("Room settings")
-  tab.type("Opens", "06:00 (12:00 morning)")
-  tab.type("Closes", "22:00 (4:00 evening)")
-  tab.click("Save")
+  open_at(tab, "06:00 (12:00 morning)")
+  close_at(tab, "22:00 (4:00 evening)")
   go_to(tab, "Door")
   expect tab.texts(css(".mark .gregorian")).join(" ") == "06 08 10 12 14 16 18 20 22"
 }

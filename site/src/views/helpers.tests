@@ -1,6 +1,8 @@
 import clock { FakeClock }
 import test_tabs { BrowserTab, css, open_tab }
 import ../fonts { Fonts }
+import ../rules/calendar { Day, gregorian }
+import ../rules/helpers { day_at, day_of_pasting, end_of_term }
 
 pub data FakeFonts { has_geez: Bool = true }
 
@@ -26,19 +28,42 @@ pub fn paste(tab: BrowserTab, text: Str) {
   tab.click("Add requests")
 }
 
+pub fn reword(tab: BrowserTab, id: Int, text: Str) {
+  go_to(tab, "Requests")
+  tab.click("Edit #{id}")
+  tab.type("Wording of #{id}", text)
+  tab.click("Save #{id}")
+}
+
 pub fn go_to(tab: BrowserTab, screen: Str) { tab.click(css(".screen-name", text: screen)) }
 
-pub fn friday_8_january() -> FakeClock { FakeClock { ms: 1_799_398_800_000 } }
+// A page test has this clock unless it's given another.
+pub fn monday_1_march() -> FakeClock { morning_of(day_at("2027-03-01")) }
+
+pub fn friday_8_january() -> FakeClock { morning_of(day_of_pasting) }
+
+fn morning_of(day: Day) -> FakeClock { FakeClock { ms: (day * 24 + 9) * 60 * 60 * 1000 } }
 
 // For a test that has that clock. The term ends on Sunday 7 February.
 pub fn january_tab(requests: [Str]) -> BrowserTab {
   tab = tab_with([])
-  move_term_end(tab, "2027-02-07")
+  move_term_end(tab, "{gregorian(end_of_term)}")
   paste(tab, requests.join("\n"))
   tab
 }
 
-// `closes` is as the list of times has it. Saturday opens at 08:00, and Sunday is closed.
+// A `time` is as the list of times has it, as in "09:00 (3:00 morning)".
+pub fn open_at(tab: BrowserTab, time: Str) { change_room(tab, "Opens", time) }
+
+pub fn close_at(tab: BrowserTab, time: Str) { change_room(tab, "Closes", time) }
+
+pub fn change_room(tab: BrowserTab, field: Str, value: Str) {
+  tab.click("Room settings")
+  tab.type(field, value)
+  tab.click("Save")
+}
+
+// Saturday opens at 08:00, and Sunday is closed.
 pub fn set_weekend(tab: BrowserTab, closes: Str = "12:00 (6:00 afternoon)") {
   tab.click("Room settings")
   tab.type("Saturday", "Its own hours")
@@ -46,13 +71,6 @@ pub fn set_weekend(tab: BrowserTab, closes: Str = "12:00 (6:00 afternoon)") {
   tab.type("Sunday", "Closed")
   tab.click("Save")
 }
-
-// These are #1, #2 and #3. Physics clashes with Law every Monday, and with Art once.
-pub const the_three = """
-  Law: Lab, Mondays, 14:00-16:00
-  Physics: Optics, Mondays, 15:00-17:00
-  Art: Exam, 25 January, 16:30-18:00
-  """
 
 // The list's rows for one department, as "Mon 11 Jan 2027 14:00–16:00".
 pub fn listed_for(tab: BrowserTab, department: Str) -> List<Text> {

@@ -1,8 +1,7 @@
 import test_tabs { BrowserTab, css, open_tab }
 import ../fonts { Fonts }
-import ./helpers {
-  FakeFonts, friday_8_january, go_to, january_tab, listed_for, paste, set_weekend, the_three,
-}
+import ../helpers as books { three_clashing_requests }
+import ./helpers { FakeFonts, friday_8_january, go_to, january_tab, listed_for, paste, set_weekend }
 
 with test_tabs, Fonts = FakeFonts {}, Clock = friday_8_january()
 
@@ -11,7 +10,7 @@ fn suggestion(tab: BrowserTab) -> List<Text> { tab.texts(css(".suggested > *")) 
 fn days_offered(tab: BrowserTab) -> List<Text> { tab.texts(css(".free-day h3 .gregorian")) }
 
 fn begin_moving_physics() -> BrowserTab {
-  tab = january_tab([the_three])
+  tab = january_tab([three_clashing_requests])
   go_to(tab, "Sessions")
   tab.click("Move #2 from Mon 11 Jan 2027")
   tab

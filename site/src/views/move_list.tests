@@ -1,15 +1,15 @@
-import clock
 import test_tabs { BrowserTab, css }
 import ../fonts { Fonts }
+import ../helpers as books { three_clashing_requests }
 import ./helpers {
-  FakeFonts, friday_8_january, go_to, january_tab, listed_for, move, move_term_end, set_weekend,
-  tab_with, the_three,
+  FakeFonts, friday_8_january, go_to, january_tab, listed_for, monday_1_march, move, move_term_end,
+  open_at, reword, set_weekend, tab_with,
 }
 
 with test_tabs, Fonts = FakeFonts {}, Clock = friday_8_january()
 
 fn physics_at_noon() -> BrowserTab {
-  tab = january_tab([the_three])
+  tab = january_tab([three_clashing_requests])
   move(tab, "#2 on Mon 11 Jan 2027", "Mon 11 Jan 2027, 12:00–14:00", later: "Monday")
   tab.reload()
   tab
@@ -17,13 +17,6 @@ fn physics_at_noon() -> BrowserTab {
 
 fn mondays_at(hours: Str) -> List<Text> {
   ["11 Jan", "18 Jan", "25 Jan", "1 Feb"].map(day => "Mon {day} 2027 {hours}")
-}
-
-fn reword(tab: BrowserTab, id: Int, text: Str) {
-  go_to(tab, "Requests")
-  tab.click("Edit #{id}")
-  tab.type("Wording of #{id}", text)
-  tab.click("Save #{id}")
 }
 
 fn expect_not_to_apply(tab: BrowserTab, count: Size, reason: Str) {
@@ -69,9 +62,7 @@ test "a new title keeps the moves, and other hours set them aside until they're 
 
 test "moves to hours that are now closed don't apply" {
   tab = physics_at_noon()
-  tab.click("Room settings")
-  tab.type("Opens", "13:00 (7:00 afternoon)")
-  tab.click("Save")
+  open_at(tab, "13:00 (7:00 afternoon)")
   expect_not_to_apply(tab, 4, "the new hours are outside opening hours")
   expect listed_for(tab, "Physics") == mondays_at("15:00–17:00") and tab.count(css(".clash")) == 2
 }
@@ -129,7 +120,7 @@ test "a moved session is canceled and restored where it was moved to" {
 }
 
 test "sixteen moves are folded behind their count, and open to a list"
-    with Clock = clock.FakeClock { ms: 1_803_891_600_000 } {
+    with Clock = monday_1_march() {
   tab = tab_with(["Law: Lab, Mondays, 14:00-16:00", "Physics: Optics, Mondays, 15:00-17:00"])
   move(tab, "#2 on Mon 1 Mar 2027", "Wed 3 Mar 2027, 15:00–17:00", later: "Monday")
   go_to(tab, "Requests")

@@ -1,7 +1,8 @@
-import test_tabs { BrowserTab, css, open_tab }
+import test_tabs { css, open_tab }
 import ../fonts { Fonts }
 import ./helpers {
-  FakeFonts, friday_8_january, go_to, january_tab, listed_for, set_weekend, tab_with,
+  FakeFonts, close_at, friday_8_january, go_to, january_tab, listed_for, move_term_end, open_at,
+  reword, set_weekend, tab_with,
 }
 
 with test_tabs, Fonts = FakeFonts {}
@@ -60,12 +61,6 @@ test "whatever becomes of a request, its choice of calendar can be taken back" {
   expect tab.texts(css(".option")) == offered
 }
 
-fn close_at(tab: BrowserTab, time: Str) {
-  tab.click("Room settings")
-  tab.type("Closes", time)
-  tab.click("Save")
-}
-
 test "conventions settle one department's requests, until they're unset" {
   tab = tab_with(["Law: 4/7, 2-4", "Physics: 4/7, 2-4"])
   tab.type("Hours of Law", "Local")
@@ -81,9 +76,7 @@ test "conventions settle one department's requests, until they're unset" {
 test "new opening hours settle an open question, but never overrule an answer" {
   tab = tab_with(["Law: 3 March, 2-4", "Law: 4 March, 2-4"])
   tab.click("Read #1 as 08:00–10:00")
-  tab.click("Room settings")
-  tab.type("Opens", "09:00 (3:00 morning)")
-  tab.click("Save")
+  open_at(tab, "09:00 (3:00 morning)")
   expect tab.texts(css(".request .badge")) == ["Your choice", "Booked"]
   expect tab.is_visible("You chose 08:00–10:00, but the room is now closed then. Move it?")
 }
@@ -100,9 +93,7 @@ test "the room can't close before it opens, and Cancel changes nothing" {
 
 test "a repeat with no end follows the end of term" {
   tab = tab_with(["Law: Tuesdays, 14-16"])
-  tab.click("Room settings")
-  tab.type(css("input[type=date]"), "2027-03-16")
-  tab.click("Save")
+  move_term_end(tab, "2027-03-16")
   expect tab.is_visible("3 sessions, until the term ends")
 }
 
@@ -148,9 +139,7 @@ test "a request that names its count comes before a convention for the other" {
   expect tab.texts(css(".request .badge")) == ["Booked"] and tab.count(css(".question")) == 0
   expect tab.texts(css(".stages .gregorian")) == ["Fri 12 Mar 2027", "08:00–10:00"]
 
-  tab.click("Room settings")
-  tab.type("Closes", "22:00 (4:00 evening)")
-  tab.click("Save")
+  close_at(tab, "22:00 (4:00 evening)")
   expect tab.texts(css(".request .badge")) == ["Your choice"]
   expect tab.texts(css(".option .gregorian")) == ["08:00–10:00", "20:00–22:00"]
 }
@@ -244,9 +233,7 @@ test "a repeat may have begun already, but waits if its guessed year is the next
   expect tab.texts(css(".option > *"))[1..4]
     == ["Meskerem 18, 2020", "Wed 29 Sep 2027", "until Tir 30, 2020 (8 Feb 2028)"]
 
-  tab.click("Edit #1")
-  tab.type("Wording of #1", "Law: Lab, Mondays from Meskerem 18, 2019 until Tir 30, 14:00-16:00")
-  tab.click("Save #1")
+  reword(tab, 1, "Law: Lab, Mondays from Meskerem 18, 2019 until Tir 30, 14:00-16:00")
   expect tab.texts(css(".stages .gregorian"))[..3]
     == ["Mon 28 Sep 2026", "14:00–16:00", "to Mon 1 Feb 2027"]
   expect tab.texts(css(".repeat-stage .how"))[0] == "19 sessions"
@@ -498,9 +485,7 @@ test "a name with two parts of the day is asked about the one that its hours mis
 test "three readings that fit are all offered, unless the convention leaves just one"
     with Clock = friday_8_january() {
   tab = january_tab(["Law: Lab, Tir 3, 2-4"])
-  tab.click("Room settings")
-  tab.type("Opens", "06:00 (12:00 morning)")
-  tab.click("Save")
+  open_at(tab, "06:00 (12:00 morning)")
   close_at(tab, "22:00 (4:00 evening)")
   for convention in ["Hours: not set", "Local"] {
     tab.type("Hours of Law", convention)

@@ -1,6 +1,6 @@
 import test_tabs { css, open_tab }
 import ../fonts { Fonts }
-import ./helpers { FakeFonts, friday_8_january, january_tab, listed_for, paste, tab_with }
+import ./helpers { FakeFonts, friday_8_january, january_tab, listed_for, paste, reword, tab_with }
 
 with test_tabs, Fonts = FakeFonts {}
 
@@ -53,15 +53,11 @@ test "the examples show each kind of request, and go without taking any other" {
 test "an edit keeps an answer only while it's about the same words" {
   tab = tab_with(["Law: 3 March, 2-4"])
   tab.click("Read #1 as 08:00–10:00")
-  tab.click("Edit #1")
-  tab.type("Wording of #1", "Law: Moot court, 3 March, 2-4")
-  tab.click("Save #1")
+  reword(tab, 1, "Law: Moot court, 3 March, 2-4")
   expect tab.is_visible("Booked")
 
   // 08:00–10:00 is a reading of these hours too, but nobody has chosen it for them.
-  tab.click("Edit #1")
-  tab.type("Wording of #1", "Law: Moot court, 3 March, 8-10")
-  tab.click("Save #1")
+  reword(tab, 1, "Law: Moot court, 3 March, 8-10")
   expect tab.is_visible("Your choice")
 }
 
@@ -90,9 +86,7 @@ test "Undo brings back a request with its answer, and keeps what another tab did
 test "Undo brings back two requests that have come to have the same words" {
   tab = tab_with(["Law: 3 March, 2-4", "Law: 3 Marc, 2-4"])
   tab.click("Read #1 as 08:00–10:00")
-  tab.click("Edit #2")
-  tab.type("Wording of #2", "Law: 3 March, 2-4")
-  tab.click("Save #2")
+  reword(tab, 2, "Law: 3 March, 2-4")
   tab.click("Read #2 as 14:00–16:00")
   tab.click("Remove all")
   tab.click("Remove")

@@ -1,7 +1,8 @@
 import test_tabs { BrowserTab, css, open_tab }
 import ../fonts { Fonts }
 import ./helpers {
-  FakeFonts, friday_8_january, go_to, january_tab, listed_for, move_term_end, paste, set_weekend,
+  FakeFonts, change_room, close_at, friday_8_january, go_to, january_tab, listed_for, move_term_end,
+  paste, reword, set_weekend,
 }
 
 with test_tabs, Fonts = FakeFonts {}, Clock = friday_8_january()
@@ -69,16 +70,8 @@ test "however a class stood when the end of term moved, it gains nothing unless 
   if tab.is_visible("Keep the old end") { tab.click("Keep the old end") }
   match after {
     "" => {}
-    "open late" => {
-      tab.click("Room settings")
-      tab.type("Closes", "22:00 (4:00 evening)")
-      tab.click("Save")
-    }
-    "give hours" => {
-      tab.click("Edit #1")
-      tab.type("Wording of #1", "Law: Lab, Mondays, 14-16")
-      tab.click("Save #1")
-    }
+    "open late" => close_at(tab, "22:00 (4:00 evening)")
+    "give hours" => reword(tab, 1, "Law: Lab, Mondays, 14-16")
     else => tab.click(after)
   }
 
@@ -171,9 +164,7 @@ test "the room's card shows each weekend day that differs, in both counts" {
   expect tab.texts(css(".weekend span"))
     == ["Saturday", "2:00–6:00 local", "08:00–12:00", "Sunday", "Closed"]
 
-  tab.click("Room settings")
-  tab.type("Sunday", "Same as weekdays")
-  tab.click("Save")
+  change_room(tab, "Sunday", "Same as weekdays")
   expect tab.texts(css(".weekend span")) == ["Saturday", "2:00–6:00 local", "08:00–12:00"]
 }
 
@@ -215,9 +206,7 @@ test "a request that one of its days can't take names that day, and isn't booked
   expect listed_for(tab, "IT") == [] and tab.is_visible("Nothing is booked yet.")
 
   go_to(tab, "Requests")
-  tab.click("Room settings")
-  tab.type("Saturday", "Same as weekdays")
-  tab.click("Save")
+  change_room(tab, "Saturday", "Same as weekdays")
   expect listed_for(tab, "IT").size == 9
 }
 
@@ -239,9 +228,7 @@ test "in an older book, Sunday follows the weekdays" {
   expect listed_for(tab, "Art") == ["Sun 10 Jan 2027 16:00–18:00"]
 
   go_to(tab, "Requests")
-  tab.click("Room settings")
-  tab.type("Closes", "17:00 (11:00 afternoon)")
-  tab.click("Save")
+  close_at(tab, "17:00 (11:00 afternoon)")
   expect tab.texts(css(".problem")) == [
     "It's outside opening hours. It could only mean 16:00–18:00. On Sundays the room is open 08:00–17:00 (2:00–11:00 local).",
   ]
