@@ -4,6 +4,8 @@ import ./language/names
 import ./plan { Plan }
 import ./rules/clashes { Session }
 import ./rules/helpers { day_at, day_of_pasting, end_of_term, span }
+import ./rules/hours { Span }
+import ./rules/opening { DayHours }
 import ./rules/problems { Problem }
 
 // These are #1, #2 and #3. Physics clashes with Law every Monday, and with Art once.
@@ -58,6 +60,10 @@ pub fn booked(line: Str) -> Text {
 pub fn problem(line: Str) -> Problem? {
   _ = booked(line) catch found { return found }
   none
+}
+
+pub fn closed_on_monday(readings: [Span]) -> Problem {
+  :closed(readings, [DayHours { day: :monday, hours: span(8, 18) }])
 }
 
 // The first is a class from 11 January that ends by itself, and the second runs to the end of term.

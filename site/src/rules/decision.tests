@@ -15,7 +15,7 @@ test "two readings that fit need a convention or an answer" {
   expect decide([eight, fourteen], none, 14) == :settled(fourteen, :answer)
 }
 
-test "one reading that fits needs neither" {
+test "one reading that fits needs no convention and no answer" {
   expect decide([eight, closed(fourteen)], none, none) == :settled(eight, :only_fit)
   expect decide([fourteen], :local, none) == :settled(fourteen, :only_reading)
 }
