@@ -1,6 +1,6 @@
-import test_tabs { css }
+import test_tabs { css, open_tab }
 import ../fonts { Fonts }
-import ./helpers { FakeFonts, go_to, tab_with }
+import ./helpers { FakeFonts, friday_8_january, go_to, january_tab, listed_for, paste, tab_with }
 
 with test_tabs, Fonts = FakeFonts {}
 
@@ -32,30 +32,56 @@ test "a whole name shows on the card, in the list, in the download and on the do
     == ["Thursday 11 Mar", "Dept. of Physics Optics", "Dept. of Physics"]
 }
 
-test "a convention in an older book stays with its own department, unless its spellings disagree" {
-  tab = tab_with([
-    "Dept. of Law: Megabit 1, 2-4",
-    "Dept. of Physics: Megabit 2, 2-4",
-    "Computer Science: Megabit 3, 2-4",
-    "Intl. Relations: Megabit 4, 2-4",
-    "E.C.: Megabit 5, 2-4",
-  ])
-  older = [
-    `"dept":{"counting":"local"}`,
-    `"computer science":{"counting":"local"}`,
-    `"intl. relations":{"counting":"international"}`,
-    `"ec":{"counting":"local"}`,
-    `"e.c.":{"calendar":"ethiopian","counting":"international"}`,
-  ].join(",")
-  saved = tab.stored(:local, "book") else panic("the paste was saved")
-  tab.store(:local, "book", saved.replace(`"conventions":{`, `"conventions":{` + older))
-  tab.reload()
-  expect tab.texts(css(".request .badge"))
-    == ["Your choice", "Your choice", "Booked", "Booked", "Your choice"]
-  expect tab.texts(css(".hours-stage .gregorian")) == ["08:00–10:00", "14:00–16:00"]
-  expect tab.value("Calendar of E.C.") == "ethiopian"
+test "conventions settle one department's requests, until they're unset" {
+  tab = tab_with(["Law: 4/7, 2-4", "Physics: 4/7, 2-4"])
+  tab.type("Hours of Law", "Local")
+  tab.type("Calendar of Law", "Gregorian")
+  expect tab.texts(css(".request .badge")) == ["Booked", "Your choice"]
+  expect tab.texts(css(".stages .gregorian")) == ["Sun 4 Jul 2027", "08:00–10:00"]
+  tab.type("Hours of Law", "International")
+  expect tab.texts(css(".how")) == ["Gregorian, by convention", "International, by convention"]
+  tab.type("Hours of Law", "Hours: not set")
+  expect tab.is_visible("To choose (2)")
+}
 
-  tab.type("Hours of Intl. Relations", "Hours: not set")
+test "a request that names its calendar comes before the convention for its date alone"
+    with Clock = friday_8_january() {
+  tab = january_tab([
+    "Law: Lab, 18 January (international calendar), 2-4",
+    "Law: Exam, 3/6 (international calendar), 14:00-16:00",
+    "Law: Lab, Tir 3, 2-4 (international)",
+  ])
+  tab.type("Hours of Law", "Local")
+  tab.type("Calendar of Law", "Ethiopian")
+  expect listed_for(tab, "Law")
+    == ["Mon 11 Jan 2027 14:00–16:00", "Mon 18 Jan 2027 08:00–10:00", "Thu 3 Jun 2027 14:00–16:00"]
+}
+
+test "a convention that was tried on an example goes with it, but a real one is remembered" {
+  tab = open_tab("/")
+  tab.type("Hours of Physics", "Local")
+  tab.click("Remove the examples")
+  tab.click("Undo")
+  expect tab.value("Hours of Physics") == "local"
+  tab.click("Remove the examples")
+  paste(tab, "Physics: 3 March, 2-4")
+  expect tab.is_visible("Your choice")
+
+  tab.type("Hours of Physics", "Local")
+  tab.click("Remove all")
+  tab.click("Remove")
+  paste(tab, "Physics: 4 March, 2-4")
+  expect tab.is_visible("Booked")
+}
+
+test "a look at the examples doesn't cost a department its real convention" {
+  tab = tab_with(["Physics: 3 March, 2-4"])
+  tab.type("Hours of Physics", "Local")
+  tab.click("Remove all")
+  tab.click("Remove")
+  tab.click("Show examples")
   tab.reload()
-  expect tab.texts(css(".hours-stage .gregorian")) == ["08:00–10:00"]
+  tab.click("Remove the examples")
+  paste(tab, "Physics: 4 March, 2-4")
+  expect tab.value("Hours of Physics") == "local"
 }

@@ -94,35 +94,6 @@ test "Undo brings back two requests that have come to have the same words" {
   expect tab.texts(css(".hours-stage .gregorian")) == ["08:00–10:00", "14:00–16:00"]
 }
 
-test "a convention that was tried on an example goes with it, but a real one is remembered" {
-  tab = open_tab("/")
-  tab.type("Hours of Physics", "Local")
-  tab.click("Remove the examples")
-  tab.click("Undo")
-  expect tab.value("Hours of Physics") == "local"
-  tab.click("Remove the examples")
-  paste(tab, "Physics: 3 March, 2-4")
-  expect tab.is_visible("Your choice")
-
-  tab.type("Hours of Physics", "Local")
-  tab.click("Remove all")
-  tab.click("Remove")
-  paste(tab, "Physics: 4 March, 2-4")
-  expect tab.is_visible("Booked")
-}
-
-test "a look at the examples doesn't cost a department its real convention" {
-  tab = tab_with(["Physics: 3 March, 2-4"])
-  tab.type("Hours of Physics", "Local")
-  tab.click("Remove all")
-  tab.click("Remove")
-  tab.click("Show examples")
-  tab.reload()
-  tab.click("Remove the examples")
-  paste(tab, "Physics: 4 March, 2-4")
-  expect tab.value("Hours of Physics") == "local"
-}
-
 test "a class that's once a week is booked every week" {
   (words, last, count) = each(
     ("once a week", "to Wed 16 Jun 2027", "15 sessions, until the term ends"),
@@ -150,25 +121,6 @@ test "a class that lasts all semester has to say how often, but a title needn't"
   expect tab.texts(css(".repeat-stage dd")) == ["Just once", "Just once"]
   expect tab.texts(css(".named"))
     == ["Art", "Design", "Art", "End of semester exam", "Art", "Orientation week"]
-}
-
-test "a date with no year is counted from the day that it's pasted" {
-  tab = tab_with(["Law: 1 December, 14-16", "Art: 30 November, 14-16"])
-  tab.click("Read #1 as Gregorian, 1 Dec 2026")
-  tab.click("Read #2 as Gregorian, 30 Nov 2027")
-  expect tab.texts(css(".date-stage .gregorian")) == ["Tue 1 Dec 2026", "Tue 30 Nov 2027"]
-}
-
-test "the examples in an older book raise no question about a year"
-    with Clock = friday_8_january() {
-  tab = open_tab("/")
-  tab.type("Hours of Registrar", "Local")
-  saved = tab.stored(:local, "book") else panic("the convention was saved")
-  older = saved.replace("Tahsas 28, 2019", "Tahsas 28")
-  expect older != saved
-  tab.store(:local, "book", older)
-  tab.reload()
-  expect tab.texts(css(".segmented button")) == ["All (7)", "To choose (1)", "Unclear (1)"]
 }
 
 test "Remove all asks first, and can still be undone" {

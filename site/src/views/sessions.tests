@@ -28,7 +28,7 @@ test "sessions are listed in time order, in both systems, through a leap Pagume"
   expect tab.texts(css("td strong")) == ["Law", "Physics"]
 }
 
-test "the spreadsheet has the same sessions" {
+test "the spreadsheet has a session in both systems, with its department and title" {
   tab = tab_with(["Law: Moot court, Year 2, 10 March, 14-16"])
   go_to(tab, "Sessions")
   tab.click("Download all as CSV")
@@ -112,7 +112,7 @@ test "at 1280 pixels, every Cancel shows whole and a move's note takes three lin
   }
 }
 
-test "so they do with the longest dates, a clash and long names" {
+test "Cancel and a move's note still fit with the longest dates, a clash and long names" {
   set_time_limit(120s)
   tab = wide_list([
     "Electrical and Computer Engineering: Microprocessors, 28 September 2027, 16:30-18:00",
