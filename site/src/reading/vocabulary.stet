@@ -1,5 +1,5 @@
-// The words of English and Amharic that say when something is. Every spelling that a pass looks for
-// is in this file.
+// The words of English and Amharic that say when something is. The passes spell no word out
+// themselves, but ask this file.
 import ../language/geez { romanize }
 import ../language/names
 import ../rules/calendar { Calendar, Weekday }

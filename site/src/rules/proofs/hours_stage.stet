@@ -107,8 +107,7 @@ pub proof fn an_evening_class_is_not_moved_into_the_day(
   }
 }
 
-// They settle the same reading in the same way, or offer the same ones, though maybe in other
-// words.
+// They settle the same reading in the same way, or offer the same ones, whatever their doubts.
 spec fn decide_alike(one: HoursDecision, other: HoursDecision) -> Bool {
   if one is :ask(options, _) { other is :ask(same, _) and same == options } else { one == other }
 }
