@@ -4,19 +4,18 @@
 // A word can't always be read without its neighbors, so a line goes through these passes in order:
 //
 // 1. tokens.stet cuts it into words, numbers and marks, which vocabulary.stet gives their kinds.
-// 2. `with_plain_heading` makes ordinary words of a department's name, before any is read as a date
-//    or an era.
-// 3. runs.stet groups the tokens into the dates, hours and repeats that pieces.stet knows.
-// 4. starts.stet marks a date that's beside a word such as "effective". It goes by the tokens from
+// 2. runs.stet makes ordinary words of a heading, and groups the other tokens into the dates, hours
+//    and repeats that pieces.stet knows.
+// 3. starts.stet marks a date that's beside a word such as "effective". It goes by the tokens from
 //    1, since that word may be in the heading.
-// 5. calendars.stet finds each "international" or "local" that names a calendar.
-// 6. plurals.stet reads "Monday afternoons" as "Mondays". It follows 5, since a count of hours can
+// 4. calendars.stet finds each "international" or "local" that names a calendar.
+// 5. plurals.stet reads "Monday afternoons" as "Mondays". It follows 4, since a count of hours can
 //    stand in a list of weekdays, and a calendar can't.
-// 7. This file divides the runs into clauses, and makes chunks of each. On the way, day_parts.stet
-//    gives the title any part of the day that belongs to it. That follows 6, which needs to see
+// 6. This file divides the runs into clauses, and makes chunks of each. On the way, day_parts.stet
+//    gives the title any part of the day that belongs to it. That follows 5, which needs to see
 //    "afternoons" as a part of the day.
-// 8. `doubt_labels_before_days` makes a stray of a title such as "no class on". It needs the whole
-//    line's chunks, with the plurals from 6.
+// 7. `doubt_labels_before_days` makes a stray of a title such as "no class on". It needs the whole
+//    line's chunks, with the plurals from 5.
 //
 // A card shows those chunks. parse.stet then has weekdays.stet move each weekday that describes a
 // date into that date, and puts together what the request asks for.
@@ -37,7 +36,7 @@ pub data Chunk { text: Text, meaning: Meaning, is_like_a_start: Bool = false }
 
 pub fn chunks(line: Str) -> List<Chunk> {
   tokens = tokenize(line)
-  grouped = with_hinted_starts(runs(with_plain_heading(tokens)), tokens)
+  grouped = with_hinted_starts(runs(tokens), tokens)
   var all = List<Chunk>(), opener = List<Token>(), clause = List<Run>()
   for run in with_plural_weekdays(with_named_calendars(grouped)) {
     if not run.ends_clause() {
@@ -125,23 +124,6 @@ fn doubt_labels_before_days(edit line: List<Chunk>) {
 fn Chunk.has_weekdays(self) -> Bool { @meaning is :piece(:weekdays(_) | :plural_weekdays(_)) }
 
 fn chunk(tokens: [Token], meaning: Meaning) -> Chunk { Chunk { text: joined(tokens), meaning } }
-
-// What comes before the first colon is a department's name, even if that's "EC".
-fn with_plain_heading(take tokens: List<Token>) -> List<Token> {
-  end = tokens.find_where(ends_heading) else return tokens
-  if tokens[end].text is ":" | "፦" {
-    for at in 0..end {
-      if not tokens[at].is_full_stop() { tokens[at].kind = :word }
-    }
-  }
-
-  tokens
-}
-
-fn ends_heading(token: Token) -> Bool {
-  token.kind is :separator | :number(_) | :time(_) | :figures(_) | :weekday(_) | :plural_weekday(_)
-    and not token.is_full_stop()
-}
 
 fn clause_chunks(clause: [Run]) -> List<Chunk> {
   tokens = clause.flat_map(run => run.tokens)

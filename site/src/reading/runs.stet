@@ -7,7 +7,14 @@ import ./vocabulary { Kind }
 pub data Run { tokens: List<Token>, piece: Piece? = none, is_like_a_start: Bool = false }
 
 pub fn runs(tokens: [Token]) -> List<Run> {
-  var kinds = tokens.map(it => it.kind), found = List<Run>(), at = 0
+  var kinds = tokens.map(it => it.kind), found = List<Run>(), at = heading_size(tokens)
+  for token in tokens[..at] {
+    add_leftover(
+      edit found,
+      if token.is_full_stop() { token } else { Token { ..token, kind: :word } },
+    )
+  }
+
   while at < tokens.size {
     // A dash between two dates means "until", unless they're in different calendars.
     if kinds[at] == :dash and found.last()?.piece is some(:date(first) | :starting(first)) {
@@ -37,6 +44,17 @@ pub fn runs(tokens: [Token]) -> List<Run> {
   }
 
   found
+}
+
+// What comes before the first colon is a department's name, even if that's "EC".
+fn heading_size(tokens: [Token]) -> Int {
+  end = tokens.find_where(ends_heading) else return 0
+  if tokens[end].text is ":" | "፦" { end } else { 0 }
+}
+
+fn ends_heading(token: Token) -> Bool {
+  token.kind is :separator | :number(_) | :time(_) | :figures(_) | :weekday(_) | :plural_weekday(_)
+    and not token.is_full_stop()
 }
 
 // The words beside a piece can give it another meaning, which the page can't follow.

@@ -173,5 +173,5 @@ fn partly_open_hours(readings: [HoursReading], asked: AskedDays, opening: Openin
     if not it.fits and opening.is_open_on_any(it.meaning, asked) { result.has(it.meaning) }
   }
 
-  closed_hours(readings).filter(span => opening.is_open_on_any(span, asked))
+  closed_hours(readings.filter(it => not it.fits and opening.is_open_on_any(it.meaning, asked)))
 }
